@@ -2,14 +2,23 @@
 import error
 import json { Json }
 import sql { Row }
-import server/db { Tx }
+import server/auth
+import server/db { Page, Tx }
 import server/http { Created }
+import server/owned
 import server/row
 import server/verbs { Verbs }
 import ./access { Admin, Role }
 import ./names { Name }
 
-pub fn add_routes(edit router: http.Router<Text>) { router.change("POST /accounts", add_account) }
+pub fn add_routes(edit router: http.Router<Text>) {
+  router.read("GET /accounts", list_accounts)
+  router.change("POST /accounts", add_account)
+
+  // A token is never stored, so a retry can't be sent the same one. It gets a new one.
+  router.change("POST /accounts/:id/token", replace_token, key: :ignored)
+  router.change("DELETE /accounts/:id/token", revoke_token)
+}
 
 data NewAccount is Json { name: Name, role: Role, team: Name? = none }
 data Added is Json, Row { id: Int }
@@ -23,4 +32,21 @@ fn add_account(admin: Admin, edit tx: Tx, new: NewAccount) -> Created<Added> {
     insert into {access.accounts(admin)} (name, role, team)
     values ({new.name}, {new.role}, {new.team}) returning id
     """)))
+}
+
+data Account is Json, Row { id: Int, name: Text, role: Role, team: Text? }
+
+fn list_accounts(admin: Admin, paging: owned.Wanted<200>) -> Page<Account> {
+  db.page<Account>(access.accounts(admin), "id", paging.page())
+}
+
+// The account's last token stops working.
+fn replace_token(admin: Admin, edit tx: Tx, id: Int) -> http.Response {
+  token = auth.new_token()
+  tx.must_change("update {access.accounts(admin)} set token_hash = {token.hash} where id = {id}")
+  http.json_with_token(201, "token", token)
+}
+
+fn revoke_token(admin: Admin, edit tx: Tx, id: Int) {
+  tx.must_change("update {access.accounts(admin)} set token_hash = null where id = {id}")
 }

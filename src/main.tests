@@ -1,7 +1,7 @@
 import server/db { Schema }
 import server/scenarios { anonymous }
 import server/test_db
-import ./scenes { admin }
+import ./scenes { add_buyer, add_lead, admin }
 
 with scenarios
 with Keys, KeyChecks = scenes.test_keys()
@@ -17,5 +17,17 @@ test "a lead's account has a team, and no other does" {
     expect admin().post("/accounts", `{"name":"Lee","role":"lead"}`).status() == 400
     expect admin().post("/accounts", `{"name":"Al","role":"admin","team":"cards"}`).status() == 400
     expect anonymous().post("/accounts", `{"name":"Al","role":"admin"}`).status() == 401
+  })
+}
+
+test "only administrators hand out tokens, and one that's replaced or revoked stops working" {
+  with_server(() => {
+    (lead, buyer) = (add_lead("cards"), add_buyer())
+    expect admin().get("/accounts").text_at("items.1.team") == "cards"
+    for client in [lead, buyer] { expect client.post("/accounts/1/token", "").status() == 403 }
+
+    expect admin().post("/accounts/2/token", "").status() == 201
+    expect admin().delete("/accounts/3/token").status() == 204
+    for client in [lead, buyer] { expect client.get("/accounts").status() == 401 }
   })
 }

@@ -1,5 +1,6 @@
 // Helpers for tests that run the real server beside an empty database. Its clock starts on
 // 2027-03-01.
+import json
 import keys { FakeKeys }
 import server/scenarios { TestClient, as_user }
 
@@ -15,3 +16,14 @@ fn with_token(name: Str, token: Str) -> TestClient {
 }
 
 pub fn admin() -> TestClient { with_token("admin", admin_token) }
+
+fn add_account(name: Str, body: Str) -> TestClient {
+  id = admin().post("/accounts", body).int_at("id")
+  with_token(name, admin().post("/accounts/{id}/token", "").text_at("token"))
+}
+
+pub fn add_lead(team: Str) -> TestClient {
+  add_account(team, json.object().put("name", team).put("role", "lead").put("team", team).finish())
+}
+
+pub fn add_buyer() -> TestClient { add_account("pat", `{"name":"Pat","role":"procurement"}`) }
