@@ -1,0 +1,73 @@
+// The price of a contract, with its minimums and volume discounts.
+import json { Json }
+import ./terms { Discount, Money, Percent, Price, Terms, Tiers }
+
+pub data Quote is Json {
+  seats: Int,
+  billed_seats: Int,
+  list_price: Money,
+  discount_percent: Percent,
+  discount: Money,
+  minimum_spend_top_up: Money,
+  total: Money,
+}
+
+pub fn quote(terms: Terms) -> Quote {
+  claim result.seats == terms.tiers.sum(tier => tier.seats)
+  claim result.billed_seats == max(result.seats, terms.minimum_seats)
+  claim result.list_price.units
+    == terms.tiers.sum(tier => tier.price.units * tier.seats)
+      + (result.billed_seats - result.seats) * lowest_price(terms.tiers).units
+  claim result.discount_percent == percent_off(terms.discounts, result.billed_seats)
+  claim result.discount == percent_of(result.list_price, result.discount_percent)
+  claim result.total == max(result.list_price - result.discount, terms.minimum_spend)
+
+  // The lines that are shown add up, and nobody is promised a price that the vendor would refuse.
+  claim result.total == result.list_price - result.discount + result.minimum_spend_top_up
+  claim result.total >= terms.minimum_spend and result.billed_seats >= terms.minimum_seats
+
+  seats = terms.tiers.sum(tier => tier.seats)
+  billed_seats = max(seats, terms.minimum_seats)
+
+  // Seats that are only bought to reach the minimum are of the cheapest tier.
+  list_price = terms.tiers.sum(tier => tier.price * tier.seats)
+    + lowest_price(terms.tiers) * (billed_seats - seats)
+
+  discount_percent = percent_off(terms.discounts, billed_seats)
+  discount = percent_of(list_price, discount_percent)
+  total = max(list_price - discount, terms.minimum_spend)
+  minimum_spend_top_up = total - (list_price - discount)
+  Quote { seats, billed_seats, list_price, discount_percent, discount, minimum_spend_top_up, total }
+}
+
+fn lowest_price(tiers: Tiers) -> Price {
+  claim tiers.any(tier => tier.price == result) and tiers.all(tier => result <= tier.price)
+
+  cheapest = tiers.min_by(tier => tier.price) else panic("a contract has a tier")
+  cheapest.price
+}
+
+// The best discount that so many seats reach, in whatever order the discounts are listed.
+fn percent_off(discounts: [Discount], seats: Int) -> Percent {
+  claim every offer in discounts {
+    if offer.from_seats <= seats { offer.percent <= result }
+  }
+
+  claim result == 0 or discounts.any(offer => offer.from_seats <= seats and offer.percent == result)
+
+  var best: Percent = 0
+  for offer in discounts {
+    if offer.from_seats <= seats and offer.percent > best { best = offer.percent }
+  }
+
+  best
+}
+
+// Rounds to the nearest cent, and half a cent goes up.
+pub fn percent_of(amount: Money, percent: Percent) -> Money {
+  claim if amount >= 0 {
+    -5_000 < result.units * 10_000 - amount.units * percent.units <= 5_000
+  }
+
+  amount.mul_div(percent.units, 10_000, :half_up) else panic("a part is no more than the whole")
+}

@@ -1,0 +1,26 @@
+// What a contract buys, and on what terms. Amounts are for one whole term of the contract.
+import json { Json }
+import ../names { Name }
+
+pub type Money = Decimal(2)
+pub type Price = Money where 0 <= it <= 1_000_000
+pub type Spend = Money where 0 <= it <= 10_000_000_000
+pub type Rate = Decimal(2)
+pub type Percent = Rate where 0 <= it <= 100
+pub type SeatCount = Int where 0 <= it <= 1_000_000
+
+// `features` has all that the tier includes, since tiers needn't build on one another. `seats` is
+// how many are paid for, whether or not anyone holds them.
+pub data Tier is Json { name: Name, price: Price, seats: SeatCount, features: List<Name> }
+
+pub type Tiers = List<Tier> where 1 <= it.size <= 20
+
+// A contract that's billed for at least `from_seats` gets `percent` off every seat.
+pub data Discount is Json { from_seats: SeatCount, percent: Percent }
+
+pub data Terms is Json {
+  tiers: Tiers,
+  minimum_seats: SeatCount = 0,
+  minimum_spend: Spend = 0,
+  discounts: List<Discount> = [],
+}
