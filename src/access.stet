@@ -6,6 +6,7 @@ import sql { Row }
 import server/auth
 import server/http { Staff }
 import server/tables
+import server/verbs
 
 // ## Callers
 
@@ -15,6 +16,10 @@ pub Role is Json
 pub Role is Row
 
 pub type Admin = Staff<Text>
+
+// Someone in procurement, or an administrator.
+pub type Buyer = verbs.HasRole<Text, 1>
+expect Int(Role.procurement) == 1
 
 // The first migration adds this account.
 const admin_id: Str = "1"
@@ -49,3 +54,23 @@ Accounts is tables.OfMember {
 pub fn accounts(admin: Admin) -> sql.Writable<Accounts, sql.Everyone> {
   Accounts.whole().for_staff(admin)
 }
+
+// ## Contracts
+// Any route may read these, since a lead's list is worked out from them.
+
+pub type Contracts {}
+Contracts is tables.Shared { name = "contract" }
+
+pub type Tiers {}
+Tiers is tables.Shared { name = "tier" }
+
+pub type Discounts {}
+Discounts is tables.Shared { name = "discount" }
+
+pub fn contracts() -> sql.Rows<Contracts> { Contracts.rows().read_only() }
+pub fn tiers() -> sql.Rows<Tiers> { Tiers.rows().read_only() }
+pub fn discounts() -> sql.Rows<Discounts> { Discounts.rows().read_only() }
+
+pub fn editable_contracts(_: Admin) -> sql.Writable<Contracts, sql.Everyone> { Contracts.rows() }
+pub fn editable_tiers(_: Admin) -> sql.Writable<Tiers, sql.Everyone> { Tiers.rows() }
+pub fn editable_discounts(_: Admin) -> sql.Writable<Discounts, sql.Everyone> { Discounts.rows() }

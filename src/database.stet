@@ -24,5 +24,29 @@ pub Migrations is db.Schema {
         insert into account (name, role) values ('admin', 'admin')
         """,
     ),
+    db.step(
+      "create_contract",
+      """
+        create table contract (
+          id text primary key,
+          product text not null,
+          job text not null,
+          renews_on date not null,
+          minimum_seats bigint not null,
+          minimum_spend numeric(13, 2) not null);
+        create table tier (
+          contract_id text not null references contract on delete cascade,
+          name text not null,
+          price numeric(9, 2) not null,
+          seats bigint not null,
+          features text[] not null,
+          primary key (contract_id, name));
+        create table discount (
+          contract_id text not null references contract on delete cascade,
+          from_seats bigint not null,
+          percent numeric(5, 2) not null,
+          primary key (contract_id, from_seats))
+        """,
+    ),
   ]
 }

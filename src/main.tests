@@ -1,7 +1,7 @@
 import server/db { Schema }
 import server/scenarios { anonymous }
 import server/test_db
-import ./scenes { add_buyer, add_lead, admin }
+import ./scenes { add_buyer, add_lead, admin, forge, quill }
 
 with scenarios
 with Keys, KeyChecks = scenes.test_keys()
@@ -29,5 +29,42 @@ test "only administrators hand out tokens, and one that's replaced or revoked st
     expect admin().post("/accounts/2/token", "").status() == 201
     expect admin().delete("/accounts/3/token").status() == 204
     for client in [lead, buyer] { expect client.get("/accounts").status() == 401 }
+  })
+}
+
+// ## Contracts
+
+test "a contract is loaded, priced, replaced and deleted" {
+  with_server(() => {
+    buyer = add_buyer()
+    scenes.load_contracts()
+    expect buyer.get("/contracts").json_at("items.0.price.total") == "1080.00"
+    expect buyer.put("/contracts/forge", quill).status() == 403
+    expect add_lead("cards").get("/contracts").status() == 403
+
+    expect admin().put("/contracts/forge", quill).status() == 204
+    listing = buyer.get("/contracts")
+    expect listing.json_at("items.0.contract.terms") == listing.json_at("items.1.contract.terms")
+
+    expect admin().delete("/contracts/forge").status() == 204
+    expect admin().delete("/contracts/forge").status() == 404
+    expect buyer.get("/contracts").int_at("items.size") == 1
+  })
+}
+
+test "terms that make no sense are refused" {
+  with_server(() => {
+    bodies = [
+      forge.replace(`"pro"`, `"basic"`),
+      forge.replace("250", "-1"),
+      forge.replace("250", "250.001"),
+      forge.replace(`"percent":10`, `"percent":100.01`),
+      forge.replace(`"percent":10}`, `"percent":10},{"from_seats":5,"percent":20}`),
+      forge.replace(`"percent":10}`, `"percent":10},{"from_seats":2,"percent":20}`),
+      `{"product":"Forge","job":"editor","renews_on":"2027-06-30","terms":{"tiers":[]}}`,
+    ]
+
+    for body in bodies { expect admin().put("/contracts/forge", body).status() == 400 }
+    expect admin().get("/contracts").int_at("items.size") == 0
   })
 }

@@ -27,3 +27,23 @@ pub fn add_lead(team: Str) -> TestClient {
 }
 
 pub fn add_buyer() -> TestClient { add_account("pat", `{"name":"Pat","role":"procurement"}`) }
+
+// Its list price is 1,200.00, and it costs 1,080.00.
+pub const forge: Str = `
+  {"product":"Forge","job":"editor","renews_on":"2027-06-30","terms":{
+  "tiers":[
+    {"name":"basic","price":100,"seats":2,"features":["edit"]},
+    {"name":"pro","price":250,"seats":4,"features":["edit","debug"]}],
+  "minimum_seats":3,
+  "discounts":[{"from_seats":5,"percent":10}]}}
+  `
+
+pub const quill: Str = `
+  {"product":"Quill","job":"editor","renews_on":"2027-09-01","terms":{
+  "tiers":[{"name":"standard","price":59.99,"seats":1,"features":["edit","spell"]}]}}
+  `
+
+pub fn load_contracts() {
+  expect admin().put("/contracts/forge", forge).status() == 204
+  expect admin().put("/contracts/quill", quill).status() == 204
+}

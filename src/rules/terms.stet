@@ -1,5 +1,6 @@
 // What a contract buys, and on what terms. Amounts are for one whole term of the contract.
 import json { Json }
+import sql { Row }
 import ../names { Name }
 
 pub type Money = Decimal(2)
@@ -11,12 +12,12 @@ pub type SeatCount = Int where 0 <= it <= 1_000_000
 
 // `features` has all that the tier includes, since tiers needn't build on one another. `seats` is
 // how many are paid for, whether or not anyone holds them.
-pub data Tier is Json { name: Name, price: Price, seats: SeatCount, features: List<Name> }
+pub data Tier is Json, Row { name: Name, price: Price, seats: SeatCount, features: List<Name> }
 
 pub type Tiers = List<Tier> where 1 <= it.size <= 20
 
 // A contract that's billed for at least `from_seats` gets `percent` off every seat.
-pub data Discount is Json { from_seats: SeatCount, percent: Percent }
+pub data Discount is Json, Row { from_seats: SeatCount, percent: Percent }
 
 pub data Terms is Json {
   tiers: Tiers,

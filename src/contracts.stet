@@ -1,0 +1,105 @@
+// Administrators load contracts with their tiers and discounts, and procurement reads them.
+import error
+import json { Json }
+import sql { Row }
+import time { Date }
+import server/db { Tx }
+import server/http
+import server/verbs { Verbs }
+import ./access { Admin, Buyer }
+import ./names { Code, Name }
+import ./rules/pricing { Quote }
+import ./rules/terms { Discount, SeatCount, Spend, Terms, Tier, Tiers }
+
+pub fn add_routes(edit router: http.Router<Text>) {
+  router.query("GET /contracts", list_contracts)
+  router.change("PUT /contracts/:id", save_contract)
+  router.change("DELETE /contracts/:id", delete_contract)
+}
+
+// Contracts that have the same `job`, such as "editor", overlap.
+pub data Contract is Json { id: Text, product: Text, job: Text, renews_on: Date, terms: Terms }
+
+data ContractRow is Row {
+  id: Text,
+  product: Text,
+  job: Text,
+  renews_on: Date,
+  minimum_seats: SeatCount,
+  minimum_spend: Spend,
+}
+
+data TierRow is Row { contract_id: Text, tier: Tier }
+data DiscountRow is Row { contract_id: Text, discount: Discount }
+
+// In order of id, and each one's tiers are in order of price and then of name.
+pub fn all(edit tx: Tx) -> List<Contract> {
+  rows = tx.all<ContractRow>("select * from {access.contracts()} order by id")
+  tiers = tx.all<TierRow>("select * from {access.tiers()} order by price, name")
+  discounts = tx.all<DiscountRow>("select * from {access.discounts()} order by from_seats")
+  rows.map(row => row.with_terms(tiers, discounts))
+}
+
+fn ContractRow.with_terms(self, tiers: [TierRow], discounts: [DiscountRow]) -> Contract {
+  own_tiers = tiers.filter(row => row.contract_id == @id).map(row => row.tier)
+  terms = Terms {
+    tiers: Tiers.of(own_tiers) else panic("a contract is saved along with its tiers"),
+    minimum_seats: @minimum_seats,
+    minimum_spend: @minimum_spend,
+    discounts: discounts.filter(row => row.contract_id == @id).map(row => row.discount),
+  }
+
+  Contract { id: @id, product: @product, job: @job, renews_on: @renews_on, terms }
+}
+
+data Priced is Json { contract: Contract, price: Quote }
+data Listing is Json { items: List<Priced> }
+
+fn list_contracts(_: Buyer, edit tx: Tx) -> Listing {
+  items = all(edit tx).map(contract => Priced { contract, price: pricing.quote(contract.terms) })
+  Listing { items }
+}
+
+data NewContract is Json { product: Name, job: Name, renews_on: Date, terms: Terms }
+
+fn save_contract(admin: Admin, edit tx: Tx, id: Code, new: NewContract) {
+  check_terms(new.terms)
+  tx.execute("""
+    insert into {access.editable_contracts(admin)}
+      (id, product, job, renews_on, minimum_seats, minimum_spend)
+    values ({id}, {new.product}, {new.job}, {new.renews_on}, {new.terms.minimum_seats},
+      {new.terms.minimum_spend})
+    on conflict (id) do update set
+      product = excluded.product, job = excluded.job, renews_on = excluded.renews_on,
+      minimum_seats = excluded.minimum_seats, minimum_spend = excluded.minimum_spend
+    """)
+
+  tiers = access.editable_tiers(admin)
+  tx.execute("delete from {tiers} where contract_id = {id}")
+  _ = tx.insert_all(tiers, new.terms.tiers.map(tier => TierRow { contract_id: id, tier }))
+
+  discounts = access.editable_discounts(admin)
+  offers = new.terms.discounts.map(discount => DiscountRow { contract_id: id, discount })
+  tx.execute("delete from {discounts} where contract_id = {id}")
+  _ = tx.insert_all(discounts, offers)
+}
+
+fn check_terms(terms: Terms) {
+  if Set.of(terms.tiers.map(tier => tier.name)).size < terms.tiers.size {
+    fail error.bad_request("two tiers have the same name")
+  }
+
+  offers = terms.discounts.sorted_by(offer => offer.from_seats)
+  for at in 1..offers.size {
+    (smaller, larger) = (offers[at - 1], offers[at])
+    if smaller.from_seats == larger.from_seats or smaller.percent > larger.percent {
+      fail error.bad_request(
+        "each discount needs its own from_seats, and more seats can't get less"
+      )
+    }
+  }
+}
+
+fn delete_contract(admin: Admin, edit tx: Tx, id: Code) {
+  tx.must_change("delete from {access.editable_contracts(admin)} where id = {id}")
+}
