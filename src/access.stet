@@ -74,3 +74,14 @@ pub fn discounts() -> sql.Rows<Discounts> { Discounts.rows().read_only() }
 pub fn editable_contracts(_: Admin) -> sql.Writable<Contracts, sql.Everyone> { Contracts.rows() }
 pub fn editable_tiers(_: Admin) -> sql.Writable<Tiers, sql.Everyone> { Tiers.rows() }
 pub fn editable_discounts(_: Admin) -> sql.Writable<Discounts, sql.Everyone> { Discounts.rows() }
+
+// ## People, and what's known of each
+
+pub type People {}
+People is tables.Shared { name = "person" }
+
+pub type Leave {}
+Leave is tables.Shared { name = "leave" }
+
+pub fn editable_people(_: Admin) -> sql.Writable<People, sql.Everyone> { People.rows() }
+pub fn editable_leave(_: Admin) -> sql.Writable<Leave, sql.Everyone> { Leave.rows() }

@@ -48,5 +48,22 @@ pub Migrations is db.Schema {
           primary key (contract_id, from_seats))
         """,
     ),
+    db.step(
+      "create_person",
+      """
+        create table person (
+          id text primary key,
+          name text not null,
+          department text not null,
+          team text not null,
+          started_on date not null);
+        create index person_by_team on person (team, id);
+        create table leave (
+          person_id text not null references person,
+          first_day date not null,
+          last_day date check (last_day >= first_day),
+          primary key (person_id, first_day))
+        """,
+    ),
   ]
 }

@@ -12,10 +12,12 @@ import ./access { Role }
 import ./accounts
 import ./contracts
 import ./database
+import ./people
 
 fn add_routes(edit router: http.Router<Text>) {
   accounts.add_routes(edit router)
   contracts.add_routes(edit router)
+  people.add_routes(edit router)
   router.health("/healthz", () => true)
 }
 

@@ -1,7 +1,7 @@
 import server/db { Schema }
 import server/scenarios { anonymous }
 import server/test_db
-import ./scenes { add_buyer, add_lead, admin, forge, quill }
+import ./scenes { add_buyer, add_lead, admin, forge, leave, load, person, quill, send }
 
 with scenarios
 with Keys, KeyChecks = scenes.test_keys()
@@ -66,5 +66,34 @@ test "terms that make no sense are refused" {
 
     for body in bodies { expect admin().put("/contracts/forge", body).status() == 400 }
     expect admin().get("/contracts").int_at("items.size") == 0
+  })
+}
+
+// ## People and leave
+
+test "loading a person again updates them, and a batch that names one twice is refused" {
+  with_server(() => {
+    load("/people", [person("ann", "retail", "cards")])
+    load("/people", [person("ann", "markets", "rates")])
+    load("/people", [])
+    twice = send("/people", [person("bo", "retail", "cards"), person("bo", "markets", "rates")])
+    expect twice.status() == 400 and twice.text_at("field") == "items[1]"
+
+    listing = admin().get("/people")
+    expect listing.int_at("items.size") == 1 and listing.text_at("items.0.team") == "rates"
+  })
+}
+
+test "leave is loaded, given an end and deleted" {
+  with_server(() => {
+    load("/people", [person("ann", "retail", "cards")])
+    load("/leave", [leave("ann", "2027-01-04", none)])
+    load("/leave", [leave("ann", "2027-01-04", "2027-01-04")])
+    expect send("/leave", [leave("ann", "2027-01-04", "2027-01-03")]).status() == 400
+    expect send("/leave", [leave("nobody", "2027-01-04", none)]).status() == 400
+    expect admin().get("/leave").text_at("items.0.last_day") == "2027-01-04"
+
+    expect admin().delete("/leave/ann/2027-01-04").status() == 204
+    expect admin().get("/leave").int_at("items.size") == 0
   })
 }

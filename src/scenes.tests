@@ -2,7 +2,7 @@
 // 2027-03-01.
 import json
 import keys { FakeKeys }
-import server/scenarios { TestClient, as_user }
+import server/scenarios { Reply, TestClient, as_user }
 
 const admin_token: Str = "the admin's token for tests"
 
@@ -47,3 +47,26 @@ pub fn load_contracts() {
   expect admin().put("/contracts/forge", forge).status() == 204
   expect admin().put("/contracts/quill", quill).status() == 204
 }
+
+pub fn batch_of(items: [Text]) -> Text { `{"items":[` + items.join(",") + "]}" }
+
+pub fn person(id: Str, department: Str, team: Str, started_on: Str = "2020-01-01") -> Text {
+  json.object()
+    .put("id", id)
+    .put("name", "{id} Doe")
+    .put("department", department)
+    .put("team", team)
+    .put("started_on", started_on)
+    .finish()
+}
+
+pub fn leave(person_id: Str, first_day: Str, last_day: Text?) -> Text {
+  json.object()
+    .put("person_id", person_id)
+    .put("first_day", first_day)
+    .put("last_day", last_day)
+    .finish()
+}
+
+pub fn send(path: Str, items: [Text]) -> Reply { admin().post(path, batch_of(items)) }
+pub fn load(path: Str, items: [Text]) { expect send(path, items).status() == 204 }
