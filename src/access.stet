@@ -83,5 +83,13 @@ People is tables.Shared { name = "person" }
 pub type Leave {}
 Leave is tables.Shared { name = "leave" }
 
+pub type Seats {}
+Seats is tables.Shared { name = "seat" }
+
+pub type Usage {}
+Usage is tables.Shared { name = "usage" }
+
 pub fn editable_people(_: Admin) -> sql.Writable<People, sql.Everyone> { People.rows() }
 pub fn editable_leave(_: Admin) -> sql.Writable<Leave, sql.Everyone> { Leave.rows() }
+pub fn editable_seats(_: Admin) -> sql.Writable<Seats, sql.Everyone> { Seats.rows() }
+pub fn editable_usage(_: Admin) -> sql.Writable<Usage, sql.Everyone> { Usage.rows() }

@@ -64,6 +64,7 @@ data NewContract is Json { product: Name, job: Name, renews_on: Date, terms: Ter
 
 fn save_contract(admin: Admin, edit tx: Tx, id: Code, new: NewContract) {
   check_terms(new.terms)
+  check_held_tiers(admin, edit tx, id, new.terms.tiers.map(tier => tier.name))
   tx.execute("""
     insert into {access.editable_contracts(admin)}
       (id, product, job, renews_on, minimum_seats, minimum_spend)
@@ -100,6 +101,15 @@ fn check_terms(terms: Terms) {
   }
 }
 
+fn check_held_tiers(admin: Admin, edit tx: Tx, id: Code, remaining: [Name]) {
+  seats = access.editable_seats(admin).where("contract_id = {id} and tier <> all({remaining})")
+  if tx.one<Text>("select person_id from {seats} limit 1") is not none {
+    fail error.conflict("that would remove a tier that someone holds", code: "tier_held")
+  }
+}
+
+// Its recorded use goes with it.
 fn delete_contract(admin: Admin, edit tx: Tx, id: Code) {
+  check_held_tiers(admin, edit tx, id, [])
   tx.must_change("delete from {access.editable_contracts(admin)} where id = {id}")
 }

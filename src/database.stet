@@ -65,5 +65,25 @@ pub Migrations is db.Schema {
           primary key (person_id, first_day))
         """,
     ),
+    db.step(
+      "create_seat",
+      """
+        create table seat (
+          contract_id text not null references contract,
+          person_id text not null references person,
+          tier text not null,
+          assigned_on date,
+          primary key (contract_id, person_id),
+          foreign key (contract_id, tier) references tier deferrable initially deferred);
+        create index seat_by_person on seat (person_id);
+        create table usage (
+          contract_id text not null references contract on delete cascade,
+          person_id text not null references person,
+          day date not null,
+          feature text not null,
+          primary key (person_id, contract_id, day, feature));
+        create index usage_by_day on usage (contract_id, day)
+        """,
+    ),
   ]
 }

@@ -13,11 +13,13 @@ import ./accounts
 import ./contracts
 import ./database
 import ./people
+import ./seats
 
 fn add_routes(edit router: http.Router<Text>) {
   accounts.add_routes(edit router)
   contracts.add_routes(edit router)
   people.add_routes(edit router)
+  seats.add_routes(edit router)
   router.health("/healthz", () => true)
 }
 

@@ -1,7 +1,9 @@
 import server/db { Schema }
 import server/scenarios { anonymous }
 import server/test_db
-import ./scenes { add_buyer, add_lead, admin, forge, leave, load, person, quill, send }
+import ./scenes {
+  add_buyer, add_lead, admin, assign, forge, leave, load, person, quill, seat, send, used,
+}
 
 with scenarios
 with Keys, KeyChecks = scenes.test_keys()
@@ -95,5 +97,51 @@ test "leave is loaded, given an end and deleted" {
 
     expect admin().delete("/leave/ann/2027-01-04").status() == 204
     expect admin().get("/leave").int_at("items.size") == 0
+  })
+}
+
+// ## Seats and usage
+
+fn load_ann_and_bo() {
+  scenes.load_contracts()
+  load("/people", [person("ann", "retail", "cards"), person("bo", "retail", "cards")])
+}
+
+test "a list of seats replaces the last one, unless it has a mistake" {
+  with_server(() => {
+    load_ann_and_bo()
+    expect assign("forge", [seat("ann", "pro"), seat("bo", "pro")]).status() == 204
+    expect assign("forge", [seat("bo", "basic")]).status() == 204
+
+    expect assign("forge", [seat("ann", "pro"), seat("ann", "basic")]).status() == 400
+    expect assign("forge", [seat("ann", "standard")]).status() == 400
+    expect assign("forge", [seat("nobody", "pro")]).status() == 400
+    expect assign("nothing", []).status() == 404
+    expect admin().get("/contracts/forge/seats").json_at("items")
+      == `[{"person_id":"bo","tier":"basic"}]`
+  })
+}
+
+test "a tier that someone holds can't be removed" {
+  with_server(() => {
+    load_ann_and_bo()
+    expect assign("forge", [seat("ann", "pro")]).status() == 204
+    expect admin().put("/contracts/forge", forge.replace("basic", "lite")).status() == 204
+    expect admin().put("/contracts/forge", quill).text_at("code") == "tier_held"
+    expect admin().delete("/contracts/forge").text_at("code") == "tier_held"
+  })
+}
+
+test "use that's sent twice is saved once, and a day can be taken back" {
+  with_server(() => {
+    load_ann_and_bo()
+    path = "/contracts/forge/usage"
+    load(path, [used("ann", "edit"), used("ann", "edit")])
+    load(path, [used("ann", "edit"), used("ann", "edit", "2027-02-02")])
+    expect send(path, [used("bo", "edit"), used("nobody", "edit")]).text_at("field") == "items[1]"
+    expect test_db.rows("select * from usage").size == 2
+
+    expect admin().delete("{path}/2027-02-02").status() == 204
+    expect test_db.rows("select * from usage").size == 1
   })
 }

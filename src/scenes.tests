@@ -70,3 +70,19 @@ pub fn leave(person_id: Str, first_day: Str, last_day: Text?) -> Text {
 
 pub fn send(path: Str, items: [Text]) -> Reply { admin().post(path, batch_of(items)) }
 pub fn load(path: Str, items: [Text]) { expect send(path, items).status() == 204 }
+
+pub fn seat(person_id: Str, tier: Str, assigned_on: Text? = none) -> Text {
+  json.object()
+    .put("person_id", person_id)
+    .put("tier", tier)
+    .put("assigned_on", assigned_on)
+    .finish()
+}
+
+pub fn assign(contract_id: Str, seats: [Text]) -> Reply {
+  admin().put("/contracts/{contract_id}/seats", batch_of(seats))
+}
+
+pub fn used(person_id: Str, feature: Str, day: Str = "2027-02-01") -> Text {
+  json.object().put("person_id", person_id).put("feature", feature).put("day", day).finish()
+}
