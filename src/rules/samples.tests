@@ -1,4 +1,6 @@
-// Terms that several modules' tests use.
+// Values that several modules' tests use.
+import time { Date }
+import ./protection { Circumstances, Window }
 import ./terms { Price, SeatCount, Tier, Tiers }
 
 // `features` has a word for each.
@@ -8,4 +10,12 @@ pub fn tier(name: Str, price: Price, features: Str, seats: SeatCount = 0) -> Tie
 
 pub fn editor_tiers(basic: SeatCount = 0, pro: SeatCount = 0) -> Tiers {
   [tier("basic", 100, "edit", basic), tier("pro", 250, "edit debug", pro)]
+}
+
+pub fn date(text: Str) -> Date { Date.parse(text) else panic("that's a date") }
+
+// Someone who was at work for all of February, which is being reviewed on March 10.
+pub fn veteran() -> Circumstances {
+  window = Window { first_day: date("2027-02-01"), last_day: date("2027-02-28") }
+  Circumstances { window, today: date("2027-03-10"), started_on: date("2020-01-01"), leave: [] }
 }
