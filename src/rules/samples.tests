@@ -1,5 +1,6 @@
 // Values that several modules' tests use.
 import time { Date }
+import ./advice { Seat }
 import ./protection { Circumstances, Window }
 import ./terms { Price, SeatCount, Tier, Tiers }
 
@@ -18,4 +19,8 @@ pub fn date(text: Str) -> Date { Date.parse(text) else panic("that's a date") }
 pub fn veteran() -> Circumstances {
   window = Window { first_day: date("2027-02-01"), last_day: date("2027-02-28") }
   Circumstances { window, today: date("2027-03-10"), started_on: date("2020-01-01"), leave: [] }
+}
+
+pub fn seat(tiers: [Tier], held: Size, used: Str, job: Str = "editor") -> Seat {
+  Seat { job, tiers, held, assigned_on: none, used: used.words().map(word => word) }
 }
