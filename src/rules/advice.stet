@@ -13,6 +13,7 @@ pub type Advice =
   | no_covering_tier
   | protected(Protection)
   | idle
+  | duplicate(Size)  // The person's seat at that position can do this one's work.
 
 // Only claims use this, so that a slip in `covers` can't change what they say.
 pub spec fn has_all(tier: Tier, features: [Name]) -> Bool {
@@ -53,6 +54,7 @@ pub fn Seat.advice(self, person: Circumstances) -> Advice {
   claim if result is :no_covering_tier { @cheapest_tier() is none }
   claim (result is :idle | :protected(_)) == @used.is_empty()
   claim (result is :idle) == (@used.is_empty() and person.protection(@assigned_on) is none)
+  claim result is not :duplicate(_)
   claim if is_new_or_away(person) { result is not :idle }
 
   if @used.is_empty() {
