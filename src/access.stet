@@ -1,12 +1,15 @@
 // Who is calling, and which rows they may reach. A statement can only take a table from one of
 // these functions.
+import error
 import json { Json }
 import keys
 import sql { Row }
 import server/auth
-import server/http { Staff }
+import server/db { Tx }
+import server/http { SignedIn, Staff }
 import server/tables
 import server/verbs
+import ./names { Code }
 
 // ## Callers
 
@@ -20,6 +23,23 @@ pub type Admin = Staff<Text>
 // Someone in procurement, or an administrator.
 pub type Buyer = verbs.HasRole<Text, 1>
 expect Int(Role.procurement) == 1
+
+// A lead, or an administrator, who has no `team` and reads every list. Procurement sees only
+// totals, since a list says who is on leave.
+pub check ListReader { team: Text? }
+
+pub ListReader is verbs.Caller<Text> {
+  checks = ["lead or admin"]
+  fn admit(take by: SignedIn<Text>, _given: (), edit tx: Tx) -> ListReader {
+    if by.role == Int(Role.admin) { return ListReader { team: none } }
+    ListReader { team: team_led_by(by, edit tx) }
+  }
+}
+
+fn team_led_by(caller: SignedIn<Text>, edit tx: Tx) -> Text {
+  tx.one<Text>("select team from {Accounts.readable(caller.owner())} where team is not null")
+    else fail error.forbidden("this is for team leads")
+}
 
 // The first migration adds this account.
 const admin_id: Str = "1"
@@ -93,3 +113,38 @@ pub fn editable_people(_: Admin) -> sql.Writable<People, sql.Everyone> { People.
 pub fn editable_leave(_: Admin) -> sql.Writable<Leave, sql.Everyone> { Leave.rows() }
 pub fn editable_seats(_: Admin) -> sql.Writable<Seats, sql.Everyone> { Seats.rows() }
 pub fn editable_usage(_: Admin) -> sql.Writable<Usage, sql.Everyone> { Usage.rows() }
+
+pub fn people_seen_by(reader: ListReader) -> sql.Rows<People> {
+  everyone = People.rows().read_only()
+  if reader.team is some(team) { everyone.where("team = {team}") } else { everyone }
+}
+
+// Those of `people` who hold two tools for one job.
+pub fn with_overlapping_seats(people: sql.Rows<People>) -> sql.Rows<People> {
+  people.where("""
+    exists (
+      select 1 from {Seats.rows()} join {contracts()} on contract.id = seat.contract_id
+      where seat.person_id = person.id group by contract.job having count(*) > 1)
+    """)
+}
+
+// These take the ids of people that the caller has reached.
+pub fn leave_of(ids: [Code]) -> sql.Rows<Leave> {
+  Leave.rows().read_only().where("person_id = any({ids})")
+}
+
+pub fn seats_of(ids: [Code]) -> sql.Rows<Seats> {
+  Seats.rows().read_only().where("person_id = any({ids})")
+}
+
+pub fn usage_of(ids: [Code]) -> sql.Rows<Usage> {
+  Usage.rows().read_only().where("person_id = any({ids})")
+}
+
+// ## Reviews
+
+pub type Reviews {}
+Reviews is tables.Shared { name = "review" }
+
+pub fn reviews() -> sql.Rows<Reviews> { Reviews.rows().read_only() }
+pub fn editable_reviews(_: Admin) -> sql.Writable<Reviews, sql.Everyone> { Reviews.rows() }

@@ -20,6 +20,11 @@ pub fn add_routes(edit router: http.Router<Text>) {
 // Contracts that have the same `job`, such as "editor", overlap.
 pub data Contract is Json { id: Text, product: Text, job: Text, renews_on: Date, terms: Terms }
 
+// `name` is that of a tier that a seat holds, or that the rules chose for one.
+pub fn Contract.tier_position(self, name: Str) -> Size {
+  @terms.tiers.find_where(tier => tier.name == name) else panic("a foreign key keeps a seat's tier")
+}
+
 data ContractRow is Row {
   id: Text,
   product: Text,

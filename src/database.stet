@@ -85,5 +85,15 @@ pub Migrations is db.Schema {
         create index usage_by_day on usage (contract_id, day)
         """,
     ),
+    db.step(
+      "create_review",
+      """
+        create table review (
+          id bigserial primary key,
+          first_day date not null,
+          last_day date not null check (last_day >= first_day),
+          starter_days bigint not null)
+        """,
+    ),
   ]
 }

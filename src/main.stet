@@ -12,7 +12,9 @@ import ./access { Role }
 import ./accounts
 import ./contracts
 import ./database
+import ./lists
 import ./people
+import ./reviews
 import ./seats
 
 fn add_routes(edit router: http.Router<Text>) {
@@ -20,6 +22,8 @@ fn add_routes(edit router: http.Router<Text>) {
   contracts.add_routes(edit router)
   people.add_routes(edit router)
   seats.add_routes(edit router)
+  reviews.add_routes(edit router)
+  lists.add_routes(edit router)
   router.health("/healthz", () => true)
 }
 

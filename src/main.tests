@@ -1,6 +1,8 @@
+import json
 import server/db { Schema }
-import server/scenarios { anonymous }
+import server/scenarios { TestClient, anonymous }
 import server/test_db
+import ./findings { Holder }
 import ./scenes {
   add_buyer, add_lead, admin, assign, forge, leave, load, person, quill, seat, send, used,
 }
@@ -143,5 +145,79 @@ test "use that's sent twice is saved once, and a day can be taken back" {
 
     expect admin().delete("{path}/2027-02-02").status() == 204
     expect test_db.rows("select * from usage").size == 1
+  })
+}
+
+// ## Lists
+
+// Has a line for each seat in review 1 that the client can see.
+fn actions(client: TestClient, query: Str = "") -> List<Text> {
+  holders = json.decode<List<Holder>>(client.get("/reviews/1/people{query}").json_at("items"))
+  holders.flat_map(holder => holder.seats.map(finding => {
+    action = json.parse(json.encode(finding.suggestion)).at("action").text()
+    "{holder.person.id} {finding.contract_id} {action}"
+  }))
+}
+
+fn with_bank(scene: fn()) {
+  with_server(() => {
+    scenes.load_bank()
+    scene()
+  })
+}
+
+test "a window can't be backwards, or end after today" {
+  with_server(() => {
+    for (last_day, status) in [("2027-01-31", 400), ("2027-03-01", 201), ("2027-03-02", 400)] {
+      body = json.object().put("first_day", "2027-02-01").put("last_day", last_day).finish()
+      expect admin().post("/reviews", body).status() == status
+    }
+  })
+}
+
+test "each lead sees the suggestions for their own team, and procurement sees none" {
+  with_bank(() => {
+    cards = add_lead("cards")
+    expect actions(cards) == ["ann forge change_tier", "bo forge release_idle"]
+    expect actions(cards, "?team=rates") == []
+    expect actions(admin(), "?team=cards") == actions(cards)
+    expect actions(add_lead("rates"))
+      == ["cy forge release_duplicate", "cy quill keep", "di forge protected", "ed forge protected"]
+
+    expect add_buyer().get("/reviews/1/people").status() == 403
+    expect cards.get("/reviews/2/people").status() == 404
+  })
+}
+
+test "two tools for one job are listed, even if both are needed" {
+  with_bank(() => {
+    load("/contracts/forge/usage", [used("cy", "debug")])
+    expect actions(admin(), "?overlapping=true") == ["cy forge change_tier", "cy quill keep"]
+    expect admin().get("/reviews/1/people").json_at("items.2.seats.0.overlaps_with") == `["quill"]`
+
+    expect admin().put("/contracts/quill", quill.replace("editor", "wiki")).status() == 204
+    expect actions(admin(), "?overlapping=true") == []
+  })
+}
+
+test "use counts on the window's first and last days, and not outside it" {
+  with_bank(() => {
+    path = "/contracts/forge/usage"
+    load(path, [used("ann", "debug", "2026-11-30"), used("bo", "debug", "2027-03-01")])
+    expect actions(admin(), "?team=cards") == ["ann forge change_tier", "bo forge release_idle"]
+
+    load(path, [used("ann", "debug", "2026-12-01"), used("bo", "debug", "2027-02-28")])
+    expect actions(admin(), "?team=cards") == ["ann forge keep", "bo forge keep"]
+  })
+}
+
+test "a new seat or leave protects someone, even if it's loaded after the review opened" {
+  with_bank(() => {
+    reason = "items.1.seats.0.suggestion.reason"
+    expect assign("forge", [seat("bo", "pro", "2027-02-20")]).status() == 204
+    expect admin().get("/reviews/1/people").text_at(reason) == "new_seat"
+
+    load("/leave", [leave("bo", "2027-03-01", "2027-09-01")])
+    expect admin().get("/reviews/1/people").text_at(reason) == "on_leave"
   })
 }

@@ -86,3 +86,32 @@ pub fn assign(contract_id: Str, seats: [Text]) -> Reply {
 pub fn used(person_id: Str, feature: Str, day: Str = "2027-02-01") -> Text {
   json.object().put("person_id", person_id).put("feature", feature).put("day", day).finish()
 }
+
+// Opens review 1 of a small bank. Ann could do with a cheaper tier, Bo is idle, Cy holds two
+// editors, Di is new and Ed is on leave. One of Forge's six seats isn't assigned.
+pub fn load_bank() {
+  load_contracts()
+  load("/people", [
+    person("ann", "retail", "cards"),
+    person("bo", "retail", "cards"),
+    person("cy", "markets", "rates"),
+    person("di", "markets", "rates", started_on: "2027-02-15"),
+    person("ed", "markets", "rates"),
+  ])
+
+  load("/leave", [leave("ed", "2026-10-01", none)])
+  forge_seats = [
+    seat("ann", "pro"),
+    seat("bo", "pro"),
+    seat("cy", "basic"),
+    seat("di", "pro"),
+    seat("ed", "pro"),
+  ]
+
+  expect assign("forge", forge_seats).status() == 204
+  expect assign("quill", [seat("cy", "standard")]).status() == 204
+  load("/contracts/forge/usage", [used("ann", "edit"), used("cy", "edit")])
+  load("/contracts/quill/usage", [used("cy", "spell")])
+  review = admin().post("/reviews", `{"first_day":"2026-12-01","last_day":"2027-02-28"}`)
+  expect review.int_at("id") == 1
+}

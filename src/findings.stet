@@ -1,0 +1,118 @@
+// Gathers what's known about some people, and has the rules advise on their seats.
+import json { Json }
+import sql { Row }
+import time { Date }
+import server/db { Tx }
+import ./access
+import ./contracts { Contract }
+import ./names { Name }
+import ./people { Person }
+import ./reviews { Review }
+import ./rules/advice { Advice, Seat }
+import ./rules/overlap
+import ./rules/protection { Circumstances, Leave, Protection }
+
+pub type Suggestion =
+  | keep
+  | change_tier(NewTier)
+  | release_idle
+  | release_duplicate(Replacement)
+  | protected(Excuse)
+  | no_covering_tier
+
+pub Suggestion is Json { tag = :member("action") }
+
+pub data NewTier { tier: Text }
+pub data Replacement { covered_by: Text }
+pub data Excuse { reason: Protection }
+
+pub data Finding is Json {
+  contract_id: Text,
+  product: Text,
+  tier: Text,
+  features_used: List<Name>,
+  overlaps_with: List<Text>,
+  suggestion: Suggestion,
+}
+
+pub data Holder is Json { person: Person, seats: List<Finding> }
+
+data LeaveRow is Row { person_id: Text, leave: Leave }
+
+data SeatRow is Row {
+  person_id: Text,
+  contract_id: Text,
+  tier: Text,
+  assigned_on: Date?,
+  used: List<Name>,
+}
+
+// `catalog` is every contract, as this transaction sees them.
+pub fn about(edit tx: Tx, review: Review, catalog: [Contract], people: [Person]) -> List<Holder> {
+  (ids, window, today) = (people.map(person => person.id), review.window, time.date(Clock.now()))
+  leave = tx.all<LeaveRow>("select * from {access.leave_of(ids)}").group_by(row => row.person_id)
+  seats = tx.all<SeatRow>("""
+    select person_id, contract_id, tier, assigned_on, coalesce(features, '\{}') as used
+    from {access.seats_of(ids)}
+    left join (
+      select person_id, contract_id, array_agg(distinct feature) as features
+      from {access.usage_of(ids)}
+      where day between {window.first_day} and {window.last_day}
+      group by person_id, contract_id) recent using (person_id, contract_id)
+    order by contract_id
+    """)
+    .group_by(row => row.person_id)
+
+  people.map(person => {
+    own_leave = (leave.get(person.id) else []).map(row => row.leave)
+    circumstances = Circumstances { window, today, started_on: person.started_on, leave: own_leave }
+    Holder { person, seats: review_seats(seats.get(person.id) else [], catalog, circumstances) }
+  })
+}
+
+// `rows` are all the seats of one person.
+fn review_seats(rows: [SeatRow], catalog: [Contract], person: Circumstances) -> List<Finding> {
+  seats = rows.map(row => row.seat(catalog))
+  advice = overlap.advise(seats, person)
+  List.filled_by(rows.size, at => {
+    row = rows[at]
+    same_job = rows.filter(other => other.contract(catalog).job == seats[at].job)
+    Finding {
+      contract_id: row.contract_id,
+      product: row.contract(catalog).product,
+      tier: row.tier,
+      features_used: row.used,
+      overlaps_with: same_job.map(other => other.contract_id).filter(id => id != row.contract_id),
+      suggestion: by_name(advice[at], seats[at], rows),
+    }
+  })
+}
+
+fn SeatRow.contract(self, catalog: [Contract]) -> read Contract {
+  catalog.first_where(contract => contract.id == @contract_id)
+    else panic("a foreign key keeps a seat's contract")
+}
+
+fn SeatRow.seat(self, catalog: [Contract]) -> Seat {
+  contract = @contract(catalog)
+  held = contract.tier_position(@tier)
+  Seat {
+    job: contract.job,
+    tiers: contract.terms.tiers,
+    held,
+    assigned_on: @assigned_on,
+    used: @used,
+  }
+}
+
+// The rules know tiers and seats by position, and callers know them by name.
+fn by_name(advice: Advice, seat: Seat, rows: [SeatRow]) -> Suggestion {
+  match advice {
+    :use_tier(at) if at == seat.held => :keep
+    :use_tier(at) => :change_tier(NewTier { tier: seat.tiers[at].name })
+    :no_covering_tier => :no_covering_tier
+    :protected(reason) => :protected(Excuse { reason })
+    :idle => :release_idle
+    :duplicate(keeper) => :release_duplicate(Replacement { covered_by: rows[keeper].contract_id })
+  }
+}

@@ -1,0 +1,34 @@
+// The lists of people and suggestions that team leads work through.
+import server/db { Page, Tx }
+import server/http
+import server/owned
+import server/verbs { Verbs }
+import ./access { ListReader }
+import ./contracts
+import ./findings { Holder }
+import ./names { Name }
+import ./people { Person }
+import ./reviews
+
+pub fn add_routes(edit router: http.Router<Text>) {
+  router.query("GET /reviews/:id/people", list_holders)
+}
+
+data Filter is http.Query { team: Name? = none, overlapping: Bool = false }
+
+fn list_holders(
+  reader: ListReader,
+  edit tx: Tx,
+  id: Int,
+  filter: Filter,
+  paging: owned.Wanted<200>,
+) -> Page<Holder> {
+  review = reviews.find(edit tx, id)
+  var rows = access.people_seen_by(reader)
+  if filter.team is some(team) { rows = rows.where("team = {team}") }
+  if filter.overlapping { rows = access.with_overlapping_seats(rows) }
+
+  page = tx.page<Person>(rows, "id", paging.page())
+  catalog = contracts.all(edit tx)
+  Page { items: findings.about(edit tx, review, catalog, page.items), next: page.next }
+}
