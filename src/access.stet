@@ -24,6 +24,16 @@ pub type Admin = Staff<Text>
 pub type Buyer = verbs.HasRole<Text, 1>
 expect Int(Role.procurement) == 1
 
+pub check Lead { pub readonly account_id: Int, team: Text }
+
+pub Lead is verbs.Caller<Text> {
+  checks = ["lead"]
+  fn admit(take by: SignedIn<Text>, _given: (), edit tx: Tx) -> Lead {
+    account_id = by.id.to_int() else panic("sign_in gives an account's number")
+    Lead { account_id, team: team_led_by(by, edit tx) }
+  }
+}
+
 // A lead, or an administrator, who has no `team` and reads every list. Procurement sees only
 // totals, since a list says who is on leave.
 pub check ListReader { team: Text? }
@@ -119,6 +129,10 @@ pub fn people_seen_by(reader: ListReader) -> sql.Rows<People> {
   if reader.team is some(team) { everyone.where("team = {team}") } else { everyone }
 }
 
+pub fn team_of(lead: Lead) -> sql.Rows<People> {
+  People.rows().read_only().where("team = {lead.team}")
+}
+
 // Those of `people` who hold two tools for one job.
 pub fn with_overlapping_seats(people: sql.Rows<People>) -> sql.Rows<People> {
   people.where("""
@@ -148,3 +162,15 @@ Reviews is tables.Shared { name = "review" }
 
 pub fn reviews() -> sql.Rows<Reviews> { Reviews.rows().read_only() }
 pub fn editable_reviews(_: Admin) -> sql.Writable<Reviews, sql.Everyone> { Reviews.rows() }
+
+pub type Decisions {}
+Decisions is tables.Shared { name = "decision" }
+
+pub fn decisions_of(ids: [Code]) -> sql.Rows<Decisions> {
+  Decisions.rows().read_only().where("person_id = any({ids})")
+}
+
+// `ids` are of people in the lead's team.
+pub fn editable_decisions(_: Lead, ids: [Code]) -> sql.Writable<Decisions, sql.Everyone> {
+  Decisions.rows().restrict_to("person_id = any({ids})")
+}

@@ -10,7 +10,11 @@ pub const options = http.Options { max_body: 8 << 20, cpu: 5s }
 
 // The answer to a batch whose item at `index` is wrong.
 pub fn refusal(index: Int, reason: error.Sentence) -> error.Error {
-  error.with_field(error.bad_request(reason), "items[{index}]")
+  at_item(index, error.bad_request(reason))
+}
+
+pub fn at_item(index: Int, failure: error.Error) -> error.Error {
+  error.with_field(failure, "items[{index}]")
 }
 
 // Refuses a batch that has two items about one thing, since they may disagree.

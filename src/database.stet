@@ -95,5 +95,21 @@ pub Migrations is db.Schema {
           starter_days bigint not null)
         """,
     ),
+    db.step(
+      "create_decision",
+      """
+        create table decision (
+          review_id bigint not null references review,
+          person_id text not null references person,
+          contract_id text not null references contract on delete cascade,
+          tier text not null,
+          suggestion jsonb not null,
+          verdict text not null,
+          reason text,
+          decided_by bigint not null references account,
+          decided_at timestamptz not null,
+          primary key (review_id, person_id, contract_id, tier, suggestion))
+        """,
+    ),
   ]
 }

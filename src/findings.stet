@@ -5,12 +5,13 @@ import time { Date }
 import server/db { Tx }
 import ./access
 import ./contracts { Contract }
-import ./names { Name }
+import ./names { Code, Name }
 import ./people { Person }
 import ./reviews { Review }
 import ./rules/advice { Advice, Seat }
 import ./rules/overlap
 import ./rules/protection { Circumstances, Leave, Protection }
+import ./rules/verdicts { Verdict }
 
 pub type Suggestion =
   | keep
@@ -20,11 +21,38 @@ pub type Suggestion =
   | protected(Excuse)
   | no_covering_tier
 
-pub Suggestion is Json { tag = :member("action") }
+pub Suggestion is Json {
+  tag = :member("action")
+  is_saved = true
+}
+
+pub fn Suggestion.is_change(self) -> Bool {
+  match self {
+    :change_tier(_) | :release_idle | :release_duplicate(_) => true
+    :keep | :protected(_) | :no_covering_tier => false
+  }
+}
 
 pub data NewTier { tier: Text }
 pub data Replacement { covered_by: Text }
 pub data Excuse { reason: Protection }
+
+pub data Decision is Json, Row {
+  verdict: Verdict,
+  reason: Text?,
+  decided_by: Int,
+  decided_at: Moment,
+}
+
+// A decision only applies while the seat's tier and suggestion are those that the lead saw.
+pub data DecisionRow is Row {
+  review_id: Int,
+  person_id: Text,
+  contract_id: Text,
+  tier: Text,
+  suggestion: json.AsText<Suggestion>,
+  decision: Decision,
+}
 
 pub data Finding is Json {
   contract_id: Text,
@@ -33,6 +61,7 @@ pub data Finding is Json {
   features_used: List<Name>,
   overlaps_with: List<Text>,
   suggestion: Suggestion,
+  decision: Decision? = none,
 }
 
 pub data Holder is Json { person: Person, seats: List<Finding> }
@@ -63,11 +92,25 @@ pub fn about(edit tx: Tx, review: Review, catalog: [Contract], people: [Person])
     """)
     .group_by(row => row.person_id)
 
+  decisions = tx.all<DecisionRow>(
+    "select * from {access.decisions_of(ids)} where review_id = {review.id}"
+  ).group_by(row => row.person_id)
+
   people.map(person => {
     own_leave = (leave.get(person.id) else []).map(row => row.leave)
     circumstances = Circumstances { window, today, started_on: person.started_on, leave: own_leave }
-    Holder { person, seats: review_seats(seats.get(person.id) else [], catalog, circumstances) }
+    var found = review_seats(seats.get(person.id) else [], catalog, circumstances)
+    for edit finding in found {
+      finding.decision = decision_on(finding, decisions.get(person.id) else [])
+    }
+
+    Holder { person, seats: found }
   })
+}
+
+fn decision_on(finding: Finding, rows: [DecisionRow]) -> Decision? {
+  seen = (finding.contract_id, finding.tier, finding.suggestion)
+  rows.first_where(row => (row.contract_id, row.tier, row.suggestion.value) == seen)?.decision
 }
 
 // `rows` are all the seats of one person.

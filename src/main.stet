@@ -12,6 +12,7 @@ import ./access { Role }
 import ./accounts
 import ./contracts
 import ./database
+import ./decisions
 import ./lists
 import ./people
 import ./reviews
@@ -24,6 +25,7 @@ fn add_routes(edit router: http.Router<Text>) {
   seats.add_routes(edit router)
   reviews.add_routes(edit router)
   lists.add_routes(edit router)
+  decisions.add_routes(edit router)
   router.health("/healthz", () => true)
 }
 

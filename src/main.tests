@@ -1,10 +1,12 @@
 import json
+import tasks
 import server/db { Schema }
 import server/scenarios { TestClient, anonymous }
 import server/test_db
 import ./findings { Holder }
 import ./scenes {
-  add_buyer, add_lead, admin, assign, forge, leave, load, person, quill, seat, send, used,
+  add_buyer, add_lead, admin, answer, assign, decide, forge, leave, load, person, quill,
+  release_idle, seat, send, to_basic, used,
 }
 
 with scenarios
@@ -219,5 +221,85 @@ test "a new seat or leave protects someone, even if it's loaded after the review
 
     load("/leave", [leave("bo", "2027-03-01", "2027-09-01")])
     expect admin().get("/reviews/1/people").text_at(reason) == "on_leave"
+  })
+}
+
+// ## Decisions
+
+// Has a line for each seat that has a decision.
+fn verdicts(review_id: Int = 1) -> List<Text> {
+  holders = json.decode<List<Holder>>(admin().get("/reviews/{review_id}/people").json_at("items"))
+  holders.flat_map(holder => holder.seats.filter_map(finding => {
+    finding.decision.map(decision => "{holder.person.id} {decision.verdict.name}")
+  }))
+}
+
+test "a lead confirms, contests and changes their mind, in one review only" {
+  with_bank(() => {
+    lead = add_lead("cards")
+    answers = [answer("ann", to_basic, "confirmed"), answer("bo", release_idle, "contested")]
+    expect decide(lead, answers).status() == 204
+    expect verdicts() == ["ann confirmed", "bo contested"]
+
+    expect decide(lead, [answer("bo", release_idle, "confirmed")]).status() == 204
+    expect verdicts() == ["ann confirmed", "bo confirmed"]
+
+    next = admin().post("/reviews", `{"first_day":"2026-12-01","last_day":"2027-02-28"}`)
+    expect verdicts(next.int_at("id")) == []
+  })
+}
+
+test "only a person's own lead decides for them" {
+  with_bank(() => {
+    (answers, rates) = ([answer("ann", to_basic, "confirmed")], add_lead("rates"))
+    expect decide(rates, answers).status() == 404
+    for client in [admin(), add_buyer()] { expect decide(client, answers).status() == 403 }
+
+    load("/people", [person("ann", "markets", "rates")])
+    expect decide(add_lead("cards"), answers).status() == 404
+    expect verdicts() == []
+    expect decide(rates, answers).status() == 204
+  })
+}
+
+test "one bad answer refuses the whole batch" {
+  with_bank(() => {
+    (lead, good) = (add_lead("cards"), answer("ann", to_basic, "confirmed"))
+    no_reason = answer("bo", release_idle, "confirmed").replace("confirmed", "contested")
+    expect decide(lead, [good, no_reason]).status() == 400
+
+    load("/contracts/forge/usage", [used("bo", "debug")])
+    unchanged = decide(lead, [good, answer("bo", `{"action":"keep"}`, "confirmed")])
+    expect unchanged.text_at("code") == "nothing_to_decide"
+    expect verdicts() == []
+  })
+}
+
+test "a decision lapses if the suggestion or the tier changes, and not if they're loaded again" {
+  with_bank(() => {
+    (lead, answers) = (add_lead("cards"), [answer("bo", release_idle, "confirmed")])
+    expect decide(lead, answers).status() == 204
+    expect assign("forge", [seat("bo", "basic")]).status() == 204 and verdicts() == []
+    expect decide(lead, answers).text_at("code") == "suggestion_changed"
+    expect assign("forge", [seat("bo", "pro")]).status() == 204 and verdicts() == ["bo confirmed"]
+
+    load("/contracts/forge/usage", [used("bo", "edit")])
+    expect verdicts() == []
+    expect decide(lead, answers).text_at("code") == "suggestion_changed"
+  })
+}
+
+test "when two leads answer at once as leave is loaded, the leave wins and one answer stands" {
+  with_bank(() => {
+    (leads, said) = ([add_lead("cards"), add_lead("cards")], ["confirmed", "contested"])
+    statuses = tasks.map_index(4, at => match at {
+      0 | 1 => decide(leads[at], [answer("ann", to_basic, said[at])]).status()
+      2 => send("/leave", [leave("bo", "2027-01-01", none)]).status()
+      else => decide(leads[0], [answer("bo", release_idle, "confirmed")]).status()
+    })
+
+    expect statuses[..3] == [204, 204, 204] and statuses[3] is 204 | 409
+    expect verdicts() == ["ann confirmed"] or verdicts() == ["ann contested"]
+    expect actions(leads[0]) == ["ann forge change_tier", "bo forge protected"]
   })
 }

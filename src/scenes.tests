@@ -115,3 +115,23 @@ pub fn load_bank() {
   review = admin().post("/reviews", `{"first_day":"2026-12-01","last_day":"2027-02-28"}`)
   expect review.int_at("id") == 1
 }
+
+pub const to_basic: Str = `{"action":"change_tier","tier":"basic"}`
+pub const release_idle: Str = `{"action":"release_idle"}`
+
+// An answer about a Forge seat.
+pub fn answer(person_id: Str, suggestion: Str, verdict: Str, tier: Str = "pro") -> Text {
+  reason: Text? = if verdict == "contested" { "It's needed at year end." } else { none }
+  json.object()
+    .put("person_id", person_id)
+    .put("contract_id", "forge")
+    .put("tier", tier)
+    .put("suggestion", json.decode<json.Tree>(suggestion))
+    .put("verdict", verdict)
+    .put("reason", reason)
+    .finish()
+}
+
+pub fn decide(lead: TestClient, answers: [Text]) -> Reply {
+  lead.post("/reviews/1/decisions", batch_of(answers))
+}

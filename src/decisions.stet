@@ -1,0 +1,85 @@
+// Team leads confirm or contest the changes that are suggested for their own people.
+import error
+import json { Json }
+import server/db { Tx }
+import server/http
+import server/verbs { Verbs }
+import ./access { Lead }
+import ./batch { Batch }
+import ./contracts
+import ./findings { Decision, DecisionRow, Holder, Suggestion }
+import ./names { Code, Name }
+import ./people { Person }
+import ./reviews
+import ./rules/verdicts { Verdict }
+
+pub fn add_routes(edit router: http.Router<Text>) {
+  router.change("POST /reviews/:id/decisions", decide)
+}
+
+type Reason = Text
+  where not it.is_blank() and it.char_count() <= 2_000, "must have 1 to 2,000 characters"
+
+// `tier` and `suggestion` repeat what the lead's list showed.
+data Answer is Json {
+  person_id: Code,
+  contract_id: Code,
+  tier: Name,
+  suggestion: Suggestion,
+  verdict: Verdict,
+  reason: Reason? = none,
+}
+
+fn decide(lead: Lead, edit tx: Tx, id: Int, answers: Batch<Answer>) {
+  review = reviews.find(edit tx, id)
+  answers.check_distinct(answer => (answer.person_id, answer.contract_id))
+
+  named = answers.items.map(answer => answer.person_id)
+  members = tx.all<Person>("select * from {access.team_of(lead)} where id = any({named})")
+  catalog = contracts.all(edit tx)
+  found = findings.about(edit tx, review, catalog, members)
+  holders = Map.of(found, holder => (holder.person.id, holder))
+  for index, answer in answers.items {
+    check_answer(answer, holders) catch e { fail batch.at_item(index, e) }
+  }
+
+  rows = answers.items.map(answer => DecisionRow {
+    review_id: id,
+    person_id: answer.person_id,
+    contract_id: answer.contract_id,
+    tier: answer.tier,
+    suggestion: json.AsText(answer.suggestion),
+    decision: Decision {
+      verdict: answer.verdict,
+      reason: answer.reason,
+      decided_by: lead.account_id,
+      decided_at: Clock.now(),
+    },
+  })
+
+  _ = tx.insert_all(access.editable_decisions(lead, holders.keys()), rows, """
+    (review_id, person_id, contract_id, tier, suggestion) do update set
+      verdict = excluded.verdict, reason = excluded.reason, decided_by = excluded.decided_by,
+      decided_at = excluded.decided_at
+    """)
+}
+
+// Someone in another team gets the same 404 as someone who doesn't exist.
+fn check_answer(answer: Answer, team: Map<Code, Holder>) {
+  if answer.verdict == :contested and answer.reason is none {
+    fail error.bad_request("a contested change needs a reason")
+  }
+
+  missing = error.not_found("nobody in your team holds that seat")
+  holder = team.get(answer.person_id) else fail missing
+  finding =
+    holder.seats.first_where(seat => seat.contract_id == answer.contract_id) else fail missing
+
+  if finding.tier != answer.tier or finding.suggestion != answer.suggestion {
+    fail error.conflict("that isn't what the list shows now", code: "suggestion_changed")
+  }
+
+  if not finding.suggestion.is_change() {
+    fail error.conflict("no change is suggested for that seat", code: "nothing_to_decide")
+  }
+}
