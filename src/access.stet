@@ -133,6 +133,10 @@ pub fn team_of(lead: Lead) -> sql.Rows<People> {
   People.rows().read_only().where("team = {lead.team}")
 }
 
+// Procurement may be shown what these add up to, and never a row.
+pub fn people_for_totals(_: Buyer) -> sql.Rows<People> { People.rows().read_only() }
+pub fn usage_for_totals(_: Buyer) -> sql.Rows<Usage> { Usage.rows().read_only() }
+
 // Those of `people` who hold two tools for one job.
 pub fn with_overlapping_seats(people: sql.Rows<People>) -> sql.Rows<People> {
   people.where("""

@@ -11,7 +11,7 @@ import ./reviews { Review }
 import ./rules/advice { Advice, Seat }
 import ./rules/overlap
 import ./rules/protection { Circumstances, Leave, Protection }
-import ./rules/verdicts { Verdict }
+import ./rules/verdicts { Counting, Verdict }
 
 pub type Suggestion =
   | keep
@@ -62,6 +62,20 @@ pub data Finding is Json {
   overlaps_with: List<Text>,
   suggestion: Suggestion,
   decision: Decision? = none,
+}
+
+// The seat's tier after the renewal, or none if it's given up.
+pub fn Finding.renewed_tier(self, counting: Counting) -> Text? {
+  claim if @decision?.verdict == :contested { result == @tier }
+  claim if counting == :confirmed and @decision is none { result == @tier }
+  claim if not @suggestion.is_change() { result == @tier }
+
+  if not counting.includes(@decision?.verdict) { return @tier }
+  match @suggestion {
+    :change_tier(new) => new.tier
+    :release_idle | :release_duplicate(_) => none
+    :keep | :protected(_) | :no_covering_tier => @tier
+  }
 }
 
 pub data Holder is Json { person: Person, seats: List<Finding> }

@@ -16,6 +16,7 @@ import ./decisions
 import ./lists
 import ./people
 import ./reviews
+import ./savings
 import ./seats
 
 fn add_routes(edit router: http.Router<Text>) {
@@ -26,6 +27,7 @@ fn add_routes(edit router: http.Router<Text>) {
   reviews.add_routes(edit router)
   lists.add_routes(edit router)
   decisions.add_routes(edit router)
+  savings.add_routes(edit router)
   router.health("/healthz", () => true)
 }
 

@@ -303,3 +303,44 @@ test "when two leads answer at once as leave is loaded, the leave wins and one a
     expect actions(leads[0]) == ["ann forge change_tier", "bo forge protected"]
   })
 }
+
+// ## Savings
+
+test "procurement sees the savings by contract, department and month" {
+  with_bank(() => {
+    report = add_buyer().get("/reviews/1/savings")
+
+    // One basic seat and two pro seats are left, and that's too few for the discount.
+    expect report.json_at("contracts.0.tiers")
+      == `[{"name":"basic","old_seats":2,"new_seats":1},{"name":"pro","old_seats":4,"new_seats":2}]`
+    expect report.json_at("contracts.0.old_price.total") == "1080.00"
+    expect report.json_at("contracts.0.new_price.total") == "600.00"
+    expect report.json_at("contracts.0.discount_lost") == "60.00"
+    expect report.int_at("contracts.0.days_with_usage") == 1
+    expect report.json_at("saving") == "480.00"
+
+    expect report.json_at("by_department.0") == `{"department":"markets","saving":78.00}`
+    expect report.json_at("by_department.1") == `{"department":"retail","saving":312.00}`
+    expect report.json_at("by_department.2") == `{"department":null,"saving":90.00}`
+    expect report.text_at("by_month.0.month") == "2027-06"
+    expect report.json_at("by_month.0.by_department") == report.json_at("by_department")
+    expect report.json_at("by_month.1.saving") == "0.00"
+
+    expect add_lead("cards").get("/reviews/1/savings").status() == 403
+  })
+}
+
+test "a contested change saves nothing, and a pending one isn't counted as confirmed" {
+  with_bank(() => {
+    confirmed = "/reviews/1/savings?counting=confirmed"
+    expect admin().get(confirmed).json_at("saving") == "90.00"
+
+    answers = [answer("ann", to_basic, "confirmed"), answer("bo", release_idle, "contested")]
+    expect decide(add_lead("cards"), answers).status() == 204
+    expect admin().get(confirmed).json_at("saving") == "225.00"
+
+    report = admin().get("/reviews/1/savings")
+    expect report.json_at("saving") == "230.00"
+    expect report.json_at("contracts.0.changes") == `{"pending":1,"confirmed":1,"contested":1}`
+  })
+}
