@@ -1,5 +1,6 @@
 import json
 import tasks
+import server/access_test { Customer }
 import server/db { Schema }
 import server/scenarios { TestClient, anonymous }
 import server/test_db
@@ -343,4 +344,61 @@ test "a contested change saves nothing, and a pending one isn't counted as confi
     expect report.json_at("saving") == "230.00"
     expect report.json_at("contracts.0.changes") == `{"pending":1,"confirmed":1,"contested":1}`
   })
+}
+
+// ## Faults and access
+
+test "whatever fails while seats are replaced, the list is the old one or the new one" {
+  set_time_limit(5m)
+  with_server(() => {
+    load_ann_and_bo()
+    (before, after) = ([seat("ann", "pro")], [seat("ann", "basic"), seat("bo", "pro")])
+    expect assign("forge", before).status() == 204
+
+    reply = simulate(() => assign("forge", after))
+    saved = admin().get("/contracts/forge/seats").json_at("items")
+    expect saved == `[{"person_id":"ann","tier":"basic"},{"person_id":"bo","tier":"pro"}]`
+      or (saved == `[{"person_id":"ann","tier":"pro"}]` and reply.end is not :status(204))
+  })
+}
+
+// A team with a contract of its own, and one idle person whose seat the lead has contested.
+fn set_up_team(name: Str) -> Customer {
+  (lead, buyer, id) = (add_lead(name), add_buyer(), "{name}-developer")
+  expect admin().put("/contracts/{name}", forge).status() == 204
+  spare = forge.replace("minimum_seats", "minimum_spend")
+  expect admin().put("/contracts/{name}-spare", spare).status() == 204
+  expect admin().delete("/contracts/{name}-spare").status() == 204
+  expect admin().post("/accounts", `{"name":"Al","role":"admin"}`).status() == 201
+
+  load("/people", [person(id, "retail", name), person("{name}-tester", "retail", name)])
+  load("/leave", [leave(id, "2026-01-01", "2026-01-02")])
+  expect assign(name, [seat(id, "pro")]).status() == 204
+  load("/contracts/{name}/usage", [used(id, "edit", "2026-01-05")])
+
+  expect decide(lead, [answer(id, release_idle, "contested").replace("forge", name)]).status()
+    == 204
+  _ = lead.get("/reviews/1/people?after={lead.get("/reviews/1/people?limit=1").text_at("next")}")
+  Customer {
+    people: [lead],
+    staff: [admin(), buyer],
+    staff_only: [
+      "/accounts/*", "/contracts/*", "/people", "/leave/*", "POST /reviews", "/reviews/:id/savings",
+    ],
+    never_sees: [([buyer], "select id, name from person")],
+    refused: [(buyer, "POST PUT DELETE /*")],
+  }
+}
+
+fn with_review(scene: fn()) {
+  with_server(() => {
+    scenes.open_review()
+    scene()
+  })
+}
+
+// This finds each route by itself, including any that's added later.
+test "each route keeps teams apart, and people from procurement" {
+  set_time_limit(5m)
+  access_test.run(with_review, set_up_team, [:shared("GET /reviews")], read_rows: test_db.rows)
 }

@@ -112,6 +112,10 @@ pub fn load_bank() {
   expect assign("quill", [seat("cy", "standard")]).status() == 204
   load("/contracts/forge/usage", [used("ann", "edit"), used("cy", "edit")])
   load("/contracts/quill/usage", [used("cy", "spell")])
+  open_review()
+}
+
+pub fn open_review() {
   review = admin().post("/reviews", `{"first_day":"2026-12-01","last_day":"2027-02-28"}`)
   expect review.int_at("id") == 1
 }
