@@ -1,0 +1,237 @@
+#!/usr/bin/env python3
+"""Loads a generated bank into the built server, and checks every suggestion and every cent against
+a plain model. To time a larger bank, pass its number of people and the days that each one works."""
+import json
+import os
+import random
+import subprocess
+import sys
+import time
+import urllib.error
+import urllib.request
+from collections import Counter, defaultdict
+from datetime import date, timedelta
+from decimal import ROUND_HALF_UP, Decimal
+
+PEOPLE, ACTIVE_DAYS = map(int, sys.argv[1:] or [3_000, 3])
+ADMIN = "a token that only this script uses"
+FEATURES = ["edit", "search", "debug", "profile", "audit"]
+TODAY = date.today()
+FIRST_DAY, LAST_DAY = str(TODAY - timedelta(91)), str(TODAY - timedelta(2))
+USES_PER_BATCH = 120_000  # Nearly the largest body that's allowed.
+
+rng = random.Random(1)
+slowest = defaultdict(float)
+
+
+def call(method, path, body=None, token=ADMIN):
+    data = None if body is None else json.dumps(body, separators=",:", default=float).encode()
+    headers = {"Authorization": f"Bearer {token}", "Content-Type": "application/json"}
+    request = urllib.request.Request(os.environ["URL"] + path, data, headers, method=method)
+    began = time.monotonic()
+    try:
+        reply = urllib.request.urlopen(request, timeout=60).read()
+    except urllib.error.HTTPError as error:
+        sys.exit(f"{method} {path}: {error.code} {error.read()}")
+
+    kind = f"{method} {path.split('?')[0].split('/')[-1].rstrip('0123456789')}"
+    slowest[kind] = max(slowest[kind], time.monotonic() - began)
+    return json.loads(reply, parse_float=Decimal) if reply else None
+
+
+def days_ago(days):
+    return str(TODAY - timedelta(days))
+
+
+def make_contract(number, assignments):
+    held = Counter(assignment["tier"] for assignment in assignments)
+    tiers = [
+        {
+            "name": f"tier{rank}",
+            "price": Decimal(rng.randrange(5_000, 15_000) * (rank + 1)) / 100,
+            "seats": held[f"tier{rank}"] + rng.randrange(20),
+            "features": FEATURES[: rank + 2],
+        }
+        for rank in range(3)
+    ]
+    terms = {
+        "tiers": tiers,
+        "minimum_seats": len(assignments) * number // 5,
+        "minimum_spend": 150 * len(assignments) if number == 1 else 0,
+        "discounts": [
+            {"from_seats": len(assignments) // 2, "percent": Decimal("7.25")},
+            {"from_seats": len(assignments), "percent": Decimal("12.5")},
+        ],
+    }
+    renews_on = f"2030-0{number % 4 + 1}-15"
+    return {"product": "Tool", "job": f"job{number // 3}", "renews_on": renews_on, "terms": terms}
+
+
+class Bank:
+    """Makes up a bank, sends it to the server, and remembers what it sent."""
+
+    def __init__(self):
+        self.people, self.contracts, self.held, self.used = {}, {}, {}, defaultdict(set)
+        self.protected = set()
+        self.load_people()
+        for number in range(6):
+            self.load_contract(number)
+
+    def load_people(self):
+        leave = []
+        for number in range(PEOPLE):
+            id, started_on = f"p{number}", days_ago(rng.randrange(2_000))
+            self.people[id] = {
+                "id": id,
+                "name": f"Person {number}",
+                "department": f"department{number % 7}",
+                "team": f"team{number // 100}",
+                "started_on": started_on,
+            }
+            if started_on >= FIRST_DAY:
+                self.protected.add(id)
+            if rng.random() < 0.1:
+                last_day = days_ago(rng.randrange(200))
+                leave.append({"person_id": id, "first_day": days_ago(200), "last_day": last_day})
+                if last_day >= FIRST_DAY:
+                    self.protected.add(id)
+
+        call("POST", "/people", {"items": list(self.people.values())})
+        call("POST", "/leave", {"items": leave})
+
+    def load_contract(self, number):
+        id, assignments, uses = f"tool{number}", [], []
+        for person in rng.sample(list(self.people), PEOPLE // 2):
+            self.held[person, id] = f"tier{rng.randrange(3)}"
+            assignments.append({"person_id": person, "tier": self.held[person, id]})
+            habits = FEATURES[: rng.choice([0, 1, 2, 2, 2, 3, 3, 4, 5])]
+            for _ in range(ACTIVE_DAYS if habits else 0):
+                day, feature = days_ago(rng.randrange(120)), rng.choice(habits)
+                uses.append({"person_id": person, "day": day, "feature": feature})
+                if FIRST_DAY <= day <= LAST_DAY:
+                    self.used[person, id].add(feature)
+
+        self.contracts[id] = make_contract(number, assignments)
+        call("PUT", f"/contracts/{id}", self.contracts[id])
+        call("PUT", f"/contracts/{id}/seats", {"items": assignments})
+        for at in range(0, len(uses), USES_PER_BATCH):
+            call("POST", f"/contracts/{id}/usage", {"items": uses[at : at + USES_PER_BATCH]})
+
+
+def read_list(token=ADMIN):
+    after = ""
+    while after is not None:
+        page = call("GET", f"/reviews/1/people?after={after}", token=token)
+        yield from page["items"]
+        after = page.get("next")
+
+
+def is_change(seat):
+    return seat["suggestion"]["action"] in ("change_tier", "release_idle", "release_duplicate")
+
+
+def answer_lists():
+    """Has a few leads decide at random. Returns their verdicts by person and contract."""
+    verdicts = {}
+    for team in ["team0", "team1", "team2"]:
+        account = call("POST", "/accounts", {"name": "Lead", "role": "lead", "team": team})
+        token = call("POST", f"/accounts/{account['id']}/token")["token"]
+        answers = []
+        for holder in read_list(token):
+            for seat in filter(is_change, holder["seats"]):
+                person, verdict = holder["person"]["id"], rng.choice(["confirmed", "contested"])
+                verdicts[person, seat["contract_id"]] = verdict
+                shown = {name: seat[name] for name in ("contract_id", "tier", "suggestion")}
+                answers.append({**shown, "person_id": person, "verdict": verdict, "reason": "Why"})
+        call("POST", "/reviews/1/decisions", {"items": answers}, token)
+    return verdicts
+
+
+def check_suggestions(bank, person, seats):
+    work = defaultdict(set)
+    for seat in seats:
+        id = seat["contract_id"]
+        work[seat["suggestion"].get("covered_by", id)] |= bank.used[person, id]
+
+    for seat in seats:
+        id, action = seat["contract_id"], seat["suggestion"]["action"]
+        tiers = bank.contracts[id]["terms"]["tiers"]
+        covering = {t["name"]: t["price"] for t in tiers if work[id] <= set(t["features"])}
+        if not bank.used[person, id]:
+            assert action == ("protected" if person in bank.protected else "release_idle"), seat
+            assert not work[id], seat
+        elif action == "release_duplicate":
+            assert not work[id], seat
+        elif not covering:
+            assert action == "no_covering_tier", seat
+        else:
+            assert action in ("keep", "change_tier"), seat
+            chosen = seat["suggestion"].get("tier", bank.held[person, id])
+            assert covering[chosen] == min(covering.values()), seat
+
+
+def price(terms, seats_by_tier):
+    bill = [tier["price"] for tier in terms["tiers"] for _ in range(seats_by_tier[tier["name"]])]
+    while len(bill) < terms["minimum_seats"]:
+        bill.append(min(tier["price"] for tier in terms["tiers"]))
+    reached = [offer["percent"] for offer in terms["discounts"] if len(bill) >= offer["from_seats"]]
+    discount = (sum(bill) * max(reached, default=0) / 100).quantize(Decimal("0.01"), ROUND_HALF_UP)
+    return max(sum(bill) - discount, terms["minimum_spend"])
+
+
+def check_savings(bank, seats, counting, is_counted):
+    renewed = defaultdict(Counter)
+    for (person, id), seat in seats.items():
+        happens = is_change(seat) and is_counted((person, id))
+        renewed[id][seat["suggestion"].get("tier") if happens else bank.held[person, id]] += 1
+
+    by_contract, by_month = {}, Counter()
+    for id, contract in bank.contracts.items():
+        terms = contract["terms"]
+        bought = {tier["name"]: tier["seats"] for tier in terms["tiers"]}
+        by_contract[id] = price(terms, bought) - price(terms, renewed[id])
+        by_month[contract["renews_on"][:7]] += by_contract[id]
+
+    report = call("GET", f"/reviews/1/savings?counting={counting}")
+    assert {line["id"]: line["saving"] for line in report["contracts"]} == by_contract
+    assert {line["month"]: line["saving"] for line in report["by_month"]} == by_month
+    assert sum(line["saving"] for line in report["by_department"]) == sum(by_contract.values())
+    assert report["saving"] == sum(by_contract.values())
+
+
+def review_bank():
+    bank = Bank()
+    call("POST", "/reviews", {"first_day": FIRST_DAY, "last_day": LAST_DAY})
+    verdicts, seats = answer_lists(), {}
+    for holder in read_list():
+        person = holder["person"]["id"]
+        check_suggestions(bank, person, holder["seats"])
+        seats.update({(person, seat["contract_id"]): seat for seat in holder["seats"]})
+
+    assert seats.keys() == bank.held.keys()
+    assert len({seat["suggestion"]["action"] for seat in seats.values()}) == 6
+    overlapping = call("GET", "/reviews/1/people?overlapping=true")["items"]
+    assert all(any(seat["overlaps_with"] for seat in holder["seats"]) for holder in overlapping)
+
+    check_savings(bank, seats, "uncontested", lambda seat: verdicts.get(seat) != "contested")
+    check_savings(bank, seats, "confirmed", lambda seat: verdicts.get(seat) == "confirmed")
+
+
+def wait_until_ready():
+    for _ in range(300):
+        try:
+            return urllib.request.urlopen(os.environ["URL"] + "/healthz", timeout=5)
+        except OSError:
+            time.sleep(0.1)
+    sys.exit("the server didn't start")
+
+
+server = subprocess.Popen([os.environ["PROGRAM"]], env={**os.environ, "ADMIN_TOKEN": ADMIN})
+try:
+    wait_until_ready()
+    review_bank()
+finally:
+    server.terminate()
+    server.wait()
+    for kind, seconds in slowest.items():
+        print(f"{seconds:6.2f} s  {kind}")
