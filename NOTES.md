@@ -15,3 +15,33 @@
 5. The savings by department and by renewal month add up to those of the contracts, to the cent.
 6. A change that I contested is never counted as a saving, and my confirmation only counts for the change that I saw.
 7. No other team's lead sees or decides my team's list.
+
+## Other rules
+Prices
+- All amounts are in one currency, and a contract is renewed on the terms that it has now.
+- The old price is worked out from the seats that are paid for. The new one drops those that nobody holds, and adds any that are held but weren't paid for.
+- Seats short of the minimum are billed at the cheapest tier, and count toward a discount.
+- A discount goes by the contract's billed seats and applies to all of them. It's rounded once, to the nearest cent, and half a cent goes up. The minimum spend applies after it.
+- `discount_lost` is how much more would have come off the new list price at the old rate.
+
+Departments
+- The line whose department is null is the saving from paying for just the seats that are held. It's taken first, and needs no confirmation.
+- Each department gets what its changes free at list prices. What discounts and minimums add or take away is shared in proportion to the sizes of those amounts.
+
+Suggestions
+- Of tiers at the same price, the one that's held wins, and then the first by name.
+- A seat that was assigned after the window began is never idle.
+- New starters and people on leave still get suggestions for the seats that they did use.
+- A tool only replaces another if both are in use, the tier that's held covers the work of both, and that saves money at list prices. With three or more tools, the pair that saves most is merged first.
+- Use of a feature that no tier lists still counts as use. Use by someone who has no seat is kept, and counts once they have one.
+- People aren't deleted. Take someone who has left off the lists of seats.
+
+Decisions and access
+- A decision belongs to one review, and applies while the seat's tier and suggestion are those that the lead saw. The latest answer stands.
+- A person's current team says which leads see and decide for them. Administrators see every list, but can't decide.
+- Procurement never sees a person, and leads never see prices.
+
+Loading
+- Days are in UTC, and a review's window can't end after today.
+- A contract has 1 to 20 tiers. Each has up to 1,000,000 seats, at up to 1,000,000.00 a seat. More seats can't get a smaller discount.
+- A tier or a contract can't be removed while anyone holds it. A deleted contract takes its use and decisions with it.
