@@ -86,4 +86,4 @@ The proofs start from facts that have already been gathered. These are only test
 
 The database checks on every write that a seat's person and tier exist, and that nobody holds two seats in one contract.
 
-With 20,000 people, 60,000 seats and 3 million records of use, the savings report took under 3 seconds on four cores.
+With 20,000 people, 60,000 seats and 3 million records of use, the savings report took about 3 seconds on four cores.

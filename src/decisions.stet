@@ -14,7 +14,7 @@ import ./reviews
 import ./rules/verdicts { Verdict }
 
 pub fn add_routes(edit router: http.Router<Text>) {
-  router.change("POST /reviews/:id/decisions", decide)
+  router.with(findings.options, group => group.change("POST /reviews/:id/decisions", decide))
 }
 
 type Reason = Text

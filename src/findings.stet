@@ -3,6 +3,7 @@ import json { Json }
 import sql { Row }
 import time { Date }
 import server/db { Tx }
+import server/http
 import ./access
 import ./contracts { Contract }
 import ./names { Code, Name }
@@ -89,6 +90,9 @@ data SeatRow is Row {
   assigned_on: Date?,
   used: List<Name>,
 }
+
+// For the routes that call `about`, which is slow for people who have many overlapping tools.
+pub const options = http.Options { cpu: 20s }
 
 // `catalog` is every contract, as this transaction sees them.
 pub fn about(edit tx: Tx, review: Review, catalog: [Contract], people: [Person]) -> List<Holder> {

@@ -11,7 +11,7 @@ import ./people { Person }
 import ./reviews
 
 pub fn add_routes(edit router: http.Router<Text>) {
-  router.query("GET /reviews/:id/people", list_holders)
+  router.with(findings.options, group => group.query("GET /reviews/:id/people", list_holders))
 }
 
 data Filter is http.Query { team: Name? = none, overlapping: Bool = false }

@@ -18,7 +18,7 @@ import ./rules/totals { MonthTotal, Renewal }
 import ./rules/verdicts { Counting }
 
 pub fn add_routes(edit router: http.Router<Text>) {
-  router.with(http.Options { cpu: 5s }, group => group.query("GET /reviews/:id/savings", report))
+  router.with(findings.options, group => group.query("GET /reviews/:id/savings", report))
 }
 
 data Request is http.Query { counting: Counting = :uncontested }
@@ -87,7 +87,8 @@ fn report(buyer: Buyer, edit tx: Tx, id: Int, request: Request) -> Report {
 // What becomes of one contract's seats.
 data Tally { contract: Contract, holdings: List<Holding> = [], progress: Progress = Progress {} }
 
-const people_at_once = 1_000
+// Other requests get a turn each time that this many people have been reviewed.
+const people_at_once = 200
 
 // Returns a tally for each contract's id.
 fn tally_seats(

@@ -217,6 +217,29 @@ def review_bank():
     check_savings(bank, seats, "confirmed", lambda seat: verdicts.get(seat) == "confirmed")
 
 
+def review_wide_catalog():
+    """A full page of people who each use 50 features of six overlapping tools with 20 tiers."""
+    people, features = [f"p{n}" for n in range(200)], [f"feature{n}" for n in range(300)]
+    person = {"name": "Busy", "department": "wide", "team": "wide", "started_on": "2020-01-01"}
+    tiers = [
+        {"name": f"t{n}", "price": 999_980 + n, "seats": 1_000_000, "features": features[: 15 * n]}
+        for n in range(1, 21)
+    ]
+    contract = {"product": "W", "job": "wide", "renews_on": "9999-12-31", "terms": {"tiers": tiers}}
+    seats = [{"person_id": id, "tier": "t20"} for id in people]
+    uses = [{"person_id": id, "day": LAST_DAY, "feature": f} for id in people for f in features[::6]]
+
+    call("POST", "/people", {"items": [{**person, "id": id} for id in people]})
+    for number in range(6):
+        call("PUT", f"/contracts/wide{number}", contract)
+        call("PUT", f"/contracts/wide{number}/seats", {"items": seats})
+        call("POST", f"/contracts/wide{number}/usage", {"items": uses})
+
+    assert len(call("GET", "/reviews/1/people?team=wide")["items"]) == 200
+    lines = call("GET", "/reviews/1/savings")["contracts"]
+    assert sum(line["new_price"]["seats"] for line in lines if line["product"] == "W") == 200
+
+
 def wait_until_ready():
     for _ in range(300):
         try:
@@ -230,6 +253,7 @@ server = subprocess.Popen([os.environ["PROGRAM"]], env={**os.environ, "ADMIN_TOK
 try:
     wait_until_ready()
     review_bank()
+    review_wide_catalog()
 finally:
     server.terminate()
     server.wait()

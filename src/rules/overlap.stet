@@ -103,6 +103,7 @@ fn best_merge(seats: [Seat], keepers: [Size]) -> (Size, Size)? {
   claim if result is some((spare, keeper)) { can_merge(seats, keepers, spare, keeper) }
 
   working = List.filled_by(seats.size, at => with_work(seats, keepers, at))
+  prices = working.map(seat => advised_price(seat))
   var best: (Size, Size)? = none, best_saving: Money = 0
   for spare in 0..seats.size {
     invariant if best is some(pair) { can_merge(seats, keepers, pair.0, pair.1) }
@@ -111,7 +112,9 @@ fn best_merge(seats: [Seat], keepers: [Size]) -> (Size, Size)? {
       invariant if best is some(pair) { can_merge(seats, keepers, pair.0, pair.1) }
 
       if spare == keeper or keepers[spare] != spare or keepers[keeper] != keeper { continue }
-      if merge_saving(working[spare], working[keeper]) is some(saving) and saving > best_saving {
+      merged = merged_price(working[spare], working[keeper]) else continue
+      saving = prices[spare] + prices[keeper] - merged
+      if saving > best_saving {
         best = (spare, keeper)
         best_saving = saving
       }
@@ -121,14 +124,14 @@ fn best_merge(seats: [Seat], keepers: [Size]) -> (Size, Size)? {
   best
 }
 
-// What it saves at list prices to do both seats' work with `keeper`, if that can do it.
-fn merge_saving(spare: Seat, keeper: Seat) -> Money? {
+// The list price of doing both seats' work with `keeper`, if that can do it.
+fn merged_price(spare: Seat, keeper: Seat) -> Money? {
   claim (result is not none) == can_replace(keeper, spare)
 
   if spare.job != keeper.job or spare.used.is_empty() or keeper.used.is_empty() { return none }
-  merged = Seat { ..keeper, used: keeper.used + spare.used }
+  merged = Seat { ..keeper, used: union(keeper.used, spare.used) }
   if not covers(keeper.tiers[keeper.held], merged.used) { return none }
-  advised_price(spare) + advised_price(keeper) - advised_price(merged)
+  advised_price(merged)
 }
 
 fn advised_price(seat: Seat) -> Money { seat.tiers[seat.cheapest_tier() else seat.held].price }
@@ -148,8 +151,17 @@ fn with_work(seats: [Seat], keepers: [Size], keeper: Size) -> Seat {
 
   var used = List<Name>()
   for at, seat in seats {
-    if keepers[at] == keeper { used.extend(seat.used) }
+    if keepers[at] == keeper { used = union(used, seat.used) }
   }
 
   Seat { ..seats[keeper], used }
+}
+
+fn union(take features: List<Name>, more: [Name]) -> List<Name> {
+  claim every feature: Name {
+    result.has(feature) == ((old features).has(feature) or more.has(feature))
+  }
+
+  for feature in more { features.push_unique(feature) }
+  features
 }
