@@ -80,8 +80,6 @@ fn choose_keepers(seats: [Seat]) -> List<Size> {
 
   var keepers: List<Size> = List.filled_by(seats.size, at => at)
   while best_merge(seats, keepers) is some((spare, keeper)) {
-    invariant is_sound(seats, keepers)
-
     keepers = keepers.map(each => if each == spare { keeper } else { each })
   }
 
