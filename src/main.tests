@@ -53,6 +53,7 @@ test "a contract is loaded, priced, replaced and deleted" {
     listing = buyer.get("/contracts")
     expect listing.json_at("items.0.contract.terms") == listing.json_at("items.1.contract.terms")
 
+    expect buyer.delete("/contracts/forge").status() == 403
     expect admin().delete("/contracts/forge").status() == 204
     expect admin().delete("/contracts/forge").status() == 404
     expect buyer.get("/contracts").int_at("items.size") == 1
