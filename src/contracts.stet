@@ -19,9 +19,19 @@ pub fn add_routes(edit router: http.Router<Text>) {
 
 // Contracts that have the same `job`, such as "editor", overlap.
 pub data Contract is Json { id: Text, product: Text, job: Text, renews_on: Date, terms: Terms }
+  where has_distinct_names(terms.tiers)
+
+// A primary key sees to this. The proofs need it, since a suggestion gives its tier by name.
+fn has_distinct_names(tiers: [Tier]) -> Bool {
+  every at in 0..tiers.size {
+    every earlier in 0..at { tiers[earlier].name != tiers[at].name }
+  }
+}
 
 // `name` is that of a tier that a seat holds, or that the rules chose for one.
 pub fn Contract.tier_position(self, name: Str) -> Size {
+  claim result < @terms.tiers.size and @terms.tiers[result].name == name
+
   @terms.tiers.find_where(tier => tier.name == name) else panic("a foreign key keeps a seat's tier")
 }
 

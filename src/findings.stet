@@ -1,4 +1,6 @@
 // Gathers what's known about some people, and has the rules advise on their seats.
+part suggestions
+
 import json { Json }
 import sql { Row }
 import time { Date }
@@ -9,9 +11,10 @@ import ./contracts { Contract }
 import ./names { Code, Name }
 import ./people { Person }
 import ./reviews { Review }
-import ./rules/advice { Advice, Seat }
+import ./rules/advice { Advice, Seat, has_all }
 import ./rules/overlap
-import ./rules/protection { Circumstances, Leave, Protection }
+import ./rules/protection { Circumstances, Leave, Protection, is_new_or_away }
+import ./rules/terms { Tier }
 import ./rules/verdicts { Counting, Verdict }
 
 pub type Suggestion =
@@ -129,51 +132,4 @@ pub fn about(edit tx: Tx, review: Review, catalog: [Contract], people: [Person])
 fn decision_on(finding: Finding, rows: [DecisionRow]) -> Decision? {
   seen = (finding.contract_id, finding.tier, finding.suggestion)
   rows.first_where(row => (row.contract_id, row.tier, row.suggestion.value) == seen)?.decision
-}
-
-// `rows` are all the seats of one person.
-fn review_seats(rows: [SeatRow], catalog: [Contract], person: Circumstances) -> List<Finding> {
-  seats = rows.map(row => row.seat(catalog))
-  advice = overlap.advise(seats, person)
-  List.filled_by(rows.size, at => {
-    row = rows[at]
-    same_job = rows.filter(other => other.contract(catalog).job == seats[at].job)
-    Finding {
-      contract_id: row.contract_id,
-      product: row.contract(catalog).product,
-      tier: row.tier,
-      features_used: row.used,
-      overlaps_with: same_job.map(other => other.contract_id).filter(id => id != row.contract_id),
-      suggestion: by_name(advice[at], seats[at], rows),
-    }
-  })
-}
-
-fn SeatRow.contract(self, catalog: [Contract]) -> read Contract {
-  catalog.first_where(contract => contract.id == @contract_id)
-    else panic("a foreign key keeps a seat's contract")
-}
-
-fn SeatRow.seat(self, catalog: [Contract]) -> Seat {
-  contract = @contract(catalog)
-  held = contract.tier_position(@tier)
-  Seat {
-    job: contract.job,
-    tiers: contract.terms.tiers,
-    held,
-    assigned_on: @assigned_on,
-    used: @used,
-  }
-}
-
-// The rules know tiers and seats by position, and callers know them by name.
-fn by_name(advice: Advice, seat: Seat, rows: [SeatRow]) -> Suggestion {
-  match advice {
-    :use_tier(at) if at == seat.held => :keep
-    :use_tier(at) => :change_tier(NewTier { tier: seat.tiers[at].name })
-    :no_covering_tier => :no_covering_tier
-    :protected(reason) => :protected(Excuse { reason })
-    :idle => :release_idle
-    :duplicate(keeper) => :release_duplicate(Replacement { covered_by: rows[keeper].contract_id })
-  }
 }

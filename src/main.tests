@@ -204,6 +204,14 @@ test "two tools for one job are listed, even if both are needed" {
   })
 }
 
+test "of two cheaper tiers at one price, the first by name is suggested" {
+  with_bank(() => {
+    lite = `"tiers":[{"name":"lite","price":100,"seats":0,"features":["edit"]},`
+    expect admin().put("/contracts/forge", forge.replace(`"tiers":[`, lite)).status() == 204
+    expect admin().get("/reviews/1/people").json_at("items.0.seats.0.suggestion") == to_basic
+  })
+}
+
 test "use counts on the window's first and last days, and not outside it" {
   with_bank(() => {
     path = "/contracts/forge/usage"

@@ -38,6 +38,10 @@ pub fn advise(seats: [Seat], person: Circumstances) -> List<Advice> {
     (result[at] is :idle | :protected(_)) == seat.used.is_empty()
   }
 
+  claim every at, seat in seats {
+    (result[at] is :idle) == (seat.used.is_empty() and person.protection(seat.assigned_on) is none)
+  }
+
   claim if is_new_or_away(person) {
     every advice in result { advice is not :idle }
   }
@@ -49,7 +53,7 @@ pub fn advise(seats: [Seat], person: Circumstances) -> List<Advice> {
   })
 }
 
-spec fn does_all_work(tier: Tier, seats: [Seat], advice: [Advice], keeper: Int) -> Bool {
+pub spec fn does_all_work(tier: Tier, seats: [Seat], advice: [Advice], keeper: Int) -> Bool {
   every at, seat in seats {
     if at == keeper or (advice.get(at) is some(:duplicate(its_keeper)) and its_keeper == keeper) {
       has_all(tier, seat.used)
