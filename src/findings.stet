@@ -13,7 +13,7 @@ import ./people { Person }
 import ./reviews { Review }
 import ./rules/advice { Advice, Seat, has_all }
 import ./rules/overlap
-import ./rules/protection { Circumstances, Leave, Protection, is_new_or_away }
+import ./rules/protection { Circumstances, Leave, Protection, Window, is_new_or_away }
 import ./rules/terms { Tier }
 import ./rules/verdicts { Counting, Verdict }
 
@@ -31,6 +31,8 @@ pub Suggestion is Json {
 }
 
 pub fn Suggestion.is_change(self) -> Bool {
+  claim result == (self is not :keep | :protected(_) | :no_covering_tier)
+
   match self {
     :change_tier(_) | :release_idle | :release_duplicate(_) => true
     :keep | :protected(_) | :no_covering_tier => false
@@ -74,6 +76,12 @@ pub fn Finding.renewed_tier(self, counting: Counting) -> Text? {
   claim if counting == :confirmed and @decision is none { result == @tier }
   claim if not @suggestion.is_change() { result == @tier }
 
+  // Every other change is made, just as it was suggested.
+  spec is_counted =
+    @decision?.verdict == :confirmed or (@decision is none and counting == :uncontested)
+  claim if is_counted and @suggestion is :change_tier(new) { result == new.tier }
+  claim (result is none) == (is_counted and @suggestion is :release_idle | :release_duplicate(_))
+
   if not counting.includes(@decision?.verdict) { return @tier }
   match @suggestion {
     :change_tier(new) => new.tier
@@ -94,42 +102,141 @@ data SeatRow is Row {
   used: List<Name>,
 }
 
+// What the database has on some people, for one review.
+data Records { leave: List<LeaveRow>, seats: List<SeatRow>, decisions: List<DecisionRow> }
+
 // For the routes that call `about`, which is slow for people who have many overlapping tools.
 pub const options = http.Options { cpu: 20s }
 
 // `catalog` is every contract, as this transaction sees them.
 pub fn about(edit tx: Tx, review: Review, catalog: [Contract], people: [Person]) -> List<Holder> {
-  (ids, window, today) = (people.map(person => person.id), review.window, time.date(Clock.now()))
-  leave = tx.all<LeaveRow>("select * from {access.leave_of(ids)}").group_by(row => row.person_id)
+  claim if succeeds { result.map(holder => holder.person) == people }
+
+  records = read_records(edit tx, review, people.map(person => person.id))
+  review_people(people, records, catalog, review.window, time.date(Clock.now()))
+}
+
+fn read_records(edit tx: Tx, review: Review, ids: [Code]) -> Records {
+  leave = tx.all<LeaveRow>("select * from {access.leave_of(ids)}")
   seats = tx.all<SeatRow>("""
     select person_id, contract_id, tier, assigned_on, coalesce(features, '\{}') as used
     from {access.seats_of(ids)}
     left join (
       select person_id, contract_id, array_agg(distinct feature) as features
       from {access.usage_of(ids)}
-      where day between {window.first_day} and {window.last_day}
+      where day between {review.window.first_day} and {review.window.last_day}
       group by person_id, contract_id) recent using (person_id, contract_id)
     order by contract_id
     """)
-    .group_by(row => row.person_id)
 
-  decisions = tx.all<DecisionRow>(
-    "select * from {access.decisions_of(ids)} where review_id = {review.id}"
-  ).group_by(row => row.person_id)
+  decisions =
+    tx.all<DecisionRow>("select * from {access.decisions_of(ids)} where review_id = {review.id}")
+
+  Records { leave, seats, decisions }
+}
+
+fn review_people(
+  people: [Person],
+  records: Records,
+  catalog: [Contract],
+  window: Window,
+  today: Date,
+) -> List<Holder> {
+  claim result.size == people.size
+  claim every at, person in people { result[at].person == person }
+
+  // Each person is judged by all of their own leave, seats and decisions, and by nobody else's.
+  claim every at, person in people {
+    leave = records.leave.filter(row => row.person_id == person.id).map(row => row.leave)
+    circumstances = Circumstances { window, today, started_on: person.started_on, leave }
+    seats = records.seats.filter(row => row.person_id == person.id)
+    decisions = records.decisions.filter(row => row.person_id == person.id)
+    result[at].seats == review_person(seats, decisions, catalog, circumstances)
+  }
+
+  leave = records.leave.group_by(row => row.person_id)
+  seats = records.seats.group_by(row => row.person_id)
+  decisions = records.decisions.group_by(row => row.person_id)
+  prove every person in people {
+    (leave.get(person.id) else []) == records.leave.filter(row => row.person_id == person.id)
+      and (seats.get(person.id) else []) == records.seats.filter(row => row.person_id == person.id)
+      and (decisions.get(person.id) else [])
+        == records.decisions.filter(row => row.person_id == person.id)
+  }
 
   people.map(person => {
     own_leave = (leave.get(person.id) else []).map(row => row.leave)
     circumstances = Circumstances { window, today, started_on: person.started_on, leave: own_leave }
-    var found = review_seats(seats.get(person.id) else [], catalog, circumstances)
-    for edit finding in found {
-      finding.decision = decision_on(finding, decisions.get(person.id) else [])
-    }
-
-    Holder { person, seats: found }
+    own_seats = seats.get(person.id) else []
+    own_decisions = decisions.get(person.id) else []
+    Holder { person, seats: review_person(own_seats, own_decisions, catalog, circumstances) }
   })
 }
 
+fn review_person(
+  rows: [SeatRow],
+  decisions: [DecisionRow],
+  catalog: [Contract],
+  person: Circumstances,
+) -> List<Finding> {
+  claim result.size == rows.size
+  claim every at, finding in review_seats(rows, catalog, person) {
+    result[at] == Finding { ..finding, decision: decision_on(finding, decisions) }
+  }
+
+  // If a seat that I used is changed or taken away, I'm left with one for the same job that has all
+  // that I used it for, whatever my lead decides and whichever changes are counted.
+  claim every counting: Counting {
+    every at, row in rows {
+      if not row.used.is_empty() and result[at].renewed_tier(counting) != row.tier {
+        any kept, keeper in rows {
+          keeper.contract(catalog).job == row.contract(catalog).job
+            and result[kept].renewed_tier(counting) is some(name)
+            and tier_covers(keeper.contract(catalog), name, row.used)
+        }
+      }
+    }
+  }
+
+  var found = review_seats(rows, catalog, person)
+  spec suggested = found
+  prove every at, row in rows {
+    if suggested_tier(found[at]) is some(name) {
+      tier_covers(row.contract(catalog), name, row.used)
+    }
+  }
+
+  prove every at, row in rows {
+    every kept, keeper in rows {
+      if is_replaced_by(found[at], keeper.contract_id)
+          and suggested_tier(found[kept]) is some(name) {
+        tier_covers(keeper.contract(catalog), name, row.used)
+      }
+    }
+  }
+
+  for edit finding in found { finding.decision = decision_on(finding, decisions) }
+  prove every at, finding in suggested {
+    found[at] == Finding { ..finding, decision: decision_on(finding, decisions) }
+  }
+
+  found
+}
+
 fn decision_on(finding: Finding, rows: [DecisionRow]) -> Decision? {
+  // A decision only counts for the change that the lead saw, and is never overlooked for that one.
+  claim if result is some(decision) {
+    any row in rows { is_about(row, finding) and row.decision == decision }
+  }
+
+  claim (result is not none) == any row in rows { is_about(row, finding) }
+
   seen = (finding.contract_id, finding.tier, finding.suggestion)
   rows.first_where(row => (row.contract_id, row.tier, row.suggestion.value) == seen)?.decision
+}
+
+pub spec fn is_about(row: DecisionRow, finding: Finding) -> Bool {
+  row.contract_id == finding.contract_id
+    and row.tier == finding.tier
+    and row.suggestion.value == finding.suggestion
 }
