@@ -22,7 +22,7 @@ Prices
 - The old price is worked out from the seats that are paid for. The new one drops those that nobody holds, and adds any that are held but weren't paid for.
 - Seats short of the minimum are billed at the cheapest tier, and count toward a discount.
 - A discount goes by the contract's billed seats and applies to all of them. It's rounded once, to the nearest cent, and half a cent goes up. The minimum spend applies after it.
-- `discount_lost` is how much more would have come off the new list price at the old rate.
+- `discount_lost` is how much more would have come off the new list price at the old rate. It's negative if a better rate is gained, which takes more seats than are paid for now. It leaves out the minimum spend, so it's reported even where that would be due anyway.
 
 Departments
 - The line whose department is null is the saving from paying for just the seats that are held. It's taken first, and needs no confirmation.

@@ -25,6 +25,7 @@ pub fn quote(terms: Terms) -> Quote {
   // The lines that are shown add up, and nobody is promised a price that the vendor would refuse.
   claim result.total == result.list_price - result.discount + result.minimum_spend_top_up
   claim result.total >= terms.minimum_spend and result.billed_seats >= terms.minimum_seats
+  claim result.list_price >= 0
 
   seats = terms.tiers.sum(tier => tier.seats)
   billed_seats = max(seats, terms.minimum_seats)
@@ -63,11 +64,13 @@ fn percent_off(discounts: [Discount], seats: Int) -> Percent {
   best
 }
 
-// Rounds to the nearest cent, and half a cent goes up.
+// `part` is rounded to the nearest cent, and half a cent goes up.
+pub spec fn is_percent_of(part: Money, amount: Money, percent: Percent) -> Bool {
+  -5_000 < part.units * 10_000 - amount.units * percent.units <= 5_000
+}
+
 pub fn percent_of(amount: Money, percent: Percent) -> Money {
-  claim if amount >= 0 {
-    -5_000 < result.units * 10_000 - amount.units * percent.units <= 5_000
-  }
+  claim if amount >= 0 { is_percent_of(result, amount, percent) }
 
   amount.mul_div(percent.units, 10_000, :half_up) else panic("a part is no more than the whole")
 }

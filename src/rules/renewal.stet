@@ -1,6 +1,6 @@
 // What one contract saves at its renewal, and whose saving that is.
 import json { Json }
-import ./pricing { Quote, percent_of, quote }
+import ./pricing { Quote, is_percent_of, percent_of, quote }
 import ./terms { Money, Terms, Tier }
 
 // A seat that someone holds. `held` and `renewed` are positions in the contract's tiers, and
@@ -19,6 +19,8 @@ pub type Repricing {
 }
   claim @saving.units == @old_price.total.units - @new_price.total.units
   claim @saving.units == @shares.sum(share => share.saving.units)
+  claim @new_price.list_price >= 0
+  claim is_percent_of(@new_price.discount, @new_price.list_price, @new_price.discount_percent)
 
 pub fn reprice(terms: Terms, holdings: [Holding]) -> Repricing {
   claim result.old_price == quote(terms)
@@ -38,6 +40,18 @@ pub fn reprice(terms: Terms, holdings: [Holding]) -> Repricing {
 
 // How much more would have come off the new list price at the old rate. `saving` allows for it.
 pub fn Repricing.discount_lost(self) -> Money {
+  spec list_price = @new_price.list_price
+  spec rate_lost = @old_price.discount_percent.units - @new_price.discount_percent.units
+
+  claim result.units + @new_price.discount.units
+    == percent_of(list_price, @old_price.discount_percent).units
+
+  // It's within a cent of what the fall in the rate is worth, so it's 0 if the rate stays the same,
+  // and only negative if a better one is gained.
+  claim -10_000 < result.units * 10_000 - list_price.units * rate_lost < 10_000
+  claim if rate_lost >= 0 { result >= 0 }
+  claim if rate_lost <= 0 { result <= 0 }
+
   percent_of(@new_price.list_price, @old_price.discount_percent) - @new_price.discount
 }
 

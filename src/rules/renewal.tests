@@ -57,3 +57,16 @@ test "seats that are held but weren't paid for have to be bought" {
   expect reprice(Terms { tiers: editor_tiers(basic: 1) }, holdings).lines()
     == ["unassigned -200.00"]
 }
+
+test "a discount that's gained is a negative loss" {
+  terms = Terms { tiers: editor_tiers(), discounts: [Discount { from_seats: 1, percent: 10 }] }
+  repricing = reprice(terms, [holding("retail", 0, 0)])
+  expect repricing.discount_lost() == -10 and repricing.saving == -90
+}
+
+test "a lost discount is reported even if the minimum spend would be due with it" {
+  discounts: List<Discount> = [Discount { from_seats: 10, percent: 20 }]
+  terms = Terms { tiers: editor_tiers(basic: 10), minimum_spend: 500, discounts }
+  repricing = reprice(terms, [holding("retail", 0, 0)])
+  expect repricing.discount_lost() == 20 and repricing.saving == 300
+}
