@@ -26,15 +26,26 @@ pub fn reprice(terms: Terms, holdings: [Holding]) -> Repricing {
   claim result.old_price == quote(terms)
   claim result.new_price == quote(with_seats(terms, holdings.map(holding => holding.renewed)))
 
+  // The last share is what's saved by paying for just the seats that are held.
+  spec held_price = quote(with_seats(terms, holdings.map(holding => some(holding.held)))).total
+  claim result.shares.last() is some(share)
+    and share.department is none
+    and share.saving.units == result.old_price.total.units - held_price.units
+  claim result.shares[..result.shares.size - 1]
+    == department_shares(held_price - result.new_price.total, terms.tiers, holdings)
+
   old_price = quote(terms)
   new_price = quote(with_seats(terms, holdings.map(holding => holding.renewed)))
   saving = old_price.total - new_price.total
 
   // Unassigned seats go first, since no lead has to agree to that. Departments share the rest.
   in_use = quote(with_seats(terms, holdings.map(holding => some(holding.held))))
+  prove if holdings.all(holding => holding.renewed == holding.held) {
+    holdings.map(holding => holding.renewed) == holdings.map(holding => some(holding.held))
+  }
+
   var shares = department_shares(in_use.total - new_price.total, terms.tiers, holdings)
-  unassigned = saving - shares.sum(share => share.saving)
-  shares.push(Share { department: none, saving: unassigned })
+  shares.push(Share { department: none, saving: old_price.total - in_use.total })
   Repricing { old_price, new_price, saving, shares }
 }
 
@@ -69,8 +80,76 @@ fn with_seats(terms: Terms, seats: [Size?]) -> Terms {
   Terms { ..terms, tiers }
 }
 
-// Has a share for each department that changes a seat.
+// What a department's changes free at list prices.
+spec fn cents_freed(department: Text?, tiers: [Tier], holdings: [Holding]) -> Int {
+  holdings.sum(holding => if department == holding.department {
+    list_cents(tiers, holding.held) - list_cents(tiers, holding.renewed)
+  } else {
+    0
+  })
+}
+
+spec fn list_cents(tiers: [Tier], position: Size?) -> Int {
+  if position is some(at) and tiers.get(at) is some(tier) { tier.price.units } else { 0 }
+}
+
 fn department_shares(saving: Money, tiers: [Tier], holdings: [Holding]) -> List<Share> {
+  // There's one share for each department that changes a seat, and no other.
+  claim result.all_distinct(share => share.department)
+  claim every holding in holdings {
+    holding.renewed == holding.held
+      or any share in result { share.department == holding.department }
+  }
+
+  claim every share in result {
+    any holding in holdings {
+      share.department == holding.department and holding.renewed != holding.held
+    }
+  }
+
+  claim result.is_empty() or result.sum(share => share.saving.units) == saving.units
+  spec each_freed = result.map(share => cents_freed(share.department, tiers, holdings))
+  claim every at, share in result {
+    is_fair_share(share.saving, each_freed[at], saving, each_freed)
+  }
+
+  by_name = freed_by_department(tiers, holdings)
+  departments = by_name.entry_list().sorted_by(entry => entry.key)
+  prove every holding in holdings {
+    holding.renewed == holding.held or by_name.has(holding.department)
+  }
+
+  prove every name: Text {
+    if by_name.has(name) {
+      any entry in departments { entry.key == name }
+    }
+  }
+
+  prove every entry in departments { entry.value.units == cents_freed(entry.key, tiers, holdings) }
+  freed = departments.map(entry => entry.value)
+  amounts = split(saving, freed)
+  shares = List.filled_by(amounts.size, at => Share {
+    department: departments[at].key,
+    saving: amounts[at],
+  })
+
+  prove every at, entry in departments { shares[at].department == entry.key }
+  prove shares.map(share => cents_freed(share.department, tiers, holdings))
+    == freed.map(amount => amount.units)
+  shares
+}
+
+fn freed_by_department(tiers: [Tier], holdings: [Holding]) -> Map<Text, Money> {
+  claim every name: Text {
+    result.has(name) == any holding in holdings {
+      holding.department == name and holding.renewed != holding.held
+    }
+  }
+
+  claim every name: Text {
+    (result.get(name)?.units else 0) == cents_freed(name, tiers, holdings)
+  }
+
   var freed = Map<Text, Money>()
   for holding in holdings {
     if holding.renewed == holding.held { continue }
@@ -78,20 +157,43 @@ fn department_shares(saving: Money, tiers: [Tier], holdings: [Holding]) -> List<
     freed.get_or_insert(holding.department, 0) += tiers[holding.held].price - still_paid
   }
 
-  departments = freed.entry_list().sorted_by(entry => entry.key)
-  amounts = split(saving, departments.map(entry => entry.value))
-  List.filled_by(amounts.size, at => Share { department: departments[at].key, saving: amounts[at] })
+  freed
 }
 
 // Each gets what they freed at list prices. Discounts and minimums make the real saving differ from
-// the sum of those, and that difference is shared by how much each one changed.
+// the sum of those, and that difference is shared by how much each one changed, to within a cent.
+spec fn is_fair_share(share: Money, freed: Int, saving: Money, each_freed: [Int]) -> Bool {
+  (correction, difference) = (share.units - freed, saving.units - each_freed.sum())
+  changed = each_freed.sum(cents => cents.abs())
+  if changed == 0 {
+    return (correction * each_freed.size - difference).abs() < each_freed.size
+  }
+
+  (correction * changed - difference * freed.abs()).abs() < changed
+}
+
 fn split(saving: Money, freed: [Money]) -> List<Money> {
   claim result.size == freed.size
   claim freed.is_empty() or result.sum(amount => amount.units) == saving.units
+  claim every at, share in result {
+    is_fair_share(share, freed[at].units, saving, freed.map(amount => amount.units))
+  }
 
   if freed.is_empty() { return [] }
   is_even = freed.all(amount => amount == 0)
   weights = freed.map(amount => if is_even { 1 } else { amount.units.abs() })
-  corrections = (saving - freed.sum()).split_by_weights(weights) else panic("a weight is positive")
+  spec each_freed = freed.map(amount => amount.units)
+  prove if is_even {
+    weights.sum() == freed.size and each_freed.sum(cents => cents.abs()) == 0
+  }
+
+  prove if not is_even { weights.sum() == each_freed.sum(cents => cents.abs()) }
+  difference = saving - freed.sum()
+  prove difference.units == saving.units - each_freed.sum()
+  corrections = difference.split_by_weights(weights) else panic("a weight is positive")
+  prove every at, correction in corrections {
+    (correction.units * weights.sum() - difference.units * weights[at]).abs() < weights.sum()
+  }
+
   List.filled_by(freed.size, at => freed[at] + corrections[at])
 }
