@@ -8,5 +8,6 @@ limits src/main.stet
   // One file says which rows a statement can reach.
   only src/access may use server/tables
   only src/findings may use src/access.leave_of, src/access.seats_of, src/access.usage_of, src/access.decisions_of
-  only src/savings may use src/access.people_for_totals, src/access.usage_for_totals
+  only src/tallies may use src/access.people_for_totals
+  only src/savings may use src/access.usage_for_totals
   nobody may use db.unchecked

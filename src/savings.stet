@@ -7,15 +7,15 @@ import server/row
 import server/verbs { Verbs }
 import ./access { Buyer }
 import ./contracts { Contract }
-import ./findings { Finding }
-import ./people { Person }
 import ./reviews { Review }
 import ./rules/pricing { Quote }
 import ./rules/protection { Window }
-import ./rules/renewal { Holding, Share }
+import ./rules/renewal { Share }
 import ./rules/terms { Money }
 import ./rules/totals { MonthTotal, Renewal }
 import ./rules/verdicts { Counting }
+import ./tallies { Progress, Tally }
+import ./findings
 
 pub fn add_routes(edit router: http.Router<Text>) {
   router.with(findings.options, group => group.query("GET /reviews/:id/savings", report))
@@ -46,17 +46,16 @@ data ContractReport {
   by_department: List<Share>,
 }
 
-data Progress { pending: Int = 0, confirmed: Int = 0, contested: Int = 0 }
 data TierOrder { name: Text, old_seats: Int, new_seats: Int }
 
 fn report(buyer: Buyer, edit tx: Tx, id: Int, request: Request) -> Report {
   review = reviews.find(edit tx, id)
   catalog = contracts.all(edit tx)
-  tallies = tally_seats(buyer, edit tx, review, catalog, request.counting)
+  found = tallies.tally_seats(buyer, edit tx, review, catalog, request.counting)
 
   var renewals = List<Renewal>(), lines = List<ContractReport>()
-  for contract in catalog {
-    tally = tallies.get(contract.id) else panic("each contract has a tally")
+  for tally in found {
+    contract = tally.contract
     repricing = renewal.reprice(contract.terms, tally.holdings)
     renewals.push(Renewal { month: contract.renews_on.year_month(), repricing })
     lines.push(ContractReport {
@@ -65,7 +64,7 @@ fn report(buyer: Buyer, edit tx: Tx, id: Int, request: Request) -> Report {
       renews_on: contract.renews_on,
       days_with_usage: days_with_usage(buyer, edit tx, contract, review.window),
       changes: tally.progress,
-      tiers: tally.order(),
+      tiers: order(tally),
       old_price: repricing.old_price,
       new_price: repricing.new_price,
       discount_lost: repricing.discount_lost(),
@@ -84,53 +83,12 @@ fn report(buyer: Buyer, edit tx: Tx, id: Int, request: Request) -> Report {
   }
 }
 
-// What becomes of one contract's seats.
-data Tally { contract: Contract, holdings: List<Holding> = [], progress: Progress = Progress {} }
-
-// Other requests get a turn each time that this many people have been reviewed.
-const people_at_once = 200
-
-// Returns a tally for each contract's id.
-fn tally_seats(
-  buyer: Buyer,
-  edit tx: Tx,
-  review: Review,
-  catalog: [Contract],
-  counting: Counting,
-) -> Map<Text, Tally> {
-  var tallies = Map.of(catalog, contract => (contract.id, Tally { contract }))
-  everyone = tx.all<Person>("select * from {access.people_for_totals(buyer)} order by id")
-  for people in everyone.chunks(people_at_once) {
-    for holder in findings.about(edit tx, review, catalog, people) {
-      for finding in holder.seats {
-        edit tally = tallies.get(finding.contract_id) else panic("each contract has a tally")
-        tally.add(holder.person.department, finding, counting)
-      }
-    }
-  }
-
-  tallies
-}
-
-fn Tally.add(edit self, department: Str, finding: Finding, counting: Counting) {
-  held = @contract.tier_position(finding.tier)
-  renewed = finding.renewed_tier(counting).map(name => @contract.tier_position(name))
-  @holdings.push(Holding { department, held, renewed })
-
-  if not finding.suggestion.is_change() { return }
-  match finding.decision?.verdict {
-    none => @progress.pending += 1
-    some(:confirmed) => @progress.confirmed += 1
-    some(:contested) => @progress.contested += 1
-  }
-}
-
-fn Tally.order(self) -> List<TierOrder> {
-  tiers = @contract.terms.tiers
+fn order(tally: Tally) -> List<TierOrder> {
+  tiers = tally.contract.terms.tiers
   List.filled_by(tiers.size, at => TierOrder {
     name: tiers[at].name,
     old_seats: tiers[at].seats,
-    new_seats: @holdings.count(holding => holding.renewed == at),
+    new_seats: tally.holdings.count(holding => holding.renewed == at),
   })
 }
 
