@@ -7,15 +7,15 @@ import server/row
 import server/verbs { Verbs }
 import ./access { Buyer }
 import ./contracts { Contract }
+import ./findings
 import ./reviews { Review }
-import ./rules/pricing { Quote }
+import ./rules/pricing { Quote, quote }
 import ./rules/protection { Window }
 import ./rules/renewal { Share }
-import ./rules/terms { Money }
-import ./rules/totals { MonthTotal, Renewal }
+import ./rules/terms { Money, Terms }
+import ./rules/totals { MonthTotal, Renewal, cents_for }
 import ./rules/verdicts { Counting }
 import ./tallies { Progress, Tally }
-import ./findings
 
 pub fn add_routes(edit router: http.Router<Text>) {
   router.with(findings.options, group => group.query("GET /reviews/:id/savings", report))
@@ -49,33 +49,56 @@ data ContractReport {
 data TierOrder { name: Text, old_seats: Int, new_seats: Int }
 
 fn report(buyer: Buyer, edit tx: Tx, id: Int, request: Request) -> Report {
+  claim before summarize(review, counting, found, _) {
+    counting == request.counting
+      and reviews.find(_, id) returned review
+      and tallies.tally_seats(_, _, review, _, counting) returned found
+  }
+
+  claim before tallies.tally_seats(_, _, _, catalog, _) { contracts.all returned catalog }
+  claim if succeeds { summarize returned result }
+
   review = reviews.find(edit tx, id)
   catalog = contracts.all(edit tx)
   found = tallies.tally_seats(buyer, edit tx, review, catalog, request.counting)
+  days = catalog.map(contract => days_with_usage(buyer, edit tx, contract, review.window))
+  summarize(review, request.counting, found, days)
+}
 
-  var renewals = List<Renewal>(), lines = List<ContractReport>()
-  for tally in found {
-    contract = tally.contract
-    repricing = renewal.reprice(contract.terms, tally.holdings)
-    renewals.push(Renewal { month: contract.renews_on.year_month(), repricing })
-    lines.push(ContractReport {
-      id: contract.id,
-      product: contract.product,
-      renews_on: contract.renews_on,
-      days_with_usage: days_with_usage(buyer, edit tx, contract, review.window),
-      changes: tally.progress,
-      tiers: order(tally),
-      old_price: repricing.old_price,
-      new_price: repricing.new_price,
-      discount_lost: repricing.discount_lost(),
-      saving: repricing.saving,
-      by_department: repricing.shares,
-    })
+// `days` has each contract's days with usage.
+fn summarize(review: Review, counting: Counting, found: [Tally], days: [Int]) -> Report {
+  claim result.review == review and result.counting == counting
+  claim result.contracts.size == found.size
+  claim every at, line in result.contracts { line == renew(found[at], days[at]).0 }
+
+  // The totals are those of the contracts' lines, as procurement reads them.
+  claim result.saving.units == result.contracts.sum(line => line.saving.units)
+  claim result.by_department.sum(share => share.saving.units) == result.saving.units
+  claim result.by_month.sum(month => month.saving.units) == result.saving.units
+  claim every department: Text? {
+    cents_for(department, result.by_department)
+      == result.contracts.sum(line => cents_for(department, line.by_department))
+  }
+
+  claim every total in result.by_month {
+    due = result.contracts.filter(line => line.renews_on.year_month() == total.month)
+    total.saving.units == due.sum(line => line.saving.units) and every department: Text? {
+      cents_for(department, total.by_department)
+        == due.sum(line => cents_for(department, line.by_department))
+    }
+  }
+
+  renewed = List.filled_by(found.size, at => renew(found[at], days[at]))
+  (lines, renewals) = (renewed.map(each => each.0), renewed.map(each => each.1))
+  prove every at, line in lines {
+    line.renews_on.year_month() == renewals[at].month
+      and line.saving == renewals[at].repricing.saving
+      and line.by_department == renewals[at].repricing.shares
   }
 
   Report {
     review,
-    counting: request.counting,
+    counting,
     saving: totals.total(renewals),
     by_department: totals.by_department(renewals),
     by_month: totals.by_month(renewals),
@@ -83,13 +106,58 @@ fn report(buyer: Buyer, edit tx: Tx, id: Int, request: Request) -> Report {
   }
 }
 
-fn order(tally: Tally) -> List<TierOrder> {
-  tiers = tally.contract.terms.tiers
-  List.filled_by(tiers.size, at => TierOrder {
+// Returns a contract's line of the report, and what it adds to the totals.
+fn renew(tally: Tally, days: Int) -> (ContractReport, Renewal) {
+  spec line = result.0
+  spec terms = tally.contract.terms
+  spec repriced = renewal.reprice(terms, tally.holdings)
+
+  claim line.id == tally.contract.id and line.renews_on == tally.contract.renews_on
+  claim line.changes == tally.progress
+  claim line.discount_lost == repriced.discount_lost() and line.by_department == repriced.shares
+
+  // The order has a seat for each one that's renewed, and no more.
+  claim line.tiers.size == terms.tiers.size
+  claim every at, ordered in line.tiers {
+    ordered.name == terms.tiers[at].name
+      and ordered.old_seats == terms.tiers[at].seats
+      and ordered.new_seats == tally.holdings.count(holding => holding.renewed == at)
+  }
+
+  // The new price is that of this very order, on the terms that the contract has now.
+  spec priced = result.1.repricing.new_terms
+  claim line.new_price == quote(priced)
+  claim priced == Terms { ..terms, tiers: priced.tiers } and priced.tiers.size == terms.tiers.size
+  claim every at, tier in priced.tiers {
+    tier.price == terms.tiers[at].price and tier.seats == line.tiers[at].new_seats
+  }
+
+  claim line.old_price == quote(terms)
+  claim line.saving.units == line.old_price.total.units - line.new_price.total.units
+
+  (contract, tiers) = (tally.contract, tally.contract.terms.tiers)
+  order = List.filled_by(tiers.size, at => TierOrder {
     name: tiers[at].name,
     old_seats: tiers[at].seats,
     new_seats: tally.holdings.count(holding => holding.renewed == at),
   })
+
+  repricing = renewal.reprice(contract.terms, tally.holdings)
+  reported = ContractReport {
+    id: contract.id,
+    product: contract.product,
+    renews_on: contract.renews_on,
+    days_with_usage: days,
+    changes: tally.progress,
+    tiers: order,
+    old_price: repricing.old_price,
+    new_price: repricing.new_price,
+    discount_lost: repricing.discount_lost(),
+    saving: repricing.saving,
+    by_department: repricing.shares,
+  }
+
+  (reported, Renewal { month: contract.renews_on.year_month(), repricing })
 }
 
 // Shows up a gap in what was loaded, which would make busy people look idle.

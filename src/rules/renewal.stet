@@ -12,6 +12,7 @@ pub data Share { department: Text?, saving: Money }
 pub Share is Json { writes_null = true }
 
 pub type Repricing {
+  pub readonly new_terms: Terms,
   pub readonly old_price: Quote,
   pub readonly new_price: Quote,
   pub readonly saving: Money,
@@ -24,7 +25,8 @@ pub type Repricing {
 
 pub fn reprice(terms: Terms, holdings: [Holding]) -> Repricing {
   claim result.old_price == quote(terms)
-  claim result.new_price == quote(with_seats(terms, holdings.map(holding => holding.renewed)))
+  claim result.new_terms == with_seats(terms, holdings.map(holding => holding.renewed))
+  claim result.new_price == quote(result.new_terms)
 
   // The last share is what's saved by paying for just the seats that are held.
   spec held_price = quote(with_seats(terms, holdings.map(holding => some(holding.held)))).total
@@ -35,7 +37,8 @@ pub fn reprice(terms: Terms, holdings: [Holding]) -> Repricing {
     == department_shares(held_price - result.new_price.total, terms.tiers, holdings)
 
   old_price = quote(terms)
-  new_price = quote(with_seats(terms, holdings.map(holding => holding.renewed)))
+  new_terms = with_seats(terms, holdings.map(holding => holding.renewed))
+  new_price = quote(new_terms)
   saving = old_price.total - new_price.total
 
   // Unassigned seats go first, since no lead has to agree to that. Departments share the rest.
@@ -46,7 +49,7 @@ pub fn reprice(terms: Terms, holdings: [Holding]) -> Repricing {
 
   var shares = department_shares(in_use.total - new_price.total, terms.tiers, holdings)
   shares.push(Share { department: none, saving: old_price.total - in_use.total })
-  Repricing { old_price, new_price, saving, shares }
+  Repricing { new_terms, old_price, new_price, saving, shares }
 }
 
 // How much more would have come off the new list price at the old rate. `saving` allows for it.

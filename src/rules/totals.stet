@@ -17,7 +17,7 @@ spec fn cents_saved(renewals: [Renewal]) -> Int {
   renewals.sum(renewal => renewal.repricing.saving.units)
 }
 
-spec fn cents_for(department: Text?, shares: [Share]) -> Int {
+pub spec fn cents_for(department: Text?, shares: [Share]) -> Int {
   shares.sum(share => if share.department == department { share.saving.units } else { 0 })
 }
 
