@@ -1,5 +1,6 @@
 // The tables.
 import server/db
+import server/db_rules
 import server/idempotency_sql
 
 pub type Migrations {}
@@ -111,5 +112,15 @@ pub Migrations is db.Schema {
           primary key (review_id, person_id, contract_id, tier, suggestion))
         """,
     ),
+    db_rules.on_insert("decided_by_own_lead", "decision", is_by_own_lead),
+    db_rules.on_update("changed_by_own_lead", "decision", is_by_own_lead),
   ]
 }
+
+// This only applies as a decision is saved, so one that was made stays when its person changes
+// team.
+const is_by_own_lead: Literal = """
+  exists (
+    select 1 from account join person on person.team = account.team
+    where account.id = new.decided_by and person.id = new.person_id)
+  """

@@ -1,4 +1,5 @@
 import json
+import sql
 import tasks
 import server/access_test { Customer }
 import server/db { Schema }
@@ -270,6 +271,38 @@ test "only a person's own lead decides for them" {
     expect verdicts() == []
     expect decide(rates, answers).status() == 204
   })
+}
+
+test "the database itself refuses a decision by anyone but the person's lead" {
+  with_bank(() => {
+    (cards, _) = (add_lead("cards"), add_lead("rates"))
+    expect decide(cards, [answer("ann", to_basic, "contested")]).status() == 204
+
+    with db.Pool = db.new_pool(), db.Db = test_db.of_scene() {
+      // These are the administrator, the other team's lead and their own.
+      for (account_id, is_allowed) in [(1, false), (3, false), (2, true)] {
+        expect commits("update decision set decided_by = {account_id}") == is_allowed
+        expect commits("""
+          insert into decision select review_id, 'bo', contract_id, tier, suggestion, verdict,
+            reason, {account_id}, decided_at
+          from decision
+          """)
+          == is_allowed
+      }
+    }
+
+    load("/people", [person("ann", "markets", "rates")])
+    expect verdicts() == ["ann contested"]
+  })
+}
+
+fn commits(statement: sql.Statement) -> Bool {
+  db.transaction(tx => tx.execute(statement)) catch e {
+    expect "{e}".contains("by_own_lead")
+    return false
+  }
+
+  true
 }
 
 test "one bad answer refuses the whole batch" {
