@@ -273,6 +273,37 @@ test "only a person's own lead decides for them" {
   })
 }
 
+test "whatever another team's lead answers, it's as if the person didn't exist" {
+  with_bank(() => {
+    load("/people", [person("fay", "markets", "rates")])
+    expect assign("quill", [seat("cy", "standard"), seat("fay", "standard")]).status() == 204
+    load("/contracts/quill/usage", [used("fay", "debug")])
+
+    (cards, rates, buyer) = (add_lead("cards"), add_lead("rates"), add_buyer())
+    cases: List<(Text, Text, Text, Text, Int)> = [
+      ("ann", "forge", "pro", to_basic, 204),
+      ("bo", "forge", "pro", release_idle, 204),
+      ("cy", "forge", "basic", `{"action":"release_duplicate","covered_by":"quill"}`, 204),
+      ("cy", "quill", "standard", `{"action":"keep"}`, 409),
+      ("ed", "forge", "pro", `{"action":"protected","reason":"on_leave"}`, 409),
+      ("fay", "quill", "standard", `{"action":"no_covering_tier"}`, 409),
+    ]
+
+    for (id, contract_id, tier, suggestion, own_status) in cases {
+      (own, other) = if id is "ann" | "bo" { (cards, rates) } else { (rates, cards) }
+      real = answer(id, suggestion, "confirmed", tier).replace("forge", contract_id)
+      made_up = answer("nobody", suggestion, "confirmed", tier).replace("forge", contract_id)
+      before = test_db.rows("select * from decision")
+
+      refusal = decide(other, [real])
+      expect refusal.status() == 404 and refusal.body == decide(other, [made_up]).body
+      for client in [admin(), buyer] { expect decide(client, [real]).status() == 403 }
+      expect test_db.rows("select * from decision") == before
+      expect decide(own, [real]).status() == own_status
+    }
+  })
+}
+
 test "the database itself refuses a decision by anyone but the person's lead" {
   with_bank(() => {
     (cards, _) = (add_lead("cards"), add_lead("rates"))
@@ -404,22 +435,43 @@ test "whatever fails while seats are replaced, the list is the old one or the ne
   })
 }
 
-// A team with a contract of its own, and one idle person whose seat the lead has contested.
+// A team with contracts of its own, whose lead has answered each kind of change. The spare
+// contract is put back, so that the test can repeat the request that deletes it.
 fn set_up_team(name: Str) -> Customer {
-  (lead, buyer, id) = (add_lead(name), add_buyer(), "{name}-developer")
-  expect admin().put("/contracts/{name}", forge).status() == 204
+  (lead, buyer) = (add_lead(name), add_buyer())
+  (id, tester, writer) = ("{name}-developer", "{name}-tester", "{name}-writer")
+
+  // `never_sees` only looks for values of 8 bytes or more.
+  expect admin().put("/contracts/{name}", forge.replace("250", "98765.43")).status() == 204
+  expect admin().put("/contracts/{name}-quill", quill).status() == 204
   spare = forge.replace("minimum_seats", "minimum_spend")
   expect admin().put("/contracts/{name}-spare", spare).status() == 204
   expect admin().delete("/contracts/{name}-spare").status() == 204
+  expect admin().put("/contracts/{name}-spare", spare).status() == 204
   expect admin().post("/accounts", `{"name":"Al","role":"admin"}`).status() == 201
 
-  load("/people", [person(id, "retail", name), person("{name}-tester", "retail", name)])
+  load("/people", [id, tester, writer].map(each => person(each, "retail", name)))
   load("/leave", [leave(id, "2026-01-01", "2026-01-02")])
-  expect assign(name, [seat(id, "pro")]).status() == 204
-  load("/contracts/{name}/usage", [used(id, "edit", "2026-01-05")])
+  expect assign(name, [id, tester, writer].map(each => seat(each, "pro"))).status() == 204
+  expect assign("{name}-quill", [seat(writer, "standard")]).status() == 204
+  load("/contracts/{name}/usage", [
+    used(id, "edit", "2026-01-05"),
+    used(tester, "edit"),
+    used(writer, "edit"),
+  ])
+  load("/contracts/{name}-quill/usage", [used(writer, "spell")])
 
-  expect decide(lead, [answer(id, release_idle, "contested").replace("forge", name)]).status()
-    == 204
+  duplicate =
+    json.object().put("action", "release_duplicate").put("covered_by", "{name}-quill").finish()
+  answers = [
+    answer(id, release_idle, "contested"),
+    answer(tester, to_basic, "confirmed"),
+    answer(writer, duplicate, "confirmed"),
+  ]
+  for each in answers {
+    expect decide(lead, [each.replace("forge", name)]).status() == 204
+  }
+
   _ = lead.get("/reviews/1/people?after={lead.get("/reviews/1/people?limit=1").text_at("next")}")
   Customer {
     people: [lead],
@@ -427,8 +479,9 @@ fn set_up_team(name: Str) -> Customer {
     staff_only: [
       "/accounts/*", "/contracts/*", "/people", "/leave/*", "POST /reviews", "/reviews/:id/savings",
     ],
-    never_sees: [([buyer], "select id, name from person")],
-    refused: [(buyer, "POST PUT DELETE /*")],
+    never_sees: [([buyer], "select id, name from person"), ([lead], "select price from tier")],
+    never_changes: [([buyer], "select * from decision")],
+    refused: [(buyer, "POST PUT DELETE /*"), (admin(), "/reviews/:id/decisions")],
   }
 }
 
@@ -439,7 +492,8 @@ fn with_review(scene: fn()) {
   })
 }
 
-// This finds each route by itself, including any that's added later.
+// This finds each route by itself, including any that's added later. It notes that some case of
+// `suggestion` never worked. No lead may answer one that isn't a change, so a scene tests those.
 test "each route keeps teams apart, and people from procurement" {
   set_time_limit(5m)
   access_test.run(with_review, set_up_team, [:shared("GET /reviews")], read_rows: test_db.rows)

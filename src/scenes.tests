@@ -130,7 +130,7 @@ pub fn answer(person_id: Str, suggestion: Str, verdict: Str, tier: Str = "pro") 
     .put("person_id", person_id)
     .put("contract_id", "forge")
     .put("tier", tier)
-    .put("suggestion", json.decode<json.Tree>(suggestion))
+    .put("suggestion", json.try_decode<json.Tree>(suggestion) else panic("a suggestion is JSON"))
     .put("verdict", verdict)
     .put("reason", reason)
     .finish()
