@@ -3,8 +3,9 @@ import sql
 import tasks
 import server/access_test { Customer }
 import server/db { Schema }
-import server/scenarios { TestClient, anonymous }
+import server/scenarios { Reply, TestClient, anonymous }
 import server/test_db
+import server/two_worlds
 import ./findings { Holder }
 import ./scenes {
   add_buyer, add_lead, admin, answer, assign, decide, forge, leave, load, person, quill,
@@ -497,4 +498,87 @@ fn with_review(scene: fn()) {
 test "each route keeps teams apart, and people from procurement" {
   set_time_limit(5m)
   access_test.run(with_review, set_up_team, [:shared("GET /reviews")], read_rows: test_db.rows)
+}
+
+// ## Secrets
+// Each of these plays a scene with a secret and without it, and an outsider tries every route. So
+// they notice a leak through a count, an order or a refusal.
+
+test "a lead can't tell who is in another team, or what's loaded or decided for them" {
+  set_time_limit(5m)
+  two_worlds.run(with_server, worlds => {
+    scenes.load_bank()
+    (cards, rates) = (add_lead("cards"), add_lead("rates"))
+    answers = [answer("dan", to_basic, "contested")]
+    _ = worlds.secretly(owner: cards, outsiders: [rates, anonymous()], () => {
+      load("/people", [person("dan", "markets", "cards")])
+      load("/leave", [leave("dan", "2027-02-20", none)])
+      expect assign("forge", scenes.forge_seats() + [seat("dan", "pro")]).status() == 204
+      load("/contracts/forge/usage", [used("dan", "edit")])
+      reply = decide(cards, answers)
+      expect reply.status() == 204
+      reply
+    })
+
+    expect decide(rates, answers).status() == 404
+    worlds.also_get(list_paths)
+  })
+}
+
+const list_paths: List<Text> = [
+  "/reviews/1/people?team=cards", "/reviews/1/people?overlapping=true", "/reviews/1/people?limit=1",
+]
+
+// Adds someone in retail whose unused seat is protected.
+fn add_absentee(id: Str, team: Str, started_on: Str, away: [Text]) -> Reply {
+  load("/people", [person(id, "retail", team, started_on)])
+  load("/leave", away)
+  assign("forge", scenes.forge_seats() + [seat(id, "pro")])
+}
+
+test "procurement can't tell who holds a seat, or whether they're new or on leave" {
+  set_time_limit(5m)
+  two_worlds.run(with_server, worlds => {
+    scenes.load_bank()
+    buyer = add_buyer()
+    reply = worlds.secretly_either(
+      owner: admin(),
+      outsiders: [buyer],
+      () => add_absentee("abe", "cards", "2020-01-01", [leave("abe", "2027-01-04", none)]),
+      () => add_absentee("zoe", "loans", "2027-02-15", []),
+    )
+
+    expect reply.status() == 204
+    expect buyer.delete("/contracts/forge").status() == 403
+    worlds.also_get(["/reviews/1/savings", "/reviews/1/savings?counting=confirmed"])
+  })
+}
+
+test "a lead can't tell a contract's prices or terms, as long as the same choices are cheapest" {
+  set_time_limit(5m)
+  other_terms = `
+    {"product":"Forge","job":"editor","renews_on":"2029-01-31","terms":{
+    "tiers":[
+      {"name":"basic","price":77.77,"seats":30,"features":["edit"]},
+      {"name":"pro","price":9000,"seats":1,"features":["edit","debug"]}],
+    "minimum_spend":50000}}
+    `
+
+  two_worlds.run(with_server, worlds => {
+    scenes.load_bank()
+    load("/people", [person("cy", "markets", "cards")])
+    cards = add_lead("cards")
+    reply = worlds.secretly_either(
+      owner: admin(),
+      outsiders: [cards],
+      () => admin().put("/contracts/forge", forge),
+      () => admin().put("/contracts/forge", other_terms),
+    )
+
+    expect reply.status() == 204
+    expect decide(cards, [answer("ann", to_basic, "confirmed")]).status() == 204
+    expect decide(cards, [answer("bo", to_basic, "confirmed")]).status() == 409
+    expect cards.delete("/contracts/forge").status() == 403
+    worlds.also_get(list_paths)
+  })
 }

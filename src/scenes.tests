@@ -100,19 +100,15 @@ pub fn load_bank() {
   ])
 
   load("/leave", [leave("ed", "2026-10-01", none)])
-  forge_seats = [
-    seat("ann", "pro"),
-    seat("bo", "pro"),
-    seat("cy", "basic"),
-    seat("di", "pro"),
-    seat("ed", "pro"),
-  ]
-
-  expect assign("forge", forge_seats).status() == 204
+  expect assign("forge", forge_seats()).status() == 204
   expect assign("quill", [seat("cy", "standard")]).status() == 204
   load("/contracts/forge/usage", [used("ann", "edit"), used("cy", "edit")])
   load("/contracts/quill/usage", [used("cy", "spell")])
   open_review()
+}
+
+pub fn forge_seats() -> List<Text> {
+  [seat("ann", "pro"), seat("bo", "pro"), seat("cy", "basic"), seat("di", "pro"), seat("ed", "pro")]
 }
 
 pub fn open_review() {
