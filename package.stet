@@ -10,4 +10,13 @@ limits src/main.stet
   only src/findings may use src/access.leave_of, src/access.seats_of, src/access.usage_of, src/access.decisions_of
   only src/tallies may use src/access.people_for_totals
   only src/savings may use src/access.usage_for_totals
+  only src/decisions may use src/access.editable_decisions
+
+  // These take no caller, so a new route could use them to show people or prices to anyone.
+  only src/lists, src/decisions, src/tallies may use src/findings.about
+  only src/lists, src/decisions, src/savings may use src/contracts.all
+  only src/contracts, src/seats may use src/access.contracts, src/access.tiers, src/access.discounts
+
+  // Every other route has to name a role.
+  only src/reviews may use http.SignedIn.admit, http.Anyone.admit
   nobody may use db.unchecked

@@ -29,6 +29,8 @@ pub check Lead { pub readonly account_id: Int, team: Text }
 pub Lead is verbs.Caller<Text> {
   checks = ["lead"]
   fn admit(take by: SignedIn<Text>, _given: (), edit tx: Tx) -> Lead {
+    claim if succeeds { last team_led_by returned team and result.team == team }
+
     account_id = by.id.to_int() else panic("sign_in gives an account's number")
     Lead { account_id, team: team_led_by(by, edit tx) }
   }
@@ -41,6 +43,11 @@ pub check ListReader { team: Text? }
 pub ListReader is verbs.Caller<Text> {
   checks = ["lead or admin"]
   fn admit(take by: SignedIn<Text>, _given: (), edit tx: Tx) -> ListReader {
+    // Anyone but an administrator is kept to the team that they lead.
+    claim if succeeds and by.role != Int(Role.admin) {
+      last team_led_by returned team and result.team == team
+    }
+
     if by.role == Int(Role.admin) { return ListReader { team: none } }
     ListReader { team: team_led_by(by, edit tx) }
   }

@@ -111,6 +111,16 @@ pub const options = http.Options { cpu: 20s }
 // `catalog` is every contract, as this transaction sees them.
 pub fn about(edit tx: Tx, review: Review, catalog: [Contract], people: [Person]) -> List<Holder> {
   claim if succeeds { result.map(holder => holder.person) == people }
+  claim if fails { read_records failed _ }
+  claim before read_records(_, asked, ids) {
+    asked == review and ids == people.map(person => person.id)
+  }
+
+  claim before review_people(_, records, tools, window, _) {
+    read_records returned records and tools == catalog and window == review.window
+  }
+
+  claim if succeeds { review_people returned result }
 
   records = read_records(edit tx, review, people.map(person => person.id))
   review_people(people, records, catalog, review.window, time.date(Clock.now()))

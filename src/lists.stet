@@ -23,12 +23,28 @@ fn list_holders(
   filter: Filter,
   paging: owned.Wanted<200>,
 ) -> Page<Holder> {
+  // The reply has just the findings for the page of people that this reader may see.
+  claim before findings.about(_, _, _, people) {
+    any visible_people(_, asking, _, _) returned page { asking == reader and people == page.items }
+  }
+
+  claim if succeeds { last findings.about returned found and result.items == found }
+
   review = reviews.find(edit tx, id)
+  page = visible_people(edit tx, reader, filter, paging.page())
+  catalog = contracts.all(edit tx)
+  Page { items: findings.about(edit tx, review, catalog, page.items), next: page.next }
+}
+
+fn visible_people(
+  edit tx: Tx,
+  reader: ListReader,
+  filter: Filter,
+  wanted: db.PageRequest,
+) -> Page<Person> {
   var rows = access.people_seen_by(reader)
   if filter.team is some(team) { rows = rows.where("team = {team}") }
   if filter.overlapping { rows = access.with_overlapping_seats(rows) }
 
-  page = tx.page<Person>(rows, "id", paging.page())
-  catalog = contracts.all(edit tx)
-  Page { items: findings.about(edit tx, review, catalog, page.items), next: page.next }
+  tx.page<Person>(rows, "id", wanted)
 }

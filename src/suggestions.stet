@@ -5,11 +5,18 @@ part of findings
 fn review_seats(rows: [SeatRow], catalog: [Contract], person: Circumstances) -> List<Finding> {
   require has_distinct_contracts(rows)
   claim result.size == rows.size
+
+  // This is all that a lead is shown, and none of it is a price. The claims below say that the only
+  // text in a suggestion is a tier's name or a contract's id.
   claim every at, row in rows {
-    result[at].contract_id == row.contract_id
-      and result[at].tier == row.tier
-      and result[at].features_used == row.used
-      and result[at].overlaps_with == row.overlaps(rows, catalog)
+    result[at] == Finding {
+      contract_id: row.contract_id,
+      product: row.contract(catalog).product,
+      tier: row.tier,
+      features_used: row.used,
+      overlaps_with: row.overlaps(rows, catalog),
+      suggestion: result[at].suggestion,
+    }
   }
 
   // The tier that a lead is shown covers the seat's work and any that it takes over, and none

@@ -37,6 +37,8 @@ pub fn tally_seats(
     every tally in result { tally.is_of(reviewed(), counting) }
   }
 
+  claim if fails { all_people failed _ or findings.about failed _ }
+
   var tallies = catalog.map(contract => Tally { contract })
   everyone = all_people(buyer, edit tx)
   for people in everyone.chunks(people_at_once) {
@@ -78,9 +80,11 @@ spec fn Tally.is_of(self, holders: [Holder], counting: Counting) -> Bool {
 }
 
 spec fn holdings_of(holder: Holder, contract: Contract, counting: Counting) -> [Holding] {
-  holder.seats
-    .filter(seat => seat.contract_id == contract.id)
-    .map(seat => holding_of(holder.person.department, seat, contract, counting))
+  holder.seats.flat_map(seat => if seat.contract_id == contract.id {
+    [holding_of(holder.person.department, seat, contract, counting)]
+  } else {
+    []
+  })
 }
 
 spec fn holding_of(
@@ -139,4 +143,55 @@ fn Tally.add(edit self, department: Text, finding: Finding, counting: Counting) 
     some(:confirmed) => @progress.confirmed += 1
     some(:contested) => @progress.contested += 1
   }
+}
+
+// A tally depends on nothing about a person but their department and what becomes of their seats.
+// So it's the same whatever their id, name, team, leave and use, and whatever reason their lead
+// gave.
+pub proof fn hides_people(
+  a: Tally,
+  b: Tally,
+  people: [Holder],
+  others: [Holder],
+  counting: Counting,
+) {
+  require a.contract == b.contract and a.is_of(people, counting) and b.is_of(others, counting)
+  require people.size == others.size
+    and every at, holder in people { is_counted_alike(holder, others[at], counting) }
+  claim a == b
+
+  prove every at, holder in people {
+    holdings_of(holder, a.contract, counting) == holdings_of(others[at], a.contract, counting)
+      and changes(holder, a.contract, none) == changes(others[at], a.contract, none)
+      and changes(holder, a.contract, :confirmed) == changes(others[at], a.contract, :confirmed)
+      and changes(holder, a.contract, :contested) == changes(others[at], a.contract, :contested)
+  } by {
+    hides_person(holder, others[at], a.contract, counting)
+  }
+}
+
+proof fn hides_person(a: Holder, b: Holder, contract: Contract, counting: Counting) {
+  require is_counted_alike(a, b, counting)
+  claim holdings_of(a, contract, counting) == holdings_of(b, contract, counting)
+  claim every verdict: Verdict? {
+    changes(a, contract, verdict) == changes(b, contract, verdict)
+  }
+
+  prove every at, seat in a.seats {
+    holding_of(a.person.department, seat, contract, counting)
+      == holding_of(b.person.department, b.seats[at], contract, counting)
+  }
+}
+
+spec fn is_counted_alike(a: Holder, b: Holder, counting: Counting) -> Bool {
+  a.person.department == b.person.department
+    and a.seats.size == b.seats.size
+    and every at, seat in a.seats {
+      other = b.seats[at]
+      seat.contract_id == other.contract_id
+        and seat.tier == other.tier
+        and seat.renewed_tier(counting) == other.renewed_tier(counting)
+        and seat.suggestion.is_change() == other.suggestion.is_change()
+        and seat.decision?.verdict == other.decision?.verdict
+    }
 }
