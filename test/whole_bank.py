@@ -12,6 +12,7 @@ import urllib.request
 from collections import Counter, defaultdict
 from datetime import date, timedelta
 from decimal import ROUND_HALF_UP, Decimal
+from itertools import permutations
 
 PEOPLE, ACTIVE_DAYS = map(int, sys.argv[1:] or [3_000, 3])
 ADMIN = "a token that only this script uses"
@@ -118,10 +119,10 @@ class Bank:
             call("POST", f"/contracts/{id}/usage", {"items": uses[at : at + USES_PER_BATCH]})
 
 
-def read_list(token=ADMIN):
+def read_list(token=ADMIN, query=""):
     after = ""
     while after is not None:
-        page = call("GET", f"/reviews/1/people?after={after}", token=token)
+        page = call("GET", f"/reviews/1/people?after={after}{query}", token=token)
         yield from page["items"]
         after = page.get("next")
 
@@ -147,16 +148,40 @@ def answer_lists():
     return verdicts
 
 
+def job(bank, id):
+    return bank.contracts[id]["job"]
+
+
+def covering_prices(bank, id, features):
+    tiers = bank.contracts[id]["terms"]["tiers"]
+    return {tier["name"]: tier["price"] for tier in tiers if features <= set(tier["features"])}
+
+
+def check_no_merge_is_missed(bank, person, work):
+    """`work` has the features that each of the person's tools is left to provide."""
+
+    def cost(id):
+        held_price = covering_prices(bank, id, set())[bank.held[person, id]]
+        return min(covering_prices(bank, id, work[id]).values(), default=held_price)
+
+    for spare, keeper in permutations([id for id in work if work[id]], 2):
+        merged = covering_prices(bank, keeper, work[spare] | work[keeper])
+        if job(bank, spare) == job(bank, keeper) and bank.held[person, keeper] in merged:
+            assert min(merged.values()) >= cost(spare) + cost(keeper), (person, spare, keeper)
+
+
 def check_suggestions(bank, person, seats):
-    work = defaultdict(set)
+    work, ids = defaultdict(set), [seat["contract_id"] for seat in seats]
     for seat in seats:
         id = seat["contract_id"]
         work[seat["suggestion"].get("covered_by", id)] |= bank.used[person, id]
 
     for seat in seats:
         id, action = seat["contract_id"], seat["suggestion"]["action"]
-        tiers = bank.contracts[id]["terms"]["tiers"]
-        covering = {t["name"]: t["price"] for t in tiers if work[id] <= set(t["features"])}
+        covering = covering_prices(bank, id, work[id])
+        same_job = [other for other in ids if other != id and job(bank, other) == job(bank, id)]
+        assert seat["overlaps_with"] == same_job and seat["tier"] == bank.held[person, id], seat
+        assert set(seat["features_used"]) == bank.used[person, id], seat
         if not bank.used[person, id]:
             assert action == ("protected" if person in bank.protected else "release_idle"), seat
             assert not work[id], seat
@@ -169,34 +194,83 @@ def check_suggestions(bank, person, seats):
             chosen = seat["suggestion"].get("tier", bank.held[person, id])
             assert covering[chosen] == min(covering.values()), seat
 
+    check_no_merge_is_missed(bank, person, work)
 
-def price(terms, seats_by_tier):
+
+def bill_and_rate(terms, seats_by_tier):
     bill = [tier["price"] for tier in terms["tiers"] for _ in range(seats_by_tier[tier["name"]])]
     while len(bill) < terms["minimum_seats"]:
         bill.append(min(tier["price"] for tier in terms["tiers"]))
     reached = [offer["percent"] for offer in terms["discounts"] if len(bill) >= offer["from_seats"]]
-    discount = (sum(bill) * max(reached, default=0) / 100).quantize(Decimal("0.01"), ROUND_HALF_UP)
-    return max(sum(bill) - discount, terms["minimum_spend"])
+    return sum(bill), max(reached, default=0)
 
 
-def check_savings(bank, seats, counting, is_counted):
-    renewed = defaultdict(Counter)
+def discount(bill, rate):
+    return (bill * rate / 100).quantize(Decimal("0.01"), ROUND_HALF_UP)
+
+
+def price(terms, seats_by_tier):
+    bill, rate = bill_and_rate(terms, seats_by_tier)
+    return max(bill - discount(bill, rate), terms["minimum_spend"])
+
+
+def shares(line):
+    return {share["department"]: share["saving"] for share in line["by_department"]}
+
+
+def check_contract(terms, holdings, line):
+    """Each holding is a department, the tier that's held, and the one that's renewed or None."""
+    bought = {tier["name"]: tier["seats"] for tier in terms["tiers"]}
+    held, renewed = Counter(each[1] for each in holdings), Counter(each[2] for each in holdings)
+    order = {tier["name"]: (tier["old_seats"], tier["new_seats"]) for tier in line["tiers"]}
+    assert order == {name: (bought[name], renewed[name]) for name in bought}
+    assert line["saving"] == price(terms, bought) - price(terms, renewed)
+
+    (_, old_rate), (bill, new_rate) = bill_and_rate(terms, bought), bill_and_rate(terms, renewed)
+    assert line["discount_lost"] == discount(bill, old_rate) - discount(bill, new_rate)
+
+    list_prices, freed = {tier["name"]: tier["price"] for tier in terms["tiers"]}, Counter()
+    for department, old, new in holdings:
+        if new != old:
+            freed[department] += list_prices[old] - list_prices.get(new, 0)
+
+    assert shares(line).keys() == {*freed, None}
+    assert shares(line)[None] == price(terms, bought) - price(terms, held)
+    difference = price(terms, held) - price(terms, renewed) - sum(freed.values())
+    for department, amount in freed.items():
+        fair = amount + difference * abs(amount) / sum(map(abs, freed.values()))
+        assert abs(shares(line)[department] - fair) < Decimal("0.01"), (department, line)
+
+
+def check_total(total, lines):
+    by_department = Counter()
+    for line in lines:
+        by_department.update(shares(line))
+    assert shares(total) == dict(by_department)
+    assert total["saving"] == sum(line["saving"] for line in lines)
+    assert total["saving"] == sum(share["saving"] for share in total["by_department"])
+
+
+def check_savings(bank, seats, verdicts, counting, counted):
+    holdings, progress = defaultdict(list), defaultdict(Counter)
     for (person, id), seat in seats.items():
-        happens = is_change(seat) and is_counted((person, id))
-        renewed[id][seat["suggestion"].get("tier") if happens else bank.held[person, id]] += 1
+        verdict, held = verdicts.get((person, id), "pending"), bank.held[person, id]
+        renewed = seat["suggestion"].get("tier") if is_change(seat) and verdict in counted else held
+        holdings[id].append((bank.people[person]["department"], held, renewed))
+        progress[id][verdict] += is_change(seat)
 
-    by_contract, by_month = {}, Counter()
-    for id, contract in bank.contracts.items():
-        terms = contract["terms"]
-        bought = {tier["name"]: tier["seats"] for tier in terms["tiers"]}
-        by_contract[id] = price(terms, bought) - price(terms, renewed[id])
-        by_month[contract["renews_on"][:7]] += by_contract[id]
+    report, by_month = call("GET", f"/reviews/1/savings?counting={counting}"), defaultdict(list)
+    assert [line["id"] for line in report["contracts"]] == list(bank.contracts)
+    for line in report["contracts"]:
+        contract = bank.contracts[line["id"]]
+        check_contract(contract["terms"], holdings[line["id"]], line)
+        assert line["changes"] == dict(progress[line["id"]])
+        by_month[contract["renews_on"][:7]].append(line)
 
-    report = call("GET", f"/reviews/1/savings?counting={counting}")
-    assert {line["id"]: line["saving"] for line in report["contracts"]} == by_contract
-    assert {line["month"]: line["saving"] for line in report["by_month"]} == by_month
-    assert sum(line["saving"] for line in report["by_department"]) == sum(by_contract.values())
-    assert report["saving"] == sum(by_contract.values())
+    check_total(report, report["contracts"])
+    assert [total["month"] for total in report["by_month"]] == sorted(by_month)
+    for total in report["by_month"]:
+        check_total(total, by_month[total["month"]])
 
 
 def review_bank():
@@ -210,11 +284,11 @@ def review_bank():
 
     assert seats.keys() == bank.held.keys()
     assert len({seat["suggestion"]["action"] for seat in seats.values()}) == 6
-    overlapping = call("GET", "/reviews/1/people?overlapping=true")["items"]
-    assert all(any(seat["overlaps_with"] for seat in holder["seats"]) for holder in overlapping)
+    overlapping = {holder["person"]["id"] for holder in read_list(query="&overlapping=true")}
+    assert overlapping == {person for (person, _), seat in seats.items() if seat["overlaps_with"]}
 
-    check_savings(bank, seats, "uncontested", lambda seat: verdicts.get(seat) != "contested")
-    check_savings(bank, seats, "confirmed", lambda seat: verdicts.get(seat) == "confirmed")
+    check_savings(bank, seats, verdicts, "uncontested", ["confirmed", "pending"])
+    check_savings(bank, seats, verdicts, "confirmed", ["confirmed"])
 
 
 def review_wide_catalog():
