@@ -236,6 +236,29 @@ test "a new seat or leave protects someone, even if it's loaded after the review
   })
 }
 
+test "a window and a starter's days may be as long as their types allow" {
+  with_bank(() => {
+    window = json.object()
+      .put("first_day", "0001-01-01")
+      .put("last_day", "2027-02-28")
+      .put("starter_days", Int.max_value())
+    expect admin().post("/reviews", window.finish()).status() == 201
+    load("/people", [person("bo", "retail", "cards", started_on: "0001-01-01")])
+    listing = admin().get("/reviews/2/people")
+    expect listing.text_at("items.1.seats.0.suggestion.reason") == "new_starter"
+  })
+}
+
+test "a feature counts as used even if its name means something in a SQL array" {
+  with_bank(() => {
+    features: List<Text> = ["NULL", `a,"b"\{}`]
+    load("/contracts/forge/usage", features.map(feature => used("bo", feature)))
+    listing = admin().get("/reviews/1/people")
+    expect listing.json_at("items.1.seats.0.features_used") == json.encode(features)
+    expect listing.text_at("items.1.seats.0.suggestion.action") == "no_covering_tier"
+  })
+}
+
 // ## Decisions
 
 // Has a line for each seat that has a decision.
@@ -376,6 +399,19 @@ test "when two leads answer at once as leave is loaded, the leave wins and one a
     expect statuses[..3] == [204, 204, 204] and statuses[3] is 204 | 409
     expect verdicts() == ["ann confirmed"] or verdicts() == ["ann contested"]
     expect actions(leads[0]) == ["ann forge change_tier", "bo forge protected"]
+  })
+}
+
+test "when someone changes team as their old lead answers, it's saved only if it's accepted" {
+  with_bank(() => {
+    lead = add_lead("cards")
+    statuses = simulate(only: [], () => tasks.map_index(2, at => match at {
+      0 => send("/people", [person("ann", "markets", "rates")]).status()
+      else => decide(lead, [answer("ann", to_basic, "confirmed")]).status()
+    }))
+
+    expect statuses[0] == 204 and statuses[1] is 204 | 404
+    expect verdicts().has("ann confirmed") == (statuses[1] == 204)
   })
 }
 
