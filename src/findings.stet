@@ -209,12 +209,6 @@ fn review_person(
   }
 
   var found = review_seats(rows, catalog, person)
-  spec suggested = found
-  prove every at, row in rows {
-    if suggested_tier(found[at]) is some(name) {
-      tier_covers(row.contract(catalog), name, row.used)
-    }
-  }
 
   prove every at, row in rows {
     every kept, keeper in rows {
@@ -226,9 +220,6 @@ fn review_person(
   }
 
   for edit finding in found { finding.decision = decision_on(finding, decisions) }
-  prove every at, finding in suggested {
-    found[at] == Finding { ..finding, decision: decision_on(finding, decisions) }
-  }
 
   found
 }

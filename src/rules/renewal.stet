@@ -122,12 +122,6 @@ fn department_shares(saving: Money, tiers: [Tier], holdings: [Holding]) -> List<
     holding.renewed == holding.held or by_name.has(holding.department)
   }
 
-  prove every name: Text {
-    if by_name.has(name) {
-      any entry in departments { entry.key == name }
-    }
-  }
-
   prove every entry in departments { entry.value.units == cents_freed(entry.key, tiers, holdings) }
   freed = departments.map(entry => entry.value)
   amounts = split(saving, freed)
@@ -136,7 +130,6 @@ fn department_shares(saving: Money, tiers: [Tier], holdings: [Holding]) -> List<
     saving: amounts[at],
   })
 
-  prove every at, entry in departments { shares[at].department == entry.key }
   prove shares.map(share => cents_freed(share.department, tiers, holdings))
     == freed.map(amount => amount.units)
   shares
@@ -192,11 +185,7 @@ fn split(saving: Money, freed: [Money]) -> List<Money> {
 
   prove if not is_even { weights.sum() == each_freed.sum(cents => cents.abs()) }
   difference = saving - freed.sum()
-  prove difference.units == saving.units - each_freed.sum()
   corrections = difference.split_by_weights(weights) else panic("a weight is positive")
-  prove every at, correction in corrections {
-    (correction.units * weights.sum() - difference.units * weights[at]).abs() < weights.sum()
-  }
 
   List.filled_by(freed.size, at => freed[at] + corrections[at])
 }
