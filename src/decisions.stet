@@ -31,6 +31,10 @@ data Answer is Json {
 }
 
 fn decide(lead: Lead, edit tx: Tx, id: Int, answers: Batch<Answer>) {
+  claim before findings.about(_, review, catalog, _) {
+    reviews.find(_, id) returned review and contracts.all returned catalog
+  }
+
   // A lead only looks at, and decides for, people who were just found in their own team.
   claim before findings.about(_, _, _, people) { team_members(_, lead, _) returned people }
   claim before save(_, _, _, rows) {

@@ -23,6 +23,10 @@ fn list_holders(
   filter: Filter,
   paging: owned.Wanted<200>,
 ) -> Page<Holder> {
+  claim before findings.about(_, review, catalog, _) {
+    reviews.find(_, id) returned review and contracts.all returned catalog
+  }
+
   // The reply has just the findings for the page of people that this reader may see.
   claim before findings.about(_, _, _, people) {
     any visible_people(_, asking, _, _) returned page { asking == reader and people == page.items }

@@ -6,8 +6,8 @@ fn review_seats(rows: [SeatRow], catalog: [Contract], person: Circumstances) -> 
   require has_distinct_contracts(rows)
   claim result.size == rows.size
 
-  // This is all that a lead is shown, and none of it is a price. The claims below say that the only
-  // text in a suggestion is a tier's name or a contract's id.
+  // This is all that a lead is shown of a seat, and none of it is a price. The claims below say
+  // that the only text in a suggestion is a tier's name or a contract's id.
   claim every at, row in rows {
     result[at] == Finding {
       contract_id: row.contract_id,

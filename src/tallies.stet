@@ -37,6 +37,9 @@ pub fn tally_seats(
     every tally in result { tally.is_of(reviewed(), counting) }
   }
 
+  claim before findings.about(_, asked, tools, _) { asked == review and tools == catalog }
+
+  // It only fails if a statement does, so that no refusal depends on who was found.
   claim if fails { all_people failed _ or findings.about failed _ }
 
   var tallies = catalog.map(contract => Tally { contract })
