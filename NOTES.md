@@ -6,6 +6,7 @@
 - **What if giving up seats costs more than it saves?** A lost discount can do that. The saving is then reported as negative, and the service doesn't suggest buying spare seats to keep the discount.
 - **Does no recorded use mean no use?** It's taken to, so a product whose use was never loaded looks idle. The savings report says on how many days of the window each contract has any use.
 - **Should a finished review be frozen?** It isn't. A review is a window and its decisions, and the rest is worked out from the data as it is now, so that leave or use that's loaded late still counts. Save a report to keep its figures.
+- **Should a small department be hidden from procurement?** It isn't. The report names nobody, but if a department has one holder of a tool, its share shows what becomes of that person's seat.
 
 ## Rules that must always hold
 1. A tier that's suggested for me has every feature that I used in the review window, and no cheaper tier does.
@@ -15,6 +16,7 @@
 5. The savings by department and by renewal month add up to those of the contracts, to the cent.
 6. A change that I contested is never counted as a saving, and my confirmation only counts for the change that I saw.
 7. No other team's lead sees or decides my team's list.
+8. Procurement never sees a person, and leads never see prices, though a suggestion shows which choice is cheaper.
 
 ## Other rules
 Prices
@@ -39,7 +41,7 @@ Suggestions
 Decisions and access
 - A decision belongs to one review, and applies while the seat's tier and suggestion are those that the lead saw. The latest answer stands.
 - A person's current team says which leads see and decide for them. Administrators see every list, but can't decide.
-- Procurement never sees a person, and leads never see prices.
+- When someone changes team, the decisions that were made for them still apply, and their new leads see those and can change them.
 
 Loading
 - Days are in UTC, and a review's window can't end after today.

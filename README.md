@@ -71,19 +71,41 @@ A batch of `items` is saved whole or not at all, and is safe to send again. A lo
 Give a feature the same name in each product that has it, since that's how one tool is known to cover another. NOTES.md has the finer rules.
 
 ## What's proved, and what's tested
-These are proved for every input, mostly in src/rules/:
-- A suggested tier has every feature that was used, including those of a tool that it replaces, and no cheaper tier does.
-- A new starter, or someone on leave today or on any day of the window, is never marked idle. Nor is a seat that was used.
-- A seat is only a duplicate if another for the same job stays, and has its used features at both the tier that's held and the one that's suggested.
-- A contract's saving is its old price minus its new one, to the cent. Both prices allow for the minimum seats, the best discount that's reached and the minimum spend.
-- The savings by department, and those by month, add up to those of the contracts.
-- A seat whose change is contested is renewed at the tier that it has.
+The proofs run from the rows that the database returns to the record that a route replies with or saves. They hold for any such rows, if the request doesn't panic.
 
-The proofs start from facts that have already been gathered. These are only tested:
-- Finding the use, leave and decisions for each seat in the database, and turning the rules' answers into replies. test/whole_bank.py checks a generated bank against a separate model.
-- Which department or month gets which part of a saving, the figure for `discount_lost`, that overlaps are found, and which tool is kept.
-- Who may see and change what, and that a load is all or nothing when something fails.
+Suggestions (src/suggestions.stet and src/findings.stet)
+- The tier that a lead is shown has every feature that was used, including those of a tool that it replaces, and no cheaper tier does. `no_covering_tier` is only shown if that's so.
+- A new starter, or someone on leave today or on any day of the window, is never marked idle. Nor is a seat that was used. An unused seat that nothing protects always is.
+- A duplicate's `covered_by` names a seat for the same job that stays. If a seat that someone used is changed or given up, they're left with one that does all that they used it for, whatever their lead decides.
+- `overlaps_with` has just the person's other tools for the same job.
+- Each person is judged by their own seats, leave and decisions.
 
-The database checks on every write that a seat's person and tier exist, and that nobody holds two seats in one contract.
+Decisions (src/decisions.stet and src/findings.stet)
+- An answer is only saved if it repeats a change that the list has now, and it's saved as it was given, in the lead's name.
+- A decision counts while the seat's tier and suggestion are those that the lead saw, and not otherwise.
+- A contested change is never counted, and a confirmed one always is. One with no answer is counted unless the report is of confirmed changes.
+
+Savings (src/tallies.stet, src/savings.stet and src/rules/)
+- Each seat is counted once, and `new_seats` is how many are renewed at that tier.
+- A contract's saving is its old price minus the price of those `new_seats`, to the cent. Both allow for the minimum seats, the best discount that's reached and the minimum spend.
+- `discount_lost` is what the old rate would take off the new list price, minus what the new rate does.
+- The line with no department is the old price minus that of the seats that are held. Each department that changes a seat gets its share by the rule in NOTES.md, to within a cent, and the lines add up to the saving exactly.
+- Each department's and each month's total is the sum of its own shares and contracts.
+
+Who sees what
+- A list only has the people that the query for its reader returned, and a lead's answers are only saved for those that the query for their team did. That those queries find the right team is only tested.
+- What a lead is shown of a seat is its names, features, suggestion and decision, with no price. Prices do decide which suggestion that is.
+- Procurement's figures depend on nothing about a person but their department, their tiers, and the changes and verdicts for their seats. That leaves out `days_with_usage`, which SQL counts.
+
+These are checked as the server runs:
+- The database refuses a decision by anyone but a lead of the person's team, a seat whose person or tier doesn't exist, and a second seat for one person in one contract.
+- The proofs need a contract's tiers to have different names, and a person's seats to be in different contracts, at tiers that exist. The database sees to that, and a request fails if it reads rows that don't fit.
+
+These are only tested:
+- The SQL, including which use falls in the window and which decisions belong to a review. So are today's date, and reading and writing JSON. test/whole_bank.py checks a generated bank's suggestions, orders and shares against a separate model.
+- That a duplicate is found wherever giving it up would save money, which tool is kept, the `reason` that a seat is protected, and the order of lines.
+- Signing in, which role may use which route, and that valid requests are accepted.
+- That no count, order or refusal gives away another team's people to a lead, a person to procurement or a price to a lead. Scenes compare every route's replies with each secret and without it.
+- That a load is all or nothing when something fails, and what happens when requests race.
 
 With 20,000 people, 60,000 seats and 3 million records of use, the savings report took about 3 seconds on four cores.
