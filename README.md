@@ -74,7 +74,7 @@ Give a feature the same name in each product that has it, since that's how one t
 The proofs run from the rows that the database returns to the record that a route replies with or saves. They hold for any such rows, if the request doesn't panic.
 
 Suggestions (src/suggestions.stet and src/findings.stet)
-- The tier that a lead is shown has every feature that was used, including those of a tool that it replaces, and no cheaper tier does. `no_covering_tier` is only shown if that's so.
+- The tier that a lead is shown has every feature that was used, including those of a tool that it replaces, and no cheaper tier does. `no_covering_tier` is only shown if no tier has them all.
 - A new starter, or someone on leave today or on any day of the window, is never marked idle. Nor is a seat that was used. An unused seat that nothing protects always is.
 - A duplicate's `covered_by` names a seat for the same job that stays. If a seat that someone used is changed or given up, they're left with one that does all that they used it for, whatever their lead decides.
 - `overlaps_with` has just the person's other tools for the same job.
@@ -95,7 +95,7 @@ Savings (src/tallies.stet, src/savings.stet and src/rules/)
 Who sees what
 - A list only has the people that the query for its reader returned, and a lead's answers are only saved for those that the query for their team did. That those queries find the right team is only tested.
 - What a lead is shown of a seat is its names, features, suggestion and decision, with no price. Prices do decide which suggestion that is.
-- Procurement's figures depend on nothing about a person but their department, their tiers, and the changes and verdicts for their seats. That leaves out `days_with_usage`, which SQL counts.
+- Procurement's figures depend on nothing about a person but their department, their tiers, and the changes and verdicts for their seats. The proof leaves out the order that people are read in, and `days_with_usage`, which SQL counts.
 
 These are checked as the server runs:
 - The database refuses a decision by anyone but a lead of the person's team, a seat whose person or tier doesn't exist, and a second seat for one person in one contract.
