@@ -8,7 +8,7 @@ import server/test_db
 import server/two_worlds
 import ./findings { Holder }
 import ./scenes {
-  add_buyer, add_lead, admin, answer, assign, decide, forge, leave, load, person, quill,
+  add_buyer, add_lead, admin, answer, assign, decide, forge, leave, load, person, probe, quill,
   release_idle, seat, send, to_basic, used,
 }
 
@@ -203,6 +203,30 @@ test "two tools for one job are listed, even if both are needed" {
 
     expect admin().put("/contracts/quill", quill.replace("editor", "wiki")).status() == 204
     expect actions(admin(), "?overlapping=true") == []
+  })
+}
+
+test "once a duplicate is taken away, the tool that was kept still has to do its work" {
+  with_bank(() => {
+    expect admin().put("/contracts/probe", probe).status() == 204
+    expect assign("probe", [seat("ann", "standard")]).status() == 204
+    load("/contracts/probe/usage", [used("ann", "debug")])
+    expect actions(admin(), "?team=cards")
+      == ["ann forge keep", "ann probe release_duplicate", "bo forge release_idle"]
+
+    expect assign("probe", []).status() == 204
+    expect actions(admin(), "?team=cards") == ["ann forge keep", "bo forge release_idle"]
+  })
+}
+
+test "someone who has been moved to another tool for the same job isn't idle" {
+  with_bank(() => {
+    load("/contracts/quill/usage", [used("bo", "edit"), used("bo", "spell")])
+    expect actions(admin(), "?team=cards") == ["ann forge change_tier", "bo forge change_tier"]
+    expect admin().get("/reviews/1/people").json_at("items.1.seats.0.features_used") == `["edit"]`
+
+    expect admin().put("/contracts/quill", quill.replace("editor", "wiki")).status() == 204
+    expect actions(admin(), "?team=cards") == ["ann forge change_tier", "bo forge release_idle"]
   })
 }
 

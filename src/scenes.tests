@@ -43,6 +43,11 @@ pub const quill: Str = `
   "tiers":[{"name":"standard","price":59.99,"seats":1,"features":["edit","spell"]}]}}
   `
 
+pub const probe: Str = `
+  {"product":"Probe","job":"editor","renews_on":"2027-03-31","terms":{
+  "tiers":[{"name":"standard","price":200,"seats":1,"features":["debug"]}]}}
+  `
+
 pub fn load_contracts() {
   expect admin().put("/contracts/forge", forge).status() == 204
   expect admin().put("/contracts/quill", quill).status() == 204
