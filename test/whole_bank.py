@@ -118,6 +118,14 @@ class Bank:
         for at in range(0, len(uses), USES_PER_BATCH):
             call("POST", f"/contracts/{id}/usage", {"items": uses[at : at + USES_PER_BATCH]})
 
+    def take_seats_away(self):
+        """Takes a third of them, whatever they were used for."""
+        self.held = {seat: tier for seat, tier in self.held.items() if rng.randrange(3)}
+        for id in self.contracts:
+            holders = [person for person in self.people if (person, id) in self.held]
+            items = [{"person_id": person, "tier": self.held[person, id]} for person in holders]
+            call("PUT", f"/contracts/{id}/seats", {"items": items})
+
 
 def read_list(token=ADMIN, query=""):
     after = ""
@@ -170,19 +178,46 @@ def check_no_merge_is_missed(bank, person, work):
             assert min(merged.values()) >= cost(spare) + cost(keeper), (person, spare, keeper)
 
 
+def tier_features(bank, id, name):
+    tiers = bank.contracts[id]["terms"]["tiers"]
+    return {feature for tier in tiers if tier["name"] == name for feature in tier["features"]}
+
+
+def check_work(bank, person, seats, former):
+    """`seats` are the person's for one job, and `former` is what they used of its other tools."""
+    has_now, left_with, shown = set(), set(), Counter()
+    for seat in seats:
+        renewed = seat["suggestion"].get("tier") if is_change(seat) else seat["tier"]
+        has_now |= tier_features(bank, seat["contract_id"], seat["tier"])
+        left_with |= tier_features(bank, seat["contract_id"], renewed)
+        shown.update(seat["features_used"])
+    assert former & has_now <= left_with, f"{person} loses {former & has_now - left_with}"
+
+    for seat in seats:
+        own = bank.used[person, seat["contract_id"]]
+        taken_over = set(seat["features_used"]) - own
+        assert own <= set(seat["features_used"]), seat
+        assert taken_over <= former & tier_features(bank, seat["contract_id"], seat["tier"]), seat
+        assert all(shown[feature] == 1 for feature in taken_over), seat
+
+
 def check_suggestions(bank, person, seats):
     work, ids = defaultdict(set), [seat["contract_id"] for seat in seats]
+    for name in {job(bank, id) for id in ids}:
+        gone = [id for id in bank.contracts if job(bank, id) == name and id not in ids]
+        same_job = [seat for seat in seats if job(bank, seat["contract_id"]) == name]
+        check_work(bank, person, same_job, set().union(*(bank.used[person, id] for id in gone)))
+
     for seat in seats:
         id = seat["contract_id"]
-        work[seat["suggestion"].get("covered_by", id)] |= bank.used[person, id]
+        work[seat["suggestion"].get("covered_by", id)] |= set(seat["features_used"])
 
     for seat in seats:
         id, action = seat["contract_id"], seat["suggestion"]["action"]
         covering = covering_prices(bank, id, work[id])
         same_job = [other for other in ids if other != id and job(bank, other) == job(bank, id)]
         assert seat["overlaps_with"] == same_job and seat["tier"] == bank.held[person, id], seat
-        assert set(seat["features_used"]) == bank.used[person, id], seat
-        if not bank.used[person, id]:
+        if not seat["features_used"]:
             assert action == ("protected" if person in bank.protected else "release_idle"), seat
             assert not work[id], seat
         elif action == "release_duplicate":
@@ -273,22 +308,32 @@ def check_savings(bank, seats, verdicts, counting, counted):
         check_total(total, by_month[total["month"]])
 
 
-def review_bank():
-    bank = Bank()
-    call("POST", "/reviews", {"first_day": FIRST_DAY, "last_day": LAST_DAY})
-    verdicts, seats = answer_lists(), {}
+def check_lists(bank):
+    """Returns every seat by person and contract."""
+    seats = {}
     for holder in read_list():
         person = holder["person"]["id"]
         check_suggestions(bank, person, holder["seats"])
         seats.update({(person, seat["contract_id"]): seat for seat in holder["seats"]})
 
     assert seats.keys() == bank.held.keys()
+    return seats
+
+
+def review_bank():
+    bank = Bank()
+    call("POST", "/reviews", {"first_day": FIRST_DAY, "last_day": LAST_DAY})
+    verdicts = answer_lists()
+    seats = check_lists(bank)
     assert len({seat["suggestion"]["action"] for seat in seats.values()}) == 6
     overlapping = {holder["person"]["id"] for holder in read_list(query="&overlapping=true")}
     assert overlapping == {person for (person, _), seat in seats.items() if seat["overlaps_with"]}
 
     check_savings(bank, seats, verdicts, "uncontested", ["confirmed", "pending"])
     check_savings(bank, seats, verdicts, "confirmed", ["confirmed"])
+
+    bank.take_seats_away()
+    check_lists(bank)
 
 
 def review_wide_catalog():
