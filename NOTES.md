@@ -7,6 +7,8 @@
 - **Does no recorded use mean no use?** It's taken to, so a product whose use was never loaded looks idle. The savings report says on how many days of the window each contract has any use.
 - **Should a finished review be frozen?** It isn't. A review is a window and its decisions, and the rest is worked out from the data as it is now, so that leave or use that's loaded late still counts. Save a report to keep its figures.
 - **Should a small department be hidden from procurement?** It isn't. The report names nobody, but if a department has one holder of a tool, its share shows what becomes of that person's seat.
+- **Should work in a former tool earn an upgrade?** It doesn't. It stops someone losing a feature that they have, but one that none of their tiers has is left out.
+- **Should a deleted contract's use be kept?** It isn't, so the tool that replaced it may then be suggested a tier that can't do that work. Empty its list of seats, and only delete it once no review that matters covers its use.
 
 ## Rules that must always hold
 1. A tier that's suggested for me has every feature that I used in the review window, and no cheaper tier does.
@@ -35,7 +37,8 @@ Suggestions
 - A seat that was assigned after the window began is never idle.
 - New starters and people on leave still get suggestions for the seats that they did use.
 - A tool only replaces another if both are in use, the tier that's held covers the work of both, and that saves money at list prices. With three or more tools, the pair that saves most is merged first.
-- Use of a feature that no tier lists still counts as use. Use by someone who has no seat is kept, and counts once they have one.
+- Use of a feature that no tier lists still counts as use.
+- Use of a tool that someone doesn't hold counts as use of one of their seats for the same job, if the tier that's held has the feature, and shows in its `features_used`. It goes to a seat that has that work already, or else to one that has any, and of equals to the first by contract id.
 - People aren't deleted. Take someone who has left off the lists of seats.
 
 Decisions and access

@@ -73,12 +73,13 @@ Give a feature the same name in each product that has it, since that's how one t
 ## What's proved, and what's tested
 The proofs run from the rows that the database returns to the record that a route replies with or saves. They hold for any such rows, if the request doesn't panic.
 
-Suggestions (src/suggestions.stet and src/findings.stet)
+Suggestions (src/work.stet, src/suggestions.stet and src/findings.stet)
 - The tier that a lead is shown has every feature that was used, including those of a tool that it replaces, and no cheaper tier does. `no_covering_tier` is only shown if no tier has them all.
 - A new starter, or someone on leave today or on any day of the window, is never marked idle. Nor is a seat that was used. An unused seat that nothing protects always is.
 - A duplicate's `covered_by` names a seat for the same job that stays. If a seat that someone used is changed or given up, they're left with one that does all that they used it for, whatever their lead decides.
+- If someone used a feature in a tool that they no longer hold, and a seat of theirs for that job has it, it counts as used on such a seat. Nothing else counts but a seat's own use.
 - `overlaps_with` has just the person's other tools for the same job.
-- Each person is judged by their own seats, leave and decisions.
+- Each person is judged by their own seats, use, leave and decisions.
 
 Decisions (src/decisions.stet and src/findings.stet)
 - An answer is only saved if it repeats a change that the list has now, and it's saved as it was given, in the lead's name.

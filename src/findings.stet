@@ -1,5 +1,5 @@
 // Gathers what's known about some people, and has the rules advise on their seats.
-part suggestions
+part suggestions, work
 
 import json { Json }
 import sql { Row }
@@ -93,17 +93,21 @@ pub fn Finding.renewed_tier(self, counting: Counting) -> Text? {
 pub data Holder is Json { person: Person, seats: List<Finding> }
 
 data LeaveRow is Row { person_id: Text, leave: Leave }
+data HeldRow is Row { person_id: Text, contract_id: Text, tier: Text, assigned_on: Date? }
 
-data SeatRow is Row {
-  person_id: Text,
-  contract_id: Text,
-  tier: Text,
-  assigned_on: Date?,
-  used: List<Name>,
-}
+// All that someone used of one tool in the window, whether or not they hold it now.
+data UsageRow is Row { person_id: Text, contract_id: Text, features: List<Name> }
+
+// A seat, and the work that it has to do.
+data SeatRow { contract_id: Text, tier: Text, assigned_on: Date?, used: List<Name> }
 
 // What the database has on some people, for one review.
-data Records { leave: List<LeaveRow>, seats: List<SeatRow>, decisions: List<DecisionRow> }
+data Records {
+  leave: List<LeaveRow>,
+  seats: List<HeldRow>,
+  usage: List<UsageRow>,
+  decisions: List<DecisionRow>,
+}
 
 // For the routes that call `about`, which is slow for people who have many overlapping tools.
 pub const options = http.Options { cpu: 20s }
@@ -128,21 +132,18 @@ pub fn about(edit tx: Tx, review: Review, catalog: [Contract], people: [Person])
 
 fn read_records(edit tx: Tx, review: Review, ids: [Code]) -> Records {
   leave = tx.all<LeaveRow>("select * from {access.leave_of(ids)}")
-  seats = tx.all<SeatRow>("""
-    select person_id, contract_id, tier, assigned_on, coalesce(features, '\{}') as used
-    from {access.seats_of(ids)}
-    left join (
-      select person_id, contract_id, array_agg(distinct feature) as features
-      from {access.usage_of(ids)}
-      where day between {review.window.first_day} and {review.window.last_day}
-      group by person_id, contract_id) recent using (person_id, contract_id)
-    order by contract_id
+  seats = tx.all<HeldRow>("select * from {access.seats_of(ids)} order by contract_id")
+  usage = tx.all<UsageRow>("""
+    select person_id, contract_id, array_agg(distinct feature) as features
+    from {access.usage_of(ids)}
+    where day between {review.window.first_day} and {review.window.last_day}
+    group by person_id, contract_id order by person_id, contract_id
     """)
 
   decisions =
     tx.all<DecisionRow>("select * from {access.decisions_of(ids)} where review_id = {review.id}")
 
-  Records { leave, seats, decisions }
+  Records { leave, seats, usage, decisions }
 }
 
 fn review_people(
@@ -155,21 +156,25 @@ fn review_people(
   claim result.size == people.size
   claim every at, person in people { result[at].person == person }
 
-  // Each person is judged by all of their own leave, seats and decisions, and by nobody else's.
+  // Each person is judged by all of their own leave, seats, use and decisions, and nobody else's.
   claim every at, person in people {
     leave = records.leave.filter(row => row.person_id == person.id).map(row => row.leave)
     circumstances = Circumstances { window, today, started_on: person.started_on, leave }
     seats = records.seats.filter(row => row.person_id == person.id)
+    usage = records.usage.filter(row => row.person_id == person.id)
     decisions = records.decisions.filter(row => row.person_id == person.id)
-    result[at].seats == review_person(seats, decisions, catalog, circumstances)
+    result[at].seats
+      == review_person(assign_work(seats, usage, catalog), decisions, catalog, circumstances)
   }
 
   leave = records.leave.group_by(row => row.person_id)
   seats = records.seats.group_by(row => row.person_id)
+  usage = records.usage.group_by(row => row.person_id)
   decisions = records.decisions.group_by(row => row.person_id)
   prove every person in people {
     (leave.get(person.id) else []) == records.leave.filter(row => row.person_id == person.id)
       and (seats.get(person.id) else []) == records.seats.filter(row => row.person_id == person.id)
+      and (usage.get(person.id) else []) == records.usage.filter(row => row.person_id == person.id)
       and (decisions.get(person.id) else [])
         == records.decisions.filter(row => row.person_id == person.id)
   }
@@ -177,7 +182,7 @@ fn review_people(
   people.map(person => {
     own_leave = (leave.get(person.id) else []).map(row => row.leave)
     circumstances = Circumstances { window, today, started_on: person.started_on, leave: own_leave }
-    own_seats = seats.get(person.id) else []
+    own_seats = assign_work(seats.get(person.id) else [], usage.get(person.id) else [], catalog)
     own_decisions = decisions.get(person.id) else []
     Holder { person, seats: review_person(own_seats, own_decisions, catalog, circumstances) }
   })

@@ -164,10 +164,14 @@ fn SeatRow.overlaps(self, rows: [SeatRow], catalog: [Contract]) -> List<Text> {
 }
 
 fn SeatRow.contract(self, catalog: [Contract]) -> read Contract {
-  claim result.id == @contract_id and catalog.has(result)
+  find_contract(catalog, @contract_id)
+}
 
-  catalog.first_where(contract => contract.id == @contract_id)
-    else panic("a foreign key keeps a seat's contract")
+fn find_contract(catalog: [Contract], id: Str) -> read Contract {
+  claim result.id == id and catalog.has(result)
+
+  catalog.first_where(contract => contract.id == id)
+    else panic("a foreign key keeps the contract of a seat or a use")
 }
 
 fn SeatRow.seat(self, catalog: [Contract]) -> Seat {

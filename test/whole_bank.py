@@ -188,9 +188,10 @@ def check_work(bank, person, seats, former):
     has_now, left_with, shown = set(), set(), Counter()
     for seat in seats:
         renewed = seat["suggestion"].get("tier") if is_change(seat) else seat["tier"]
-        has_now |= tier_features(bank, seat["contract_id"], seat["tier"])
+        held = tier_features(bank, seat["contract_id"], seat["tier"])
+        has_now |= held
         left_with |= tier_features(bank, seat["contract_id"], renewed)
-        shown.update(seat["features_used"])
+        shown.update(held & set(seat["features_used"]))
     assert former & has_now <= left_with, f"{person} loses {former & has_now - left_with}"
 
     for seat in seats:
