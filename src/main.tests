@@ -41,6 +41,15 @@ test "only administrators hand out tokens, and one that's replaced or revoked st
   })
 }
 
+test "the token that's a setting can't be replaced or revoked, and the reply says so" {
+  with_server(() => {
+    for method in ["POST", "DELETE"] {
+      reply = admin().call(method, "/accounts/1/token", "")
+      expect reply.status() == 409 and reply.text_at("code") == "token_is_a_setting"
+    }
+  })
+}
+
 // ## Contracts
 
 test "a contract is loaded, priced, replaced and deleted" {
