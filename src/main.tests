@@ -8,8 +8,8 @@ import server/test_db
 import server/two_worlds
 import ./findings { Holder }
 import ./scenes {
-  add_buyer, add_lead, admin, answer, assign, decide, forge, leave, load, person, probe, quill,
-  release_idle, seat, send, to_basic, used,
+  add_admin, add_buyer, add_lead, admin, answer, assign, decide, forge, leave, load, person, probe,
+  quill, release_idle, seat, send, to_basic, used,
 }
 
 with scenarios
@@ -46,6 +46,19 @@ test "the token that's a setting can't be replaced or revoked, and the reply say
     for method in ["POST", "DELETE"] {
       reply = admin().call(method, "/accounts/1/token", "")
       expect reply.status() == 409 and reply.text_at("code") == "token_is_a_setting"
+    }
+  })
+}
+
+test "any account's token stops working just if the request to end it succeeds" {
+  (at, method) = (each(0..4), each("POST", "DELETE"))
+  with_server(() => {
+    clients = [admin(), add_lead("cards"), add_buyer(), add_admin()]
+    expect admin().get("/accounts").int_at("items.size") == clients.size
+
+    is_ended = admin().call(method, "/accounts/{at + 1}/token", "").status() < 300
+    for other, client in clients {
+      expect client.get("/reviews").status() == if is_ended and other == at { 401 } else { 200 }
     }
   })
 }

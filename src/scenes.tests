@@ -27,6 +27,7 @@ pub fn add_lead(team: Str) -> TestClient {
 }
 
 pub fn add_buyer() -> TestClient { add_account("pat", `{"name":"Pat","role":"procurement"}`) }
+pub fn add_admin() -> TestClient { add_account("al", `{"name":"Al","role":"admin"}`) }
 
 // Its list price is 1,200.00, and it costs 1,080.00.
 pub const forge: Str = `
