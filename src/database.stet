@@ -114,6 +114,15 @@ pub Migrations is db.Schema {
     ),
     db_rules.on_insert("decided_by_own_lead", "decision", is_by_own_lead),
     db_rules.on_update("changed_by_own_lead", "decision", is_by_own_lead),
+    // No route could revoke a token that was stored for this account.
+    db.step(
+      "first_admin_has_no_stored_token",
+      """
+        update account set token_hash = null where id = 1;
+        alter table account
+          add constraint first_admin_has_no_stored_token check (id <> 1 or token_hash is null)
+        """,
+    ),
   ]
 }
 
