@@ -3,7 +3,7 @@ import sql
 import tasks
 import server/access_test { Customer }
 import server/db { Schema }
-import server/scenarios { Reply, TestClient, anonymous }
+import server/scenarios { Reply, TestClient, anonymous, wait }
 import server/test_db
 import server/two_worlds
 import ./findings { Holder }
@@ -60,6 +60,29 @@ test "any account's token stops working just if the request to end it succeeds" 
     for other, client in clients {
       expect client.get("/reviews").status() == if is_ended and other == at { 401 } else { 200 }
     }
+  })
+}
+
+// Ends account 2's token by `method`, while the body of its client's request is still arriving.
+fn status_as_token_ends(client: TestClient, method: Str, request: (Str, Str, Str)) -> Int {
+  (verb, path, body) = request
+  statuses = tasks.map_index(2, at => {
+    if at == 0 {
+      return client.with_slow_body(2s).call(verb, path, body).status()
+    }
+
+    wait(1s)
+    admin().call(method, "/accounts/2/token", "").status()
+  })
+
+  expect statuses[1] == if method == "POST" { 201 } else { 204 }
+  statuses[0]
+}
+
+test "an administrator who has been revoked can't finish asking for a new token" {
+  with_server(() => {
+    expect status_as_token_ends(add_admin(), "DELETE", ("POST", "/accounts/2/token", `{}`)) == 401
+    expect test_db.rows("select id from account where token_hash is not null").is_empty()
   })
 }
 
