@@ -17,6 +17,7 @@ limits src/main.stet
   only src/lists, src/decisions, src/savings may use src/contracts.all
   only src/contracts, src/seats may use src/access.contracts, src/access.tiers, src/access.discounts
 
-  // Every other route has to name a role.
-  only src/reviews may use http.SignedIn.admit, http.Anyone.admit
+  // Every route takes a caller from src/access, since those see that the token hasn't been revoked.
+  nobody may use http.Anyone.admit, http.IfSignedIn.admit, http.SignedIn.admit
+  nobody may use http.MaybeStaff.admit, http.Staff.admit, verbs.HasRole.admit
   nobody may use db.unchecked

@@ -86,6 +86,31 @@ test "an administrator who has been revoked can't finish asking for a new token"
   })
 }
 
+test "no kind of caller reads or saves anything with a token that ended as their request arrived" {
+  decisions = scenes.batch_of([answer("ann", to_basic, "confirmed")])
+  cases: List<(Role, (Str, Str, Str))> = [
+    (:admin, ("PUT", "/contracts/probe", probe)),
+    (:admin, ("GET", "/people", `{}`)),
+    (:admin, ("GET", "/reviews/1/people", `{}`)),
+    (:procurement, ("GET", "/reviews/1/savings", `{}`)),
+    (:lead, ("GET", "/reviews", `{}`)),
+    (:lead, ("GET", "/reviews/1/people", `{}`)),
+    (:lead, ("POST", "/reviews/1/decisions", decisions)),
+  ]
+
+  (role, request) = cases[each(0..cases.size)]
+  method = each("POST", "DELETE")
+  with_bank(() => {
+    client = match role {
+      :admin => add_admin()
+      :procurement => add_buyer()
+      :lead => add_lead("cards")
+    }
+
+    expect status_as_token_ends(client, method, request) == 401
+  })
+}
+
 // ## Contracts
 
 test "a contract is loaded, priced, replaced and deleted" {
