@@ -45,6 +45,7 @@ Decisions and access
 - A decision belongs to one review, and applies while the seat's tier and suggestion are those that the lead saw. The latest answer stands.
 - A person's current team says which leads see and decide for them. Administrators see every list, but can't decide.
 - When someone changes team, the decisions that were made for them still apply, and their new leads see those and can change them.
+- Replacing or revoking a token also stops its requests that are still arriving. One that the database is already working on finishes.
 
 Loading
 - Days are in UTC, and a review's window can't end after today.

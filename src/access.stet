@@ -18,21 +18,52 @@ pub type Role = lead | procurement | admin
 pub Role is Json
 pub Role is Row
 
-pub type Admin = Staff<Text>
+// Whom a token belonged to when a request began. The one that's a setting has no hash.
+pub type Bearer { account_id: Int, token_hash: [u8; 32]? }
+pub type Router = http.Router<Bearer>
+
+pub check AnyAccount {}
+
+pub AnyAccount is verbs.Caller<Bearer> {
+  checks = ["token"]
+  fn admit(take by: SignedIn<Bearer>, _given: (), edit tx: Tx) -> AnyAccount {
+    check_token(by, edit tx)
+    AnyAccount {}
+  }
+}
+
+pub check Admin { staff: Staff<Bearer> }
+
+pub Admin is verbs.Caller<Bearer> {
+  checks = ["token"]
+  fn admit(take by: Staff<Bearer>, _given: (), edit tx: Tx) -> Admin {
+    check_token(http.caller_of_staff(by), edit tx)
+    Admin { staff: by }
+  }
+}
 
 // Someone in procurement, or an administrator.
-pub type Buyer = verbs.HasRole<Text, 1>
-expect Int(Role.procurement) == 1
+pub check Buyer {}
+
+pub Buyer is verbs.Caller<Bearer> {
+  checks = ["token"]
+  role = Int(Role.procurement)
+  fn admit(take by: SignedIn<Bearer>, _given: (), edit tx: Tx) -> Buyer {
+    check_token(by, edit tx)
+    Buyer {}
+  }
+}
 
 pub check Lead { pub readonly account_id: Int, team: Text }
 
-pub Lead is verbs.Caller<Text> {
-  checks = ["lead"]
-  fn admit(take by: SignedIn<Text>, _given: (), edit tx: Tx) -> Lead {
+pub Lead is verbs.Caller<Bearer> {
+  checks = ["token", "lead"]
+  fn admit(take by: SignedIn<Bearer>, _given: (), edit tx: Tx) -> Lead {
     claim if succeeds { last team_led_by returned team and result.team == team }
+    claim if succeeds { result.account_id == by.id.account_id }
 
-    account_id = by.id.to_int() else panic("sign_in gives an account's number")
-    Lead { account_id, team: team_led_by(by, edit tx) }
+    check_token(by, edit tx)
+    Lead { account_id: by.id.account_id, team: team_led_by(by, edit tx) }
   }
 }
 
@@ -40,20 +71,30 @@ pub Lead is verbs.Caller<Text> {
 // totals, since a list says who is on leave.
 pub check ListReader { team: Text? }
 
-pub ListReader is verbs.Caller<Text> {
-  checks = ["lead or admin"]
-  fn admit(take by: SignedIn<Text>, _given: (), edit tx: Tx) -> ListReader {
+pub ListReader is verbs.Caller<Bearer> {
+  checks = ["token", "lead or admin"]
+  fn admit(take by: SignedIn<Bearer>, _given: (), edit tx: Tx) -> ListReader {
     // Anyone but an administrator is kept to the team that they lead.
     claim if succeeds and by.role != Int(Role.admin) {
       last team_led_by returned team and result.team == team
     }
 
+    check_token(by, edit tx)
     if by.role == Int(Role.admin) { return ListReader { team: none } }
     ListReader { team: team_led_by(by, edit tx) }
   }
 }
 
-fn team_led_by(caller: SignedIn<Text>, edit tx: Tx) -> Text {
+// `sign_in` runs before a request's body has arrived, so the token may have ended since.
+fn check_token(caller: SignedIn<Bearer>, edit tx: Tx) {
+  hash = caller.id.token_hash else return
+  account = Accounts.readable(caller.owner())
+  if tx.one<Int>("select id from {account} where token_hash = {hash}") is none {
+    fail error.new(401, code: "token_revoked")
+  }
+}
+
+fn team_led_by(caller: SignedIn<Bearer>, edit tx: Tx) -> Text {
   tx.one<Text>("select team from {Accounts.readable(caller.owner())} where team is not null")
     else fail error.forbidden("this is for team leads")
 }
@@ -64,20 +105,25 @@ pub const first_admin_id = 1
 data TokenOwner is Row { id: Int, role: Role }
 
 // The first administrator's token is a setting. Every other is stored, as its hash.
-pub fn sign_in(request: http.SignInRequest, admin_token: keys.Key) -> auth.SignIn<Text> {
+pub fn sign_in(request: http.SignInRequest, admin_token: keys.Key) -> auth.SignIn<Bearer> {
   proof = auth.verify_key("ADMIN_TOKEN", request.bearer(), admin_token) catch e {
     return auth.key_unavailable(e)
   }
 
   if proof is not none {
-    return auth.by_proof_lookup(proof, _ => :found("{first_admin_id}", Int(Role.admin)))
+    bearer = Bearer { account_id: first_admin_id, token_hash: none }
+    return auth.by_proof_lookup_with_id(proof, _ => :found(bearer, Int(Role.admin)), account_of)
   }
 
-  auth.by_hash(request.bearer(), hash => {
-    owner = Accounts.whole().find_by_token<TokenOwner>("token_hash", hash) else return :unknown
-    :found("{owner.id}", Int(owner.role))
-  })
+  auth.by_hash_with_id(request.bearer(), find_bearer, account_of)
 }
+
+fn find_bearer(take hash: [u8; 32]) -> auth.LookupResult<Bearer> {
+  owner = Accounts.whole().find_by_token<TokenOwner>("token_hash", hash) else return :unknown
+  :found(Bearer { account_id: owner.id, token_hash: hash }, Int(owner.role))
+}
+
+fn account_of(bearer: Bearer) -> Text { "{bearer.account_id}" }
 
 // ## Accounts
 
@@ -89,7 +135,7 @@ Accounts is tables.OfMember {
 }
 
 pub fn accounts(admin: Admin) -> sql.Writable<Accounts, sql.Everyone> {
-  Accounts.whole().for_staff(admin)
+  Accounts.whole().for_staff(admin.staff)
 }
 
 // ## Contracts

@@ -4,14 +4,13 @@ import json { Json }
 import sql { Row }
 import time { Date }
 import server/db { Tx }
-import server/http
 import server/verbs { Verbs }
 import ./access { Admin, Buyer }
 import ./names { Code, Name }
 import ./rules/pricing { Quote }
 import ./rules/terms { Discount, SeatCount, Spend, Terms, Tier, Tiers }
 
-pub fn add_routes(edit router: http.Router<Text>) {
+pub fn add_routes(edit router: access.Router) {
   router.query("GET /contracts", list_contracts)
   router.change("PUT /contracts/:id", save_contract)
   router.change("DELETE /contracts/:id", delete_contract)

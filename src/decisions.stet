@@ -2,7 +2,6 @@
 import error
 import json { Json }
 import server/db { Tx }
-import server/http
 import server/verbs { Verbs }
 import ./access { Lead }
 import ./batch { Batch }
@@ -13,7 +12,7 @@ import ./people { Person }
 import ./reviews
 import ./rules/verdicts { Verdict }
 
-pub fn add_routes(edit router: http.Router<Text>) {
+pub fn add_routes(edit router: access.Router) {
   router.with(findings.options, group => group.change("POST /reviews/:id/decisions", decide))
 }
 

@@ -10,7 +10,7 @@ import ./names { Name }
 import ./people { Person }
 import ./reviews
 
-pub fn add_routes(edit router: http.Router<Text>) {
+pub fn add_routes(edit router: access.Router) {
   router.with(findings.options, group => group.query("GET /reviews/:id/people", list_holders))
 }
 

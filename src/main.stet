@@ -19,7 +19,7 @@ import ./reviews
 import ./savings
 import ./seats
 
-fn add_routes(edit router: http.Router<Text>) {
+fn add_routes(edit router: access.Router) {
   accounts.add_routes(edit router)
   contracts.add_routes(edit router)
   people.add_routes(edit router)

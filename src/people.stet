@@ -3,14 +3,13 @@ import json { Json }
 import sql { Row }
 import time { Date }
 import server/db { Page, Tx }
-import server/http
 import server/owned
 import server/verbs { Verbs }
 import ./access { Admin }
 import ./batch { Batch }
 import ./names { Code, Name }
 
-pub fn add_routes(edit router: http.Router<Text>) {
+pub fn add_routes(edit router: access.Router) {
   router.read("GET /people", list_people)
   router.read("GET /leave", list_leave)
   router.change("DELETE /leave/:person_id/:first_day", delete_leave)

@@ -4,14 +4,14 @@ import json { Json }
 import sql { Row }
 import time
 import server/db { Page, Tx }
-import server/http { Created, SignedIn }
+import server/http { Created }
 import server/owned
 import server/row
 import server/verbs { Verbs }
-import ./access { Admin }
+import ./access { Admin, AnyAccount }
 import ./rules/protection { Window }
 
-pub fn add_routes(edit router: http.Router<Text>) {
+pub fn add_routes(edit router: access.Router) {
   router.read("GET /reviews", list_reviews)
   router.change("POST /reviews", open_review)
 }
@@ -20,7 +20,7 @@ pub data Review is Json, Row { id: Int, window: Window }
 
 pub fn find(edit tx: Tx, id: Int) -> Review { error.found(tx.find<Review>(access.reviews(), id)) }
 
-fn list_reviews(_: SignedIn<Text>, paging: owned.Wanted<200>) -> Page<Review> {
+fn list_reviews(_: AnyAccount, paging: owned.Wanted<200>) -> Page<Review> {
   db.page<Review>(access.reviews(), "id desc", paging.page())
 }
 

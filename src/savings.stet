@@ -17,7 +17,7 @@ import ./rules/totals { MonthTotal, Renewal, cents_for }
 import ./rules/verdicts { Counting }
 import ./tallies { Progress, Tally }
 
-pub fn add_routes(edit router: http.Router<Text>) {
+pub fn add_routes(edit router: access.Router) {
   router.with(findings.options, group => group.query("GET /reviews/:id/savings", report))
 }
 

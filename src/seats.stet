@@ -4,7 +4,6 @@ import json { Json }
 import sql { Row }
 import time { Date }
 import server/db { Page, Tx }
-import server/http
 import server/owned
 import server/verbs { Verbs }
 import ./access { Admin }
@@ -12,7 +11,7 @@ import ./batch { Batch }
 import ./names { Code, Name }
 import ./people
 
-pub fn add_routes(edit router: http.Router<Text>) {
+pub fn add_routes(edit router: access.Router) {
   router.query("GET /contracts/:id/seats", list_seats)
   router.change("DELETE /contracts/:id/usage/:day", delete_usage)
   router.with(batch.options, group => {
