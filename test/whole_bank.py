@@ -360,6 +360,27 @@ def review_wide_catalog():
     assert sum(line["new_price"]["seats"] for line in lines if line["product"] == "W") == 200
 
 
+def review_noisy_usage():
+    """One person's use of three tools has a different feature in each record, as when a vendor's
+    export puts a file's name in it. They hold two of the tools."""
+    person = {"name": "Bot", "department": "noisy", "team": "noisy", "started_on": "2020-01-01"}
+    tiers = [{"name": "only", "price": 100, "seats": 1, "features": FEATURES}]
+    contract = {"product": "N", "job": "noisy", "renews_on": "2030-01-01", "terms": {"tiers": tiers}}
+    uses = [{"person_id": "bot", "day": LAST_DAY, "feature": f"open:{n}"} for n in range(100_000)]
+
+    call("POST", "/people", {"items": [{**person, "id": "bot"}]})
+    for number in range(3):
+        seats = [{"person_id": "bot", "tier": "only"}] if number else []
+        call("PUT", f"/contracts/noisy{number}", contract)
+        call("PUT", f"/contracts/noisy{number}/seats", {"items": seats})
+        call("POST", f"/contracts/noisy{number}/usage", {"items": uses})
+
+    [holder] = read_list(query="&team=noisy")
+    assert [seat["suggestion"]["action"] for seat in holder["seats"]] == ["no_covering_tier"] * 2
+    lines = call("GET", "/reviews/1/savings")["contracts"]
+    assert [line["saving"] for line in lines if line["product"] == "N"] == [100, 0, 0]
+
+
 def wait_until_ready():
     for _ in range(300):
         try:
@@ -374,6 +395,7 @@ try:
     wait_until_ready()
     review_bank()
     review_wide_catalog()
+    review_noisy_usage()
 finally:
     server.terminate()
     server.wait()
