@@ -159,11 +159,12 @@ fn with_work(seats: [Seat], keepers: [Size], keeper: Size) -> Seat {
   Seat { ..seats[keeper], used }
 }
 
-fn union(take features: List<Name>, more: [Name]) -> List<Name> {
+fn union(features: [Name], more: [Name]) -> List<Name> {
   claim every feature: Name {
-    result.has(feature) == ((old features).has(feature) or more.has(feature))
+    result.has(feature) == (features.has(feature) or more.has(feature))
   }
 
-  for feature in more { features.push_unique(feature) }
-  features
+  var all = Set.of(features)
+  all.extend(more)
+  all.keys()
 }
