@@ -75,7 +75,7 @@ The proofs run from the rows that the database returns to the record that a rout
 
 Suggestions (src/work.stet, src/suggestions.stet and src/findings.stet)
 - The tier that a lead is shown has every feature that was used, including those of a tool that it replaces, and no cheaper tier does. `no_covering_tier` is only shown if no tier has them all.
-- A new starter, or someone on leave today or on any day of the window, is never marked idle. Nor is a seat that was used. An unused seat that nothing protects always is.
+- A new starter, or someone on leave today or on any day of the window, is never marked idle. Nor is a seat that was used. An unused seat always is, unless its holder is new, has had leave since the window began, or was given it since then.
 - A duplicate's `covered_by` names a seat for the same job that stays. If a seat that someone used is changed or given up, they're left with one that does all that they used it for, whatever their lead decides.
 - If someone used a feature in a tool that they no longer hold, and a seat of theirs for that job has it, it counts as used on such a seat. Nothing else counts but a seat's own use.
 - `overlaps_with` has just the person's other tools for the same job.
@@ -86,7 +86,8 @@ Decisions (src/decisions.stet and src/findings.stet)
 - A decision counts while the seat's tier and suggestion are those that the lead saw, and not otherwise.
 - A contested change is never counted, and a confirmed one always is. One with no answer is counted unless the report is of confirmed changes.
 
-Savings (src/tallies.stet, src/savings.stet and src/rules/)
+Savings (src/contracts.stet, src/tallies.stet, src/savings.stet and src/rules/)
+- A contract's terms have its own minimums, tiers and discounts, and no other's.
 - Each seat is counted once, and `new_seats` is how many are renewed at that tier.
 - A contract's saving is its old price minus the price of those `new_seats`, to the cent. Both allow for the minimum seats, the best discount that's reached and the minimum spend.
 - `discount_lost` is what the old rate would take off the new list price, minus what the new rate does.

@@ -55,6 +55,19 @@ pub fn all(edit tx: Tx) -> List<Contract> {
 }
 
 fn ContractRow.with_terms(self, tiers: [TierRow], discounts: [DiscountRow]) -> Contract {
+  // A contract is priced by its own minimums, tiers and discounts, and by no other's.
+  claim result.id == @id and result.job == @job and result.renews_on == @renews_on
+  claim result.terms.minimum_seats == @minimum_seats
+  claim result.terms.minimum_spend == @minimum_spend
+  claim every tier: Tier {
+    result.terms.tiers.has(tier) == any row in tiers { row.contract_id == @id and row.tier == tier }
+  }
+
+  claim every offer: Discount {
+    result.terms.discounts.has(offer)
+      == any row in discounts { row.contract_id == @id and row.discount == offer }
+  }
+
   own_tiers = tiers.filter(row => row.contract_id == @id).map(row => row.tier)
   terms = Terms {
     tiers: Tiers.of(own_tiers) else panic("a contract is saved along with its tiers"),

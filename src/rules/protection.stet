@@ -25,6 +25,17 @@ pub fn Circumstances.protection(self, assigned_on: Date?) -> Protection? {
   claim (result is none)
     == not (@is_new_starter() or @has_leave() or is_new_seat(assigned_on, @window))
 
+  // The reason that's given is true, so nobody keeps an unused seat without one.
+  claim if result == :new_starter { is_new(self) }
+  claim if result == :on_leave {
+    any leave in @leave {
+      leave.first_day <= max(@today, @window.last_day)
+        and @window.first_day <= (leave.last_day else @window.first_day)
+    }
+  }
+
+  claim if result == :new_seat { assigned_on is some(day) and @window.first_day < day }
+
   if @is_new_starter() { return :new_starter }
   if @has_leave() { return :on_leave }
   if is_new_seat(assigned_on, @window) { return :new_seat }
@@ -52,12 +63,17 @@ fn is_new_seat(assigned_on: Date?, window: Window) -> Bool {
 // This is the promise as a person would put it, day by day. It shares no code with the rule.
 pub spec fn is_new_or_away(person: Circumstances) -> Bool {
   window = person.window
-  person.started_on > window.first_day
-    or person.started_on.day_number() + window.starter_days > window.last_day.day_number()
+  is_new(person)
     or is_away_on(person, person.today) and window.first_day <= person.today
     or any day: Date {
       window.first_day <= day <= window.last_day and is_away_on(person, day)
     }
+}
+
+spec fn is_new(person: Circumstances) -> Bool {
+  window = person.window
+  person.started_on > window.first_day
+    or person.started_on.day_number() + window.starter_days > window.last_day.day_number()
 }
 
 spec fn is_away_on(person: Circumstances, day: Date) -> Bool {
