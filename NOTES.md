@@ -9,9 +9,15 @@
 - **Should a small department be hidden from procurement?** It isn't. The report names nobody, but if a department has one holder of a tool, its share shows what becomes of that person's seat.
 - **Should work in a former tool earn an upgrade?** It doesn't. It stops someone losing a feature that they have, but one that none of their tiers has is left out.
 - **Should a deleted contract's use be kept?** It isn't, so the tool that replaced it may then be suggested a tier that can't do that work. Empty its list of seats, and only delete it once no review that matters covers its use.
+- **Should a contest outlast a change to the seat?** It doesn't. If a lead contests giving up a pro seat and it's then moved to basic, giving it up is pending again, and the default report counts it.
+- **Should a change count if no lead can see it?** It does, unless the report is of confirmed changes. Names are compared exactly, so a team in another case, or with a no-break space at its end, is another team and has no lead.
+- **Should a free tier fill a minimum?** It does, so a contract that has one can be reported to save its whole price despite `minimum_seats`. The alternative is the cheapest paid tier. Until then, give such a contract a `minimum_spend`.
+- **Should discounts decide which duplicate goes?** List prices do, so the tool that's given up may be the one that really costs less.
+- **Should a renewal that has passed still count?** It does, under its own month, until the contract is loaded with its next date.
+- **How many features may a tier list?** Only the size of the body limits it. If a tier lists 100,000 and someone uses them all, their list and the savings report run out of time.
 
 ## Rules that must always hold
-1. A tier that's suggested for me has every feature that I used in the review window, and no cheaper tier does.
+1. A tier that's suggested for me has every feature that I used in the review window, in that tool or as work that it takes over, and no cheaper tier does.
 2. I'm never marked idle while I'm a new starter or on leave.
 3. I only lose a tool as a duplicate if one that I keep does all that I used it for, whatever my lead decides about that one.
 4. A contract's saving is its old price minus its new one, to the cent, with its minimums and any discount lost.

@@ -105,8 +105,8 @@ These are checked as the server runs:
 
 These are only tested:
 - The SQL, including which use falls in the window and which decisions belong to a review. So are today's date, and reading and writing JSON. test/whole_bank.py checks a generated bank's suggestions, orders and shares against a separate model.
-- That a duplicate is found wherever giving it up would save money, which tool is kept, the `reason` that a seat is protected, and the order of lines.
-- Signing in, which role may use which route, and that valid requests are accepted.
+- That a duplicate is found wherever a tier that's held can do both tools' work for less at list prices, which tool is kept, which seat a former tool's work falls to, the `reason` that a lead is shown for a protected seat, and the order of lines.
+- Signing in, revoking a token, which role may use which route, and that valid requests are accepted.
 - That no count, order or refusal gives away another team's people to a lead, a person to procurement or a price to a lead. Scenes compare every route's replies with each secret and without it.
 - That a load is all or nothing when something fails, and what happens when requests race.
 
