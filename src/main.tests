@@ -300,6 +300,19 @@ test "someone who has been moved to another tool for the same job isn't idle" {
   })
 }
 
+test "a former tool's work doesn't keep an idle seat if one that's in use can do it" {
+  with_bank(() => {
+    expect admin().put("/contracts/probe", probe).status() == 204
+    expect assign("quill", [seat("bo", "standard")]).status() == 204
+    load("/contracts/probe/usage", [used("bo", "edit")])
+    expect actions(admin(), "?overlapping=true")
+      == ["bo forge change_tier", "bo quill release_idle"]
+
+    load("/contracts/quill/usage", [used("bo", "spell")])
+    expect actions(admin(), "?overlapping=true") == ["bo forge release_idle", "bo quill keep"]
+  })
+}
+
 test "of two cheaper tiers at one price, the first by name is suggested" {
   with_bank(() => {
     lite = `"tiers":[{"name":"lite","price":100,"seats":0,"features":["edit"]},`
