@@ -8,8 +8,8 @@ import server/test_db
 import server/two_worlds
 import ./findings { Holder }
 import ./scenes {
-  add_admin, add_buyer, add_lead, admin, answer, assign, decide, forge, leave, load, person, probe,
-  quill, release_idle, seat, send, to_basic, used,
+  add_admin, add_buyer, add_lead, admin, answer, assign, decide, forge, leave, load, load_use,
+  person, probe, quill, release_idle, seat, send, to_basic, used,
 }
 
 with scenarios
@@ -560,6 +560,60 @@ test "a contested change saves nothing, and a pending one isn't counted as confi
     report = admin().get("/reviews/1/savings")
     expect report.json_at("saving") == "230.00"
     expect report.json_at("contracts.0.changes") == `{"pending":1,"confirmed":1,"contested":1}`
+  })
+}
+
+// ## Contracts with no recorded use
+
+fn with_one_seat(scene: fn()) {
+  with_server(() => {
+    scenes.load_one_seat()
+    scene()
+  })
+}
+
+// A field of Ann's seat in Forge, as JSON.
+fn anns_seat(field: Str, review_id: Int = 1) -> Text {
+  listing = admin().get("/reviews/{review_id}/people")
+  listing.json_at("items.0.seats.{listing.int_at("items.0.seats.size") - 1}.{field}")
+}
+
+// A field of Forge's line in the report, as JSON.
+fn forge_line(field: Str) -> Text {
+  report = admin().get("/reviews/1/savings")
+  report.json_at("contracts.{report.int_at("contracts.size") - 1}.{field}")
+}
+
+const no_usage_data: Str = `{"action":"protected","reason":"no_usage_data"}`
+
+test "a seat is protected until its contract has someone's use in the window" {
+  with_one_seat(() => {
+    three_seats = scenes.small_forge.replace(`"seats":1`, `"seats":3`)
+    expect admin().put("/contracts/forge", three_seats).status() == 204
+    for day in ["2026-09-30", "2027-01-01"] {
+      load_use("forge", "ann", "edit", day)
+      expect anns_seat("suggestion") == no_usage_data
+      expect forge_line("saving") == "500.00"
+      expect forge_line("by_department") == `[{"department":null,"saving":500.00}]`
+    }
+
+    for day in ["2026-10-01", "2026-12-31"] {
+      load_use("forge", "bob", "edit", day)
+      expect anns_seat("suggestion") == release_idle
+      expect forge_line("saving") == "750.00"
+
+      expect admin().delete("/contracts/forge/usage/{day}").status() == 204
+      expect anns_seat("suggestion") == no_usage_data
+    }
+  })
+}
+
+test "a seat is protected though it takes over a former tool's work" {
+  with_one_seat(() => {
+    load_use("anvil", "ann", "edit")
+    expect anns_seat("suggestion") == no_usage_data
+    expect anns_seat("features_used") == `["edit"]`
+    expect forge_line("saving") == "0.00"
   })
 }
 

@@ -122,6 +122,35 @@ pub fn open_review() {
   expect review.int_at("id") == 1
 }
 
+pub const small_forge: Str = `
+  {"product":"Forge","job":"editor","renews_on":"2027-06-30","terms":{
+  "tiers":[
+    {"name":"basic","price":100,"seats":0,"features":["edit"]},
+    {"name":"pro","price":250,"seats":1,"features":["edit","debug"]}]}}
+  `
+
+pub const anvil: Str = `
+  {"product":"Anvil","job":"editor","renews_on":"2027-06-30","terms":{
+  "tiers":[{"name":"standard","price":80,"seats":0,"features":["edit","debug"]}]}}
+  `
+
+pub const last_quarter: Str = `{"first_day":"2026-10-01","last_day":"2026-12-31"}`
+
+// Opens review 1 of a bank whose only seat is Ann's in Forge pro. No use is loaded.
+pub fn load_one_seat() {
+  expect admin().put("/contracts/forge", small_forge).status() == 204
+  expect admin().put("/contracts/anvil", anvil).status() == 204
+  load("/people", [person("ann", "retail", "cards"), person("bob", "retail", "cards")])
+  move_ann("pro")
+  expect admin().post("/reviews", last_quarter).int_at("id") == 1
+}
+
+pub fn move_ann(tier: Str) { expect assign("forge", [seat("ann", tier)]).status() == 204 }
+
+pub fn load_use(contract_id: Str, person_id: Str, feature: Str, day: Str = "2026-12-01") {
+  load("/contracts/{contract_id}/usage", [used(person_id, feature, day)])
+}
+
 pub const to_basic: Str = `{"action":"change_tier","tier":"basic"}`
 pub const release_idle: Str = `{"action":"release_idle"}`
 
