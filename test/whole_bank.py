@@ -35,7 +35,7 @@ def call(method, path, body=None, token=ADMIN):
     except urllib.error.HTTPError as error:
         sys.exit(f"{method} {path}: {error.code} {error.read()}")
 
-    kind = f"{method} {path.split('?')[0].split('/')[-1].rstrip('0123456789')}"
+    kind = f"{method} {path.split('?')[0].split('/')[-1].rstrip('0123456789-')}"
     slowest[kind] = max(slowest[kind], time.monotonic() - began)
     return json.loads(reply, parse_float=Decimal) if reply else None
 
@@ -73,7 +73,7 @@ class Bank:
 
     def __init__(self):
         self.people, self.contracts, self.held, self.used = {}, {}, {}, defaultdict(set)
-        self.protected = set()
+        self.protected, self.days_with_usage = set(), defaultdict(set)
         self.load_people()
         for number in range(6):
             self.load_contract(number)
@@ -111,6 +111,7 @@ class Bank:
                 uses.append({"person_id": person, "day": day, "feature": feature})
                 if FIRST_DAY <= day <= LAST_DAY:
                     self.used[person, id].add(feature)
+                    self.days_with_usage[id].add(day)
 
         self.contracts[id] = make_contract(number, assignments)
         call("PUT", f"/contracts/{id}", self.contracts[id])
@@ -125,6 +126,13 @@ class Bank:
             holders = [person for person in self.people if (person, id) in self.held]
             items = [{"person_id": person, "tier": self.held[person, id]} for person in holders]
             call("PUT", f"/contracts/{id}/seats", {"items": items})
+
+    def take_usage_back(self, id):
+        """Leaves the contract with just its use outside the window."""
+        for day in self.days_with_usage.pop(id):
+            call("DELETE", f"/contracts/{id}/usage/{day}")
+        for person in self.people:
+            self.used[person, id].clear()
 
 
 def read_list(token=ADMIN, query=""):
@@ -172,7 +180,8 @@ def check_no_merge_is_missed(bank, person, work):
         held_price = covering_prices(bank, id, set())[bank.held[person, id]]
         return min(covering_prices(bank, id, work[id]).values(), default=held_price)
 
-    for spare, keeper in permutations([id for id in work if work[id]], 2):
+    in_use = [id for id in work if work[id] and bank.days_with_usage[id]]
+    for spare, keeper in permutations(in_use, 2):
         merged = covering_prices(bank, keeper, work[spare] | work[keeper])
         if job(bank, spare) == job(bank, keeper) and bank.held[person, keeper] in merged:
             assert min(merged.values()) >= cost(spare) + cost(keeper), (person, spare, keeper)
@@ -218,8 +227,12 @@ def check_suggestions(bank, person, seats):
         covering = covering_prices(bank, id, work[id])
         same_job = [other for other in ids if other != id and job(bank, other) == job(bank, id)]
         assert seat["overlaps_with"] == same_job and seat["tier"] == bank.held[person, id], seat
-        if not seat["features_used"]:
+        if not bank.days_with_usage[id]:
+            assert seat["suggestion"] == {"action": "protected", "reason": "no_usage_data"}, seat
+            assert all(other["suggestion"].get("covered_by") != id for other in seats), seat
+        elif not seat["features_used"]:
             assert action == ("protected" if person in bank.protected else "release_idle"), seat
+            assert seat["suggestion"].get("reason") != "no_usage_data", seat
             assert not work[id], seat
         elif action == "release_duplicate":
             assert not work[id], seat
@@ -334,6 +347,10 @@ def review_bank():
     check_savings(bank, seats, verdicts, "confirmed", ["confirmed"])
 
     bank.take_seats_away()
+    check_lists(bank)
+
+    for id in ["tool0", "tool4"]:
+        bank.take_usage_back(id)
     check_lists(bank)
 
 
