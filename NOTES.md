@@ -4,7 +4,6 @@
 - **How much leave protects a seat?** One day does, anywhere from the start of the review window up to today. That's the safe reading of "never", but if holidays are loaded as leave, few seats will be idle.
 - **Who is a new starter?** Someone who started after the window began, or in the 90 days up to its end. A review can set another number.
 - **What if giving up seats costs more than it saves?** A lost discount can do that. The saving is then reported as negative, and the service doesn't suggest buying spare seats to keep the discount.
-- **Does no recorded use mean no use?** It's taken to, so a product whose use was never loaded looks idle. The savings report says on how many days of the window each contract has any use.
 - **Should a finished review be frozen?** It isn't. A review is a window and its decisions, and the rest is worked out from the data as it is now, so that leave or use that's loaded late still counts. Save a report to keep its figures.
 - **Should a small department be hidden from procurement?** It isn't. The report names nobody, but if a department has one holder of a tool, its share shows what becomes of that person's seat.
 - **Should work in a former tool earn an upgrade?** It doesn't. It stops someone losing a feature that they have, but one that none of their tiers has is left out.
@@ -25,6 +24,7 @@
 6. A change that I contested is never counted as a saving, and my confirmation only counts for the change that I saw.
 7. No other team's lead sees or decides my team's list.
 8. Procurement never sees a person, and leads never see prices, though a suggestion shows which choice is cheaper.
+9. No change to my seat is suggested while its contract has no recorded use in the window.
 
 ## Other rules
 Prices
@@ -40,6 +40,7 @@ Departments
 
 Suggestions
 - Of tiers at the same price, the one that's held wins, and then the first by name.
+- `no_usage_data` comes ahead of any other reason. Such a seat can take over a former tool's work, but neither replaces a duplicate nor is replaced. The contract's paid seats that nobody holds are still saved.
 - A seat that was assigned after the window began is never idle.
 - New starters and people on leave still get suggestions for the seats that they did use.
 - A tool only replaces another if both are in use, the tier that's held covers the work of both, and that saves money at list prices. With three or more tools, the pair that saves most is merged first.

@@ -65,17 +65,22 @@ A batch of `items` is saved whole or not at all, and is safe to send again. A lo
 | `change_tier` | Another `tier` is. It may cost more, if they used something that theirs lacks |
 | `release_idle` | The seat wasn't used in the window |
 | `release_duplicate` | Their seat in the contract `covered_by` can do this one's work |
-| `protected` | It wasn't used, but it stays. The `reason` is `new_starter`, `on_leave` or `new_seat` |
+| `protected` | It has no recorded use, but it stays. The `reason` is `no_usage_data`, `new_starter`, `on_leave` or `new_seat` |
 | `no_covering_tier` | No one tier has all that they used, so the seat stays as it is |
 
 Give a feature the same name in each product that has it, since that's how one tool is known to cover another. NOTES.md has the finer rules.
+
+## Limits
+- If a contract has no recorded use by anyone in the window, each seat that's held in it is protected for `no_usage_data`. So to give up a tool that truly nobody used, empty its list of seats.
+- A partial load of use can't be detected. One record in the window ends that protection, and anyone whose use is missing then looks idle. The report's `days_with_usage` may show a gap.
 
 ## What's proved, and what's tested
 The proofs run from the rows that the database returns to the record that a route replies with or saves. They hold for any such rows, if the request doesn't panic.
 
 Suggestions (src/work.stet, src/suggestions.stet and src/findings.stet)
 - The tier that a lead is shown has every feature that was used, including those of a tool that it replaces, and no cheaper tier does. `no_covering_tier` is only shown if no tier has them all.
-- A new starter, or someone on leave today or on any day of the window, is never marked idle. Nor is a seat that was used. An unused seat always is, unless its holder is new, has had leave since the window began, or was given it since then.
+- A new starter, or someone on leave today or on any day of the window, is never marked idle. Nor is a seat that was used. An unused seat always is, unless its contract has no recorded use, or its holder is new, has had leave since the window began, or was given it since then.
+- A seat is protected for `no_usage_data` just if the query found no use of its contract in the window. It then neither replaces a duplicate nor is replaced.
 - A duplicate's `covered_by` names a seat for the same job that stays. If a seat that someone used is changed or given up, they're left with one that does all that they used it for, whatever their lead decides.
 - If someone used a feature in a tool that they no longer hold, and a seat of theirs for that job has it, it counts as used on such a seat. Nothing else counts but a seat's own use.
 - `overlaps_with` has just the person's other tools for the same job.
@@ -105,9 +110,9 @@ These are checked as the server runs:
 
 These are only tested:
 - The SQL, including which use falls in the window and which decisions belong to a review. So are today's date, and reading and writing JSON. test/whole_bank.py checks a generated bank's suggestions, orders and shares against a separate model.
-- That a duplicate is found wherever a tier that's held can do both tools' work for less at list prices, which tool is kept, which seat a former tool's work falls to, the `reason` that a lead is shown for a protected seat, and the order of lines.
+- That a duplicate is found wherever a tier that's held can do both tools' work for less at list prices, which tool is kept, which seat a former tool's work falls to, which of the other three reasons a lead is shown for a protected seat, and the order of lines.
 - Signing in, revoking a token, which role may use which route, and that valid requests are accepted.
-- That no count, order or refusal gives away another team's people to a lead, a person to procurement or a price to a lead. Scenes compare every route's replies with each secret and without it.
+- That no count, order or refusal gives away another team's people to a lead, a person to procurement or a price to a lead. Scenes compare every route's replies with each secret and without it. A lead can tell from `no_usage_data` whether anyone at all used a tool that their team holds.
 - That a load is all or nothing when something fails, and what happens when requests race.
 
 With 20,000 people, 60,000 seats and 3 million records of use, the savings report took about 3 seconds on four cores.

@@ -4,6 +4,7 @@ import error
 import json { Json }
 import keys
 import sql { Row }
+import time { Date }
 import server/auth
 import server/db { Tx }
 import server/http { SignedIn, Staff }
@@ -196,6 +197,15 @@ pub fn with_overlapping_seats(people: sql.Rows<People>) -> sql.Rows<People> {
     exists (
       select 1 from {Seats.rows()} join {contracts()} on contract.id = seat.contract_id
       where seat.person_id = person.id group by contract.job having count(*) > 1)
+    """)
+}
+
+// Those that anyone used, in any team. With `min`, that takes one look in an index for each.
+pub fn contracts_used_between(first_day: Date, last_day: Date) -> sql.Rows<Contracts> {
+  contracts().where("""
+    {last_day} >= (
+      select min(day) from {Usage.rows()}
+      where usage.contract_id = contract.id and day >= {first_day})
     """)
 }
 

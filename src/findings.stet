@@ -93,13 +93,27 @@ pub fn Finding.renewed_tier(self, counting: Counting) -> Text? {
 pub data Holder is Json { person: Person, seats: List<Finding> }
 
 data LeaveRow is Row { person_id: Text, leave: Leave }
-data HeldRow is Row { person_id: Text, contract_id: Text, tier: Text, assigned_on: Date? }
+
+// `has_usage_data` says whether the contract has anyone's use in the window.
+data HeldRow is Row {
+  person_id: Text,
+  contract_id: Text,
+  tier: Text,
+  assigned_on: Date?,
+  has_usage_data: Bool,
+}
 
 // All that someone used of one tool in the window, whether or not they hold it now.
 data UsageRow is Row { person_id: Text, contract_id: Text, features: List<Name> }
 
 // A seat, and the work that it has to do.
-data SeatRow { contract_id: Text, tier: Text, assigned_on: Date?, used: List<Name> }
+data SeatRow {
+  contract_id: Text,
+  tier: Text,
+  assigned_on: Date?,
+  has_usage_data: Bool,
+  used: List<Name>,
+}
 
 // What the database has on some people, for one review.
 data Records {
@@ -132,7 +146,12 @@ pub fn about(edit tx: Tx, review: Review, catalog: [Contract], people: [Person])
 
 fn read_records(edit tx: Tx, review: Review, ids: [Code]) -> Records {
   leave = tx.all<LeaveRow>("select * from {access.leave_of(ids)}")
-  seats = tx.all<HeldRow>("select * from {access.seats_of(ids)} order by contract_id")
+  in_use = access.contracts_used_between(review.window.first_day, review.window.last_day)
+  seats = tx.all<HeldRow>("""
+    select *, contract_id in (select id from {in_use}) as has_usage_data
+    from {access.seats_of(ids)} order by contract_id
+    """)
+
   usage = tx.all<UsageRow>("""
     select person_id, contract_id, array_agg(distinct feature) as features
     from {access.usage_of(ids)}
@@ -212,6 +231,9 @@ fn review_person(
       }
     }
   }
+
+  // No change to my seat is suggested while its contract has no recorded use, so none is counted.
+  claim every at, row in rows { row.has_usage_data or not result[at].suggestion.is_change() }
 
   var found = review_seats(rows, catalog, person)
 

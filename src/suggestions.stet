@@ -50,12 +50,18 @@ fn review_seats(rows: [SeatRow], catalog: [Contract], person: Circumstances) -> 
   }
 
   claim every at, row in rows {
-    (result[at].suggestion is :release_idle | :protected(_)) == row.used.is_empty()
+    (result[at].suggestion is :protected(excuse) and excuse.reason == :no_usage_data)
+      == not row.has_usage_data
+  }
+
+  claim every at, row in rows {
+    (result[at].suggestion is :release_idle | :protected(_))
+      == (row.used.is_empty() or not row.has_usage_data)
   }
 
   claim every at, row in rows {
     (result[at].suggestion is :release_idle)
-      == (row.used.is_empty() and person.protection(row.assigned_on) is none)
+      == (row.has_usage_data and row.used.is_empty() and person.protection(row.assigned_on) is none)
   }
 
   claim if is_new_or_away(person) {
@@ -184,6 +190,7 @@ fn SeatRow.seat(self, catalog: [Contract]) -> Seat {
     tiers: contract.terms.tiers,
     held,
     assigned_on: @assigned_on,
+    has_usage_data: @has_usage_data,
     used: @used,
   }
 }
@@ -193,6 +200,7 @@ spec fn SeatRow.is_described_by(self, seat: Seat, contract: Contract) -> Bool {
     and seat.tiers == contract.terms.tiers
     and seat.tiers[seat.held].name == @tier
     and seat.assigned_on == @assigned_on
+    and seat.has_usage_data == @has_usage_data
     and seat.used == @used
 }
 

@@ -48,6 +48,7 @@ fn HeldRow.with_own_use(self, usage: [UsageRow]) -> SeatRow {
   claim result.contract_id == @contract_id
     and result.tier == @tier
     and result.assigned_on == @assigned_on
+    and result.has_usage_data == @has_usage_data
   claim if usage.any(use => use.contract_id == @contract_id) {
     any use in usage {
       use.contract_id == @contract_id and result.used == use.features
@@ -57,7 +58,13 @@ fn HeldRow.with_own_use(self, usage: [UsageRow]) -> SeatRow {
   }
 
   used = usage.first_where(use => use.contract_id == @contract_id)?.features else []
-  SeatRow { contract_id: @contract_id, tier: @tier, assigned_on: @assigned_on, used }
+  SeatRow {
+    contract_id: @contract_id,
+    tier: @tier,
+    assigned_on: @assigned_on,
+    has_usage_data: @has_usage_data,
+    used,
+  }
 }
 
 fn UsageRow.is_former(self, held: [HeldRow]) -> Bool {

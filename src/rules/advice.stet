@@ -5,8 +5,15 @@ import ./protection { Circumstances, Protection, is_new_or_away }
 import ./terms { Tier }
 
 // `held` is a position in the contract's `tiers`, and `used` has the features used in the window.
-pub data Seat { job: Str, tiers: [Tier], held: Size, assigned_on: Date?, used: List<Name> }
-  where held < tiers.size
+// `has_usage_data` says whether the contract has anyone's use in the window.
+pub data Seat {
+  job: Str,
+  tiers: [Tier],
+  held: Size,
+  assigned_on: Date?,
+  has_usage_data: Bool,
+  used: List<Name>,
+} where held < tiers.size
 
 pub type Advice =
   | use_tier(Size)  // This may be the tier that's held already.
@@ -52,11 +59,14 @@ pub fn Seat.cheapest_tier(self) -> Size? {
 pub fn Seat.advice(self, person: Circumstances) -> Advice {
   claim if result is :use_tier(at) { @cheapest_tier() == at }
   claim if result is :no_covering_tier { @cheapest_tier() is none }
-  claim (result is :idle | :protected(_)) == @used.is_empty()
-  claim (result is :idle) == (@used.is_empty() and person.protection(@assigned_on) is none)
+  claim (result is :protected(:no_usage_data)) == not @has_usage_data
+  claim (result is :idle | :protected(_)) == (@used.is_empty() or not @has_usage_data)
+  claim (result is :idle)
+    == (@has_usage_data and @used.is_empty() and person.protection(@assigned_on) is none)
   claim result is not :duplicate(_)
   claim if is_new_or_away(person) { result is not :idle }
 
+  if not @has_usage_data { return :protected(:no_usage_data) }
   if @used.is_empty() {
     return :protected(person.protection(@assigned_on) else return :idle)
   }

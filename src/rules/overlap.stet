@@ -35,11 +35,18 @@ pub fn advise(seats: [Seat], person: Circumstances) -> List<Advice> {
   }
 
   claim every at, seat in seats {
-    (result[at] is :idle | :protected(_)) == seat.used.is_empty()
+    (result[at] is :protected(:no_usage_data)) == not seat.has_usage_data
   }
 
   claim every at, seat in seats {
-    (result[at] is :idle) == (seat.used.is_empty() and person.protection(seat.assigned_on) is none)
+    (result[at] is :idle | :protected(_)) == (seat.used.is_empty() or not seat.has_usage_data)
+  }
+
+  claim every at, seat in seats {
+    (result[at] is :idle)
+      == (seat.has_usage_data
+        and seat.used.is_empty()
+        and person.protection(seat.assigned_on) is none)
   }
 
   claim if is_new_or_away(person) {
@@ -63,6 +70,8 @@ pub spec fn does_all_work(tier: Tier, seats: [Seat], advice: [Advice], keeper: I
 
 spec fn can_replace(keeper: Seat, spare: Seat) -> Bool {
   keeper.job == spare.job
+    and keeper.has_usage_data
+    and spare.has_usage_data
     and not keeper.used.is_empty()
     and not spare.used.is_empty()
     and has_all(keeper.tiers[keeper.held], keeper.used)
@@ -130,6 +139,7 @@ fn best_merge(seats: [Seat], keepers: [Size]) -> (Size, Size)? {
 fn merged_price(spare: Seat, keeper: Seat) -> Money? {
   claim (result is not none) == can_replace(keeper, spare)
 
+  if not spare.has_usage_data or not keeper.has_usage_data { return none }
   if spare.job != keeper.job or spare.used.is_empty() or keeper.used.is_empty() { return none }
   merged = Seat { ..keeper, used: union(keeper.used, spare.used) }
   if not covers(keeper.tiers[keeper.held], merged.used) { return none }

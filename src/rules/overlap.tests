@@ -43,3 +43,13 @@ test "three tools come down to one" {
   seats = [seat(dear, 0, "edit"), seat(middling, 0, "edit"), seat(cheap, 0, "edit")]
   expect advise(seats, veteran()) == [:duplicate(2), :duplicate(2), :use_tier(0)]
 }
+
+test "a seat whose contract has no recorded use neither replaces another nor is replaced" {
+  (dear, cheap) = ([tier("a", 9, "edit")], [tier("b", 1, "edit")])
+  var seats = [seat(dear, 0, "edit"), seat(cheap, 0, "edit")]
+  unknown = each(0, 1)
+  seats[unknown].has_usage_data = false
+
+  advice = advise(seats, veteran())
+  expect advice[unknown] == :protected(:no_usage_data) and advice[1 - unknown] == :use_tier(0)
+}

@@ -17,7 +17,7 @@ pub data Leave is Row { first_day: Date, last_day: Date? }
 
 pub data Circumstances { window: Window, today: Date, started_on: Date, leave: List<Leave> }
 
-pub type Protection = new_starter | on_leave | new_seat
+pub type Protection = new_starter | on_leave | new_seat | no_usage_data
 pub Protection is Json
 
 // Says why a seat that this person was given on `assigned_on` can't be idle.
@@ -35,6 +35,7 @@ pub fn Circumstances.protection(self, assigned_on: Date?) -> Protection? {
   }
 
   claim if result == :new_seat { assigned_on is some(day) and @window.first_day < day }
+  claim result != :no_usage_data
 
   if @is_new_starter() { return :new_starter }
   if @has_leave() { return :on_leave }

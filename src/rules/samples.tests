@@ -1,5 +1,6 @@
 // Values that several modules' tests use.
 import time { Date }
+import ../names { Name }
 import ./advice { Seat }
 import ./protection { Circumstances, Window }
 import ./terms { Price, SeatCount, Tier, Tiers }
@@ -22,5 +23,6 @@ pub fn veteran() -> Circumstances {
 }
 
 pub fn seat(tiers: [Tier], held: Size, used: Str, job: Str = "editor") -> Seat {
-  Seat { job, tiers, held, assigned_on: none, used: used.words().map(word => word) }
+  features: List<Name> = used.words().map(word => word)
+  Seat { job, tiers, held, assigned_on: none, has_usage_data: true, used: features }
 }
