@@ -617,6 +617,71 @@ test "a seat is protected though it takes over a former tool's work" {
   })
 }
 
+// ## Deleted contracts
+
+fn delete_anvil_after_use() {
+  load_use("forge", "ann", "edit")
+  load_use("anvil", "ann", "debug")
+  expect admin().delete("/contracts/anvil").status() == 204
+}
+
+test "a deleted contract's use still counts, in old and new reviews" {
+  with_one_seat(() => {
+    delete_anvil_after_use()
+    expect admin().post("/reviews", scenes.last_quarter).int_at("id") == 2
+    for review_id in [1, 2] {
+      expect anns_seat("suggestion", review_id) == `{"action":"keep"}`
+      expect anns_seat("features_used", review_id) == `["edit","debug"]`
+    }
+
+    expect admin().get("/contracts").int_at("items.size") == 1
+    expect admin().get("/reviews/1/savings").int_at("contracts.size") == 1
+    expect forge_line("id") == `"forge"` and forge_line("saving") == "0.00"
+  })
+}
+
+test "a deleted contract's routes answer 404, and leave its use alone" {
+  with_one_seat(() => {
+    delete_anvil_after_use()
+    expect admin().delete("/contracts/anvil").status() == 404
+    expect admin().get("/contracts/anvil/seats").status() == 404
+    expect assign("anvil", []).status() == 404
+    expect send("/contracts/anvil/usage", [used("bob", "edit")]).status() == 404
+    expect admin().delete("/contracts/anvil/usage/2026-12-01").status() == 404
+    expect test_db.rows("select * from usage where contract_id = 'anvil'").size == 1
+  })
+}
+
+test "a contract that's loaded again has its old use, for the job that it has now" {
+  with_one_seat(() => {
+    delete_anvil_after_use()
+    expect admin().put("/contracts/anvil", scenes.anvil.replace("editor", "wiki")).status() == 204
+    expect anns_seat("suggestion") == to_basic
+    expect admin().delete("/contracts/anvil").status() == 204
+    expect anns_seat("suggestion") == to_basic
+
+    expect admin().put("/contracts/anvil", scenes.anvil).status() == 204
+    expect anns_seat("suggestion") == `{"action":"keep"}`
+    expect admin().delete("/contracts/anvil/usage/2026-12-01").status() == 204
+    expect anns_seat("suggestion") == to_basic and forge_line("saving") == "150.00"
+  })
+}
+
+test "a deleted contract's decisions don't come back with it, and no other's are lost" {
+  with_bank(() => {
+    expect assign("quill", [seat("bo", "standard")]).status() == 204
+    for_quill = answer("bo", release_idle, "contested", "standard").replace("forge", "quill")
+    answers = [answer("ann", to_basic, "confirmed"), for_quill]
+    expect decide(add_lead("cards"), answers).status() == 204
+
+    expect assign("quill", []).status() == 204
+    expect admin().delete("/contracts/quill").status() == 204
+    expect admin().put("/contracts/quill", quill).status() == 204
+    expect assign("quill", [seat("bo", "standard")]).status() == 204
+    expect actions(admin()).has("bo quill release_idle") and verdicts() == ["ann confirmed"]
+  })
+}
+
 // ## Faults and access
 
 test "whatever fails while seats are replaced, the list is the old one or the new one" {
