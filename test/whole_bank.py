@@ -334,6 +334,18 @@ def check_lists(bank):
     return seats
 
 
+def check_deletion(bank, id):
+    """Once nobody holds a contract, deleting it changes nothing but its own line of the report."""
+    bank.held = {seat: tier for seat, tier in bank.held.items() if seat[1] != id}
+    call("PUT", f"/contracts/{id}/seats", {"items": []})
+    seats, lines = check_lists(bank), call("GET", "/reviews/1/savings")["contracts"]
+
+    call("DELETE", f"/contracts/{id}")
+    assert check_lists(bank) == seats
+    others = [line for line in lines if line["id"] != id]
+    assert call("GET", "/reviews/1/savings")["contracts"] == others
+
+
 def review_bank():
     bank = Bank()
     call("POST", "/reviews", {"first_day": FIRST_DAY, "last_day": LAST_DAY})
@@ -352,6 +364,9 @@ def review_bank():
     for id in ["tool0", "tool4"]:
         bank.take_usage_back(id)
     check_lists(bank)
+
+    for id in ["tool2", "tool3"]:
+        check_deletion(bank, id)
 
 
 def review_wide_catalog():
