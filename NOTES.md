@@ -7,7 +7,6 @@
 - **Should a finished review be frozen?** It isn't. A review is a window and its decisions, and the rest is worked out from the data as it is now, so that leave or use that's loaded late still counts. Save a report to keep its figures.
 - **Should a small department be hidden from procurement?** It isn't. The report names nobody, but if a department has one holder of a tool, its share shows what becomes of that person's seat.
 - **Should work in a former tool earn an upgrade?** It doesn't. It stops someone losing a feature that they have, but one that none of their tiers has is left out.
-- **Should a deleted contract's use be kept?** It isn't, so the tool that replaced it may then be suggested a tier that can't do that work. Empty its list of seats, and only delete it once no review that matters covers its use.
 - **Should a contest outlast a change to the seat?** It doesn't. If a lead contests giving up a pro seat and it's then moved to basic, giving it up is pending again, and the default report counts it.
 - **Should a change count if no lead can see it?** It does, unless the report is of confirmed changes. Names are compared exactly, so a team in another case, or with a no-break space at its end, is another team and has no lead.
 - **Should a free tier fill a minimum?** It does, so a contract that has one can be reported to save its whole price despite `minimum_seats`. The alternative is the cheapest paid tier. Until then, give such a contract a `minimum_spend`.
@@ -25,6 +24,7 @@
 7. No other team's lead sees or decides my team's list.
 8. Procurement never sees a person, and leads never see prices, though a suggestion shows which choice is cheaper.
 9. No change to my seat is suggested while its contract has no recorded use in the window.
+10. Deleting a contract that nobody holds changes nobody's suggestions.
 
 ## Other rules
 Prices
@@ -57,4 +57,5 @@ Decisions and access
 Loading
 - Days are in UTC, and a review's window can't end after today.
 - A contract has 1 to 20 tiers. Each has up to 1,000,000 seats, at up to 1,000,000.00 a seat. More seats can't get a smaller discount.
-- A tier or a contract can't be removed while anyone holds it. A deleted contract takes its use and decisions with it.
+- A tier or a contract can't be removed while anyone holds it. A deleted contract leaves every list and report, its decisions go, and its routes answer 404.
+- A deleted contract's use goes on counting as work in a former tool, for the job that it had, in old and new reviews. Loading a contract with that id again makes that use its own, so a mistaken day can then be taken back.

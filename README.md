@@ -45,7 +45,7 @@ That reports a saving of 825.00. Five pro seats at 10% off cost 1,125.00. Ann ne
 |-|-|-|
 | admin | `POST /accounts`, `GET /accounts` | A `role` is `admin`, `procurement` or `lead`, and a lead has a `team` |
 | admin | `POST` or `DELETE /accounts/:id/token` | Replaces or revokes an account's token. Account 1's is `ADMIN_TOKEN`, so for that one, change the setting and restart |
-| admin | `PUT` or `DELETE /contracts/:id` | A tier lists all of its `features`, the `price` of a seat for one term, and the `seats` that are paid for |
+| admin | `PUT` or `DELETE /contracts/:id` | A tier lists all of its `features`, the `price` of a seat for one term, and the `seats` that are paid for. A deleted contract's use is kept |
 | admin | `POST /people`, `GET /people` | Adds or updates people |
 | admin | `POST /leave`, `GET /leave`, `DELETE /leave/:person_id/:first_day` | Each has a `person_id`, a `first_day` and, if it's known, a `last_day` |
 | admin | `PUT` or `GET /contracts/:id/seats` | Replaces the contract's whole list. A seat may have an `assigned_on` |

@@ -151,9 +151,11 @@ Tiers is tables.Shared { name = "tier" }
 pub type Discounts {}
 Discounts is tables.Shared { name = "discount" }
 
-pub fn contracts() -> sql.Rows<Contracts> { Contracts.rows().read_only() }
+pub fn contracts() -> sql.Rows<Contracts> { Contracts.rows().read_only().where("not is_deleted") }
 pub fn tiers() -> sql.Rows<Tiers> { Tiers.rows().read_only() }
 pub fn discounts() -> sql.Rows<Discounts> { Discounts.rows().read_only() }
+
+pub fn contracts_ever_loaded() -> sql.Rows<Contracts> { Contracts.rows().read_only() }
 
 pub fn editable_contracts(_: Admin) -> sql.Writable<Contracts, sql.Everyone> { Contracts.rows() }
 pub fn editable_tiers(_: Admin) -> sql.Writable<Tiers, sql.Everyone> { Tiers.rows() }
@@ -235,6 +237,11 @@ Decisions is tables.Shared { name = "decision" }
 
 pub fn decisions_of(ids: [Code]) -> sql.Rows<Decisions> {
   Decisions.rows().read_only().where("person_id = any({ids})")
+}
+
+// Administrators can't decide. This is for deleting a contract's decisions along with it.
+pub fn decisions_in_contract(_: Admin, id: Code) -> sql.Writable<Decisions, sql.Everyone> {
+  Decisions.rows().restrict_to("contract_id = {id}")
 }
 
 // `ids` are of people in the lead's team.

@@ -99,7 +99,8 @@ fn save_contract(admin: Admin, edit tx: Tx, id: Code, new: NewContract) {
       {new.terms.minimum_spend})
     on conflict (id) do update set
       product = excluded.product, job = excluded.job, renews_on = excluded.renews_on,
-      minimum_seats = excluded.minimum_seats, minimum_spend = excluded.minimum_spend
+      minimum_seats = excluded.minimum_seats, minimum_spend = excluded.minimum_spend,
+      is_deleted = false
     """)
 
   tiers = access.editable_tiers(admin)
@@ -135,8 +136,15 @@ fn check_held_tiers(admin: Admin, edit tx: Tx, id: Code, remaining: [Name]) {
   }
 }
 
-// Its recorded use goes with it.
+// Its row stays, since its recorded use goes on counting as work for its job.
 fn delete_contract(admin: Admin, edit tx: Tx, id: Code) {
   check_held_tiers(admin, edit tx, id, [])
-  tx.must_change("delete from {access.editable_contracts(admin)} where id = {id}")
+  tx.must_change("""
+    update {access.editable_contracts(admin)} set is_deleted = true
+    where id = {id} and not is_deleted
+    """)
+
+  tx.execute("delete from {access.editable_tiers(admin)} where contract_id = {id}")
+  tx.execute("delete from {access.editable_discounts(admin)} where contract_id = {id}")
+  tx.execute("delete from {access.decisions_in_contract(admin, id)}")
 }

@@ -123,6 +123,11 @@ pub Migrations is db.Schema {
           add constraint first_admin_has_no_stored_token check (id <> 1 or token_hash is null)
         """,
     ),
+    // An older build would take a deleted contract for a live one, and fail on its lack of tiers.
+    db.step(
+      "add_contract_is_deleted",
+      "alter table contract add column is_deleted boolean not null default false",
+    ).block_rollback(),
   ]
 }
 

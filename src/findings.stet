@@ -103,8 +103,9 @@ data HeldRow is Row {
   has_usage_data: Bool,
 }
 
-// All that someone used of one tool in the window, whether or not they hold it now.
-data UsageRow is Row { person_id: Text, contract_id: Text, features: List<Name> }
+// All that someone used of one tool in the window, whether or not they hold it now. Its contract
+// may have been deleted, and so not be in the catalog.
+data UsageRow is Row { person_id: Text, contract_id: Text, job: Text, features: List<Name> }
 
 // A seat, and the work that it has to do.
 data SeatRow {
@@ -153,10 +154,14 @@ fn read_records(edit tx: Tx, review: Review, ids: [Code]) -> Records {
     """)
 
   usage = tx.all<UsageRow>("""
-    select person_id, contract_id, array_agg(distinct feature) as features
-    from {access.usage_of(ids)}
-    where day between {review.window.first_day} and {review.window.last_day}
-    group by person_id, contract_id order by person_id, contract_id
+    select used.*, contract.job
+    from (
+      select person_id, contract_id, array_agg(distinct feature) as features
+      from {access.usage_of(ids)}
+      where day between {review.window.first_day} and {review.window.last_day}
+      group by person_id, contract_id) used
+    join {access.contracts_ever_loaded()} on contract.id = used.contract_id
+    order by person_id, contract_id
     """)
 
   decisions =

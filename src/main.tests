@@ -682,6 +682,22 @@ test "a deleted contract's decisions don't come back with it, and no other's are
   })
 }
 
+test "when a contract is deleted as its seats and use are loaded, just what's accepted is saved" {
+  with_one_seat(() => {
+    load_use("forge", "ann", "edit")
+    statuses = simulate(only: [], () => tasks.map_index(3, at => match at {
+      0 => admin().delete("/contracts/anvil").status()
+      1 => assign("anvil", [seat("bob", "standard")]).status()
+      else => send("/contracts/anvil/usage", [used("ann", "debug", "2026-12-01")]).status()
+    }))
+
+    expect statuses[..2] == [204, 404] or statuses == [409, 204, 204]
+    expect statuses[2] is 204 | 404
+    expect actions(admin()).has("ann forge keep") == (statuses[2] == 204)
+    expect actions(admin()).has("bob anvil release_idle") == (statuses[1] == 204)
+  })
+}
+
 // ## Faults and access
 
 test "whatever fails while seats are replaced, the list is the old one or the new one" {

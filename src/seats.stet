@@ -67,6 +67,7 @@ fn load_usage(admin: Admin, edit tx: Tx, id: Code, usage: Batch<Use>) {
 }
 
 fn delete_usage(admin: Admin, edit tx: Tx, id: Code, day: Date) {
+  check_contract(edit tx, id)
   tx.must_change(
     "delete from {access.editable_usage(admin)} where contract_id = {id} and day = {day}"
   )

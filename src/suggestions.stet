@@ -177,7 +177,7 @@ fn find_contract(catalog: [Contract], id: Str) -> read Contract {
   claim result.id == id and catalog.has(result)
 
   catalog.first_where(contract => contract.id == id)
-    else panic("a foreign key keeps the contract of a seat or a use")
+    else panic("a foreign key keeps a seat's tier, and a deleted contract has none")
 }
 
 fn SeatRow.seat(self, catalog: [Contract]) -> Seat {

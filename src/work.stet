@@ -100,11 +100,9 @@ fn successor(
 
 fn HeldRow.can_take_over(self, use: UsageRow, feature: Name, catalog: [Contract]) -> Bool {
   spec own = find_contract(catalog, @contract_id)
-  claim result
-    == (own.job == find_contract(catalog, use.contract_id).job
-      and tier_covers(own, @tier, [feature]))
+  claim result == (own.job == use.job and tier_covers(own, @tier, [feature]))
 
   contract = find_contract(catalog, @contract_id)
-  contract.job == find_contract(catalog, use.contract_id).job
+  contract.job == use.job
     and contract.terms.tiers[contract.tier_position(@tier)].features.has(feature)
 }
