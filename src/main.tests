@@ -698,6 +698,46 @@ test "when a contract is deleted as its seats and use are loaded, just what's ac
   })
 }
 
+// ## Free tiers
+
+test "a free tier doesn't fill a minimum" {
+  with_free_tier = `
+    {"product":"Forge","job":"editor","renews_on":"2027-06-30","terms":{
+    "tiers":[
+      {"name":"free","price":0,"seats":0,"features":["view"]},
+      {"name":"pro","price":250,"seats":100,"features":["view","edit"]}],
+    "minimum_seats":100}}
+    `
+
+  with_one_seat(() => {
+    expect admin().put("/contracts/forge", with_free_tier).status() == 204
+    load_use("forge", "ann", "view")
+    expect anns_seat("suggestion") == `{"action":"change_tier","tier":"free"}`
+    expect forge_line("new_price.seats") == "1" and forge_line("new_price.billed_seats") == "100"
+    expect forge_line("new_price.total") == "25000.00" and forge_line("saving") == "0.00"
+  })
+}
+
+test "free seats aren't billed, and don't earn a discount" {
+  with_free_seats = `
+    {"product":"Forge","job":"editor","renews_on":"2027-06-30","terms":{
+    "tiers":[
+      {"name":"basic","price":100,"seats":0,"features":["edit"]},
+      {"name":"pro","price":250,"seats":4,"features":["edit","debug"]},
+      {"name":"viewer","price":0,"seats":10,"features":["view"]}],
+    "minimum_seats":3,
+    "discounts":[{"from_seats":5,"percent":10}]}}
+    `
+
+  with_one_seat(() => {
+    expect admin().put("/contracts/forge", with_free_seats).status() == 204
+    load_use("forge", "ann", "debug")
+    expect forge_line("old_price.seats") == "14" and forge_line("old_price.billed_seats") == "4"
+    expect forge_line("old_price.discount") == "0.00" and forge_line("old_price.total") == "1000.00"
+    expect forge_line("new_price.total") == "450.00" and forge_line("saving") == "550.00"
+  })
+}
+
 // ## Faults and access
 
 test "whatever fails while seats are replaced, the list is the old one or the new one" {
