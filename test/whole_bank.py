@@ -55,6 +55,8 @@ def make_contract(number, assignments):
         }
         for rank in range(3)
     ]
+    if number in (2, 5):
+        tiers[0]["price"] = Decimal(0)
     terms = {
         "tiers": tiers,
         "minimum_seats": len(assignments) * number // 5,
@@ -247,9 +249,10 @@ def check_suggestions(bank, person, seats):
 
 
 def bill_and_rate(terms, seats_by_tier):
-    bill = [tier["price"] for tier in terms["tiers"] for _ in range(seats_by_tier[tier["name"]])]
+    not_free = [tier for tier in terms["tiers"] if tier["price"]]
+    bill = [tier["price"] for tier in not_free for _ in range(seats_by_tier[tier["name"]])]
     while len(bill) < terms["minimum_seats"]:
-        bill.append(min(tier["price"] for tier in terms["tiers"]))
+        bill.append(min((tier["price"] for tier in not_free), default=Decimal(0)))
     reached = [offer["percent"] for offer in terms["discounts"] if len(bill) >= offer["from_seats"]]
     return sum(bill), max(reached, default=0)
 

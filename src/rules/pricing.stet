@@ -1,6 +1,6 @@
 // The price of a contract, with its minimums and volume discounts.
 import json { Json }
-import ./terms { Discount, Money, Percent, Price, Terms, Tiers }
+import ./terms { Discount, Money, Percent, Price, Terms, Tier, Tiers }
 
 pub data Quote is Json {
   seats: Int,
@@ -14,10 +14,10 @@ pub data Quote is Json {
 
 pub fn quote(terms: Terms) -> Quote {
   claim result.seats == terms.tiers.sum(tier => tier.seats)
-  claim result.billed_seats == max(result.seats, terms.minimum_seats)
+  claim result.billed_seats == max(seats_that_cost(terms.tiers), terms.minimum_seats)
   claim result.list_price.units
     == terms.tiers.sum(tier => tier.price.units * tier.seats)
-      + (result.billed_seats - result.seats) * lowest_price(terms.tiers).units
+      + (result.billed_seats - seats_that_cost(terms.tiers)) * lowest_price(terms.tiers).units
   claim result.discount_percent == percent_off(terms.discounts, result.billed_seats)
   claim result.discount == percent_of(result.list_price, result.discount_percent)
   claim result.total == max(result.list_price - result.discount, terms.minimum_spend)
@@ -26,6 +26,13 @@ pub fn quote(terms: Terms) -> Quote {
   claim result.total == result.list_price - result.discount + result.minimum_spend_top_up
   claim result.total >= terms.minimum_spend and result.billed_seats >= terms.minimum_seats
   claim result.list_price >= 0
+
+  // Unless every tier is free, the vendor gets a real tier's price for each seat of its minimum.
+  claim if terms.tiers.any(tier => tier.price > 0) {
+    any tier in terms.tiers {
+      tier.price > 0 and result.list_price.units >= tier.price.units * terms.minimum_seats
+    }
+  }
 
   seats = terms.tiers.sum(tier => tier.seats)
   billed_seats = max(seats, terms.minimum_seats)
@@ -39,6 +46,20 @@ pub fn quote(terms: Terms) -> Quote {
   total = max(list_price - discount, terms.minimum_spend)
   minimum_spend_top_up = total - (list_price - discount)
   Quote { seats, billed_seats, list_price, discount_percent, discount, minimum_spend_top_up, total }
+}
+
+spec fn seats_that_cost(tiers: [Tier]) -> Int {
+  tiers.sum(tier => if tier.price == 0 { 0 } else { tier.seats })
+}
+
+// However many free seats are added or given up, the vendor's bill is the same.
+pub proof fn free_seats_change_no_price(terms: Terms, other: Terms) {
+  require other == Terms { ..terms, tiers: other.tiers } and other.tiers.size == terms.tiers.size
+  require every at, tier in terms.tiers {
+    other.tiers[at].price == tier.price and (tier.price == 0 or other.tiers[at].seats == tier.seats)
+  }
+
+  claim quote(other).total == quote(terms).total
 }
 
 fn lowest_price(tiers: Tiers) -> Price {
