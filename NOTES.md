@@ -9,7 +9,6 @@
 - **Should work in a former tool earn an upgrade?** It doesn't. It stops someone losing a feature that they have, but one that none of their tiers has is left out.
 - **Should a contest outlast a change to the seat?** It doesn't. If a lead contests giving up a pro seat and it's then moved to basic, giving it up is pending again, and the default report counts it.
 - **Should a change count if no lead can see it?** It does, unless the report is of confirmed changes. Names are compared exactly, so a team in another case, or with a no-break space at its end, is another team and has no lead.
-- **Should a free tier fill a minimum?** It does, so a contract that has one can be reported to save its whole price despite `minimum_seats`. The alternative is the cheapest paid tier. Until then, give such a contract a `minimum_spend`.
 - **Should discounts decide which duplicate goes?** List prices do, so the tool that's given up may be the one that really costs less.
 - **Should a renewal that has passed still count?** It does, under its own month, until the contract is loaded with its next date.
 - **How many features may a tier list?** Only the size of the body limits it. If a tier lists 100,000 and someone uses them all, their list and the savings report run out of time.
@@ -30,7 +29,8 @@
 Prices
 - All amounts are in one currency, and a contract is renewed on the terms that it has now.
 - The old price is worked out from the seats that are paid for. The new one drops those that nobody holds, and adds any that are held but weren't paid for.
-- Seats short of the minimum are billed at the cheapest tier, and count toward a discount.
+- Seats in a tier priced 0.00 count toward neither the minimum nor a discount, though that tier is suggested like any other. A price's `seats` counts all seats, and `billed_seats` is the larger of the minimum and the seats in tiers that cost something.
+- Seats short of the minimum are billed at the cheapest tier that costs something, or at 0.00 if there's none, and count toward a discount.
 - A discount goes by the contract's billed seats and applies to all of them. It's rounded once, to the nearest cent, and half a cent goes up. The minimum spend applies after it.
 - `discount_lost` is how much more would have come off the new list price at the old rate. It's negative if a better rate is gained, which takes more seats than are paid for now. It leaves out the minimum spend, so it's reported even where that would be due anyway.
 

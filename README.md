@@ -95,6 +95,7 @@ Savings (src/contracts.stet, src/tallies.stet, src/savings.stet and src/rules/)
 - A contract's terms have its own minimums, tiers and discounts, and no other's.
 - Each seat is counted once, and `new_seats` is how many are renewed at that tier.
 - A contract's saving is its old price minus the price of those `new_seats`, to the cent. Both allow for the minimum seats, the best discount that's reached and the minimum spend.
+- The number of free seats never changes a price. Unless every tier is free, each seat of the minimum is listed at the price of a tier that costs something.
 - `discount_lost` is what the old rate would take off the new list price, minus what the new rate does.
 - The line with no department is the old price minus that of the seats that are held. Each department that changes a seat gets its share by the rule in NOTES.md, to within a cent, and the lines add up to the saving exactly.
 - Each department's and each month's total is the sum of its own shares and contracts.

@@ -17,7 +17,7 @@ pub fn quote(terms: Terms) -> Quote {
   claim result.billed_seats == max(seats_that_cost(terms.tiers), terms.minimum_seats)
   claim result.list_price.units
     == terms.tiers.sum(tier => tier.price.units * tier.seats)
-      + (result.billed_seats - seats_that_cost(terms.tiers)) * lowest_price(terms.tiers).units
+      + (result.billed_seats - seats_that_cost(terms.tiers)) * shortfall_price(terms.tiers).units
   claim result.discount_percent == percent_off(terms.discounts, result.billed_seats)
   claim result.discount == percent_of(result.list_price, result.discount_percent)
   claim result.total == max(result.list_price - result.discount, terms.minimum_spend)
@@ -35,11 +35,15 @@ pub fn quote(terms: Terms) -> Quote {
   }
 
   seats = terms.tiers.sum(tier => tier.seats)
-  billed_seats = max(seats, terms.minimum_seats)
-
-  // Seats that are only bought to reach the minimum are of the cheapest tier.
+  priced_seats = terms.tiers.sum(tier => if tier.price > 0 { tier.seats } else { 0 })
+  billed_seats = max(priced_seats, terms.minimum_seats)
   list_price = terms.tiers.sum(tier => tier.price * tier.seats)
-    + lowest_price(terms.tiers) * (billed_seats - seats)
+    + shortfall_price(terms.tiers) * (billed_seats - priced_seats)
+
+  spec least = shortfall_price(terms.tiers).units
+  proof priced_seats_cost_at_least(terms.tiers, least)
+  prove list_price.units >= least * billed_seats
+  prove list_price.units >= least * terms.minimum_seats
 
   discount_percent = percent_off(terms.discounts, billed_seats)
   discount = percent_of(list_price, discount_percent)
@@ -52,6 +56,13 @@ spec fn seats_that_cost(tiers: [Tier]) -> Int {
   tiers.sum(tier => if tier.price == 0 { 0 } else { tier.seats })
 }
 
+proof fn priced_seats_cost_at_least(tiers: [Tier], cents: Int) {
+  require every tier in tiers { tier.price == 0 or cents <= tier.price.units }
+  claim cents * seats_that_cost(tiers) <= tiers.sum(tier => tier.price.units * tier.seats)
+
+  if not tiers.is_empty() { priced_seats_cost_at_least(tiers[..tiers.size - 1], cents) }
+}
+
 // However many free seats are added or given up, the vendor's bill is the same.
 pub proof fn free_seats_change_no_price(terms: Terms, other: Terms) {
   require other == Terms { ..terms, tiers: other.tiers } and other.tiers.size == terms.tiers.size
@@ -62,11 +73,12 @@ pub proof fn free_seats_change_no_price(terms: Terms, other: Terms) {
   claim quote(other).total == quote(terms).total
 }
 
-fn lowest_price(tiers: Tiers) -> Price {
-  claim tiers.any(tier => tier.price == result) and tiers.all(tier => result <= tier.price)
+// Seats that are only bought to reach the minimum are of the cheapest tier that costs something.
+fn shortfall_price(tiers: Tiers) -> Price {
+  claim tiers.any(tier => tier.price == result)
+  claim tiers.all(tier => tier.price == 0 or 0 < result <= tier.price)
 
-  cheapest = tiers.min_by(tier => tier.price) else panic("a contract has a tier")
-  cheapest.price
+  tiers.map(tier => tier.price).filter(price => price > 0).min() else 0
 }
 
 // The best discount that so many seats reach, in whatever order the discounts are listed.

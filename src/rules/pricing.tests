@@ -21,6 +21,15 @@ test "seats short of the minimum are billed at the cheapest tier, and count towa
   expect price.billed_seats == 10 and price.list_price == 1_300 and price.total == 1_170
 }
 
+test "a shortfall is billed at the cheapest tier that costs something, or at 0 if none does" {
+  free = tier("free", 0, "view", seats: 7)
+  price = quote(Terms { tiers: [free, tier("cent", 0.01, "edit")], minimum_seats: 5 })
+  expect price.seats == 7 and price.billed_seats == 5 and price.total == 0.05
+
+  all_free = quote(Terms { tiers: [free], minimum_seats: 5, minimum_spend: 30 })
+  expect all_free.billed_seats == 5 and all_free.list_price == 0 and all_free.total == 30
+}
+
 test "the minimum spend applies after the discount" {
   discounts: List<Discount> = [Discount { from_seats: 0, percent: 50 }]
   price = quote(Terms { tiers: editor_tiers(basic: 10), minimum_spend: 800, discounts })

@@ -42,14 +42,24 @@ test "a department pays for its own upgrade" {
     == ["markets -150.00", "retail 150.00", "unassigned 0.00"]
 }
 
-test "giving up a free seat can still lose a discount" {
+test "giving up a free seat neither saves nor loses anything" {
   terms = Terms {
     tiers: [tier("free", 0, "view", seats: 1), tier("paid", 100, "edit", seats: 1)],
     discounts: [Discount { from_seats: 2, percent: 5 }],
   }
 
   expect reprice(terms, [holding("retail", 0, none), holding("markets", 1, 1)]).lines()
-    == ["retail -5.00", "unassigned 0.00"]
+    == ["retail 0.00", "unassigned 0.00"]
+}
+
+test "changes that free nothing at list prices can still lose a discount" {
+  terms = Terms {
+    tiers: [tier("basic", 100, "edit", seats: 2), tier("pro", 200, "edit debug")],
+    discounts: [Discount { from_seats: 2, percent: 5 }],
+  }
+
+  expect reprice(terms, [holding("retail", 0, none), holding("retail", 0, 1)]).lines()
+    == ["retail -10.00", "unassigned 0.00"]
 }
 
 test "seats that are held but weren't paid for have to be bought" {
