@@ -738,6 +738,54 @@ test "free seats aren't billed, and don't earn a discount" {
   })
 }
 
+// ## Contested releases
+
+fn answer_for_ann(
+  lead: TestClient,
+  tier: Str,
+  suggestion: Str,
+  verdict: Str,
+  reason: Text? = none,
+) {
+  expect decide(lead, [answer("ann", suggestion, verdict, tier, reason)]).status() == 204
+}
+
+test "a contested release stays contested when the seat's tier changes, until it's confirmed" {
+  with_one_seat(() => {
+    lead = add_lead("cards")
+    load_use("forge", "bob", "edit")
+    answer_for_ann(lead, "pro", release_idle, "contested", "on call")
+    scenes.move_ann("basic")
+    expect anns_seat("suggestion") == release_idle and verdicts() == ["ann contested"]
+    expect anns_seat("decision.reason") == `"on call"`
+    expect forge_line("changes") == `{"pending":0,"confirmed":0,"contested":1}`
+    expect forge_line("saving") == "150.00"
+    expect verdicts(admin().post("/reviews", scenes.last_quarter).int_at("id")) == []
+
+    answer_for_ann(lead, "basic", release_idle, "confirmed")
+    expect forge_line("saving") == "250.00"
+  })
+}
+
+test "a confirmed release is pending at another tier, and gives way to a later contest" {
+  with_one_seat(() => {
+    lead = add_lead("cards")
+    load_use("forge", "bob", "edit")
+    answer_for_ann(lead, "pro", release_idle, "confirmed")
+    scenes.move_ann("basic")
+    expect forge_line("changes") == `{"pending":1,"confirmed":0,"contested":0}`
+
+    answer_for_ann(lead, "basic", release_idle, "contested")
+    scenes.move_ann("pro")
+    expect verdicts() == ["ann contested"]
+
+    answer_for_ann(lead, "pro", release_idle, "confirmed")
+    expect verdicts() == ["ann confirmed"]
+    scenes.move_ann("basic")
+    expect verdicts() == ["ann contested"]
+  })
+}
+
 // ## Faults and access
 
 test "whatever fails while seats are replaced, the list is the old one or the new one" {

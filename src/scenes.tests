@@ -155,15 +155,21 @@ pub const to_basic: Str = `{"action":"change_tier","tier":"basic"}`
 pub const release_idle: Str = `{"action":"release_idle"}`
 
 // An answer about a Forge seat.
-pub fn answer(person_id: Str, suggestion: Str, verdict: Str, tier: Str = "pro") -> Text {
-  reason: Text? = if verdict == "contested" { "It's needed at year end." } else { none }
+pub fn answer(
+  person_id: Str,
+  suggestion: Str,
+  verdict: Str,
+  tier: Str = "pro",
+  reason: Text? = none,
+) -> Text {
+  usual: Text? = if verdict == "contested" { "It's needed at year end." } else { none }
   json.object()
     .put("person_id", person_id)
     .put("contract_id", "forge")
     .put("tier", tier)
     .put("suggestion", json.try_decode<json.Tree>(suggestion) else panic("a suggestion is JSON"))
     .put("verdict", verdict)
-    .put("reason", reason)
+    .put("reason", reason else usual)
     .finish()
 }
 
