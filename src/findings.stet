@@ -240,6 +240,15 @@ fn review_person(
   // No change to my seat is suggested while its contract has no recorded use, so none is counted.
   claim every at, row in rows { row.has_usage_data or not result[at].suggestion.is_change() }
 
+  // A release that I contested is never counted until a lead confirms releasing that seat.
+  claim every counting: Counting {
+    every at, row in rows {
+      if has_open_contest(decisions, row.contract_id) {
+        result[at].renewed_tier(counting) is not none
+      }
+    }
+  }
+
   var found = review_seats(rows, catalog, person)
 
   prove every at, row in rows {
@@ -254,6 +263,22 @@ fn review_person(
   for edit finding in found { finding.decision = decision_on(finding, decisions) }
 
   found
+}
+
+// Releasing the seat was contested, and hasn't been confirmed since. `rows` are oldest first.
+spec fn has_open_contest(rows: [DecisionRow], contract_id: Str) -> Bool {
+  any at, row in rows {
+    is_about_release(row, contract_id)
+      and row.decision.verdict == :contested
+      and every later in at + 1..rows.size {
+        not (is_about_release(rows[later], contract_id)
+          and rows[later].decision.verdict == :confirmed)
+      }
+  }
+}
+
+spec fn is_about_release(row: DecisionRow, contract_id: Str) -> Bool {
+  row.contract_id == contract_id and row.suggestion.value is :release_idle | :release_duplicate(_)
 }
 
 fn decision_on(finding: Finding, rows: [DecisionRow]) -> Decision? {

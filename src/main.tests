@@ -1,4 +1,5 @@
 import json
+import random
 import sql
 import tasks
 import server/access_test { Customer }
@@ -7,6 +8,7 @@ import server/scenarios { Reply, TestClient, anonymous, wait }
 import server/test_db
 import server/two_worlds
 import ./findings { Holder }
+import ./rules/verdicts { Verdict }
 import ./scenes {
   add_admin, add_buyer, add_lead, admin, answer, assign, decide, forge, leave, load, load_use,
   person, probe, quill, release_idle, seat, send, to_basic, used,
@@ -783,6 +785,77 @@ test "a confirmed release is pending at another tier, and gives way to a later c
     expect verdicts() == ["ann confirmed"]
     scenes.move_ann("basic")
     expect verdicts() == ["ann contested"]
+  })
+}
+
+// Where Ann's work is done, which decides what's suggested for her Forge seat.
+type Work = nowhere | in_forge | also_in_chisel | also_in_drill
+
+// Her seat changes, and then her lead may answer. Each copy of the server has its own clock.
+data Turn { is_pro: Bool, work: Work, verdict: Verdict?, is_clock_behind: Bool }
+
+fn draw_turn(edit rng: random.Rng) -> Turn {
+  Turn {
+    is_pro: rng.below(2) == 0,
+    work: Work.all[rng.below(Work.all.size)],
+    verdict: Verdict.all.get(rng.below(3)),
+    is_clock_behind: rng.below(2) == 0,
+  }
+}
+
+fn Turn.set_up(self) {
+  scenes.move_ann(@tier())
+  load_use("forge", "ann", "edit")
+  if @work == :nowhere {
+    expect admin().delete("/contracts/forge/usage/2026-12-01").status() == 204
+  }
+
+  for (id, work) in [("chisel", Work.also_in_chisel), ("drill", Work.also_in_drill)] {
+    seats: List<Text> = if @work == work { [seat("ann", "standard")] } else { [] }
+    expect assign(id, seats).status() == 204
+  }
+
+  if @is_clock_behind { scenarios.move_clock(-1m) }
+}
+
+fn Turn.tier(self) -> Str {
+  if @is_pro { "pro" } else { "basic" }
+}
+
+test "whatever becomes of a seat, the list and the report follow the answer that applies" (
+  seed: u64,
+) {
+  set_time_limit(5m)
+  with_one_seat(() => {
+    lead = add_lead("cards")
+    load_use("forge", "bob", "edit", "2026-11-01")
+    for id in ["chisel", "drill"] {
+      expect admin().put("/contracts/{id}", quill).status() == 204
+      load_use(id, "ann", "spell")
+    }
+
+    // An answer's reason is its position here.
+    var answered = List<Turn>(), rng = random.new(seed)
+    for _ in 0..24 {
+      turn = draw_turn(edit rng)
+      turn.set_up()
+      is_release = turn.work != :in_forge
+      if turn.verdict is some(verdict) and (is_release or turn.is_pro) {
+        answer_for_ann(lead, turn.tier(), anns_seat("suggestion"), verdict.name, "{answered.size}")
+        answered.push(turn)
+      }
+
+      latest = answered.find_last_where(each => each.work != :in_forge)
+      same = answered.find_last_where(each => each.is_pro == turn.is_pro and each.work == turn.work)
+      is_contested = is_release and latest.map(at => answered[at].verdict == :contested) == true
+      applies = if is_contested { latest } else { same }
+      shown = json.decode<List<Holder>>(admin().get("/reviews/1/people").json_at("items"))
+      expect shown[0].seats.last()?.decision?.reason == applies.map(at => "{at}")
+
+      is_left_out = applies is some(at) and answered[at].verdict == :contested
+      expect forge_line("changes.contested") == if is_left_out { "1" } else { "0" }
+      expect forge_line("new_price.seats") == if is_release and not is_left_out { "0" } else { "1" }
+    }
   })
 }
 
