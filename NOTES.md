@@ -7,7 +7,6 @@
 - **Should a finished review be frozen?** It isn't. A review is a window and its decisions, and the rest is worked out from the data as it is now, so that leave or use that's loaded late still counts. Save a report to keep its figures.
 - **Should a small department be hidden from procurement?** It isn't. The report names nobody, but if a department has one holder of a tool, its share shows what becomes of that person's seat.
 - **Should work in a former tool earn an upgrade?** It doesn't. It stops someone losing a feature that they have, but one that none of their tiers has is left out.
-- **Should a contest outlast a change to the seat?** It doesn't. If a lead contests giving up a pro seat and it's then moved to basic, giving it up is pending again, and the default report counts it.
 - **Should a change count if no lead can see it?** It does, unless the report is of confirmed changes. Names are compared exactly, so a team in another case, or with a no-break space at its end, is another team and has no lead.
 - **Should discounts decide which duplicate goes?** List prices do, so the tool that's given up may be the one that really costs less.
 - **Should a renewal that has passed still count?** It does, under its own month, until the contract is loaded with its next date.
@@ -24,6 +23,7 @@
 8. Procurement never sees a person, and leads never see prices, though a suggestion shows which choice is cheaper.
 9. No change to my seat is suggested while its contract has no recorded use in the window.
 10. Deleting a contract that nobody holds changes nobody's suggestions.
+11. A release that I contested is never counted in that review until a lead confirms releasing that seat.
 
 ## Other rules
 Prices
@@ -49,7 +49,8 @@ Suggestions
 - People aren't deleted. Take someone who has left off the lists of seats.
 
 Decisions and access
-- A decision belongs to one review, and applies while the seat's tier and suggestion are those that the lead saw. The latest answer stands.
+- A decision belongs to one review. While the latest answer there about releasing a seat is a contest, it applies to any suggestion to release that seat, as idle or as a duplicate, whatever its tier or `covered_by`.
+- Otherwise a decision applies while the seat's tier and suggestion are those that the lead saw, and the latest answer to those stands.
 - A person's current team says which leads see and decide for them. Administrators see every list, but can't decide.
 - When someone changes team, the decisions that were made for them still apply, and their new leads see those and can change them.
 - Replacing or revoking a token also stops its requests that are still arriving. One that the database is already working on finishes.

@@ -88,7 +88,8 @@ Suggestions (src/work.stet, src/suggestions.stet and src/findings.stet)
 
 Decisions (src/decisions.stet and src/findings.stet)
 - An answer is only saved if it repeats a change that the list has now, and it's saved as it was given, in the lead's name.
-- A decision counts while the seat's tier and suggestion are those that the lead saw, and not otherwise.
+- Once releasing a seat is contested, no release of it is counted until a lead confirms one, and each shows the latest contest. That a review's answers are read in the order that they were given is only tested.
+- Apart from that, a decision counts just while the seat's tier and suggestion are those that the lead saw.
 - A contested change is never counted, and a confirmed one always is. One with no answer is counted unless the report is of confirmed changes.
 
 Savings (src/contracts.stet, src/tallies.stet, src/savings.stet and src/rules/)

@@ -128,6 +128,16 @@ pub Migrations is db.Schema {
       "add_contract_is_deleted",
       "alter table contract add column is_deleted boolean not null default false",
     ).block_rollback(),
+    // Servers' clocks may differ, so `decided_at` can't say which answer is the latest. It's all
+    // that there is for those that were saved before this step, whose number is 0.
+    db.step(
+      "add_decision_answer_number",
+      """
+        alter table decision add column answer_number bigint not null default 0;
+        create sequence answer_numbers owned by decision.answer_number;
+        alter table decision alter column answer_number set default nextval('answer_numbers')
+        """,
+    ),
   ]
 }
 

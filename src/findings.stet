@@ -39,6 +39,8 @@ pub fn Suggestion.is_change(self) -> Bool {
   }
 }
 
+fn Suggestion.is_release(self) -> Bool { self is :release_idle | :release_duplicate(_) }
+
 pub data NewTier { tier: Text }
 pub data Replacement { covered_by: Text }
 pub data Excuse { reason: Protection }
@@ -50,7 +52,7 @@ pub data Decision is Json, Row {
   decided_at: Moment,
 }
 
-// A decision only applies while the seat's tier and suggestion are those that the lead saw.
+// `tier` and `suggestion` are those that the lead saw.
 pub data DecisionRow is Row {
   review_id: Int,
   person_id: Text,
@@ -164,8 +166,11 @@ fn read_records(edit tx: Tx, review: Review, ids: [Code]) -> Records {
     order by person_id, contract_id
     """)
 
-  decisions =
-    tx.all<DecisionRow>("select * from {access.decisions_of(ids)} where review_id = {review.id}")
+  // Oldest first. If there's no telling which of two came last, it's taken to be the contest.
+  decisions = tx.all<DecisionRow>("""
+    select * from {access.decisions_of(ids)} where review_id = {review.id}
+    order by answer_number, decided_at, verdict = 'contested'
+    """)
 
   Records { leave, seats, usage, decisions }
 }
@@ -281,16 +286,44 @@ spec fn is_about_release(row: DecisionRow, contract_id: Str) -> Bool {
   row.contract_id == contract_id and row.suggestion.value is :release_idle | :release_duplicate(_)
 }
 
+// `rows` are oldest first.
 fn decision_on(finding: Finding, rows: [DecisionRow]) -> Decision? {
-  // A decision only counts for the change that the lead saw, and is never overlooked for that one.
-  claim if result is some(decision) {
+  spec contest = standing_contest(finding.contract_id, rows)
+  spec is_held_back =
+    finding.suggestion is :release_idle | :release_duplicate(_) and contest is not none
+  claim if is_held_back { result == contest }
+
+  // Any other decision only counts for the change that the lead saw, and is never overlooked for
+  // that one.
+  claim if not is_held_back and result is some(decision) {
     any row in rows { is_about(row, finding) and row.decision == decision }
   }
 
-  claim (result is not none) == any row in rows { is_about(row, finding) }
+  claim (result is not none) == (is_held_back or any row in rows { is_about(row, finding) })
+
+  if finding.suggestion.is_release()
+      and standing_contest(finding.contract_id, rows) is some(found) {
+    return found
+  }
 
   seen = (finding.contract_id, finding.tier, finding.suggestion)
   rows.first_where(row => (row.contract_id, row.tier, row.suggestion.value) == seen)?.decision
+}
+
+// The latest answer about releasing the seat, if that's a contest.
+fn standing_contest(contract_id: Str, rows: [DecisionRow]) -> Decision? {
+  claim (result is not none) == has_open_contest(rows, contract_id)
+  claim if result is some(contest) {
+    contest.verdict == :contested and any at, row in rows {
+      row.decision == contest
+        and is_about_release(row, contract_id)
+        and every later in at + 1..rows.size { not is_about_release(rows[later], contract_id) }
+    }
+  }
+
+  latest =
+    try rows.last_where(row => row.contract_id == contract_id and row.suggestion.value.is_release())
+  if latest.decision.verdict == :contested { latest.decision } else { none }
 }
 
 pub spec fn is_about(row: DecisionRow, finding: Finding) -> Bool {

@@ -859,6 +859,37 @@ test "whatever becomes of a seat, the list and the report follow the answer that
   })
 }
 
+// Each of three people has both answers, from the lead of a team that they've since left. Ann's
+// contest came last, Bob's came first, and Cy's was at the same moment.
+const unnumbered_answers: Sql = """
+  insert into account (name, role, team) values ('Lee', 'lead', 'cards');
+  insert into contract values ('forge', 'Forge', 'editor', '2027-06-30', 0, 0);
+  insert into tier values ('forge', 'team', 100, 3, array['edit']);
+  insert into person select id, id, 'retail', 'cards', '2020-01-01'
+    from unnest(array['ann', 'bob', 'cy']) id;
+  insert into seat select 'forge', id, 'team' from person;
+  insert into review (first_day, last_day, starter_days) values ('2026-10-01', '2026-12-31', 90);
+  insert into decision
+    select 1, id, 'forge', tier, jsonb_build_object('action', 'release_idle'), verdict, 'Why', 2,
+      date '2027-01-01' + day
+    from (values
+      ('ann', 'basic', 'contested', 2), ('ann', 'pro', 'confirmed', 1),
+      ('bob', 'basic', 'confirmed', 2), ('bob', 'pro', 'contested', 1),
+      ('cy', 'basic', 'contested', 1), ('cy', 'pro', 'confirmed', 1)
+    ) answer (id, tier, verdict, day);
+  update person set team = 'rates';
+  insert into person values ('di', 'di', 'retail', 'cards', '2020-01-01');
+  insert into usage values ('forge', 'di', '2026-12-01', 'edit')
+  """
+
+test "answers that were saved with no number go by their times, and a new one follows them" {
+  test_db.run(main, database.Migrations.steps[..11], inserts: [unnumbered_answers], () => {
+    expect verdicts() == ["ann contested", "cy contested"]
+    answer_for_ann(add_lead("rates"), "team", release_idle, "confirmed")
+    expect verdicts() == ["ann confirmed", "cy contested"]
+  })
+}
+
 // ## Faults and access
 
 test "whatever fails while seats are replaced, the list is the old one or the new one" {
