@@ -890,6 +890,19 @@ test "answers that were saved with no number go by their times, and a new one fo
   })
 }
 
+// ## Names
+
+test "a name can't be loaded with an invisible space at either end, but can have one inside" {
+  with_one_seat(() => {
+    two = send("/people", [person("cy", "retail", "cards"), person("di", "retail", "cards\u{A0}")])
+    expect two.status() == 400 and two.text_at("field") == "items[1].team"
+    expect admin().get("/people").int_at("items.size") == 2
+
+    expect send("/contracts/forge/usage", [used("ann", "\u{FEFF}edit")]).status() == 400
+    load("/people", [person("cy", "retail", "credit\u{A0}cards")])
+  })
+}
+
 // ## Faults and access
 
 test "whatever fails while seats are replaced, the list is the old one or the new one" {
