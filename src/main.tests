@@ -903,6 +903,85 @@ test "a name can't be loaded with an invisible space at either end, but can have
   })
 }
 
+// A method, a path and a body for each field that loads a name, which goes in place of NAME.
+fn loads_of_names() -> List<(Text, Text, Text)> {
+  [
+    ("POST", "/accounts", `{"name":"NAME","role":"admin"}`),
+    ("POST", "/accounts", `{"name":"Lee","role":"lead","team":"NAME"}`),
+    ("PUT", "/contracts/quill", quill.replace("Quill", "NAME")),
+    ("PUT", "/contracts/quill", quill.replace("editor", "NAME")),
+    ("PUT", "/contracts/quill", quill.replace("spell", "NAME")),
+    ("PUT", "/contracts/quill", quill.replace("standard", "NAME")),
+    ("PUT", "/contracts/quill/seats", scenes.batch_of([seat("ann", "NAME")])),
+    ("POST", "/contracts/forge/usage", scenes.batch_of([used("ann", "NAME")])),
+    (
+      "POST",
+      "/people",
+      scenes.batch_of([person("cy", "retail", "cards").replace("cy Doe", "NAME")]),
+    ),
+    ("POST", "/people", scenes.batch_of([person("cy", "NAME", "cards")])),
+    ("POST", "/people", scenes.batch_of([person("cy", "retail", "NAME")])),
+  ]
+}
+
+// Unicode's White_Space, and then the two of no width.
+const space_codes: Str = `
+  0009 000A 000B 000C 000D 0020 0085 00A0 1680 2000 2001 2002 2003 2004 2005 2006 2007 2008 2009
+  200A 2028 2029 202F 205F 3000 200B FEFF
+  `
+
+test "each name that's loaded is refused for any space at either end, just as for a plain one" {
+  with_one_seat(() => {
+    for (method, path, body) in loads_of_names() {
+      plain = admin().call(method, path, body.replace("NAME", "x "))
+      expect plain.contains("no space at either end")
+      for code in space_codes.words() {
+        for name in ["x\\u{code}", "\\u{code}x"] {
+          reply = admin().call(method, path, body.replace("NAME", name))
+          expect reply.status() == 400 and reply.body == plain.body
+        }
+      }
+
+      // U+200C isn't a space, and the last byte of à is that of U+00A0.
+      expect admin().call(method, path, body.replace("NAME", "\u{200C}\u{A0}à")).status() < 300
+    }
+  })
+}
+
+// Every name ends in a no-break space, as earlier builds allowed.
+const spaced_names: Sql = """
+  insert into account (name, role, team) values ('Lee' || chr(160), 'lead', 'cards' || chr(160));
+  insert into contract
+    values ('forge', 'Forge' || chr(160), 'editor' || chr(160), '2027-06-30', 0, 0);
+  insert into tier values
+    ('forge', 'basic', 50, 0, array['edit']),
+    ('forge', 'basic' || chr(160), 100, 0, array['edit' || chr(160)]),
+    ('forge', 'pro' || chr(160), 250, 1, array['edit' || chr(160)]);
+  insert into person
+    values ('ann', 'Ann' || chr(160), 'retail' || chr(160), 'cards' || chr(160), '2020-01-01');
+  insert into seat values ('forge', 'ann', 'pro' || chr(160));
+  insert into usage values ('forge', 'ann', '2026-12-01', 'edit' || chr(160))
+  """
+
+test "names that were stored with such a space still work in lists, decisions and reports" {
+  test_db.run(main, database.Migrations.steps, inserts: [spaced_names], () => {
+    scenes.open_review()
+    for path in ["/accounts", "/people", "/contracts", "/contracts/forge/seats"] {
+      listing = admin().get(path)
+      expect listing.status() == 200 and listing.contains("\u{A0}")
+    }
+
+    lead = scenes.client_for("lee", 2)
+    expect actions(lead) == ["ann forge change_tier"]
+    expect actions(admin(), "?team=cards%C2%A0") == actions(lead)
+    expect actions(add_lead("cards")) == []
+    expect forge_line("by_department.0") == "\{\"department\":\"retail\u{A0}\",\"saving\":150.00}"
+
+    answer_for_ann(lead, "pro\u{A0}", to_basic.replace("basic", "basic\u{A0}"), "contested")
+    expect forge_line("saving") == "0.00"
+  })
+}
+
 // ## Faults and access
 
 test "whatever fails while seats are replaced, the list is the old one or the new one" {

@@ -18,7 +18,10 @@ fn with_token(name: Str, token: Str) -> TestClient {
 pub fn admin() -> TestClient { with_token("admin", admin_token) }
 
 fn add_account(name: Str, body: Str) -> TestClient {
-  id = admin().post("/accounts", body).int_at("id")
+  client_for(name, admin().post("/accounts", body).int_at("id"))
+}
+
+pub fn client_for(name: Str, id: Int) -> TestClient {
   with_token(name, admin().post("/accounts/{id}/token", "").text_at("token"))
 }
 
