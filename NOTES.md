@@ -7,7 +7,6 @@
 - **Should a finished review be frozen?** It isn't. A review is a window and its decisions, and the rest is worked out from the data as it is now, so that leave or use that's loaded late still counts. Save a report to keep its figures.
 - **Should a small department be hidden from procurement?** It isn't. The report names nobody, but if a department has one holder of a tool, its share shows what becomes of that person's seat.
 - **Should work in a former tool earn an upgrade?** It doesn't. It stops someone losing a feature that they have, but one that none of their tiers has is left out.
-- **Should a change count if no lead can see it?** It does, unless the report is of confirmed changes. Names are compared exactly, so a team in another case, or with a no-break space at its end, is another team and has no lead.
 - **Should discounts decide which duplicate goes?** List prices do, so the tool that's given up may be the one that really costs less.
 - **Should a renewal that has passed still count?** It does, under its own month, until the contract is loaded with its next date.
 - **How many features may a tier list?** Only the size of the body limits it. If a tier lists 100,000 and someone uses them all, their list and the savings report run out of time.
@@ -52,11 +51,14 @@ Decisions and access
 - A decision belongs to one review. While the latest answer there about releasing a seat is a contest, it applies to any suggestion to release that seat, as idle or as a duplicate, whatever its tier or `covered_by`.
 - Otherwise a decision applies while the seat's tier and suggestion are those that the lead saw, and the latest answer to those stands.
 - A person's current team says which leads see and decide for them. Administrators see every list, but can't decide.
+- Names are compared exactly, so a team in another case is another team. A change counts even if no lead can see it, unless the report is of confirmed changes.
 - When someone changes team, the decisions that were made for them still apply, and their new leads see those and can change them.
 - Replacing or revoking a token also stops its requests that are still arriving. One that the database is already working on finishes.
 
 Loading
 - Days are in UTC, and a review's window can't end after today.
+- A name can't be loaded with Unicode white space, U+200B or U+FEFF at either end. That includes an account's team and a seat's tier, even if such a team or tier is stored.
+- Names that are stored with such a space stay as they are. Their lists and reports work, and `?team=` and a decision can still give them.
 - A contract has 1 to 20 tiers. Each has up to 1,000,000 seats, at up to 1,000,000.00 a seat. More seats can't get a smaller discount.
 - A tier or a contract can't be removed while anyone holds it. A deleted contract leaves every list and report, its decisions go, and its routes answer 404.
 - A deleted contract's use goes on counting as work in a former tool, for the job that it had, in old and new reviews. Loading a contract with that id again makes that use its own, so a mistaken day can then be taken back.

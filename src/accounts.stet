@@ -9,7 +9,7 @@ import server/owned
 import server/row
 import server/verbs { Verbs }
 import ./access { Admin, Role }
-import ./names { Name }
+import ./names { NewName }
 
 pub fn add_routes(edit router: access.Router) {
   router.read("GET /accounts", list_accounts)
@@ -20,7 +20,7 @@ pub fn add_routes(edit router: access.Router) {
   router.change("DELETE /accounts/:id/token", revoke_token)
 }
 
-data NewAccount is Json { name: Name, role: Role, team: Name? = none }
+data NewAccount is Json { name: NewName, role: Role, team: NewName? = none }
 data Added is Json, Row { id: Int }
 
 fn add_account(admin: Admin, edit tx: Tx, new: NewAccount) -> Created<Added> {

@@ -6,9 +6,9 @@ import time { Date }
 import server/db { Tx }
 import server/verbs { Verbs }
 import ./access { Admin, Buyer }
-import ./names { Code, Name }
+import ./names { Code, Name, NewName }
 import ./rules/pricing { Quote }
-import ./rules/terms { Discount, SeatCount, Spend, Terms, Tier, Tiers }
+import ./rules/terms { Discount, Price, SeatCount, Spend, Terms, Tier, Tiers, max_tiers }
 
 pub fn add_routes(edit router: access.Router) {
   router.query("GET /contracts", list_contracts)
@@ -87,7 +87,17 @@ fn list_contracts(_: Buyer, edit tx: Tx) -> Listing {
   Listing { items }
 }
 
-data NewContract is Json { product: Name, job: Name, renews_on: Date, terms: Terms }
+data NewContract is Json { product: NewName, job: NewName, renews_on: Date, terms: NewTerms }
+data NewTier is Row { name: NewName, price: Price, seats: SeatCount, features: List<NewName> }
+data NewTierRow is Row { contract_id: Text, tier: NewTier }
+type NewTiers = List<NewTier> where 1 <= it.size <= max_tiers
+
+data NewTerms {
+  tiers: NewTiers,
+  minimum_seats: SeatCount = 0,
+  minimum_spend: Spend = 0,
+  discounts: List<Discount> = [],
+}
 
 fn save_contract(admin: Admin, edit tx: Tx, id: Code, new: NewContract) {
   check_terms(new.terms)
@@ -105,7 +115,7 @@ fn save_contract(admin: Admin, edit tx: Tx, id: Code, new: NewContract) {
 
   tiers = access.editable_tiers(admin)
   tx.execute("delete from {tiers} where contract_id = {id}")
-  _ = tx.insert_all(tiers, new.terms.tiers.map(tier => TierRow { contract_id: id, tier }))
+  _ = tx.insert_all(tiers, new.terms.tiers.map(tier => NewTierRow { contract_id: id, tier }))
 
   discounts = access.editable_discounts(admin)
   offers = new.terms.discounts.map(discount => DiscountRow { contract_id: id, discount })
@@ -113,7 +123,7 @@ fn save_contract(admin: Admin, edit tx: Tx, id: Code, new: NewContract) {
   _ = tx.insert_all(discounts, offers)
 }
 
-fn check_terms(terms: Terms) {
+fn check_terms(terms: NewTerms) {
   if Set.of(terms.tiers.map(tier => tier.name)).size < terms.tiers.size {
     fail error.bad_request("two tiers have the same name")
   }

@@ -7,7 +7,7 @@ import server/owned
 import server/verbs { Verbs }
 import ./access { Admin }
 import ./batch { Batch }
-import ./names { Code, Name }
+import ./names { Code, Name, NewName }
 
 pub fn add_routes(edit router: access.Router) {
   router.read("GET /people", list_people)
@@ -27,7 +27,15 @@ pub data Person is Json, Row {
   started_on: Date,
 }
 
-fn load_people(admin: Admin, edit tx: Tx, people: Batch<Person>) {
+data NewPerson is Json, Row {
+  id: Code,
+  name: NewName,
+  department: NewName,
+  team: NewName,
+  started_on: Date,
+}
+
+fn load_people(admin: Admin, edit tx: Tx, people: Batch<NewPerson>) {
   people.check_distinct(person => person.id)
   _ = tx.insert_all(access.editable_people(admin), people.items, """
     (id) do update set

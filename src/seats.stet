@@ -8,7 +8,7 @@ import server/owned
 import server/verbs { Verbs }
 import ./access { Admin }
 import ./batch { Batch }
-import ./names { Code, Name }
+import ./names { Code, Name, NewName }
 import ./people
 
 pub fn add_routes(edit router: access.Router) {
@@ -25,10 +25,11 @@ fn check_contract(edit tx: Tx, id: Code) {
 }
 
 pub data Assignment is Json, Row { person_id: Code, tier: Name, assigned_on: Date? = none }
-data SeatRow is Row { contract_id: Text, assignment: Assignment }
+data NewAssignment is Json, Row { person_id: Code, tier: NewName, assigned_on: Date? = none }
+data NewSeatRow is Row { contract_id: Text, assignment: NewAssignment }
 
 // The batch is the contract's whole list, as its vendor would export it.
-fn replace_seats(admin: Admin, edit tx: Tx, id: Code, assignments: Batch<Assignment>) {
+fn replace_seats(admin: Admin, edit tx: Tx, id: Code, assignments: Batch<NewAssignment>) {
   check_contract(edit tx, id)
   assignments.check_distinct(assignment => assignment.person_id)
   people.check_known(admin, edit tx, assignments.items.map(assignment => assignment.person_id))
@@ -39,7 +40,7 @@ fn replace_seats(admin: Admin, edit tx: Tx, id: Code, assignments: Batch<Assignm
   }
 
   seats = access.editable_seats(admin)
-  rows = assignments.items.map(assignment => SeatRow { contract_id: id, assignment })
+  rows = assignments.items.map(assignment => NewSeatRow { contract_id: id, assignment })
   tx.execute("delete from {seats} where contract_id = {id}")
   _ = tx.insert_all(seats, rows)
 }
@@ -55,14 +56,14 @@ fn list_seats(
   tx.page<Assignment>(seats, "person_id", paging.page())
 }
 
-data Use is Json, Row { person_id: Code, day: Date, feature: Name }
-data UsageRow is Row { contract_id: Text, use: Use }
+data NewUse is Json, Row { person_id: Code, day: Date, feature: NewName }
+data NewUsageRow is Row { contract_id: Text, use: NewUse }
 
 // A feature that no tier lists is kept too, since it shows that the seat isn't idle.
-fn load_usage(admin: Admin, edit tx: Tx, id: Code, usage: Batch<Use>) {
+fn load_usage(admin: Admin, edit tx: Tx, id: Code, usage: Batch<NewUse>) {
   check_contract(edit tx, id)
   people.check_known(admin, edit tx, usage.items.map(use => use.person_id))
-  rows = usage.items.map(use => UsageRow { contract_id: id, use })
+  rows = usage.items.map(use => NewUsageRow { contract_id: id, use })
   _ = tx.insert_all(access.editable_usage(admin), rows, "do nothing")
 }
 

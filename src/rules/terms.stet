@@ -14,7 +14,8 @@ pub type SeatCount = Int where 0 <= it <= 1_000_000
 // how many are paid for, whether or not anyone holds them.
 pub data Tier is Json, Row { name: Name, price: Price, seats: SeatCount, features: List<Name> }
 
-pub type Tiers = List<Tier> where 1 <= it.size <= 20
+pub const max_tiers = 20
+pub type Tiers = List<Tier> where 1 <= it.size <= max_tiers
 
 // A contract that's billed for at least `from_seats` gets `percent` off every seat.
 pub data Discount is Json, Row { from_seats: SeatCount, percent: Percent }
