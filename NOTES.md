@@ -1,16 +1,5 @@
 # Notes
 
-## Open questions
-- **How much leave protects a seat?** One day does, anywhere from the start of the review window up to today. That's the safe reading of "never", but if holidays are loaded as leave, few seats will be idle.
-- **Who is a new starter?** Someone who started after the window began, or in the 90 days up to its end. A review can set another number.
-- **What if giving up seats costs more than it saves?** A lost discount can do that. The saving is then reported as negative, and the service doesn't suggest buying spare seats to keep the discount.
-- **Should a finished review be frozen?** It isn't. A review is a window and its decisions, and the rest is worked out from the data as it is now, so that leave or use that's loaded late still counts. Save a report to keep its figures.
-- **Should a small department be hidden from procurement?** It isn't. The report names nobody, but if a department has one holder of a tool, its share shows what becomes of that person's seat.
-- **Should work in a former tool earn an upgrade?** It doesn't. It stops someone losing a feature that they have, but one that none of their tiers has is left out.
-- **Should discounts decide which duplicate goes?** List prices do, so the tool that's given up may be the one that really costs less.
-- **Should a renewal that has passed still count?** It does, under its own month, until the contract is loaded with its next date.
-- **How many features may a tier list?** Only the size of the body limits it. If a tier lists 100,000 and someone uses them all, their list and the savings report run out of time.
-
 ## Rules that must always hold
 1. A tier that's suggested for me has every feature that I used in the review window, in that tool or as work that it takes over, and no cheaper tier does.
 2. I'm never marked idle while I'm a new starter or on leave.
@@ -31,25 +20,32 @@ Prices
 - Seats in a tier priced 0.00 count toward neither the minimum nor a discount, though that tier is suggested like any other. A price's `seats` counts all seats, and `billed_seats` is the larger of the minimum and the seats in tiers that cost something.
 - Seats short of the minimum are billed at the cheapest tier that costs something, or at 0.00 if there's none, and count toward a discount.
 - A discount goes by the contract's billed seats and applies to all of them. It's rounded once, to the nearest cent, and half a cent goes up. The minimum spend applies after it.
+- If giving up seats costs more than it saves, as a lost discount can, the saving is negative. Spare seats are never suggested to keep a discount.
+- A renewal that has passed still counts, under its own month, until the contract is loaded with its next date.
 - `discount_lost` is how much more would have come off the new list price at the old rate. It's negative if a better rate is gained, which takes more seats than are paid for now. It leaves out the minimum spend, so it's reported even where that would be due anyway.
 
 Departments
 - The line whose department is null is the saving from paying for just the seats that are held. It's taken first, and needs no confirmation.
 - Each department gets what its changes free at list prices. What discounts and minimums add or take away is shared in proportion to the sizes of those amounts.
+- A small department isn't hidden. If it has one holder of a tool, its share shows procurement what becomes of that seat.
 
 Suggestions
 - Of tiers at the same price, the one that's held wins, and then the first by name.
 - `no_usage_data` comes ahead of any other reason. Such a seat can take over a former tool's work, but neither replaces a duplicate nor is replaced. The contract's paid seats that nobody holds are still saved.
+- One day of leave protects an unused seat, anywhere from the start of the window up to today. So if holidays are loaded as leave, few seats will be idle.
+- A new starter is someone who started after the window began, or in the 90 days up to its end. A review can set another number.
 - A seat that was assigned after the window began is never idle.
 - New starters and people on leave still get suggestions for the seats that they did use.
 - A tool only replaces another if both are in use, the tier that's held covers the work of both, and that saves money at list prices. With three or more tools, the pair that saves most is merged first.
 - Use of a feature that no tier lists still counts as use.
-- Use of a tool that someone doesn't hold counts as use of one of their seats for the same job, if the tier that's held has the feature, and shows in its `features_used`. It goes to a seat that has that work already, or else to one that has any, and of equals to the first by contract id.
+- Use of a tool that someone doesn't hold counts as use of one of their seats for the same job, if the tier that's held has the feature, and shows in its `features_used`. It goes to a seat that has that work already, or else to one that has any, and of equals to the first by contract id. It never earns an upgrade, so a feature that none of their tiers has is left out.
 - People aren't deleted. Take someone who has left off the lists of seats.
 
 Decisions and access
+- A review is never frozen. It's a window and its decisions, and the rest is worked out from the data as it is now, so leave or use that's loaded late still counts. Save a report to keep its figures.
 - A decision belongs to one review. While the latest answer there about releasing a seat is a contest, it applies to any suggestion to release that seat, as idle or as a duplicate, whatever its tier or `covered_by`.
-- Otherwise a decision applies while the seat's tier and suggestion are those that the lead saw, and the latest answer to those stands.
+- A contest doesn't bind an administrator. A seat that they take off the list is saved like any that nobody holds, and deleting its contract ends the contest.
+- Any other decision applies while the seat's tier and suggestion are those that the lead saw, and the latest answer to those stands.
 - A person's current team says which leads see and decide for them. Administrators see every list, but can't decide.
 - Names are compared exactly, so a team in another case is another team. A change counts even if no lead can see it, unless the report is of confirmed changes.
 - When someone changes team, the decisions that were made for them still apply, and their new leads see those and can change them.
@@ -59,6 +55,6 @@ Loading
 - Days are in UTC, and a review's window can't end after today.
 - A name can't be loaded with Unicode white space, U+200B or U+FEFF at either end. That includes an account's team and a seat's tier, even if such a team or tier is stored.
 - Names that are stored with such a space stay as they are. Their lists and reports work, and `?team=` and a decision can still give them.
-- A contract has 1 to 20 tiers. Each has up to 1,000,000 seats, at up to 1,000,000.00 a seat. More seats can't get a smaller discount.
+- A contract has 1 to 20 tiers. Each has up to 1,000,000 seats, at up to 1,000,000.00 a seat. More seats can't get a smaller discount. Only the size of the body limits a tier's features.
 - A tier or a contract can't be removed while anyone holds it. A deleted contract leaves every list and report, its decisions go, and its routes answer 404.
 - A deleted contract's use goes on counting as work in a former tool, for the job that it had, in old and new reviews. Loading a contract with that id again makes that use its own, so a mistaken day can then be taken back.

@@ -5,7 +5,7 @@ An HTTP service on Postgres that compares paid developer tool seats with the fea
 Administrators load the data and open a review. Team leads confirm or contest the changes that are suggested for their own people. Procurement sees the savings by contract, department and renewal month.
 
 ## Running it
-`stet build` writes the server to tmp/main. It needs Postgres 14 or later, named by `DATABASE_URL`, and creates its own tables.
+`stet build` writes the server to tmp/main. It needs Postgres 14 or later, named by `DATABASE_URL`, and creates its own tables. Stop any older build before you start this one, since one that doesn't keep a deleted contract's use can't work with these tables, and won't start on them.
 
 ```sh
 export ADMIN_TOKEN=$(openssl rand -hex 16)
@@ -73,6 +73,8 @@ Give a feature the same name in each product that has it, since that's how one t
 ## Limits
 - If a contract has no recorded use by anyone in the window, each seat that's held in it is protected for `no_usage_data`. So to give up a tool that truly nobody used, empty its list of seats.
 - A partial load of use can't be detected. One record in the window ends that protection, and anyone whose use is missing then looks idle. The report's `days_with_usage` may show a gap.
+- Duplicates are chosen at list prices. After discounts and minimums, the tool that's given up may be the one that costs less, and giving it up may cost more than keeping both.
+- A tier with 100,000 features can make a report time out. If someone uses them all, their list does too.
 
 ## What's proved, and what's tested
 The proofs run from the rows that the database returns to the record that a route replies with or saves. They hold for any such rows, if the request doesn't panic.
@@ -90,7 +92,7 @@ Decisions (src/decisions.stet and src/findings.stet)
 - An answer is only saved if it repeats a change that the list has now, and it's saved as it was given, in the lead's name.
 - Once releasing a seat is contested, no release of it is counted until a lead confirms one, and each shows the latest contest. That a review's answers are read in the order that they were given is only tested.
 - Apart from that, a decision counts just while the seat's tier and suggestion are those that the lead saw.
-- A contested change is never counted, and a confirmed one always is. One with no answer is counted unless the report is of confirmed changes.
+- A change that the list shows as contested is never counted, and one that it shows as confirmed always is. One with no answer is counted unless the report is of confirmed changes.
 
 Savings (src/contracts.stet, src/tallies.stet, src/savings.stet and src/rules/)
 - A contract's terms have its own minimums, tiers and discounts, and no other's.
@@ -113,6 +115,8 @@ These are checked as the server runs:
 These are only tested:
 - The SQL, including which use falls in the window and which decisions belong to a review. So are today's date, and reading and writing JSON. test/whole_bank.py checks a generated bank's suggestions, orders and shares against a separate model.
 - That a duplicate is found wherever a tier that's held can do both tools' work for less at list prices, which tool is kept, which seat a former tool's work falls to, which of the other three reasons a lead is shown for a protected seat, and the order of lines.
+- That deleting a contract keeps its use and changes nobody's suggestions.
+- That a name with a space at either end can't be loaded, and that one that's stored already still works.
 - Signing in, revoking a token, which role may use which route, and that valid requests are accepted.
 - That no count, order or refusal gives away another team's people to a lead, a person to procurement or a price to a lead. Scenes compare every route's replies with each secret and without it. A lead can tell from `no_usage_data` whether anyone at all used a tool that their team holds.
 - That a load is all or nothing when something fails, and what happens when requests race.
