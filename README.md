@@ -65,7 +65,7 @@ A batch of `items` is saved whole or not at all, and is safe to send again. A lo
 | `change_tier` | Another `tier` is. It may cost more, if they used something that theirs lacks |
 | `release_idle` | The seat wasn't used in the window |
 | `release_duplicate` | Their seat in the contract `covered_by` can do this one's work |
-| `protected` | It has no recorded use, but it stays. The `reason` is `no_usage_data`, `new_starter`, `on_leave` or `new_seat` |
+| `protected` | It has no recorded use of its own, but it stays. The `reason` is `no_usage_data`, `new_starter`, `on_leave` or `new_seat` |
 | `no_covering_tier` | No one tier has all that they used, so the seat stays as it is |
 
 Give a feature the same name in each product that has it, since that's how one tool is known to cover another. NOTES.md has the finer rules.
@@ -114,7 +114,7 @@ These are checked as the server runs:
 
 These are only tested:
 - The SQL, including which use falls in the window and which decisions belong to a review. So are today's date, and reading and writing JSON. test/whole_bank.py checks a generated bank's suggestions, orders and shares against a separate model.
-- That a duplicate is found wherever a tier that's held can do both tools' work for less at list prices, which tool is kept, which seat a former tool's work falls to, which of the other three reasons a lead is shown for a protected seat, and the order of lines.
+- That a duplicate is found wherever both contracts have recorded use and a tier that's held can do both tools' work for less at list prices, which tool is kept, which seat a former tool's work falls to, which of the other three reasons a lead is shown for a protected seat, and the order of lines.
 - That deleting a contract keeps its use and changes nobody's suggestions.
 - That a name with a space at either end can't be loaded, and that one that's stored already still works.
 - Signing in, revoking a token, which role may use which route, and that valid requests are accepted.
