@@ -1,32 +1,41 @@
 # Notes
 
 ## Rules that must always hold
-1. A tier that's suggested for me has every feature that I used in the review window, in that tool or as work that it takes over, and no cheaper tier does.
+1. A tier that's suggested for me has every feature that I used in the review window, in that tool or as work that it takes over, and no tier that's cheaper on the renewal terms does.
 2. I'm never marked idle while I'm a new starter or on leave.
 3. I only lose a tool as a duplicate if one that I keep does all that I used it for, whatever my lead decides about that one.
-4. A contract's saving is its old price minus its new one, to the cent, with its minimums and any discount lost.
+4. My saving is what I pay today minus the price of exactly the order shown, to the cent, with its minimums and any discount lost.
 5. The savings by department and by renewal month add up to those of the contracts, to the cent.
 6. A change that I contested is never counted as a saving, and my confirmation only counts for the change that I saw.
 7. No other team's lead sees or decides my team's list.
-8. Procurement never sees a person, and leads never see prices, though a suggestion shows which choice is cheaper.
+8. Procurement never sees a person, and leads never see prices or an offer's terms, though a suggestion shows which choice is cheaper.
 9. No change to my seat is suggested while its contract has no recorded use in the window.
 10. Deleting a contract that nobody holds changes nobody's suggestions.
 11. A release that I contested is never counted in that review until a lead confirms releasing that seat.
+12. No order that has at least each tier's `new_seats` costs less on the renewal terms than the one reported.
+13. No offer changes what I pay today.
 
 ## Other rules
 Prices
-- All amounts are in one currency, and a contract is renewed on the terms that it has now.
-- The old price is worked out from the seats that are paid for. The new one drops those that nobody holds, and adds any that are held but weren't paid for.
+- All amounts are in one currency.
+- A contract's renewal terms are its offer's if it has one, and else today's. In every review, they decide which tier is cheapest, which duplicate goes, which tiers are free, the new price and what a department frees.
+- The old price is worked out from the seats that are paid for, on today's terms. The new one drops those that nobody holds, and adds any that are held but weren't paid for.
 - Seats in a tier priced 0.00 count toward neither the minimum nor a discount, though that tier is suggested like any other. A price's `seats` counts all seats, and `billed_seats` is the larger of the minimum and the seats in tiers that cost something.
 - Seats short of the minimum are billed at the cheapest tier that costs something, or at 0.00 if there's none, and count toward a discount.
 - A discount goes by the contract's billed seats and applies to all of them. It's rounded once, to the nearest cent, and half a cent goes up. The minimum spend applies after it.
-- If giving up seats costs more than it saves, as a lost discount can, the saving is negative. Spare seats are never suggested to keep a discount.
+- An order has the fewest spare seats that give its lowest total, so a tie buys none. They're all in the cheapest tier that costs something, and of equals the first by name. They're priced like any seat, so they fill a shortfall first.
+- `vendor_increase` is the price of the seats that are paid for today on the renewal terms, with no spare seats, minus the old price. It can be negative, and so can the saving, which allows for it.
 - A renewal that has passed still counts, under its own month, until the contract is loaded with its next date.
-- `discount_lost` is how much more would have come off the new list price at the old rate. It's negative if a better rate is gained, which takes more seats than are paid for now. It leaves out the minimum spend, so it's reported even where that would be due anyway.
+- `discount_lost` is how much more would have come off the new list price at today's rate. It's negative if a better rate is gained. It leaves out the minimum spend, so it's reported even where that would be due anyway.
+- A report lists a contract's tiers in order of today's price and then of name. An offer lists them by its own prices.
+
+Offers
+- An offer prices each of its contract's tiers exactly once, and changes no features. Its limits and defaults are those of a contract's terms, so a minimum or discount that it leaves out is gone.
+- Deleting a contract, or loading it with another `renews_on`, removes its offer. A load with the same date keeps it, and is refused for `has_offer` if it would add or remove a tier, even one that someone holds.
 
 Departments
-- The line whose department is null is the saving from paying for just the seats that are held. It's taken first, and needs no confirmation.
-- Each department gets what its changes free at list prices. What discounts and minimums add or take away is shared in proportion to the sizes of those amounts.
+- The line whose department is null is the old price minus that of the cheapest order for the seats that are held, on the renewal terms and with its own spare seats. It's taken first, and needs no confirmation.
+- Each department gets what its changes free at list prices. What discounts, minimums and spare seats add or take away is shared in proportion to the sizes of those amounts.
 - A small department isn't hidden. If it has one holder of a tool, its share shows procurement what becomes of that seat.
 
 Suggestions
@@ -54,7 +63,7 @@ Decisions and access
 Loading
 - Days are in UTC, and a review's window can't end after today.
 - A name can't be loaded with Unicode white space, U+200B or U+FEFF at either end. That includes an account's team and a seat's tier, even if such a team or tier is stored.
-- Names that are stored with such a space stay as they are. Their lists and reports work, and `?team=` and a decision can still give them.
+- Names that are stored with such a space stay as they are. Their lists and reports work, and `?team=`, a decision and an offer can still give them.
 - A contract has 1 to 20 tiers. Each has up to 1,000,000 seats, at up to 1,000,000.00 a seat. More seats can't get a smaller discount. Only the size of the body limits a tier's features.
 - A tier or a contract can't be removed while anyone holds it. A deleted contract leaves every list and report, its decisions go, and its routes answer 404.
 - A deleted contract's use goes on counting as work in a former tool, for the job that it had, in old and new reviews. Loading a contract with that id again makes that use its own, so a mistaken day can then be taken back.
