@@ -1,6 +1,8 @@
 // The price of a contract, with its minimums and volume discounts.
+part spares
+
 import json { Json }
-import ./terms { Discount, Money, Percent, Price, Terms, Tier, Tiers }
+import ./terms { Discount, Money, Percent, Price, SeatCount, Terms, Tier, Tiers }
 
 pub data Quote is Json {
   seats: Int,
@@ -35,10 +37,10 @@ pub fn quote(terms: Terms) -> Quote {
   }
 
   seats = terms.tiers.sum(tier => tier.seats)
-  priced_seats = terms.tiers.sum(tier => if tier.price > 0 { tier.seats } else { 0 })
-  billed_seats = max(priced_seats, terms.minimum_seats)
+  priced = priced_seats(terms.tiers)
+  billed_seats = max(priced, terms.minimum_seats)
   list_price = terms.tiers.sum(tier => tier.price * tier.seats)
-    + shortfall_price(terms.tiers) * (billed_seats - priced_seats)
+    + shortfall_price(terms.tiers) * (billed_seats - priced)
 
   spec least = shortfall_price(terms.tiers).units
   proof priced_seats_cost_at_least(terms.tiers, least)
@@ -50,6 +52,12 @@ pub fn quote(terms: Terms) -> Quote {
   total = max(list_price - discount, terms.minimum_spend)
   minimum_spend_top_up = total - (list_price - discount)
   Quote { seats, billed_seats, list_price, discount_percent, discount, minimum_spend_top_up, total }
+}
+
+fn priced_seats(tiers: Tiers) -> Int {
+  claim result == seats_that_cost(tiers)
+
+  tiers.sum(tier => if tier.price > 0 { tier.seats } else { 0 })
 }
 
 spec fn seats_that_cost(tiers: [Tier]) -> Int {
