@@ -8,10 +8,11 @@ import server/scenarios { Reply, TestClient, anonymous, wait }
 import server/test_db
 import server/two_worlds
 import ./findings { Holder }
+import ./rules/renewal { Share }
 import ./rules/verdicts { Verdict }
 import ./scenes {
   add_admin, add_buyer, add_lead, admin, answer, assign, decide, forge, leave, load, load_use,
-  person, probe, quill, release_idle, seat, send, to_basic, used,
+  person, probe, quill, release_idle, seat, send, ten_seats, to_basic, used,
 }
 
 with scenarios
@@ -532,7 +533,8 @@ test "procurement sees the savings by contract, department and month" {
 
     // One basic seat and two pro seats are left, and that's too few for the discount.
     expect report.json_at("contracts.0.tiers")
-      == `[{"name":"basic","old_seats":2,"new_seats":1},{"name":"pro","old_seats":4,"new_seats":2}]`
+      == `[{"name":"basic","old_seats":2,"new_seats":1,"spare_seats":0},`
+        + `{"name":"pro","old_seats":4,"new_seats":2,"spare_seats":0}]`
     expect report.json_at("contracts.0.old_price.total") == "1080.00"
     expect report.json_at("contracts.0.new_price.total") == "600.00"
     expect report.json_at("contracts.0.discount_lost") == "60.00"
@@ -887,6 +889,70 @@ test "answers that were saved with no number go by their times, and a new one fo
     expect verdicts() == ["ann contested", "cy contested"]
     answer_for_ann(add_lead("rates"), "team", release_idle, "confirmed")
     expect verdicts() == ["ann confirmed", "cy contested"]
+  })
+}
+
+// ## Spare seats
+
+fn with_ten_seats(scene: fn()) {
+  with_server(() => {
+    scenes.load_ten_seats()
+    scene()
+  })
+}
+
+fn load_forge(body: Str) { expect admin().put("/contracts/forge", body).status() == 204 }
+
+// The first contract's order, as in "basic 0+2, pro 8+0: 1760.00" for new and spare seats.
+fn order(query: Str = "") -> Text {
+  report = json.parse(admin().get("/reviews/1/savings{query}").body)
+  line = report.at("contracts").item(0)
+  var tiers = List<Text>()
+  for tier in line.at("tiers").items() {
+    tiers.push(
+      "{tier.at("name").text()} {tier.at("new_seats").int()}+{tier.at("spare_seats").int()}"
+    )
+  }
+
+  "{tiers.join(", ")}: {line.at("new_price").at("total").json()}"
+}
+
+// The report's saving, and then its shares.
+fn saved(query: Str = "") -> Text {
+  report = admin().get("/reviews/1/savings{query}")
+  shares = json.decode<List<Share>>(report.json_at("by_department"))
+  lines = shares.map(share => "{share.department else "none"} {share.saving}")
+  "{report.json_at("saving")}: {lines.join(", ")}"
+}
+
+test "spare seats keep a discount, whether the seats that go are idle or unheld" {
+  with_ten_seats(() => {
+    expect order() == "basic 0+2, pro 8+0: 1760.00" and forge_line("new_price.seats") == "10"
+    expect saved() == "240.00: markets 120.00, retail 120.00, none 0.00"
+    expect forge_line("discount_lost") == "0.00"
+
+    expect assign("forge", scenes.debuggers().map(id => seat(id, "pro"))).status() == 204
+    expect order() == "basic 0+2, pro 8+0: 1760.00" and saved() == "240.00: none 240.00"
+  })
+}
+
+test "there are no spare seats if the minimum spend would be due anyway" {
+  with_ten_seats(() => {
+    load_forge(ten_seats.replace(`"discounts"`, `"minimum_spend":2000,"discounts"`))
+    expect order() == "basic 0+0, pro 8+0: 2000.00" and forge_line("new_price.seats") == "8"
+    expect forge_line("saving") == "0.00" and forge_line("discount_lost") == "400.00"
+  })
+}
+
+fn add_free_viewer() {
+  viewer = `"minimum_seats":9,"tiers":[{"name":"viewer","price":0,"seats":0,"features":["view"]},`
+  load_forge(ten_seats.replace(`"tiers":[`, viewer))
+}
+
+test "spare seats fill a shortfall, and aren't in a free tier" {
+  with_ten_seats(() => {
+    add_free_viewer()
+    expect order() == "viewer 0+0, basic 0+2, pro 8+0: 1760.00" and forge_line("saving") == "240.00"
   })
 }
 

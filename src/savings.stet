@@ -46,7 +46,7 @@ data ContractReport {
   by_department: List<Share>,
 }
 
-data TierOrder { name: Text, old_seats: Int, new_seats: Int }
+data TierOrder { name: Text, old_seats: Int, new_seats: Int, spare_seats: Int }
 
 fn report(buyer: Buyer, edit tx: Tx, id: Int, request: Request) -> Report {
   claim before summarize(review, counting, found, _) {
@@ -116,7 +116,7 @@ fn renew(tally: Tally, days: Int) -> (ContractReport, Renewal) {
   claim line.changes == tally.progress
   claim line.discount_lost == repriced.discount_lost() and line.by_department == repriced.shares
 
-  // The order has a seat for each one that's renewed, and no more.
+  // `new_seats` has a seat for each one that's renewed, and no more.
   claim line.tiers.size == terms.tiers.size
   claim every at, ordered in line.tiers {
     ordered.name == terms.tiers[at].name
@@ -129,20 +129,21 @@ fn renew(tally: Tally, days: Int) -> (ContractReport, Renewal) {
   claim line.new_price == quote(priced)
   claim priced == Terms { ..terms, tiers: priced.tiers } and priced.tiers.size == terms.tiers.size
   claim every at, tier in priced.tiers {
-    tier.price == terms.tiers[at].price and tier.seats == line.tiers[at].new_seats
+    tier.price == terms.tiers[at].price
+      and tier.seats == line.tiers[at].new_seats + line.tiers[at].spare_seats
   }
 
   claim line.old_price == quote(terms)
   claim line.saving.units == line.old_price.total.units - line.new_price.total.units
 
   (contract, tiers) = (tally.contract, tally.contract.terms.tiers)
-  order = List.filled_by(tiers.size, at => TierOrder {
-    name: tiers[at].name,
-    old_seats: tiers[at].seats,
-    new_seats: tally.holdings.count(holding => holding.renewed == at),
+  repricing = renewal.reprice(contract.terms, tally.holdings)
+  order = List.filled_by(tiers.size, at => {
+    new_seats = tally.holdings.count(holding => holding.renewed == at)
+    spare_seats = repricing.new_terms.tiers[at].seats - new_seats
+    TierOrder { name: tiers[at].name, old_seats: tiers[at].seats, new_seats, spare_seats }
   })
 
-  repricing = renewal.reprice(contract.terms, tally.holdings)
   reported = ContractReport {
     id: contract.id,
     product: contract.product,

@@ -154,6 +154,28 @@ pub fn load_use(contract_id: Str, person_id: Str, feature: Str, day: Str = "2026
   load("/contracts/{contract_id}/usage", [used(person_id, feature, day)])
 }
 
+// It costs 2,000.00.
+pub const ten_seats: Str = `
+  {"product":"Forge","job":"editor","renews_on":"2027-06-30","terms":{
+  "tiers":[
+    {"name":"basic","price":100,"seats":0,"features":["edit"]},
+    {"name":"pro","price":250,"seats":10,"features":["edit","debug"]}],
+  "discounts":[{"from_seats":10,"percent":20}]}}
+  `
+
+pub fn debuggers() -> List<Text> { List.filled_by(8, n => "dev{n}") }
+
+// Opens review 1 of a team that holds ten Forge pro seats. Only Ann's and Bob's are idle.
+pub fn load_ten_seats() {
+  expect admin().put("/contracts/forge", ten_seats).status() == 204
+  load("/people", [person("ann", "retail", "cards"), person("bob", "markets", "cards")])
+  load("/people", debuggers().map(id => person(id, "risk", "cards")))
+  seats = [seat("ann", "pro"), seat("bob", "pro")] + debuggers().map(id => seat(id, "pro"))
+  expect assign("forge", seats).status() == 204
+  load("/contracts/forge/usage", debuggers().map(id => used(id, "debug", "2026-12-01")))
+  expect admin().post("/reviews", last_quarter).int_at("id") == 1
+}
+
 pub const to_basic: Str = `{"action":"change_tier","tier":"basic"}`
 pub const release_idle: Str = `{"action":"release_idle"}`
 

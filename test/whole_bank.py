@@ -250,11 +250,12 @@ def check_suggestions(bank, person, seats):
 
 def bill_and_rate(terms, seats_by_tier):
     not_free = [tier for tier in terms["tiers"] if tier["price"]]
-    bill = [tier["price"] for tier in not_free for _ in range(seats_by_tier[tier["name"]])]
-    while len(bill) < terms["minimum_seats"]:
-        bill.append(min((tier["price"] for tier in not_free), default=Decimal(0)))
-    reached = [offer["percent"] for offer in terms["discounts"] if len(bill) >= offer["from_seats"]]
-    return sum(bill), max(reached, default=0)
+    bill = [(tier["price"], seats_by_tier[tier["name"]]) for tier in not_free]
+    short = max(terms["minimum_seats"] - sum(count for _, count in bill), 0)
+    bill.append((min((tier["price"] for tier in not_free), default=Decimal(0)), short))
+    billed = sum(count for _, count in bill)
+    reached = [offer["percent"] for offer in terms["discounts"] if billed >= offer["from_seats"]]
+    return sum(each * count for each, count in bill), max(reached, default=0)
 
 
 def discount(bill, rate):
@@ -266,6 +267,16 @@ def price(terms, seats_by_tier):
     return max(bill - discount(bill, rate), terms["minimum_spend"])
 
 
+def spare_seats(terms, needed):
+    """Tries every number of them, up to the last discount."""
+    not_free = [(tier["price"], tier["name"]) for tier in terms["tiers"] if tier["price"]]
+    if not not_free:
+        return Counter()
+    most = max((offer["from_seats"] for offer in terms["discounts"]), default=0)
+    choices = (Counter({min(not_free)[1]: count}) for count in range(most + 1))
+    return min(choices, key=lambda spare: price(terms, needed + spare))
+
+
 def shares(line):
     return {share["department"]: share["saving"] for share in line["by_department"]}
 
@@ -274,11 +285,18 @@ def check_contract(terms, holdings, line):
     """Each holding is a department, the tier that's held, and the one that's renewed or None."""
     bought = {tier["name"]: tier["seats"] for tier in terms["tiers"]}
     held, renewed = Counter(each[1] for each in holdings), Counter(each[2] for each in holdings)
-    order = {tier["name"]: (tier["old_seats"], tier["new_seats"]) for tier in line["tiers"]}
-    assert order == {name: (bought[name], renewed[name]) for name in bought}
-    assert line["saving"] == price(terms, bought) - price(terms, renewed)
+    spare = spare_seats(terms, renewed)
+    assert {tier["name"]: tier for tier in line["tiers"]} == {
+        name: dict(name=name, old_seats=seats, new_seats=renewed[name], spare_seats=spare[name])
+        for name, seats in bought.items()
+    }
 
-    (_, old_rate), (bill, new_rate) = bill_and_rate(terms, bought), bill_and_rate(terms, renewed)
+    old_price, new_price = price(terms, bought), price(terms, renewed + spare)
+    held_price = price(terms, held + spare_seats(terms, held))
+    assert line["saving"] == old_price - new_price
+
+    _, old_rate = bill_and_rate(terms, bought)
+    bill, new_rate = bill_and_rate(terms, renewed + spare)
     assert line["discount_lost"] == discount(bill, old_rate) - discount(bill, new_rate)
 
     list_prices, freed = {tier["name"]: tier["price"] for tier in terms["tiers"]}, Counter()
@@ -287,8 +305,8 @@ def check_contract(terms, holdings, line):
             freed[department] += list_prices[old] - list_prices.get(new, 0)
 
     assert shares(line).keys() == {*freed, None}
-    assert shares(line)[None] == price(terms, bought) - price(terms, held)
-    difference = price(terms, held) - price(terms, renewed) - sum(freed.values())
+    assert shares(line)[None] == old_price - held_price
+    difference = held_price - new_price - sum(freed.values())
     for department, amount in freed.items():
         fair = amount + difference * abs(amount) / sum(map(abs, freed.values()))
         assert abs(shares(line)[department] - fair) < Decimal("0.01"), (department, line)

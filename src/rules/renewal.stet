@@ -1,6 +1,6 @@
 // What one contract saves at its renewal, and whose saving that is.
 import json { Json }
-import ./pricing { Quote, is_percent_of, percent_of, quote }
+import ./pricing { Quote, cheapest_order, is_percent_of, percent_of, quote }
 import ./terms { Money, Terms, Tier }
 
 // A seat that someone holds. `held` and `renewed` are positions in the contract's tiers, and
@@ -25,11 +25,11 @@ pub type Repricing {
 
 pub fn reprice(terms: Terms, holdings: [Holding]) -> Repricing {
   claim result.old_price == quote(terms)
-  claim result.new_terms == with_seats(terms, holdings.map(holding => holding.renewed))
+  claim result.new_terms == order_for(terms, holdings.map(holding => holding.renewed))
   claim result.new_price == quote(result.new_terms)
 
-  // The last share is what's saved by paying for just the seats that are held.
-  spec held_price = quote(with_seats(terms, holdings.map(holding => some(holding.held)))).total
+  // The last share is what's saved by the cheapest order for the seats that are held.
+  spec held_price = quote(order_for(terms, holdings.map(holding => some(holding.held)))).total
   claim result.shares.last() is some(share)
     and share.department is none
     and share.saving.units == result.old_price.total.units - held_price.units
@@ -37,12 +37,12 @@ pub fn reprice(terms: Terms, holdings: [Holding]) -> Repricing {
     == department_shares(held_price - result.new_price.total, terms.tiers, holdings)
 
   old_price = quote(terms)
-  new_terms = with_seats(terms, holdings.map(holding => holding.renewed))
+  new_terms = order_for(terms, holdings.map(holding => holding.renewed))
   new_price = quote(new_terms)
   saving = old_price.total - new_price.total
 
   // Unassigned seats go first, since no lead has to agree to that. Departments share the rest.
-  in_use = quote(with_seats(terms, holdings.map(holding => some(holding.held))))
+  in_use = quote(order_for(terms, holdings.map(holding => some(holding.held))))
   prove if holdings.all(holding => holding.renewed == holding.held) {
     holdings.map(holding => holding.renewed) == holdings.map(holding => some(holding.held))
   }
@@ -68,6 +68,9 @@ pub fn Repricing.discount_lost(self) -> Money {
 
   percent_of(@new_price.list_price, @old_price.discount_percent) - @new_price.discount
 }
+
+// The cheapest order that has a seat for each of `seats`.
+fn order_for(terms: Terms, seats: [Size?]) -> Terms { cheapest_order(with_seats(terms, seats)) }
 
 // The same terms, for just the seats whose tiers are in `seats`.
 fn with_seats(terms: Terms, seats: [Size?]) -> Terms {
@@ -156,8 +159,9 @@ fn freed_by_department(tiers: [Tier], holdings: [Holding]) -> Map<Text, Money> {
   freed
 }
 
-// Each gets what they freed at list prices. Discounts and minimums make the real saving differ from
-// the sum of those, and that difference is shared by how much each one changed, to within a cent.
+// Each gets what they freed at list prices. Discounts, minimums and spare seats make the real
+// saving differ from the sum of those, and that difference is shared by how much each one changed,
+// to within a cent.
 spec fn is_fair_share(share: Money, freed: Int, saving: Money, each_freed: [Int]) -> Bool {
   (correction, difference) = (share.units - freed, saving.units - each_freed.sum())
   changed = each_freed.sum(cents => cents.abs())

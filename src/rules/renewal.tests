@@ -9,12 +9,20 @@ fn Repricing.lines(self) -> List<Text> {
   @shares.map(share => "{share.department else "unassigned"} {share.saving}")
 }
 
-test "a lost discount comes out of the saving, and can make it negative" {
+test "a spare seat keeps a discount whose loss would make the saving negative" {
   discounts: List<Discount> = [Discount { from_seats: 10, percent: 20 }]
   holdings = List.filled(9, holding("retail", 0, 0)) + [holding("markets", 0, none)]
   repricing = reprice(Terms { tiers: editor_tiers(basic: 10), discounts }, holdings)
-  expect repricing.saving == -100 and repricing.discount_lost() == 180
-  expect repricing.lines() == ["markets -100.00", "unassigned 0.00"]
+  expect repricing.saving == 0 and repricing.discount_lost() == 0
+  expect repricing.lines() == ["markets 0.00", "unassigned 0.00"]
+}
+
+test "a discount that isn't worth keeping comes out of the saving" {
+  discounts: List<Discount> = [Discount { from_seats: 10, percent: 20 }]
+  holdings = List.filled(7, holding("retail", 0, 0)) + List.filled(2, holding("markets", 0, none))
+  repricing = reprice(Terms { tiers: editor_tiers(basic: 10), discounts }, holdings)
+  expect repricing.saving == 100 and repricing.discount_lost() == 140
+  expect repricing.lines() == ["markets 100.00", "unassigned 0.00"]
 }
 
 test "below the minimum, only a cheaper tier saves anything" {
