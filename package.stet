@@ -17,7 +17,9 @@ limits src/main.stet
   // These take no caller, so a new route could use them to show people or prices to anyone.
   only src/lists, src/decisions, src/tallies may use src/findings.about
   only src/lists, src/decisions, src/savings may use src/contracts.all
-  only src/contracts, src/seats may use src/access.contracts, src/access.tiers, src/access.discounts
+  only src/contracts, src/offers, src/seats may use src/access.contracts, src/access.tiers
+  only src/contracts may use src/access.discounts, src/offers.all
+  only src/offers may use src/access.offers, src/access.offer_tiers, src/access.offer_discounts
 
   // Every route takes a caller from src/access, since those see that the token hasn't been revoked.
   nobody may use http.Anyone.admit, http.IfSignedIn.admit, http.SignedIn.admit

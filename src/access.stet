@@ -161,6 +161,37 @@ pub fn editable_contracts(_: Admin) -> sql.Writable<Contracts, sql.Everyone> { C
 pub fn editable_tiers(_: Admin) -> sql.Writable<Tiers, sql.Everyone> { Tiers.rows() }
 pub fn editable_discounts(_: Admin) -> sql.Writable<Discounts, sql.Everyone> { Discounts.rows() }
 
+// ## Offers
+// A lead's list is worked out from these too.
+
+pub type Offers {}
+Offers is tables.Shared { name = "offer" }
+
+pub type OfferTiers {}
+OfferTiers is tables.Shared { name = "offer_tier" }
+
+pub type OfferDiscounts {}
+OfferDiscounts is tables.Shared { name = "offer_discount" }
+
+pub fn offers() -> sql.Rows<Offers> { Offers.rows().read_only() }
+pub fn offer_tiers() -> sql.Rows<OfferTiers> { OfferTiers.rows().read_only() }
+pub fn offer_discounts() -> sql.Rows<OfferDiscounts> { OfferDiscounts.rows().read_only() }
+
+pub fn editable_offers(_: Buyer) -> sql.Writable<Offers, sql.Everyone> { Offers.rows() }
+
+pub fn editable_offer_tiers(_: Buyer) -> sql.Writable<OfferTiers, sql.Everyone> {
+  OfferTiers.rows()
+}
+
+pub fn editable_offer_discounts(_: Buyer) -> sql.Writable<OfferDiscounts, sql.Everyone> {
+  OfferDiscounts.rows()
+}
+
+// This is for removing an offer as its contract is deleted or given another date.
+pub fn offer_on_contract(_: Admin, id: Code) -> sql.Writable<Offers, sql.Everyone> {
+  Offers.rows().restrict_to("contract_id = {id}")
+}
+
 // ## People, and what's known of each
 
 pub type People {}

@@ -7,8 +7,9 @@ import server/db { Tx }
 import server/verbs { Verbs }
 import ./access { Admin, Buyer }
 import ./names { Code, Name, NewName }
+import ./offers
 import ./rules/pricing { Quote }
-import ./rules/terms { Discount, Price, SeatCount, Spend, Terms, Tier, Tiers, max_tiers }
+import ./rules/terms { Discount, Offer, Price, SeatCount, Spend, Terms, Tier, Tiers, max_tiers }
 
 pub fn add_routes(edit router: access.Router) {
   router.query("GET /contracts", list_contracts)
@@ -17,8 +18,16 @@ pub fn add_routes(edit router: access.Router) {
 }
 
 // Contracts that have the same `job`, such as "editor", overlap.
-pub data Contract is Json { id: Text, product: Text, job: Text, renews_on: Date, terms: Terms }
-  where has_distinct_names(terms.tiers)
+pub data Contract {
+  id: Text,
+  product: Text,
+  job: Text,
+  renews_on: Date,
+  terms: Terms,
+  offer: Offer? = none,
+} where has_distinct_names(terms.tiers)
+
+pub Contract is Json { skip offer }
 
 // A primary key sees to this. The proofs need it, since a suggestion gives its tier by name.
 fn has_distinct_names(tiers: [Tier]) -> Bool {
@@ -44,28 +53,35 @@ data ContractRow is Row {
 }
 
 data TierRow is Row { contract_id: Text, tier: Tier }
-data DiscountRow is Row { contract_id: Text, discount: Discount }
+pub data DiscountRow is Row { contract_id: Text, discount: Discount }
 
 // In order of id, and each one's tiers are in order of price and then of name.
 pub fn all(edit tx: Tx) -> List<Contract> {
   rows = tx.all<ContractRow>("select * from {access.contracts()} order by id")
   tiers = tx.all<TierRow>("select * from {access.tiers()} order by price, name")
   discounts = tx.all<DiscountRow>("select * from {access.discounts()} order by from_seats")
-  rows.map(row => row.with_terms(tiers, discounts))
+  offered = offers.all(edit tx)
+  rows.map(row => row.with_terms(tiers, discounts, offered))
 }
 
-fn ContractRow.with_terms(self, tiers: [TierRow], discounts: [DiscountRow]) -> Contract {
+fn ContractRow.with_terms(
+  self,
+  tiers: [TierRow],
+  discounts: [DiscountRow],
+  offered: offers.Stored,
+) -> Contract {
   // A contract is priced by its own minimums, tiers and discounts, and by no other's.
   claim result.id == @id and result.job == @job and result.renews_on == @renews_on
+  claim result.offer == offered.offer_for(@id)
   claim result.terms.minimum_seats == @minimum_seats
   claim result.terms.minimum_spend == @minimum_spend
   claim every tier: Tier {
     result.terms.tiers.has(tier) == any row in tiers { row.contract_id == @id and row.tier == tier }
   }
 
-  claim every offer: Discount {
-    result.terms.discounts.has(offer)
-      == any row in discounts { row.contract_id == @id and row.discount == offer }
+  claim every discount: Discount {
+    result.terms.discounts.has(discount)
+      == any row in discounts { row.contract_id == @id and row.discount == discount }
   }
 
   own_tiers = tiers.filter(row => row.contract_id == @id).map(row => row.tier)
@@ -76,14 +92,20 @@ fn ContractRow.with_terms(self, tiers: [TierRow], discounts: [DiscountRow]) -> C
     discounts: discounts.filter(row => row.contract_id == @id).map(row => row.discount),
   }
 
-  Contract { id: @id, product: @product, job: @job, renews_on: @renews_on, terms }
+  offer = offered.offer_for(@id)
+  Contract { id: @id, product: @product, job: @job, renews_on: @renews_on, terms, offer }
 }
 
-data Priced is Json { contract: Contract, price: Quote }
+data Priced is Json { contract: Contract, price: Quote, offer: Offer? }
 data Listing is Json { items: List<Priced> }
 
 fn list_contracts(_: Buyer, edit tx: Tx) -> Listing {
-  items = all(edit tx).map(contract => Priced { contract, price: pricing.quote(contract.terms) })
+  items = all(edit tx).map(contract => Priced {
+    contract,
+    price: pricing.quote(contract.terms),
+    offer: contract.offer,
+  })
+
   Listing { items }
 }
 
@@ -101,7 +123,9 @@ data NewTerms {
 
 fn save_contract(admin: Admin, edit tx: Tx, id: Code, new: NewContract) {
   check_terms(new.terms)
-  check_held_tiers(admin, edit tx, id, new.terms.tiers.map(tier => tier.name))
+  tier_names: List<Name> = new.terms.tiers.map(tier => tier.name)
+  offers.prepare_for_load(admin, edit tx, id, new.renews_on, tier_names)
+  check_held_tiers(admin, edit tx, id, tier_names)
   tx.execute("""
     insert into {access.editable_contracts(admin)}
       (id, product, job, renews_on, minimum_seats, minimum_spend)
@@ -118,9 +142,9 @@ fn save_contract(admin: Admin, edit tx: Tx, id: Code, new: NewContract) {
   _ = tx.insert_all(tiers, new.terms.tiers.map(tier => NewTierRow { contract_id: id, tier }))
 
   discounts = access.editable_discounts(admin)
-  offers = new.terms.discounts.map(discount => DiscountRow { contract_id: id, discount })
+  rows = new.terms.discounts.map(discount => DiscountRow { contract_id: id, discount })
   tx.execute("delete from {discounts} where contract_id = {id}")
-  _ = tx.insert_all(discounts, offers)
+  _ = tx.insert_all(discounts, rows)
 }
 
 fn check_terms(terms: NewTerms) {
@@ -128,9 +152,13 @@ fn check_terms(terms: NewTerms) {
     fail error.bad_request("two tiers have the same name")
   }
 
-  offers = terms.discounts.sorted_by(offer => offer.from_seats)
-  for at in 1..offers.size {
-    (smaller, larger) = (offers[at - 1], offers[at])
+  check_discounts(terms.discounts)
+}
+
+pub fn check_discounts(discounts: [Discount]) {
+  rising = discounts.sorted_by(discount => discount.from_seats)
+  for at in 1..rising.size {
+    (smaller, larger) = (rising[at - 1], rising[at])
     if smaller.from_seats == larger.from_seats or smaller.percent > larger.percent {
       fail error.bad_request(
         "each discount needs its own from_seats, and more seats can't get less"
@@ -154,6 +182,7 @@ fn delete_contract(admin: Admin, edit tx: Tx, id: Code) {
     where id = {id} and not is_deleted
     """)
 
+  tx.execute("delete from {access.offer_on_contract(admin, id)}")
   tx.execute("delete from {access.editable_tiers(admin)} where contract_id = {id}")
   tx.execute("delete from {access.editable_discounts(admin)} where contract_id = {id}")
   tx.execute("delete from {access.decisions_in_contract(admin, id)}")

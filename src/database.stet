@@ -138,6 +138,28 @@ pub Migrations is db.Schema {
         alter table decision alter column answer_number set default nextval('answer_numbers')
         """,
     ),
+    // An older build would ignore an offer, and leave it in place as its contract's date or tiers
+    // changed. Loading a contract deletes its tiers and adds them again, so that key is deferred.
+    db.step(
+      "create_offer",
+      """
+        create table offer (
+          contract_id text primary key references contract,
+          minimum_seats bigint not null,
+          minimum_spend numeric(13, 2) not null);
+        create table offer_tier (
+          contract_id text not null references offer on delete cascade,
+          name text not null,
+          price numeric(9, 2) not null,
+          primary key (contract_id, name),
+          foreign key (contract_id, name) references tier deferrable initially deferred);
+        create table offer_discount (
+          contract_id text not null references offer on delete cascade,
+          from_seats bigint not null,
+          percent numeric(5, 2) not null,
+          primary key (contract_id, from_seats))
+        """,
+    ).block_rollback(),
   ]
 }
 

@@ -14,6 +14,7 @@ import ./contracts
 import ./database
 import ./decisions
 import ./lists
+import ./offers
 import ./people
 import ./reviews
 import ./savings
@@ -22,6 +23,7 @@ import ./seats
 fn add_routes(edit router: access.Router) {
   accounts.add_routes(edit router)
   contracts.add_routes(edit router)
+  offers.add_routes(edit router)
   people.add_routes(edit router)
   seats.add_routes(edit router)
   reviews.add_routes(edit router)

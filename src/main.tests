@@ -12,7 +12,7 @@ import ./rules/renewal { Share }
 import ./rules/verdicts { Verdict }
 import ./scenes {
   add_admin, add_buyer, add_lead, admin, answer, assign, decide, forge, leave, load, load_use,
-  person, probe, quill, release_idle, seat, send, ten_seats, to_basic, used,
+  offer, person, probe, quill, release_idle, seat, send, ten_seats, to_basic, used,
 }
 
 with scenarios
@@ -956,6 +956,115 @@ test "spare seats fill a shortfall, and aren't in a free tier" {
   })
 }
 
+// ## Offers
+
+const offer_path: Str = "/contracts/forge/offer"
+
+fn set_offer(body: Str) { expect admin().put(offer_path, body).status() == 204 }
+fn has_offer() -> Bool { admin().get("/contracts").contains(`"offer"`) }
+
+// Replies that show all that's stored about contracts and offers, and what comes of it.
+fn everything() -> List<Text> {
+  ["/contracts", "/reviews/1/savings"].map(path => admin().get(path).body)
+}
+
+fn with_gold(body: Str) -> Text {
+  body.replace(`"tiers":[`, `"tiers":[{"name":"gold","price":900,"seats":0,"features":[]},`)
+}
+
+test "an offer is set, shown beside today's price, replaced whole and withdrawn" {
+  with_ten_seats(() => {
+    (buyer, before) = (add_buyer(), everything())
+    expect not has_offer()
+    expect buyer.put(offer_path, offer.replace(`spend":0`, `spend":5`)).status() == 204
+    listing = buyer.get("/contracts")
+    expect listing.json_at("items.0.price.total") == "2000.00"
+    expect listing.json_at("items.0.offer")
+      == `{"tiers":[{"name":"basic","price":110.00},{"name":"pro","price":275.00}],`
+        + `"minimum_seats":0,"minimum_spend":5.00,"discounts":[{"from_seats":10,"percent":20.00}]}`
+    expect listing.body.replace(`,"offer":` + listing.json_at("items.0.offer"), "") == before[0]
+
+    set_offer(`{"tiers":[{"name":"basic","price":1},{"name":"pro","price":0}],"minimum_seats":9}`)
+    expect buyer.get("/contracts").json_at("items.0.offer")
+      == `{"tiers":[{"name":"pro","price":0.00},{"name":"basic","price":1.00}],`
+        + `"minimum_seats":9,"minimum_spend":0.00,"discounts":[]}`
+
+    expect buyer.delete(offer_path).status() == 204 and everything() == before
+    expect buyer.delete(offer_path).status() == 404
+  })
+}
+
+test "an offer that makes no sense, or is a lead's, is refused and changes nothing" {
+  bodies = [
+    offer.replace(`{"name":"basic","price":110},`, ""),
+    offer.replace("basic", "pro"),
+    offer.replace(`"tiers":[`, `"tiers":[{"name":"pro","price":275},`),
+    offer.replace(`"tiers":[`, `"tiers":[{"name":"gold","price":900},`),
+    offer.replace("110", `110,"features":["edit"]`),
+    offer.replace("110", "-1"),
+    offer.replace("110", "1000000.01"),
+    offer.replace(`"minimum_seats":0`, `"minimum_seats":1000001`),
+    offer.replace(`"percent":20}`, `"percent":20},{"from_seats":10,"percent":30}`),
+    offer.replace(`"percent":20}`, `"percent":20},{"from_seats":2,"percent":30}`),
+    `{"tiers":[]}`,
+  ]
+
+  with_ten_seats(() => {
+    set_offer(offer)
+    (lead, before) = (add_lead("cards"), everything())
+    for body in bodies { expect admin().put(offer_path, body).status() == 400 }
+
+    expect lead.put(offer_path, offer.replace("110", "1")).status() == 403
+    expect lead.delete(offer_path).status() == 403
+    expect admin().put("/contracts/nothing/offer", offer).status() == 404
+    expect admin().delete("/contracts/nothing/offer").status() == 404
+    expect everything() == before
+  })
+}
+
+test "a contract keeps its offer and its tiers until it's loaded with another date" {
+  with_ten_seats(() => {
+    set_offer(offer)
+    before = everything()
+    no_basic = ten_seats.replace(`{"name":"basic","price":100,"seats":0,"features":["edit"]},`, "")
+    no_pro = ten_seats.replace(`"pro"`, `"max"`)
+    for body in [with_gold(ten_seats), no_basic, no_pro] {
+      reply = admin().put("/contracts/forge", body)
+      expect reply.status() == 409 and reply.text_at("code") == "has_offer"
+    }
+
+    expect admin().put("/contracts/forge", no_pro.replace("2027", "2028")).text_at("code")
+      == "tier_held"
+    expect admin().delete("/contracts/forge").text_at("code") == "tier_held"
+    expect everything() == before
+    load_forge(ten_seats)
+    expect admin().put("/contracts/quill", quill).status() == 204
+    expect admin().delete("/contracts/quill").status() == 204
+    expect everything() == before
+
+    load_forge(ten_seats.replace("2027", "2028"))
+    expect not has_offer() and forge_line("saving") == "240.00"
+    expect admin().delete(offer_path).status() == 404
+
+    set_offer(offer)
+    load_forge(with_gold(ten_seats))
+    expect not has_offer()
+  })
+}
+
+test "a deleted contract can't have an offer, and its old one doesn't come back with it" {
+  with_ten_seats(() => {
+    set_offer(offer)
+    expect assign("forge", []).status() == 204
+    expect admin().delete("/contracts/forge").status() == 204
+    expect admin().put(offer_path, offer).status() == 404
+    expect admin().delete(offer_path).status() == 404
+
+    load_forge(ten_seats)
+    expect not has_offer()
+  })
+}
+
 // ## Names
 
 test "a name can't be loaded with an invisible space at either end, but can have one inside" {
@@ -1079,6 +1188,10 @@ fn set_up_team(name: Str) -> Customer {
   expect admin().put("/contracts/{name}-spare", spare).status() == 204
   expect admin().post("/accounts", `{"name":"Al","role":"admin"}`).status() == 201
 
+  (path, terms) = ("/contracts/{name}/offer", offer.replace("275", "87654.32"))
+  expect buyer.put(path, terms).status() == 204 and buyer.delete(path).status() == 204
+  expect buyer.put(path, terms.replace(`spend":0`, `spend":76543.21`)).status() == 204
+
   load("/people", [id, tester, writer].map(each => person(each, "retail", name)))
   load("/leave", [leave(id, "2026-01-01", "2026-01-02")])
   expect assign(name, [id, tester, writer].map(each => seat(each, "pro"))).status() == 204
@@ -1108,9 +1221,22 @@ fn set_up_team(name: Str) -> Customer {
     staff_only: [
       "/accounts/*", "/contracts/*", "/people", "/leave/*", "POST /reviews", "/reviews/:id/savings",
     ],
-    never_sees: [([buyer], "select id, name from person"), ([lead], "select price from tier")],
-    never_changes: [([buyer], "select * from decision")],
-    refused: [(buyer, "POST PUT DELETE /*"), (admin(), "/reviews/:id/decisions")],
+    never_sees: [
+      ([buyer], "select id, name from person"),
+      ([lead], "select price from tier"),
+      ([lead], "select price from offer_tier"),
+      ([lead], "select minimum_spend from offer"),
+    ],
+    never_changes: [
+      ([buyer], "select * from decision"),
+      ([buyer], "select * from contract"),
+      ([buyer], "select * from tier"),
+      ([buyer], "select * from discount"),
+    ],
+    refused: [
+      (buyer, "POST PUT DELETE /* except /contracts/:id/offer"),
+      (admin(), "/reviews/:id/decisions"),
+    ],
   }
 }
 

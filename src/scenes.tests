@@ -163,6 +163,11 @@ pub const ten_seats: Str = `
   "discounts":[{"from_seats":10,"percent":20}]}}
   `
 
+pub const offer: Str = `
+  {"tiers":[{"name":"basic","price":110},{"name":"pro","price":275}],
+  "minimum_seats":0,"minimum_spend":0,"discounts":[{"from_seats":10,"percent":20}]}
+  `
+
 pub fn debuggers() -> List<Text> { List.filled_by(8, n => "dev{n}") }
 
 // Opens review 1 of a team that holds ten Forge pro seats. Only Ann's and Bob's are idle.

@@ -26,3 +26,14 @@ pub data Terms is Json {
   minimum_spend: Spend = 0,
   discounts: List<Discount> = [],
 }
+
+pub data OfferedTier is Json, Row { name: Name, price: Price }
+pub type OfferedTiers = List<OfferedTier> where 1 <= it.size <= max_tiers
+
+// What the vendor asks for the next term. It has a price for each of the contract's tiers.
+pub data Offer is Json {
+  tiers: OfferedTiers,
+  minimum_seats: SeatCount = 0,
+  minimum_spend: Spend = 0,
+  discounts: List<Discount> = [],
+}
