@@ -17,17 +17,17 @@ pub fn add_routes(edit router: access.Router) {
   router.change("DELETE /contracts/:id", delete_contract)
 }
 
-// Contracts that have the same `job`, such as "editor", overlap.
+// Contracts that have the same `job`, such as "editor", overlap. `terms` are today's, and only give
+// the old price. A review goes by `renewal_terms`, whose tiers may be in another order.
 pub data Contract {
   id: Text,
   product: Text,
   job: Text,
   renews_on: Date,
   terms: Terms,
-  offer: Offer? = none,
-} where has_distinct_names(terms.tiers)
-
-pub Contract is Json { skip offer }
+  offer: Offer?,
+  renewal_terms: Terms,
+} where has_distinct_names(renewal_terms.tiers) and has_same_names(terms.tiers, renewal_terms.tiers)
 
 // A primary key sees to this. The proofs need it, since a suggestion gives its tier by name.
 fn has_distinct_names(tiers: [Tier]) -> Bool {
@@ -36,11 +36,17 @@ fn has_distinct_names(tiers: [Tier]) -> Bool {
   }
 }
 
+// An offer prices each tier, and its contract can't gain or lose one while it stands.
+fn has_same_names(tiers: [Tier], others: [Tier]) -> Bool {
+  tiers.size == others.size and others.all(other => tiers.any(tier => tier.name == other.name))
+}
+
 // `name` is that of a tier that a seat holds, or that the rules chose for one.
 pub fn Contract.tier_position(self, name: Str) -> Size {
-  claim result < @terms.tiers.size and @terms.tiers[result].name == name
+  claim result < @renewal_terms.tiers.size and @renewal_terms.tiers[result].name == name
 
-  @terms.tiers.find_where(tier => tier.name == name) else panic("a foreign key keeps a seat's tier")
+  @renewal_terms.tiers.find_where(tier => tier.name == name)
+    else panic("a foreign key keeps a seat's tier")
 }
 
 data ContractRow is Row {
@@ -84,6 +90,10 @@ fn ContractRow.with_terms(
       == any row in discounts { row.contract_id == @id and row.discount == discount }
   }
 
+  // It's renewed on its offer if it has one, and else on today's terms.
+  claim result.renewal_terms
+    == if result.offer is some(offer) { result.terms.on_offer(offer) } else { result.terms }
+
   own_tiers = tiers.filter(row => row.contract_id == @id).map(row => row.tier)
   terms = Terms {
     tiers: Tiers.of(own_tiers) else panic("a contract is saved along with its tiers"),
@@ -93,15 +103,31 @@ fn ContractRow.with_terms(
   }
 
   offer = offered.offer_for(@id)
-  Contract { id: @id, product: @product, job: @job, renews_on: @renews_on, terms, offer }
+  renewal_terms = if offer is some(found) { terms.on_offer(found) } else { terms }
+  Contract {
+    id: @id,
+    product: @product,
+    job: @job,
+    renews_on: @renews_on,
+    terms,
+    offer,
+    renewal_terms,
+  }
 }
 
-data Priced is Json { contract: Contract, price: Quote, offer: Offer? }
+data Loaded { id: Text, product: Text, job: Text, renews_on: Date, terms: Terms }
+data Priced is Json { contract: Loaded, price: Quote, offer: Offer? }
 data Listing is Json { items: List<Priced> }
 
 fn list_contracts(_: Buyer, edit tx: Tx) -> Listing {
   items = all(edit tx).map(contract => Priced {
-    contract,
+    contract: Loaded {
+      id: contract.id,
+      product: contract.product,
+      job: contract.job,
+      renews_on: contract.renews_on,
+      terms: contract.terms,
+    },
     price: pricing.quote(contract.terms),
     offer: contract.offer,
   })

@@ -1065,6 +1065,107 @@ test "a deleted contract can't have an offer, and its old one doesn't come back 
   })
 }
 
+// ## Renewal terms
+
+// Has 20% off from ten seats.
+fn offer_at(prices: [(Str, Int)]) -> Text {
+  tiers =
+    prices.map(((name, price)) => json.object().put("name", name).put("price", price).finish())
+  `{"tiers":[` + tiers.join(",") + `],"discounts":[{"from_seats":10,"percent":20}]}`
+}
+
+test "the order is priced on the offer, under either way of counting" {
+  with_ten_seats(() => {
+    old_price = forge_line("old_price")
+    set_offer(offer)
+    expect order() == "basic 0+2, pro 8+0: 1936.00" and forge_line("old_price") == old_price
+    expect saved() == "64.00: markets 132.00, retail 132.00, none -200.00"
+
+    answer_for_ann(add_lead("cards"), "pro", release_idle, "contested")
+    expect order() == "basic 0+1, pro 9+0: 2068.00"
+    expect saved() == "-68.00: markets 132.00, none -200.00"
+    expect order("?counting=confirmed") == "basic 0+0, pro 10+0: 2200.00"
+    expect saved("?counting=confirmed") == "-200.00: none -200.00"
+  })
+}
+
+const no_discounts: Str = `
+  {"tiers":[{"name":"basic","price":110},{"name":"pro","price":275}],"minimum_seats":9}
+  `
+
+test "a discount that an offer leaves out is lost, at today's rate" {
+  with_ten_seats(() => {
+    set_offer(offer)
+    set_offer(no_discounts)
+    expect order() == "basic 0+0, pro 8+0: 2310.00" and forge_line("discount_lost") == "462.00"
+    expect forge_line("new_price.seats") == "8" and forge_line("new_price.billed_seats") == "9"
+    expect saved() == "-310.00: markets 220.00, retail 220.00, none -750.00"
+  })
+}
+
+test "a confirmation doesn't count while an offer changes the suggestion" {
+  with_ten_seats(() => {
+    load_use("forge", "ann", "edit")
+    answer_for_ann(add_lead("cards"), "pro", to_basic, "confirmed")
+    set_offer(offer_at([("basic", 260), ("pro", 250)]))
+    expect anns_seat("suggestion") == `{"action":"keep"}` and verdicts() == []
+    expect order() == "basic 0+0, pro 9+1: 2000.00" and forge_line("saving") == "0.00"
+
+    expect admin().delete(offer_path).status() == 204
+    expect anns_seat("suggestion") == to_basic and verdicts() == ["ann confirmed"]
+    expect order() == "basic 1+1, pro 8+0: 1760.00" and forge_line("saving") == "240.00"
+  })
+}
+
+test "an offer decides which tiers are free" {
+  with_ten_seats(() => {
+    add_free_viewer()
+    set_offer(offer_at([("viewer", 10), ("basic", 100), ("pro", 250)]))
+    expect order() == "viewer 0+2, basic 0+0, pro 8+0: 1616.00" and forge_line("saving") == "384.00"
+
+    set_offer(offer_at([("viewer", 0), ("basic", 0), ("pro", 250)]))
+    expect order() == "viewer 0+0, basic 0+0, pro 8+0: 2000.00"
+  })
+}
+
+test "of tiers that an offer prices alike, the first by name is suggested and has the spare seats" {
+  with_ten_seats(() => {
+    lite = `"tiers":[{"name":"lite","price":50,"seats":0,"features":["edit"]},`
+    load_forge(ten_seats.replace(`"tiers":[`, lite))
+    load_use("forge", "ann", "edit")
+    expect order() == "lite 1+1, basic 0+0, pro 8+0: 1680.00"
+
+    set_offer(offer_at([("lite", 100), ("basic", 100), ("pro", 250)]))
+    expect anns_seat("suggestion") == to_basic
+    expect order() == "lite 0+0, basic 1+1, pro 8+0: 1760.00"
+  })
+}
+
+test "an offer decides which duplicate goes, and is for its own contract only" {
+  with_one_seat(() => {
+    expect assign("anvil", [seat("ann", "standard")]).status() == 204
+    for id in ["anvil", "forge"] { load_use(id, "ann", "edit") }
+    expect actions(admin()) == ["ann anvil keep", "ann forge release_duplicate"]
+
+    dearer = offer_at([("standard", 101)])
+    expect admin().put("/contracts/anvil/offer", dearer).status() == 204
+    expect actions(admin()) == ["ann anvil release_duplicate", "ann forge change_tier"]
+
+    set_offer(offer)
+    expect actions(admin()) == ["ann anvil keep", "ann forge release_duplicate"]
+  })
+}
+
+test "an offer's tiers have the features that their contract was last loaded with" {
+  with_ten_seats(() => {
+    load_use("forge", "ann", "edit")
+    set_offer(offer)
+    expect anns_seat("suggestion") == to_basic
+    load_forge(ten_seats.replace(`["edit"]`, `["view"]`))
+    expect has_offer() and anns_seat("suggestion") == `{"action":"keep"}`
+  })
+}
+
 // ## Names
 
 test "a name can't be loaded with an invisible space at either end, but can have one inside" {
@@ -1138,7 +1239,7 @@ const spaced_names: Sql = """
   insert into usage values ('forge', 'ann', '2026-12-01', 'edit' || chr(160))
   """
 
-test "names that were stored with such a space still work in lists, decisions and reports" {
+test "names that were stored with such a space still work in lists, decisions, offers and reports" {
   test_db.run(main, database.Migrations.steps, inserts: [spaced_names], () => {
     scenes.open_review()
     for path in ["/accounts", "/people", "/contracts", "/contracts/forge/seats"] {
@@ -1154,6 +1255,9 @@ test "names that were stored with such a space still work in lists, decisions an
 
     answer_for_ann(lead, "pro\u{A0}", to_basic.replace("basic", "basic\u{A0}"), "contested")
     expect forge_line("saving") == "0.00"
+
+    set_offer(offer_at([("basic", 50), ("basic\u{A0}", 100), ("pro\u{A0}", 240)]))
+    expect forge_line("saving") == "10.00"
   })
 }
 

@@ -9,10 +9,10 @@ import ./access { Buyer }
 import ./contracts { Contract }
 import ./findings
 import ./reviews { Review }
-import ./rules/pricing { Quote, quote }
+import ./rules/pricing { Quote, is_no_worse, quote }
 import ./rules/protection { Window }
 import ./rules/renewal { Share }
-import ./rules/terms { Money, Terms }
+import ./rules/terms { Money, Terms, Tier }
 import ./rules/totals { MonthTotal, Renewal, cents_for }
 import ./rules/verdicts { Counting }
 import ./tallies { Progress, Tally }
@@ -109,39 +109,54 @@ fn summarize(review: Review, counting: Counting, found: [Tally], days: [Int]) ->
 // Returns a contract's line of the report, and what it adds to the totals.
 fn renew(tally: Tally, days: Int) -> (ContractReport, Renewal) {
   spec line = result.0
-  spec terms = tally.contract.terms
-  spec repriced = renewal.reprice(terms, tally.holdings)
+  spec today = tally.contract.terms
+  spec terms = tally.contract.renewal_terms
+  spec repriced = renewal.reprice(today, terms, tally.holdings)
 
   claim line.id == tally.contract.id and line.renews_on == tally.contract.renews_on
   claim line.changes == tally.progress
   claim line.discount_lost == repriced.discount_lost() and line.by_department == repriced.shares
 
-  // `new_seats` has a seat for each one that's renewed, and no more.
-  claim line.tiers.size == terms.tiers.size
+  claim line.tiers.size == today.tiers.size
   claim every at, ordered in line.tiers {
-    ordered.name == terms.tiers[at].name
-      and ordered.old_seats == terms.tiers[at].seats
-      and ordered.new_seats == tally.holdings.count(holding => holding.renewed == at)
+    ordered.name == today.tiers[at].name and ordered.old_seats == today.tiers[at].seats
   }
 
-  // The new price is that of this very order, on the terms that the contract has now.
+  // The new price is that of this very order, on the renewal terms. Its `new_seats` have a seat for
+  // each one that's renewed, and no more.
   spec priced = result.1.repricing.new_terms
   claim line.new_price == quote(priced)
   claim priced == Terms { ..terms, tiers: priced.tiers } and priced.tiers.size == terms.tiers.size
-  claim every at, tier in priced.tiers {
-    tier.price == terms.tiers[at].price
-      and tier.seats == line.tiers[at].new_seats + line.tiers[at].spare_seats
+  claim every at, tier in terms.tiers {
+    priced.tiers[at].price == tier.price and line.tiers.any(ordered => ordered.name == tier.name)
   }
 
-  claim line.old_price == quote(terms)
+  claim every at, tier in terms.tiers {
+    every ordered in line.tiers {
+      if ordered.name == tier.name {
+        ordered.new_seats == tally.holdings.count(holding => holding.renewed == at)
+          and ordered.spare_seats >= 0
+          and priced.tiers[at].seats == ordered.new_seats + ordered.spare_seats
+      }
+    }
+  }
+
+  // No order that has at least each tier's `new_seats` costs less, or the same with fewer seats.
+  claim every other: Terms {
+    if has_new_seats(other, terms, line.tiers) { is_no_worse(line.new_price, quote(other)) }
+  }
+
+  // No offer changes what's paid today.
+  claim line.old_price == quote(today)
   claim line.saving.units == line.old_price.total.units - line.new_price.total.units
 
-  (contract, tiers) = (tally.contract, tally.contract.terms.tiers)
-  repricing = renewal.reprice(contract.terms, tally.holdings)
-  order = List.filled_by(tiers.size, at => {
+  contract = tally.contract
+  repricing = renewal.reprice(contract.terms, contract.renewal_terms, tally.holdings)
+  order = contract.terms.tiers.map(tier => {
+    at = contract.tier_position(tier.name)
     new_seats = tally.holdings.count(holding => holding.renewed == at)
     spare_seats = repricing.new_terms.tiers[at].seats - new_seats
-    TierOrder { name: tiers[at].name, old_seats: tiers[at].seats, new_seats, spare_seats }
+    TierOrder { name: tier.name, old_seats: tier.seats, new_seats, spare_seats }
   })
 
   reported = ContractReport {
@@ -159,6 +174,16 @@ fn renew(tally: Tally, days: Int) -> (ContractReport, Renewal) {
   }
 
   (reported, Renewal { month: contract.renews_on.year_month(), repricing })
+}
+
+// `order` is on these terms, and has at least the `new_seats` that are shown for each tier.
+spec fn has_new_seats(order: Terms, terms: Terms, shown: [TierOrder]) -> Bool {
+  order == Terms { ..terms, tiers: order.tiers }
+    and order.tiers.size == terms.tiers.size
+    and every at, tier in order.tiers {
+      tier == Tier { ..terms.tiers[at], seats: tier.seats }
+        and every line in shown { line.name != tier.name or line.new_seats <= tier.seats }
+    }
 }
 
 // Shows up a gap in what was loaded, which would make busy people look idle.

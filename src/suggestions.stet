@@ -33,7 +33,7 @@ fn review_seats(rows: [SeatRow], catalog: [Contract], person: Circumstances) -> 
 
   claim every at, row in rows {
     if result[at].suggestion is :no_covering_tier {
-      every tier in row.contract(catalog).terms.tiers { not has_all(tier, row.used) }
+      every tier in row.contract(catalog).renewal_terms.tiers { not has_all(tier, row.used) }
     }
   }
 
@@ -124,14 +124,14 @@ spec fn suggested_tier(finding: Finding) -> Str? {
 }
 
 spec fn tier_covers(contract: Contract, name: Str, features: [Name]) -> Bool {
-  any tier in contract.terms.tiers { tier.name == name and has_all(tier, features) }
+  any tier in contract.renewal_terms.tiers { tier.name == name and has_all(tier, features) }
 }
 
 spec fn is_cheapest_fit(name: Str, contract: Contract, found: [Finding]) -> Bool {
-  any named in contract.terms.tiers {
+  any named in contract.renewal_terms.tiers {
     named.name == name
       and does_all_work(named, contract.id, found)
-      and every tier in contract.terms.tiers {
+      and every tier in contract.renewal_terms.tiers {
         if does_all_work(tier, contract.id, found) { named.price <= tier.price }
       }
   }
@@ -187,7 +187,7 @@ fn SeatRow.seat(self, catalog: [Contract]) -> Seat {
   held = contract.tier_position(@tier)
   Seat {
     job: contract.job,
-    tiers: contract.terms.tiers,
+    tiers: contract.renewal_terms.tiers,
     held,
     assigned_on: @assigned_on,
     has_usage_data: @has_usage_data,
@@ -197,7 +197,7 @@ fn SeatRow.seat(self, catalog: [Contract]) -> Seat {
 
 spec fn SeatRow.is_described_by(self, seat: Seat, contract: Contract) -> Bool {
   seat.job == contract.job
-    and seat.tiers == contract.terms.tiers
+    and seat.tiers == contract.renewal_terms.tiers
     and seat.tiers[seat.held].name == @tier
     and seat.assigned_on == @assigned_on
     and seat.has_usage_data == @has_usage_data

@@ -96,7 +96,7 @@ spec fn holding_of(
   contract: Contract,
   counting: Counting,
 ) -> Holding {
-  tiers = contract.terms.tiers
+  tiers = contract.renewal_terms.tiers
   Holding {
     department,
     held: tiers.find_where(tier => tier.name == seat.tier) else 0,

@@ -104,5 +104,5 @@ fn HeldRow.can_take_over(self, use: UsageRow, feature: Name, catalog: [Contract]
 
   contract = find_contract(catalog, @contract_id)
   contract.job == use.job
-    and contract.terms.tiers[contract.tier_position(@tier)].features.has(feature)
+    and contract.renewal_terms.tiers[contract.tier_position(@tier)].features.has(feature)
 }

@@ -3,8 +3,8 @@ import json { Json }
 import ./pricing { Quote, cheapest_order, is_percent_of, percent_of, quote }
 import ./terms { Money, Terms, Tier }
 
-// A seat that someone holds. `held` and `renewed` are positions in the contract's tiers, and
-// `renewed` is none if the seat is given up.
+// A seat that someone holds. `held` and `renewed` are positions in the renewal terms' tiers,
+// and `renewed` is none if the seat is given up.
 pub data Holding { department: Text, held: Size, renewed: Size? }
 
 // The share with no department is that of the seats that are paid for and that nobody holds.
@@ -23,8 +23,9 @@ pub type Repricing {
   claim @new_price.list_price >= 0
   claim is_percent_of(@new_price.discount, @new_price.list_price, @new_price.discount_percent)
 
-pub fn reprice(terms: Terms, holdings: [Holding]) -> Repricing {
-  claim result.old_price == quote(terms)
+// `terms` are those that the contract is renewed on.
+pub fn reprice(today: Terms, terms: Terms, holdings: [Holding]) -> Repricing {
+  claim result.old_price == quote(today)
   claim result.new_terms == order_for(terms, holdings.map(holding => holding.renewed))
   claim result.new_price == quote(result.new_terms)
 
@@ -36,7 +37,7 @@ pub fn reprice(terms: Terms, holdings: [Holding]) -> Repricing {
   claim result.shares[..result.shares.size - 1]
     == department_shares(held_price - result.new_price.total, terms.tiers, holdings)
 
-  old_price = quote(terms)
+  old_price = quote(today)
   new_terms = order_for(terms, holdings.map(holding => holding.renewed))
   new_price = quote(new_terms)
   saving = old_price.total - new_price.total
@@ -76,7 +77,8 @@ fn order_for(terms: Terms, seats: [Size?]) -> Terms { cheapest_order(with_seats(
 fn with_seats(terms: Terms, seats: [Size?]) -> Terms {
   claim result == Terms { ..terms, tiers: result.tiers } and result.tiers.size == terms.tiers.size
   claim every at, tier in result.tiers {
-    tier.price == terms.tiers[at].price and tier.seats == seats.count(seat => seat == at)
+    tier == Tier { ..terms.tiers[at], seats: tier.seats }
+      and tier.seats == seats.count(seat => seat == at)
   }
 
   tiers = List.filled_by(terms.tiers.size, at => {

@@ -37,3 +37,28 @@ pub data Offer is Json {
   minimum_spend: Spend = 0,
   discounts: List<Discount> = [],
 }
+
+// The same tiers, with the seats that are paid for today, on the offer's terms and in its order.
+pub fn Terms.on_offer(self, offer: Offer) -> Terms {
+  claim result.minimum_seats == offer.minimum_seats and result.minimum_spend == offer.minimum_spend
+  claim result.discounts == offer.discounts
+  claim result.tiers.size == offer.tiers.size
+  claim every at, offered in offer.tiers {
+    any tier in @tiers {
+      tier.name == offered.name and result.tiers[at] == Tier { ..tier, price: offered.price }
+    }
+  }
+
+  tiers = offer.tiers.map(offered => {
+    tier = @tiers.first_where(tier => tier.name == offered.name)
+      else panic("a foreign key keeps an offer's tier")
+    Tier { ..tier, price: offered.price }
+  })
+
+  Terms {
+    tiers,
+    minimum_seats: offer.minimum_seats,
+    minimum_spend: offer.minimum_spend,
+    discounts: offer.discounts,
+  }
+}

@@ -5,7 +5,8 @@ import ./terms { Terms }
 // A contract whose two seats cost 100 each. One is unassigned, and the other is given up.
 fn due(year: time.Year, month: time.Month, department: Str) -> Renewal {
   holding = Holding { department, held: 0, renewed: none }
-  repricing = renewal.reprice(Terms { tiers: editor_tiers(basic: 2) }, [holding])
+  terms = Terms { tiers: editor_tiers(basic: 2) }
+  repricing = renewal.reprice(terms, terms, [holding])
   Renewal { month: YearMonth { year, month }, repricing }
 }
 
