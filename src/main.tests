@@ -929,7 +929,8 @@ test "spare seats keep a discount, whether the seats that go are idle or unheld"
   with_ten_seats(() => {
     expect order() == "basic 0+2, pro 8+0: 1760.00" and forge_line("new_price.seats") == "10"
     expect saved() == "240.00: markets 120.00, retail 120.00, none 0.00"
-    expect forge_line("discount_lost") == "0.00"
+    expect forge_line("has_offer") == "false"
+    expect forge_line("vendor_increase") == "0.00" and forge_line("discount_lost") == "0.00"
 
     expect assign("forge", scenes.debuggers().map(id => seat(id, "pro"))).status() == 204
     expect order() == "basic 0+2, pro 8+0: 1760.00" and saved() == "240.00: none 240.00"
@@ -1074,11 +1075,22 @@ fn offer_at(prices: [(Str, Int)]) -> Text {
   `{"tiers":[` + tiers.join(",") + `],"discounts":[{"from_seats":10,"percent":20}]}`
 }
 
+// The vendor's increase for each contract, for each month and for the whole report.
+fn increases() -> List<Text> {
+  report = admin().get("/reviews/1/savings")
+  parts = ["contracts", "by_month"].flat_map(list => {
+    List.filled_by(report.int_at("{list}.size"), at => "{list}.{at}.vendor_increase")
+  })
+
+  parts.map(path => report.json_at(path)) + [report.json_at("vendor_increase")]
+}
+
 test "the order is priced on the offer, under either way of counting" {
   with_ten_seats(() => {
     old_price = forge_line("old_price")
     set_offer(offer)
     expect order() == "basic 0+2, pro 8+0: 1936.00" and forge_line("old_price") == old_price
+    expect forge_line("has_offer") == "true" and increases() == ["200.00", "200.00", "200.00"]
     expect saved() == "64.00: markets 132.00, retail 132.00, none -200.00"
 
     answer_for_ann(add_lead("cards"), "pro", release_idle, "contested")
@@ -1099,7 +1111,21 @@ test "a discount that an offer leaves out is lost, at today's rate" {
     set_offer(no_discounts)
     expect order() == "basic 0+0, pro 8+0: 2310.00" and forge_line("discount_lost") == "462.00"
     expect forge_line("new_price.seats") == "8" and forge_line("new_price.billed_seats") == "9"
+    expect forge_line("vendor_increase") == "750.00"
     expect saved() == "-310.00: markets 220.00, retail 220.00, none -750.00"
+  })
+}
+
+test "an increase is for the seats that are paid for, with no spare ones, and can be negative" {
+  with_ten_seats(() => {
+    set_offer(offer.replace(`"from_seats":10`, `"from_seats":11`))
+    expect order() == "basic 0+3, pro 8+0: 2024.00"
+    for (id, body) in [("quill", quill), ("wren", quill.replace("09-01", "06-01"))] {
+      expect admin().put("/contracts/{id}", body).status() == 204
+      expect admin().put("/contracts/{id}/offer", offer_at([("standard", 50)])).status() == 204
+    }
+
+    expect increases() == ["750.00", "-9.99", "-9.99", "740.01", "-9.99", "730.02"]
   })
 }
 

@@ -26,6 +26,7 @@ data Request is http.Query { counting: Counting = :uncontested }
 data Report is Json {
   review: Review,
   counting: Counting,
+  vendor_increase: Money,
   saving: Money,
   by_department: List<Share>,
   by_month: List<MonthTotal>,
@@ -36,11 +37,13 @@ data ContractReport {
   id: Text,
   product: Text,
   renews_on: Date,
+  has_offer: Bool,
   days_with_usage: Int,
   changes: Progress,
   tiers: List<TierOrder>,
   old_price: Quote,
   new_price: Quote,
+  vendor_increase: Money,
   discount_lost: Money,
   saving: Money,
   by_department: List<Share>,
@@ -88,10 +91,17 @@ fn summarize(review: Review, counting: Counting, found: [Tally], days: [Int]) ->
     }
   }
 
+  claim result.vendor_increase.units == result.contracts.sum(line => line.vendor_increase.units)
+  claim every total in result.by_month {
+    due = result.contracts.filter(line => line.renews_on.year_month() == total.month)
+    total.vendor_increase.units == due.sum(line => line.vendor_increase.units)
+  }
+
   renewed = List.filled_by(found.size, at => renew(found[at], days[at]))
   (lines, renewals) = (renewed.map(each => each.0), renewed.map(each => each.1))
   prove every at, line in lines {
     line.renews_on.year_month() == renewals[at].month
+      and line.vendor_increase == renewals[at].repricing.vendor_increase
       and line.saving == renewals[at].repricing.saving
       and line.by_department == renewals[at].repricing.shares
   }
@@ -99,6 +109,7 @@ fn summarize(review: Review, counting: Counting, found: [Tally], days: [Int]) ->
   Report {
     review,
     counting,
+    vendor_increase: totals.vendor_increase(renewals),
     saving: totals.total(renewals),
     by_department: totals.by_department(renewals),
     by_month: totals.by_month(renewals),
@@ -114,7 +125,7 @@ fn renew(tally: Tally, days: Int) -> (ContractReport, Renewal) {
   spec repriced = renewal.reprice(today, terms, tally.holdings)
 
   claim line.id == tally.contract.id and line.renews_on == tally.contract.renews_on
-  claim line.changes == tally.progress
+  claim line.changes == tally.progress and line.has_offer == (tally.contract.offer is not none)
   claim line.discount_lost == repriced.discount_lost() and line.by_department == repriced.shares
 
   claim line.tiers.size == today.tiers.size
@@ -149,6 +160,7 @@ fn renew(tally: Tally, days: Int) -> (ContractReport, Renewal) {
   // No offer changes what's paid today.
   claim line.old_price == quote(today)
   claim line.saving.units == line.old_price.total.units - line.new_price.total.units
+  claim line.vendor_increase.units == quote(terms).total.units - line.old_price.total.units
 
   contract = tally.contract
   repricing = renewal.reprice(contract.terms, contract.renewal_terms, tally.holdings)
@@ -163,11 +175,13 @@ fn renew(tally: Tally, days: Int) -> (ContractReport, Renewal) {
     id: contract.id,
     product: contract.product,
     renews_on: contract.renews_on,
+    has_offer: contract.offer is not none,
     days_with_usage: days,
     changes: tally.progress,
     tiers: order,
     old_price: repricing.old_price,
     new_price: repricing.new_price,
+    vendor_increase: repricing.vendor_increase,
     discount_lost: repricing.discount_lost(),
     saving: repricing.saving,
     by_department: repricing.shares,

@@ -15,6 +15,7 @@ pub type Repricing {
   pub readonly new_terms: Terms,
   pub readonly old_price: Quote,
   pub readonly new_price: Quote,
+  pub readonly vendor_increase: Money,
   pub readonly saving: Money,
   pub readonly shares: List<Share>,
 }
@@ -23,11 +24,12 @@ pub type Repricing {
   claim @new_price.list_price >= 0
   claim is_percent_of(@new_price.discount, @new_price.list_price, @new_price.discount_percent)
 
-// `terms` are those that the contract is renewed on.
+// `terms` are those that the contract is renewed on, with the seats that are paid for today.
 pub fn reprice(today: Terms, terms: Terms, holdings: [Holding]) -> Repricing {
   claim result.old_price == quote(today)
   claim result.new_terms == order_for(terms, holdings.map(holding => holding.renewed))
   claim result.new_price == quote(result.new_terms)
+  claim result.vendor_increase.units == quote(terms).total.units - quote(today).total.units
 
   // The last share is what's saved by the cheapest order for the seats that are held.
   spec held_price = quote(order_for(terms, holdings.map(holding => some(holding.held)))).total
@@ -40,6 +42,7 @@ pub fn reprice(today: Terms, terms: Terms, holdings: [Holding]) -> Repricing {
   old_price = quote(today)
   new_terms = order_for(terms, holdings.map(holding => holding.renewed))
   new_price = quote(new_terms)
+  vendor_increase = quote(terms).total - old_price.total
   saving = old_price.total - new_price.total
 
   // Unassigned seats go first, since no lead has to agree to that. Departments share the rest.
@@ -50,7 +53,7 @@ pub fn reprice(today: Terms, terms: Terms, holdings: [Holding]) -> Repricing {
 
   var shares = department_shares(in_use.total - new_price.total, terms.tiers, holdings)
   shares.push(Share { department: none, saving: old_price.total - in_use.total })
-  Repricing { new_terms, old_price, new_price, saving, shares }
+  Repricing { new_terms, old_price, new_price, vendor_increase, saving, shares }
 }
 
 // How much more would have come off the new list price at the old rate. `saving` allows for it.

@@ -5,7 +5,13 @@ import ./renewal { Repricing, Share }
 import ./terms { Money }
 
 pub data Renewal { month: YearMonth, repricing: Repricing }
-pub data MonthTotal is Json { month: YearMonth, saving: Money, by_department: List<Share> }
+
+pub data MonthTotal is Json {
+  month: YearMonth,
+  vendor_increase: Money,
+  saving: Money,
+  by_department: List<Share>,
+}
 
 pub fn total(renewals: [Renewal]) -> Money {
   claim result.units == cents_saved(renewals)
@@ -15,6 +21,16 @@ pub fn total(renewals: [Renewal]) -> Money {
 
 spec fn cents_saved(renewals: [Renewal]) -> Int {
   renewals.sum(renewal => renewal.repricing.saving.units)
+}
+
+pub fn vendor_increase(renewals: [Renewal]) -> Money {
+  claim result.units == cents_added(renewals)
+
+  renewals.sum(renewal => renewal.repricing.vendor_increase)
+}
+
+spec fn cents_added(renewals: [Renewal]) -> Int {
+  renewals.sum(renewal => renewal.repricing.vendor_increase.units)
 }
 
 pub spec fn cents_for(department: Text?, shares: [Share]) -> Int {
@@ -54,6 +70,10 @@ pub fn by_month(renewals: [Renewal]) -> List<MonthTotal> {
   }
 
   claim every line in result {
+    line.vendor_increase.units == cents_added(due_in(line.month, renewals))
+  }
+
+  claim every line in result {
     is_by_department(line.by_department, due_in(line.month, renewals))
   }
 
@@ -66,6 +86,7 @@ pub fn by_month(renewals: [Renewal]) -> List<MonthTotal> {
   )
   lines = groups.entry_list().map(due => MonthTotal {
     month: due.key,
+    vendor_increase: vendor_increase(due.value),
     saving: total(due.value),
     by_department: by_department(due.value),
   })
