@@ -1066,6 +1066,42 @@ test "a deleted contract can't have an offer, and its old one doesn't come back 
   })
 }
 
+test "when an offer is set as its contract gains a tier, just one of them is accepted" {
+  with_one_seat(() => {
+    statuses = simulate(only: [], () => tasks.map_index(2, at => match at {
+      0 => admin().put(offer_path, offer).status()
+      else => admin().put("/contracts/forge", with_gold(scenes.small_forge)).status()
+    }))
+
+    expect statuses == [204, 409] or statuses == [400, 204]
+    expect has_offer() == (statuses[0] == 204)
+    expect admin().get("/reviews/1/savings").contains("gold") == (statuses[1] == 204)
+  })
+}
+
+test "of two offers that are set at once one stands whole, and none outlasts a deletion" {
+  with_one_seat(() => {
+    var outcomes = List<List<Text>>()
+    expect admin().delete("/contracts/anvil").status() == 204
+    for body in [offer, no_discounts] {
+      set_offer(body)
+      outcomes.push(everything())
+    }
+
+    expect admin().delete(offer_path).status() == 204
+    expect admin().put("/contracts/anvil", scenes.anvil).status() == 204
+    statuses = simulate(only: [], () => tasks.map_index(4, at => match at {
+      0 => admin().put(offer_path, offer).status()
+      1 => admin().put(offer_path, no_discounts).status()
+      2 => admin().delete("/contracts/anvil").status()
+      else => admin().put("/contracts/anvil/offer", offer_at([("standard", 50)])).status()
+    }))
+
+    expect statuses[..3] == [204, 204, 204] and statuses[3] is 204 | 404
+    expect outcomes.has(everything()) and test_db.rows("select * from offer").size == 1
+  })
+}
+
 // ## Renewal terms
 
 // Has 20% off from ten seats.
@@ -1303,6 +1339,21 @@ test "whatever fails while seats are replaced, the list is the old one or the ne
   })
 }
 
+test "whatever fails while an offer is replaced, it's the old one or the new one" {
+  set_time_limit(5m)
+  with_server(() => {
+    load_forge(ten_seats)
+    set_offer(no_discounts)
+    after = admin().get("/contracts").body
+    set_offer(offer)
+    before = admin().get("/contracts").body
+
+    reply = simulate(() => admin().put(offer_path, no_discounts))
+    stored = admin().get("/contracts").body
+    expect stored == after or (stored == before and reply.end is not :status(204))
+  })
+}
+
 // A team with contracts of its own, whose lead has answered each kind of change. The spare
 // contract is put back, so that the test can repeat the request that deletes it.
 fn set_up_team(name: Str) -> Customer {
@@ -1462,6 +1513,27 @@ test "a lead can't tell a contract's prices or terms, as long as the same choice
     expect reply.status() == 204
     expect decide(cards, [answer("ann", to_basic, "confirmed")]).status() == 204
     expect decide(cards, [answer("bo", to_basic, "confirmed")]).status() == 409
+    expect cards.delete("/contracts/forge").status() == 403
+    expect cards.put(offer_path, offer).status() == 403
+    worlds.also_get(list_paths)
+  })
+}
+
+test "a lead can't tell that there's an offer, as long as the same choices are cheapest" {
+  set_time_limit(5m)
+  terms = offer.replace(`seats":0`, `seats":7`).replace(`spend":0`, `spend":50000`)
+  two_worlds.run(with_server, worlds => {
+    scenes.load_one_seat()
+    load_use("forge", "ann", "edit")
+    (buyer, cards) = (add_buyer(), add_lead("cards"))
+    _ = worlds.secretly(owner: buyer, outsiders: [cards], () => {
+      reply = buyer.put(offer_path, terms)
+      expect reply.status() == 204
+      reply
+    })
+
+    expect decide(cards, [answer("ann", to_basic, "confirmed")]).status() == 204
+    expect cards.put(offer_path, offer).status() == 403 and cards.delete(offer_path).status() == 403
     expect cards.delete("/contracts/forge").status() == 403
     worlds.also_get(list_paths)
   })
