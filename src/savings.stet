@@ -136,7 +136,7 @@ fn renew(tally: Tally, days: Int) -> (ContractReport, Renewal) {
   // The new price is that of this very order, on the renewal terms. Its `new_seats` have a seat for
   // each one that's renewed, and no more.
   spec priced = result.1.repricing.new_terms
-  claim line.new_price == quote(priced)
+  claim priced == repriced.new_terms and line.new_price == quote(priced)
   claim priced == Terms { ..terms, tiers: priced.tiers } and priced.tiers.size == terms.tiers.size
   claim every at, tier in terms.tiers {
     priced.tiers[at].price == tier.price and line.tiers.any(ordered => ordered.name == tier.name)
@@ -170,6 +170,21 @@ fn renew(tally: Tally, days: Int) -> (ContractReport, Renewal) {
     spare_seats = repricing.new_terms.tiers[at].seats - new_seats
     TierOrder { name: tier.name, old_seats: tier.seats, new_seats, spare_seats }
   })
+
+  prove every at, tier in terms.tiers { contract.tier_position(tier.name) == at }
+  prove every at, tier in terms.tiers {
+    every ordered in order {
+      if ordered.name == tier.name {
+        ordered.new_seats == tally.holdings.count(holding => holding.renewed == at)
+          and repricing.new_terms.tiers[at].seats == ordered.new_seats + ordered.spare_seats
+      }
+    }
+  }
+
+  prove every tier in terms.tiers { order.any(ordered => ordered.name == tier.name) }
+  prove every other: Terms {
+    if has_new_seats(other, terms, order) { renewal.has_seats_for(other, terms, tally.holdings) }
+  }
 
   reported = ContractReport {
     id: contract.id,

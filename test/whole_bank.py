@@ -70,12 +70,31 @@ def make_contract(number, assignments):
     return {"product": "Tool", "job": f"job{number // 3}", "renews_on": renews_on, "terms": terms}
 
 
+def make_offer(number, holders):
+    """Prices may fall, tie or be free, and a discount may be just out of reach."""
+    prices = [Decimal(rng.randrange(5_000, 45_000)) / 100 for _ in range(3)]
+    if number == 1:
+        prices[2] = prices[1] = min(prices)
+    if number == 3:
+        prices[1] = Decimal(0)
+    return {
+        "tiers": [{"name": f"tier{rank}", "price": price} for rank, price in enumerate(prices)],
+        "minimum_seats": holders * number // 6,
+        "minimum_spend": 100 * holders if number == 4 else 0,
+        "discounts": [
+            {"from_seats": holders * step // 10, "percent": Decimal(step * step) / 4}
+            for step in range(number + 2, 13, 2)
+        ],
+    }
+
+
 class Bank:
     """Makes up a bank, sends it to the server, and remembers what it sent."""
 
     def __init__(self):
         self.people, self.contracts, self.held, self.used = {}, {}, {}, defaultdict(set)
         self.protected, self.days_with_usage = set(), defaultdict(set)
+        self.offers = {}
         self.load_people()
         for number in range(6):
             self.load_contract(number)
@@ -120,6 +139,19 @@ class Bank:
         call("PUT", f"/contracts/{id}/seats", {"items": assignments})
         for at in range(0, len(uses), USES_PER_BATCH):
             call("POST", f"/contracts/{id}/usage", {"items": uses[at : at + USES_PER_BATCH]})
+
+    def set_offers(self):
+        """Leaves one contract without."""
+        for number in range(1, 6):
+            self.offers[f"tool{number}"] = make_offer(number, PEOPLE // 2)
+            call("PUT", f"/contracts/tool{number}/offer", self.offers[f"tool{number}"])
+
+    def renewal_terms(self, id):
+        today = self.contracts[id]["terms"]
+        offer = self.offers.get(id, today)
+        prices = {tier["name"]: tier["price"] for tier in offer["tiers"]}
+        tiers = [{**tier, "price": prices[tier["name"]]} for tier in today["tiers"]]
+        return {**offer, "tiers": tiers}
 
     def take_seats_away(self):
         """Takes a third of them, whatever they were used for."""
@@ -171,7 +203,7 @@ def job(bank, id):
 
 
 def covering_prices(bank, id, features):
-    tiers = bank.contracts[id]["terms"]["tiers"]
+    tiers = bank.renewal_terms(id)["tiers"]
     return {tier["name"]: tier["price"] for tier in tiers if features <= set(tier["features"])}
 
 
@@ -243,7 +275,8 @@ def check_suggestions(bank, person, seats):
         else:
             assert action in ("keep", "change_tier"), seat
             chosen = seat["suggestion"].get("tier", bank.held[person, id])
-            assert covering[chosen] == min(covering.values()), seat
+            best = min(covering, key=lambda name: (covering[name], name != seat["tier"], name))
+            assert chosen == best, seat
 
     check_no_merge_is_missed(bank, person, work)
 
@@ -281,9 +314,9 @@ def shares(line):
     return {share["department"]: share["saving"] for share in line["by_department"]}
 
 
-def check_contract(terms, holdings, line):
+def check_contract(today, terms, holdings, line):
     """Each holding is a department, the tier that's held, and the one that's renewed or None."""
-    bought = {tier["name"]: tier["seats"] for tier in terms["tiers"]}
+    bought = {tier["name"]: tier["seats"] for tier in today["tiers"]}
     held, renewed = Counter(each[1] for each in holdings), Counter(each[2] for each in holdings)
     spare = spare_seats(terms, renewed)
     assert {tier["name"]: tier for tier in line["tiers"]} == {
@@ -291,11 +324,13 @@ def check_contract(terms, holdings, line):
         for name, seats in bought.items()
     }
 
-    old_price, new_price = price(terms, bought), price(terms, renewed + spare)
+    old_price, new_price = price(today, bought), price(terms, renewed + spare)
     held_price = price(terms, held + spare_seats(terms, held))
+    assert (line["old_price"]["total"], line["new_price"]["total"]) == (old_price, new_price)
     assert line["saving"] == old_price - new_price
+    assert line["vendor_increase"] == price(terms, bought) - old_price
 
-    _, old_rate = bill_and_rate(terms, bought)
+    _, old_rate = bill_and_rate(today, bought)
     bill, new_rate = bill_and_rate(terms, renewed + spare)
     assert line["discount_lost"] == discount(bill, old_rate) - discount(bill, new_rate)
 
@@ -317,6 +352,7 @@ def check_total(total, lines):
     for line in lines:
         by_department.update(shares(line))
     assert shares(total) == dict(by_department)
+    assert total["vendor_increase"] == sum(line["vendor_increase"] for line in lines)
     assert total["saving"] == sum(line["saving"] for line in lines)
     assert total["saving"] == sum(share["saving"] for share in total["by_department"])
 
@@ -332,8 +368,9 @@ def check_savings(bank, seats, verdicts, counting, counted):
     report, by_month = call("GET", f"/reviews/1/savings?counting={counting}"), defaultdict(list)
     assert [line["id"] for line in report["contracts"]] == list(bank.contracts)
     for line in report["contracts"]:
-        contract = bank.contracts[line["id"]]
-        check_contract(contract["terms"], holdings[line["id"]], line)
+        contract, renewal_terms = bank.contracts[line["id"]], bank.renewal_terms(line["id"])
+        check_contract(contract["terms"], renewal_terms, holdings[line["id"]], line)
+        assert line["has_offer"] == (line["id"] in bank.offers)
         assert line["changes"] == dict(progress[line["id"]])
         by_month[contract["renews_on"][:7]].append(line)
 
@@ -341,6 +378,7 @@ def check_savings(bank, seats, verdicts, counting, counted):
     assert [total["month"] for total in report["by_month"]] == sorted(by_month)
     for total in report["by_month"]:
         check_total(total, by_month[total["month"]])
+    return report
 
 
 def check_lists(bank):
@@ -353,6 +391,23 @@ def check_lists(bank):
 
     assert seats.keys() == bank.held.keys()
     return seats
+
+
+def check_offers(bank, seats, verdicts):
+    """`seats` and `verdicts` are from before there were any offers."""
+    bank.set_offers()
+    now, releases = check_lists(bank), {"release_idle", "release_duplicate"}
+
+    def still_applies(seat, verdict):
+        before, after = seats[seat]["suggestion"], now[seat]["suggestion"]
+        is_release = {before["action"], after["action"]} <= releases
+        return before == after or (is_release and verdict == "contested")
+
+    standing = {seat: verdict for seat, verdict in verdicts.items() if still_applies(seat, verdict)}
+    assert 0 < len(standing) < len(verdicts)
+    check_savings(bank, now, standing, "confirmed", ["confirmed"])
+    report = check_savings(bank, now, standing, "uncontested", ["confirmed", "pending"])
+    assert any(tier["spare_seats"] for line in report["contracts"] for tier in line["tiers"])
 
 
 def check_deletion(bank, id):
@@ -378,6 +433,11 @@ def review_bank():
 
     check_savings(bank, seats, verdicts, "uncontested", ["confirmed", "pending"])
     check_savings(bank, seats, verdicts, "confirmed", ["confirmed"])
+
+    check_offers(bank, seats, verdicts)
+    for id in ["tool1", "tool3"]:
+        call("DELETE", f"/contracts/{id}/offer")
+        del bank.offers[id]
 
     bank.take_seats_away()
     check_lists(bank)
@@ -434,6 +494,28 @@ def review_noisy_usage():
     assert [line["saving"] for line in lines if line["product"] == "N"] == [100, 0, 0]
 
 
+def review_many_discounts():
+    """Nearly the largest body of them, today and on offer. The last makes 1,000,000 seats free."""
+    steps = range(1, 26_001)
+    discounts = [{"from_seats": 974_000 + n, "percent": Decimal(n * 5 // 13) / 100} for n in steps]
+    tiers = [{"name": f"t{n}", "price": 999_980 + n} for n in range(1, 21)]
+    offer = {"tiers": tiers, "discounts": discounts}
+    terms = {**offer, "tiers": [{**tier, "seats": 1, "features": []} for tier in tiers]}
+    contract = {"product": "S", "job": "steps", "renews_on": "2030-01-01", "terms": terms}
+
+    call("PUT", "/contracts/steps", contract)
+    call("PUT", "/contracts/steps/seats", {"items": [{"person_id": "p0", "tier": "t20"}]})
+    call("PUT", "/contracts/steps/offer", offer)
+    listed = {item["contract"]["id"]: item for item in call("GET", "/contracts")["items"]}
+    assert listed["steps"]["offer"] == {**offer, "minimum_seats": 0, "minimum_spend": 0}
+
+    lines = call("GET", "/reviews/1/savings")["contracts"]
+    [line] = [line for line in lines if line["id"] == "steps"]
+    assert [tier["spare_seats"] for tier in line["tiers"]] == [999_999] + [0] * 19
+    assert line["new_price"]["total"] == 0
+    call("DELETE", "/contracts/steps/offer")
+
+
 def wait_until_ready():
     for _ in range(300):
         try:
@@ -449,6 +531,7 @@ try:
     review_bank()
     review_wide_catalog()
     review_noisy_usage()
+    review_many_discounts()
 finally:
     server.terminate()
     server.wait()

@@ -1,6 +1,6 @@
 // What one contract saves at its renewal, and whose saving that is.
 import json { Json }
-import ./pricing { Quote, cheapest_order, is_percent_of, percent_of, quote }
+import ./pricing { Quote, cheapest_order, is_no_worse, is_percent_of, percent_of, quote }
 import ./terms { Money, Terms, Tier }
 
 // A seat that someone holds. `held` and `renewed` are positions in the renewal terms' tiers,
@@ -27,12 +27,20 @@ pub type Repricing {
 // `terms` are those that the contract is renewed on, with the seats that are paid for today.
 pub fn reprice(today: Terms, terms: Terms, holdings: [Holding]) -> Repricing {
   claim result.old_price == quote(today)
-  claim result.new_terms == order_for(terms, holdings.map(holding => holding.renewed))
+  claim result.new_terms
+    == cheapest_order(with_seats(terms, holdings.map(holding => holding.renewed)))
   claim result.new_price == quote(result.new_terms)
   claim result.vendor_increase.units == quote(terms).total.units - quote(today).total.units
 
+  // The order has a seat for each one that's renewed, and no other that does is cheaper.
+  claim has_seats_for(result.new_terms, terms, holdings)
+  claim every other: Terms {
+    if has_seats_for(other, terms, holdings) { is_no_worse(result.new_price, quote(other)) }
+  }
+
   // The last share is what's saved by the cheapest order for the seats that are held.
-  spec held_price = quote(order_for(terms, holdings.map(holding => some(holding.held)))).total
+  spec held = with_seats(terms, holdings.map(holding => some(holding.held)))
+  spec held_price = quote(cheapest_order(held)).total
   claim result.shares.last() is some(share)
     and share.department is none
     and share.saving.units == result.old_price.total.units - held_price.units
@@ -42,6 +50,11 @@ pub fn reprice(today: Terms, terms: Terms, holdings: [Holding]) -> Repricing {
   old_price = quote(today)
   new_terms = order_for(terms, holdings.map(holding => holding.renewed))
   new_price = quote(new_terms)
+  spec needed = with_seats(terms, holdings.map(holding => holding.renewed))
+  prove every other: Terms {
+    if has_seats_for(other, terms, holdings) { pricing.is_order_for(other, needed) }
+  }
+
   vendor_increase = quote(terms).total - old_price.total
   saving = old_price.total - new_price.total
 
@@ -54,6 +67,15 @@ pub fn reprice(today: Terms, terms: Terms, holdings: [Holding]) -> Repricing {
   var shares = department_shares(in_use.total - new_price.total, terms.tiers, holdings)
   shares.push(Share { department: none, saving: old_price.total - in_use.total })
   Repricing { new_terms, old_price, new_price, vendor_increase, saving, shares }
+}
+
+pub spec fn has_seats_for(order: Terms, terms: Terms, holdings: [Holding]) -> Bool {
+  order == Terms { ..terms, tiers: order.tiers }
+    and order.tiers.size == terms.tiers.size
+    and every at, tier in order.tiers {
+      tier == Tier { ..terms.tiers[at], seats: tier.seats }
+        and tier.seats >= holdings.count(holding => holding.renewed == at)
+    }
 }
 
 // How much more would have come off the new list price at the old rate. `saving` allows for it.
