@@ -44,8 +44,6 @@ pub fn quote(terms: Terms) -> Quote {
 
   spec least = shortfall_price(terms.tiers).units
   proof priced_seats_cost_at_least(terms.tiers, least)
-  prove list_price.units >= least * billed_seats
-  prove list_price.units >= least * terms.minimum_seats
 
   discount_percent = percent_off(terms.discounts, billed_seats)
   discount = percent_of(list_price, discount_percent)

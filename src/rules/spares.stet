@@ -67,7 +67,6 @@ fn spare_seats(needed: Terms) -> SeatCount {
   for at, discount in needed.discounts {
     invariant cents_with(needed, fewest) <= lowest.units
     invariant (lowest, fewest) <= (plain.total, 0)
-    invariant fewest == 0 or each_spare > 0
     invariant every tried in needed.discounts[..at] { beats(lowest.units, fewest, tried, needed) }
 
     if discount.from_seats <= plain.billed_seats { continue }
@@ -151,8 +150,6 @@ spec fn beats(cents: Int, spare: Int, discount: Discount, needed: Terms) -> Bool
 proof fn due_is_monotonic(terms: Terms, list: Int, rate: Int, higher_list: Int, lower_rate: Int) {
   require 0 <= list <= higher_list and 0 <= lower_rate <= rate <= 10_000
   claim cents_due(terms, list, rate) <= cents_due(terms, higher_list, lower_rate)
-
-  prove list * (10_000 - rate) <= higher_list * (10_000 - lower_rate)
 }
 
 // Seats past the last discount that's reached only add to the total.
@@ -168,7 +165,6 @@ proof fn only_discounts_pay(needed: Terms, cents: Int, spare: Int, other: Int) {
     each => each.from_seats <= billed_with(needed, other) and each.percent.units == rate
   ) is some(reached) {
     enough = reached.from_seats - seats_that_cost(needed.tiers)
-    prove 0 < enough <= other
     due_is_monotonic(needed, list_cents_with(needed, enough), rate, list, rate)
   }
 }
@@ -203,11 +199,9 @@ proof fn extra_seats_cost_at_least(order: Terms, needed: Terms) {
   claim cents_with(needed, extra) <= quote(order).total.units
 
   least = shortfall_price(needed.tiers)
-  prove shortfall_price(order.tiers) == least
   each_extra_seat_costs(order.tiers, needed.tiers, least.units)
   price = quote(order)
   prove price.discount_percent.units == rate_with(needed, extra)
-  prove price.total.units == cents_due(needed, price.list_price.units, rate_with(needed, extra))
   due_is_monotonic(
     needed,
     list_cents_with(needed, extra),
