@@ -2,10 +2,10 @@
 
 An HTTP service on Postgres that compares paid developer tool seats with the features that people use, and reports what each contract would save at its renewal.
 
-Administrators load the data and open a review. Team leads confirm or contest the changes that are suggested for their own people. Procurement sees the savings by contract, department and renewal month.
+Administrators load the data and open a review. Team leads confirm or contest the changes that are suggested for their own people. Procurement enters vendors' offers, and sees each contract's cheapest order and the savings by contract, department and renewal month.
 
 ## Running it
-`stet build` writes the server to tmp/main. It needs Postgres 14 or later, named by `DATABASE_URL`, and creates its own tables. Stop any older build before you start this one, since one that doesn't keep a deleted contract's use can't work with these tables, and won't start on them.
+`stet build` writes the server to tmp/main. It needs Postgres 14 or later, named by `DATABASE_URL`, and creates its own tables. Stop any older build before you start this one, since one that doesn't know of offers can't work with these tables, and won't start on them.
 
 ```sh
 export ADMIN_TOKEN=$(openssl rand -hex 16)
@@ -40,12 +40,22 @@ api GET /reviews/1/savings
 
 That reports a saving of 825.00. Five pro seats at 10% off cost 1,125.00. Ann needs one basic seat, but the minimum is three, and those get no discount, so the new price is 300.00.
 
+Then the vendor quotes new terms, which procurement or an administrator enters:
+
+```sh
+api PUT /contracts/forge/offer '{"tiers": [{"name": "basic", "price": 120}, {"name": "pro", "price": 350}],
+  "minimum_seats": 3, "minimum_spend": 0, "discounts": [{"from_seats": 4, "percent": 30}]}'
+api GET /reviews/1/savings
+```
+
+The old price is still 1,125.00. The same five seats would now cost 1,225.00, so `vendor_increase` is 100.00. The minimum of three would cost 360.00, but four at 30% off cost 336.00. So basic has `new_seats` 1 and `spare_seats` 3, which are for nobody, and the saving is 789.00.
+
 ## The API
 | Who | Request | What it does |
 |-|-|-|
 | admin | `POST /accounts`, `GET /accounts` | A `role` is `admin`, `procurement` or `lead`, and a lead has a `team` |
 | admin | `POST` or `DELETE /accounts/:id/token` | Replaces or revokes an account's token. Account 1's is `ADMIN_TOKEN`, so for that one, change the setting and restart |
-| admin | `PUT` or `DELETE /contracts/:id` | A tier lists all of its `features`, the `price` of a seat for one term, and the `seats` that are paid for. A deleted contract's use is kept |
+| admin | `PUT` or `DELETE /contracts/:id` | A tier lists all of its `features`, the `price` of a seat for one term, and the `seats` that are paid for. A deleted contract's use is kept. Deleting it or changing its `renews_on` removes its offer, and otherwise adding or removing a tier gets 409 `has_offer` while it has one |
 | admin | `POST /people`, `GET /people` | Adds or updates people |
 | admin | `POST /leave`, `GET /leave`, `DELETE /leave/:person_id/:first_day` | Each has a `person_id`, a `first_day` and, if it's known, a `last_day` |
 | admin | `PUT` or `GET /contracts/:id/seats` | Replaces the contract's whole list. A seat may have an `assigned_on` |
@@ -54,14 +64,15 @@ That reports a saving of 825.00. Five pro seats at 10% off cost 1,125.00. Ann ne
 | any account | `GET /reviews` | Lists them, newest first |
 | lead, admin | `GET /reviews/:id/people` | Lists people's seats and suggestions. Add `?team=NAME`, or `?overlapping=true` for those with two tools for one `job` |
 | lead | `POST /reviews/:id/decisions` | Each repeats the `tier` and `suggestion` that the list showed. Its `verdict` is `confirmed`, or `contested` with a `reason` |
-| procurement, admin | `GET /contracts` | Lists contracts with their prices |
+| procurement, admin | `GET /contracts` | Lists contracts, each with today's `price` and any `offer` |
+| procurement, admin | `PUT` or `DELETE /contracts/:id/offer` | Sets, replaces or withdraws the terms that every review renews it on. An offer prices each tier once, and a minimum or discount that it leaves out is gone |
 | procurement, admin | `GET /reviews/:id/savings` | Counts every change that isn't contested, or with `?counting=confirmed` just those that are confirmed |
 
 A batch of `items` is saved whole or not at all, and is safe to send again. A load can be 8 MiB, and any other body 1 MiB. If a list has a `next`, pass that as `?after=` for the rest. `GET /healthz` needs no token.
 
 | A suggestion's `action` | Means |
 |-|-|
-| `keep` | The seat's tier is the cheapest that covers the work |
+| `keep` | The seat's tier is the cheapest that covers the work, on the renewal terms: the offer's if there is one, and else today's |
 | `change_tier` | Another `tier` is. It may cost more, if they used something that theirs lacks |
 | `release_idle` | The seat wasn't used in the window |
 | `release_duplicate` | Their seat in the contract `covered_by` can do this one's work |
@@ -73,14 +84,14 @@ Give a feature the same name in each product that has it, since that's how one t
 ## Limits
 - If a contract has no recorded use by anyone in the window, each seat that's held in it is protected for `no_usage_data`. So to give up a tool that truly nobody used, empty its list of seats.
 - A partial load of use can't be detected. One record in the window ends that protection, and anyone whose use is missing then looks idle. The report's `days_with_usage` may show a gap.
-- Duplicates are chosen at list prices. After discounts and minimums, the tool that's given up may be the one that costs less, and giving it up may cost more than keeping both.
+- Duplicates are chosen at the renewal terms' list prices. After discounts and minimums, the tool that's given up may be the one that costs less, or save too little to pay for the tier that the other needs to take over its work.
 - A tier with 100,000 features can make a report time out. If someone uses them all, their list does too.
 
 ## What's proved, and what's tested
 The proofs run from the rows that the database returns to the record that a route replies with or saves. They hold for any such rows, if the request doesn't panic.
 
 Suggestions (src/work.stet, src/suggestions.stet and src/findings.stet)
-- The tier that a lead is shown has every feature that was used, including those of a tool that it replaces, and no cheaper tier does. `no_covering_tier` is only shown if no tier has them all.
+- The tier that a lead is shown has every feature that was used, including those of a tool that it replaces, and no tier that's cheaper on the renewal terms does. `no_covering_tier` is only shown if no tier has them all.
 - A new starter, or someone on leave today or on any day of the window, is never marked idle. Nor is a seat that was used. An unused seat always is, unless its contract has no recorded use, or its holder is new, has had leave since the window began, or was given it since then.
 - A seat is protected for `no_usage_data` just if the query found no use of its contract in the window. It then neither replaces a duplicate nor is replaced.
 - A duplicate's `covered_by` names a seat for the same job that stays. If a seat that someone used is changed or given up, they're left with one that does all that they used it for, whatever their lead decides.
@@ -94,31 +105,36 @@ Decisions (src/decisions.stet and src/findings.stet)
 - Apart from that, a decision counts just while the seat's tier and suggestion are those that the lead saw.
 - A change that the list shows as contested is never counted, and one that it shows as confirmed always is. One with no answer is counted unless the report is of confirmed changes.
 
-Savings (src/contracts.stet, src/tallies.stet, src/savings.stet and src/rules/)
-- A contract's terms have its own minimums, tiers and discounts, and no other's.
+Savings (src/contracts.stet, src/offers.stet, src/tallies.stet, src/savings.stet and src/rules/)
+- A contract's terms and its offer each have their own minimums, tiers and discounts, and no other's.
+- Its renewal terms are today's if it has no offer. Otherwise they have the offer's prices, minimums and discounts, and today's features and paid seats.
 - Each seat is counted once, and `new_seats` is how many are renewed at that tier.
-- A contract's saving is its old price minus the price of those `new_seats`, to the cent. Both allow for the minimum seats, the best discount that's reached and the minimum spend.
+- A contract's saving is its old price minus the price of exactly its `new_seats` and `spare_seats` on the renewal terms, to the cent. Both allow for the minimum seats, the best discount that's reached and the minimum spend.
+- No order that has at least each tier's `new_seats` costs less on the renewal terms, or costs the same with fewer seats. Spare seats are all in one tier, and no tier that costs something is cheaper.
+- The old price is that of today's terms, whatever the offer. `vendor_increase` is what the same seats cost on the renewal terms, minus that.
 - The number of free seats never changes a price. Unless every tier is free, each seat of the minimum is listed at the price of a tier that costs something.
 - `discount_lost` is what the old rate would take off the new list price, minus what the new rate does.
-- The line with no department is the old price minus that of the seats that are held. Each department that changes a seat gets its share by the rule in NOTES.md, to within a cent, and the lines add up to the saving exactly.
-- Each department's and each month's total is the sum of its own shares and contracts.
+- The line with no department is the old price minus that of the cheapest order for the seats that are held. Each department that changes a seat gets its share by the rule in NOTES.md, to within a cent, and the lines add up to the saving exactly.
+- Each department's and each month's total is the sum of its own shares and contracts, and so is each month's `vendor_increase` and the report's.
 
 Who sees what
 - A list only has the people that the query for its reader returned, and a lead's answers are only saved for those that the query for their team did. That those queries find the right team is only tested.
-- What a lead is shown of a seat is its names, features, suggestion and decision, with no price. Prices do decide which suggestion that is.
+- What a lead is shown of a seat is its names, features, suggestion and decision, with no price and nothing of an offer. The renewal terms' prices do decide which suggestion that is.
 - Procurement's figures depend on nothing about a person but their department, their tiers, and the changes and verdicts for their seats. The proof leaves out the order that people are read in, and `days_with_usage`, which SQL counts.
 
 These are checked as the server runs:
 - The database refuses a decision by anyone but a lead of the person's team, a seat whose person or tier doesn't exist, and a second seat for one person in one contract.
-- The proofs need a contract's tiers to have different names, and a person's seats to be in different contracts, at tiers that exist. The database sees to that, and a request fails if it reads rows that don't fit.
+- The proofs need a contract's tiers to have different names, its offer to price each of them once, and a person's seats to be in different contracts, at tiers that exist. The database and the routes that save them see to that, and a request fails if it reads rows that don't fit.
 
 These are only tested:
 - The SQL, including which use falls in the window and which decisions belong to a review. So are today's date, and reading and writing JSON. test/whole_bank.py checks a generated bank's suggestions, orders and shares against a separate model.
 - That a duplicate is found wherever both contracts have recorded use and a tier that's held can do both tools' work for less at list prices, which tool is kept, which seat a former tool's work falls to, which of the other three reasons a lead is shown for a protected seat, and the order of lines.
+- That of equally cheap tiers, the first by name is suggested and has the spare seats.
+- Which offers are refused, when loading or deleting a contract removes its offer, and that saving an offer leaves today's terms alone.
 - That deleting a contract keeps its use and changes nobody's suggestions.
 - That a name with a space at either end can't be loaded, and that one that's stored already still works.
 - Signing in, revoking a token, which role may use which route, and that valid requests are accepted.
-- That no count, order or refusal gives away another team's people to a lead, a person to procurement or a price to a lead. Scenes compare every route's replies with each secret and without it. A lead can tell from `no_usage_data` whether anyone at all used a tool that their team holds.
+- That no count, order or refusal gives away another team's people to a lead, a person to procurement or a price or an offer's terms to a lead. Scenes compare every route's replies with each secret and without it. A lead can tell from `no_usage_data` whether anyone at all used a tool that their team holds.
 - That a load is all or nothing when something fails, and what happens when requests race.
 
-With 20,000 people, 60,000 seats and 3 million records of use, the savings report took about 3 seconds on four cores.
+With 20,000 people, 60,000 seats and 3 million records of use, the savings report took about 3 seconds on four cores. Offers and spare seats make little difference, even with a discount from 1,000,000 seats.
