@@ -1,8 +1,11 @@
 # Notes
 
+## Open questions
+- Should someone who's on leave today be marked idle if they've had fewer than the review's `leave_days`? The ticket for that option would judge them as if they'd had no leave, but SPEC.md and rule 2 say that people on leave never are, and the ticket doesn't withdraw that. So they're protected until they're back. That keeps the seat of someone whose parental leave began this week, but also, for that day, of someone with one day off.
+
 ## Rules that must always hold
 1. A tier that's suggested for me has every feature that I used in the review window, in that tool or as work that it takes over, and no tier that's cheaper on the renewal terms does.
-2. I'm never marked idle while I'm a new starter or on leave.
+2. I'm never marked idle while I'm a new starter or on leave, whatever the review's `leave_days`.
 3. I only lose a tool as a duplicate if one that I keep does all that I used it for, whatever my lead decides about that one.
 4. My saving is what I pay today minus the price of exactly the order shown, to the cent, with its minimums and any discount lost.
 5. The savings by department and by renewal month add up to those of the contracts, to the cent.
@@ -14,6 +17,8 @@
 11. A release that I contested is never counted in that review until a lead confirms releasing that seat.
 12. No order that has at least each tier's `new_seats` costs less on the renewal terms than the one reported.
 13. No offer changes what I pay today.
+14. In a review that doesn't set `leave_days`, one day of my leave protects an unused seat, anywhere from the start of the window up to today.
+15. How my days of leave are split into records never changes a suggestion for me.
 
 ## Other rules
 Prices
@@ -41,7 +46,8 @@ Departments
 Suggestions
 - Of tiers at the same price, the one that's held wins, and then the first by name.
 - `no_usage_data` comes ahead of any other reason. Such a seat can take over a former tool's work, but neither replaces a duplicate nor is replaced. The contract's paid seats that nobody holds are still saved.
-- One day of leave protects an unused seat, anywhere from the start of the window up to today. So if holidays are loaded as leave, few seats will be idle.
+- A review's `leave_days` is a whole number of at least 1. It's 1 unless it's given, and in reviews from before there was such an option.
+- Leave protects an unused seat if its holder is on leave today, or has had at least `leave_days` calendar days of it from the window's first day up to today, with both included. Separate spells add up, and a day that's in two counts once. Anyone else is judged as if they'd had no leave.
 - A new starter is someone who started after the window began, or in the 90 days up to its end. A review can set another number.
 - A seat that was assigned after the window began is never idle.
 - New starters and people on leave still get suggestions for the seats that they did use.
