@@ -48,13 +48,25 @@ fn Circumstances.is_new_starter(self) -> Bool {
     or time.days_between(@started_on, @window.last_day) < @window.starter_days
 }
 
+fn Circumstances.has_leave(self) -> Bool { @days_of_leave() > 0 }
+
 // Leave since the window ended counts too, since they may not be here to speak for their seat.
-fn Circumstances.has_leave(self) -> Bool {
-  @leave.any(leave => {
-    has_begun = leave.first_day <= @window.last_day or leave.first_day <= @today
-    ended_earlier = leave.last_day is some(last_day) and last_day < @window.first_day
-    has_begun and not ended_earlier
-  })
+fn Circumstances.days_of_leave(self) -> Int {
+  // This server's clock may be behind that of the one that opened the review.
+  latest = max(@today, @window.last_day)
+
+  // The days before `next` are counted already, or are before the window.
+  var days = 0, next: Int = @window.first_day.day_number()
+  for leave in @leave.sorted_by(each => each.first_day) {
+    start = max(next, leave.first_day.day_number())
+    end = min(leave.last_day else latest, latest).day_number() + 1
+    if start < end {
+      days += end - start
+      next = end
+    }
+  }
+
+  days
 }
 
 fn is_new_seat(assigned_on: Date?, window: Window) -> Bool {
