@@ -160,6 +160,11 @@ pub Migrations is db.Schema {
           primary key (contract_id, from_seats))
         """,
     ).block_rollback(),
+    // An older build would ignore it, and give the same review other suggestions and savings.
+    db.step(
+      "add_review_leave_days",
+      "alter table review add column leave_days bigint not null default 1",
+    ).block_rollback(),
   ]
 }
 

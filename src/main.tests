@@ -1228,6 +1228,154 @@ test "an offer's tiers have the features that their contract was last loaded wit
   })
 }
 
+// ## How much leave protects a seat
+
+// Today is 2027-01-08.
+fn with_three_seats(scene: fn()) {
+  with_server(() => {
+    scenarios.move_clock(scenarios.day * -52)
+    scenes.load_three_seats()
+    scene()
+  })
+}
+
+// For each person's first seat, the reason that it's protected, or else its action.
+fn outcomes(review_id: Int = 1) -> List<Text> {
+  listing = json.parse(admin().get("/reviews/{review_id}/people").body)
+  listing.at("items").items().map(holder => {
+    suggestion = holder.at("seats").item(0).at("suggestion")
+    suggestion.at("reason").opt_text() else suggestion.at("action").text()
+  })
+}
+
+fn saving(review_id: Int = 1, counting: Str = "uncontested") -> Text {
+  admin().get("/reviews/{review_id}/savings?counting={counting}").json_at("saving")
+}
+
+fn load_holiday_and_long_leave() {
+  load("/leave", [
+    leave("ann", "2026-11-02", "2026-11-06"),
+    leave("bob", "2026-10-05", "2026-11-30"),
+  ])
+}
+
+test "each review has its own leave_days, which is 1 unless it's given" {
+  with_three_seats(() => {
+    load_holiday_and_long_leave()
+    expect outcomes() == ["release_idle", "on_leave", "keep"] and saving() == "250.00"
+
+    expect admin().post("/reviews", scenes.last_quarter).int_at("window.leave_days") == 1
+    expect outcomes(2) == ["on_leave", "on_leave", "keep"] and saving(2) == "0.00"
+    expect saving(1) == "250.00"
+
+    most = Int.max_value()
+    expect scenes.open_last_quarter("{most}").int_at("window.leave_days") == most
+    expect outcomes(3) == ["release_idle", "release_idle", "keep"]
+
+    listed = admin().get("/reviews")
+    expect [0, 1, 2].map(at => listed.int_at("items.{at}.window.leave_days")) == [most, 1, 20]
+  })
+}
+
+test "leave_days has to be a whole number of at least 1" {
+  with_server(() => {
+    for leave_days in ["0", "-1", "2.5", "null", "true", `"20"`] {
+      expect scenes.open_last_quarter(leave_days).status() == 400
+    }
+
+    expect admin().get("/reviews").int_at("items.size") == 0
+    expect scenes.open_last_quarter("1").status() == 201
+  })
+}
+
+test "exactly leave_days of leave protect a seat, and a day less doesn't" {
+  with_three_seats(() => {
+    load("/leave", [
+      leave("ann", "2026-11-02", "2026-11-21"),
+      leave("bob", "2026-11-02", "2026-11-20"),
+    ])
+    expect outcomes() == ["on_leave", "release_idle", "keep"]
+  })
+}
+
+test "separate spells of leave add up, and a day in two of them counts once" {
+  with_three_seats(() => {
+    load("/leave", [
+      leave("ann", "2026-10-05", "2026-10-14"),
+      leave("ann", "2026-12-07", "2026-12-16"),
+      leave("bob", "2026-11-02", "2026-11-13"),
+      leave("bob", "2026-11-09", "2026-11-20"),
+    ])
+
+    expect outcomes() == ["on_leave", "release_idle", "keep"]
+  })
+}
+
+test "leave before the window doesn't count, and leave since it does" {
+  with_three_seats(() => {
+    load("/leave", [
+      leave("ann", "2026-06-01", "2026-10-19"),
+      leave("bob", "2026-12-17", "2027-01-05"),
+    ])
+    expect outcomes() == ["release_idle", "on_leave", "keep"]
+  })
+}
+
+test "with too little leave, another reason still protects a seat" {
+  with_three_seats(() => {
+    load("/leave", ["ann", "bob"].map(id => leave(id, "2026-11-02", "2026-11-06")))
+    load("/people", [person("ann", "retail", "cards", started_on: "2026-10-15")])
+    seats = [seat("ann", "pro"), seat("bob", "pro", "2026-10-15"), seat("cy", "pro")]
+    expect assign("forge", seats).status() == 204
+    expect outcomes() == ["new_starter", "new_seat", "keep"] and saving() == "0.00"
+  })
+}
+
+test "a confirmed release lapses when more leave is loaded, until that's taken back" {
+  with_three_seats(() => {
+    load_holiday_and_long_leave()
+    (lead, answers) = (add_lead("cards"), [answer("ann", release_idle, "confirmed")])
+    expect decide(lead, answers).status() == 204 and saving(counting: "confirmed") == "250.00"
+
+    load("/leave", [leave("ann", "2026-12-07", "2026-12-21")])
+    expect outcomes() == ["on_leave", "on_leave", "keep"] and verdicts() == []
+    expect saving() == "0.00" and saving(counting: "confirmed") == "0.00"
+    expect decide(lead, answers).status() == 409
+
+    expect admin().delete("/leave/ann/2026-12-07").status() == 204
+    expect verdicts() == ["ann confirmed"]
+    expect saving() == "250.00" and saving(counting: "confirmed") == "250.00"
+  })
+}
+
+test "nobody is idle while they're on leave, however little they've had" {
+  with_three_seats(() => {
+    load("/leave", [leave("ann", "2027-01-08", "2027-01-08"), leave("bob", "2027-01-09", none)])
+    expect outcomes() == ["on_leave", "release_idle", "keep"]
+
+    scenarios.move_clock(scenarios.day)
+    expect outcomes() == ["release_idle", "on_leave", "keep"]
+  })
+}
+
+const review_with_one_day_off: Sql = """
+  insert into contract values ('forge', 'Forge', 'editor', '2027-06-30', 0, 0);
+  insert into tier values ('forge', 'pro', 250, 3, array['edit']);
+  insert into person select id, id, 'retail', 'cards', '2020-01-01'
+    from unnest(array['ann', 'bob', 'cy']) id;
+  insert into seat select 'forge', id, 'pro' from person;
+  insert into usage values ('forge', 'cy', '2026-12-01', 'edit');
+  insert into leave values ('ann', '2026-11-02', '2026-11-02');
+  insert into review (first_day, last_day, starter_days) values ('2026-10-01', '2026-12-31', 90)
+  """
+
+test "one day of leave protects a seat in a review that an earlier build opened" {
+  test_db.run(main, database.Migrations.steps[..14], inserts: [review_with_one_day_off], () => {
+    expect admin().get("/reviews").int_at("items.0.window.leave_days") == 1
+    expect outcomes() == ["on_leave", "release_idle", "keep"] and saving() == "250.00"
+  })
+}
+
 // ## Names
 
 test "a name can't be loaded with an invisible space at either end, but can have one inside" {

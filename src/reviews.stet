@@ -31,7 +31,8 @@ fn open_review(admin: Admin, edit tx: Tx, window: Window) -> Created<Review> {
   }
 
   Created(row.required(tx.execute_one<Review>("""
-    insert into {access.editable_reviews(admin)} (first_day, last_day, starter_days)
-    values ({window.first_day}, {window.last_day}, {window.starter_days}) returning *
+    insert into {access.editable_reviews(admin)} (first_day, last_day, starter_days, leave_days)
+    values ({window.first_day}, {window.last_day}, {window.starter_days}, {window.leave_days})
+    returning *
     """)))
 }

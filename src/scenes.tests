@@ -181,6 +181,26 @@ pub fn load_ten_seats() {
   expect admin().post("/reviews", last_quarter).int_at("id") == 1
 }
 
+const three_seats: Str = `
+  {"product":"Forge","job":"editor","renews_on":"2027-06-30","terms":{
+  "tiers":[{"name":"pro","price":250,"seats":3,"features":["edit"]}]}}
+  `
+
+// `leave_days` is JSON.
+pub fn open_last_quarter(leave_days: Str) -> Reply {
+  admin().post("/reviews", last_quarter.replace("}", `,"leave_days":` + leave_days + "}"))
+}
+
+// Opens review 1, with `leave_days` 20, of a team that holds three seats. Only Cy used theirs.
+pub fn load_three_seats() {
+  ids = ["ann", "bob", "cy"]
+  expect admin().put("/contracts/forge", three_seats).status() == 204
+  load("/people", ids.map(id => person(id, "retail", "cards")))
+  expect assign("forge", ids.map(id => seat(id, "pro"))).status() == 204
+  load_use("forge", "cy", "edit")
+  expect open_last_quarter(leave_days: "20").int_at("id") == 1
+}
+
 pub const to_basic: Str = `{"action":"change_tier","tier":"basic"}`
 pub const release_idle: Str = `{"action":"release_idle"}`
 

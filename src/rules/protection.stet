@@ -4,10 +4,16 @@ import sql { Row }
 import time { Date }
 
 pub type DayCount = Int where it >= 0
+pub type LeaveDays = Int where it >= 1
 
-// Both days are in the window. Someone is a new starter for their first `starter_days` days.
-pub data Window { first_day: Date, last_day: Date, starter_days: DayCount = 90 }
-  where first_day <= last_day
+// Both days are in the window. Someone is a new starter for their first `starter_days` days, and
+// it takes `leave_days` days of leave to protect someone who's back.
+pub data Window {
+  first_day: Date,
+  last_day: Date,
+  starter_days: DayCount = 90,
+  leave_days: LeaveDays = 1,
+} where first_day <= last_day
 
 pub Window is Json
 pub Window is Row
@@ -48,7 +54,15 @@ fn Circumstances.is_new_starter(self) -> Bool {
     or time.days_between(@started_on, @window.last_day) < @window.starter_days
 }
 
-fn Circumstances.has_leave(self) -> Bool { @days_of_leave() > 0 }
+// Nobody is idle while they're on leave, however little of it they've had so far.
+fn Circumstances.has_leave(self) -> Bool {
+  needed = if @is_on_leave_today() { 1 } else { @window.leave_days }
+  @days_of_leave() >= needed
+}
+
+fn Circumstances.is_on_leave_today(self) -> Bool {
+  @leave.any(leave => leave.first_day <= @today <= (leave.last_day else @today))
+}
 
 // Leave since the window ended counts too, since they may not be here to speak for their seat.
 fn Circumstances.days_of_leave(self) -> Int {
@@ -78,7 +92,7 @@ pub spec fn is_new_or_away(person: Circumstances) -> Bool {
   window = person.window
   is_new(person)
     or is_away_on(person, person.today) and window.first_day <= person.today
-    or any day: Date {
+    or window.leave_days == 1 and any day: Date {
       window.first_day <= day <= window.last_day and is_away_on(person, day)
     }
 }
