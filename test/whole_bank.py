@@ -10,15 +10,21 @@ import time
 import urllib.error
 import urllib.request
 from collections import Counter, defaultdict
-from datetime import date, timedelta
+from datetime import datetime, timedelta, timezone
 from decimal import ROUND_HALF_UP, Decimal
 from itertools import permutations
+
+# Whose leave protects them depends on the date in UTC, so don't start just before that changes.
+if (until_midnight := -time.time() % 86_400) < 90:
+    time.sleep(until_midnight + 1)
 
 PEOPLE, ACTIVE_DAYS = map(int, sys.argv[1:] or [3_000, 3])
 ADMIN = "a token that only this script uses"
 FEATURES = ["edit", "search", "debug", "profile", "audit"]
-TODAY = date.today()
+TODAY = datetime.now(timezone.utc).date()
 FIRST_DAY, LAST_DAY = str(TODAY - timedelta(91)), str(TODAY - timedelta(2))
+DAYS_SINCE_FIRST = [str(TODAY - timedelta(days)) for days in range(92)]
+LEAVE_DAYS = 20
 USES_PER_BATCH = 120_000  # Nearly the largest body that's allowed.
 
 rng = random.Random(1)
@@ -42,6 +48,23 @@ def call(method, path, body=None, token=ADMIN):
 
 def days_ago(days):
     return str(TODAY - timedelta(days))
+
+
+def make_spell(id):
+    """It may be before the window, after today or open-ended."""
+    began = rng.randrange(-20, 140)
+    last_day = None if rng.random() < 0.05 else days_ago(began - rng.randrange(25))
+    return {"person_id": id, "first_day": days_ago(began), "last_day": last_day}
+
+
+def leave_protects(spells):
+    away = {
+        day
+        for day in DAYS_SINCE_FIRST
+        for spell in spells
+        if spell["first_day"] <= day <= (spell["last_day"] or day)
+    }
+    return len(away) >= LEAVE_DAYS or str(TODAY) in away
 
 
 def make_contract(number, assignments):
@@ -112,11 +135,11 @@ class Bank:
             }
             if started_on >= FIRST_DAY:
                 self.protected.add(id)
-            if rng.random() < 0.1:
-                last_day = days_ago(rng.randrange(200))
-                leave.append({"person_id": id, "first_day": days_ago(200), "last_day": last_day})
-                if last_day >= FIRST_DAY:
-                    self.protected.add(id)
+            spells = [make_spell(id) for _ in range(rng.randrange(5))]
+            spells = {spell["first_day"]: spell for spell in spells}.values()
+            leave += spells
+            if leave_protects(spells):
+                self.protected.add(id)
 
         call("POST", "/people", {"items": list(self.people.values())})
         call("POST", "/leave", {"items": leave})
@@ -424,7 +447,8 @@ def check_deletion(bank, id):
 
 def review_bank():
     bank = Bank()
-    call("POST", "/reviews", {"first_day": FIRST_DAY, "last_day": LAST_DAY})
+    window = {"first_day": FIRST_DAY, "last_day": LAST_DAY, "leave_days": LEAVE_DAYS}
+    call("POST", "/reviews", window)
     verdicts = answer_lists()
     seats = check_lists(bank)
     assert len({seat["suggestion"]["action"] for seat in seats.values()}) == 6
@@ -516,6 +540,29 @@ def review_many_discounts():
     call("DELETE", "/contracts/steps/offer")
 
 
+def review_many_spells():
+    """Nearly the largest body of them, all one person's, in the longest window. Each is three days,
+    and shares one with the next."""
+    person = {"name": "Old", "department": "away", "team": "away", "started_on": "0001-01-01"}
+    spells = [
+        {"person_id": "old", "first_day": days_ago(ended + 2), "last_day": days_ago(ended)}
+        for ended in range(10, 240_010, 2)
+    ]
+
+    call("POST", "/people", {"items": [{**person, "id": "old"}]})
+    call("POST", "/leave", {"items": spells})
+    call("PUT", "/contracts/tool1/seats", {"items": [{"person_id": "old", "tier": "tier0"}]})
+
+    for leave_days, action in [(240_002, "release_idle"), (240_001, "protected")]:
+        window = {"first_day": "0001-01-01", "last_day": LAST_DAY, "leave_days": leave_days}
+        path = f"/reviews/{call('POST', '/reviews', window)['id']}"
+        [holder] = call("GET", f"{path}/people?team=away")["items"]
+        assert [seat["suggestion"]["action"] for seat in holder["seats"]] == [action]
+
+    [line] = [line for line in call("GET", f"{path}/savings")["contracts"] if line["id"] == "tool1"]
+    assert sum(tier["new_seats"] for tier in line["tiers"]) == 1
+
+
 def wait_until_ready():
     for _ in range(300):
         try:
@@ -532,6 +579,7 @@ try:
     review_wide_catalog()
     review_noisy_usage()
     review_many_discounts()
+    review_many_spells()
 finally:
     server.terminate()
     server.wait()
