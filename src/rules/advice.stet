@@ -66,6 +66,7 @@ pub fn Seat.advice(self, person: Circumstances) -> Advice {
   claim result is not :duplicate(_)
   claim if is_new_or_away(person) { result is not :idle }
 
+  proof protection.new_or_away_is_protected(person, @assigned_on)
   if not @has_usage_data { return :protected(:no_usage_data) }
   if @used.is_empty() {
     return :protected(person.protection(@assigned_on) else return :idle)

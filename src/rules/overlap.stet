@@ -1,6 +1,7 @@
 // Advises on all of one person's seats together, so that one tool can take over another's work.
 //
 // A seat's keeper is the seat that will do its work, which at first is itself.
+import time
 import ../names { Name }
 import ./advice { Advice, Seat, covers, has_all }
 import ./protection { Circumstances, is_new_or_away }
@@ -58,6 +59,24 @@ pub fn advise(seats: [Seat], person: Circumstances) -> List<Advice> {
     if keepers[at] != at { return Advice.duplicate(keepers[at]) }
     with_work(seats, keepers, at).advice(person)
   })
+}
+
+// How my days of leave are split into records never changes the advice on any seat of mine.
+pub proof fn split_is_ignored(seats: [Seat], person: Circumstances, leave: List<protection.Leave>) {
+  spec resplit = Circumstances { ..person, leave }
+
+  require protection.has_same_days_off(resplit, person)
+
+  claim advise(seats, resplit) == advise(seats, person)
+
+  prove every assigned_on: time.Date? {
+    resplit.protection(assigned_on) == person.protection(assigned_on)
+  } by {
+    protection.only_days_matter(person, leave, assigned_on)
+  }
+
+  prove every seat: Seat { seat.advice(resplit) == seat.advice(person) }
+  prove every at in 0..seats.size { advise(seats, resplit)[at] == advise(seats, person)[at] }
 }
 
 pub spec fn does_all_work(tier: Tier, seats: [Seat], advice: [Advice], keeper: Int) -> Bool {
