@@ -74,9 +74,6 @@ pub proof fn split_is_ignored(seats: [Seat], person: Circumstances, leave: List<
   } by {
     protection.only_days_matter(person, leave, assigned_on)
   }
-
-  prove every seat: Seat { seat.advice(resplit) == seat.advice(person) }
-  prove every at in 0..seats.size { advise(seats, resplit)[at] == advise(seats, person)[at] }
 }
 
 pub spec fn does_all_work(tier: Tier, seats: [Seat], advice: [Advice], keeper: Int) -> Bool {

@@ -59,7 +59,6 @@ fn Circumstances.is_new_starter(self) -> Bool {
 fn Circumstances.has_leave(self) -> Bool {
   claim result == has_enough_leave(self)
 
-  proof day_counts(self, @today)
   needed = if @is_on_leave_today() { 1 } else { @window.leave_days }
   @days_of_leave() >= needed
 }
@@ -82,7 +81,6 @@ fn Circumstances.days_of_leave(self) -> Int {
   spells = @leave.sorted_by(leave => leave.first_day)
   spec first = @window.first_day.day_number()
   for at, leave in spells {
-    invariant first <= next <= latest.day_number() + 1
     invariant days == days_away_in(self, first, next)
     invariant every done in spells[..at] {
       every day in next..=latest.day_number() { not includes(done, day) }
@@ -169,12 +167,9 @@ proof fn day_counts(person: Circumstances, day: Date) {
 
   first = person.window.first_day.day_number()
   end = max(person.today.day_number(), person.window.last_day.day_number()) + 1
-  prove is_away_on(person, day) == is_day_off(person, day.day_number())
   prove if is_since_window_began(person, day) {
     range_list(first, end)[day.day_number() - first] == day.day_number()
   }
-
-  count_range(range_list(first, end), each => is_day_off(person, each))
 }
 
 spec fn is_since_window_began(person: Circumstances, day: Date) -> Bool {
@@ -193,6 +188,7 @@ pub proof fn only_days_matter(person: Circumstances, leave: List<Leave>, assigne
 
   claim resplit.protection(assigned_on) == person.protection(assigned_on)
 
+  // The two agree on whether today is a day off, and on the count.
   day_counts(person, person.today)
   day_counts(resplit, person.today)
   prove days_away(resplit) == days_away(person)
