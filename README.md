@@ -5,7 +5,7 @@ An HTTP service on Postgres that compares paid developer tool seats with the fea
 Administrators load the data and open a review. Team leads confirm or contest the changes that are suggested for their own people. Procurement enters vendors' offers, and sees each contract's cheapest order and the savings by contract, department and renewal month.
 
 ## Running it
-`stet build` writes the server to tmp/main. It needs Postgres 14 or later, named by `DATABASE_URL`, and creates its own tables. Stop any older build before you start this one, since one that doesn't know of offers can't work with these tables, and won't start on them.
+`stet build` writes the server to tmp/main. It needs Postgres 14 or later, named by `DATABASE_URL`, and creates its own tables. Stop any older build before you start this one, since one that doesn't know of offers or `leave_days` would ignore them. It won't start on these tables.
 
 ```sh
 export ADMIN_TOKEN=$(openssl rand -hex 16)
@@ -50,6 +50,17 @@ api GET /reviews/1/savings
 
 The old price is still 1,125.00. The same five seats would now cost 1,225.00, so `vendor_increase` is 100.00. The minimum of three would cost 360.00, but four at 30% off cost 336.00. So basic has `new_seats` 1 and `spare_seats` 3, which are for nobody, and the saving is 789.00.
 
+## How much leave protects a seat
+By default, one day of leave protects a seat that went unused for the whole window. If holidays are loaded as leave, most unused seats then stay. To ask for more, open a review with `leave_days`, a whole number of at least 1:
+
+```sh
+api POST /reviews '{"first_day": "2026-10-01", "last_day": "2026-12-31", "leave_days": 20}'
+```
+
+A person's calendar days of leave are counted from the window's first day up to today, with both included. Separate spells add up, and a day that's in two counts once. With fewer than `leave_days`, their unused seats are judged as if they'd had no leave, so they may still be protected as a new starter or for a new seat. Leave that's loaded late or taken back changes the count, and with it the lists, decisions and report.
+
+Someone who's on leave today is never marked idle, however few days they've had. Their count decides once they're back, so a review's saving can change from day to day.
+
 ## The API
 | Who | Request | What it does |
 |-|-|-|
@@ -60,8 +71,8 @@ The old price is still 1,125.00. The same five seats would now cost 1,225.00, so
 | admin | `POST /leave`, `GET /leave`, `DELETE /leave/:person_id/:first_day` | Each has a `person_id`, a `first_day` and, if it's known, a `last_day` |
 | admin | `PUT` or `GET /contracts/:id/seats` | Replaces the contract's whole list. A seat may have an `assigned_on` |
 | admin | `POST /contracts/:id/usage`, `DELETE /contracts/:id/usage/:day` | Adds daily feature use, or takes a day back |
-| admin | `POST /reviews` | Opens a review of a window. `starter_days` is 90 unless it's given |
-| any account | `GET /reviews` | Lists them, newest first |
+| admin | `POST /reviews` | Opens a review of a window. `starter_days` is 90 and `leave_days` is 1, unless they're given |
+| any account | `GET /reviews` | Lists them, newest first. Each one's `window` has those two numbers |
 | lead, admin | `GET /reviews/:id/people` | Lists people's seats and suggestions. Add `?team=NAME`, or `?overlapping=true` for those with two tools for one `job` |
 | lead | `POST /reviews/:id/decisions` | Each repeats the `tier` and `suggestion` that the list showed. Its `verdict` is `confirmed`, or `contested` with a `reason` |
 | procurement, admin | `GET /contracts` | Lists contracts, each with today's `price` and any `offer` |
@@ -92,7 +103,9 @@ The proofs run from the rows that the database returns to the record that a rout
 
 Suggestions (src/work.stet, src/suggestions.stet and src/findings.stet)
 - The tier that a lead is shown has every feature that was used, including those of a tool that it replaces, and no tier that's cheaper on the renewal terms does. `no_covering_tier` is only shown if no tier has them all.
-- A new starter, or someone on leave today or on any day of the window, is never marked idle. Nor is a seat that was used. An unused seat always is, unless its contract has no recorded use, or its holder is new, has had leave since the window began, or was given it since then.
+- A new starter is never marked idle, and nor is someone who's on leave today or has had `leave_days` days of it since the window began. Nor is a seat that was used. Anyone else's unused seat always is, unless its contract has no recorded use, or they were given it since the window began.
+- Each calendar day of leave from the window's first day up to today counts once. With `leave_days` 1, any such day protects a seat.
+- How someone's days of leave are split into records never changes the advice on their seats.
 - A seat is protected for `no_usage_data` just if the query found no use of its contract in the window. It then neither replaces a duplicate nor is replaced.
 - A duplicate's `covered_by` names a seat for the same job that stays. If a seat that someone used is changed or given up, they're left with one that does all that they used it for, whatever their lead decides.
 - If someone used a feature in a tool that they no longer hold, and a seat of theirs for that job has it, it counts as used on such a seat. Nothing else counts but a seat's own use.
@@ -129,6 +142,7 @@ These are checked as the server runs:
 These are only tested:
 - The SQL, including which use falls in the window and which decisions belong to a review. So are today's date, and reading and writing JSON. test/whole_bank.py checks a generated bank's suggestions, orders and shares against a separate model.
 - That a duplicate is found wherever both contracts have recorded use and a tier that's held can do both tools' work for less at list prices, which tool is kept, which seat a former tool's work falls to, which of the other three reasons a lead is shown for a protected seat, and the order of lines.
+- Which values of `leave_days` are refused, that each review keeps its own, and that it's 1 if it isn't given or an earlier build opened the review.
 - That of equally cheap tiers, the first by name is suggested and has the spare seats.
 - Which offers are refused, when loading or deleting a contract removes its offer, and that saving an offer leaves today's terms alone.
 - That deleting a contract keeps its use and changes nobody's suggestions.
