@@ -99,28 +99,29 @@ Give a feature the same name in each product that has it, since that's how one t
 - A tier with 100,000 features can make a report time out. If someone uses them all, their list does too.
 
 ## What's proved, and what's tested
-The proofs run from the rows that the database returns to the record that a route replies with or saves. They hold for any such rows, if the request doesn't panic.
+The proofs cover the lists of suggestions, leads' decisions and the savings report. They start from the data that's been read from the database, and hold for any such data. Loading it and reading it back are only tested, and nothing proves that a request finishes in time or without an error.
 
 Suggestions (src/work.stet, src/suggestions.stet and src/findings.stet)
-- The tier that a lead is shown has every feature that was used, including those of a tool that it replaces, and no tier that's cheaper on the renewal terms does. `no_covering_tier` is only shown if no tier has them all.
-- A new starter is never marked idle, and nor is someone who's on leave today or has had `leave_days` days of it since the window began. Nor is a seat that was used. Anyone else's unused seat always is, unless its contract has no recorded use, or they were given it since the window began.
+- A suggested tier has every feature in the seat's `features_used`, and in those of any duplicate that it replaces. No tier that's cheaper on the renewal terms does. `no_covering_tier` is only shown if no tier has them all.
+- A new starter is never marked idle, and nor is someone who's on leave today or has had `leave_days` days of it since the window began. Nor is a seat that was used.
+- Anyone else's unused seat is marked idle, unless its contract has no recorded use, or they were given it after the window began. That such a new seat is always protected is only tested.
 - Each calendar day of leave from the window's first day up to today counts once. With `leave_days` 1, any such day protects a seat.
-- How someone's days of leave are split into records never changes the advice on their seats.
-- A seat is protected for `no_usage_data` just if the query found no use of its contract in the window. It then neither replaces a duplicate nor is replaced.
+- How someone's stored days of leave are split into records never changes the advice on their seats. But only one record is stored for each person and `first_day`, so loading another replaces it, even if the new one is shorter.
+- A seat is protected for `no_usage_data` if, and only if, no use of its contract was found in the window. It then neither replaces a duplicate nor is replaced.
 - A duplicate's `covered_by` names a seat for the same job that stays. If a seat that someone used is changed or given up, they're left with one that does all that they used it for, whatever their lead decides.
-- If someone used a feature in a tool that they no longer hold, and a seat of theirs for that job has it, it counts as used on such a seat. Nothing else counts but a seat's own use.
+- A seat's `features_used` has its own use, and work taken over from tools that the person no longer holds. A former tool's feature is taken over if a tier that they hold now for that job has it. Otherwise it's left out, so a suggested tier may lack it.
 - `overlaps_with` has just the person's other tools for the same job.
 - Each person is judged by their own seats, use, leave and decisions.
 
 Decisions (src/decisions.stet and src/findings.stet)
 - An answer is only saved if it repeats a change that the list has now, and it's saved as it was given, in the lead's name.
-- Once releasing a seat is contested, no release of it is counted until a lead confirms one, and each shows the latest contest. That a review's answers are read in the order that they were given is only tested.
-- Apart from that, a decision counts just while the seat's tier and suggestion are those that the lead saw.
+- Once a lead contests releasing a seat, that review counts no release of it until a lead confirms one. Until then, any suggestion to release it shows the latest contest. That a review's answers are read in the order that they were given is only tested.
+- Any other decision, including a contested change of tier, counts just while the seat's tier and suggestion are those that the lead saw.
 - A change that the list shows as contested is never counted, and one that it shows as confirmed always is. One with no answer is counted unless the report is of confirmed changes.
 
 Savings (src/contracts.stet, src/offers.stet, src/tallies.stet, src/savings.stet and src/rules/)
-- A contract's terms and its offer each have their own minimums, tiers and discounts, and no other's.
-- Its renewal terms are today's if it has no offer. Otherwise they have the offer's prices, minimums and discounts, and today's features and paid seats.
+- A contract's terms and its offer never get another contract's minimums, tiers or discounts, and keep all of their own that were found.
+- A contract's renewal terms are today's if it has no offer. Otherwise they have the offer's prices, minimums and discounts, and today's features and paid seats.
 - Each seat is counted once, and `new_seats` is how many are renewed at that tier.
 - A contract's saving is its old price minus the price of exactly its `new_seats` and `spare_seats` on the renewal terms, to the cent. Both allow for the minimum seats, the best discount that's reached and the minimum spend.
 - No order that has at least each tier's `new_seats` costs less on the renewal terms, or costs the same with fewer seats. Spare seats are all in one tier, and no tier that costs something is cheaper.
@@ -131,24 +132,24 @@ Savings (src/contracts.stet, src/offers.stet, src/tallies.stet, src/savings.stet
 - Each department's and each month's total is the sum of its own shares and contracts, and so is each month's `vendor_increase` and the report's.
 
 Who sees what
-- A list only has the people that the query for its reader returned, and a lead's answers are only saved for those that the query for their team did. That those queries find the right team is only tested.
+- A lead only sees, and decides for, the people who were found in their team. Finding them is only tested.
 - What a lead is shown of a seat is its names, features, suggestion and decision, with no price and nothing of an offer. The renewal terms' prices do decide which suggestion that is.
-- Procurement's figures depend on nothing about a person but their department, their tiers, and the changes and verdicts for their seats. The proof leaves out the order that people are read in, and `days_with_usage`, which SQL counts.
+- Procurement's figures depend on nothing about a person but their department, their tiers, and the changes and verdicts for their seats. So a department with one holder of a tool does show what becomes of that seat. The proof leaves out the order that people are read in, and `days_with_usage`, which SQL counts.
 
 These are checked as the server runs:
 - The database refuses a decision by anyone but a lead of the person's team, a seat whose person or tier doesn't exist, and a second seat for one person in one contract.
 - The proofs need a contract's tiers to have different names, its offer to price each of them once, and a person's seats to be in different contracts, at tiers that exist. The database and the routes that save them see to that, and a request fails if it reads rows that don't fit.
 
 These are only tested:
-- The SQL, including which use falls in the window and which decisions belong to a review. So are today's date, and reading and writing JSON. test/whole_bank.py checks a generated bank's suggestions, orders and shares against a separate model.
-- That a duplicate is found wherever both contracts have recorded use and a tier that's held can do both tools' work for less at list prices, which tool is kept, which seat a former tool's work falls to, which of the other three reasons a lead is shown for a protected seat, and the order of lines.
+- Loading data and reading it back, including which use falls in the window, which decisions belong to a review, and that every contract, tier and discount is found. So are `GET /contracts`, today's date, and reading and writing JSON. test/whole_bank.py checks a generated bank's suggestions, orders and shares against a separate model.
+- That a duplicate is found wherever both contracts have recorded use and a tier that's held can do both tools' work for less at list prices, which tool is kept, which seat a former tool's work falls to, whether a protected seat shows `new_starter`, `on_leave` or `new_seat`, and the order of lines.
 - Which values of `leave_days` are refused, that each review keeps its own, and that it's 1 if it isn't given or an earlier build opened the review.
 - That of equally cheap tiers, the first by name is suggested and has the spare seats.
 - Which offers are refused, when loading or deleting a contract removes its offer, and that saving an offer leaves today's terms alone.
 - That deleting a contract keeps its use and changes nobody's suggestions.
 - That a name with a space at either end can't be loaded, and that one that's stored already still works.
 - Signing in, revoking a token, which role may use which route, and that valid requests are accepted.
-- That no count, order or refusal gives away another team's people to a lead, a person to procurement or a price or an offer's terms to a lead. Scenes compare every route's replies with each secret and without it. A lead can tell from `no_usage_data` whether anyone at all used a tool that their team holds.
+- That no count, order or refusal gives away another team's people to a lead, a person to procurement or a price or an offer's terms to a lead. Tests compare every route's replies with each secret and without it. A lead can tell from `no_usage_data` whether anyone at all used a tool that their team holds.
 - That a load is all or nothing when something fails, and what happens when requests race.
 
 With 20,000 people, 60,000 seats and 3 million records of use, the savings report took about 3 seconds on four cores. Offers and spare seats make little difference, even with a discount from 1,000,000 seats.
