@@ -12,7 +12,8 @@ import ./rules/renewal { Share }
 import ./rules/verdicts { Verdict }
 import ./scenes {
   add_admin, add_buyer, add_lead, admin, answer, assign, decide, forge, leave, load, load_use,
-  offer, person, probe, quill, release_idle, seat, send, ten_seats, to_basic, used,
+  offer, person, probe, quill, release_idle, seat, send, ten_seats, three_tiers, to_basic, trio,
+  used,
 }
 
 with scenarios
@@ -1373,6 +1374,47 @@ test "one day of leave protects a seat in a review that an earlier build opened"
   test_db.run(main, database.Migrations.steps[..14], inserts: [review_with_one_day_off], () => {
     expect admin().get("/reviews").int_at("items.0.window.leave_days") == 1
     expect outcomes() == ["on_leave", "release_idle", "keep"] and saving() == "250.00"
+  })
+}
+
+// ## Contracts with no list of seats
+
+fn with_three_tiers(scene: fn()) {
+  with_server(() => {
+    scenes.load_three_tiers()
+    scene()
+  })
+}
+
+test "a contract saves no seat until its list is loaded, and again once it's been deleted" {
+  with_three_tiers(() => {
+    scenes.load_debugging(trio)
+    expect order() == "basic 0+0, plus 0+0, pro 3+0: 750.00"
+    expect saving() == "0.00" and saving(counting: "confirmed") == "0.00"
+    expect forge_line("has_seat_list") == "false"
+
+    scenes.give_pro(["ann", "bob"])
+    expect forge_line("has_seat_list") == "true" and saving() == "250.00"
+
+    scenes.give_pro([])
+    load_forge(three_tiers)
+    expect forge_line("has_seat_list") == "true" and saving() == "750.00"
+
+    expect admin().delete("/contracts/forge").status() == 204
+    load_forge(three_tiers)
+    expect forge_line("has_seat_list") == "false" and saving() == "0.00"
+  })
+}
+
+test "with no list, an offer and spare seats apply to the seats that are paid for" {
+  with_three_tiers(() => {
+    set_offer(`
+      {"tiers":[{"name":"basic","price":100},{"name":"plus","price":120},{"name":"pro","price":300}],
+      "discounts":[{"from_seats":4,"percent":30}]}
+      `)
+
+    expect order() == "basic 0+1, plus 0+0, pro 3+0: 700.00"
+    expect forge_line("vendor_increase") == "150.00" and saved() == "50.00: none 50.00"
   })
 }
 

@@ -201,6 +201,32 @@ pub fn load_three_seats() {
   expect open_last_quarter(leave_days: "20").int_at("id") == 1
 }
 
+// It costs 750.00.
+pub const three_tiers: Str = `
+  {"product":"Forge","job":"editor","renews_on":"2027-06-30","terms":{
+  "tiers":[
+    {"name":"basic","price":100,"seats":0,"features":["edit"]},
+    {"name":"plus","price":120,"seats":0,"features":["edit"]},
+    {"name":"pro","price":250,"seats":3,"features":["edit","debug"]}]}}
+  `
+
+pub const trio: List<Text> = ["ann", "bob", "cy"]
+
+// Opens review 1 of a team of three. Neither Forge's seats nor its use are loaded.
+pub fn load_three_tiers() {
+  expect admin().put("/contracts/forge", three_tiers).status() == 204
+  load("/people", trio.map(id => person(id, "retail", "cards")))
+  expect admin().post("/reviews", last_quarter).int_at("id") == 1
+}
+
+pub fn give_pro(ids: [Text]) {
+  expect assign("forge", ids.map(id => seat(id, "pro"))).status() == 204
+}
+
+pub fn load_debugging(ids: [Text]) {
+  load("/contracts/forge/usage", ids.map(id => used(id, "debug", "2026-12-01")))
+}
+
 pub const to_basic: Str = `{"action":"change_tier","tier":"basic"}`
 pub const release_idle: Str = `{"action":"release_idle"}`
 
