@@ -9,7 +9,7 @@ import server/test_db
 import server/two_worlds
 import ./findings { Holder }
 import ./rules/renewal { Share }
-import ./rules/verdicts { Verdict }
+import ./rules/verdicts { Counting, Verdict }
 import ./scenes {
   add_admin, add_buyer, add_lead, admin, answer, assign, decide, forge, leave, load, load_use,
   offer, person, probe, quill, release_idle, seat, send, ten_seats, three_tiers, to_basic, trio,
@@ -1416,6 +1416,71 @@ test "with no list, an offer and spare seats apply to the seats that are paid fo
     expect order() == "basic 0+1, plus 0+0, pro 3+0: 700.00"
     expect forge_line("vendor_increase") == "150.00" and saved() == "50.00: none 50.00"
   })
+}
+
+type Event =
+  | load_terms
+  | delete_and_load
+  | list_nobody
+  | list_ann
+  | refused_list
+  | list_elsewhere
+  | use
+  | new_offer
+
+test "whatever else is loaded, the seats that are paid for are ordered until there's a list" (
+  seed: u64,
+) {
+  set_time_limit(5m)
+  with_three_tiers(() => {
+    expect admin().put("/contracts/anvil", scenes.anvil).status() == 204
+
+    // Ann always needs pro. `holders` is none while Forge has no list.
+    load_use("forge", "ann", "debug")
+    var holders: Int? = none, paid = (0, 3), rng = random.new(seed)
+    for _ in 0..16 {
+      match Event.all[rng.below(Event.all.size)] {
+        :load_terms => {
+          paid = (rng.below(3), rng.below(5))
+          load_forge(paying_for(paid))
+        }
+        :delete_and_load => {
+          status = admin().delete("/contracts/forge").status()
+          expect status == if holders == 1 { 409 } else { 204 }
+          if status == 204 { holders = none }
+          load_forge(paying_for(paid))
+        }
+        :list_nobody => {
+          scenes.give_pro([])
+          holders = 0
+        }
+        :list_ann => {
+          scenes.give_pro(["ann"])
+          holders = 1
+        }
+        :refused_list => expect assign("forge", [seat("ann", "gold")]).status() == 400
+        :list_elsewhere => expect assign("anvil", []).status() == 204
+        :use => load_use("forge", "bob", "edit")
+        :new_offer => set_offer(offer_at([
+          ("basic", rng.below(300)),
+          ("plus", rng.below(300)),
+          ("pro", rng.below(300)),
+        ]))
+      }
+
+      report = admin().get("/reviews/1/savings?counting={Counting.all[rng.below(2)].name}")
+      ordered = [0, 1, 2].map(at => report.int_at("contracts.1.tiers.{at}.new_seats"))
+      expect ordered
+        == if holders is some(count) { [0, 0, count] } else { [paid.0, paid.0, paid.1] }
+    }
+  })
+}
+
+// Forge, with so many seats in each of its lower tiers and in pro.
+fn paying_for(seats: (Int, Int)) -> Text {
+  three_tiers
+    .replace(`"seats":3`, "\"seats\": {seats.1}")
+    .replace(`"seats":0`, "\"seats\": {seats.0}")
 }
 
 // ## Names
