@@ -19,12 +19,13 @@
 13. No offer changes what I pay today.
 14. In a review that doesn't set `leave_days`, one day of my leave protects an unused seat, anywhere from the start of the window up to today.
 15. How my days of leave are split into records never changes a suggestion for me.
+16. No seat that I pay for is dropped from the order before its contract's list of seats has been loaded.
 
 ## Other rules
 Prices
 - All amounts are in one currency.
 - A contract's renewal terms are its offer's if it has one, and else today's. In every review, they decide which tier is cheapest, which duplicate goes, which tiers are free, the new price and what a department frees.
-- The old price is worked out from the seats that are paid for, on today's terms. The new one drops those that nobody holds, and adds any that are held but weren't paid for.
+- The old price is worked out from the seats that are paid for, on today's terms. Once the contract has a list of seats, the new one drops those that nobody holds, and adds any that are held but weren't paid for.
 - Seats in a tier priced 0.00 count toward neither the minimum nor a discount, though that tier is suggested like any other. A price's `seats` counts all seats, and `billed_seats` is the larger of the minimum and the seats in tiers that cost something.
 - Seats short of the minimum are billed at the cheapest tier that costs something, or at 0.00 if there's none, and count toward a discount.
 - A discount goes by the contract's billed seats and applies to all of them. It's rounded once, to the nearest cent, and half a cent goes up. The minimum spend applies after it.
@@ -39,13 +40,13 @@ Offers
 - Deleting a contract, or loading it with another `renews_on`, removes its offer. A load with the same date keeps it, and is refused for `has_offer` if it would add or remove a tier, even one that someone holds.
 
 Departments
-- The line whose department is null is the old price minus that of the cheapest order for the seats that are held, on the renewal terms and with its own spare seats. It's taken first, and needs no confirmation.
+- The line whose department is null is the old price minus that of the cheapest order for the seats that are held, on the renewal terms and with its own spare seats. It's taken first, and needs no confirmation. With no list of seats, it's the whole saving.
 - Each department gets what its changes free at list prices. What discounts, minimums and spare seats add or take away is shared in proportion to the sizes of those amounts.
 - A small department isn't hidden. If it has one holder of a tool, its share shows procurement what becomes of that seat.
 
 Suggestions
 - Of tiers at the same price, the one that's held wins, and then the first by name.
-- `no_usage_data` comes ahead of any other reason. Such a seat can take over a former tool's work, but neither replaces a duplicate nor is replaced. The contract's paid seats that nobody holds are still saved.
+- `no_usage_data` comes ahead of any other reason. Such a seat can take over a former tool's work, but neither replaces a duplicate nor is replaced. The paid seats that aren't on the contract's list are still saved.
 - A review's `leave_days` is a whole number of at least 1. It's 1 unless it's given, and in reviews from before there was such an option.
 - Leave protects an unused seat if its holder is on leave today, or has had at least `leave_days` calendar days of it from the window's first day up to today, with both included. Separate spells add up, and a day that's in two counts once. Anyone else is judged as if they'd had no leave.
 - A new starter is someone who started after the window began, or in the 90 days up to its end. A review can set another number.

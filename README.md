@@ -50,6 +50,11 @@ api GET /reviews/1/savings
 
 The old price is still 1,125.00. The same five seats would now cost 1,225.00, so `vendor_increase` is 100.00. The minimum of three would cost 360.00, but four at 30% off cost 336.00. So basic has `new_seats` 1 and `spare_seats` 3, which are for nobody, and the saving is 789.00.
 
+## Contracts with no list of seats
+Until a list of seats has been loaded for a contract, each tier's `new_seats` is its `old_seats`. Offers, minimums and spare seats apply to that order as usual, and any saving is on the line with no department. Each contract's line in the report shows `has_seat_list`.
+
+An empty list counts as a list, and gives up every seat. Loading the contract again leaves its list as it was, unless it was deleted in between, when it starts with none. A contract that an earlier build stored has a list only if someone holds it.
+
 ## How much leave protects a seat
 By default, one day of leave protects a seat that went unused for the whole window. If holidays are loaded as leave, most unused seats then stay. To ask for more, open a review with `leave_days`, a whole number of at least 1:
 
@@ -94,6 +99,7 @@ Give a feature the same name in each product that has it, since that's how one t
 
 ## Limits
 - If a contract has no recorded use by anyone in the window, each seat that's held in it is protected for `no_usage_data`. So to give up a tool that truly nobody used, empty its list of seats.
+- A partial list of seats can't be detected. Each list replaces the last, and a paid seat that isn't on it counts as saved.
 - A partial load of use can't be detected. One record in the window ends that protection, and anyone whose use is missing then looks idle. The report's `days_with_usage` may show a gap.
 - Duplicates are chosen at the renewal terms' list prices. After discounts and minimums, the tool that's given up may be the one that costs less, or save too little to pay for the tier that the other needs to take over its work.
 - A tier with 100,000 features can make a report time out. If someone uses them all, their list does too.

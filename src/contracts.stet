@@ -18,16 +18,21 @@ pub fn add_routes(edit router: access.Router) {
 }
 
 // Contracts that have the same `job`, such as "editor", overlap. `terms` are today's, and only give
-// the old price. A review goes by `renewal_terms`, whose tiers may be in another order.
+// the old price. A review goes by `renewal_terms`, whose tiers may be in another order. Until it
+// `has_seat_list`, nothing is known of who holds it.
 pub data Contract {
   id: Text,
   product: Text,
   job: Text,
   renews_on: Date,
+  has_seat_list: Bool,
   terms: Terms,
   offer: Offer?,
   renewal_terms: Terms,
-} where has_distinct_names(renewal_terms.tiers) and has_same_names(terms.tiers, renewal_terms.tiers)
+}
+  where has_distinct_names(renewal_terms.tiers)
+    and has_same_names(terms.tiers, renewal_terms.tiers)
+    and has_same_seats(terms.tiers, renewal_terms.tiers)
 
 // A primary key sees to this. The proofs need it, since a suggestion gives its tier by name.
 fn has_distinct_names(tiers: [Tier]) -> Bool {
@@ -39,6 +44,11 @@ fn has_distinct_names(tiers: [Tier]) -> Bool {
 // An offer prices each tier, and its contract can't gain or lose one while it stands.
 fn has_same_names(tiers: [Tier], others: [Tier]) -> Bool {
   tiers.size == others.size and others.all(other => tiers.any(tier => tier.name == other.name))
+}
+
+// An offer doesn't change the seats that are paid for.
+fn has_same_seats(tiers: [Tier], others: [Tier]) -> Bool {
+  tiers.all(tier => others.all(other => tier.name != other.name or tier.seats == other.seats))
 }
 
 // `name` is that of a tier that a seat holds, or that the rules chose for one.
@@ -54,6 +64,7 @@ data ContractRow is Row {
   product: Text,
   job: Text,
   renews_on: Date,
+  has_seat_list: Bool,
   minimum_seats: SeatCount,
   minimum_spend: Spend,
 }
@@ -78,7 +89,7 @@ fn ContractRow.with_terms(
 ) -> Contract {
   // A contract is priced by its own minimums, tiers and discounts, and by no other's.
   claim result.id == @id and result.job == @job and result.renews_on == @renews_on
-  claim result.offer == offered.offer_for(@id)
+  claim result.has_seat_list == @has_seat_list and result.offer == offered.offer_for(@id)
   claim result.terms.minimum_seats == @minimum_seats
   claim result.terms.minimum_spend == @minimum_spend
   claim every tier: Tier {
@@ -109,6 +120,7 @@ fn ContractRow.with_terms(
     product: @product,
     job: @job,
     renews_on: @renews_on,
+    has_seat_list: @has_seat_list,
     terms,
     offer,
     renewal_terms,
@@ -204,7 +216,7 @@ fn check_held_tiers(admin: Admin, edit tx: Tx, id: Code, remaining: [Name]) {
 fn delete_contract(admin: Admin, edit tx: Tx, id: Code) {
   check_held_tiers(admin, edit tx, id, [])
   tx.must_change("""
-    update {access.editable_contracts(admin)} set is_deleted = true
+    update {access.editable_contracts(admin)} set is_deleted = true, has_seat_list = false
     where id = {id} and not is_deleted
     """)
 

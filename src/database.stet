@@ -165,6 +165,14 @@ pub Migrations is db.Schema {
       "add_review_leave_days",
       "alter table review add column leave_days bigint not null default 1",
     ).block_rollback(),
+    // An older build would load seats without setting it. Nothing recorded an empty list before.
+    db.step(
+      "add_contract_has_seat_list",
+      """
+        alter table contract add column has_seat_list boolean not null default false;
+        update contract set has_seat_list = true where id in (select contract_id from seat)
+        """,
+    ).block_rollback(),
   ]
 }
 

@@ -1418,6 +1418,44 @@ test "with no list, an offer and spare seats apply to the seats that are paid fo
   })
 }
 
+const held_and_unheld: Sql = """
+  insert into contract values
+    ('forge', 'Forge', 'editor', '2027-06-30', 0, 0), ('anvil', 'Anvil', 'wiki', '2027-06-30', 0, 0);
+  insert into tier values
+    ('forge', 'basic', 100, 0, array['edit']), ('forge', 'plus', 120, 0, array['edit']),
+    ('forge', 'pro', 250, 3, array['edit', 'debug']), ('anvil', 'standard', 80, 2, array['edit']);
+  insert into person select id, id, 'retail', 'cards', '2020-01-01'
+    from unnest(array['ann', 'bob']) id;
+  insert into seat select 'forge', id, 'pro' from person;
+  insert into usage select 'forge', id, '2026-12-01', 'debug' from person;
+  insert into review (first_day, last_day, starter_days) values ('2026-10-01', '2026-12-31', 90)
+  """
+
+test "a contract that an earlier build stored has a list only if someone holds it" {
+  test_db.run(main, database.Migrations.steps[..15], inserts: [held_and_unheld], () => {
+    expect forge_line("has_seat_list") == "true" and forge_line("saving") == "250.00"
+    report = admin().get("/reviews/1/savings")
+    expect report.json_at("contracts.0.has_seat_list") == "false"
+    expect report.json_at("contracts.0.saving") == "0.00"
+
+    expect assign("anvil", []).status() == 204
+    expect admin().get("/reviews/1/savings").json_at("contracts.0.saving") == "160.00"
+  })
+}
+
+test "when an empty list is loaded as its contract is deleted, the list doesn't come back" {
+  with_three_tiers(() => {
+    statuses = simulate(only: [], () => tasks.map_index(2, at => match at {
+      0 => admin().delete("/contracts/forge").status()
+      else => assign("forge", []).status()
+    }))
+
+    expect statuses == [204, 204] or statuses == [204, 404]
+    load_forge(three_tiers)
+    expect forge_line("has_seat_list") == "false" and saving() == "0.00"
+  })
+}
+
 type Event =
   | load_terms
   | delete_and_load
@@ -1472,6 +1510,7 @@ test "whatever else is loaded, the seats that are paid for are ordered until the
       ordered = [0, 1, 2].map(at => report.int_at("contracts.1.tiers.{at}.new_seats"))
       expect ordered
         == if holders is some(count) { [0, 0, count] } else { [paid.0, paid.0, paid.1] }
+      expect report.json_at("contracts.1.has_seat_list") == "{holders is not none}"
     }
   })
 }
@@ -1557,7 +1596,7 @@ const spaced_names: Sql = """
   """
 
 test "names that were stored with such a space still work in lists, decisions, offers and reports" {
-  test_db.run(main, database.Migrations.steps, inserts: [spaced_names], () => {
+  test_db.run(main, database.Migrations.steps[..15], inserts: [spaced_names], () => {
     scenes.open_review()
     for path in ["/accounts", "/people", "/contracts", "/contracts/forge/seats"] {
       listing = admin().get(path)

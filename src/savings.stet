@@ -38,6 +38,7 @@ data ContractReport {
   product: Text,
   renews_on: Date,
   has_offer: Bool,
+  has_seat_list: Bool,
   days_with_usage: Int,
   changes: Progress,
   tiers: List<TierOrder>,
@@ -122,7 +123,11 @@ fn renew(tally: Tally, days: Int) -> (ContractReport, Renewal) {
   spec line = result.0
   spec today = tally.contract.terms
   spec terms = tally.contract.renewal_terms
-  spec repriced = renewal.reprice(today, terms, tally.holdings)
+  spec repriced = if tally.contract.has_seat_list {
+    renewal.reprice(today, terms, tally.holdings)
+  } else {
+    renewal.reprice_as_paid(today, terms)
+  }
 
   claim line.id == tally.contract.id and line.renews_on == tally.contract.renews_on
   claim line.changes == tally.progress and line.has_offer == (tally.contract.offer is not none)
@@ -131,6 +136,13 @@ fn renew(tally: Tally, days: Int) -> (ContractReport, Renewal) {
   claim line.tiers.size == today.tiers.size
   claim every at, ordered in line.tiers {
     ordered.name == today.tiers[at].name and ordered.old_seats == today.tiers[at].seats
+  }
+
+  // No seat that I pay for is dropped from the order before its contract has a list of seats.
+  claim line.has_seat_list == tally.contract.has_seat_list
+  claim if not line.has_seat_list {
+    line.tiers.all(ordered => ordered.new_seats == ordered.old_seats)
+      and line.by_department == [Share { department: none, saving: line.saving }]
   }
 
   // The new price is that of this very order, on the renewal terms. Its `new_seats` have a seat for
@@ -145,7 +157,7 @@ fn renew(tally: Tally, days: Int) -> (ContractReport, Renewal) {
   claim every at, tier in terms.tiers {
     every ordered in line.tiers {
       if ordered.name == tier.name {
-        ordered.new_seats == tally.holdings.count(holding => holding.renewed == at)
+        ordered.new_seats == renewed_seats(tally, at)
           and ordered.spare_seats >= 0
           and priced.tiers[at].seats == ordered.new_seats + ordered.spare_seats
       }
@@ -163,10 +175,16 @@ fn renew(tally: Tally, days: Int) -> (ContractReport, Renewal) {
   claim line.vendor_increase.units == quote(terms).total.units - line.old_price.total.units
 
   contract = tally.contract
-  repricing = renewal.reprice(contract.terms, contract.renewal_terms, tally.holdings)
+  repricing = if contract.has_seat_list {
+    renewal.reprice(contract.terms, contract.renewal_terms, tally.holdings)
+  } else {
+    renewal.reprice_as_paid(contract.terms, contract.renewal_terms)
+  }
+
   order = contract.terms.tiers.map(tier => {
     at = contract.tier_position(tier.name)
-    new_seats = tally.holdings.count(holding => holding.renewed == at)
+    renewed = tally.holdings.count(holding => holding.renewed == at)
+    new_seats = if contract.has_seat_list { renewed } else { tier.seats }
     spare_seats = repricing.new_terms.tiers[at].seats - new_seats
     TierOrder { name: tier.name, old_seats: tier.seats, new_seats, spare_seats }
   })
@@ -175,7 +193,7 @@ fn renew(tally: Tally, days: Int) -> (ContractReport, Renewal) {
   prove every at, tier in terms.tiers {
     every ordered in order {
       if ordered.name == tier.name {
-        ordered.new_seats == tally.holdings.count(holding => holding.renewed == at)
+        ordered.new_seats == renewed_seats(tally, at)
           and repricing.new_terms.tiers[at].seats == ordered.new_seats + ordered.spare_seats
       }
     }
@@ -183,7 +201,13 @@ fn renew(tally: Tally, days: Int) -> (ContractReport, Renewal) {
 
   prove every tier in terms.tiers { order.any(ordered => ordered.name == tier.name) }
   prove every other: Terms {
-    if has_new_seats(other, terms, order) { renewal.has_seats_for(other, terms, tally.holdings) }
+    if has_new_seats(other, terms, order) {
+      if contract.has_seat_list {
+        renewal.has_seats_for(other, terms, tally.holdings)
+      } else {
+        pricing.is_order_for(other, terms)
+      }
+    }
   }
 
   reported = ContractReport {
@@ -191,6 +215,7 @@ fn renew(tally: Tally, days: Int) -> (ContractReport, Renewal) {
     product: contract.product,
     renews_on: contract.renews_on,
     has_offer: contract.offer is not none,
+    has_seat_list: contract.has_seat_list,
     days_with_usage: days,
     changes: tally.progress,
     tiers: order,
@@ -203,6 +228,15 @@ fn renew(tally: Tally, days: Int) -> (ContractReport, Renewal) {
   }
 
   (reported, Renewal { month: contract.renews_on.year_month(), repricing })
+}
+
+// `at` is a position in the renewal terms' tiers.
+spec fn renewed_seats(tally: Tally, at: Int) -> Int {
+  if tally.contract.has_seat_list {
+    return tally.holdings.count(holding => holding.renewed == at)
+  }
+
+  tally.contract.renewal_terms.tiers.get(at)?.seats else 0
 }
 
 // `order` is on these terms, and has at least the `new_seats` that are shown for each tier.

@@ -43,6 +43,10 @@ fn replace_seats(admin: Admin, edit tx: Tx, id: Code, assignments: Batch<NewAssi
   rows = assignments.items.map(assignment => NewSeatRow { contract_id: id, assignment })
   tx.execute("delete from {seats} where contract_id = {id}")
   _ = tx.insert_all(seats, rows)
+  tx.execute("""
+    update {access.editable_contracts(admin)} set has_seat_list = true
+    where id = {id} and not has_seat_list
+    """)
 }
 
 fn list_seats(

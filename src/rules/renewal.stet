@@ -69,6 +69,22 @@ pub fn reprice(today: Terms, terms: Terms, holdings: [Holding]) -> Repricing {
   Repricing { new_terms, old_price, new_price, vendor_increase, saving, shares }
 }
 
+// For a contract whose holders aren't known, so that every seat that's paid for may be needed.
+pub fn reprice_as_paid(today: Terms, terms: Terms) -> Repricing {
+  claim result.old_price == quote(today)
+  claim result.new_terms == cheapest_order(terms) and result.new_price == quote(result.new_terms)
+  claim result.vendor_increase.units == quote(terms).total.units - quote(today).total.units
+  claim result.shares == [Share { department: none, saving: result.saving }]
+
+  old_price = quote(today)
+  new_terms = cheapest_order(terms)
+  new_price = quote(new_terms)
+  vendor_increase = quote(terms).total - old_price.total
+  saving = old_price.total - new_price.total
+  shares: List<Share> = [Share { department: none, saving }]
+  Repricing { new_terms, old_price, new_price, vendor_increase, saving, shares }
+}
+
 pub spec fn has_seats_for(order: Terms, terms: Terms, holdings: [Holding]) -> Bool {
   order == Terms { ..terms, tiers: order.tiers }
     and order.tiers.size == terms.tiers.size
