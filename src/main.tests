@@ -1522,6 +1522,28 @@ fn paying_for(seats: (Int, Int)) -> Text {
     .replace(`"seats":0`, "\"seats\": {seats.0}")
 }
 
+// ## Query options
+
+test "an option that a route doesn't take is refused, and the others work" {
+  with_three_tiers(() => {
+    scenes.give_pro(trio)
+    scenes.load_debugging(trio)
+    expect admin().delete("/contracts/forge/usage/2026-12-01?person_id=bob").status() == 400
+    expect outcomes() == ["keep", "keep", "keep"]
+
+    expect send("/people?dry_run=true", [person("di", "retail", "cards")]).status() == 400
+    expect admin().get("/people").int_at("items.size") == 3
+    for option in ["countng=confirmed", "team=cards"] {
+      expect admin().get("/reviews/1/savings?{option}").status() == 400
+    }
+
+    path = "/reviews/1/people?team=cards&overlapping=false&limit=1"
+    next = admin().get(path).text_at("next")
+    expect admin().get("{path}&after={next}").text_at("items.0.person.id") == "bob"
+    expect anonymous().get("/healthz?x=1").status() == 200
+  })
+}
+
 // ## Names
 
 test "a name can't be loaded with an invisible space at either end, but can have one inside" {
