@@ -1544,6 +1544,74 @@ test "an option that a route doesn't take is refused, and the others work" {
   })
 }
 
+// A request that works once the bank is loaded, and the options that its route takes.
+data Call { method: Text, path: Text, body: Text = "", takes: List<Text> = [] }
+
+fn every_route() -> List<Call> {
+  paging: List<Text> = ["after", "limit"]
+  decisions = scenes.batch_of([answer("ann", to_basic, "confirmed")])
+  pages = ["/accounts", "/people", "/leave", "/contracts/forge/seats", "/reviews"]
+  pages.map(path => Call { method: "GET", path, takes: paging }) + [
+    Call { method: "GET", path: "/reviews/1/people", takes: paging + ["team", "overlapping"] },
+    Call { method: "GET", path: "/reviews/1/savings", takes: ["counting"] },
+    Call { method: "HEAD", path: "/reviews/1/savings", takes: ["counting"] },
+    Call { method: "GET", path: "/contracts" },
+    Call { method: "POST", path: "/reviews/1/decisions", body: decisions },
+    Call { method: "POST", path: "/reviews", body: scenes.last_quarter },
+    Call { method: "POST", path: "/accounts", body: `{"name":"Al","role":"admin"}` },
+    Call { method: "POST", path: "/accounts/2/token" },
+    Call { method: "DELETE", path: "/accounts/2/token" },
+    Call { method: "POST", path: "/people", body: scenes.batch_of([person("al", "risk", "risk")]) },
+    Call {
+      method: "POST",
+      path: "/leave",
+      body: scenes.batch_of([leave("al", "2027-01-04", none)]),
+    },
+    Call { method: "DELETE", path: "/leave/al/2027-01-04" },
+    Call { method: "PUT", path: offer_path, body: offer },
+    Call { method: "DELETE", path: offer_path },
+    Call { method: "PUT", path: "/contracts/probe", body: probe },
+    Call { method: "PUT", path: "/contracts/probe/seats", body: scenes.batch_of([]) },
+    Call {
+      method: "POST",
+      path: "/contracts/probe/usage",
+      body: scenes.batch_of([used("al", "x")]),
+    },
+    Call { method: "DELETE", path: "/contracts/probe/usage/2027-02-01" },
+    Call { method: "DELETE", path: "/contracts/probe" },
+  ]
+}
+
+// Every row of every table.
+fn all_rows() -> List<List<Text?>> {
+  test_db.rows("""
+    select query_to_xml('select * from ' || tablename, true, false, '')::text
+    from pg_tables where schemaname = 'public' order by tablename
+    """)
+}
+
+test "each route refuses every option but its own, and then changes nothing" {
+  set_time_limit(5m)
+  known = ["after=", "limit=1", "team=cards", "overlapping=true", "counting=confirmed"]
+  unknown = ["id=1", "dry_run", "Limit=1", "limit%20=1", "limit[]=1", "=1", "%FF"]
+  with_bank(() => {
+    lead = add_lead("cards")
+    for call in every_route() {
+      client = if call.path.ends_with("decisions") { lead } else { admin() }
+      own = known.filter(option => call.takes.has(option.cut('=').0))
+      before = all_rows()
+      for option in known.filter(each => not own.has(each)) + unknown[..] {
+        query = (own + [option]).join("&")
+        expect client.call(call.method, "{call.path}?{query}", call.body).status() == 400
+      }
+
+      expect all_rows() == before
+      expect anonymous().call(call.method, "{call.path}?id=1", call.body).status() == 401
+      expect client.call(call.method, "{call.path}?{own.join("&")}", call.body).status() < 300
+    }
+  })
+}
+
 // ## Names
 
 test "a name can't be loaded with an invisible space at either end, but can have one inside" {
