@@ -20,6 +20,7 @@
 14. In a review that doesn't set `leave_days`, one day of my leave protects an unused seat, anywhere from the start of the window up to today.
 15. How my days of leave are split into records never changes a suggestion for me.
 16. No seat that I pay for is dropped from the order before its contract's list of seats has been loaded.
+17. A request with a query option that its route doesn't take changes nothing.
 
 ## Other rules
 Prices
@@ -65,6 +66,7 @@ Decisions and access
 - A person's current team says which leads see and decide for them. Administrators see every list, but can't decide.
 - Names are compared exactly, so a team in another case is another team. A change counts even if no lead can see it, unless the report is of confirmed changes.
 - When someone changes team, the decisions that were made for them still apply, and their new leads see those and can change them.
+- A query option that a route doesn't take gets 400 even if it has no value, or the caller's role would get 403. A stranger still gets 401.
 - Replacing or revoking a token also stops its requests that are still arriving. One that the database is already working on finishes.
 
 Loading

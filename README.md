@@ -84,7 +84,7 @@ Someone who's on leave today is never marked idle, however few days they've had.
 | procurement, admin | `PUT` or `DELETE /contracts/:id/offer` | Sets, replaces or withdraws the terms that every review renews it on. An offer prices each tier once, and a minimum or discount that it leaves out is gone |
 | procurement, admin | `GET /reviews/:id/savings` | Counts every change that isn't contested, or with `?counting=confirmed` just those that are confirmed |
 
-A batch of `items` is saved whole or not at all, and is safe to send again. A load can be 8 MiB, and any other body 1 MiB. If a list has a `next`, pass that as `?after=` for the rest. `GET /healthz` needs no token.
+A batch of `items` is saved whole or not at all, and is safe to send again. A load can be 8 MiB, and any other body 1 MiB. If a list has a `next`, pass that as `?after=` for the rest, and `?limit=` asks for a smaller page. A query option that its route doesn't take gets 400, and the request changes nothing. `GET /healthz` needs no token, and ignores options.
 
 | A suggestion's `action` | Means |
 |-|-|

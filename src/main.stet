@@ -16,6 +16,7 @@ import ./decisions
 import ./lists
 import ./offers
 import ./people
+import ./query_options
 import ./reviews
 import ./savings
 import ./seats
@@ -64,6 +65,7 @@ fn main() {
         request => access.sign_in(request, admin_token),
         http.json_errors,
         add_routes,
+        order: query_options.Checked {},
       )
     }
   })

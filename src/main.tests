@@ -1528,7 +1528,8 @@ test "an option that a route doesn't take is refused, and the others work" {
   with_three_tiers(() => {
     scenes.give_pro(trio)
     scenes.load_debugging(trio)
-    expect admin().delete("/contracts/forge/usage/2026-12-01?person_id=bob").status() == 400
+    refusal = admin().delete("/contracts/forge/usage/2026-12-01?person_id=bob")
+    expect refusal.status() == 400 and refusal.text_at("field") == "person_id"
     expect outcomes() == ["keep", "keep", "keep"]
 
     expect send("/people?dry_run=true", [person("di", "retail", "cards")]).status() == 400
