@@ -1522,6 +1522,62 @@ fn paying_for(seats: (Int, Int)) -> Text {
     .replace(`"seats":0`, "\"seats\": {seats.0}")
 }
 
+// ## Contested changes of tier
+
+const to_plus: Str = `{"action":"change_tier","tier":"plus"}`
+const one_contested: Str = `{"pending":0,"confirmed":0,"contested":1}`
+
+// Ann's lead has contested moving her from pro to basic. Bob and Cy need pro.
+fn with_contested_move(scene: fn(TestClient)) {
+  with_three_tiers(() => {
+    scenes.give_pro(trio)
+    scenes.load_debugging(["bob", "cy"])
+    load_use("forge", "ann", "edit", "2026-12-02")
+    lead = add_lead("cards")
+    answer_for_ann(lead, "pro", to_basic, "contested", "on call")
+    scene(lead)
+  })
+}
+
+fn make_plus_cheapest() {
+  set_offer(offer_at([("basic", 130), ("plus", 120), ("pro", 250)]))
+}
+
+fn make_ann_idle() {
+  expect admin().delete("/contracts/forge/usage/2026-12-02").status() == 204
+}
+
+test "a contested change of tier applies to another tier, until a change is confirmed" {
+  with_contested_move(lead => {
+    make_plus_cheapest()
+    expect anns_seat("suggestion") == to_plus and verdicts() == ["ann contested"]
+    expect anns_seat("decision.reason") == `"on call"`
+    expect forge_line("changes") == one_contested and saving() == "0.00"
+
+    answer_for_ann(lead, "pro", to_plus, "confirmed")
+    expect saving() == "130.00" and saving(counting: "confirmed") == "130.00"
+
+    expect admin().delete(offer_path).status() == 204
+    expect anns_seat("suggestion") == to_basic and verdicts() == ["ann contested"]
+    expect saving() == "0.00"
+  })
+}
+
+test "a contested change of tier applies to a release, in that review and at that tier" {
+  with_contested_move(_ => {
+    make_ann_idle()
+    expect anns_seat("suggestion") == release_idle and verdicts() == ["ann contested"]
+    expect anns_seat("decision.reason") == `"on call"` and saving() == "0.00"
+
+    expect admin().post("/reviews", scenes.last_quarter).int_at("id") == 2
+    expect verdicts(2) == [] and saving(2) == "250.00"
+
+    expect assign("forge", [seat("ann", "plus"), seat("bob", "pro"), seat("cy", "pro")]).status()
+      == 204
+    expect verdicts() == [] and saving() == "250.00"
+  })
+}
+
 // ## Query options
 
 test "an option that a route doesn't take is refused, and the others work" {
