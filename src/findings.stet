@@ -254,6 +254,16 @@ fn review_person(
     }
   }
 
+  // Once I contest a change of tier, no change to that seat at that tier is counted until a lead
+  // confirms one.
+  claim every counting: Counting {
+    every at, row in rows {
+      if has_open_tier_contest(decisions, row.contract_id, row.tier) {
+        result[at].renewed_tier(counting) == row.tier
+      }
+    }
+  }
+
   var found = review_seats(rows, catalog, person)
 
   prove every at, row in rows {
@@ -284,6 +294,26 @@ spec fn has_open_contest(rows: [DecisionRow], contract_id: Str) -> Bool {
 
 spec fn is_about_release(row: DecisionRow, contract_id: Str) -> Bool {
   row.contract_id == contract_id and row.suggestion.value is :release_idle | :release_duplicate(_)
+}
+
+// Moving the seat from this tier was contested, and no change from it has been confirmed since.
+spec fn has_open_tier_contest(rows: [DecisionRow], contract_id: Str, tier: Str) -> Bool {
+  any at, row in rows {
+    contests_tier(row, contract_id, tier) and every later in at + 1..rows.size {
+      not (is_at_tier(rows[later], contract_id, tier)
+        and rows[later].decision.verdict == :confirmed)
+    }
+  }
+}
+
+spec fn contests_tier(row: DecisionRow, contract_id: Str, tier: Str) -> Bool {
+  is_at_tier(row, contract_id, tier)
+    and row.suggestion.value is :change_tier(_)
+    and row.decision.verdict == :contested
+}
+
+spec fn is_at_tier(row: DecisionRow, contract_id: Str, tier: Str) -> Bool {
+  row.contract_id == contract_id and row.tier == tier
 }
 
 // `rows` are oldest first.

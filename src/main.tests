@@ -795,12 +795,19 @@ test "a confirmed release is pending at another tier, and gives way to a later c
 type Work = nowhere | in_forge | also_in_chisel | also_in_drill
 
 // Her seat changes, and then her lead may answer. Each copy of the server has its own clock.
-data Turn { is_pro: Bool, work: Work, verdict: Verdict?, is_clock_behind: Bool }
+data Turn {
+  is_pro: Bool,
+  work: Work,
+  is_plus_cheapest: Bool,
+  verdict: Verdict?,
+  is_clock_behind: Bool,
+}
 
 fn draw_turn(edit rng: random.Rng) -> Turn {
   Turn {
     is_pro: rng.below(2) == 0,
     work: Work.all[rng.below(Work.all.size)],
+    is_plus_cheapest: rng.below(2) == 0,
     verdict: Verdict.all.get(rng.below(3)),
     is_clock_behind: rng.below(2) == 0,
   }
@@ -808,6 +815,11 @@ fn draw_turn(edit rng: random.Rng) -> Turn {
 
 fn Turn.set_up(self) {
   scenes.move_ann(@tier())
+  set_offer(offer_at([
+    ("basic", if @is_plus_cheapest { 130 } else { 100 }),
+    ("plus", 120),
+    ("pro", 250),
+  ]))
   load_use("forge", "ann", "edit")
   if @work == :nowhere {
     expect admin().delete("/contracts/forge/usage/2026-12-01").status() == 204
@@ -825,12 +837,34 @@ fn Turn.tier(self) -> Str {
   if @is_pro { "pro" } else { "basic" }
 }
 
+fn Turn.is_release(self) -> Bool { @work != :in_forge }
+fn Turn.is_change(self) -> Bool { @is_release() or @is_pro or @is_plus_cheapest }
+
+// The position of the answer that applies at this turn, among all that were ever given.
+fn Turn.answer_in(self, answered: [Turn]) -> Size? {
+  if not @is_change() { return none }
+  var release_contest: Size? = none, tier_contest: Size? = none, same: Size? = none
+  for at, earlier in answered {
+    contest: Size? = if earlier.verdict == :contested { at } else { none }
+    if earlier.is_release() { release_contest = contest }
+    if earlier.is_pro != @is_pro { continue }
+    if contest is none or not earlier.is_release() { tier_contest = contest }
+    if earlier.work == @work and (@is_release() or earlier.is_plus_cheapest == @is_plus_cheapest) {
+      same = at
+    }
+  }
+
+  if @is_release() and release_contest is not none { return release_contest }
+  tier_contest else same
+}
+
 test "whatever becomes of a seat, the list and the report follow the answer that applies" (
   seed: u64,
 ) {
   set_time_limit(5m)
   with_one_seat(() => {
     lead = add_lead("cards")
+    load_forge(three_tiers)
     load_use("forge", "bob", "edit", "2026-11-01")
     for id in ["chisel", "drill"] {
       expect admin().put("/contracts/{id}", quill).status() == 204
@@ -842,16 +876,13 @@ test "whatever becomes of a seat, the list and the report follow the answer that
     for _ in 0..24 {
       turn = draw_turn(edit rng)
       turn.set_up()
-      is_release = turn.work != :in_forge
-      if turn.verdict is some(verdict) and (is_release or turn.is_pro) {
+      is_release = turn.is_release()
+      if turn.verdict is some(verdict) and turn.is_change() {
         answer_for_ann(lead, turn.tier(), anns_seat("suggestion"), verdict.name, "{answered.size}")
         answered.push(turn)
       }
 
-      latest = answered.find_last_where(each => each.work != :in_forge)
-      same = answered.find_last_where(each => each.is_pro == turn.is_pro and each.work == turn.work)
-      is_contested = is_release and latest.map(at => answered[at].verdict == :contested) == true
-      applies = if is_contested { latest } else { same }
+      applies = turn.answer_in(answered)
       shown = json.decode<List<Holder>>(admin().get("/reviews/1/people").json_at("items"))
       expect shown[0].seats.last()?.decision?.reason == applies.map(at => "{at}")
 
