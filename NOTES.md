@@ -1,7 +1,7 @@
 # Notes
 
 ## Open questions
-- Should someone who's on leave today be marked idle if they've had fewer than the review's `leave_days`? The ticket for that option would judge them as if they'd had no leave, but SPEC.md and rule 2 say that people on leave never are, and the ticket doesn't withdraw that. So they're protected until they're back. That keeps the seat of someone whose parental leave began this week, but also, for that day, of someone with one day off.
+- Should confirming a change while a seat is at another tier end a contested change of tier? The ticket ends it when a lead "confirms a change to it", but must count no change "to that seat at that tier until a lead confirms one". So only a confirmation at the contested tier ends it, and it applies again if the seat is moved away and back.
 
 ## Rules that must always hold
 1. A tier that's suggested for me has every feature that I used in the review window, in that tool or as work that it takes over, and no tier that's cheaper on the renewal terms does.
@@ -21,6 +21,7 @@
 15. How my days of leave are split into records never changes a suggestion for me.
 16. No seat that I pay for is dropped from the order before its contract's list of seats has been loaded.
 17. A request with a query option that its route doesn't take changes nothing.
+18. Once I contest a change of tier, that review counts no change to that seat at that tier until a lead confirms one.
 
 ## Other rules
 Prices
@@ -49,7 +50,7 @@ Suggestions
 - Of tiers at the same price, the one that's held wins, and then the first by name.
 - `no_usage_data` comes ahead of any other reason. Such a seat can take over a former tool's work, but neither replaces a duplicate nor is replaced. The paid seats that aren't on the contract's list are still saved.
 - A review's `leave_days` is a whole number of at least 1. It's 1 unless it's given, and in reviews from before there was such an option.
-- Leave protects an unused seat if its holder is on leave today, or has had at least `leave_days` calendar days of it from the window's first day up to today, with both included. Separate spells add up, and a day that's in two counts once. Anyone else is judged as if they'd had no leave.
+- Leave protects an unused seat if its holder is on leave today, whatever `leave_days` is, or has had at least `leave_days` calendar days of it from the window's first day up to today, with both included. Separate spells add up, and a day that's in two counts once. Anyone else is judged as if they'd had no leave.
 - A new starter is someone who started after the window began, or in the 90 days up to its end. A review can set another number.
 - A seat that was assigned after the window began is never idle.
 - New starters and people on leave still get suggestions for the seats that they did use.
@@ -61,6 +62,7 @@ Suggestions
 Decisions and access
 - A review is never frozen. It's a window and its decisions, and the rest is worked out from the data as it is now, so leave or use that's loaded late still counts. Save a report to keep its figures.
 - A decision belongs to one review. While the latest answer there about releasing a seat is a contest, it applies to any suggestion to release that seat, as idle or as a duplicate, whatever its tier or `covered_by`.
+- While a seat's tier is the one that the lead saw, a contested change of tier applies to any change that's suggested for it, to another tier or a release, until a lead confirms one at that tier. The list shows the latest such contest, but a standing contest of a release comes first for a release. After that confirmation, it only applies to the change that was contested.
 - A contest doesn't bind an administrator. A seat that they take off the list is saved like any that nobody holds, and deleting its contract ends the contest.
 - Any other decision applies while the seat's tier and suggestion are those that the lead saw, and the latest answer to those stands.
 - A person's current team says which leads see and decide for them. Administrators see every list, but can't decide.

@@ -122,7 +122,8 @@ Suggestions (src/work.stet, src/suggestions.stet and src/findings.stet)
 Decisions (src/decisions.stet and src/findings.stet)
 - An answer is only saved if it repeats a change that the list has now, and it's saved as it was given, in the lead's name.
 - Once a lead contests releasing a seat, that review counts no release of it until a lead confirms one. Until then, any suggestion to release it shows the latest contest. That a review's answers are read in the order that they were given is only tested.
-- Any other decision, including a contested change of tier, counts just while the seat's tier and suggestion are those that the lead saw.
+- Once a lead contests a change of tier, that review counts no change to that seat at that tier until a lead confirms one. Until then, any change that's suggested at that tier shows the latest such contest, unless it's a release that's contested itself.
+- Any other decision counts just while the seat's tier and suggestion are those that the lead saw, and the latest answer to those stands.
 - A change that the list shows as contested is never counted, and one that it shows as confirmed always is. One with no answer is counted unless the report is of confirmed changes.
 
 Savings (src/contracts.stet, src/offers.stet, src/tallies.stet, src/savings.stet and src/rules/)

@@ -173,6 +173,15 @@ pub Migrations is db.Schema {
         update contract set has_seat_list = true where id in (select contract_id from seat)
         """,
     ).block_rollback(),
+    // A confirmation ends earlier contests of a change of tier, so it has to outlast a contest of
+    // its own suggestion. An older build would show the first of the two answers.
+    db.step(
+      "add_verdict_to_decision_key",
+      """
+        alter table decision drop constraint decision_pkey,
+          add primary key (review_id, person_id, contract_id, tier, suggestion, verdict)
+        """,
+    ).block_rollback(),
   ]
 }
 

@@ -120,9 +120,9 @@ fn team_members(edit tx: Tx, lead: Lead, ids: [Code]) -> List<Person> {
 
 fn save(edit tx: Tx, lead: Lead, members: [Code], rows: [DecisionRow]) {
   _ = tx.insert_all(access.editable_decisions(lead, members), rows, """
-    (review_id, person_id, contract_id, tier, suggestion) do update set
-      verdict = excluded.verdict, reason = excluded.reason, decided_by = excluded.decided_by,
-      decided_at = excluded.decided_at, answer_number = excluded.answer_number
+    (review_id, person_id, contract_id, tier, suggestion, verdict) do update set
+      reason = excluded.reason, decided_by = excluded.decided_by, decided_at = excluded.decided_at,
+      answer_number = excluded.answer_number
     """)
 }
 

@@ -319,14 +319,23 @@ spec fn is_at_tier(row: DecisionRow, contract_id: Str, tier: Str) -> Bool {
 // `rows` are oldest first.
 fn decision_on(finding: Finding, rows: [DecisionRow]) -> Decision? {
   spec contest = standing_contest(finding.contract_id, rows)
-  spec is_held_back =
+  spec keeps_seat =
     finding.suggestion is :release_idle | :release_duplicate(_) and contest is not none
-  claim if is_held_back { result == contest }
+  claim if keeps_seat { result == contest }
 
-  // Any other decision only counts for the change that the lead saw, and is never overlooked for
-  // that one.
+  spec tier_contest = standing_tier_contest(finding.contract_id, finding.tier, rows)
+  spec keeps_tier = finding.suggestion.is_change() and tier_contest is not none
+  claim if keeps_tier and not keeps_seat { result == tier_contest }
+
+  // Any other decision only counts for the change that the lead saw, and the latest answer to that
+  // one is never overlooked.
+  spec is_held_back = keeps_seat or keeps_tier
   claim if not is_held_back and result is some(decision) {
-    any row in rows { is_about(row, finding) and row.decision == decision }
+    any at, row in rows {
+      is_about(row, finding)
+        and row.decision == decision
+        and every later in at + 1..rows.size { not is_about(rows[later], finding) }
+    }
   }
 
   claim (result is not none) == (is_held_back or any row in rows { is_about(row, finding) })
@@ -336,8 +345,13 @@ fn decision_on(finding: Finding, rows: [DecisionRow]) -> Decision? {
     return found
   }
 
+  if finding.suggestion.is_change()
+      and standing_tier_contest(finding.contract_id, finding.tier, rows) is some(found) {
+    return found
+  }
+
   seen = (finding.contract_id, finding.tier, finding.suggestion)
-  rows.first_where(row => (row.contract_id, row.tier, row.suggestion.value) == seen)?.decision
+  rows.last_where(row => (row.contract_id, row.tier, row.suggestion.value) == seen)?.decision
 }
 
 // The latest answer about releasing the seat, if that's a contest.
@@ -353,6 +367,27 @@ fn standing_contest(contract_id: Str, rows: [DecisionRow]) -> Decision? {
 
   latest =
     try rows.last_where(row => row.contract_id == contract_id and row.suggestion.value.is_release())
+  if latest.decision.verdict == :contested { latest.decision } else { none }
+}
+
+// The latest contest of moving the seat from this tier, unless a change from it was confirmed
+// since.
+fn standing_tier_contest(contract_id: Str, tier: Str, rows: [DecisionRow]) -> Decision? {
+  claim (result is not none) == has_open_tier_contest(rows, contract_id, tier)
+  claim if result is some(contest) {
+    any at, row in rows {
+      row.decision == contest
+        and contests_tier(row, contract_id, tier)
+        and every later in at + 1..rows.size { not contests_tier(rows[later], contract_id, tier) }
+    }
+  }
+
+  latest = try rows.last_where(
+    row => row.contract_id == contract_id
+      and row.tier == tier
+      and (row.decision.verdict == :confirmed or row.suggestion.value is :change_tier(_))
+  )
+
   if latest.decision.verdict == :contested { latest.decision } else { none }
 }
 

@@ -458,7 +458,7 @@ test "the database itself refuses a decision by anyone but the person's lead" {
     }
 
     load("/people", [person("ann", "markets", "rates")])
-    expect verdicts() == ["ann contested"]
+    expect verdicts() == ["ann contested", "bo contested"]
   })
 }
 
@@ -1606,6 +1606,19 @@ test "a contested change of tier applies to a release, in that review and at tha
     expect assign("forge", [seat("ann", "plus"), seat("bob", "pro"), seat("cy", "pro")]).status()
       == 204
     expect verdicts() == [] and saving() == "250.00"
+  })
+}
+
+test "a contested change of tier that a confirmation ended stays ended if that's taken back" {
+  with_contested_move(lead => {
+    make_ann_idle()
+    answer_for_ann(lead, "pro", release_idle, "confirmed")
+    answer_for_ann(lead, "pro", release_idle, "contested", "back soon")
+    expect anns_seat("decision.reason") == `"back soon"` and saving() == "0.00"
+
+    load_use("forge", "ann", "edit")
+    make_plus_cheapest()
+    expect verdicts() == [] and saving() == "130.00"
   })
 }
 
