@@ -1,0 +1,144 @@
+#!/usr/bin/env python3
+"""Times the savings report of a bank with 20,000 people and 60,000 seats. It takes
+minutes, so the gate doesn't run it. After `stet build`, from the project's top:
+
+    DATA=$(mktemp -d) kit/bin/with-database slow/large_bank.py
+"""
+import json
+import os
+import random
+import subprocess
+import sys
+import time
+import urllib.error
+import urllib.request
+from concurrent.futures import ThreadPoolExecutor
+from contextlib import contextmanager
+from datetime import date, timedelta
+
+ADMIN = "a token that only this script uses"
+PROGRAM = os.environ.get("PROGRAM", "tmp/main")
+URL = f"http://127.0.0.1:{os.environ.get('PORT', 8080)}"
+PEOPLE = [f"p{number}" for number in range(20_000)]
+
+
+def call(method, path, body=None):
+    data = None if body is None else json.dumps(body, separators=",:").encode()
+    headers = {"Authorization": f"Bearer {ADMIN}", "Content-Type": "application/json"}
+    request = urllib.request.Request(URL + path, data, headers, method=method)
+    try:
+        reply = urllib.request.urlopen(request, timeout=60).read()
+    except urllib.error.HTTPError as error:
+        sys.exit(f"{method} {path}: {error.code} {error.read()}")
+    return json.loads(reply, parse_float=str) if reply else None
+
+
+@contextmanager
+def server(schema):
+    """Each bank has a schema of its own."""
+    database = os.environ["DATABASE_URL"]
+    subprocess.run(["psql", "-q", database, "-c", f"create schema {schema}"], check=True)
+    database += f"{'&' if '?' in database else '?'}schema={schema}"
+    settings = {**os.environ, "ADMIN_TOKEN": ADMIN, "DATABASE_URL": database}
+    log = open(f"{os.environ['DATA']}/{schema}.log", "w")
+    process = subprocess.Popen([PROGRAM], env=settings, stderr=log)
+    try:
+        while process.poll() is None:
+            try:
+                urllib.request.urlopen(URL + "/healthz", timeout=5)
+                break
+            except OSError:
+                time.sleep(0.1)
+        yield
+    finally:
+        process.terminate()
+        process.wait()
+
+
+def load_seats(tier_sizes):
+    """Returns, for each contract, its active holders and the features that each one draws on."""
+    rng, habits = random.Random(1), {}
+    features = [f"command.{number:04}" for number in range(tier_sizes[-1])]
+    lists = [features[:size] for size in tier_sizes]
+    person = {"name": "Dev", "started_on": "2020-01-01"}
+    people = [
+        {**person, "id": id, "department": f"department{at % 20}", "team": f"team{at // 50}"}
+        for at, id in enumerate(PEOPLE)
+    ]
+    call("POST", "/people", {"items": people})
+
+    for number in range(12):
+        id = f"tool{number}"
+        held = {person: rng.randrange(3) for person in rng.sample(PEOPLE, 5_000)}
+        tiers = [
+            {"name": f"t{rank}", "price": 100 * rank + 90 + number, "seats": 1_700, "features": each}
+            for rank, each in enumerate(lists)
+        ]
+        contract = {"product": "Tool", "job": f"job{number // 3}", "renews_on": "2030-01-01"}
+        seats = [{"person_id": person, "tier": f"t{rank}"} for person, rank in held.items()]
+        call("PUT", f"/contracts/{id}", {**contract, "terms": {"tiers": tiers}})
+        call("PUT", f"/contracts/{id}/seats", {"items": seats})
+
+        # One in five could do with the first tier.
+        active = list(held.items())[:4_500]
+        habits[id] = {person: lists[rank if rng.randrange(5) else 0] for person, rank in active}
+    return habits
+
+
+def load_use(habits, batches_of):
+    """Sends three contracts' use at a time, and a day of it in each request."""
+
+    def load_contract(id):
+        records = 0
+        for items in batches_of(id):
+            call("POST", f"/contracts/{id}/usage", {"items": items})
+            records += len(items)
+        return records
+
+    began = time.monotonic()
+    with ThreadPoolExecutor(3) as pool:
+        records = sum(pool.map(load_contract, habits))
+    print(f"{time.monotonic() - began:7.1f} s  loading {records:,} records", flush=True)
+
+
+def weekdays(first_day, last_day):
+    days = (first_day + timedelta(at) for at in range((last_day - first_day).days + 1))
+    return [str(day) for day in days if day.weekday() < 5]
+
+
+def time_report(title, first_day, last_day):
+    """Returns the best of three times, and the report."""
+    review = call("POST", "/reviews", {"first_day": first_day, "last_day": last_day})
+    times = []
+    for _ in range(3):
+        began = time.monotonic()
+        report = call("GET", f"/reviews/{review['id']}/savings")
+        times.append(time.monotonic() - began)
+    print(f"{min(times):7.1f} s  the report for {title}, or {max(times):.1f} s at worst", flush=True)
+    return min(times), report
+
+
+def time_tiers(sizes):
+    def batches_of(id):
+        rng, days = random.Random(id), weekdays(date(2026, 10, 1), date(2026, 12, 31))
+        by_day = {day: [] for day in days}
+        for person, features in habits[id].items():
+            for feature in rng.sample(features, 50):
+                day = rng.choice(days)
+                by_day[day].append({"person_id": person, "day": day, "feature": feature})
+        return by_day.values()
+
+    with server(f"features_{sizes[-1]}"):
+        habits = load_seats(sizes)
+        load_use(habits, batches_of)
+        return time_report(f"{sizes[-1]:,} features", "2026-10-01", "2026-12-31")
+
+
+def time_features():
+    short, report = time_tiers([60, 80, 100])
+    assert report["saving"] == "3973555.00"
+    long, _ = time_tiers([3_000, 4_000, 5_000])
+    assert long <= 2 * short
+
+
+time_features()
