@@ -1,0 +1,104 @@
+#!/usr/bin/env python3
+"""Checks that a report's time goes by the seats and the features that each one used, and not by
+how long the tiers' lists are. It only compares times that are taken in turn, so a slow or busy
+machine passes too. slow/large_bank.py times the real sizes."""
+import json
+import os
+import random
+import subprocess
+import sys
+import time
+import urllib.request
+
+ADMIN = "a token that only this script uses"
+PEOPLE = [f"p{number}" for number in range(1_000)]
+FEATURES = [f"command.{number:04}" for number in range(5_000)]
+
+rng = random.Random(1)
+
+
+def call(method, path, body=None):
+    data = None if body is None else json.dumps(body).encode()
+    headers = {"Authorization": f"Bearer {ADMIN}", "Content-Type": "application/json"}
+    request = urllib.request.Request(os.environ["URL"] + path, data, headers, method=method)
+    reply = urllib.request.urlopen(request, timeout=60).read()
+    return json.loads(reply) if reply else None
+
+
+def load_contract(id, job, features):
+    tiers = [
+        {"name": name, "price": price, "seats": 500, "features": features}
+        for name, price in [("basic", 100), ("pro", 250)]
+    ]
+    contract = {"product": "Tool", "job": job, "renews_on": "2030-01-01"}
+    call("PUT", f"/contracts/{id}", {**contract, "terms": {"tiers": tiers}})
+
+
+def load_seats(id, people):
+    seats = [{"person_id": person, "tier": "pro"} for person in people]
+    call("PUT", f"/contracts/{id}/seats", {"items": seats})
+
+
+def load_use(id, people, days, features):
+    uses = [
+        {"person_id": person, "day": day, "feature": feature}
+        for day in days
+        for person in people
+        for feature in features
+    ]
+    call("POST", f"/contracts/{id}/usage", {"items": uses})
+
+
+def open_review(first_day, last_day):
+    return call("POST", "/reviews", {"first_day": first_day, "last_day": last_day})["id"]
+
+
+def compare(title, small, large):
+    """Each of those prepares a review, and returns its id. The two have to save the same."""
+    best, savings = {small: float("inf"), large: float("inf")}, set()
+    for prepare in [small, large] * 9:
+        path = f"/reviews/{prepare()}/savings"
+        began = time.monotonic()
+        savings.add(call("GET", path)["saving"])
+        best[prepare] = min(best[prepare], time.monotonic() - began)
+
+    print(f"{title}: from {best[small]:.3f} s to {best[large]:.3f} s")
+    assert len(savings) == 1 and best[large] < 3 * best[small]
+
+
+def check_long_lists():
+    """The work is in a seat's own tool, in a duplicate and in a former tool."""
+    short, tools = rng.sample(FEATURES, 60), ["own", "duplicate", "former"]
+    for at, id in enumerate(tools):
+        load_contract(id, "editor", short)
+        load_seats(id, [] if id == "former" else PEOPLE)
+        load_use(id, PEOPLE, ["2026-12-01"], short[at::3])
+    review = open_review("2026-10-01", "2026-12-31")
+
+    def with_features(features):
+        for id in tools:
+            load_contract(id, "editor", features)
+        return review
+
+    compare("60 to 5,000 features", lambda: with_features(short), lambda: with_features(FEATURES))
+    with_features(short)
+
+
+def wait_until_ready():
+    for _ in range(300):
+        try:
+            return urllib.request.urlopen(os.environ["URL"] + "/healthz", timeout=5)
+        except OSError:
+            time.sleep(0.1)
+    sys.exit("the server didn't start")
+
+
+server = subprocess.Popen([os.environ["PROGRAM"]], env={**os.environ, "ADMIN_TOKEN": ADMIN})
+try:
+    wait_until_ready()
+    person = {"name": "Dev", "department": "retail", "team": "cards", "started_on": "2020-01-01"}
+    call("POST", "/people", {"items": [{**person, "id": id} for id in PEOPLE]})
+    check_long_lists()
+finally:
+    server.terminate()
+    server.wait()
