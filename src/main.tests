@@ -136,6 +136,14 @@ test "a contract is loaded, priced, replaced and deleted" {
   })
 }
 
+test "a tier's features are shown as they were loaded, in their order and with any repeats" {
+  with_server(() => {
+    features = `["spell","edit","spell"]`
+    load_forge(quill.replace(`["edit","spell"]`, features))
+    expect admin().get("/contracts").json_at("items.0.contract.terms.tiers.0.features") == features
+  })
+}
+
 test "terms that make no sense are refused" {
   with_server(() => {
     bodies = [

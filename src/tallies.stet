@@ -158,7 +158,8 @@ pub proof fn hides_people(
   others: [Holder],
   counting: Counting,
 ) {
-  require a.contract == b.contract and a.is_of(people, counting) and b.is_of(others, counting)
+  require identical(a.contract, b.contract)
+  require a.is_of(people, counting) and b.is_of(others, counting)
   require people.size == others.size
     and every at, holder in people { is_counted_alike(holder, others[at], counting) }
   claim a == b

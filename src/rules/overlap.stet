@@ -166,7 +166,7 @@ fn advised_price(seat: Seat) -> Money { seat.tiers[seat.cheapest_tier() else sea
 
 // The seat at `keeper`, as if it had been used for all the work that it's to do.
 fn with_work(seats: [Seat], keepers: [Size], keeper: Size) -> Seat {
-  claim result == Seat { ..seats[keeper], used: result.used }
+  claim identical(result, Seat { ..seats[keeper], used: result.used })
   claim every at, seat in seats {
     if keepers[at] == keeper {
       every feature in seat.used { result.used.has(feature) }

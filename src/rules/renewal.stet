@@ -72,7 +72,8 @@ pub fn reprice(today: Terms, terms: Terms, holdings: [Holding]) -> Repricing {
 // For a contract whose holders aren't known, so that every seat that's paid for may be needed.
 pub fn reprice_as_paid(today: Terms, terms: Terms) -> Repricing {
   claim result.old_price == quote(today)
-  claim result.new_terms == cheapest_order(terms) and result.new_price == quote(result.new_terms)
+  claim identical(result.new_terms, cheapest_order(terms))
+  claim result.new_price == quote(result.new_terms)
   claim result.vendor_increase.units == quote(terms).total.units - quote(today).total.units
   claim result.shares == [Share { department: none, saving: result.saving }]
 

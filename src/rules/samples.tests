@@ -2,12 +2,13 @@
 import time { Date }
 import ../names { Name }
 import ./advice { Seat }
+import ./features { Features }
 import ./protection { Circumstances, Window }
 import ./terms { Price, SeatCount, Tier, Tiers }
 
 // `features` has a word for each.
 pub fn tier(name: Str, price: Price, features: Str, seats: SeatCount = 0) -> Tier {
-  Tier { name, price, seats, features: features.words().map(word => word) }
+  Tier { name, price, seats, features: Features(features.words().map(word => word)) }
 }
 
 pub fn editor_tiers(basic: SeatCount = 0, pro: SeatCount = 0) -> Tiers {

@@ -2,6 +2,7 @@
 import json { Json }
 import sql { Row }
 import ../names { Name }
+import ./features { Features }
 
 pub type Money = Decimal(2)
 pub type Price = Money where 0 <= it <= 1_000_000
@@ -12,7 +13,7 @@ pub type SeatCount = Int where 0 <= it <= 1_000_000
 
 // `features` has all that the tier includes, since tiers needn't build on one another. `seats` is
 // how many are paid for, whether or not anyone holds them.
-pub data Tier is Json, Row { name: Name, price: Price, seats: SeatCount, features: List<Name> }
+pub data Tier is Json, Row { name: Name, price: Price, seats: SeatCount, features: Features }
 
 pub const max_tiers = 20
 pub type Tiers = List<Tier> where 1 <= it.size <= max_tiers
