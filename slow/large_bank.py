@@ -1,8 +1,8 @@
 #!/usr/bin/env python3
-"""Times the savings report of a bank with 20,000 people and 60,000 seats. It takes
-minutes, so the gate doesn't run it. After `stet build`, from the project's top:
+"""Times the savings report of a bank with 20,000 people and 60,000 seats. It takes up to half an
+hour, so the gate doesn't run it. After `stet build`, from the project's top:
 
-    DATA=$(mktemp -d) kit/bin/with-database slow/large_bank.py
+    DATA=$(mktemp -d) kit/bin/with-database slow/large_bank.py [features] [years]
 """
 import json
 import os
@@ -20,6 +20,9 @@ ADMIN = "a token that only this script uses"
 PROGRAM = os.environ.get("PROGRAM", "tmp/main")
 URL = f"http://127.0.0.1:{os.environ.get('PORT', 8080)}"
 PEOPLE = [f"p{number}" for number in range(20_000)]
+
+# Each bank's people need the same tiers, so this is what every report has to save.
+SAVING = "3973555.00"
 
 
 def call(method, path, body=None):
@@ -118,6 +121,31 @@ def time_report(title, first_day, last_day):
     return min(times), report
 
 
+def load_year(habits, year):
+    def batches_of(id):
+        rng = random.Random(f"{id} {year}")
+        for day in weekdays(date(year, 1, 1), date(year, 12, 31)):
+            yield [
+                {"person_id": person, "day": day, "feature": feature}
+                for person, features in habits[id].items()
+                for feature in rng.sample(features, 3 if rng.random() < 0.7 else 2)
+            ]
+
+    load_use(habits, batches_of)
+
+
+def time_years():
+    with server("years"):
+        habits = load_seats([6, 8, 10])
+        load_year(habits, 2026)
+        _, report = time_report("one year", "2026-01-01", "2026-12-31")
+        assert report["saving"] == SAVING
+        load_year(habits, 2025)
+        _, report = time_report("two years", "2025-01-01", "2026-12-31")
+        assert report["saving"] == SAVING
+        assert [line["days_with_usage"] for line in report["contracts"]] == [522] * 12
+
+
 def time_tiers(sizes):
     def batches_of(id):
         rng, days = random.Random(id), weekdays(date(2026, 10, 1), date(2026, 12, 31))
@@ -136,9 +164,11 @@ def time_tiers(sizes):
 
 def time_features():
     short, report = time_tiers([60, 80, 100])
-    assert report["saving"] == "3973555.00"
-    long, _ = time_tiers([3_000, 4_000, 5_000])
+    assert report["saving"] == SAVING
+    long, report = time_tiers([3_000, 4_000, 5_000])
+    assert report["saving"] == SAVING
     assert long <= 2 * short
 
 
-time_features()
+for name in sys.argv[1:] or ["features", "years"]:
+    {"features": time_features, "years": time_years}[name]()
