@@ -1,7 +1,7 @@
 #!/usr/bin/env python3
 """Checks that a report's time goes by the seats and the features that each one used, and not by
-how long the tiers' lists are. It only compares times that are taken in turn, so a slow or busy
-machine passes too. slow/large_bank.py times the real sizes."""
+how long the tiers' lists are or on how many days they were used. It only compares times that are
+taken in turn, so a slow or busy machine passes too. slow/large_bank.py times the real sizes."""
 import json
 import os
 import random
@@ -9,6 +9,7 @@ import subprocess
 import sys
 import time
 import urllib.request
+from datetime import date, timedelta
 
 ADMIN = "a token that only this script uses"
 PEOPLE = [f"p{number}" for number in range(1_000)]
@@ -81,7 +82,20 @@ def check_long_lists():
         return review
 
     compare("60 to 5,000 features", lambda: with_features(short), lambda: with_features(FEATURES))
-    with_features(short)
+
+
+def check_long_windows():
+    """The same people do the same work every day, in a tool that they hold and one that they don't."""
+    people, features = PEOPLE[:400], FEATURES[:2]
+    days = [str(date(2023, 1, 1) + timedelta(at)) for at in range(730)]
+    for id, holders in [("daily", people), ("daily-former", [])]:
+        load_contract(id, "wiki", features)
+        load_seats(id, holders)
+        for at in range(0, len(days), 73):
+            load_use(id, people, days[at : at + 73], features)
+
+    week, years = open_review(days[0], days[6]), open_review(days[0], days[-1])
+    compare("a week to two years", lambda: week, lambda: years)
 
 
 def wait_until_ready():
@@ -98,6 +112,7 @@ try:
     wait_until_ready()
     person = {"name": "Dev", "department": "retail", "team": "cards", "started_on": "2020-01-01"}
     call("POST", "/people", {"items": [{**person, "id": id} for id in PEOPLE]})
+    check_long_windows()
     check_long_lists()
 finally:
     server.terminate()
