@@ -11,6 +11,7 @@ import server/http { SignedIn, Staff }
 import server/tables
 import server/verbs
 import ./names { Code }
+import ./usage
 
 // ## Callers
 
@@ -204,12 +205,19 @@ pub type Seats {}
 Seats is tables.Shared { name = "seat" }
 
 pub type Usage {}
-Usage is tables.Shared { name = "usage" }
+Usage is tables.Shared { name = "usage_year" }
+
+pub type UsageLoads {}
+UsageLoads is tables.Shared { name = "usage_load" }
 
 pub fn editable_people(_: Admin) -> sql.Writable<People, sql.Everyone> { People.rows() }
 pub fn editable_leave(_: Admin) -> sql.Writable<Leave, sql.Everyone> { Leave.rows() }
 pub fn editable_seats(_: Admin) -> sql.Writable<Seats, sql.Everyone> { Seats.rows() }
 pub fn editable_usage(_: Admin) -> sql.Writable<Usage, sql.Everyone> { Usage.rows() }
+
+pub fn editable_usage_loads(_: Admin) -> sql.Writable<UsageLoads, sql.Everyone> {
+  UsageLoads.rows()
+}
 
 pub fn people_seen_by(reader: ListReader) -> sql.Rows<People> {
   everyone = People.rows().read_only()
@@ -222,7 +230,7 @@ pub fn team_of(lead: Lead) -> sql.Rows<People> {
 
 // Procurement may be shown what these add up to, and never a row.
 pub fn people_for_totals(_: Buyer) -> sql.Rows<People> { People.rows().read_only() }
-pub fn usage_for_totals(_: Buyer) -> sql.Rows<Usage> { Usage.rows().read_only() }
+pub fn usage_for_totals(_: Buyer) -> sql.Rows<UsageLoads> { UsageLoads.rows().read_only() }
 
 // Those of `people` who hold two tools for one job.
 pub fn with_overlapping_seats(people: sql.Rows<People>) -> sql.Rows<People> {
@@ -233,12 +241,12 @@ pub fn with_overlapping_seats(people: sql.Rows<People>) -> sql.Rows<People> {
     """)
 }
 
-// Those that anyone used, in any team. With `min`, that takes one look in an index for each.
+// Those that anyone used, in any team.
 pub fn contracts_used_between(first_day: Date, last_day: Date) -> sql.Rows<Contracts> {
   contracts().where("""
-    {last_day} >= (
-      select min(day) from {Usage.rows()}
-      where usage.contract_id = contract.id and day >= {first_day})
+    exists (
+      select 1 from {UsageLoads.rows()}
+      where usage_load.contract_id = contract.id and {usage.has_day_between(first_day, last_day)})
     """)
 }
 

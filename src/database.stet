@@ -182,6 +182,41 @@ pub Migrations is db.Schema {
           add primary key (review_id, person_id, contract_id, tier, suggestion, verdict)
         """,
     ).block_rollback(),
+    // src/usage.stet describes these tables. Renaming the old one first keeps it from being added
+    // to as it's copied, and the keys are quicker to add afterwards.
+    db.step(
+      "store_usage_by_year",
+      """
+        alter table usage rename to old_usage;
+        create table usage_year (
+          contract_id text not null,
+          person_id text not null,
+          year_start date not null,
+          feature text not null,
+          days bit(366) not null);
+        insert into usage_year
+          select contract_id, person_id, year_start, feature,
+            bit_or(set_bit(0::bit(366), day - year_start, 1))
+          from (select *, date_trunc('year', day::timestamp)::date as year_start from old_usage) used
+          group by person_id, contract_id, year_start, feature
+          order by person_id, contract_id, year_start, feature;
+        drop table old_usage;
+        alter table usage_year
+          add primary key (person_id, contract_id, year_start, feature),
+          add foreign key (contract_id) references contract,
+          add foreign key (person_id) references person;
+        create index usage_year_by_contract on usage_year (contract_id, year_start);
+        create table usage_load (
+          contract_id text not null references contract,
+          year_start date not null,
+          days bit(366) not null);
+        insert into usage_load
+          select contract_id, year_start, bit_or(days) from usage_year
+          group by contract_id, year_start;
+        create index usage_load_by_contract on usage_load (contract_id, year_start);
+        analyze usage_year
+        """,
+    ).block_rollback(),
   ]
 }
 

@@ -16,6 +16,7 @@ import ./rules/overlap
 import ./rules/protection { Circumstances, Leave, Protection, Window, is_new_or_away }
 import ./rules/terms { Tier }
 import ./rules/verdicts { Counting, Verdict }
+import ./usage { has_day_between }
 
 pub type Suggestion =
   | keep
@@ -160,7 +161,7 @@ fn read_records(edit tx: Tx, review: Review, ids: [Code]) -> Records {
     from (
       select person_id, contract_id, array_agg(distinct feature) as features
       from {access.usage_of(ids)}
-      where day between {review.window.first_day} and {review.window.last_day}
+      where {has_day_between(review.window.first_day, review.window.last_day)}
       group by person_id, contract_id) used
     join {access.contracts_ever_loaded()} on contract.id = used.contract_id
     order by person_id, contract_id

@@ -20,6 +20,7 @@ import ./query_options
 import ./reviews
 import ./savings
 import ./seats
+import ./usage
 
 fn add_routes(edit router: access.Router) {
   accounts.add_routes(edit router)
@@ -27,6 +28,7 @@ fn add_routes(edit router: access.Router) {
   offers.add_routes(edit router)
   people.add_routes(edit router)
   seats.add_routes(edit router)
+  usage.add_routes(edit router)
   reviews.add_routes(edit router)
   lists.add_routes(edit router)
   decisions.add_routes(edit router)

@@ -222,6 +222,12 @@ test "a tier that someone holds can't be removed" {
   })
 }
 
+// How many records of a person, a day and a feature the contract has.
+fn stored_uses(contract_id: Str) -> Int {
+  test_db.rows("select contract_id from usage_year, generate_series(1, bit_count(days))")
+    .count(row => row[0] == contract_id)
+}
+
 test "use that's sent twice is saved once, and a day can be taken back" {
   with_server(() => {
     load_ann_and_bo()
@@ -229,10 +235,10 @@ test "use that's sent twice is saved once, and a day can be taken back" {
     load(path, [used("ann", "edit"), used("ann", "edit")])
     load(path, [used("ann", "edit"), used("ann", "edit", "2027-02-02")])
     expect send(path, [used("bo", "edit"), used("nobody", "edit")]).text_at("field") == "items[1]"
-    expect test_db.rows("select * from usage").size == 2
+    expect stored_uses("forge") == 2
 
     expect admin().delete("{path}/2027-02-02").status() == 204
-    expect test_db.rows("select * from usage").size == 1
+    expect stored_uses("forge") == 1
   })
 }
 
@@ -661,7 +667,7 @@ test "a deleted contract's routes answer 404, and leave its use alone" {
     expect assign("anvil", []).status() == 404
     expect send("/contracts/anvil/usage", [used("bob", "edit")]).status() == 404
     expect admin().delete("/contracts/anvil/usage/2026-12-01").status() == 404
-    expect test_db.rows("select * from usage where contract_id = 'anvil'").size == 1
+    expect stored_uses("anvil") == 1
   })
 }
 
@@ -1627,6 +1633,118 @@ test "a contested change of tier that a confirmation ended stays ended if that's
     load_use("forge", "ann", "edit")
     make_plus_cheapest()
     expect verdicts() == [] and saving() == "130.00"
+  })
+}
+
+// ## Use over the years
+
+// These are at the ends of years, leap years and the calendar, and a year apart.
+const edge_days: List<Text> = [
+  "0001-01-01", "2023-12-31", "2024-01-01", "2024-02-29", "2024-12-30", "2024-12-31", "2025-01-01",
+  "2025-12-31", "2026-01-01", "2026-01-02", "2026-12-31", "2027-01-01", "9999-12-31",
+]
+
+data Use { person_id: Text, feature: Text, day: Text }
+
+// Checks a new review of the trio's Forge seats against a plain list of their use.
+fn check_window(first_day: Str, last_day: Str, uses: [Use]) {
+  window = json.object().put("first_day", first_day).put("last_day", last_day).finish()
+  path = "/reviews/{admin().post("/reviews", window).int_at("id")}"
+  inside = uses.filter(use => first_day <= use.day <= last_day)
+  listing = admin().get("{path}/people")
+  for at, id in trio {
+    features = Set.of(inside.filter(use => use.person_id == id).map(use => use.feature))
+    expect listing.json_at("items.{at}.seats.0.features_used")
+      == json.encode(features.keys().sorted())
+    expect (listing.json_at("items.{at}.seats.0.suggestion") == no_usage_data) == inside.is_empty()
+  }
+
+  expect admin().get("{path}/savings").int_at("contracts.0.days_with_usage")
+    == Set.of(inside.map(use => use.day)).size
+}
+
+test "a window has just its own days' use, however that was loaded and taken back" (seed: u64) {
+  set_time_limit(5m)
+  with_three_tiers(() => {
+    scenes.give_pro(trio)
+    var uses = List<Use>(), rng = random.new(seed)
+    for _ in 0..8 {
+      added = List.filled_by(rng.below(6), _ => Use {
+        person_id: trio[rng.below(3)],
+        feature: if rng.below(2) == 0 { "edit" } else { "debug" },
+        day: edge_days[rng.below(edge_days.size)],
+      })
+
+      load("/contracts/forge/usage", added.map(use => used(use.person_id, use.feature, use.day)))
+      uses.extend(added)
+
+      day = edge_days[rng.below(edge_days.size)]
+      status = admin().delete("/contracts/forge/usage/{day}").status()
+      expect status == if uses.any(use => use.day == day) { 204 } else { 404 }
+      uses.retain(use => use.day != day)
+
+      ends = List.filled_by(2, _ => edge_days[rng.below(edge_days.size - 1)]).sorted()
+      check_window(ends[0], ends[1], uses)
+    }
+  })
+}
+
+// Everyone used `edit` on each edge day, and a feature that's named after it.
+const use_by_day: Sql = """
+  insert into contract values ('forge', 'Forge', 'editor', '2027-06-30', 0, 0);
+  insert into tier values ('forge', 'pro', 250, 3, array['edit']);
+  insert into person select id, id, 'retail', 'cards', '2020-01-01'
+    from unnest(array['ann', 'bob', 'cy']) id;
+  insert into seat select 'forge', id, 'pro' from person;
+  insert into usage select 'forge', id, day::date, feature
+    from person, unnest(array[
+      '0001-01-01', '2023-12-31', '2024-01-01', '2024-02-29', '2024-12-30', '2024-12-31',
+      '2025-01-01', '2025-12-31', '2026-01-01', '2026-01-02', '2026-12-31', '2027-01-01',
+      '9999-12-31']) day, unnest(array['edit', day]) feature
+  """
+
+test "use that an earlier build stored keeps its days" {
+  uses = edge_days.flat_map(day => trio.flat_map(person_id => {
+    [Use { person_id, feature: "edit", day }, Use { person_id, feature: day, day }]
+  }))
+
+  test_db.run(main, database.Migrations.steps[..15], inserts: [use_by_day], () => {
+    expect stored_uses("forge") == uses.size
+    for day in edge_days[..edge_days.size - 1] { check_window(day, day, uses) }
+    check_window("2024-01-02", "2026-01-01", uses)
+    check_window("2024-03-01", "2024-12-29", uses)
+
+    expect admin().delete("/contracts/forge/usage/2024-12-31").status() == 204
+    check_window("0001-01-01", "2027-01-01", uses.filter(use => use.day != "2024-12-31"))
+  })
+}
+
+test "loads of the same people's use on different days are all kept when they race" {
+  with_three_tiers(() => {
+    scenes.give_pro(trio)
+    days: List<Text> = ["2026-12-01", "2026-12-02", "2026-12-03"]
+    statuses = simulate(only: [], () => tasks.map_index(days.size, at => {
+      send("/contracts/forge/usage", trio.map(id => used(id, "edit", days[at]))).status()
+    }))
+
+    expect statuses == [204, 204, 204]
+    expect stored_uses("forge") == 9 and forge_line("days_with_usage") == "3"
+  })
+}
+
+test "when a day is taken back as it's loaded, the load is kept whole or not at all" {
+  loaded: List<Text> = each(["ann"], ["bob"], ["ann", "bob"])
+  with_three_tiers(() => {
+    scenes.give_pro(trio)
+    scenes.load_debugging(["ann", "cy"])
+    _ = simulate(only: [], () => tasks.map_index(2, at => match at {
+      0 => scenes.load_debugging(loaded)
+      else => expect admin().delete("/contracts/forge/usage/2026-12-01").status() == 204
+    }))
+
+    kept: List<Text> = if stored_uses("forge") == 0 { [] } else { loaded }
+    uses = kept.map(person_id => Use { person_id, feature: "debug", day: "2026-12-01" })
+    check_window("2026-10-01", "2026-12-31", uses)
   })
 }
 

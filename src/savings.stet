@@ -16,6 +16,7 @@ import ./rules/terms { Money, Terms, Tier }
 import ./rules/totals { MonthTotal, Renewal, cents_for }
 import ./rules/verdicts { Counting }
 import ./tallies { Progress, Tally }
+import ./usage
 
 pub fn add_routes(edit router: access.Router) {
   router.with(findings.options, group => group.query("GET /reviews/:id/savings", report))
@@ -252,7 +253,10 @@ spec fn has_new_seats(order: Terms, terms: Terms, shown: [TierOrder]) -> Bool {
 // Shows up a gap in what was loaded, which would make busy people look idle.
 fn days_with_usage(buyer: Buyer, edit tx: Tx, contract: Contract, window: Window) -> Int {
   row.required(tx.one<Int>("""
-    select count(distinct day) from {access.usage_for_totals(buyer)}
-    where contract_id = {contract.id} and day between {window.first_day} and {window.last_day}
+    select coalesce(sum({usage.days_between(window.first_day, window.last_day)}), 0)::bigint
+    from (
+      select year_start, bit_or(days) as days from {access.usage_for_totals(buyer)}
+      where contract_id = {contract.id} and {usage.has_day_between(window.first_day, window.last_day)}
+      group by year_start) years
     """))
 }

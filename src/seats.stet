@@ -1,4 +1,4 @@
-// Administrators load who holds each contract's seats, and which features were used each day.
+// Administrators load who holds each contract's seats.
 import error
 import json { Json }
 import sql { Row }
@@ -13,14 +13,10 @@ import ./people
 
 pub fn add_routes(edit router: access.Router) {
   router.query("GET /contracts/:id/seats", list_seats)
-  router.change("DELETE /contracts/:id/usage/:day", delete_usage)
-  router.with(batch.options, group => {
-    group.change("PUT /contracts/:id/seats", replace_seats)
-    group.change("POST /contracts/:id/usage", load_usage)
-  })
+  router.with(batch.options, group => group.change("PUT /contracts/:id/seats", replace_seats))
 }
 
-fn check_contract(edit tx: Tx, id: Code) {
+pub fn check_contract(edit tx: Tx, id: Code) {
   _ = error.found(tx.one<Text>("select id from {access.contracts()} where id = {id}"))
 }
 
@@ -58,22 +54,4 @@ fn list_seats(
   check_contract(edit tx, id)
   seats = access.editable_seats(admin).where("contract_id = {id}")
   tx.page<Assignment>(seats, "person_id", paging.page())
-}
-
-data NewUse is Json, Row { person_id: Code, day: Date, feature: NewName }
-data NewUsageRow is Row { contract_id: Text, use: NewUse }
-
-// A feature that no tier lists is kept too, since it shows that the seat isn't idle.
-fn load_usage(admin: Admin, edit tx: Tx, id: Code, usage: Batch<NewUse>) {
-  check_contract(edit tx, id)
-  people.check_known(admin, edit tx, usage.items.map(use => use.person_id))
-  rows = usage.items.map(use => NewUsageRow { contract_id: id, use })
-  _ = tx.insert_all(access.editable_usage(admin), rows, "do nothing")
-}
-
-fn delete_usage(admin: Admin, edit tx: Tx, id: Code, day: Date) {
-  check_contract(edit tx, id)
-  tx.must_change(
-    "delete from {access.editable_usage(admin)} where contract_id = {id} and day = {day}"
-  )
 }
