@@ -424,7 +424,8 @@ def check_offers(bank, seats, verdicts):
     def still_applies(seat, verdict):
         before, after = seats[seat]["suggestion"], now[seat]["suggestion"]
         is_release = {before["action"], after["action"]} <= releases
-        return before == after or (is_release and verdict == "contested")
+        was_move = before["action"] == "change_tier" and is_change(now[seat])
+        return before == after or (verdict == "contested" and (is_release or was_move))
 
     standing = {seat: verdict for seat, verdict in verdicts.items() if still_applies(seat, verdict)}
     assert 0 < len(standing) < len(verdicts)
@@ -540,6 +541,22 @@ def review_many_discounts():
     call("DELETE", "/contracts/steps/offer")
 
 
+def review_with_no_list():
+    """The most seats that can be paid for, at nearly the highest prices."""
+    tiers = [
+        {"name": f"t{n}", "price": 999_980 + n, "seats": 1_000_000, "features": []}
+        for n in range(1, 21)
+    ]
+    terms = {"tiers": tiers, "discounts": [{"from_seats": 1_000_000, "percent": 10}]}
+    contract = {"product": "U", "job": "unlisted", "renews_on": "2030-01-01", "terms": terms}
+
+    call("PUT", "/contracts/unlisted", contract)
+    lines = call("GET", "/reviews/1/savings")["contracts"]
+    [line] = [line for line in lines if line["id"] == "unlisted"]
+    assert [tier["new_seats"] for tier in line["tiers"]] == [1_000_000] * 20
+    assert line["saving"] == 0 and not line["has_seat_list"]
+
+
 def review_many_spells():
     """Nearly the largest body of them, all one person's, in the longest window. Each is three days,
     and shares one with the next."""
@@ -579,6 +596,7 @@ try:
     review_wide_catalog()
     review_noisy_usage()
     review_many_discounts()
+    review_with_no_list()
     review_many_spells()
 finally:
     server.terminate()
