@@ -33,15 +33,30 @@ fn assign_work(held: [HeldRow], usage: [UsageRow], catalog: [Contract]) -> List<
   }
 
   var rows = held.map(seat => seat.with_own_use(usage))
+  if not usage.any(use => use.is_former(held)) { return rows }
+
+  // A seat may have thousands of features to do, so they're looked up in these.
+  var work = rows.map(row => Set.of(row.used))
   for use in usage {
+    invariant is_listed(work, rows)
+
     if not use.is_former(held) { continue }
     for feature in use.features {
-      at = successor(feature, use, held, rows, catalog) else continue
-      rows[at].used.push_unique(feature)
+      invariant is_listed(work, rows)
+
+      at = successor(feature, use, held, work, catalog) else continue
+      if work[at].add(feature) { rows[at].used.push(feature) }
+      prove rows[at].used.has(feature)
     }
   }
 
   rows
+}
+
+spec fn is_listed(work: [Set<Name>], rows: [SeatRow]) -> Bool {
+  work.size == rows.size and every at, row in rows {
+    every feature: Name { work[at].has(feature) == row.used.has(feature) }
+  }
 }
 
 fn HeldRow.with_own_use(self, usage: [UsageRow]) -> SeatRow {
@@ -78,7 +93,7 @@ fn successor(
   feature: Name,
   use: UsageRow,
   held: [HeldRow],
-  rows: [SeatRow],
+  work: [Set<Name>],
   catalog: [Contract],
 ) -> Size? {
   claim (result is not none) == held.any(seat => seat.can_take_over(use, feature, catalog))
@@ -89,9 +104,8 @@ fn successor(
   var best: Size? = none
   for at, seat in held {
     if not seat.can_take_over(use, feature, catalog) { continue }
-    if rows[at].used.has(feature) { return at }
-    is_better =
-      best is some(so_far) and rows[so_far].used.is_empty() and not rows[at].used.is_empty()
+    if work[at].has(feature) { return at }
+    is_better = best is some(so_far) and work[so_far].is_empty() and not work[at].is_empty()
     if best is none or is_better { best = at }
   }
 

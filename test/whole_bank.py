@@ -519,6 +519,28 @@ def review_noisy_usage():
     assert [line["saving"] for line in lines if line["product"] == "N"] == [100, 0, 0]
 
 
+def review_longest_list():
+    """Nearly the largest body of features. One person used them all, in a tool that they no longer
+    hold."""
+    person = {"name": "Keen", "department": "keen", "team": "keen", "started_on": "2020-01-01"}
+    features = [f"f{n}" for n in range(100_000)]
+    tiers = [{"name": "only", "price": 100, "seats": 1, "features": features}]
+    contract = {"product": "L", "job": "long", "renews_on": "2030-01-01", "terms": {"tiers": tiers}}
+    uses = [{"person_id": "keen", "day": LAST_DAY, "feature": feature} for feature in features]
+
+    call("POST", "/people", {"items": [{**person, "id": "keen"}]})
+    for id, used in [("long", uses[:1]), ("long-former", uses)]:
+        call("PUT", f"/contracts/{id}", contract)
+        call("POST", f"/contracts/{id}/usage", {"items": used})
+    call("PUT", "/contracts/long/seats", {"items": [{"person_id": "keen", "tier": "only"}]})
+
+    [holder] = read_list(query="&team=keen")
+    [seat] = holder["seats"]
+    assert seat["suggestion"] == {"action": "keep"} and seat["features_used"] == sorted(features)
+    lines = call("GET", "/reviews/1/savings")["contracts"]
+    assert [line["saving"] for line in lines if line["product"] == "L"] == [0, 0]
+
+
 def review_many_discounts():
     """Nearly the largest body of them, today and on offer. The last makes 1,000,000 seats free."""
     steps = range(1, 26_001)
@@ -595,6 +617,7 @@ try:
     review_bank()
     review_wide_catalog()
     review_noisy_usage()
+    review_longest_list()
     review_many_discounts()
     review_with_no_list()
     review_many_spells()
