@@ -5,7 +5,7 @@ An HTTP service on Postgres that compares paid developer tool seats with the fea
 Administrators load the data and open a review. Team leads confirm or contest the changes that are suggested for their own people. Procurement enters vendors' offers, and sees each contract's cheapest order and the savings by contract, department and renewal month.
 
 ## Running it
-`stet build` writes the server to tmp/main. It needs Postgres 14 or later, named by `DATABASE_URL`, and creates its own tables. Stop any older build before you start this one, since one that doesn't know of offers or `leave_days` would ignore them. It won't start on these tables.
+`stet build` writes the server to tmp/main. It needs Postgres 14 or later, named by `DATABASE_URL`, and creates its own tables. Stop any older build before you start this one, since it can't use these tables, and won't start on them. If that build stored a row for each day's use, the first start converts them before it serves, which took 100 seconds for 38 million.
 
 ```sh
 export ADMIN_TOKEN=$(openssl rand -hex 16)
@@ -102,7 +102,20 @@ Give a feature the same name in each product that has it, since that's how one t
 - A partial list of seats can't be detected. Each list replaces the last, and a paid seat that isn't on it counts as saved.
 - A partial load of use can't be detected. One record in the window ends that protection, and anyone whose use is missing then looks idle. The report's `days_with_usage` may show a gap.
 - Duplicates are chosen at the renewal terms' list prices. After discounts and minimums, the tool that's given up may be the one that costs less, or save too little to pay for the tier that the other needs to take over its work.
-- A tier with 100,000 features can make a report time out. If someone uses them all, their list does too.
+- A request has 30 seconds. A report's time goes by how many different features each person used of each tool, in each calendar year that the window touches, and not by how many days they used them. At the rate below, it would run out at about 9 million of those.
+- Every list and report reads all of the tiers' features, which took about 0.5 seconds for 1.2 million.
+- Loads of the same people's use of one contract take turns, so sending them at once is no faster. Taking a day back goes through its contract's whole year, and took up to 0.5 seconds with 5,000 holders.
+
+These were timed by slow/large_bank.py, with Postgres 15 on the same four cores. Each bank has 20,000 people, and 60,000 seats in 12 contracts.
+
+| Window | Features in the top tier | Features that a holder used | Records of use | Loading them | The report |
+|-|-|-|-|-|-|
+| One year | 10 | Up to 10, two or three each weekday | 38 million | 5 minutes | 2 seconds |
+| Two years | 10 | The same | 76 million | 10 minutes | 3 seconds |
+| A quarter | 100 | 50, once each | 2.7 million | 50 seconds | 9 seconds |
+| A quarter | 5,000 | 50, once each | 2.7 million | 50 seconds | 9 seconds |
+
+Offers and spare seats make little difference, even with a discount from 1,000,000 seats.
 
 ## What's proved, and what's tested
 The proofs cover the lists of suggestions, leads' decisions and the savings report. They start from the data that's been read from the database, and hold for any such data. Loading it and reading it back are only tested, and nothing proves that a request finishes in time or without an error.
@@ -121,21 +134,22 @@ Suggestions (src/work.stet, src/suggestions.stet and src/findings.stet)
 
 Decisions (src/decisions.stet and src/findings.stet)
 - An answer is only saved if it repeats a change that the list has now, and it's saved as it was given, in the lead's name.
-- Once a lead contests releasing a seat, that review counts no release of it until a lead confirms one. Until then, any suggestion to release it shows the latest contest. That a review's answers are read in the order that they were given is only tested.
+- Once a lead contests releasing a seat, that review counts no release of it until a lead confirms one. Until then, any suggestion to release it shows the latest contest.
 - Once a lead contests a change of tier, that review counts no change to that seat at that tier until a lead confirms one. Until then, any change that's suggested at that tier shows the latest such contest, unless it's a release that's contested itself.
-- Any other decision counts just while the seat's tier and suggestion are those that the lead saw, and the latest answer to those stands.
+- Any other decision counts just while the seat's tier and suggestion are those that the lead saw, and the latest answer to those stands. That a review's answers are read in the order that they were given is only tested.
 - A change that the list shows as contested is never counted, and one that it shows as confirmed always is. One with no answer is counted unless the report is of confirmed changes.
 
 Savings (src/contracts.stet, src/offers.stet, src/tallies.stet, src/savings.stet and src/rules/)
 - A contract's terms and its offer never get another contract's minimums, tiers or discounts, and keep all of their own that were found.
 - A contract's renewal terms are today's if it has no offer. Otherwise they have the offer's prices, minimums and discounts, and today's features and paid seats.
-- Each seat is counted once, and `new_seats` is how many are renewed at that tier.
+- If a contract has a list of seats, each seat is counted once, and `new_seats` is how many are renewed at that tier.
+- If it has none, each tier's `new_seats` is its `old_seats`, and the whole saving is on the line with no department. Recording whether it has one is only tested.
 - A contract's saving is its old price minus the price of exactly its `new_seats` and `spare_seats` on the renewal terms, to the cent. Both allow for the minimum seats, the best discount that's reached and the minimum spend.
 - No order that has at least each tier's `new_seats` costs less on the renewal terms, or costs the same with fewer seats. Spare seats are all in one tier, and no tier that costs something is cheaper.
 - The old price is that of today's terms, whatever the offer. `vendor_increase` is what the same seats cost on the renewal terms, minus that.
 - The number of free seats never changes a price. Unless every tier is free, each seat of the minimum is listed at the price of a tier that costs something.
 - `discount_lost` is what the old rate would take off the new list price, minus what the new rate does.
-- The line with no department is the old price minus that of the cheapest order for the seats that are held. Each department that changes a seat gets its share by the rule in NOTES.md, to within a cent, and the lines add up to the saving exactly.
+- With a list of seats, the line with no department is the old price minus that of the cheapest order for the seats that are held. Each department that changes a seat gets its share by the rule in NOTES.md, to within a cent, and the lines add up to the saving exactly.
 - Each department's and each month's total is the sum of its own shares and contracts, and so is each month's `vendor_increase` and the report's.
 
 Who sees what
@@ -155,8 +169,9 @@ These are only tested:
 - Which offers are refused, when loading or deleting a contract removes its offer, and that saving an offer leaves today's terms alone.
 - That deleting a contract keeps its use and changes nobody's suggestions.
 - That a name with a space at either end can't be loaded, and that one that's stored already still works.
+- That each route refuses the query options that it doesn't take, and then changes nothing.
+- That converting an earlier build's use keeps every record.
+- That a report takes about as long for a long window or long lists of features as for short ones, in test/report_time.py.
 - Signing in, revoking a token, which role may use which route, and that valid requests are accepted.
 - That no count, order or refusal gives away another team's people to a lead, a person to procurement or a price or an offer's terms to a lead. Tests compare every route's replies with each secret and without it. A lead can tell from `no_usage_data` whether anyone at all used a tool that their team holds.
 - That a load is all or nothing when something fails, and what happens when requests race.
-
-With 20,000 people, 60,000 seats and 3 million records of use, the savings report took about 3 seconds on four cores. Offers and spare seats make little difference, even with a discount from 1,000,000 seats.
