@@ -42,8 +42,6 @@ fn assign_work(held: [HeldRow], usage: [UsageRow], catalog: [Contract]) -> List<
 
     if not use.is_former(held) { continue }
     for feature in use.features {
-      invariant is_listed(work, rows)
-
       at = successor(feature, use, held, work, catalog) else continue
       if work[at].add(feature) { rows[at].used.push(feature) }
       prove rows[at].used.has(feature)

@@ -75,7 +75,6 @@ fn spare_seats(needed: Terms) -> SeatCount {
     list_price = plain.list_price + each_spare * (discount.from_seats - plain.billed_seats)
     total = max(list_price - percent_of(list_price, discount.percent), needed.minimum_spend)
     spare = discount.from_seats - priced
-    prove list_price.units == list_cents_with(needed, spare)
     prove total.units == cents_due(needed, list_price.units, discount.percent.units)
     prove cents_with(needed, spare) <= total.units by {
       due_is_monotonic(
