@@ -11,9 +11,13 @@ import ./findings { Holder }
 import ./rules/renewal { Share }
 import ./rules/verdicts { Counting, Verdict }
 import ./scenes {
-  add_admin, add_buyer, add_lead, admin, answer, assign, decide, forge, leave, load, load_use,
-  offer, person, probe, quill, release_idle, seat, send, ten_seats, three_tiers, to_basic, trio,
-  used,
+  add_admin, add_buyer, add_lead, admin, answer, assign, bank_forge, decide, leave, load,
+  load_contract, load_use, person, release_idle, seat, send, send_contract, set_offer,
+  ten_seat_forge, to_basic, trio, trio_forge, used,
+}
+import ./scenes/helpers/tools {
+  Contract, Discount, Offer, OfferedTier, Tier, anvil, basic, fifth_off_ten, forge, no_discounts,
+  offer, offer_at, one_tier, plus, pro, probe, quill, viewer,
 }
 
 with scenarios
@@ -93,7 +97,7 @@ test "an administrator who has been revoked can't finish asking for a new token"
 test "no kind of caller reads or saves anything with a token that ended as their request arrived" {
   decisions = scenes.batch_of([answer("ann", to_basic, "confirmed")])
   cases: List<(Role, (Str, Str, Str))> = [
-    (:admin, ("PUT", "/contracts/probe", probe)),
+    (:admin, ("PUT", "/contracts/probe", probe.body())),
     (:admin, ("GET", "/people", `{}`)),
     (:admin, ("GET", "/reviews/1/people", `{}`)),
     (:procurement, ("GET", "/reviews/1/savings", `{}`)),
@@ -122,10 +126,10 @@ test "a contract is loaded, priced, replaced and deleted" {
     buyer = add_buyer()
     scenes.load_contracts()
     expect buyer.get("/contracts").json_at("items.0.price.total") == "1080.00"
-    expect buyer.put("/contracts/forge", quill).status() == 403
+    expect buyer.put("/contracts/forge", quill.body()).status() == 403
     expect add_lead("cards").get("/contracts").status() == 403
 
-    expect admin().put("/contracts/forge", quill).status() == 204
+    load_contract("forge", quill)
     listing = buyer.get("/contracts")
     expect listing.json_at("items.0.contract.terms") == listing.json_at("items.1.contract.terms")
 
@@ -138,25 +142,28 @@ test "a contract is loaded, priced, replaced and deleted" {
 
 test "a tier's features are shown as they were loaded, in their order and with any repeats" {
   with_server(() => {
-    features = `["spell","edit","spell"]`
-    load_forge(quill.replace(`["edit","spell"]`, features))
-    expect admin().get("/contracts").json_at("items.0.contract.terms.tiers.0.features") == features
+    features: List<Text> = ["spell", "edit", "spell"]
+    load_contract("quill", one_tier("Quill", 59.99, features))
+    expect admin().get("/contracts").json_at("items.0.contract.terms.tiers.0.features")
+      == `["spell","edit","spell"]`
   })
 }
 
 test "terms that make no sense are refused" {
   with_server(() => {
-    bodies = [
-      forge.replace(`"pro"`, `"basic"`),
-      forge.replace("250", "-1"),
-      forge.replace("250", "250.001"),
-      forge.replace(`"percent":10`, `"percent":100.01`),
-      forge.replace(`"percent":10}`, `"percent":10},{"from_seats":5,"percent":20}`),
-      forge.replace(`"percent":10}`, `"percent":10},{"from_seats":2,"percent":20}`),
-      `{"product":"Forge","job":"editor","renews_on":"2027-06-30","terms":{"tiers":[]}}`,
+    (cheap, dear) = (basic(seats: 2), pro(seats: 4))
+    tenth_off = Discount { from_seats: 5, percent: 10 }
+    refused = [
+      forge([cheap, Tier { ..dear, name: "basic" }]),
+      forge([cheap, Tier { ..dear, price: -1 }]),
+      forge([cheap, Tier { ..dear, price: 250.001 }]),
+      forge([]),
+      Contract { ..bank_forge, discounts: [Discount { ..tenth_off, percent: 100.01 }] },
+      Contract { ..bank_forge, discounts: [tenth_off, Discount { from_seats: 5, percent: 20 }] },
+      Contract { ..bank_forge, discounts: [tenth_off, Discount { from_seats: 2, percent: 20 }] },
     ]
 
-    for body in bodies { expect admin().put("/contracts/forge", body).status() == 400 }
+    for contract in refused { expect send_contract("forge", contract).status() == 400 }
     expect admin().get("/contracts").int_at("items.size") == 0
   })
 }
@@ -216,8 +223,8 @@ test "a tier that someone holds can't be removed" {
   with_server(() => {
     load_ann_and_bo()
     expect assign("forge", [seat("ann", "pro")]).status() == 204
-    expect admin().put("/contracts/forge", forge.replace("basic", "lite")).status() == 204
-    expect admin().put("/contracts/forge", quill).text_at("code") == "tier_held"
+    load_contract("forge", forge([Tier { ..basic(seats: 2), name: "lite" }, pro(seats: 4)]))
+    expect send_contract("forge", quill).text_at("code") == "tier_held"
     expect admin().delete("/contracts/forge").text_at("code") == "tier_held"
   })
 }
@@ -289,14 +296,14 @@ test "two tools for one job are listed, even if both are needed" {
     expect actions(admin(), "?overlapping=true") == ["cy forge change_tier", "cy quill keep"]
     expect admin().get("/reviews/1/people").json_at("items.2.seats.0.overlaps_with") == `["quill"]`
 
-    expect admin().put("/contracts/quill", quill.replace("editor", "wiki")).status() == 204
+    load_contract("quill", Contract { ..quill, job: "wiki" })
     expect actions(admin(), "?overlapping=true") == []
   })
 }
 
 test "once a duplicate is taken away, the tool that was kept still has to do its work" {
   with_bank(() => {
-    expect admin().put("/contracts/probe", probe).status() == 204
+    load_contract("probe", probe)
     expect assign("probe", [seat("ann", "standard")]).status() == 204
     load("/contracts/probe/usage", [used("ann", "debug")])
     expect actions(admin(), "?team=cards")
@@ -313,14 +320,14 @@ test "someone who has been moved to another tool for the same job isn't idle" {
     expect actions(admin(), "?team=cards") == ["ann forge change_tier", "bo forge change_tier"]
     expect admin().get("/reviews/1/people").json_at("items.1.seats.0.features_used") == `["edit"]`
 
-    expect admin().put("/contracts/quill", quill.replace("editor", "wiki")).status() == 204
+    load_contract("quill", Contract { ..quill, job: "wiki" })
     expect actions(admin(), "?team=cards") == ["ann forge change_tier", "bo forge release_idle"]
   })
 }
 
 test "a former tool's work doesn't keep an idle seat if one that's in use can do it" {
   with_bank(() => {
-    expect admin().put("/contracts/probe", probe).status() == 204
+    load_contract("probe", probe)
     expect assign("quill", [seat("bo", "standard")]).status() == 204
     load("/contracts/probe/usage", [used("bo", "edit")])
     expect actions(admin(), "?overlapping=true")
@@ -333,8 +340,7 @@ test "a former tool's work doesn't keep an idle seat if one that's in use can do
 
 test "of two cheaper tiers at one price, the first by name is suggested" {
   with_bank(() => {
-    lite = `"tiers":[{"name":"lite","price":100,"seats":0,"features":["edit"]},`
-    expect admin().put("/contracts/forge", forge.replace(`"tiers":[`, lite)).status() == 204
+    load_contract("forge", bank_forge.with_tier(Tier { ..basic(), name: "lite" }))
     expect admin().get("/reviews/1/people").json_at("items.0.seats.0.suggestion") == to_basic
   })
 }
@@ -607,8 +613,7 @@ const no_usage_data: Str = `{"action":"protected","reason":"no_usage_data"}`
 
 test "a seat is protected until its contract has someone's use in the window" {
   with_one_seat(() => {
-    three_seats = scenes.small_forge.replace(`"seats":1`, `"seats":3`)
-    expect admin().put("/contracts/forge", three_seats).status() == 204
+    load_contract("forge", forge([basic(), pro(seats: 3)]))
     for day in ["2026-09-30", "2027-01-01"] {
       load_use("forge", "ann", "edit", day)
       expect anns_seat("suggestion") == no_usage_data
@@ -674,12 +679,12 @@ test "a deleted contract's routes answer 404, and leave its use alone" {
 test "a contract that's loaded again has its old use, for the job that it has now" {
   with_one_seat(() => {
     delete_anvil_after_use()
-    expect admin().put("/contracts/anvil", scenes.anvil.replace("editor", "wiki")).status() == 204
+    load_contract("anvil", Contract { ..anvil, job: "wiki" })
     expect anns_seat("suggestion") == to_basic
     expect admin().delete("/contracts/anvil").status() == 204
     expect anns_seat("suggestion") == to_basic
 
-    expect admin().put("/contracts/anvil", scenes.anvil).status() == 204
+    load_contract("anvil", anvil)
     expect anns_seat("suggestion") == `{"action":"keep"}`
     expect admin().delete("/contracts/anvil/usage/2026-12-01").status() == 204
     expect anns_seat("suggestion") == to_basic and forge_line("saving") == "150.00"
@@ -695,7 +700,7 @@ test "a deleted contract's decisions don't come back with it, and no other's are
 
     expect assign("quill", []).status() == 204
     expect admin().delete("/contracts/quill").status() == 204
-    expect admin().put("/contracts/quill", quill).status() == 204
+    load_contract("quill", quill)
     expect assign("quill", [seat("bo", "standard")]).status() == 204
     expect actions(admin()).has("bo quill release_idle") and verdicts() == ["ann confirmed"]
   })
@@ -720,16 +725,10 @@ test "when a contract is deleted as its seats and use are loaded, just what's ac
 // ## Free tiers
 
 test "a free tier doesn't fill a minimum" {
-  with_free_tier = `
-    {"product":"Forge","job":"editor","renews_on":"2027-06-30","terms":{
-    "tiers":[
-      {"name":"free","price":0,"seats":0,"features":["view"]},
-      {"name":"pro","price":250,"seats":100,"features":["view","edit"]}],
-    "minimum_seats":100}}
-    `
-
+  free = Tier { ..viewer(), name: "free" }
+  paid = Tier { ..pro(seats: 100), features: ["view", "edit"] }
   with_one_seat(() => {
-    expect admin().put("/contracts/forge", with_free_tier).status() == 204
+    load_contract("forge", Contract { ..forge([free, paid]), minimum_seats: 100 })
     load_use("forge", "ann", "view")
     expect anns_seat("suggestion") == `{"action":"change_tier","tier":"free"}`
     expect forge_line("new_price.seats") == "1" and forge_line("new_price.billed_seats") == "100"
@@ -738,18 +737,9 @@ test "a free tier doesn't fill a minimum" {
 }
 
 test "free seats aren't billed, and don't earn a discount" {
-  with_free_seats = `
-    {"product":"Forge","job":"editor","renews_on":"2027-06-30","terms":{
-    "tiers":[
-      {"name":"basic","price":100,"seats":0,"features":["edit"]},
-      {"name":"pro","price":250,"seats":4,"features":["edit","debug"]},
-      {"name":"viewer","price":0,"seats":10,"features":["view"]}],
-    "minimum_seats":3,
-    "discounts":[{"from_seats":5,"percent":10}]}}
-    `
-
   with_one_seat(() => {
-    expect admin().put("/contracts/forge", with_free_seats).status() == 204
+    tiers: List<Tier> = [basic(), pro(seats: 4), viewer(seats: 10)]
+    load_contract("forge", Contract { ..bank_forge, tiers })
     load_use("forge", "ann", "debug")
     expect forge_line("old_price.seats") == "14" and forge_line("old_price.billed_seats") == "4"
     expect forge_line("old_price.discount") == "0.00" and forge_line("old_price.total") == "1000.00"
@@ -829,7 +819,7 @@ fn draw_turn(edit rng: random.Rng) -> Turn {
 
 fn Turn.set_up(self) {
   scenes.move_ann(@tier())
-  set_offer(offer_at([
+  set_offer("forge", offer_at([
     ("basic", if @is_plus_cheapest { 130 } else { 100 }),
     ("plus", 120),
     ("pro", 250),
@@ -878,10 +868,10 @@ test "whatever becomes of a seat, the list and the report follow the answer that
   set_time_limit(5m)
   with_one_seat(() => {
     lead = add_lead("cards")
-    load_forge(three_tiers)
+    load_contract("forge", trio_forge)
     load_use("forge", "bob", "edit", "2026-11-01")
     for id in ["chisel", "drill"] {
-      expect admin().put("/contracts/{id}", quill).status() == 204
+      load_contract(id, quill)
       load_use(id, "ann", "spell")
     }
 
@@ -947,8 +937,6 @@ fn with_ten_seats(scene: fn()) {
   })
 }
 
-fn load_forge(body: Str) { expect admin().put("/contracts/forge", body).status() == 204 }
-
 // The first contract's order, as in "basic 0+2, pro 8+0: 1760.00" for new and spare seats.
 fn order(query: Str = "") -> Text {
   report = json.parse(admin().get("/reviews/1/savings{query}").body)
@@ -985,15 +973,14 @@ test "spare seats keep a discount, whether the seats that go are idle or unheld"
 
 test "there are no spare seats if the minimum spend would be due anyway" {
   with_ten_seats(() => {
-    load_forge(ten_seats.replace(`"discounts"`, `"minimum_spend":2000,"discounts"`))
+    load_contract("forge", Contract { ..ten_seat_forge, minimum_spend: 2000 })
     expect order() == "basic 0+0, pro 8+0: 2000.00" and forge_line("new_price.seats") == "8"
     expect forge_line("saving") == "0.00" and forge_line("discount_lost") == "400.00"
   })
 }
 
 fn add_free_viewer() {
-  viewer = `"minimum_seats":9,"tiers":[{"name":"viewer","price":0,"seats":0,"features":["view"]},`
-  load_forge(ten_seats.replace(`"tiers":[`, viewer))
+  load_contract("forge", Contract { ..ten_seat_forge.with_tier(viewer()), minimum_seats: 9 })
 }
 
 test "spare seats fill a shortfall, and aren't in a free tier" {
@@ -1007,7 +994,6 @@ test "spare seats fill a shortfall, and aren't in a free tier" {
 
 const offer_path: Str = "/contracts/forge/offer"
 
-fn set_offer(body: Str) { expect admin().put(offer_path, body).status() == 204 }
 fn has_offer() -> Bool { admin().get("/contracts").contains(`"offer"`) }
 
 // Replies that show all that's stored about contracts and offers, and what comes of it.
@@ -1015,15 +1001,13 @@ fn everything() -> List<Text> {
   ["/contracts", "/reviews/1/savings"].map(path => admin().get(path).body)
 }
 
-fn with_gold(body: Str) -> Text {
-  body.replace(`"tiers":[`, `"tiers":[{"name":"gold","price":900,"seats":0,"features":[]},`)
-}
+const gold = Tier { name: "gold", price: 900 }
 
 test "an offer is set, shown beside today's price, replaced whole and withdrawn" {
   with_ten_seats(() => {
     (buyer, before) = (add_buyer(), everything())
     expect not has_offer()
-    expect buyer.put(offer_path, offer.replace(`spend":0`, `spend":5`)).status() == 204
+    expect buyer.put(offer_path, Offer { ..offer, minimum_spend: 5 }.body()).status() == 204
     listing = buyer.get("/contracts")
     expect listing.json_at("items.0.price.total") == "2000.00"
     expect listing.json_at("items.0.offer")
@@ -1031,7 +1015,11 @@ test "an offer is set, shown beside today's price, replaced whole and withdrawn"
         + `"minimum_seats":0,"minimum_spend":5.00,"discounts":[{"from_seats":10,"percent":20.00}]}`
     expect listing.body.replace(`,"offer":` + listing.json_at("items.0.offer"), "") == before[0]
 
-    set_offer(`{"tiers":[{"name":"basic","price":1},{"name":"pro","price":0}],"minimum_seats":9}`)
+    set_offer("forge", Offer {
+      tiers: offer_at([("basic", 1), ("pro", 0)]).tiers,
+      minimum_seats: 9,
+    })
+
     expect buyer.get("/contracts").json_at("items.0.offer")
       == `{"tiers":[{"name":"pro","price":0.00},{"name":"basic","price":1.00}],`
         + `"minimum_seats":9,"minimum_spend":0.00,"discounts":[]}`
@@ -1042,28 +1030,30 @@ test "an offer is set, shown beside today's price, replaced whole and withdrawn"
 }
 
 test "an offer that makes no sense, or is a lead's, is refused and changes nothing" {
-  bodies = [
-    offer.replace(`{"name":"basic","price":110},`, ""),
-    offer.replace("basic", "pro"),
-    offer.replace(`"tiers":[`, `"tiers":[{"name":"pro","price":275},`),
-    offer.replace(`"tiers":[`, `"tiers":[{"name":"gold","price":900},`),
-    offer.replace("110", `110,"features":["edit"]`),
-    offer.replace("110", "-1"),
-    offer.replace("110", "1000000.01"),
-    offer.replace(`"minimum_seats":0`, `"minimum_seats":1000001`),
-    offer.replace(`"percent":20}`, `"percent":20},{"from_seats":10,"percent":30}`),
-    offer.replace(`"percent":20}`, `"percent":20},{"from_seats":2,"percent":30}`),
-    `{"tiers":[]}`,
+  refused = [
+    offer_at([]),
+    offer_at([("pro", 275)]),
+    offer_at([("pro", 110), ("pro", 275)]),
+    offer_at([("pro", 275), ("basic", 110), ("pro", 275)]),
+    offer_at([("gold", 900), ("basic", 110), ("pro", 275)]),
+    offer_at([("basic", -1), ("pro", 275)]),
+    offer_at([("basic", 1000000.01), ("pro", 275)]),
+    Offer { ..offer, minimum_seats: 1_000_001 },
+    Offer { ..offer, discounts: [fifth_off_ten, Discount { from_seats: 10, percent: 30 }] },
+    Offer { ..offer, discounts: [fifth_off_ten, Discount { from_seats: 2, percent: 30 }] },
   ]
 
+  with_features =
+    `{"tiers":[{"name":"basic","price":110,"features":["edit"]},{"name":"pro","price":275}]}`
+  bodies = refused.map(each => each.body()) + [with_features]
   with_ten_seats(() => {
-    set_offer(offer)
+    set_offer("forge", offer)
     (lead, before) = (add_lead("cards"), everything())
     for body in bodies { expect admin().put(offer_path, body).status() == 400 }
 
-    expect lead.put(offer_path, offer.replace("110", "1")).status() == 403
+    expect lead.put(offer_path, offer_at([("basic", 1), ("pro", 275)]).body()).status() == 403
     expect lead.delete(offer_path).status() == 403
-    expect admin().put("/contracts/nothing/offer", offer).status() == 404
+    expect admin().put("/contracts/nothing/offer", offer.body()).status() == 404
     expect admin().delete("/contracts/nothing/offer").status() == 404
     expect everything() == before
   })
@@ -1071,43 +1061,43 @@ test "an offer that makes no sense, or is a lead's, is refused and changes nothi
 
 test "a contract keeps its offer and its tiers until it's loaded with another date" {
   with_ten_seats(() => {
-    set_offer(offer)
+    set_offer("forge", offer)
     before = everything()
-    no_basic = ten_seats.replace(`{"name":"basic","price":100,"seats":0,"features":["edit"]},`, "")
-    no_pro = ten_seats.replace(`"pro"`, `"max"`)
-    for body in [with_gold(ten_seats), no_basic, no_pro] {
-      reply = admin().put("/contracts/forge", body)
+    no_basic = Contract { ..ten_seat_forge, tiers: [pro(seats: 10)] }
+    no_pro = Contract { ..ten_seat_forge, tiers: [basic(), Tier { ..pro(seats: 10), name: "max" }] }
+    for contract in [ten_seat_forge.with_tier(gold), no_basic, no_pro] {
+      reply = send_contract("forge", contract)
       expect reply.status() == 409 and reply.text_at("code") == "has_offer"
     }
 
-    expect admin().put("/contracts/forge", no_pro.replace("2027", "2028")).text_at("code")
+    expect send_contract("forge", Contract { ..no_pro, renews_on: "2028-06-30" }).text_at("code")
       == "tier_held"
     expect admin().delete("/contracts/forge").text_at("code") == "tier_held"
     expect everything() == before
-    load_forge(ten_seats)
-    expect admin().put("/contracts/quill", quill).status() == 204
+    load_contract("forge", ten_seat_forge)
+    load_contract("quill", quill)
     expect admin().delete("/contracts/quill").status() == 204
     expect everything() == before
 
-    load_forge(ten_seats.replace("2027", "2028"))
+    load_contract("forge", Contract { ..ten_seat_forge, renews_on: "2028-06-30" })
     expect not has_offer() and forge_line("saving") == "240.00"
     expect admin().delete(offer_path).status() == 404
 
-    set_offer(offer)
-    load_forge(with_gold(ten_seats))
+    set_offer("forge", offer)
+    load_contract("forge", ten_seat_forge.with_tier(gold))
     expect not has_offer()
   })
 }
 
 test "a deleted contract can't have an offer, and its old one doesn't come back with it" {
   with_ten_seats(() => {
-    set_offer(offer)
+    set_offer("forge", offer)
     expect assign("forge", []).status() == 204
     expect admin().delete("/contracts/forge").status() == 204
-    expect admin().put(offer_path, offer).status() == 404
+    expect admin().put(offer_path, offer.body()).status() == 404
     expect admin().delete(offer_path).status() == 404
 
-    load_forge(ten_seats)
+    load_contract("forge", ten_seat_forge)
     expect not has_offer()
   })
 }
@@ -1115,8 +1105,8 @@ test "a deleted contract can't have an offer, and its old one doesn't come back 
 test "when an offer is set as its contract gains a tier, just one of them is accepted" {
   with_one_seat(() => {
     statuses = simulate(only: [], () => tasks.map_index(2, at => match at {
-      0 => admin().put(offer_path, offer).status()
-      else => admin().put("/contracts/forge", with_gold(scenes.small_forge)).status()
+      0 => admin().put(offer_path, offer.body()).status()
+      else => send_contract("forge", forge([gold, basic(), pro(seats: 1)])).status()
     }))
 
     expect statuses == [204, 409] or statuses == [400, 204]
@@ -1129,18 +1119,18 @@ test "of two offers that are set at once one stands whole, and none outlasts a d
   with_one_seat(() => {
     var outcomes = List<List<Text>>()
     expect admin().delete("/contracts/anvil").status() == 204
-    for body in [offer, no_discounts] {
-      set_offer(body)
+    for terms in [offer, no_discounts] {
+      set_offer("forge", terms)
       outcomes.push(everything())
     }
 
     expect admin().delete(offer_path).status() == 204
-    expect admin().put("/contracts/anvil", scenes.anvil).status() == 204
+    load_contract("anvil", anvil)
     statuses = simulate(only: [], () => tasks.map_index(4, at => match at {
-      0 => admin().put(offer_path, offer).status()
-      1 => admin().put(offer_path, no_discounts).status()
+      0 => admin().put(offer_path, offer.body()).status()
+      1 => admin().put(offer_path, no_discounts.body()).status()
       2 => admin().delete("/contracts/anvil").status()
-      else => admin().put("/contracts/anvil/offer", offer_at([("standard", 50)])).status()
+      else => admin().put("/contracts/anvil/offer", offer_at([("standard", 50)]).body()).status()
     }))
 
     expect statuses[..3] == [204, 204, 204] and statuses[3] is 204 | 404
@@ -1149,13 +1139,6 @@ test "of two offers that are set at once one stands whole, and none outlasts a d
 }
 
 // ## Renewal terms
-
-// Has 20% off from ten seats.
-fn offer_at(prices: [(Str, Int)]) -> Text {
-  tiers =
-    prices.map(((name, price)) => json.object().put("name", name).put("price", price).finish())
-  `{"tiers":[` + tiers.join(",") + `],"discounts":[{"from_seats":10,"percent":20}]}`
-}
 
 // The vendor's increase for each contract, for each month and for the whole report.
 fn increases() -> List<Text> {
@@ -1170,7 +1153,7 @@ fn increases() -> List<Text> {
 test "the order is priced on the offer, under either way of counting" {
   with_ten_seats(() => {
     old_price = forge_line("old_price")
-    set_offer(offer)
+    set_offer("forge", offer)
     expect order() == "basic 0+2, pro 8+0: 1936.00" and forge_line("old_price") == old_price
     expect forge_line("has_offer") == "true" and increases() == ["200.00", "200.00", "200.00"]
     expect saved() == "64.00: markets 132.00, retail 132.00, none -200.00"
@@ -1183,14 +1166,10 @@ test "the order is priced on the offer, under either way of counting" {
   })
 }
 
-const no_discounts: Str = `
-  {"tiers":[{"name":"basic","price":110},{"name":"pro","price":275}],"minimum_seats":9}
-  `
-
 test "a discount that an offer leaves out is lost, at today's rate" {
   with_ten_seats(() => {
-    set_offer(offer)
-    set_offer(no_discounts)
+    set_offer("forge", offer)
+    set_offer("forge", no_discounts)
     expect order() == "basic 0+0, pro 8+0: 2310.00" and forge_line("discount_lost") == "462.00"
     expect forge_line("new_price.seats") == "8" and forge_line("new_price.billed_seats") == "9"
     expect forge_line("vendor_increase") == "750.00"
@@ -1200,11 +1179,11 @@ test "a discount that an offer leaves out is lost, at today's rate" {
 
 test "an increase is for the seats that are paid for, with no spare ones, and can be negative" {
   with_ten_seats(() => {
-    set_offer(offer.replace(`"from_seats":10`, `"from_seats":11`))
+    set_offer("forge", Offer { ..offer, discounts: [Discount { from_seats: 11, percent: 20 }] })
     expect order() == "basic 0+3, pro 8+0: 2024.00"
-    for (id, body) in [("quill", quill), ("wren", quill.replace("09-01", "06-01"))] {
-      expect admin().put("/contracts/{id}", body).status() == 204
-      expect admin().put("/contracts/{id}/offer", offer_at([("standard", 50)])).status() == 204
+    for (id, renews_on) in [("quill", "2027-09-01"), ("wren", "2027-06-01")] {
+      load_contract(id, Contract { ..quill, renews_on })
+      set_offer(id, offer_at([("standard", 50)]))
     }
 
     expect increases() == ["750.00", "-9.99", "-9.99", "740.01", "-9.99", "730.02"]
@@ -1215,7 +1194,7 @@ test "a confirmation doesn't count while an offer changes the suggestion" {
   with_ten_seats(() => {
     load_use("forge", "ann", "edit")
     answer_for_ann(add_lead("cards"), "pro", to_basic, "confirmed")
-    set_offer(offer_at([("basic", 260), ("pro", 250)]))
+    set_offer("forge", offer_at([("basic", 260), ("pro", 250)]))
     expect anns_seat("suggestion") == `{"action":"keep"}` and verdicts() == []
     expect order() == "basic 0+0, pro 9+1: 2000.00" and forge_line("saving") == "0.00"
 
@@ -1228,22 +1207,21 @@ test "a confirmation doesn't count while an offer changes the suggestion" {
 test "an offer decides which tiers are free" {
   with_ten_seats(() => {
     add_free_viewer()
-    set_offer(offer_at([("viewer", 10), ("basic", 100), ("pro", 250)]))
+    set_offer("forge", offer_at([("viewer", 10), ("basic", 100), ("pro", 250)]))
     expect order() == "viewer 0+2, basic 0+0, pro 8+0: 1616.00" and forge_line("saving") == "384.00"
 
-    set_offer(offer_at([("viewer", 0), ("basic", 0), ("pro", 250)]))
+    set_offer("forge", offer_at([("viewer", 0), ("basic", 0), ("pro", 250)]))
     expect order() == "viewer 0+0, basic 0+0, pro 8+0: 2000.00"
   })
 }
 
 test "of tiers that an offer prices alike, the first by name is suggested and has the spare seats" {
   with_ten_seats(() => {
-    lite = `"tiers":[{"name":"lite","price":50,"seats":0,"features":["edit"]},`
-    load_forge(ten_seats.replace(`"tiers":[`, lite))
+    load_contract("forge", ten_seat_forge.with_tier(Tier { ..basic(), name: "lite", price: 50 }))
     load_use("forge", "ann", "edit")
     expect order() == "lite 1+1, basic 0+0, pro 8+0: 1680.00"
 
-    set_offer(offer_at([("lite", 100), ("basic", 100), ("pro", 250)]))
+    set_offer("forge", offer_at([("lite", 100), ("basic", 100), ("pro", 250)]))
     expect anns_seat("suggestion") == to_basic
     expect order() == "lite 0+0, basic 1+1, pro 8+0: 1760.00"
   })
@@ -1255,11 +1233,10 @@ test "an offer decides which duplicate goes, and is for its own contract only" {
     for id in ["anvil", "forge"] { load_use(id, "ann", "edit") }
     expect actions(admin()) == ["ann anvil keep", "ann forge release_duplicate"]
 
-    dearer = offer_at([("standard", 101)])
-    expect admin().put("/contracts/anvil/offer", dearer).status() == 204
+    set_offer("anvil", offer_at([("standard", 101)]))
     expect actions(admin()) == ["ann anvil release_duplicate", "ann forge change_tier"]
 
-    set_offer(offer)
+    set_offer("forge", offer)
     expect actions(admin()) == ["ann anvil keep", "ann forge release_duplicate"]
   })
 }
@@ -1267,9 +1244,10 @@ test "an offer decides which duplicate goes, and is for its own contract only" {
 test "an offer's tiers have the features that their contract was last loaded with" {
   with_ten_seats(() => {
     load_use("forge", "ann", "edit")
-    set_offer(offer)
+    set_offer("forge", offer)
     expect anns_seat("suggestion") == to_basic
-    load_forge(ten_seats.replace(`["edit"]`, `["view"]`))
+    tiers: List<Tier> = [Tier { ..basic(), features: ["view"] }, pro(seats: 10)]
+    load_contract("forge", Contract { ..ten_seat_forge, tiers })
     expect has_offer() and anns_seat("suggestion") == `{"action":"keep"}`
   })
 }
@@ -1442,21 +1420,21 @@ test "a contract saves no seat until its list is loaded, and again once it's bee
     expect forge_line("has_seat_list") == "true" and saving() == "250.00"
 
     scenes.give_pro([])
-    load_forge(three_tiers)
+    load_contract("forge", trio_forge)
     expect forge_line("has_seat_list") == "true" and saving() == "750.00"
 
     expect admin().delete("/contracts/forge").status() == 204
-    load_forge(three_tiers)
+    load_contract("forge", trio_forge)
     expect forge_line("has_seat_list") == "false" and saving() == "0.00"
   })
 }
 
 test "with no list, an offer and spare seats apply to the seats that are paid for" {
   with_three_tiers(() => {
-    set_offer(`
-      {"tiers":[{"name":"basic","price":100},{"name":"plus","price":120},{"name":"pro","price":300}],
-      "discounts":[{"from_seats":4,"percent":30}]}
-      `)
+    set_offer("forge", Offer {
+      ..offer_at([("basic", 100), ("plus", 120), ("pro", 300)]),
+      discounts: [Discount { from_seats: 4, percent: 30 }],
+    })
 
     expect order() == "basic 0+1, plus 0+0, pro 3+0: 700.00"
     expect forge_line("vendor_increase") == "150.00" and saved() == "50.00: none 50.00"
@@ -1496,7 +1474,7 @@ test "when an empty list is loaded as its contract is deleted, the list doesn't 
     }))
 
     expect statuses == [204, 204] or statuses == [204, 404]
-    load_forge(three_tiers)
+    load_contract("forge", trio_forge)
     expect forge_line("has_seat_list") == "false" and saving() == "0.00"
   })
 }
@@ -1516,7 +1494,7 @@ test "whatever else is loaded, the seats that are paid for are ordered until the
 ) {
   set_time_limit(5m)
   with_three_tiers(() => {
-    expect admin().put("/contracts/anvil", scenes.anvil).status() == 204
+    load_contract("anvil", anvil)
 
     // Ann always needs pro. `holders` is none while Forge has no list.
     load_use("forge", "ann", "debug")
@@ -1525,13 +1503,13 @@ test "whatever else is loaded, the seats that are paid for are ordered until the
       match Event.all[rng.below(Event.all.size)] {
         :load_terms => {
           paid = (rng.below(3), rng.below(5))
-          load_forge(paying_for(paid))
+          load_contract("forge", paying_for(paid))
         }
         :delete_and_load => {
           status = admin().delete("/contracts/forge").status()
           expect status == if holders == 1 { 409 } else { 204 }
           if status == 204 { holders = none }
-          load_forge(paying_for(paid))
+          load_contract("forge", paying_for(paid))
         }
         :list_nobody => {
           scenes.give_pro([])
@@ -1544,10 +1522,10 @@ test "whatever else is loaded, the seats that are paid for are ordered until the
         :refused_list => expect assign("forge", [seat("ann", "gold")]).status() == 400
         :list_elsewhere => expect assign("anvil", []).status() == 204
         :use => load_use("forge", "bob", "edit")
-        :new_offer => set_offer(offer_at([
-          ("basic", rng.below(300)),
-          ("plus", rng.below(300)),
-          ("pro", rng.below(300)),
+        :new_offer => set_offer("forge", offer_at([
+          ("basic", F64(rng.below(300))),
+          ("plus", F64(rng.below(300))),
+          ("pro", F64(rng.below(300))),
         ]))
       }
 
@@ -1561,10 +1539,8 @@ test "whatever else is loaded, the seats that are paid for are ordered until the
 }
 
 // Forge, with so many seats in each of its lower tiers and in pro.
-fn paying_for(seats: (Int, Int)) -> Text {
-  three_tiers
-    .replace(`"seats":3`, "\"seats\": {seats.1}")
-    .replace(`"seats":0`, "\"seats\": {seats.0}")
+fn paying_for(seats: (Int, Int)) -> Contract {
+  forge([basic(seats.0), plus(seats.0), pro(seats.1)])
 }
 
 // ## Contested changes of tier
@@ -1585,7 +1561,7 @@ fn with_contested_move(scene: fn(TestClient)) {
 }
 
 fn make_plus_cheapest() {
-  set_offer(offer_at([("basic", 130), ("plus", 120), ("pro", 250)]))
+  set_offer("forge", offer_at([("basic", 130), ("plus", 120), ("pro", 250)]))
 }
 
 fn make_ann_idle() {
@@ -1795,9 +1771,9 @@ fn every_route() -> List<Call> {
       body: scenes.batch_of([leave("al", "2027-01-04", none)]),
     },
     Call { method: "DELETE", path: "/leave/al/2027-01-04" },
-    Call { method: "PUT", path: offer_path, body: offer },
+    Call { method: "PUT", path: offer_path, body: offer.body() },
     Call { method: "DELETE", path: offer_path },
-    Call { method: "PUT", path: "/contracts/probe", body: probe },
+    Call { method: "PUT", path: "/contracts/probe", body: probe.body() },
     Call { method: "PUT", path: "/contracts/probe/seats", body: scenes.batch_of([]) },
     Call {
       method: "POST",
@@ -1857,10 +1833,14 @@ fn loads_of_names() -> List<(Text, Text, Text)> {
   [
     ("POST", "/accounts", `{"name":"NAME","role":"admin"}`),
     ("POST", "/accounts", `{"name":"Lee","role":"lead","team":"NAME"}`),
-    ("PUT", "/contracts/quill", quill.replace("Quill", "NAME")),
-    ("PUT", "/contracts/quill", quill.replace("editor", "NAME")),
-    ("PUT", "/contracts/quill", quill.replace("spell", "NAME")),
-    ("PUT", "/contracts/quill", quill.replace("standard", "NAME")),
+    ("PUT", "/contracts/quill", Contract { ..quill, product: "NAME" }.body()),
+    ("PUT", "/contracts/quill", Contract { ..quill, job: "NAME" }.body()),
+    ("PUT", "/contracts/quill", one_tier("Quill", 59.99, ["edit", "NAME"]).body()),
+    (
+      "PUT",
+      "/contracts/quill",
+      Contract { ..quill, tiers: [Tier { ..basic(), name: "NAME" }] }.body(),
+    ),
     ("PUT", "/contracts/quill/seats", scenes.batch_of([seat("ann", "NAME")])),
     ("POST", "/contracts/forge/usage", scenes.batch_of([used("ann", "NAME")])),
     (
@@ -1929,7 +1909,7 @@ test "names that were stored with such a space still work in lists, decisions, o
     answer_for_ann(lead, "pro\u{A0}", to_basic.replace("basic", "basic\u{A0}"), "contested")
     expect forge_line("saving") == "0.00"
 
-    set_offer(offer_at([("basic", 50), ("basic\u{A0}", 100), ("pro\u{A0}", 240)]))
+    set_offer("forge", offer_at([("basic", 50), ("basic\u{A0}", 100), ("pro\u{A0}", 240)]))
     expect forge_line("saving") == "10.00"
   })
 }
@@ -1953,13 +1933,13 @@ test "whatever fails while seats are replaced, the list is the old one or the ne
 test "whatever fails while an offer is replaced, it's the old one or the new one" {
   set_time_limit(5m)
   with_server(() => {
-    load_forge(ten_seats)
-    set_offer(no_discounts)
+    load_contract("forge", ten_seat_forge)
+    set_offer("forge", no_discounts)
     after = admin().get("/contracts").body
-    set_offer(offer)
+    set_offer("forge", offer)
     before = admin().get("/contracts").body
 
-    reply = simulate(() => admin().put(offer_path, no_discounts))
+    reply = simulate(() => admin().put(offer_path, no_discounts.body()))
     stored = admin().get("/contracts").body
     expect stored == after or (stored == before and reply.end is not :status(204))
   })
@@ -1972,17 +1952,19 @@ fn set_up_team(name: Str) -> Customer {
   (id, tester, writer) = ("{name}-developer", "{name}-tester", "{name}-writer")
 
   // `never_sees` only looks for values of 8 bytes or more.
-  expect admin().put("/contracts/{name}", forge.replace("250", "98765.43")).status() == 204
-  expect admin().put("/contracts/{name}-quill", quill).status() == 204
-  spare = forge.replace("minimum_seats", "minimum_spend")
-  expect admin().put("/contracts/{name}-spare", spare).status() == 204
+  tiers: List<Tier> = [basic(seats: 2), Tier { ..pro(seats: 4), price: 98765.43 }]
+  load_contract(name, Contract { ..bank_forge, tiers })
+  load_contract("{name}-quill", quill)
+  spare = Contract { ..bank_forge, minimum_seats: none, minimum_spend: 3 }
+  load_contract("{name}-spare", spare)
   expect admin().delete("/contracts/{name}-spare").status() == 204
-  expect admin().put("/contracts/{name}-spare", spare).status() == 204
+  load_contract("{name}-spare", spare)
   expect admin().post("/accounts", `{"name":"Al","role":"admin"}`).status() == 201
 
-  (path, terms) = ("/contracts/{name}/offer", offer.replace("275", "87654.32"))
-  expect buyer.put(path, terms).status() == 204 and buyer.delete(path).status() == 204
-  expect buyer.put(path, terms.replace(`spend":0`, `spend":76543.21`)).status() == 204
+  path = "/contracts/{name}/offer"
+  terms = Offer { ..offer, tiers: offer_at([("basic", 110), ("pro", 87654.32)]).tiers }
+  expect buyer.put(path, terms.body()).status() == 204 and buyer.delete(path).status() == 204
+  expect buyer.put(path, Offer { ..terms, minimum_spend: 76543.21 }.body()).status() == 204
 
   load("/people", [id, tester, writer].map(each => person(each, "retail", name)))
   load("/leave", [leave(id, "2026-01-01", "2026-01-02")])
@@ -2102,13 +2084,11 @@ test "procurement can't tell who holds a seat, or whether they're new or on leav
 
 test "a lead can't tell a contract's prices or terms, as long as the same choices are cheapest" {
   set_time_limit(5m)
-  other_terms = `
-    {"product":"Forge","job":"editor","renews_on":"2029-01-31","terms":{
-    "tiers":[
-      {"name":"basic","price":77.77,"seats":30,"features":["edit"]},
-      {"name":"pro","price":9000,"seats":1,"features":["edit","debug"]}],
-    "minimum_spend":50000}}
-    `
+  other_terms = Contract {
+    ..forge([Tier { ..basic(seats: 30), price: 77.77 }, Tier { ..pro(seats: 1), price: 9000 }]),
+    renews_on: "2029-01-31",
+    minimum_spend: 50_000,
+  }
 
   two_worlds.run(with_server, worlds => {
     scenes.load_bank()
@@ -2117,34 +2097,35 @@ test "a lead can't tell a contract's prices or terms, as long as the same choice
     reply = worlds.secretly_either(
       owner: admin(),
       outsiders: [cards],
-      () => admin().put("/contracts/forge", forge),
-      () => admin().put("/contracts/forge", other_terms),
+      () => send_contract("forge", bank_forge),
+      () => send_contract("forge", other_terms),
     )
 
     expect reply.status() == 204
     expect decide(cards, [answer("ann", to_basic, "confirmed")]).status() == 204
     expect decide(cards, [answer("bo", to_basic, "confirmed")]).status() == 409
     expect cards.delete("/contracts/forge").status() == 403
-    expect cards.put(offer_path, offer).status() == 403
+    expect cards.put(offer_path, offer.body()).status() == 403
     worlds.also_get(list_paths)
   })
 }
 
 test "a lead can't tell that there's an offer, as long as the same choices are cheapest" {
   set_time_limit(5m)
-  terms = offer.replace(`seats":0`, `seats":7`).replace(`spend":0`, `spend":50000`)
+  terms = Offer { ..offer, minimum_seats: 7, minimum_spend: 50_000 }
   two_worlds.run(with_server, worlds => {
     scenes.load_one_seat()
     load_use("forge", "ann", "edit")
     (buyer, cards) = (add_buyer(), add_lead("cards"))
     _ = worlds.secretly(owner: buyer, outsiders: [cards], () => {
-      reply = buyer.put(offer_path, terms)
+      reply = buyer.put(offer_path, terms.body())
       expect reply.status() == 204
       reply
     })
 
     expect decide(cards, [answer("ann", to_basic, "confirmed")]).status() == 204
-    expect cards.put(offer_path, offer).status() == 403 and cards.delete(offer_path).status() == 403
+    expect cards.put(offer_path, offer.body()).status() == 403
+      and cards.delete(offer_path).status() == 403
     expect cards.delete("/contracts/forge").status() == 403
     worlds.also_get(list_paths)
   })

@@ -3,6 +3,9 @@
 import json
 import keys { FakeKeys }
 import server/scenarios { Reply, TestClient, as_user }
+import ./scenes/helpers/tools {
+  Contract, Discount, Offer, anvil, basic, fifth_off_ten, forge, plus, pro, quill,
+}
 
 const admin_token: Str = "the admin's token for tests"
 
@@ -33,28 +36,27 @@ pub fn add_buyer() -> TestClient { add_account("pat", `{"name":"Pat","role":"pro
 pub fn add_admin() -> TestClient { add_account("al", `{"name":"Al","role":"admin"}`) }
 
 // Its list price is 1,200.00, and it costs 1,080.00.
-pub const forge: Str = `
-  {"product":"Forge","job":"editor","renews_on":"2027-06-30","terms":{
-  "tiers":[
-    {"name":"basic","price":100,"seats":2,"features":["edit"]},
-    {"name":"pro","price":250,"seats":4,"features":["edit","debug"]}],
-  "minimum_seats":3,
-  "discounts":[{"from_seats":5,"percent":10}]}}
-  `
+pub const bank_forge = Contract {
+  ..forge([basic(seats: 2), pro(seats: 4)]),
+  minimum_seats: 3,
+  discounts: [Discount { from_seats: 5, percent: 10 }],
+}
 
-pub const quill: Str = `
-  {"product":"Quill","job":"editor","renews_on":"2027-09-01","terms":{
-  "tiers":[{"name":"standard","price":59.99,"seats":1,"features":["edit","spell"]}]}}
-  `
+pub fn send_contract(id: Str, contract: Contract) -> Reply {
+  admin().put("/contracts/{id}", contract.body())
+}
 
-pub const probe: Str = `
-  {"product":"Probe","job":"editor","renews_on":"2027-03-31","terms":{
-  "tiers":[{"name":"standard","price":200,"seats":1,"features":["debug"]}]}}
-  `
+pub fn load_contract(id: Str, contract: Contract) {
+  expect send_contract(id, contract).status() == 204
+}
+
+pub fn set_offer(id: Str, offer: Offer) {
+  expect admin().put("/contracts/{id}/offer", offer.body()).status() == 204
+}
 
 pub fn load_contracts() {
-  expect admin().put("/contracts/forge", forge).status() == 204
-  expect admin().put("/contracts/quill", quill).status() == 204
+  load_contract("forge", bank_forge)
+  load_contract("quill", quill)
 }
 
 pub fn batch_of(items: [Text]) -> Text { `{"items":[` + items.join(",") + "]}" }
@@ -125,24 +127,12 @@ pub fn open_review() {
   expect review.int_at("id") == 1
 }
 
-pub const small_forge: Str = `
-  {"product":"Forge","job":"editor","renews_on":"2027-06-30","terms":{
-  "tiers":[
-    {"name":"basic","price":100,"seats":0,"features":["edit"]},
-    {"name":"pro","price":250,"seats":1,"features":["edit","debug"]}]}}
-  `
-
-pub const anvil: Str = `
-  {"product":"Anvil","job":"editor","renews_on":"2027-06-30","terms":{
-  "tiers":[{"name":"standard","price":80,"seats":0,"features":["edit","debug"]}]}}
-  `
-
 pub const last_quarter: Str = `{"first_day":"2026-10-01","last_day":"2026-12-31"}`
 
 // Opens review 1 of a bank whose only seat is Ann's in Forge pro. No use is loaded.
 pub fn load_one_seat() {
-  expect admin().put("/contracts/forge", small_forge).status() == 204
-  expect admin().put("/contracts/anvil", anvil).status() == 204
+  load_contract("forge", forge([basic(), pro(seats: 1)]))
+  load_contract("anvil", anvil)
   load("/people", [person("ann", "retail", "cards"), person("bob", "retail", "cards")])
   move_ann("pro")
   expect admin().post("/reviews", last_quarter).int_at("id") == 1
@@ -155,24 +145,16 @@ pub fn load_use(contract_id: Str, person_id: Str, feature: Str, day: Str = "2026
 }
 
 // It costs 2,000.00.
-pub const ten_seats: Str = `
-  {"product":"Forge","job":"editor","renews_on":"2027-06-30","terms":{
-  "tiers":[
-    {"name":"basic","price":100,"seats":0,"features":["edit"]},
-    {"name":"pro","price":250,"seats":10,"features":["edit","debug"]}],
-  "discounts":[{"from_seats":10,"percent":20}]}}
-  `
-
-pub const offer: Str = `
-  {"tiers":[{"name":"basic","price":110},{"name":"pro","price":275}],
-  "minimum_seats":0,"minimum_spend":0,"discounts":[{"from_seats":10,"percent":20}]}
-  `
+pub const ten_seat_forge = Contract {
+  ..forge([basic(), pro(seats: 10)]),
+  discounts: [fifth_off_ten],
+}
 
 pub fn debuggers() -> List<Text> { List.filled_by(8, n => "dev{n}") }
 
 // Opens review 1 of a team that holds ten Forge pro seats. Only Ann's and Bob's are idle.
 pub fn load_ten_seats() {
-  expect admin().put("/contracts/forge", ten_seats).status() == 204
+  load_contract("forge", ten_seat_forge)
   load("/people", [person("ann", "retail", "cards"), person("bob", "markets", "cards")])
   load("/people", debuggers().map(id => person(id, "risk", "cards")))
   seats = [seat("ann", "pro"), seat("bob", "pro")] + debuggers().map(id => seat(id, "pro"))
@@ -180,11 +162,6 @@ pub fn load_ten_seats() {
   load("/contracts/forge/usage", debuggers().map(id => used(id, "debug", "2026-12-01")))
   expect admin().post("/reviews", last_quarter).int_at("id") == 1
 }
-
-const three_seats: Str = `
-  {"product":"Forge","job":"editor","renews_on":"2027-06-30","terms":{
-  "tiers":[{"name":"pro","price":250,"seats":3,"features":["edit"]}]}}
-  `
 
 // `leave_days` is JSON.
 pub fn open_last_quarter(leave_days: Str) -> Reply {
@@ -194,27 +171,21 @@ pub fn open_last_quarter(leave_days: Str) -> Reply {
 // Opens review 1, with `leave_days` 20, of a team that holds three seats. Only Cy used theirs.
 pub fn load_three_seats() {
   ids = ["ann", "bob", "cy"]
-  expect admin().put("/contracts/forge", three_seats).status() == 204
+  load_contract("forge", trio_forge)
   load("/people", ids.map(id => person(id, "retail", "cards")))
   expect assign("forge", ids.map(id => seat(id, "pro"))).status() == 204
-  load_use("forge", "cy", "edit")
+  load_use("forge", "cy", "debug")
   expect open_last_quarter(leave_days: "20").int_at("id") == 1
 }
 
 // It costs 750.00.
-pub const three_tiers: Str = `
-  {"product":"Forge","job":"editor","renews_on":"2027-06-30","terms":{
-  "tiers":[
-    {"name":"basic","price":100,"seats":0,"features":["edit"]},
-    {"name":"plus","price":120,"seats":0,"features":["edit"]},
-    {"name":"pro","price":250,"seats":3,"features":["edit","debug"]}]}}
-  `
+pub const trio_forge = forge([basic(), plus(), pro(seats: 3)])
 
 pub const trio: List<Text> = ["ann", "bob", "cy"]
 
 // Opens review 1 of a team of three. Neither Forge's seats nor its use are loaded.
 pub fn load_three_tiers() {
-  expect admin().put("/contracts/forge", three_tiers).status() == 204
+  load_contract("forge", trio_forge)
   load("/people", trio.map(id => person(id, "retail", "cards")))
   expect admin().post("/reviews", last_quarter).int_at("id") == 1
 }
