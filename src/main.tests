@@ -7,13 +7,15 @@ import server/db { Schema }
 import server/scenarios { Reply, TestClient, anonymous, wait }
 import server/test_db
 import server/two_worlds
-import ./findings { Holder }
-import ./rules/renewal { Share }
 import ./rules/verdicts { Counting, Verdict }
 import ./scenes {
-  add_admin, add_buyer, add_lead, admin, answer, assign, bank_forge, decide, leave, load,
-  load_contract, load_use, person, release_idle, seat, send, send_contract, set_offer,
-  ten_seat_forge, to_basic, trio, trio_forge, used,
+  answer, assign, bank_forge, decide, leave, load, load_contract, load_use, person, seat, send,
+  send_contract, set_offer, ten_seat_forge, trio, trio_forge, used,
+}
+import ./scenes/helpers/callers { add_admin, add_buyer, add_lead, admin }
+import ./scenes/helpers/replies {
+  actions, by_department, has_offer, keep, listed, no_usage_data, order, release_idle, reported,
+  stored_uses, to_basic, to_plus, total_saving, decided,
 }
 import ./scenes/helpers/tools {
   Contract, Discount, Offer, OfferedTier, Tier, anvil, basic, fifth_off_ten, forge, no_discounts,
@@ -21,7 +23,7 @@ import ./scenes/helpers/tools {
 }
 
 with scenarios
-with Keys, KeyChecks = scenes.test_keys()
+with Keys, KeyChecks = callers.test_keys()
 
 fn with_server(scene: fn()) { test_db.run(main, database.Migrations.steps, scene) }
 
@@ -229,12 +231,6 @@ test "a tier that someone holds can't be removed" {
   })
 }
 
-// How many records of a person, a day and a feature the contract has.
-fn stored_uses(contract_id: Str) -> Int {
-  test_db.rows("select contract_id from usage_year, generate_series(1, bit_count(days))")
-    .count(row => row[0] == contract_id)
-}
-
 test "use that's sent twice is saved once, and a day can be taken back" {
   with_server(() => {
     load_ann_and_bo()
@@ -250,15 +246,6 @@ test "use that's sent twice is saved once, and a day can be taken back" {
 }
 
 // ## Lists
-
-// Has a line for each seat in review 1 that the client can see.
-fn actions(client: TestClient, query: Str = "") -> List<Text> {
-  holders = json.decode<List<Holder>>(client.get("/reviews/1/people{query}").json_at("items"))
-  holders.flat_map(holder => holder.seats.map(finding => {
-    action = json.parse(json.encode(finding.suggestion)).at("action").text()
-    "{holder.person.id} {finding.contract_id} {action}"
-  }))
-}
 
 fn with_bank(scene: fn()) {
   with_server(() => {
@@ -392,26 +379,18 @@ test "a feature counts as used even if its name means something in a SQL array" 
 
 // ## Decisions
 
-// Has a line for each seat that has a decision.
-fn verdicts(review_id: Int = 1) -> List<Text> {
-  holders = json.decode<List<Holder>>(admin().get("/reviews/{review_id}/people").json_at("items"))
-  holders.flat_map(holder => holder.seats.filter_map(finding => {
-    finding.decision.map(decision => "{holder.person.id} {decision.verdict.name}")
-  }))
-}
-
 test "a lead confirms, contests and changes their mind, in one review only" {
   with_bank(() => {
     lead = add_lead("cards")
     answers = [answer("ann", to_basic, "confirmed"), answer("bo", release_idle, "contested")]
     expect decide(lead, answers).status() == 204
-    expect verdicts() == ["ann confirmed", "bo contested"]
+    expect decided() == ["ann confirmed", "bo contested"]
 
     expect decide(lead, [answer("bo", release_idle, "confirmed")]).status() == 204
-    expect verdicts() == ["ann confirmed", "bo confirmed"]
+    expect decided() == ["ann confirmed", "bo confirmed"]
 
     next = admin().post("/reviews", `{"first_day":"2026-12-01","last_day":"2027-02-28"}`)
-    expect verdicts(next.int_at("id")) == []
+    expect decided(next.int_at("id")) == []
   })
 }
 
@@ -423,7 +402,7 @@ test "only a person's own lead decides for them" {
 
     load("/people", [person("ann", "markets", "rates")])
     expect decide(add_lead("cards"), answers).status() == 404
-    expect verdicts() == []
+    expect decided() == []
     expect decide(rates, answers).status() == 204
   })
 }
@@ -439,7 +418,7 @@ test "whatever another team's lead answers, it's as if the person didn't exist" 
       ("ann", "forge", "pro", to_basic, 204),
       ("bo", "forge", "pro", release_idle, 204),
       ("cy", "forge", "basic", `{"action":"release_duplicate","covered_by":"quill"}`, 204),
-      ("cy", "quill", "standard", `{"action":"keep"}`, 409),
+      ("cy", "quill", "standard", keep, 409),
       ("ed", "forge", "pro", `{"action":"protected","reason":"on_leave"}`, 409),
       ("fay", "quill", "standard", `{"action":"no_covering_tier"}`, 409),
     ]
@@ -478,7 +457,7 @@ test "the database itself refuses a decision by anyone but the person's lead" {
     }
 
     load("/people", [person("ann", "markets", "rates")])
-    expect verdicts() == ["ann contested", "bo contested"]
+    expect decided() == ["ann contested", "bo contested"]
   })
 }
 
@@ -498,9 +477,9 @@ test "one bad answer refuses the whole batch" {
     expect decide(lead, [good, no_reason]).status() == 400
 
     load("/contracts/forge/usage", [used("bo", "debug")])
-    unchanged = decide(lead, [good, answer("bo", `{"action":"keep"}`, "confirmed")])
+    unchanged = decide(lead, [good, answer("bo", keep, "confirmed")])
     expect unchanged.text_at("code") == "nothing_to_decide"
-    expect verdicts() == []
+    expect decided() == []
   })
 }
 
@@ -508,12 +487,12 @@ test "a decision lapses if the suggestion or the tier changes, and not if they'r
   with_bank(() => {
     (lead, answers) = (add_lead("cards"), [answer("bo", release_idle, "confirmed")])
     expect decide(lead, answers).status() == 204
-    expect assign("forge", [seat("bo", "basic")]).status() == 204 and verdicts() == []
+    expect assign("forge", [seat("bo", "basic")]).status() == 204 and decided() == []
     expect decide(lead, answers).text_at("code") == "suggestion_changed"
-    expect assign("forge", [seat("bo", "pro")]).status() == 204 and verdicts() == ["bo confirmed"]
+    expect assign("forge", [seat("bo", "pro")]).status() == 204 and decided() == ["bo confirmed"]
 
     load("/contracts/forge/usage", [used("bo", "edit")])
-    expect verdicts() == []
+    expect decided() == []
     expect decide(lead, answers).text_at("code") == "suggestion_changed"
   })
 }
@@ -528,7 +507,7 @@ test "when two leads answer at once as leave is loaded, the leave wins and one a
     })
 
     expect statuses[..3] == [204, 204, 204] and statuses[3] is 204 | 409
-    expect verdicts() == ["ann confirmed"] or verdicts() == ["ann contested"]
+    expect decided() == ["ann confirmed"] or decided() == ["ann contested"]
     expect actions(leads[0]) == ["ann forge change_tier", "bo forge protected"]
   })
 }
@@ -542,7 +521,7 @@ test "when someone changes team as their old lead answers, it's saved only if it
     }))
 
     expect statuses[0] == 204 and statuses[1] is 204 | 404
-    expect verdicts().has("ann confirmed") == (statuses[1] == 204)
+    expect decided().has("ann confirmed") == (statuses[1] == 204)
   })
 }
 
@@ -597,37 +576,23 @@ fn with_one_seat(scene: fn()) {
   })
 }
 
-// A field of Ann's seat in Forge, as JSON.
-fn anns_seat(field: Str, review_id: Int = 1) -> Text {
-  listing = admin().get("/reviews/{review_id}/people")
-  listing.json_at("items.0.seats.{listing.int_at("items.0.seats.size") - 1}.{field}")
-}
-
-// A field of Forge's line in the report, as JSON.
-fn forge_line(field: Str) -> Text {
-  report = admin().get("/reviews/1/savings")
-  report.json_at("contracts.{report.int_at("contracts.size") - 1}.{field}")
-}
-
-const no_usage_data: Str = `{"action":"protected","reason":"no_usage_data"}`
-
 test "a seat is protected until its contract has someone's use in the window" {
   with_one_seat(() => {
     load_contract("forge", forge([basic(), pro(seats: 3)]))
     for day in ["2026-09-30", "2027-01-01"] {
       load_use("forge", "ann", "edit", day)
-      expect anns_seat("suggestion") == no_usage_data
-      expect forge_line("saving") == "500.00"
-      expect forge_line("by_department") == `[{"department":null,"saving":500.00}]`
+      expect listed("ann", "forge", "suggestion") == no_usage_data
+      expect reported("forge", "saving") == "500.00"
+      expect reported("forge", "by_department") == `[{"department":null,"saving":500.00}]`
     }
 
     for day in ["2026-10-01", "2026-12-31"] {
       load_use("forge", "bob", "edit", day)
-      expect anns_seat("suggestion") == release_idle
-      expect forge_line("saving") == "750.00"
+      expect listed("ann", "forge", "suggestion") == release_idle
+      expect reported("forge", "saving") == "750.00"
 
       expect admin().delete("/contracts/forge/usage/{day}").status() == 204
-      expect anns_seat("suggestion") == no_usage_data
+      expect listed("ann", "forge", "suggestion") == no_usage_data
     }
   })
 }
@@ -635,9 +600,9 @@ test "a seat is protected until its contract has someone's use in the window" {
 test "a seat is protected though it takes over a former tool's work" {
   with_one_seat(() => {
     load_use("anvil", "ann", "edit")
-    expect anns_seat("suggestion") == no_usage_data
-    expect anns_seat("features_used") == `["edit"]`
-    expect forge_line("saving") == "0.00"
+    expect listed("ann", "forge", "suggestion") == no_usage_data
+    expect listed("ann", "forge", "features_used") == `["edit"]`
+    expect reported("forge", "saving") == "0.00"
   })
 }
 
@@ -654,13 +619,13 @@ test "a deleted contract's use still counts, in old and new reviews" {
     delete_anvil_after_use()
     expect admin().post("/reviews", scenes.last_quarter).int_at("id") == 2
     for review_id in [1, 2] {
-      expect anns_seat("suggestion", review_id) == `{"action":"keep"}`
-      expect anns_seat("features_used", review_id) == `["edit","debug"]`
+      expect listed("ann", "forge", "suggestion", review_id) == keep
+      expect listed("ann", "forge", "features_used", review_id) == `["edit","debug"]`
     }
 
     expect admin().get("/contracts").int_at("items.size") == 1
     expect admin().get("/reviews/1/savings").int_at("contracts.size") == 1
-    expect forge_line("id") == `"forge"` and forge_line("saving") == "0.00"
+    expect reported("forge", "saving") == "0.00"
   })
 }
 
@@ -680,14 +645,15 @@ test "a contract that's loaded again has its old use, for the job that it has no
   with_one_seat(() => {
     delete_anvil_after_use()
     load_contract("anvil", Contract { ..anvil, job: "wiki" })
-    expect anns_seat("suggestion") == to_basic
+    expect listed("ann", "forge", "suggestion") == to_basic
     expect admin().delete("/contracts/anvil").status() == 204
-    expect anns_seat("suggestion") == to_basic
+    expect listed("ann", "forge", "suggestion") == to_basic
 
     load_contract("anvil", anvil)
-    expect anns_seat("suggestion") == `{"action":"keep"}`
+    expect listed("ann", "forge", "suggestion") == keep
     expect admin().delete("/contracts/anvil/usage/2026-12-01").status() == 204
-    expect anns_seat("suggestion") == to_basic and forge_line("saving") == "150.00"
+    expect listed("ann", "forge", "suggestion") == to_basic
+      and reported("forge", "saving") == "150.00"
   })
 }
 
@@ -702,7 +668,7 @@ test "a deleted contract's decisions don't come back with it, and no other's are
     expect admin().delete("/contracts/quill").status() == 204
     load_contract("quill", quill)
     expect assign("quill", [seat("bo", "standard")]).status() == 204
-    expect actions(admin()).has("bo quill release_idle") and verdicts() == ["ann confirmed"]
+    expect actions(admin()).has("bo quill release_idle") and decided() == ["ann confirmed"]
   })
 }
 
@@ -730,9 +696,11 @@ test "a free tier doesn't fill a minimum" {
   with_one_seat(() => {
     load_contract("forge", Contract { ..forge([free, paid]), minimum_seats: 100 })
     load_use("forge", "ann", "view")
-    expect anns_seat("suggestion") == `{"action":"change_tier","tier":"free"}`
-    expect forge_line("new_price.seats") == "1" and forge_line("new_price.billed_seats") == "100"
-    expect forge_line("new_price.total") == "25000.00" and forge_line("saving") == "0.00"
+    expect listed("ann", "forge", "suggestion") == `{"action":"change_tier","tier":"free"}`
+    expect reported("forge", "new_price.seats") == "1"
+      and reported("forge", "new_price.billed_seats") == "100"
+    expect reported("forge", "new_price.total") == "25000.00"
+      and reported("forge", "saving") == "0.00"
   })
 }
 
@@ -741,9 +709,12 @@ test "free seats aren't billed, and don't earn a discount" {
     tiers: List<Tier> = [basic(), pro(seats: 4), viewer(seats: 10)]
     load_contract("forge", Contract { ..bank_forge, tiers })
     load_use("forge", "ann", "debug")
-    expect forge_line("old_price.seats") == "14" and forge_line("old_price.billed_seats") == "4"
-    expect forge_line("old_price.discount") == "0.00" and forge_line("old_price.total") == "1000.00"
-    expect forge_line("new_price.total") == "450.00" and forge_line("saving") == "550.00"
+    expect reported("forge", "old_price.seats") == "14"
+      and reported("forge", "old_price.billed_seats") == "4"
+    expect reported("forge", "old_price.discount") == "0.00"
+      and reported("forge", "old_price.total") == "1000.00"
+    expect reported("forge", "new_price.total") == "450.00"
+      and reported("forge", "saving") == "550.00"
   })
 }
 
@@ -765,14 +736,14 @@ test "a contested release stays contested when the seat's tier changes, until it
     load_use("forge", "bob", "edit")
     answer_for_ann(lead, "pro", release_idle, "contested", "on call")
     scenes.move_ann("basic")
-    expect anns_seat("suggestion") == release_idle and verdicts() == ["ann contested"]
-    expect anns_seat("decision.reason") == `"on call"`
-    expect forge_line("changes") == `{"pending":0,"confirmed":0,"contested":1}`
-    expect forge_line("saving") == "150.00"
-    expect verdicts(admin().post("/reviews", scenes.last_quarter).int_at("id")) == []
+    expect listed("ann", "forge", "suggestion") == release_idle and decided() == ["ann contested"]
+    expect listed("ann", "forge", "decision.reason") == `"on call"`
+    expect reported("forge", "changes") == `{"pending":0,"confirmed":0,"contested":1}`
+    expect reported("forge", "saving") == "150.00"
+    expect decided(admin().post("/reviews", scenes.last_quarter).int_at("id")) == []
 
     answer_for_ann(lead, "basic", release_idle, "confirmed")
-    expect forge_line("saving") == "250.00"
+    expect reported("forge", "saving") == "250.00"
   })
 }
 
@@ -782,16 +753,16 @@ test "a confirmed release is pending at another tier, and gives way to a later c
     load_use("forge", "bob", "edit")
     answer_for_ann(lead, "pro", release_idle, "confirmed")
     scenes.move_ann("basic")
-    expect forge_line("changes") == `{"pending":1,"confirmed":0,"contested":0}`
+    expect reported("forge", "changes") == `{"pending":1,"confirmed":0,"contested":0}`
 
     answer_for_ann(lead, "basic", release_idle, "contested")
     scenes.move_ann("pro")
-    expect verdicts() == ["ann contested"]
+    expect decided() == ["ann contested"]
 
     answer_for_ann(lead, "pro", release_idle, "confirmed")
-    expect verdicts() == ["ann confirmed"]
+    expect decided() == ["ann confirmed"]
     scenes.move_ann("basic")
-    expect verdicts() == ["ann contested"]
+    expect decided() == ["ann contested"]
   })
 }
 
@@ -882,17 +853,26 @@ test "whatever becomes of a seat, the list and the report follow the answer that
       turn.set_up()
       is_release = turn.is_release()
       if turn.verdict is some(verdict) and turn.is_change() {
-        answer_for_ann(lead, turn.tier(), anns_seat("suggestion"), verdict.name, "{answered.size}")
+        answer_for_ann(
+          lead,
+          turn.tier(),
+          listed("ann", "forge", "suggestion"),
+          verdict.name,
+          "{answered.size}",
+        )
         answered.push(turn)
       }
 
       applies = turn.answer_in(answered)
-      shown = json.decode<List<Holder>>(admin().get("/reviews/1/people").json_at("items"))
-      expect shown[0].seats.last()?.decision?.reason == applies.map(at => "{at}")
+      seats =
+        replies.holders(admin()).first_where(holder => holder.person.id == "ann")?.seats else []
+      shown = seats.first_where(each => each.contract_id == "forge") else panic("Ann holds Forge")
+      expect shown.decision?.reason == applies.map(at => "{at}")
 
       is_left_out = applies is some(at) and answered[at].verdict == :contested
-      expect forge_line("changes.contested") == if is_left_out { "1" } else { "0" }
-      expect forge_line("new_price.seats") == if is_release and not is_left_out { "0" } else { "1" }
+      expect reported("forge", "changes.contested") == if is_left_out { "1" } else { "0" }
+      expect reported("forge", "new_price.seats")
+        == if is_release and not is_left_out { "0" } else { "1" }
     }
   })
 }
@@ -922,9 +902,9 @@ const unnumbered_answers: Sql = """
 
 test "answers that were saved with no number go by their times, and a new one follows them" {
   test_db.run(main, database.Migrations.steps[..11], inserts: [unnumbered_answers], () => {
-    expect verdicts() == ["ann contested", "cy contested"]
+    expect decided() == ["ann contested", "cy contested"]
     answer_for_ann(add_lead("rates"), "team", release_idle, "confirmed")
-    expect verdicts() == ["ann confirmed", "cy contested"]
+    expect decided() == ["ann confirmed", "cy contested"]
   })
 }
 
@@ -937,45 +917,28 @@ fn with_ten_seats(scene: fn()) {
   })
 }
 
-// The first contract's order, as in "basic 0+2, pro 8+0: 1760.00" for new and spare seats.
-fn order(query: Str = "") -> Text {
-  report = json.parse(admin().get("/reviews/1/savings{query}").body)
-  line = report.at("contracts").item(0)
-  var tiers = List<Text>()
-  for tier in line.at("tiers").items() {
-    tiers.push(
-      "{tier.at("name").text()} {tier.at("new_seats").int()}+{tier.at("spare_seats").int()}"
-    )
-  }
-
-  "{tiers.join(", ")}: {line.at("new_price").at("total").json()}"
-}
-
-// The report's saving, and then its shares.
-fn saved(query: Str = "") -> Text {
-  report = admin().get("/reviews/1/savings{query}")
-  shares = json.decode<List<Share>>(report.json_at("by_department"))
-  lines = shares.map(share => "{share.department else "none"} {share.saving}")
-  "{report.json_at("saving")}: {lines.join(", ")}"
-}
-
 test "spare seats keep a discount, whether the seats that go are idle or unheld" {
   with_ten_seats(() => {
-    expect order() == "basic 0+2, pro 8+0: 1760.00" and forge_line("new_price.seats") == "10"
-    expect saved() == "240.00: markets 120.00, retail 120.00, none 0.00"
-    expect forge_line("has_offer") == "false"
-    expect forge_line("vendor_increase") == "0.00" and forge_line("discount_lost") == "0.00"
+    expect order("forge") == "basic 0+2, pro 8+0: 1760.00"
+      and reported("forge", "new_price.seats") == "10"
+    expect total_saving() == "240.00"
+      and by_department() == "markets 120.00, retail 120.00, none 0.00"
+    expect reported("forge", "has_offer") == "false"
+    expect reported("forge", "vendor_increase") == "0.00"
+      and reported("forge", "discount_lost") == "0.00"
 
     expect assign("forge", scenes.debuggers().map(id => seat(id, "pro"))).status() == 204
-    expect order() == "basic 0+2, pro 8+0: 1760.00" and saved() == "240.00: none 240.00"
+    expect order("forge") == "basic 0+2, pro 8+0: 1760.00"
+    expect total_saving() == "240.00" and by_department() == "none 240.00"
   })
 }
 
 test "there are no spare seats if the minimum spend would be due anyway" {
   with_ten_seats(() => {
     load_contract("forge", Contract { ..ten_seat_forge, minimum_spend: 2000 })
-    expect order() == "basic 0+0, pro 8+0: 2000.00" and forge_line("new_price.seats") == "8"
-    expect forge_line("saving") == "0.00" and forge_line("discount_lost") == "400.00"
+    expect order("forge") == "basic 0+0, pro 8+0: 2000.00"
+      and reported("forge", "new_price.seats") == "8"
+    expect reported("forge", "saving") == "0.00" and reported("forge", "discount_lost") == "400.00"
   })
 }
 
@@ -986,15 +949,14 @@ fn add_free_viewer() {
 test "spare seats fill a shortfall, and aren't in a free tier" {
   with_ten_seats(() => {
     add_free_viewer()
-    expect order() == "viewer 0+0, basic 0+2, pro 8+0: 1760.00" and forge_line("saving") == "240.00"
+    expect order("forge") == "viewer 0+0, basic 0+2, pro 8+0: 1760.00"
+      and reported("forge", "saving") == "240.00"
   })
 }
 
 // ## Offers
 
 const offer_path: Str = "/contracts/forge/offer"
-
-fn has_offer() -> Bool { admin().get("/contracts").contains(`"offer"`) }
 
 // Replies that show all that's stored about contracts and offers, and what comes of it.
 fn everything() -> List<Text> {
@@ -1080,7 +1042,7 @@ test "a contract keeps its offer and its tiers until it's loaded with another da
     expect everything() == before
 
     load_contract("forge", Contract { ..ten_seat_forge, renews_on: "2028-06-30" })
-    expect not has_offer() and forge_line("saving") == "240.00"
+    expect not has_offer() and reported("forge", "saving") == "240.00"
     expect admin().delete(offer_path).status() == 404
 
     set_offer("forge", offer)
@@ -1152,17 +1114,21 @@ fn increases() -> List<Text> {
 
 test "the order is priced on the offer, under either way of counting" {
   with_ten_seats(() => {
-    old_price = forge_line("old_price")
+    old_price = reported("forge", "old_price")
     set_offer("forge", offer)
-    expect order() == "basic 0+2, pro 8+0: 1936.00" and forge_line("old_price") == old_price
-    expect forge_line("has_offer") == "true" and increases() == ["200.00", "200.00", "200.00"]
-    expect saved() == "64.00: markets 132.00, retail 132.00, none -200.00"
+    expect order("forge") == "basic 0+2, pro 8+0: 1936.00"
+      and reported("forge", "old_price") == old_price
+    expect reported("forge", "has_offer") == "true"
+      and increases() == ["200.00", "200.00", "200.00"]
+    expect total_saving() == "64.00"
+      and by_department() == "markets 132.00, retail 132.00, none -200.00"
 
     answer_for_ann(add_lead("cards"), "pro", release_idle, "contested")
-    expect order() == "basic 0+1, pro 9+0: 2068.00"
-    expect saved() == "-68.00: markets 132.00, none -200.00"
-    expect order("?counting=confirmed") == "basic 0+0, pro 10+0: 2200.00"
-    expect saved("?counting=confirmed") == "-200.00: none -200.00"
+    expect order("forge") == "basic 0+1, pro 9+0: 2068.00"
+    expect total_saving() == "-68.00" and by_department() == "markets 132.00, none -200.00"
+    expect order("forge", :confirmed) == "basic 0+0, pro 10+0: 2200.00"
+    expect total_saving(counting: :confirmed) == "-200.00"
+    expect by_department(:confirmed) == "none -200.00"
   })
 }
 
@@ -1170,17 +1136,20 @@ test "a discount that an offer leaves out is lost, at today's rate" {
   with_ten_seats(() => {
     set_offer("forge", offer)
     set_offer("forge", no_discounts)
-    expect order() == "basic 0+0, pro 8+0: 2310.00" and forge_line("discount_lost") == "462.00"
-    expect forge_line("new_price.seats") == "8" and forge_line("new_price.billed_seats") == "9"
-    expect forge_line("vendor_increase") == "750.00"
-    expect saved() == "-310.00: markets 220.00, retail 220.00, none -750.00"
+    expect order("forge") == "basic 0+0, pro 8+0: 2310.00"
+      and reported("forge", "discount_lost") == "462.00"
+    expect reported("forge", "new_price.seats") == "8"
+      and reported("forge", "new_price.billed_seats") == "9"
+    expect reported("forge", "vendor_increase") == "750.00"
+    expect total_saving() == "-310.00"
+      and by_department() == "markets 220.00, retail 220.00, none -750.00"
   })
 }
 
 test "an increase is for the seats that are paid for, with no spare ones, and can be negative" {
   with_ten_seats(() => {
     set_offer("forge", Offer { ..offer, discounts: [Discount { from_seats: 11, percent: 20 }] })
-    expect order() == "basic 0+3, pro 8+0: 2024.00"
+    expect order("forge") == "basic 0+3, pro 8+0: 2024.00"
     for (id, renews_on) in [("quill", "2027-09-01"), ("wren", "2027-06-01")] {
       load_contract(id, Contract { ..quill, renews_on })
       set_offer(id, offer_at([("standard", 50)]))
@@ -1195,12 +1164,13 @@ test "a confirmation doesn't count while an offer changes the suggestion" {
     load_use("forge", "ann", "edit")
     answer_for_ann(add_lead("cards"), "pro", to_basic, "confirmed")
     set_offer("forge", offer_at([("basic", 260), ("pro", 250)]))
-    expect anns_seat("suggestion") == `{"action":"keep"}` and verdicts() == []
-    expect order() == "basic 0+0, pro 9+1: 2000.00" and forge_line("saving") == "0.00"
+    expect listed("ann", "forge", "suggestion") == keep and decided() == []
+    expect order("forge") == "basic 0+0, pro 9+1: 2000.00" and reported("forge", "saving") == "0.00"
 
     expect admin().delete(offer_path).status() == 204
-    expect anns_seat("suggestion") == to_basic and verdicts() == ["ann confirmed"]
-    expect order() == "basic 1+1, pro 8+0: 1760.00" and forge_line("saving") == "240.00"
+    expect listed("ann", "forge", "suggestion") == to_basic and decided() == ["ann confirmed"]
+    expect order("forge") == "basic 1+1, pro 8+0: 1760.00"
+      and reported("forge", "saving") == "240.00"
   })
 }
 
@@ -1208,10 +1178,11 @@ test "an offer decides which tiers are free" {
   with_ten_seats(() => {
     add_free_viewer()
     set_offer("forge", offer_at([("viewer", 10), ("basic", 100), ("pro", 250)]))
-    expect order() == "viewer 0+2, basic 0+0, pro 8+0: 1616.00" and forge_line("saving") == "384.00"
+    expect order("forge") == "viewer 0+2, basic 0+0, pro 8+0: 1616.00"
+      and reported("forge", "saving") == "384.00"
 
     set_offer("forge", offer_at([("viewer", 0), ("basic", 0), ("pro", 250)]))
-    expect order() == "viewer 0+0, basic 0+0, pro 8+0: 2000.00"
+    expect order("forge") == "viewer 0+0, basic 0+0, pro 8+0: 2000.00"
   })
 }
 
@@ -1219,11 +1190,11 @@ test "of tiers that an offer prices alike, the first by name is suggested and ha
   with_ten_seats(() => {
     load_contract("forge", ten_seat_forge.with_tier(Tier { ..basic(), name: "lite", price: 50 }))
     load_use("forge", "ann", "edit")
-    expect order() == "lite 1+1, basic 0+0, pro 8+0: 1680.00"
+    expect order("forge") == "lite 1+1, basic 0+0, pro 8+0: 1680.00"
 
     set_offer("forge", offer_at([("lite", 100), ("basic", 100), ("pro", 250)]))
-    expect anns_seat("suggestion") == to_basic
-    expect order() == "lite 0+0, basic 1+1, pro 8+0: 1760.00"
+    expect listed("ann", "forge", "suggestion") == to_basic
+    expect order("forge") == "lite 0+0, basic 1+1, pro 8+0: 1760.00"
   })
 }
 
@@ -1245,10 +1216,10 @@ test "an offer's tiers have the features that their contract was last loaded wit
   with_ten_seats(() => {
     load_use("forge", "ann", "edit")
     set_offer("forge", offer)
-    expect anns_seat("suggestion") == to_basic
+    expect listed("ann", "forge", "suggestion") == to_basic
     tiers: List<Tier> = [Tier { ..basic(), features: ["view"] }, pro(seats: 10)]
     load_contract("forge", Contract { ..ten_seat_forge, tiers })
-    expect has_offer() and anns_seat("suggestion") == `{"action":"keep"}`
+    expect has_offer() and listed("ann", "forge", "suggestion") == keep
   })
 }
 
@@ -1272,10 +1243,6 @@ fn outcomes(review_id: Int = 1) -> List<Text> {
   })
 }
 
-fn saving(review_id: Int = 1, counting: Str = "uncontested") -> Text {
-  admin().get("/reviews/{review_id}/savings?counting={counting}").json_at("saving")
-}
-
 fn load_holiday_and_long_leave() {
   load("/leave", [
     leave("ann", "2026-11-02", "2026-11-06"),
@@ -1286,18 +1253,18 @@ fn load_holiday_and_long_leave() {
 test "each review has its own leave_days, which is 1 unless it's given" {
   with_three_seats(() => {
     load_holiday_and_long_leave()
-    expect outcomes() == ["release_idle", "on_leave", "keep"] and saving() == "250.00"
+    expect outcomes() == ["release_idle", "on_leave", "keep"] and total_saving() == "250.00"
 
     expect admin().post("/reviews", scenes.last_quarter).int_at("window.leave_days") == 1
-    expect outcomes(2) == ["on_leave", "on_leave", "keep"] and saving(2) == "0.00"
-    expect saving(1) == "250.00"
+    expect outcomes(2) == ["on_leave", "on_leave", "keep"] and total_saving(2) == "0.00"
+    expect total_saving(1) == "250.00"
 
     most = Int.max_value()
     expect scenes.open_last_quarter("{most}").int_at("window.leave_days") == most
     expect outcomes(3) == ["release_idle", "release_idle", "keep"]
 
-    listed = admin().get("/reviews")
-    expect [0, 1, 2].map(at => listed.int_at("items.{at}.window.leave_days")) == [most, 1, 20]
+    listing = admin().get("/reviews")
+    expect [0, 1, 2].map(at => listing.int_at("items.{at}.window.leave_days")) == [most, 1, 20]
   })
 }
 
@@ -1351,7 +1318,7 @@ test "with too little leave, another reason still protects a seat" {
     load("/people", [person("ann", "retail", "cards", started_on: "2026-10-15")])
     seats = [seat("ann", "pro"), seat("bob", "pro", "2026-10-15"), seat("cy", "pro")]
     expect assign("forge", seats).status() == 204
-    expect outcomes() == ["new_starter", "new_seat", "keep"] and saving() == "0.00"
+    expect outcomes() == ["new_starter", "new_seat", "keep"] and total_saving() == "0.00"
   })
 }
 
@@ -1359,16 +1326,16 @@ test "a confirmed release lapses when more leave is loaded, until that's taken b
   with_three_seats(() => {
     load_holiday_and_long_leave()
     (lead, answers) = (add_lead("cards"), [answer("ann", release_idle, "confirmed")])
-    expect decide(lead, answers).status() == 204 and saving(counting: "confirmed") == "250.00"
+    expect decide(lead, answers).status() == 204 and total_saving(counting: :confirmed) == "250.00"
 
     load("/leave", [leave("ann", "2026-12-07", "2026-12-21")])
-    expect outcomes() == ["on_leave", "on_leave", "keep"] and verdicts() == []
-    expect saving() == "0.00" and saving(counting: "confirmed") == "0.00"
+    expect outcomes() == ["on_leave", "on_leave", "keep"] and decided() == []
+    expect total_saving() == "0.00" and total_saving(counting: :confirmed) == "0.00"
     expect decide(lead, answers).status() == 409
 
     expect admin().delete("/leave/ann/2026-12-07").status() == 204
-    expect verdicts() == ["ann confirmed"]
-    expect saving() == "250.00" and saving(counting: "confirmed") == "250.00"
+    expect decided() == ["ann confirmed"]
+    expect total_saving() == "250.00" and total_saving(counting: :confirmed) == "250.00"
   })
 }
 
@@ -1396,7 +1363,7 @@ const review_with_one_day_off: Sql = """
 test "one day of leave protects a seat in a review that an earlier build opened" {
   test_db.run(main, database.Migrations.steps[..14], inserts: [review_with_one_day_off], () => {
     expect admin().get("/reviews").int_at("items.0.window.leave_days") == 1
-    expect outcomes() == ["on_leave", "release_idle", "keep"] and saving() == "250.00"
+    expect outcomes() == ["on_leave", "release_idle", "keep"] and total_saving() == "250.00"
   })
 }
 
@@ -1412,20 +1379,20 @@ fn with_three_tiers(scene: fn()) {
 test "a contract saves no seat until its list is loaded, and again once it's been deleted" {
   with_three_tiers(() => {
     scenes.load_debugging(trio)
-    expect order() == "basic 0+0, plus 0+0, pro 3+0: 750.00"
-    expect saving() == "0.00" and saving(counting: "confirmed") == "0.00"
-    expect forge_line("has_seat_list") == "false"
+    expect order("forge") == "basic 0+0, plus 0+0, pro 3+0: 750.00"
+    expect total_saving() == "0.00" and total_saving(counting: :confirmed) == "0.00"
+    expect reported("forge", "has_seat_list") == "false"
 
     scenes.give_pro(["ann", "bob"])
-    expect forge_line("has_seat_list") == "true" and saving() == "250.00"
+    expect reported("forge", "has_seat_list") == "true" and total_saving() == "250.00"
 
     scenes.give_pro([])
     load_contract("forge", trio_forge)
-    expect forge_line("has_seat_list") == "true" and saving() == "750.00"
+    expect reported("forge", "has_seat_list") == "true" and total_saving() == "750.00"
 
     expect admin().delete("/contracts/forge").status() == 204
     load_contract("forge", trio_forge)
-    expect forge_line("has_seat_list") == "false" and saving() == "0.00"
+    expect reported("forge", "has_seat_list") == "false" and total_saving() == "0.00"
   })
 }
 
@@ -1436,8 +1403,9 @@ test "with no list, an offer and spare seats apply to the seats that are paid fo
       discounts: [Discount { from_seats: 4, percent: 30 }],
     })
 
-    expect order() == "basic 0+1, plus 0+0, pro 3+0: 700.00"
-    expect forge_line("vendor_increase") == "150.00" and saved() == "50.00: none 50.00"
+    expect order("forge") == "basic 0+1, plus 0+0, pro 3+0: 700.00"
+    expect reported("forge", "vendor_increase") == "150.00"
+    expect total_saving() == "50.00" and by_department() == "none 50.00"
   })
 }
 
@@ -1456,13 +1424,11 @@ const held_and_unheld: Sql = """
 
 test "a contract that an earlier build stored has a list only if someone holds it" {
   test_db.run(main, database.Migrations.steps[..15], inserts: [held_and_unheld], () => {
-    expect forge_line("has_seat_list") == "true" and forge_line("saving") == "250.00"
-    report = admin().get("/reviews/1/savings")
-    expect report.json_at("contracts.0.has_seat_list") == "false"
-    expect report.json_at("contracts.0.saving") == "0.00"
+    expect reported("forge", "has_seat_list") == "true" and reported("forge", "saving") == "250.00"
+    expect reported("anvil", "has_seat_list") == "false" and reported("anvil", "saving") == "0.00"
 
     expect assign("anvil", []).status() == 204
-    expect admin().get("/reviews/1/savings").json_at("contracts.0.saving") == "160.00"
+    expect reported("anvil", "saving") == "160.00"
   })
 }
 
@@ -1475,7 +1441,7 @@ test "when an empty list is loaded as its contract is deleted, the list doesn't 
 
     expect statuses == [204, 204] or statuses == [204, 404]
     load_contract("forge", trio_forge)
-    expect forge_line("has_seat_list") == "false" and saving() == "0.00"
+    expect reported("forge", "has_seat_list") == "false" and total_saving() == "0.00"
   })
 }
 
@@ -1530,6 +1496,7 @@ test "whatever else is loaded, the seats that are paid for are ordered until the
       }
 
       report = admin().get("/reviews/1/savings?counting={Counting.all[rng.below(2)].name}")
+      expect report.text_at("contracts.1.id") == "forge"
       ordered = [0, 1, 2].map(at => report.int_at("contracts.1.tiers.{at}.new_seats"))
       expect ordered
         == if holders is some(count) { [0, 0, count] } else { [paid.0, paid.0, paid.1] }
@@ -1545,7 +1512,6 @@ fn paying_for(seats: (Int, Int)) -> Contract {
 
 // ## Contested changes of tier
 
-const to_plus: Str = `{"action":"change_tier","tier":"plus"}`
 const one_contested: Str = `{"pending":0,"confirmed":0,"contested":1}`
 
 // Ann's lead has contested moving her from pro to basic. Bob and Cy need pro.
@@ -1571,31 +1537,31 @@ fn make_ann_idle() {
 test "a contested change of tier applies to another tier, until a change is confirmed" {
   with_contested_move(lead => {
     make_plus_cheapest()
-    expect anns_seat("suggestion") == to_plus and verdicts() == ["ann contested"]
-    expect anns_seat("decision.reason") == `"on call"`
-    expect forge_line("changes") == one_contested and saving() == "0.00"
+    expect listed("ann", "forge", "suggestion") == to_plus and decided() == ["ann contested"]
+    expect listed("ann", "forge", "decision.reason") == `"on call"`
+    expect reported("forge", "changes") == one_contested and total_saving() == "0.00"
 
     answer_for_ann(lead, "pro", to_plus, "confirmed")
-    expect saving() == "130.00" and saving(counting: "confirmed") == "130.00"
+    expect total_saving() == "130.00" and total_saving(counting: :confirmed) == "130.00"
 
     expect admin().delete(offer_path).status() == 204
-    expect anns_seat("suggestion") == to_basic and verdicts() == ["ann contested"]
-    expect saving() == "0.00"
+    expect listed("ann", "forge", "suggestion") == to_basic and decided() == ["ann contested"]
+    expect total_saving() == "0.00"
   })
 }
 
 test "a contested change of tier applies to a release, in that review and at that tier" {
   with_contested_move(_ => {
     make_ann_idle()
-    expect anns_seat("suggestion") == release_idle and verdicts() == ["ann contested"]
-    expect anns_seat("decision.reason") == `"on call"` and saving() == "0.00"
+    expect listed("ann", "forge", "suggestion") == release_idle and decided() == ["ann contested"]
+    expect listed("ann", "forge", "decision.reason") == `"on call"` and total_saving() == "0.00"
 
     expect admin().post("/reviews", scenes.last_quarter).int_at("id") == 2
-    expect verdicts(2) == [] and saving(2) == "250.00"
+    expect decided(2) == [] and total_saving(2) == "250.00"
 
     expect assign("forge", [seat("ann", "plus"), seat("bob", "pro"), seat("cy", "pro")]).status()
       == 204
-    expect verdicts() == [] and saving() == "250.00"
+    expect decided() == [] and total_saving() == "250.00"
   })
 }
 
@@ -1604,11 +1570,11 @@ test "a contested change of tier that a confirmation ended stays ended if that's
     make_ann_idle()
     answer_for_ann(lead, "pro", release_idle, "confirmed")
     answer_for_ann(lead, "pro", release_idle, "contested", "back soon")
-    expect anns_seat("decision.reason") == `"back soon"` and saving() == "0.00"
+    expect listed("ann", "forge", "decision.reason") == `"back soon"` and total_saving() == "0.00"
 
     load_use("forge", "ann", "edit")
     make_plus_cheapest()
-    expect verdicts() == [] and saving() == "130.00"
+    expect decided() == [] and total_saving() == "130.00"
   })
 }
 
@@ -1704,7 +1670,7 @@ test "loads of the same people's use on different days are all kept when they ra
     }))
 
     expect statuses == [204, 204, 204]
-    expect stored_uses("forge") == 9 and forge_line("days_with_usage") == "3"
+    expect stored_uses("forge") == 9 and reported("forge", "days_with_usage") == "3"
   })
 }
 
@@ -1732,7 +1698,7 @@ test "an option that a route doesn't take is refused, and the others work" {
     scenes.load_debugging(trio)
     refusal = admin().delete("/contracts/forge/usage/2026-12-01?person_id=bob")
     expect refusal.status() == 400 and refusal.text_at("field") == "person_id"
-    expect outcomes() == ["keep", "keep", "keep"]
+    expect actions(admin()) == trio.map(id => "{id} forge keep")
 
     expect send("/people?dry_run=true", [person("di", "retail", "cards")]).status() == 400
     expect admin().get("/people").int_at("items.size") == 3
@@ -1900,17 +1866,18 @@ test "names that were stored with such a space still work in lists, decisions, o
       expect listing.status() == 200 and listing.contains("\u{A0}")
     }
 
-    lead = scenes.client_for("lee", 2)
+    lead = callers.client_for("lee", 2)
     expect actions(lead) == ["ann forge change_tier"]
     expect actions(admin(), "?team=cards%C2%A0") == actions(lead)
     expect actions(add_lead("cards")) == []
-    expect forge_line("by_department.0") == "\{\"department\":\"retail\u{A0}\",\"saving\":150.00}"
+    expect reported("forge", "by_department.0")
+      == "\{\"department\":\"retail\u{A0}\",\"saving\":150.00}"
 
     answer_for_ann(lead, "pro\u{A0}", to_basic.replace("basic", "basic\u{A0}"), "contested")
-    expect forge_line("saving") == "0.00"
+    expect reported("forge", "saving") == "0.00"
 
     set_offer("forge", offer_at([("basic", 50), ("basic\u{A0}", 100), ("pro\u{A0}", 240)]))
-    expect forge_line("saving") == "10.00"
+    expect reported("forge", "saving") == "10.00"
   })
 }
 

@@ -1,39 +1,11 @@
 // Helpers for tests that run the real server beside an empty database. Its clock starts on
 // 2027-03-01.
 import json
-import keys { FakeKeys }
-import server/scenarios { Reply, TestClient, as_user }
+import server/scenarios { Reply, TestClient }
+import ./scenes/helpers/callers { admin }
 import ./scenes/helpers/tools {
   Contract, Discount, Offer, anvil, basic, fifth_off_ten, forge, plus, pro, quill,
 }
-
-const admin_token: Str = "the admin's token for tests"
-
-// The test database accepts any client, so its password is empty.
-pub fn test_keys() -> FakeKeys {
-  FakeKeys.with_keys([("DATABASE_URL", "".bytes), ("ADMIN_TOKEN", admin_token.bytes)])
-}
-
-fn with_token(name: Str, token: Str) -> TestClient {
-  as_user(name).with_header("authorization", "Bearer {token}")
-}
-
-pub fn admin() -> TestClient { with_token("admin", admin_token) }
-
-fn add_account(name: Str, body: Str) -> TestClient {
-  client_for(name, admin().post("/accounts", body).int_at("id"))
-}
-
-pub fn client_for(name: Str, id: Int) -> TestClient {
-  with_token(name, admin().post("/accounts/{id}/token", "").text_at("token"))
-}
-
-pub fn add_lead(team: Str) -> TestClient {
-  add_account(team, json.object().put("name", team).put("role", "lead").put("team", team).finish())
-}
-
-pub fn add_buyer() -> TestClient { add_account("pat", `{"name":"Pat","role":"procurement"}`) }
-pub fn add_admin() -> TestClient { add_account("al", `{"name":"Al","role":"admin"}`) }
 
 // Its list price is 1,200.00, and it costs 1,080.00.
 pub const bank_forge = Contract {
@@ -197,9 +169,6 @@ pub fn give_pro(ids: [Text]) {
 pub fn load_debugging(ids: [Text]) {
   load("/contracts/forge/usage", ids.map(id => used(id, "debug", "2026-12-01")))
 }
-
-pub const to_basic: Str = `{"action":"change_tier","tier":"basic"}`
-pub const release_idle: Str = `{"action":"release_idle"}`
 
 // An answer about a Forge seat.
 pub fn answer(
