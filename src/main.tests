@@ -8,14 +8,16 @@ import server/scenarios { Reply, TestClient, anonymous, wait }
 import server/test_db
 import server/two_worlds
 import ./rules/verdicts { Counting, Verdict }
-import ./scenes {
-  answer, assign, bank_forge, decide, leave, load, load_contract, load_use, person, seat, send,
-  send_contract, set_offer, ten_seat_forge, trio, trio_forge, used,
-}
+import ./scenes/helpers/banks { bank_forge, ten_seat_forge, trio, trio_forge }
 import ./scenes/helpers/callers { add_admin, add_buyer, add_lead, admin }
 import ./scenes/helpers/replies {
   actions, by_department, has_offer, keep, listed, no_usage_data, order, release_idle, reported,
   stored_uses, to_basic, to_plus, total_saving, decided,
+}
+import ./scenes/helpers/requests {
+  Window, answer, batch_of, decide, last_quarter, leave, load, load_contract, load_seats, load_use,
+  offer_path, open_review, person, seat, seats_at, send, send_answers, send_contract, send_seats,
+  set_offer, used, winter,
 }
 import ./scenes/helpers/tools {
   Contract, Discount, Offer, OfferedTier, Tier, anvil, basic, fifth_off_ten, forge, no_discounts,
@@ -97,7 +99,7 @@ test "an administrator who has been revoked can't finish asking for a new token"
 }
 
 test "no kind of caller reads or saves anything with a token that ended as their request arrived" {
-  decisions = scenes.batch_of([answer("ann", to_basic, "confirmed")])
+  decisions = batch_of([answer("ann", to_basic, "confirmed")])
   cases: List<(Role, (Str, Str, Str))> = [
     (:admin, ("PUT", "/contracts/probe", probe.body())),
     (:admin, ("GET", "/people", `{}`)),
@@ -126,7 +128,7 @@ test "no kind of caller reads or saves anything with a token that ended as their
 test "a contract is loaded, priced, replaced and deleted" {
   with_server(() => {
     buyer = add_buyer()
-    scenes.load_contracts()
+    banks.load_contracts()
     expect buyer.get("/contracts").json_at("items.0.price.total") == "1080.00"
     expect buyer.put("/contracts/forge", quill.body()).status() == 403
     expect add_lead("cards").get("/contracts").status() == 403
@@ -202,20 +204,20 @@ test "leave is loaded, given an end and deleted" {
 // ## Seats and usage
 
 fn load_ann_and_bo() {
-  scenes.load_contracts()
+  banks.load_contracts()
   load("/people", [person("ann", "retail", "cards"), person("bo", "retail", "cards")])
 }
 
 test "a list of seats replaces the last one, unless it has a mistake" {
   with_server(() => {
     load_ann_and_bo()
-    expect assign("forge", [seat("ann", "pro"), seat("bo", "pro")]).status() == 204
-    expect assign("forge", [seat("bo", "basic")]).status() == 204
+    load_seats("forge", [seat("ann", "pro"), seat("bo", "pro")])
+    load_seats("forge", [seat("bo", "basic")])
 
-    expect assign("forge", [seat("ann", "pro"), seat("ann", "basic")]).status() == 400
-    expect assign("forge", [seat("ann", "standard")]).status() == 400
-    expect assign("forge", [seat("nobody", "pro")]).status() == 400
-    expect assign("nothing", []).status() == 404
+    expect send_seats("forge", [seat("ann", "pro"), seat("ann", "basic")]).status() == 400
+    expect send_seats("forge", [seat("ann", "standard")]).status() == 400
+    expect send_seats("forge", [seat("nobody", "pro")]).status() == 400
+    expect send_seats("nothing", []).status() == 404
     expect admin().get("/contracts/forge/seats").json_at("items")
       == `[{"person_id":"bo","tier":"basic"}]`
   })
@@ -224,7 +226,7 @@ test "a list of seats replaces the last one, unless it has a mistake" {
 test "a tier that someone holds can't be removed" {
   with_server(() => {
     load_ann_and_bo()
-    expect assign("forge", [seat("ann", "pro")]).status() == 204
+    load_seats("forge", [seat("ann", "pro")])
     load_contract("forge", forge([Tier { ..basic(seats: 2), name: "lite" }, pro(seats: 4)]))
     expect send_contract("forge", quill).text_at("code") == "tier_held"
     expect admin().delete("/contracts/forge").text_at("code") == "tier_held"
@@ -236,11 +238,11 @@ test "use that's sent twice is saved once, and a day can be taken back" {
     load_ann_and_bo()
     path = "/contracts/forge/usage"
     load(path, [used("ann", "edit"), used("ann", "edit")])
-    load(path, [used("ann", "edit"), used("ann", "edit", "2027-02-02")])
+    load(path, [used("ann", "edit"), used("ann", "edit", "2026-12-02")])
     expect send(path, [used("bo", "edit"), used("nobody", "edit")]).text_at("field") == "items[1]"
     expect stored_uses("forge") == 2
 
-    expect admin().delete("{path}/2027-02-02").status() == 204
+    expect admin().delete("{path}/2026-12-02").status() == 204
     expect stored_uses("forge") == 1
   })
 }
@@ -249,7 +251,7 @@ test "use that's sent twice is saved once, and a day can be taken back" {
 
 fn with_bank(scene: fn()) {
   with_server(() => {
-    scenes.load_bank()
+    banks.load_bank()
     scene()
   })
 }
@@ -257,8 +259,7 @@ fn with_bank(scene: fn()) {
 test "a window can't be backwards, or end after today" {
   with_server(() => {
     for (last_day, status) in [("2027-01-31", 400), ("2027-03-01", 201), ("2027-03-02", 400)] {
-      body = json.object().put("first_day", "2027-02-01").put("last_day", last_day).finish()
-      expect admin().post("/reviews", body).status() == status
+      expect open_review(Window { first_day: "2027-02-01", last_day }).status() == status
     }
   })
 }
@@ -279,7 +280,7 @@ test "each lead sees the suggestions for their own team, and procurement sees no
 
 test "two tools for one job are listed, even if both are needed" {
   with_bank(() => {
-    load("/contracts/forge/usage", [used("cy", "debug")])
+    load_use("forge", [used("cy", "debug")])
     expect actions(admin(), "?overlapping=true") == ["cy forge change_tier", "cy quill keep"]
     expect admin().get("/reviews/1/people").json_at("items.2.seats.0.overlaps_with") == `["quill"]`
 
@@ -291,19 +292,19 @@ test "two tools for one job are listed, even if both are needed" {
 test "once a duplicate is taken away, the tool that was kept still has to do its work" {
   with_bank(() => {
     load_contract("probe", probe)
-    expect assign("probe", [seat("ann", "standard")]).status() == 204
-    load("/contracts/probe/usage", [used("ann", "debug")])
+    load_seats("probe", [seat("ann", "standard")])
+    load_use("probe", [used("ann", "debug")])
     expect actions(admin(), "?team=cards")
       == ["ann forge keep", "ann probe release_duplicate", "bo forge release_idle"]
 
-    expect assign("probe", []).status() == 204
+    load_seats("probe", [])
     expect actions(admin(), "?team=cards") == ["ann forge keep", "bo forge release_idle"]
   })
 }
 
 test "someone who has been moved to another tool for the same job isn't idle" {
   with_bank(() => {
-    load("/contracts/quill/usage", [used("bo", "edit"), used("bo", "spell")])
+    load_use("quill", [used("bo", "edit"), used("bo", "spell")])
     expect actions(admin(), "?team=cards") == ["ann forge change_tier", "bo forge change_tier"]
     expect admin().get("/reviews/1/people").json_at("items.1.seats.0.features_used") == `["edit"]`
 
@@ -315,12 +316,12 @@ test "someone who has been moved to another tool for the same job isn't idle" {
 test "a former tool's work doesn't keep an idle seat if one that's in use can do it" {
   with_bank(() => {
     load_contract("probe", probe)
-    expect assign("quill", [seat("bo", "standard")]).status() == 204
-    load("/contracts/probe/usage", [used("bo", "edit")])
+    load_seats("quill", [seat("bo", "standard")])
+    load_use("probe", [used("bo", "edit")])
     expect actions(admin(), "?overlapping=true")
       == ["bo forge change_tier", "bo quill release_idle"]
 
-    load("/contracts/quill/usage", [used("bo", "spell")])
+    load_use("quill", [used("bo", "spell")])
     expect actions(admin(), "?overlapping=true") == ["bo forge release_idle", "bo quill keep"]
   })
 }
@@ -334,11 +335,10 @@ test "of two cheaper tiers at one price, the first by name is suggested" {
 
 test "use counts on the window's first and last days, and not outside it" {
   with_bank(() => {
-    path = "/contracts/forge/usage"
-    load(path, [used("ann", "debug", "2026-11-30"), used("bo", "debug", "2027-03-01")])
+    load_use("forge", [used("ann", "debug", "2026-11-30"), used("bo", "debug", "2027-03-01")])
     expect actions(admin(), "?team=cards") == ["ann forge change_tier", "bo forge release_idle"]
 
-    load(path, [used("ann", "debug", "2026-12-01"), used("bo", "debug", "2027-02-28")])
+    load_use("forge", [used("ann", "debug", "2026-12-01"), used("bo", "debug", "2027-02-28")])
     expect actions(admin(), "?team=cards") == ["ann forge keep", "bo forge keep"]
   })
 }
@@ -346,7 +346,7 @@ test "use counts on the window's first and last days, and not outside it" {
 test "a new seat or leave protects someone, even if it's loaded after the review opened" {
   with_bank(() => {
     reason = "items.1.seats.0.suggestion.reason"
-    expect assign("forge", [seat("bo", "pro", "2027-02-20")]).status() == 204
+    load_seats("forge", [seat("bo", "pro", "2027-02-20")])
     expect admin().get("/reviews/1/people").text_at(reason) == "new_seat"
 
     load("/leave", [leave("bo", "2027-03-01", "2027-09-01")])
@@ -356,11 +356,8 @@ test "a new seat or leave protects someone, even if it's loaded after the review
 
 test "a window and a starter's days may be as long as their types allow" {
   with_bank(() => {
-    window = json.object()
-      .put("first_day", "0001-01-01")
-      .put("last_day", "2027-02-28")
-      .put("starter_days", Int.max_value())
-    expect admin().post("/reviews", window.finish()).status() == 201
+    window = Window { ..winter, first_day: "0001-01-01", starter_days: Int.max_value() }
+    expect open_review(window).status() == 201
     load("/people", [person("bo", "retail", "cards", started_on: "0001-01-01")])
     listing = admin().get("/reviews/2/people")
     expect listing.text_at("items.1.seats.0.suggestion.reason") == "new_starter"
@@ -370,7 +367,7 @@ test "a window and a starter's days may be as long as their types allow" {
 test "a feature counts as used even if its name means something in a SQL array" {
   with_bank(() => {
     features: List<Text> = ["NULL", `a,"b"\{}`]
-    load("/contracts/forge/usage", features.map(feature => used("bo", feature)))
+    load_use("forge", features.map(feature => used("bo", feature)))
     listing = admin().get("/reviews/1/people")
     expect listing.json_at("items.1.seats.0.features_used") == json.encode(features)
     expect listing.text_at("items.1.seats.0.suggestion.action") == "no_covering_tier"
@@ -383,13 +380,13 @@ test "a lead confirms, contests and changes their mind, in one review only" {
   with_bank(() => {
     lead = add_lead("cards")
     answers = [answer("ann", to_basic, "confirmed"), answer("bo", release_idle, "contested")]
-    expect decide(lead, answers).status() == 204
+    decide(lead, answers)
     expect decided() == ["ann confirmed", "bo contested"]
 
-    expect decide(lead, [answer("bo", release_idle, "confirmed")]).status() == 204
+    decide(lead, [answer("bo", release_idle, "confirmed")])
     expect decided() == ["ann confirmed", "bo confirmed"]
 
-    next = admin().post("/reviews", `{"first_day":"2026-12-01","last_day":"2027-02-28"}`)
+    next = open_review(winter)
     expect decided(next.int_at("id")) == []
   })
 }
@@ -397,21 +394,21 @@ test "a lead confirms, contests and changes their mind, in one review only" {
 test "only a person's own lead decides for them" {
   with_bank(() => {
     (answers, rates) = ([answer("ann", to_basic, "confirmed")], add_lead("rates"))
-    expect decide(rates, answers).status() == 404
-    for client in [admin(), add_buyer()] { expect decide(client, answers).status() == 403 }
+    expect send_answers(rates, answers).status() == 404
+    for client in [admin(), add_buyer()] { expect send_answers(client, answers).status() == 403 }
 
     load("/people", [person("ann", "markets", "rates")])
-    expect decide(add_lead("cards"), answers).status() == 404
+    expect send_answers(add_lead("cards"), answers).status() == 404
     expect decided() == []
-    expect decide(rates, answers).status() == 204
+    decide(rates, answers)
   })
 }
 
 test "whatever another team's lead answers, it's as if the person didn't exist" {
   with_bank(() => {
     load("/people", [person("fay", "markets", "rates")])
-    expect assign("quill", [seat("cy", "standard"), seat("fay", "standard")]).status() == 204
-    load("/contracts/quill/usage", [used("fay", "debug")])
+    load_seats("quill", [seat("cy", "standard"), seat("fay", "standard")])
+    load_use("quill", [used("fay", "debug")])
 
     (cards, rates, buyer) = (add_lead("cards"), add_lead("rates"), add_buyer())
     cases: List<(Text, Text, Text, Text, Int)> = [
@@ -425,15 +422,15 @@ test "whatever another team's lead answers, it's as if the person didn't exist" 
 
     for (id, contract_id, tier, suggestion, own_status) in cases {
       (own, other) = if id is "ann" | "bo" { (cards, rates) } else { (rates, cards) }
-      real = answer(id, suggestion, "confirmed", tier).replace("forge", contract_id)
-      made_up = answer("nobody", suggestion, "confirmed", tier).replace("forge", contract_id)
+      real = answer(id, suggestion, "confirmed", tier, contract_id: contract_id)
+      made_up = answer("nobody", suggestion, "confirmed", tier, contract_id: contract_id)
       before = test_db.rows("select * from decision")
 
-      refusal = decide(other, [real])
-      expect refusal.status() == 404 and refusal.body == decide(other, [made_up]).body
-      for client in [admin(), buyer] { expect decide(client, [real]).status() == 403 }
+      refusal = send_answers(other, [real])
+      expect refusal.status() == 404 and refusal.body == send_answers(other, [made_up]).body
+      for client in [admin(), buyer] { expect send_answers(client, [real]).status() == 403 }
       expect test_db.rows("select * from decision") == before
-      expect decide(own, [real]).status() == own_status
+      expect send_answers(own, [real]).status() == own_status
     }
   })
 }
@@ -441,7 +438,7 @@ test "whatever another team's lead answers, it's as if the person didn't exist" 
 test "the database itself refuses a decision by anyone but the person's lead" {
   with_bank(() => {
     (cards, _) = (add_lead("cards"), add_lead("rates"))
-    expect decide(cards, [answer("ann", to_basic, "contested")]).status() == 204
+    decide(cards, [answer("ann", to_basic, "contested")])
 
     with db.Pool = db.new_pool(), db.Db = test_db.of_scene() {
       // These are the administrator, the other team's lead and their own.
@@ -474,10 +471,10 @@ test "one bad answer refuses the whole batch" {
   with_bank(() => {
     (lead, good) = (add_lead("cards"), answer("ann", to_basic, "confirmed"))
     no_reason = answer("bo", release_idle, "confirmed").replace("confirmed", "contested")
-    expect decide(lead, [good, no_reason]).status() == 400
+    expect send_answers(lead, [good, no_reason]).status() == 400
 
-    load("/contracts/forge/usage", [used("bo", "debug")])
-    unchanged = decide(lead, [good, answer("bo", keep, "confirmed")])
+    load_use("forge", [used("bo", "debug")])
+    unchanged = send_answers(lead, [good, answer("bo", keep, "confirmed")])
     expect unchanged.text_at("code") == "nothing_to_decide"
     expect decided() == []
   })
@@ -486,14 +483,16 @@ test "one bad answer refuses the whole batch" {
 test "a decision lapses if the suggestion or the tier changes, and not if they're loaded again" {
   with_bank(() => {
     (lead, answers) = (add_lead("cards"), [answer("bo", release_idle, "confirmed")])
-    expect decide(lead, answers).status() == 204
-    expect assign("forge", [seat("bo", "basic")]).status() == 204 and decided() == []
-    expect decide(lead, answers).text_at("code") == "suggestion_changed"
-    expect assign("forge", [seat("bo", "pro")]).status() == 204 and decided() == ["bo confirmed"]
-
-    load("/contracts/forge/usage", [used("bo", "edit")])
+    decide(lead, answers)
+    load_seats("forge", [seat("bo", "basic")])
     expect decided() == []
-    expect decide(lead, answers).text_at("code") == "suggestion_changed"
+    expect send_answers(lead, answers).text_at("code") == "suggestion_changed"
+    load_seats("forge", [seat("bo", "pro")])
+    expect decided() == ["bo confirmed"]
+
+    load_use("forge", [used("bo", "edit")])
+    expect decided() == []
+    expect send_answers(lead, answers).text_at("code") == "suggestion_changed"
   })
 }
 
@@ -501,9 +500,9 @@ test "when two leads answer at once as leave is loaded, the leave wins and one a
   with_bank(() => {
     (leads, said) = ([add_lead("cards"), add_lead("cards")], ["confirmed", "contested"])
     statuses = tasks.map_index(4, at => match at {
-      0 | 1 => decide(leads[at], [answer("ann", to_basic, said[at])]).status()
+      0 | 1 => send_answers(leads[at], [answer("ann", to_basic, said[at])]).status()
       2 => send("/leave", [leave("bo", "2027-01-01", none)]).status()
-      else => decide(leads[0], [answer("bo", release_idle, "confirmed")]).status()
+      else => send_answers(leads[0], [answer("bo", release_idle, "confirmed")]).status()
     })
 
     expect statuses[..3] == [204, 204, 204] and statuses[3] is 204 | 409
@@ -517,7 +516,7 @@ test "when someone changes team as their old lead answers, it's saved only if it
     lead = add_lead("cards")
     statuses = simulate(only: [], () => tasks.map_index(2, at => match at {
       0 => send("/people", [person("ann", "markets", "rates")]).status()
-      else => decide(lead, [answer("ann", to_basic, "confirmed")]).status()
+      else => send_answers(lead, [answer("ann", to_basic, "confirmed")]).status()
     }))
 
     expect statuses[0] == 204 and statuses[1] is 204 | 404
@@ -558,7 +557,7 @@ test "a contested change saves nothing, and a pending one isn't counted as confi
     expect admin().get(confirmed).json_at("saving") == "90.00"
 
     answers = [answer("ann", to_basic, "confirmed"), answer("bo", release_idle, "contested")]
-    expect decide(add_lead("cards"), answers).status() == 204
+    decide(add_lead("cards"), answers)
     expect admin().get(confirmed).json_at("saving") == "225.00"
 
     report = admin().get("/reviews/1/savings")
@@ -571,7 +570,7 @@ test "a contested change saves nothing, and a pending one isn't counted as confi
 
 fn with_one_seat(scene: fn()) {
   with_server(() => {
-    scenes.load_one_seat()
+    banks.load_one_seat()
     scene()
   })
 }
@@ -580,14 +579,14 @@ test "a seat is protected until its contract has someone's use in the window" {
   with_one_seat(() => {
     load_contract("forge", forge([basic(), pro(seats: 3)]))
     for day in ["2026-09-30", "2027-01-01"] {
-      load_use("forge", "ann", "edit", day)
+      load_use("forge", [used("ann", "edit", day)])
       expect listed("ann", "forge", "suggestion") == no_usage_data
       expect reported("forge", "saving") == "500.00"
       expect reported("forge", "by_department") == `[{"department":null,"saving":500.00}]`
     }
 
     for day in ["2026-10-01", "2026-12-31"] {
-      load_use("forge", "bob", "edit", day)
+      load_use("forge", [used("bob", "edit", day)])
       expect listed("ann", "forge", "suggestion") == release_idle
       expect reported("forge", "saving") == "750.00"
 
@@ -599,7 +598,7 @@ test "a seat is protected until its contract has someone's use in the window" {
 
 test "a seat is protected though it takes over a former tool's work" {
   with_one_seat(() => {
-    load_use("anvil", "ann", "edit")
+    load_use("anvil", [used("ann", "edit")])
     expect listed("ann", "forge", "suggestion") == no_usage_data
     expect listed("ann", "forge", "features_used") == `["edit"]`
     expect reported("forge", "saving") == "0.00"
@@ -609,15 +608,15 @@ test "a seat is protected though it takes over a former tool's work" {
 // ## Deleted contracts
 
 fn delete_anvil_after_use() {
-  load_use("forge", "ann", "edit")
-  load_use("anvil", "ann", "debug")
+  load_use("forge", [used("ann", "edit")])
+  load_use("anvil", [used("ann", "debug")])
   expect admin().delete("/contracts/anvil").status() == 204
 }
 
 test "a deleted contract's use still counts, in old and new reviews" {
   with_one_seat(() => {
     delete_anvil_after_use()
-    expect admin().post("/reviews", scenes.last_quarter).int_at("id") == 2
+    expect open_review(last_quarter).int_at("id") == 2
     for review_id in [1, 2] {
       expect listed("ann", "forge", "suggestion", review_id) == keep
       expect listed("ann", "forge", "features_used", review_id) == `["edit","debug"]`
@@ -634,7 +633,7 @@ test "a deleted contract's routes answer 404, and leave its use alone" {
     delete_anvil_after_use()
     expect admin().delete("/contracts/anvil").status() == 404
     expect admin().get("/contracts/anvil/seats").status() == 404
-    expect assign("anvil", []).status() == 404
+    expect send_seats("anvil", []).status() == 404
     expect send("/contracts/anvil/usage", [used("bob", "edit")]).status() == 404
     expect admin().delete("/contracts/anvil/usage/2026-12-01").status() == 404
     expect stored_uses("anvil") == 1
@@ -659,26 +658,26 @@ test "a contract that's loaded again has its old use, for the job that it has no
 
 test "a deleted contract's decisions don't come back with it, and no other's are lost" {
   with_bank(() => {
-    expect assign("quill", [seat("bo", "standard")]).status() == 204
-    for_quill = answer("bo", release_idle, "contested", "standard").replace("forge", "quill")
+    load_seats("quill", [seat("bo", "standard")])
+    for_quill = answer("bo", release_idle, "contested", "standard", contract_id: "quill")
     answers = [answer("ann", to_basic, "confirmed"), for_quill]
-    expect decide(add_lead("cards"), answers).status() == 204
+    decide(add_lead("cards"), answers)
 
-    expect assign("quill", []).status() == 204
+    load_seats("quill", [])
     expect admin().delete("/contracts/quill").status() == 204
     load_contract("quill", quill)
-    expect assign("quill", [seat("bo", "standard")]).status() == 204
+    load_seats("quill", [seat("bo", "standard")])
     expect actions(admin()).has("bo quill release_idle") and decided() == ["ann confirmed"]
   })
 }
 
 test "when a contract is deleted as its seats and use are loaded, just what's accepted is saved" {
   with_one_seat(() => {
-    load_use("forge", "ann", "edit")
+    load_use("forge", [used("ann", "edit")])
     statuses = simulate(only: [], () => tasks.map_index(3, at => match at {
       0 => admin().delete("/contracts/anvil").status()
-      1 => assign("anvil", [seat("bob", "standard")]).status()
-      else => send("/contracts/anvil/usage", [used("ann", "debug", "2026-12-01")]).status()
+      1 => send_seats("anvil", [seat("bob", "standard")]).status()
+      else => send("/contracts/anvil/usage", [used("ann", "debug")]).status()
     }))
 
     expect statuses[..2] == [204, 404] or statuses == [409, 204, 204]
@@ -695,7 +694,7 @@ test "a free tier doesn't fill a minimum" {
   paid = Tier { ..pro(seats: 100), features: ["view", "edit"] }
   with_one_seat(() => {
     load_contract("forge", Contract { ..forge([free, paid]), minimum_seats: 100 })
-    load_use("forge", "ann", "view")
+    load_use("forge", [used("ann", "view")])
     expect listed("ann", "forge", "suggestion") == `{"action":"change_tier","tier":"free"}`
     expect reported("forge", "new_price.seats") == "1"
       and reported("forge", "new_price.billed_seats") == "100"
@@ -708,7 +707,7 @@ test "free seats aren't billed, and don't earn a discount" {
   with_one_seat(() => {
     tiers: List<Tier> = [basic(), pro(seats: 4), viewer(seats: 10)]
     load_contract("forge", Contract { ..bank_forge, tiers })
-    load_use("forge", "ann", "debug")
+    load_use("forge", [used("ann", "debug")])
     expect reported("forge", "old_price.seats") == "14"
       and reported("forge", "old_price.billed_seats") == "4"
     expect reported("forge", "old_price.discount") == "0.00"
@@ -720,29 +719,19 @@ test "free seats aren't billed, and don't earn a discount" {
 
 // ## Contested releases
 
-fn answer_for_ann(
-  lead: TestClient,
-  tier: Str,
-  suggestion: Str,
-  verdict: Str,
-  reason: Text? = none,
-) {
-  expect decide(lead, [answer("ann", suggestion, verdict, tier, reason)]).status() == 204
-}
-
 test "a contested release stays contested when the seat's tier changes, until it's confirmed" {
   with_one_seat(() => {
     lead = add_lead("cards")
-    load_use("forge", "bob", "edit")
-    answer_for_ann(lead, "pro", release_idle, "contested", "on call")
-    scenes.move_ann("basic")
+    load_use("forge", [used("bob", "edit")])
+    decide(lead, [answer("ann", release_idle, "contested", reason: "on call")])
+    load_seats("forge", [seat("ann", "basic")])
     expect listed("ann", "forge", "suggestion") == release_idle and decided() == ["ann contested"]
     expect listed("ann", "forge", "decision.reason") == `"on call"`
     expect reported("forge", "changes") == `{"pending":0,"confirmed":0,"contested":1}`
     expect reported("forge", "saving") == "150.00"
-    expect decided(admin().post("/reviews", scenes.last_quarter).int_at("id")) == []
+    expect decided(open_review(last_quarter).int_at("id")) == []
 
-    answer_for_ann(lead, "basic", release_idle, "confirmed")
+    decide(lead, [answer("ann", release_idle, "confirmed", "basic")])
     expect reported("forge", "saving") == "250.00"
   })
 }
@@ -750,18 +739,18 @@ test "a contested release stays contested when the seat's tier changes, until it
 test "a confirmed release is pending at another tier, and gives way to a later contest" {
   with_one_seat(() => {
     lead = add_lead("cards")
-    load_use("forge", "bob", "edit")
-    answer_for_ann(lead, "pro", release_idle, "confirmed")
-    scenes.move_ann("basic")
+    load_use("forge", [used("bob", "edit")])
+    decide(lead, [answer("ann", release_idle, "confirmed")])
+    load_seats("forge", [seat("ann", "basic")])
     expect reported("forge", "changes") == `{"pending":1,"confirmed":0,"contested":0}`
 
-    answer_for_ann(lead, "basic", release_idle, "contested")
-    scenes.move_ann("pro")
+    decide(lead, [answer("ann", release_idle, "contested", "basic")])
+    load_seats("forge", [seat("ann", "pro")])
     expect decided() == ["ann contested"]
 
-    answer_for_ann(lead, "pro", release_idle, "confirmed")
+    decide(lead, [answer("ann", release_idle, "confirmed")])
     expect decided() == ["ann confirmed"]
-    scenes.move_ann("basic")
+    load_seats("forge", [seat("ann", "basic")])
     expect decided() == ["ann contested"]
   })
 }
@@ -789,20 +778,20 @@ fn draw_turn(edit rng: random.Rng) -> Turn {
 }
 
 fn Turn.set_up(self) {
-  scenes.move_ann(@tier())
+  load_seats("forge", [seat("ann", @tier())])
   set_offer("forge", offer_at([
     ("basic", if @is_plus_cheapest { 130 } else { 100 }),
     ("plus", 120),
     ("pro", 250),
   ]))
-  load_use("forge", "ann", "edit")
+  load_use("forge", [used("ann", "edit")])
   if @work == :nowhere {
     expect admin().delete("/contracts/forge/usage/2026-12-01").status() == 204
   }
 
   for (id, work) in [("chisel", Work.also_in_chisel), ("drill", Work.also_in_drill)] {
     seats: List<Text> = if @work == work { [seat("ann", "standard")] } else { [] }
-    expect assign(id, seats).status() == 204
+    load_seats(id, seats)
   }
 
   if @is_clock_behind { scenarios.move_clock(-1m) }
@@ -840,10 +829,10 @@ test "whatever becomes of a seat, the list and the report follow the answer that
   with_one_seat(() => {
     lead = add_lead("cards")
     load_contract("forge", trio_forge)
-    load_use("forge", "bob", "edit", "2026-11-01")
+    load_use("forge", [used("bob", "edit", "2026-11-01")])
     for id in ["chisel", "drill"] {
       load_contract(id, quill)
-      load_use(id, "ann", "spell")
+      load_use(id, [used("ann", "spell")])
     }
 
     // An answer's reason is its position here.
@@ -853,13 +842,8 @@ test "whatever becomes of a seat, the list and the report follow the answer that
       turn.set_up()
       is_release = turn.is_release()
       if turn.verdict is some(verdict) and turn.is_change() {
-        answer_for_ann(
-          lead,
-          turn.tier(),
-          listed("ann", "forge", "suggestion"),
-          verdict.name,
-          "{answered.size}",
-        )
+        suggestion = listed("ann", "forge", "suggestion")
+        decide(lead, [answer("ann", suggestion, verdict.name, turn.tier(), "{answered.size}")])
         answered.push(turn)
       }
 
@@ -903,7 +887,7 @@ const unnumbered_answers: Sql = """
 test "answers that were saved with no number go by their times, and a new one follows them" {
   test_db.run(main, database.Migrations.steps[..11], inserts: [unnumbered_answers], () => {
     expect decided() == ["ann contested", "cy contested"]
-    answer_for_ann(add_lead("rates"), "team", release_idle, "confirmed")
+    decide(add_lead("rates"), [answer("ann", release_idle, "confirmed", "team")])
     expect decided() == ["ann confirmed", "cy contested"]
   })
 }
@@ -912,7 +896,7 @@ test "answers that were saved with no number go by their times, and a new one fo
 
 fn with_ten_seats(scene: fn()) {
   with_server(() => {
-    scenes.load_ten_seats()
+    banks.load_ten_seats()
     scene()
   })
 }
@@ -927,7 +911,7 @@ test "spare seats keep a discount, whether the seats that go are idle or unheld"
     expect reported("forge", "vendor_increase") == "0.00"
       and reported("forge", "discount_lost") == "0.00"
 
-    expect assign("forge", scenes.debuggers().map(id => seat(id, "pro"))).status() == 204
+    load_seats("forge", seats_at("pro", banks.debuggers()))
     expect order("forge") == "basic 0+2, pro 8+0: 1760.00"
     expect total_saving() == "240.00" and by_department() == "none 240.00"
   })
@@ -955,8 +939,6 @@ test "spare seats fill a shortfall, and aren't in a free tier" {
 }
 
 // ## Offers
-
-const offer_path: Str = "/contracts/forge/offer"
 
 // Replies that show all that's stored about contracts and offers, and what comes of it.
 fn everything() -> List<Text> {
@@ -1054,7 +1036,7 @@ test "a contract keeps its offer and its tiers until it's loaded with another da
 test "a deleted contract can't have an offer, and its old one doesn't come back with it" {
   with_ten_seats(() => {
     set_offer("forge", offer)
-    expect assign("forge", []).status() == 204
+    load_seats("forge", [])
     expect admin().delete("/contracts/forge").status() == 204
     expect admin().put(offer_path, offer.body()).status() == 404
     expect admin().delete(offer_path).status() == 404
@@ -1123,7 +1105,7 @@ test "the order is priced on the offer, under either way of counting" {
     expect total_saving() == "64.00"
       and by_department() == "markets 132.00, retail 132.00, none -200.00"
 
-    answer_for_ann(add_lead("cards"), "pro", release_idle, "contested")
+    decide(add_lead("cards"), [answer("ann", release_idle, "contested")])
     expect order("forge") == "basic 0+1, pro 9+0: 2068.00"
     expect total_saving() == "-68.00" and by_department() == "markets 132.00, none -200.00"
     expect order("forge", :confirmed) == "basic 0+0, pro 10+0: 2200.00"
@@ -1161,8 +1143,8 @@ test "an increase is for the seats that are paid for, with no spare ones, and ca
 
 test "a confirmation doesn't count while an offer changes the suggestion" {
   with_ten_seats(() => {
-    load_use("forge", "ann", "edit")
-    answer_for_ann(add_lead("cards"), "pro", to_basic, "confirmed")
+    load_use("forge", [used("ann", "edit")])
+    decide(add_lead("cards"), [answer("ann", to_basic, "confirmed")])
     set_offer("forge", offer_at([("basic", 260), ("pro", 250)]))
     expect listed("ann", "forge", "suggestion") == keep and decided() == []
     expect order("forge") == "basic 0+0, pro 9+1: 2000.00" and reported("forge", "saving") == "0.00"
@@ -1189,7 +1171,7 @@ test "an offer decides which tiers are free" {
 test "of tiers that an offer prices alike, the first by name is suggested and has the spare seats" {
   with_ten_seats(() => {
     load_contract("forge", ten_seat_forge.with_tier(Tier { ..basic(), name: "lite", price: 50 }))
-    load_use("forge", "ann", "edit")
+    load_use("forge", [used("ann", "edit")])
     expect order("forge") == "lite 1+1, basic 0+0, pro 8+0: 1680.00"
 
     set_offer("forge", offer_at([("lite", 100), ("basic", 100), ("pro", 250)]))
@@ -1200,8 +1182,8 @@ test "of tiers that an offer prices alike, the first by name is suggested and ha
 
 test "an offer decides which duplicate goes, and is for its own contract only" {
   with_one_seat(() => {
-    expect assign("anvil", [seat("ann", "standard")]).status() == 204
-    for id in ["anvil", "forge"] { load_use(id, "ann", "edit") }
+    load_seats("anvil", [seat("ann", "standard")])
+    for id in ["anvil", "forge"] { load_use(id, [used("ann", "edit")]) }
     expect actions(admin()) == ["ann anvil keep", "ann forge release_duplicate"]
 
     set_offer("anvil", offer_at([("standard", 101)]))
@@ -1214,7 +1196,7 @@ test "an offer decides which duplicate goes, and is for its own contract only" {
 
 test "an offer's tiers have the features that their contract was last loaded with" {
   with_ten_seats(() => {
-    load_use("forge", "ann", "edit")
+    load_use("forge", [used("ann", "edit")])
     set_offer("forge", offer)
     expect listed("ann", "forge", "suggestion") == to_basic
     tiers: List<Tier> = [Tier { ..basic(), features: ["view"] }, pro(seats: 10)]
@@ -1229,7 +1211,7 @@ test "an offer's tiers have the features that their contract was last loaded wit
 fn with_three_seats(scene: fn()) {
   with_server(() => {
     scenarios.move_clock(scenarios.day * -52)
-    scenes.load_three_seats()
+    banks.load_three_seats()
     scene()
   })
 }
@@ -1255,12 +1237,13 @@ test "each review has its own leave_days, which is 1 unless it's given" {
     load_holiday_and_long_leave()
     expect outcomes() == ["release_idle", "on_leave", "keep"] and total_saving() == "250.00"
 
-    expect admin().post("/reviews", scenes.last_quarter).int_at("window.leave_days") == 1
+    expect open_review(last_quarter).int_at("window.leave_days") == 1
     expect outcomes(2) == ["on_leave", "on_leave", "keep"] and total_saving(2) == "0.00"
     expect total_saving(1) == "250.00"
 
     most = Int.max_value()
-    expect scenes.open_last_quarter("{most}").int_at("window.leave_days") == most
+    expect open_review(Window { ..last_quarter, leave_days: most }).int_at("window.leave_days")
+      == most
     expect outcomes(3) == ["release_idle", "release_idle", "keep"]
 
     listing = admin().get("/reviews")
@@ -1271,11 +1254,12 @@ test "each review has its own leave_days, which is 1 unless it's given" {
 test "leave_days has to be a whole number of at least 1" {
   with_server(() => {
     for leave_days in ["0", "-1", "2.5", "null", "true", `"20"`] {
-      expect scenes.open_last_quarter(leave_days).status() == 400
+      body = `{"first_day":"2026-10-01","last_day":"2026-12-31","leave_days":` + leave_days + "}"
+      expect admin().post("/reviews", body).status() == 400
     }
 
     expect admin().get("/reviews").int_at("items.size") == 0
-    expect scenes.open_last_quarter("1").status() == 201
+    expect open_review(Window { ..last_quarter, leave_days: 1 }).status() == 201
   })
 }
 
@@ -1317,7 +1301,7 @@ test "with too little leave, another reason still protects a seat" {
     load("/leave", ["ann", "bob"].map(id => leave(id, "2026-11-02", "2026-11-06")))
     load("/people", [person("ann", "retail", "cards", started_on: "2026-10-15")])
     seats = [seat("ann", "pro"), seat("bob", "pro", "2026-10-15"), seat("cy", "pro")]
-    expect assign("forge", seats).status() == 204
+    load_seats("forge", seats)
     expect outcomes() == ["new_starter", "new_seat", "keep"] and total_saving() == "0.00"
   })
 }
@@ -1326,12 +1310,13 @@ test "a confirmed release lapses when more leave is loaded, until that's taken b
   with_three_seats(() => {
     load_holiday_and_long_leave()
     (lead, answers) = (add_lead("cards"), [answer("ann", release_idle, "confirmed")])
-    expect decide(lead, answers).status() == 204 and total_saving(counting: :confirmed) == "250.00"
+    decide(lead, answers)
+    expect total_saving(counting: :confirmed) == "250.00"
 
     load("/leave", [leave("ann", "2026-12-07", "2026-12-21")])
     expect outcomes() == ["on_leave", "on_leave", "keep"] and decided() == []
     expect total_saving() == "0.00" and total_saving(counting: :confirmed) == "0.00"
-    expect decide(lead, answers).status() == 409
+    expect send_answers(lead, answers).status() == 409
 
     expect admin().delete("/leave/ann/2026-12-07").status() == 204
     expect decided() == ["ann confirmed"]
@@ -1371,22 +1356,22 @@ test "one day of leave protects a seat in a review that an earlier build opened"
 
 fn with_three_tiers(scene: fn()) {
   with_server(() => {
-    scenes.load_three_tiers()
+    banks.load_three_tiers()
     scene()
   })
 }
 
 test "a contract saves no seat until its list is loaded, and again once it's been deleted" {
   with_three_tiers(() => {
-    scenes.load_debugging(trio)
+    load_use("forge", trio.map(id => used(id, "debug")))
     expect order("forge") == "basic 0+0, plus 0+0, pro 3+0: 750.00"
     expect total_saving() == "0.00" and total_saving(counting: :confirmed) == "0.00"
     expect reported("forge", "has_seat_list") == "false"
 
-    scenes.give_pro(["ann", "bob"])
+    load_seats("forge", seats_at("pro", ["ann", "bob"]))
     expect reported("forge", "has_seat_list") == "true" and total_saving() == "250.00"
 
-    scenes.give_pro([])
+    load_seats("forge", [])
     load_contract("forge", trio_forge)
     expect reported("forge", "has_seat_list") == "true" and total_saving() == "750.00"
 
@@ -1427,7 +1412,7 @@ test "a contract that an earlier build stored has a list only if someone holds i
     expect reported("forge", "has_seat_list") == "true" and reported("forge", "saving") == "250.00"
     expect reported("anvil", "has_seat_list") == "false" and reported("anvil", "saving") == "0.00"
 
-    expect assign("anvil", []).status() == 204
+    load_seats("anvil", [])
     expect reported("anvil", "saving") == "160.00"
   })
 }
@@ -1436,7 +1421,7 @@ test "when an empty list is loaded as its contract is deleted, the list doesn't 
   with_three_tiers(() => {
     statuses = simulate(only: [], () => tasks.map_index(2, at => match at {
       0 => admin().delete("/contracts/forge").status()
-      else => assign("forge", []).status()
+      else => send_seats("forge", []).status()
     }))
 
     expect statuses == [204, 204] or statuses == [204, 404]
@@ -1463,7 +1448,7 @@ test "whatever else is loaded, the seats that are paid for are ordered until the
     load_contract("anvil", anvil)
 
     // Ann always needs pro. `holders` is none while Forge has no list.
-    load_use("forge", "ann", "debug")
+    load_use("forge", [used("ann", "debug")])
     var holders: Int? = none, paid = (0, 3), rng = random.new(seed)
     for _ in 0..16 {
       match Event.all[rng.below(Event.all.size)] {
@@ -1478,16 +1463,16 @@ test "whatever else is loaded, the seats that are paid for are ordered until the
           load_contract("forge", paying_for(paid))
         }
         :list_nobody => {
-          scenes.give_pro([])
+          load_seats("forge", [])
           holders = 0
         }
         :list_ann => {
-          scenes.give_pro(["ann"])
+          load_seats("forge", seats_at("pro", ["ann"]))
           holders = 1
         }
-        :refused_list => expect assign("forge", [seat("ann", "gold")]).status() == 400
-        :list_elsewhere => expect assign("anvil", []).status() == 204
-        :use => load_use("forge", "bob", "edit")
+        :refused_list => expect send_seats("forge", [seat("ann", "gold")]).status() == 400
+        :list_elsewhere => load_seats("anvil", [])
+        :use => load_use("forge", [used("bob", "edit")])
         :new_offer => set_offer("forge", offer_at([
           ("basic", F64(rng.below(300))),
           ("plus", F64(rng.below(300))),
@@ -1517,11 +1502,11 @@ const one_contested: Str = `{"pending":0,"confirmed":0,"contested":1}`
 // Ann's lead has contested moving her from pro to basic. Bob and Cy need pro.
 fn with_contested_move(scene: fn(TestClient)) {
   with_three_tiers(() => {
-    scenes.give_pro(trio)
-    scenes.load_debugging(["bob", "cy"])
-    load_use("forge", "ann", "edit", "2026-12-02")
+    load_seats("forge", seats_at("pro", trio))
+    load_use("forge", [used("bob", "debug"), used("cy", "debug")])
+    load_use("forge", [used("ann", "edit", "2026-12-02")])
     lead = add_lead("cards")
-    answer_for_ann(lead, "pro", to_basic, "contested", "on call")
+    decide(lead, [answer("ann", to_basic, "contested", reason: "on call")])
     scene(lead)
   })
 }
@@ -1541,7 +1526,7 @@ test "a contested change of tier applies to another tier, until a change is conf
     expect listed("ann", "forge", "decision.reason") == `"on call"`
     expect reported("forge", "changes") == one_contested and total_saving() == "0.00"
 
-    answer_for_ann(lead, "pro", to_plus, "confirmed")
+    decide(lead, [answer("ann", to_plus, "confirmed")])
     expect total_saving() == "130.00" and total_saving(counting: :confirmed) == "130.00"
 
     expect admin().delete(offer_path).status() == 204
@@ -1556,11 +1541,10 @@ test "a contested change of tier applies to a release, in that review and at tha
     expect listed("ann", "forge", "suggestion") == release_idle and decided() == ["ann contested"]
     expect listed("ann", "forge", "decision.reason") == `"on call"` and total_saving() == "0.00"
 
-    expect admin().post("/reviews", scenes.last_quarter).int_at("id") == 2
+    expect open_review(last_quarter).int_at("id") == 2
     expect decided(2) == [] and total_saving(2) == "250.00"
 
-    expect assign("forge", [seat("ann", "plus"), seat("bob", "pro"), seat("cy", "pro")]).status()
-      == 204
+    load_seats("forge", [seat("ann", "plus"), seat("bob", "pro"), seat("cy", "pro")])
     expect decided() == [] and total_saving() == "250.00"
   })
 }
@@ -1568,11 +1552,11 @@ test "a contested change of tier applies to a release, in that review and at tha
 test "a contested change of tier that a confirmation ended stays ended if that's taken back" {
   with_contested_move(lead => {
     make_ann_idle()
-    answer_for_ann(lead, "pro", release_idle, "confirmed")
-    answer_for_ann(lead, "pro", release_idle, "contested", "back soon")
+    decide(lead, [answer("ann", release_idle, "confirmed")])
+    decide(lead, [answer("ann", release_idle, "contested", reason: "back soon")])
     expect listed("ann", "forge", "decision.reason") == `"back soon"` and total_saving() == "0.00"
 
-    load_use("forge", "ann", "edit")
+    load_use("forge", [used("ann", "edit")])
     make_plus_cheapest()
     expect decided() == [] and total_saving() == "130.00"
   })
@@ -1590,8 +1574,7 @@ data Use { person_id: Text, feature: Text, day: Text }
 
 // Checks a new review of the trio's Forge seats against a plain list of their use.
 fn check_window(first_day: Str, last_day: Str, uses: [Use]) {
-  window = json.object().put("first_day", first_day).put("last_day", last_day).finish()
-  path = "/reviews/{admin().post("/reviews", window).int_at("id")}"
+  path = "/reviews/{open_review(Window { first_day, last_day }).int_at("id")}"
   inside = uses.filter(use => first_day <= use.day <= last_day)
   listing = admin().get("{path}/people")
   for at, id in trio {
@@ -1608,7 +1591,7 @@ fn check_window(first_day: Str, last_day: Str, uses: [Use]) {
 test "a window has just its own days' use, however that was loaded and taken back" (seed: u64) {
   set_time_limit(5m)
   with_three_tiers(() => {
-    scenes.give_pro(trio)
+    load_seats("forge", seats_at("pro", trio))
     var uses = List<Use>(), rng = random.new(seed)
     for _ in 0..8 {
       added = List.filled_by(rng.below(6), _ => Use {
@@ -1617,7 +1600,7 @@ test "a window has just its own days' use, however that was loaded and taken bac
         day: edge_days[rng.below(edge_days.size)],
       })
 
-      load("/contracts/forge/usage", added.map(use => used(use.person_id, use.feature, use.day)))
+      load_use("forge", added.map(use => used(use.person_id, use.feature, use.day)))
       uses.extend(added)
 
       day = edge_days[rng.below(edge_days.size)]
@@ -1663,7 +1646,7 @@ test "use that an earlier build stored keeps its days" {
 
 test "loads of the same people's use on different days are all kept when they race" {
   with_three_tiers(() => {
-    scenes.give_pro(trio)
+    load_seats("forge", seats_at("pro", trio))
     days: List<Text> = ["2026-12-01", "2026-12-02", "2026-12-03"]
     statuses = simulate(only: [], () => tasks.map_index(days.size, at => {
       send("/contracts/forge/usage", trio.map(id => used(id, "edit", days[at]))).status()
@@ -1677,10 +1660,10 @@ test "loads of the same people's use on different days are all kept when they ra
 test "when a day is taken back as it's loaded, the load is kept whole or not at all" {
   loaded: List<Text> = each(["ann"], ["bob"], ["ann", "bob"])
   with_three_tiers(() => {
-    scenes.give_pro(trio)
-    scenes.load_debugging(["ann", "cy"])
+    load_seats("forge", seats_at("pro", trio))
+    load_use("forge", [used("ann", "debug"), used("cy", "debug")])
     _ = simulate(only: [], () => tasks.map_index(2, at => match at {
-      0 => scenes.load_debugging(loaded)
+      0 => load_use("forge", loaded.map(id => used(id, "debug")))
       else => expect admin().delete("/contracts/forge/usage/2026-12-01").status() == 204
     }))
 
@@ -1694,8 +1677,8 @@ test "when a day is taken back as it's loaded, the load is kept whole or not at 
 
 test "an option that a route doesn't take is refused, and the others work" {
   with_three_tiers(() => {
-    scenes.give_pro(trio)
-    scenes.load_debugging(trio)
+    load_seats("forge", seats_at("pro", trio))
+    load_use("forge", trio.map(id => used(id, "debug")))
     refusal = admin().delete("/contracts/forge/usage/2026-12-01?person_id=bob")
     expect refusal.status() == 400 and refusal.text_at("field") == "person_id"
     expect actions(admin()) == trio.map(id => "{id} forge keep")
@@ -1718,7 +1701,7 @@ data Call { method: Text, path: Text, body: Text = "", takes: List<Text> = [] }
 
 fn every_route() -> List<Call> {
   paging: List<Text> = ["after", "limit"]
-  decisions = scenes.batch_of([answer("ann", to_basic, "confirmed")])
+  decisions = batch_of([answer("ann", to_basic, "confirmed")])
   pages = ["/accounts", "/people", "/leave", "/contracts/forge/seats", "/reviews"]
   pages.map(path => Call { method: "GET", path, takes: paging }) + [
     Call { method: "GET", path: "/reviews/1/people", takes: paging + ["team", "overlapping"] },
@@ -1726,27 +1709,19 @@ fn every_route() -> List<Call> {
     Call { method: "HEAD", path: "/reviews/1/savings", takes: ["counting"] },
     Call { method: "GET", path: "/contracts" },
     Call { method: "POST", path: "/reviews/1/decisions", body: decisions },
-    Call { method: "POST", path: "/reviews", body: scenes.last_quarter },
+    Call { method: "POST", path: "/reviews", body: json.encode(last_quarter) },
     Call { method: "POST", path: "/accounts", body: `{"name":"Al","role":"admin"}` },
     Call { method: "POST", path: "/accounts/2/token" },
     Call { method: "DELETE", path: "/accounts/2/token" },
-    Call { method: "POST", path: "/people", body: scenes.batch_of([person("al", "risk", "risk")]) },
-    Call {
-      method: "POST",
-      path: "/leave",
-      body: scenes.batch_of([leave("al", "2027-01-04", none)]),
-    },
+    Call { method: "POST", path: "/people", body: batch_of([person("al", "risk", "risk")]) },
+    Call { method: "POST", path: "/leave", body: batch_of([leave("al", "2027-01-04", none)]) },
     Call { method: "DELETE", path: "/leave/al/2027-01-04" },
     Call { method: "PUT", path: offer_path, body: offer.body() },
     Call { method: "DELETE", path: offer_path },
     Call { method: "PUT", path: "/contracts/probe", body: probe.body() },
-    Call { method: "PUT", path: "/contracts/probe/seats", body: scenes.batch_of([]) },
-    Call {
-      method: "POST",
-      path: "/contracts/probe/usage",
-      body: scenes.batch_of([used("al", "x")]),
-    },
-    Call { method: "DELETE", path: "/contracts/probe/usage/2027-02-01" },
+    Call { method: "PUT", path: "/contracts/probe/seats", body: batch_of([]) },
+    Call { method: "POST", path: "/contracts/probe/usage", body: batch_of([used("al", "x")]) },
+    Call { method: "DELETE", path: "/contracts/probe/usage/2026-12-01" },
     Call { method: "DELETE", path: "/contracts/probe" },
   ]
 }
@@ -1807,15 +1782,11 @@ fn loads_of_names() -> List<(Text, Text, Text)> {
       "/contracts/quill",
       Contract { ..quill, tiers: [Tier { ..basic(), name: "NAME" }] }.body(),
     ),
-    ("PUT", "/contracts/quill/seats", scenes.batch_of([seat("ann", "NAME")])),
-    ("POST", "/contracts/forge/usage", scenes.batch_of([used("ann", "NAME")])),
-    (
-      "POST",
-      "/people",
-      scenes.batch_of([person("cy", "retail", "cards").replace("cy Doe", "NAME")]),
-    ),
-    ("POST", "/people", scenes.batch_of([person("cy", "NAME", "cards")])),
-    ("POST", "/people", scenes.batch_of([person("cy", "retail", "NAME")])),
+    ("PUT", "/contracts/quill/seats", batch_of([seat("ann", "NAME")])),
+    ("POST", "/contracts/forge/usage", batch_of([used("ann", "NAME")])),
+    ("POST", "/people", batch_of([person("cy", "retail", "cards").replace("cy Doe", "NAME")])),
+    ("POST", "/people", batch_of([person("cy", "NAME", "cards")])),
+    ("POST", "/people", batch_of([person("cy", "retail", "NAME")])),
   ]
 }
 
@@ -1860,7 +1831,7 @@ const spaced_names: Sql = """
 
 test "names that were stored with such a space still work in lists, decisions, offers and reports" {
   test_db.run(main, database.Migrations.steps[..15], inserts: [spaced_names], () => {
-    scenes.open_review()
+    expect open_review(winter).int_at("id") == 1
     for path in ["/accounts", "/people", "/contracts", "/contracts/forge/seats"] {
       listing = admin().get(path)
       expect listing.status() == 200 and listing.contains("\u{A0}")
@@ -1873,7 +1844,8 @@ test "names that were stored with such a space still work in lists, decisions, o
     expect reported("forge", "by_department.0")
       == "\{\"department\":\"retail\u{A0}\",\"saving\":150.00}"
 
-    answer_for_ann(lead, "pro\u{A0}", to_basic.replace("basic", "basic\u{A0}"), "contested")
+    to_spaced_basic = json.object().put("action", "change_tier").put("tier", "basic\u{A0}").finish()
+    decide(lead, [answer("ann", to_spaced_basic, "contested", "pro\u{A0}")])
     expect reported("forge", "saving") == "0.00"
 
     set_offer("forge", offer_at([("basic", 50), ("basic\u{A0}", 100), ("pro\u{A0}", 240)]))
@@ -1888,9 +1860,9 @@ test "whatever fails while seats are replaced, the list is the old one or the ne
   with_server(() => {
     load_ann_and_bo()
     (before, after) = ([seat("ann", "pro")], [seat("ann", "basic"), seat("bo", "pro")])
-    expect assign("forge", before).status() == 204
+    load_seats("forge", before)
 
-    reply = simulate(() => assign("forge", after))
+    reply = simulate(() => send_seats("forge", after))
     saved = admin().get("/contracts/forge/seats").json_at("items")
     expect saved == `[{"person_id":"ann","tier":"basic"},{"person_id":"bo","tier":"pro"}]`
       or (saved == `[{"person_id":"ann","tier":"pro"}]` and reply.end is not :status(204))
@@ -1935,25 +1907,16 @@ fn set_up_team(name: Str) -> Customer {
 
   load("/people", [id, tester, writer].map(each => person(each, "retail", name)))
   load("/leave", [leave(id, "2026-01-01", "2026-01-02")])
-  expect assign(name, [id, tester, writer].map(each => seat(each, "pro"))).status() == 204
-  expect assign("{name}-quill", [seat(writer, "standard")]).status() == 204
-  load("/contracts/{name}/usage", [
-    used(id, "edit", "2026-01-05"),
-    used(tester, "edit"),
-    used(writer, "edit"),
-  ])
-  load("/contracts/{name}-quill/usage", [used(writer, "spell")])
+  load_seats(name, seats_at("pro", [id, tester, writer]))
+  load_seats("{name}-quill", [seat(writer, "standard")])
+  load_use(name, [used(id, "edit", "2026-01-05"), used(tester, "edit"), used(writer, "edit")])
+  load_use("{name}-quill", [used(writer, "spell")])
 
   duplicate =
     json.object().put("action", "release_duplicate").put("covered_by", "{name}-quill").finish()
-  answers = [
-    answer(id, release_idle, "contested"),
-    answer(tester, to_basic, "confirmed"),
-    answer(writer, duplicate, "confirmed"),
-  ]
-  for each in answers {
-    expect decide(lead, [each.replace("forge", name)]).status() == 204
-  }
+  decide(lead, [answer(id, release_idle, "contested", contract_id: name)])
+  decide(lead, [answer(tester, to_basic, "confirmed", contract_id: name)])
+  decide(lead, [answer(writer, duplicate, "confirmed", contract_id: name)])
 
   _ = lead.get("/reviews/1/people?after={lead.get("/reviews/1/people?limit=1").text_at("next")}")
   Customer {
@@ -1983,7 +1946,7 @@ fn set_up_team(name: Str) -> Customer {
 
 fn with_review(scene: fn()) {
   with_server(() => {
-    scenes.open_review()
+    expect open_review(winter).int_at("id") == 1
     scene()
   })
 }
@@ -2002,20 +1965,20 @@ test "each route keeps teams apart, and people from procurement" {
 test "a lead can't tell who is in another team, or what's loaded or decided for them" {
   set_time_limit(5m)
   two_worlds.run(with_server, worlds => {
-    scenes.load_bank()
+    banks.load_bank()
     (cards, rates) = (add_lead("cards"), add_lead("rates"))
     answers = [answer("dan", to_basic, "contested")]
     _ = worlds.secretly(owner: cards, outsiders: [rates, anonymous()], () => {
       load("/people", [person("dan", "markets", "cards")])
       load("/leave", [leave("dan", "2027-02-20", none)])
-      expect assign("forge", scenes.forge_seats() + [seat("dan", "pro")]).status() == 204
-      load("/contracts/forge/usage", [used("dan", "edit")])
-      reply = decide(cards, answers)
+      load_seats("forge", banks.forge_seats() + [seat("dan", "pro")])
+      load_use("forge", [used("dan", "edit")])
+      reply = send_answers(cards, answers)
       expect reply.status() == 204
       reply
     })
 
-    expect decide(rates, answers).status() == 404
+    expect send_answers(rates, answers).status() == 404
     worlds.also_get(list_paths)
   })
 }
@@ -2028,13 +1991,13 @@ const list_paths: List<Text> = [
 fn add_absentee(id: Str, team: Str, started_on: Str, away: [Text]) -> Reply {
   load("/people", [person(id, "retail", team, started_on)])
   load("/leave", away)
-  assign("forge", scenes.forge_seats() + [seat(id, "pro")])
+  send_seats("forge", banks.forge_seats() + [seat(id, "pro")])
 }
 
 test "procurement can't tell who holds a seat, or whether they're new or on leave" {
   set_time_limit(5m)
   two_worlds.run(with_server, worlds => {
-    scenes.load_bank()
+    banks.load_bank()
     buyer = add_buyer()
     reply = worlds.secretly_either(
       owner: admin(),
@@ -2058,7 +2021,7 @@ test "a lead can't tell a contract's prices or terms, as long as the same choice
   }
 
   two_worlds.run(with_server, worlds => {
-    scenes.load_bank()
+    banks.load_bank()
     load("/people", [person("cy", "markets", "cards")])
     cards = add_lead("cards")
     reply = worlds.secretly_either(
@@ -2069,8 +2032,8 @@ test "a lead can't tell a contract's prices or terms, as long as the same choice
     )
 
     expect reply.status() == 204
-    expect decide(cards, [answer("ann", to_basic, "confirmed")]).status() == 204
-    expect decide(cards, [answer("bo", to_basic, "confirmed")]).status() == 409
+    decide(cards, [answer("ann", to_basic, "confirmed")])
+    expect send_answers(cards, [answer("bo", to_basic, "confirmed")]).status() == 409
     expect cards.delete("/contracts/forge").status() == 403
     expect cards.put(offer_path, offer.body()).status() == 403
     worlds.also_get(list_paths)
@@ -2081,8 +2044,8 @@ test "a lead can't tell that there's an offer, as long as the same choices are c
   set_time_limit(5m)
   terms = Offer { ..offer, minimum_seats: 7, minimum_spend: 50_000 }
   two_worlds.run(with_server, worlds => {
-    scenes.load_one_seat()
-    load_use("forge", "ann", "edit")
+    banks.load_one_seat()
+    load_use("forge", [used("ann", "edit")])
     (buyer, cards) = (add_buyer(), add_lead("cards"))
     _ = worlds.secretly(owner: buyer, outsiders: [cards], () => {
       reply = buyer.put(offer_path, terms.body())
@@ -2090,7 +2053,7 @@ test "a lead can't tell that there's an offer, as long as the same choices are c
       reply
     })
 
-    expect decide(cards, [answer("ann", to_basic, "confirmed")]).status() == 204
+    decide(cards, [answer("ann", to_basic, "confirmed")])
     expect cards.put(offer_path, offer.body()).status() == 403
       and cards.delete(offer_path).status() == 403
     expect cards.delete("/contracts/forge").status() == 403
