@@ -8,7 +8,10 @@ import server/scenarios { Reply, TestClient, anonymous, wait }
 import server/test_db
 import server/two_worlds
 import ./rules/verdicts { Counting, Verdict }
-import ./scenes/helpers/banks { bank_forge, ten_seat_forge, trio, trio_forge }
+import ./scenes/helpers/banks {
+  bank_forge, bank_forge_seats, debuggers, give_trio_pro, load_bank_contracts, open_first_review,
+  ten_seat_forge, trio, trio_forge, with_bank, with_one_seat, with_ten_seats, with_trio,
+}
 import ./scenes/helpers/callers { add_admin, add_buyer, add_lead, admin }
 import ./scenes/helpers/replies {
   actions, by_department, has_offer, keep, listed, no_usage_data, order, release_idle, reported,
@@ -27,7 +30,21 @@ import ./scenes/helpers/tools {
 with scenarios
 with Keys, KeyChecks = callers.test_keys()
 
-fn with_server(scene: fn()) { test_db.run(main, database.Migrations.steps, scene) }
+// Runs the real server beside an empty database. Its clock starts on 2027-03-01.
+pub fn with_server(scene: fn()) { test_db.run(main, database.Migrations.steps, scene) }
+
+// Each of these had run so many of the migrations in src/database.stet, and stored a row for each
+// day's use. The comments name the first migration that it lacks.
+pub table EarlierBuild  | migrations: Size {
+  before_answer_numbers | 11  // add_contract_is_deleted, just before add_decision_answer_number
+  before_leave_days     | 14  // add_review_leave_days
+  before_seat_lists     | 15  // add_contract_has_seat_list
+}
+
+// Starts today's server on the database of an earlier build, which had stored `rows`.
+pub fn after_upgrade(build: EarlierBuild, rows: Sql, scene: fn()) {
+  test_db.run(main, database.Migrations.steps[..build.migrations], inserts: [rows], scene)
+}
 
 // ## Accounts
 
@@ -128,7 +145,7 @@ test "no kind of caller reads or saves anything with a token that ended as their
 test "a contract is loaded, priced, replaced and deleted" {
   with_server(() => {
     buyer = add_buyer()
-    banks.load_contracts()
+    load_bank_contracts()
     expect buyer.get("/contracts").json_at("items.0.price.total") == "1080.00"
     expect buyer.put("/contracts/forge", quill.body()).status() == 403
     expect add_lead("cards").get("/contracts").status() == 403
@@ -204,7 +221,7 @@ test "leave is loaded, given an end and deleted" {
 // ## Seats and usage
 
 fn load_ann_and_bo() {
-  banks.load_contracts()
+  load_bank_contracts()
   load("/people", [person("ann", "retail", "cards"), person("bo", "retail", "cards")])
 }
 
@@ -248,13 +265,6 @@ test "use that's sent twice is saved once, and a day can be taken back" {
 }
 
 // ## Lists
-
-fn with_bank(scene: fn()) {
-  with_server(() => {
-    banks.load_bank()
-    scene()
-  })
-}
 
 test "a window can't be backwards, or end after today" {
   with_server(() => {
@@ -568,13 +578,6 @@ test "a contested change saves nothing, and a pending one isn't counted as confi
 
 // ## Contracts with no recorded use
 
-fn with_one_seat(scene: fn()) {
-  with_server(() => {
-    banks.load_one_seat()
-    scene()
-  })
-}
-
 test "a seat is protected until its contract has someone's use in the window" {
   with_one_seat(() => {
     load_contract("forge", forge([basic(), pro(seats: 3)]))
@@ -885,7 +888,7 @@ const unnumbered_answers: Sql = """
   """
 
 test "answers that were saved with no number go by their times, and a new one follows them" {
-  test_db.run(main, database.Migrations.steps[..11], inserts: [unnumbered_answers], () => {
+  after_upgrade(:before_answer_numbers, unnumbered_answers, () => {
     expect decided() == ["ann contested", "cy contested"]
     decide(add_lead("rates"), [answer("ann", release_idle, "confirmed", "team")])
     expect decided() == ["ann confirmed", "cy contested"]
@@ -893,13 +896,6 @@ test "answers that were saved with no number go by their times, and a new one fo
 }
 
 // ## Spare seats
-
-fn with_ten_seats(scene: fn()) {
-  with_server(() => {
-    banks.load_ten_seats()
-    scene()
-  })
-}
 
 test "spare seats keep a discount, whether the seats that go are idle or unheld" {
   with_ten_seats(() => {
@@ -911,7 +907,7 @@ test "spare seats keep a discount, whether the seats that go are idle or unheld"
     expect reported("forge", "vendor_increase") == "0.00"
       and reported("forge", "discount_lost") == "0.00"
 
-    load_seats("forge", seats_at("pro", banks.debuggers()))
+    load_seats("forge", seats_at("pro", debuggers()))
     expect order("forge") == "basic 0+2, pro 8+0: 1760.00"
     expect total_saving() == "240.00" and by_department() == "none 240.00"
   })
@@ -1207,11 +1203,11 @@ test "an offer's tiers have the features that their contract was last loaded wit
 
 // ## How much leave protects a seat
 
-// Today is 2027-01-08.
-fn with_three_seats(scene: fn()) {
-  with_server(() => {
+// Today is 2027-01-08, and the review's `leave_days` is 20. Only Cy used their seat.
+fn with_two_unused_seats(scene: fn()) {
+  with_trio(Window { ..last_quarter, leave_days: 20 }, () => {
     scenarios.move_clock(scenarios.day * -52)
-    banks.load_three_seats()
+    give_trio_pro(debugging: ["cy"])
     scene()
   })
 }
@@ -1233,7 +1229,7 @@ fn load_holiday_and_long_leave() {
 }
 
 test "each review has its own leave_days, which is 1 unless it's given" {
-  with_three_seats(() => {
+  with_two_unused_seats(() => {
     load_holiday_and_long_leave()
     expect outcomes() == ["release_idle", "on_leave", "keep"] and total_saving() == "250.00"
 
@@ -1264,7 +1260,7 @@ test "leave_days has to be a whole number of at least 1" {
 }
 
 test "exactly leave_days of leave protect a seat, and a day less doesn't" {
-  with_three_seats(() => {
+  with_two_unused_seats(() => {
     load("/leave", [
       leave("ann", "2026-11-02", "2026-11-21"),
       leave("bob", "2026-11-02", "2026-11-20"),
@@ -1274,7 +1270,7 @@ test "exactly leave_days of leave protect a seat, and a day less doesn't" {
 }
 
 test "separate spells of leave add up, and a day in two of them counts once" {
-  with_three_seats(() => {
+  with_two_unused_seats(() => {
     load("/leave", [
       leave("ann", "2026-10-05", "2026-10-14"),
       leave("ann", "2026-12-07", "2026-12-16"),
@@ -1287,7 +1283,7 @@ test "separate spells of leave add up, and a day in two of them counts once" {
 }
 
 test "leave before the window doesn't count, and leave since it does" {
-  with_three_seats(() => {
+  with_two_unused_seats(() => {
     load("/leave", [
       leave("ann", "2026-06-01", "2026-10-19"),
       leave("bob", "2026-12-17", "2027-01-05"),
@@ -1297,7 +1293,7 @@ test "leave before the window doesn't count, and leave since it does" {
 }
 
 test "with too little leave, another reason still protects a seat" {
-  with_three_seats(() => {
+  with_two_unused_seats(() => {
     load("/leave", ["ann", "bob"].map(id => leave(id, "2026-11-02", "2026-11-06")))
     load("/people", [person("ann", "retail", "cards", started_on: "2026-10-15")])
     seats = [seat("ann", "pro"), seat("bob", "pro", "2026-10-15"), seat("cy", "pro")]
@@ -1307,7 +1303,7 @@ test "with too little leave, another reason still protects a seat" {
 }
 
 test "a confirmed release lapses when more leave is loaded, until that's taken back" {
-  with_three_seats(() => {
+  with_two_unused_seats(() => {
     load_holiday_and_long_leave()
     (lead, answers) = (add_lead("cards"), [answer("ann", release_idle, "confirmed")])
     decide(lead, answers)
@@ -1325,7 +1321,7 @@ test "a confirmed release lapses when more leave is loaded, until that's taken b
 }
 
 test "nobody is idle while they're on leave, however little they've had" {
-  with_three_seats(() => {
+  with_two_unused_seats(() => {
     load("/leave", [leave("ann", "2027-01-08", "2027-01-08"), leave("bob", "2027-01-09", none)])
     expect outcomes() == ["on_leave", "release_idle", "keep"]
 
@@ -1346,7 +1342,7 @@ const review_with_one_day_off: Sql = """
   """
 
 test "one day of leave protects a seat in a review that an earlier build opened" {
-  test_db.run(main, database.Migrations.steps[..14], inserts: [review_with_one_day_off], () => {
+  after_upgrade(:before_leave_days, review_with_one_day_off, () => {
     expect admin().get("/reviews").int_at("items.0.window.leave_days") == 1
     expect outcomes() == ["on_leave", "release_idle", "keep"] and total_saving() == "250.00"
   })
@@ -1354,15 +1350,8 @@ test "one day of leave protects a seat in a review that an earlier build opened"
 
 // ## Contracts with no list of seats
 
-fn with_three_tiers(scene: fn()) {
-  with_server(() => {
-    banks.load_three_tiers()
-    scene()
-  })
-}
-
 test "a contract saves no seat until its list is loaded, and again once it's been deleted" {
-  with_three_tiers(() => {
+  with_trio(() => {
     load_use("forge", trio.map(id => used(id, "debug")))
     expect order("forge") == "basic 0+0, plus 0+0, pro 3+0: 750.00"
     expect total_saving() == "0.00" and total_saving(counting: :confirmed) == "0.00"
@@ -1382,7 +1371,7 @@ test "a contract saves no seat until its list is loaded, and again once it's bee
 }
 
 test "with no list, an offer and spare seats apply to the seats that are paid for" {
-  with_three_tiers(() => {
+  with_trio(() => {
     set_offer("forge", Offer {
       ..offer_at([("basic", 100), ("plus", 120), ("pro", 300)]),
       discounts: [Discount { from_seats: 4, percent: 30 }],
@@ -1408,7 +1397,7 @@ const held_and_unheld: Sql = """
   """
 
 test "a contract that an earlier build stored has a list only if someone holds it" {
-  test_db.run(main, database.Migrations.steps[..15], inserts: [held_and_unheld], () => {
+  after_upgrade(:before_seat_lists, held_and_unheld, () => {
     expect reported("forge", "has_seat_list") == "true" and reported("forge", "saving") == "250.00"
     expect reported("anvil", "has_seat_list") == "false" and reported("anvil", "saving") == "0.00"
 
@@ -1418,7 +1407,7 @@ test "a contract that an earlier build stored has a list only if someone holds i
 }
 
 test "when an empty list is loaded as its contract is deleted, the list doesn't come back" {
-  with_three_tiers(() => {
+  with_trio(() => {
     statuses = simulate(only: [], () => tasks.map_index(2, at => match at {
       0 => admin().delete("/contracts/forge").status()
       else => send_seats("forge", []).status()
@@ -1444,7 +1433,7 @@ test "whatever else is loaded, the seats that are paid for are ordered until the
   seed: u64,
 ) {
   set_time_limit(5m)
-  with_three_tiers(() => {
+  with_trio(() => {
     load_contract("anvil", anvil)
 
     // Ann always needs pro. `holders` is none while Forge has no list.
@@ -1501,9 +1490,8 @@ const one_contested: Str = `{"pending":0,"confirmed":0,"contested":1}`
 
 // Ann's lead has contested moving her from pro to basic. Bob and Cy need pro.
 fn with_contested_move(scene: fn(TestClient)) {
-  with_three_tiers(() => {
-    load_seats("forge", seats_at("pro", trio))
-    load_use("forge", [used("bob", "debug"), used("cy", "debug")])
+  with_trio(() => {
+    give_trio_pro(debugging: ["bob", "cy"])
     load_use("forge", [used("ann", "edit", "2026-12-02")])
     lead = add_lead("cards")
     decide(lead, [answer("ann", to_basic, "contested", reason: "on call")])
@@ -1590,8 +1578,8 @@ fn check_window(first_day: Str, last_day: Str, uses: [Use]) {
 
 test "a window has just its own days' use, however that was loaded and taken back" (seed: u64) {
   set_time_limit(5m)
-  with_three_tiers(() => {
-    load_seats("forge", seats_at("pro", trio))
+  with_trio(() => {
+    give_trio_pro(debugging: [])
     var uses = List<Use>(), rng = random.new(seed)
     for _ in 0..8 {
       added = List.filled_by(rng.below(6), _ => Use {
@@ -1633,7 +1621,7 @@ test "use that an earlier build stored keeps its days" {
     [Use { person_id, feature: "edit", day }, Use { person_id, feature: day, day }]
   }))
 
-  test_db.run(main, database.Migrations.steps[..15], inserts: [use_by_day], () => {
+  after_upgrade(:before_seat_lists, use_by_day, () => {
     expect stored_uses("forge") == uses.size
     for day in edge_days[..edge_days.size - 1] { check_window(day, day, uses) }
     check_window("2024-01-02", "2026-01-01", uses)
@@ -1645,8 +1633,8 @@ test "use that an earlier build stored keeps its days" {
 }
 
 test "loads of the same people's use on different days are all kept when they race" {
-  with_three_tiers(() => {
-    load_seats("forge", seats_at("pro", trio))
+  with_trio(() => {
+    give_trio_pro(debugging: [])
     days: List<Text> = ["2026-12-01", "2026-12-02", "2026-12-03"]
     statuses = simulate(only: [], () => tasks.map_index(days.size, at => {
       send("/contracts/forge/usage", trio.map(id => used(id, "edit", days[at]))).status()
@@ -1659,9 +1647,8 @@ test "loads of the same people's use on different days are all kept when they ra
 
 test "when a day is taken back as it's loaded, the load is kept whole or not at all" {
   loaded: List<Text> = each(["ann"], ["bob"], ["ann", "bob"])
-  with_three_tiers(() => {
-    load_seats("forge", seats_at("pro", trio))
-    load_use("forge", [used("ann", "debug"), used("cy", "debug")])
+  with_trio(() => {
+    give_trio_pro(debugging: ["ann", "cy"])
     _ = simulate(only: [], () => tasks.map_index(2, at => match at {
       0 => load_use("forge", loaded.map(id => used(id, "debug")))
       else => expect admin().delete("/contracts/forge/usage/2026-12-01").status() == 204
@@ -1676,9 +1663,8 @@ test "when a day is taken back as it's loaded, the load is kept whole or not at 
 // ## Query options
 
 test "an option that a route doesn't take is refused, and the others work" {
-  with_three_tiers(() => {
-    load_seats("forge", seats_at("pro", trio))
-    load_use("forge", trio.map(id => used(id, "debug")))
+  with_trio(() => {
+    give_trio_pro(debugging: trio)
     refusal = admin().delete("/contracts/forge/usage/2026-12-01?person_id=bob")
     expect refusal.status() == 400 and refusal.text_at("field") == "person_id"
     expect actions(admin()) == trio.map(id => "{id} forge keep")
@@ -1830,8 +1816,8 @@ const spaced_names: Sql = """
   """
 
 test "names that were stored with such a space still work in lists, decisions, offers and reports" {
-  test_db.run(main, database.Migrations.steps[..15], inserts: [spaced_names], () => {
-    expect open_review(winter).int_at("id") == 1
+  after_upgrade(:before_seat_lists, spaced_names, () => {
+    open_first_review(winter)
     for path in ["/accounts", "/people", "/contracts", "/contracts/forge/seats"] {
       listing = admin().get(path)
       expect listing.status() == 200 and listing.contains("\u{A0}")
@@ -1946,7 +1932,7 @@ fn set_up_team(name: Str) -> Customer {
 
 fn with_review(scene: fn()) {
   with_server(() => {
-    expect open_review(winter).int_at("id") == 1
+    open_first_review(winter)
     scene()
   })
 }
@@ -1964,14 +1950,13 @@ test "each route keeps teams apart, and people from procurement" {
 
 test "a lead can't tell who is in another team, or what's loaded or decided for them" {
   set_time_limit(5m)
-  two_worlds.run(with_server, worlds => {
-    banks.load_bank()
+  two_worlds.run(with_bank, worlds => {
     (cards, rates) = (add_lead("cards"), add_lead("rates"))
     answers = [answer("dan", to_basic, "contested")]
     _ = worlds.secretly(owner: cards, outsiders: [rates, anonymous()], () => {
       load("/people", [person("dan", "markets", "cards")])
       load("/leave", [leave("dan", "2027-02-20", none)])
-      load_seats("forge", banks.forge_seats() + [seat("dan", "pro")])
+      load_seats("forge", bank_forge_seats() + [seat("dan", "pro")])
       load_use("forge", [used("dan", "edit")])
       reply = send_answers(cards, answers)
       expect reply.status() == 204
@@ -1991,13 +1976,12 @@ const list_paths: List<Text> = [
 fn add_absentee(id: Str, team: Str, started_on: Str, away: [Text]) -> Reply {
   load("/people", [person(id, "retail", team, started_on)])
   load("/leave", away)
-  send_seats("forge", banks.forge_seats() + [seat(id, "pro")])
+  send_seats("forge", bank_forge_seats() + [seat(id, "pro")])
 }
 
 test "procurement can't tell who holds a seat, or whether they're new or on leave" {
   set_time_limit(5m)
-  two_worlds.run(with_server, worlds => {
-    banks.load_bank()
+  two_worlds.run(with_bank, worlds => {
     buyer = add_buyer()
     reply = worlds.secretly_either(
       owner: admin(),
@@ -2020,8 +2004,7 @@ test "a lead can't tell a contract's prices or terms, as long as the same choice
     minimum_spend: 50_000,
   }
 
-  two_worlds.run(with_server, worlds => {
-    banks.load_bank()
+  two_worlds.run(with_bank, worlds => {
     load("/people", [person("cy", "markets", "cards")])
     cards = add_lead("cards")
     reply = worlds.secretly_either(
@@ -2043,8 +2026,7 @@ test "a lead can't tell a contract's prices or terms, as long as the same choice
 test "a lead can't tell that there's an offer, as long as the same choices are cheapest" {
   set_time_limit(5m)
   terms = Offer { ..offer, minimum_seats: 7, minimum_spend: 50_000 }
-  two_worlds.run(with_server, worlds => {
-    banks.load_one_seat()
+  two_worlds.run(with_one_seat, worlds => {
     load_use("forge", [used("ann", "edit")])
     (buyer, cards) = (add_buyer(), add_lead("cards"))
     _ = worlds.secretly(owner: buyer, outsiders: [cards], () => {
