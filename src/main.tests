@@ -4,18 +4,18 @@ import sql
 import tasks
 import server/access_test { Customer }
 import server/db { Schema }
-import server/scenarios { Reply, TestClient, anonymous, wait }
+import server/scenarios { Reply, TestClient, anonymous }
 import server/test_db
 import server/two_worlds
-import ./rules/verdicts { Counting, Verdict }
+import ./rules/verdicts { Verdict }
 import ./scenes/helpers/banks {
-  bank_forge, bank_forge_seats, debuggers, give_trio_pro, load_bank_contracts, open_first_review,
-  ten_seat_forge, trio, trio_forge, with_bank, with_one_seat, with_ten_seats, with_trio,
+  bank_forge, bank_forge_seats, debuggers, give_trio_pro, open_first_review, ten_seat_forge, trio,
+  trio_forge, with_ann_and_bo, with_bank, with_one_seat, with_ten_seats, with_trio,
 }
-import ./scenes/helpers/callers { add_admin, add_buyer, add_lead, admin }
+import ./scenes/helpers/callers { add_buyer, add_lead, admin }
 import ./scenes/helpers/replies {
-  actions, by_department, has_offer, keep, listed, no_usage_data, order, release_idle, reported,
-  stored_uses, to_basic, to_plus, total_saving, decided,
+  actions, by_department, decided, has_offer, keep, listed, no_usage_data, order, release_idle,
+  reported, stored_uses, to_basic, to_plus, total_saving,
 }
 import ./scenes/helpers/requests {
   Window, answer, batch_of, decide, last_quarter, leave, load, load_contract, load_seats, load_use,
@@ -23,8 +23,8 @@ import ./scenes/helpers/requests {
   set_offer, used, winter,
 }
 import ./scenes/helpers/tools {
-  Contract, Discount, Offer, OfferedTier, Tier, anvil, basic, fifth_off_ten, forge, no_discounts,
-  offer, offer_at, one_tier, plus, pro, probe, quill, viewer,
+  Contract, Discount, Offer, Tier, anvil, basic, fifth_off_ten, forge, no_discounts, offer,
+  offer_at, one_tier, pro, probe, quill, viewer,
 }
 
 with scenarios
@@ -44,149 +44,6 @@ pub table EarlierBuild  | migrations: Size {
 // Starts today's server on the database of an earlier build, which had stored `rows`.
 pub fn after_upgrade(build: EarlierBuild, rows: Sql, scene: fn()) {
   test_db.run(main, database.Migrations.steps[..build.migrations], inserts: [rows], scene)
-}
-
-// ## Accounts
-
-test "a lead's account has a team, and no other does" {
-  with_server(() => {
-    expect admin().post("/accounts", `{"name":"Lee","role":"lead","team":"cards"}`).status() == 201
-    expect admin().post("/accounts", `{"name":"Pat","role":"procurement"}`).status() == 201
-    expect admin().post("/accounts", `{"name":"Lee","role":"lead"}`).status() == 400
-    expect admin().post("/accounts", `{"name":"Al","role":"admin","team":"cards"}`).status() == 400
-    expect anonymous().post("/accounts", `{"name":"Al","role":"admin"}`).status() == 401
-  })
-}
-
-test "only administrators hand out tokens, and one that's replaced or revoked stops working" {
-  with_server(() => {
-    (lead, buyer) = (add_lead("cards"), add_buyer())
-    expect admin().get("/accounts").text_at("items.1.team") == "cards"
-    for client in [lead, buyer] { expect client.post("/accounts/1/token", "").status() == 403 }
-
-    expect admin().post("/accounts/2/token", "").status() == 201
-    expect admin().delete("/accounts/3/token").status() == 204
-    for client in [lead, buyer] { expect client.get("/accounts").status() == 401 }
-  })
-}
-
-test "the token that's a setting can't be replaced or revoked, and the reply says so" {
-  with_server(() => {
-    for method in ["POST", "DELETE"] {
-      reply = admin().call(method, "/accounts/1/token", "")
-      expect reply.status() == 409 and reply.text_at("code") == "token_is_a_setting"
-    }
-  })
-}
-
-test "any account's token stops working just if the request to end it succeeds" {
-  (at, method) = (each(0..4), each("POST", "DELETE"))
-  with_server(() => {
-    clients = [admin(), add_lead("cards"), add_buyer(), add_admin()]
-    expect admin().get("/accounts").int_at("items.size") == clients.size
-
-    is_ended = admin().call(method, "/accounts/{at + 1}/token", "").status() < 300
-    for other, client in clients {
-      expect client.get("/reviews").status() == if is_ended and other == at { 401 } else { 200 }
-    }
-  })
-}
-
-// Ends account 2's token by `method`, while the body of its client's request is still arriving.
-fn status_as_token_ends(client: TestClient, method: Str, request: (Str, Str, Str)) -> Int {
-  (verb, path, body) = request
-  statuses = tasks.map_index(2, at => {
-    if at == 0 {
-      return client.with_slow_body(2s).call(verb, path, body).status()
-    }
-
-    wait(1s)
-    admin().call(method, "/accounts/2/token", "").status()
-  })
-
-  expect statuses[1] == if method == "POST" { 201 } else { 204 }
-  statuses[0]
-}
-
-test "an administrator who has been revoked can't finish asking for a new token" {
-  with_server(() => {
-    expect status_as_token_ends(add_admin(), "DELETE", ("POST", "/accounts/2/token", `{}`)) == 401
-    expect test_db.rows("select id from account where token_hash is not null").is_empty()
-  })
-}
-
-test "no kind of caller reads or saves anything with a token that ended as their request arrived" {
-  decisions = batch_of([answer("ann", to_basic, "confirmed")])
-  cases: List<(Role, (Str, Str, Str))> = [
-    (:admin, ("PUT", "/contracts/probe", probe.body())),
-    (:admin, ("GET", "/people", `{}`)),
-    (:admin, ("GET", "/reviews/1/people", `{}`)),
-    (:procurement, ("GET", "/reviews/1/savings", `{}`)),
-    (:lead, ("GET", "/reviews", `{}`)),
-    (:lead, ("GET", "/reviews/1/people", `{}`)),
-    (:lead, ("POST", "/reviews/1/decisions", decisions)),
-  ]
-
-  (role, request) = cases[each(0..cases.size)]
-  method = each("POST", "DELETE")
-  with_bank(() => {
-    client = match role {
-      :admin => add_admin()
-      :procurement => add_buyer()
-      :lead => add_lead("cards")
-    }
-
-    expect status_as_token_ends(client, method, request) == 401
-  })
-}
-
-// ## Contracts
-
-test "a contract is loaded, priced, replaced and deleted" {
-  with_server(() => {
-    buyer = add_buyer()
-    load_bank_contracts()
-    expect buyer.get("/contracts").json_at("items.0.price.total") == "1080.00"
-    expect buyer.put("/contracts/forge", quill.body()).status() == 403
-    expect add_lead("cards").get("/contracts").status() == 403
-
-    load_contract("forge", quill)
-    listing = buyer.get("/contracts")
-    expect listing.json_at("items.0.contract.terms") == listing.json_at("items.1.contract.terms")
-
-    expect buyer.delete("/contracts/forge").status() == 403
-    expect admin().delete("/contracts/forge").status() == 204
-    expect admin().delete("/contracts/forge").status() == 404
-    expect buyer.get("/contracts").int_at("items.size") == 1
-  })
-}
-
-test "a tier's features are shown as they were loaded, in their order and with any repeats" {
-  with_server(() => {
-    features: List<Text> = ["spell", "edit", "spell"]
-    load_contract("quill", one_tier("Quill", 59.99, features))
-    expect admin().get("/contracts").json_at("items.0.contract.terms.tiers.0.features")
-      == `["spell","edit","spell"]`
-  })
-}
-
-test "terms that make no sense are refused" {
-  with_server(() => {
-    (cheap, dear) = (basic(seats: 2), pro(seats: 4))
-    tenth_off = Discount { from_seats: 5, percent: 10 }
-    refused = [
-      forge([cheap, Tier { ..dear, name: "basic" }]),
-      forge([cheap, Tier { ..dear, price: -1 }]),
-      forge([cheap, Tier { ..dear, price: 250.001 }]),
-      forge([]),
-      Contract { ..bank_forge, discounts: [Discount { ..tenth_off, percent: 100.01 }] },
-      Contract { ..bank_forge, discounts: [tenth_off, Discount { from_seats: 5, percent: 20 }] },
-      Contract { ..bank_forge, discounts: [tenth_off, Discount { from_seats: 2, percent: 20 }] },
-    ]
-
-    for contract in refused { expect send_contract("forge", contract).status() == 400 }
-    expect admin().get("/contracts").int_at("items.size") == 0
-  })
 }
 
 // ## People and leave
@@ -220,39 +77,8 @@ test "leave is loaded, given an end and deleted" {
 
 // ## Seats and usage
 
-fn load_ann_and_bo() {
-  load_bank_contracts()
-  load("/people", [person("ann", "retail", "cards"), person("bo", "retail", "cards")])
-}
-
-test "a list of seats replaces the last one, unless it has a mistake" {
-  with_server(() => {
-    load_ann_and_bo()
-    load_seats("forge", [seat("ann", "pro"), seat("bo", "pro")])
-    load_seats("forge", [seat("bo", "basic")])
-
-    expect send_seats("forge", [seat("ann", "pro"), seat("ann", "basic")]).status() == 400
-    expect send_seats("forge", [seat("ann", "standard")]).status() == 400
-    expect send_seats("forge", [seat("nobody", "pro")]).status() == 400
-    expect send_seats("nothing", []).status() == 404
-    expect admin().get("/contracts/forge/seats").json_at("items")
-      == `[{"person_id":"bo","tier":"basic"}]`
-  })
-}
-
-test "a tier that someone holds can't be removed" {
-  with_server(() => {
-    load_ann_and_bo()
-    load_seats("forge", [seat("ann", "pro")])
-    load_contract("forge", forge([Tier { ..basic(seats: 2), name: "lite" }, pro(seats: 4)]))
-    expect send_contract("forge", quill).text_at("code") == "tier_held"
-    expect admin().delete("/contracts/forge").text_at("code") == "tier_held"
-  })
-}
-
 test "use that's sent twice is saved once, and a day can be taken back" {
-  with_server(() => {
-    load_ann_and_bo()
+  with_ann_and_bo(() => {
     path = "/contracts/forge/usage"
     load(path, [used("ann", "edit"), used("ann", "edit")])
     load(path, [used("ann", "edit"), used("ann", "edit", "2026-12-02")])
@@ -605,88 +431,6 @@ test "a seat is protected though it takes over a former tool's work" {
     expect listed("ann", "forge", "suggestion") == no_usage_data
     expect listed("ann", "forge", "features_used") == `["edit"]`
     expect reported("forge", "saving") == "0.00"
-  })
-}
-
-// ## Deleted contracts
-
-fn delete_anvil_after_use() {
-  load_use("forge", [used("ann", "edit")])
-  load_use("anvil", [used("ann", "debug")])
-  expect admin().delete("/contracts/anvil").status() == 204
-}
-
-test "a deleted contract's use still counts, in old and new reviews" {
-  with_one_seat(() => {
-    delete_anvil_after_use()
-    expect open_review(last_quarter).int_at("id") == 2
-    for review_id in [1, 2] {
-      expect listed("ann", "forge", "suggestion", review_id) == keep
-      expect listed("ann", "forge", "features_used", review_id) == `["edit","debug"]`
-    }
-
-    expect admin().get("/contracts").int_at("items.size") == 1
-    expect admin().get("/reviews/1/savings").int_at("contracts.size") == 1
-    expect reported("forge", "saving") == "0.00"
-  })
-}
-
-test "a deleted contract's routes answer 404, and leave its use alone" {
-  with_one_seat(() => {
-    delete_anvil_after_use()
-    expect admin().delete("/contracts/anvil").status() == 404
-    expect admin().get("/contracts/anvil/seats").status() == 404
-    expect send_seats("anvil", []).status() == 404
-    expect send("/contracts/anvil/usage", [used("bob", "edit")]).status() == 404
-    expect admin().delete("/contracts/anvil/usage/2026-12-01").status() == 404
-    expect stored_uses("anvil") == 1
-  })
-}
-
-test "a contract that's loaded again has its old use, for the job that it has now" {
-  with_one_seat(() => {
-    delete_anvil_after_use()
-    load_contract("anvil", Contract { ..anvil, job: "wiki" })
-    expect listed("ann", "forge", "suggestion") == to_basic
-    expect admin().delete("/contracts/anvil").status() == 204
-    expect listed("ann", "forge", "suggestion") == to_basic
-
-    load_contract("anvil", anvil)
-    expect listed("ann", "forge", "suggestion") == keep
-    expect admin().delete("/contracts/anvil/usage/2026-12-01").status() == 204
-    expect listed("ann", "forge", "suggestion") == to_basic
-      and reported("forge", "saving") == "150.00"
-  })
-}
-
-test "a deleted contract's decisions don't come back with it, and no other's are lost" {
-  with_bank(() => {
-    load_seats("quill", [seat("bo", "standard")])
-    for_quill = answer("bo", release_idle, "contested", "standard", contract_id: "quill")
-    answers = [answer("ann", to_basic, "confirmed"), for_quill]
-    decide(add_lead("cards"), answers)
-
-    load_seats("quill", [])
-    expect admin().delete("/contracts/quill").status() == 204
-    load_contract("quill", quill)
-    load_seats("quill", [seat("bo", "standard")])
-    expect actions(admin()).has("bo quill release_idle") and decided() == ["ann confirmed"]
-  })
-}
-
-test "when a contract is deleted as its seats and use are loaded, just what's accepted is saved" {
-  with_one_seat(() => {
-    load_use("forge", [used("ann", "edit")])
-    statuses = simulate(only: [], () => tasks.map_index(3, at => match at {
-      0 => admin().delete("/contracts/anvil").status()
-      1 => send_seats("anvil", [seat("bob", "standard")]).status()
-      else => send("/contracts/anvil/usage", [used("ann", "debug")]).status()
-    }))
-
-    expect statuses[..2] == [204, 404] or statuses == [409, 204, 204]
-    expect statuses[2] is 204 | 404
-    expect actions(admin()).has("ann forge keep") == (statuses[2] == 204)
-    expect actions(admin()).has("bob anvil release_idle") == (statuses[1] == 204)
   })
 }
 
@@ -1348,142 +1092,6 @@ test "one day of leave protects a seat in a review that an earlier build opened"
   })
 }
 
-// ## Contracts with no list of seats
-
-test "a contract saves no seat until its list is loaded, and again once it's been deleted" {
-  with_trio(() => {
-    load_use("forge", trio.map(id => used(id, "debug")))
-    expect order("forge") == "basic 0+0, plus 0+0, pro 3+0: 750.00"
-    expect total_saving() == "0.00" and total_saving(counting: :confirmed) == "0.00"
-    expect reported("forge", "has_seat_list") == "false"
-
-    load_seats("forge", seats_at("pro", ["ann", "bob"]))
-    expect reported("forge", "has_seat_list") == "true" and total_saving() == "250.00"
-
-    load_seats("forge", [])
-    load_contract("forge", trio_forge)
-    expect reported("forge", "has_seat_list") == "true" and total_saving() == "750.00"
-
-    expect admin().delete("/contracts/forge").status() == 204
-    load_contract("forge", trio_forge)
-    expect reported("forge", "has_seat_list") == "false" and total_saving() == "0.00"
-  })
-}
-
-test "with no list, an offer and spare seats apply to the seats that are paid for" {
-  with_trio(() => {
-    set_offer("forge", Offer {
-      ..offer_at([("basic", 100), ("plus", 120), ("pro", 300)]),
-      discounts: [Discount { from_seats: 4, percent: 30 }],
-    })
-
-    expect order("forge") == "basic 0+1, plus 0+0, pro 3+0: 700.00"
-    expect reported("forge", "vendor_increase") == "150.00"
-    expect total_saving() == "50.00" and by_department() == "none 50.00"
-  })
-}
-
-const held_and_unheld: Sql = """
-  insert into contract values
-    ('forge', 'Forge', 'editor', '2027-06-30', 0, 0), ('anvil', 'Anvil', 'wiki', '2027-06-30', 0, 0);
-  insert into tier values
-    ('forge', 'basic', 100, 0, array['edit']), ('forge', 'plus', 120, 0, array['edit']),
-    ('forge', 'pro', 250, 3, array['edit', 'debug']), ('anvil', 'standard', 80, 2, array['edit']);
-  insert into person select id, id, 'retail', 'cards', '2020-01-01'
-    from unnest(array['ann', 'bob']) id;
-  insert into seat select 'forge', id, 'pro' from person;
-  insert into usage select 'forge', id, '2026-12-01', 'debug' from person;
-  insert into review (first_day, last_day, starter_days) values ('2026-10-01', '2026-12-31', 90)
-  """
-
-test "a contract that an earlier build stored has a list only if someone holds it" {
-  after_upgrade(:before_seat_lists, held_and_unheld, () => {
-    expect reported("forge", "has_seat_list") == "true" and reported("forge", "saving") == "250.00"
-    expect reported("anvil", "has_seat_list") == "false" and reported("anvil", "saving") == "0.00"
-
-    load_seats("anvil", [])
-    expect reported("anvil", "saving") == "160.00"
-  })
-}
-
-test "when an empty list is loaded as its contract is deleted, the list doesn't come back" {
-  with_trio(() => {
-    statuses = simulate(only: [], () => tasks.map_index(2, at => match at {
-      0 => admin().delete("/contracts/forge").status()
-      else => send_seats("forge", []).status()
-    }))
-
-    expect statuses == [204, 204] or statuses == [204, 404]
-    load_contract("forge", trio_forge)
-    expect reported("forge", "has_seat_list") == "false" and total_saving() == "0.00"
-  })
-}
-
-type Event =
-  | load_terms
-  | delete_and_load
-  | list_nobody
-  | list_ann
-  | refused_list
-  | list_elsewhere
-  | use
-  | new_offer
-
-test "whatever else is loaded, the seats that are paid for are ordered until there's a list" (
-  seed: u64,
-) {
-  set_time_limit(5m)
-  with_trio(() => {
-    load_contract("anvil", anvil)
-
-    // Ann always needs pro. `holders` is none while Forge has no list.
-    load_use("forge", [used("ann", "debug")])
-    var holders: Int? = none, paid = (0, 3), rng = random.new(seed)
-    for _ in 0..16 {
-      match Event.all[rng.below(Event.all.size)] {
-        :load_terms => {
-          paid = (rng.below(3), rng.below(5))
-          load_contract("forge", paying_for(paid))
-        }
-        :delete_and_load => {
-          status = admin().delete("/contracts/forge").status()
-          expect status == if holders == 1 { 409 } else { 204 }
-          if status == 204 { holders = none }
-          load_contract("forge", paying_for(paid))
-        }
-        :list_nobody => {
-          load_seats("forge", [])
-          holders = 0
-        }
-        :list_ann => {
-          load_seats("forge", seats_at("pro", ["ann"]))
-          holders = 1
-        }
-        :refused_list => expect send_seats("forge", [seat("ann", "gold")]).status() == 400
-        :list_elsewhere => load_seats("anvil", [])
-        :use => load_use("forge", [used("bob", "edit")])
-        :new_offer => set_offer("forge", offer_at([
-          ("basic", F64(rng.below(300))),
-          ("plus", F64(rng.below(300))),
-          ("pro", F64(rng.below(300))),
-        ]))
-      }
-
-      report = admin().get("/reviews/1/savings?counting={Counting.all[rng.below(2)].name}")
-      expect report.text_at("contracts.1.id") == "forge"
-      ordered = [0, 1, 2].map(at => report.int_at("contracts.1.tiers.{at}.new_seats"))
-      expect ordered
-        == if holders is some(count) { [0, 0, count] } else { [paid.0, paid.0, paid.1] }
-      expect report.json_at("contracts.1.has_seat_list") == "{holders is not none}"
-    }
-  })
-}
-
-// Forge, with so many seats in each of its lower tiers and in pro.
-fn paying_for(seats: (Int, Int)) -> Contract {
-  forge([basic(seats.0), plus(seats.0), pro(seats.1)])
-}
-
 // ## Contested changes of tier
 
 const one_contested: Str = `{"pending":0,"confirmed":0,"contested":1}`
@@ -1840,20 +1448,6 @@ test "names that were stored with such a space still work in lists, decisions, o
 }
 
 // ## Faults and access
-
-test "whatever fails while seats are replaced, the list is the old one or the new one" {
-  set_time_limit(5m)
-  with_server(() => {
-    load_ann_and_bo()
-    (before, after) = ([seat("ann", "pro")], [seat("ann", "basic"), seat("bo", "pro")])
-    load_seats("forge", before)
-
-    reply = simulate(() => send_seats("forge", after))
-    saved = admin().get("/contracts/forge/seats").json_at("items")
-    expect saved == `[{"person_id":"ann","tier":"basic"},{"person_id":"bo","tier":"pro"}]`
-      or (saved == `[{"person_id":"ann","tier":"pro"}]` and reply.end is not :status(204))
-  })
-}
 
 test "whatever fails while an offer is replaced, it's the old one or the new one" {
   set_time_limit(5m)

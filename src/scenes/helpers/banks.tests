@@ -1,4 +1,4 @@
-// The banks that scenes start from. Each has review 1 open.
+// The banks that scenes start from. All but `with_ann_and_bo` have review 1 open.
 import /src/main { with_server }
 import ./requests {
   Window, last_quarter, leave, load, load_contract, load_seats, load_use, open_review, person, seat,
@@ -26,6 +26,15 @@ pub fn load_bank_contracts() {
 
 pub fn bank_forge_seats() -> List<Text> {
   [seat("ann", "pro"), seat("bo", "pro"), seat("cy", "basic"), seat("di", "pro"), seat("ed", "pro")]
+}
+
+// Just its contracts, and the two people in team cards.
+pub fn with_ann_and_bo(scene: fn()) {
+  with_server(() => {
+    load_bank_contracts()
+    load("/people", [person("ann", "retail", "cards"), person("bo", "retail", "cards")])
+    scene()
+  })
 }
 
 pub fn with_bank(scene: fn()) {
