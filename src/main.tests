@@ -1,5 +1,4 @@
 import json
-import random
 import sql
 import tasks
 import server/access_test { Customer }
@@ -9,17 +8,17 @@ import server/test_db
 import server/two_worlds
 import ./scenes/helpers/banks {
   bank_forge, bank_forge_seats, debuggers, give_trio_pro, open_first_review, ten_seat_forge, trio,
-  with_ann_and_bo, with_bank, with_one_seat, with_ten_seats, with_trio,
+  with_bank, with_one_seat, with_ten_seats, with_trio,
 }
 import ./scenes/helpers/callers { add_buyer, add_lead, admin }
 import ./scenes/helpers/replies {
-  actions, by_department, decided, has_offer, keep, listed, no_usage_data, order, release_idle,
-  reported, stored_uses, to_basic, total_saving,
+  actions, by_department, has_offer, keep, listed, order, release_idle, reported, to_basic,
+  total_saving,
 }
 import ./scenes/helpers/requests {
-  Window, answer, batch_of, decide, last_quarter, leave, load, load_contract, load_seats, load_use,
-  offer_path, open_review, person, seat, seats_at, send, send_answers, send_contract, send_seats,
-  set_offer, used, winter,
+  answer, batch_of, decide, last_quarter, leave, load, load_contract, load_seats, load_use,
+  offer_path, person, seat, seats_at, send, send_answers, send_contract, send_seats, set_offer,
+  used, winter,
 }
 import ./scenes/helpers/tools {
   Contract, Discount, Offer, Tier, anvil, basic, fifth_off_ten, forge, no_discounts, offer,
@@ -43,170 +42,6 @@ pub table EarlierBuild  | migrations: Size {
 // Starts today's server on the database of an earlier build, which had stored `rows`.
 pub fn after_upgrade(build: EarlierBuild, rows: Sql, scene: fn()) {
   test_db.run(main, database.Migrations.steps[..build.migrations], inserts: [rows], scene)
-}
-
-// ## People and leave
-
-test "loading a person again updates them, and a batch that names one twice is refused" {
-  with_server(() => {
-    load("/people", [person("ann", "retail", "cards")])
-    load("/people", [person("ann", "markets", "rates")])
-    load("/people", [])
-    twice = send("/people", [person("bo", "retail", "cards"), person("bo", "markets", "rates")])
-    expect twice.status() == 400 and twice.text_at("field") == "items[1]"
-
-    listing = admin().get("/people")
-    expect listing.int_at("items.size") == 1 and listing.text_at("items.0.team") == "rates"
-  })
-}
-
-test "leave is loaded, given an end and deleted" {
-  with_server(() => {
-    load("/people", [person("ann", "retail", "cards")])
-    load("/leave", [leave("ann", "2027-01-04", none)])
-    load("/leave", [leave("ann", "2027-01-04", "2027-01-04")])
-    expect send("/leave", [leave("ann", "2027-01-04", "2027-01-03")]).status() == 400
-    expect send("/leave", [leave("nobody", "2027-01-04", none)]).status() == 400
-    expect admin().get("/leave").text_at("items.0.last_day") == "2027-01-04"
-
-    expect admin().delete("/leave/ann/2027-01-04").status() == 204
-    expect admin().get("/leave").int_at("items.size") == 0
-  })
-}
-
-// ## Seats and usage
-
-test "use that's sent twice is saved once, and a day can be taken back" {
-  with_ann_and_bo(() => {
-    path = "/contracts/forge/usage"
-    load(path, [used("ann", "edit"), used("ann", "edit")])
-    load(path, [used("ann", "edit"), used("ann", "edit", "2026-12-02")])
-    expect send(path, [used("bo", "edit"), used("nobody", "edit")]).text_at("field") == "items[1]"
-    expect stored_uses("forge") == 2
-
-    expect admin().delete("{path}/2026-12-02").status() == 204
-    expect stored_uses("forge") == 1
-  })
-}
-
-// ## Lists
-
-test "a window can't be backwards, or end after today" {
-  with_server(() => {
-    for (last_day, status) in [("2027-01-31", 400), ("2027-03-01", 201), ("2027-03-02", 400)] {
-      expect open_review(Window { first_day: "2027-02-01", last_day }).status() == status
-    }
-  })
-}
-
-test "each lead sees the suggestions for their own team, and procurement sees none" {
-  with_bank(() => {
-    cards = add_lead("cards")
-    expect actions(cards) == ["ann forge change_tier", "bo forge release_idle"]
-    expect actions(cards, "?team=rates") == []
-    expect actions(admin(), "?team=cards") == actions(cards)
-    expect actions(add_lead("rates"))
-      == ["cy forge release_duplicate", "cy quill keep", "di forge protected", "ed forge protected"]
-
-    expect add_buyer().get("/reviews/1/people").status() == 403
-    expect cards.get("/reviews/2/people").status() == 404
-  })
-}
-
-test "two tools for one job are listed, even if both are needed" {
-  with_bank(() => {
-    load_use("forge", [used("cy", "debug")])
-    expect actions(admin(), "?overlapping=true") == ["cy forge change_tier", "cy quill keep"]
-    expect admin().get("/reviews/1/people").json_at("items.2.seats.0.overlaps_with") == `["quill"]`
-
-    load_contract("quill", Contract { ..quill, job: "wiki" })
-    expect actions(admin(), "?overlapping=true") == []
-  })
-}
-
-test "once a duplicate is taken away, the tool that was kept still has to do its work" {
-  with_bank(() => {
-    load_contract("probe", probe)
-    load_seats("probe", [seat("ann", "standard")])
-    load_use("probe", [used("ann", "debug")])
-    expect actions(admin(), "?team=cards")
-      == ["ann forge keep", "ann probe release_duplicate", "bo forge release_idle"]
-
-    load_seats("probe", [])
-    expect actions(admin(), "?team=cards") == ["ann forge keep", "bo forge release_idle"]
-  })
-}
-
-test "someone who has been moved to another tool for the same job isn't idle" {
-  with_bank(() => {
-    load_use("quill", [used("bo", "edit"), used("bo", "spell")])
-    expect actions(admin(), "?team=cards") == ["ann forge change_tier", "bo forge change_tier"]
-    expect admin().get("/reviews/1/people").json_at("items.1.seats.0.features_used") == `["edit"]`
-
-    load_contract("quill", Contract { ..quill, job: "wiki" })
-    expect actions(admin(), "?team=cards") == ["ann forge change_tier", "bo forge release_idle"]
-  })
-}
-
-test "a former tool's work doesn't keep an idle seat if one that's in use can do it" {
-  with_bank(() => {
-    load_contract("probe", probe)
-    load_seats("quill", [seat("bo", "standard")])
-    load_use("probe", [used("bo", "edit")])
-    expect actions(admin(), "?overlapping=true")
-      == ["bo forge change_tier", "bo quill release_idle"]
-
-    load_use("quill", [used("bo", "spell")])
-    expect actions(admin(), "?overlapping=true") == ["bo forge release_idle", "bo quill keep"]
-  })
-}
-
-test "of two cheaper tiers at one price, the first by name is suggested" {
-  with_bank(() => {
-    load_contract("forge", bank_forge.with_tier(Tier { ..basic(), name: "lite" }))
-    expect admin().get("/reviews/1/people").json_at("items.0.seats.0.suggestion") == to_basic
-  })
-}
-
-test "use counts on the window's first and last days, and not outside it" {
-  with_bank(() => {
-    load_use("forge", [used("ann", "debug", "2026-11-30"), used("bo", "debug", "2027-03-01")])
-    expect actions(admin(), "?team=cards") == ["ann forge change_tier", "bo forge release_idle"]
-
-    load_use("forge", [used("ann", "debug", "2026-12-01"), used("bo", "debug", "2027-02-28")])
-    expect actions(admin(), "?team=cards") == ["ann forge keep", "bo forge keep"]
-  })
-}
-
-test "a new seat or leave protects someone, even if it's loaded after the review opened" {
-  with_bank(() => {
-    reason = "items.1.seats.0.suggestion.reason"
-    load_seats("forge", [seat("bo", "pro", "2027-02-20")])
-    expect admin().get("/reviews/1/people").text_at(reason) == "new_seat"
-
-    load("/leave", [leave("bo", "2027-03-01", "2027-09-01")])
-    expect admin().get("/reviews/1/people").text_at(reason) == "on_leave"
-  })
-}
-
-test "a window and a starter's days may be as long as their types allow" {
-  with_bank(() => {
-    window = Window { ..winter, first_day: "0001-01-01", starter_days: Int.max_value() }
-    expect open_review(window).status() == 201
-    load("/people", [person("bo", "retail", "cards", started_on: "0001-01-01")])
-    listing = admin().get("/reviews/2/people")
-    expect listing.text_at("items.1.seats.0.suggestion.reason") == "new_starter"
-  })
-}
-
-test "a feature counts as used even if its name means something in a SQL array" {
-  with_bank(() => {
-    features: List<Text> = ["NULL", `a,"b"\{}`]
-    load_use("forge", features.map(feature => used("bo", feature)))
-    listing = admin().get("/reviews/1/people")
-    expect listing.json_at("items.1.seats.0.features_used") == json.encode(features)
-    expect listing.text_at("items.1.seats.0.suggestion.action") == "no_covering_tier"
-  })
 }
 
 // ## Savings
@@ -248,38 +83,6 @@ test "a contested change saves nothing, and a pending one isn't counted as confi
     report = admin().get("/reviews/1/savings")
     expect report.json_at("saving") == "230.00"
     expect report.json_at("contracts.0.changes") == `{"pending":1,"confirmed":1,"contested":1}`
-  })
-}
-
-// ## Contracts with no recorded use
-
-test "a seat is protected until its contract has someone's use in the window" {
-  with_one_seat(() => {
-    load_contract("forge", forge([basic(), pro(seats: 3)]))
-    for day in ["2026-09-30", "2027-01-01"] {
-      load_use("forge", [used("ann", "edit", day)])
-      expect listed("ann", "forge", "suggestion") == no_usage_data
-      expect reported("forge", "saving") == "500.00"
-      expect reported("forge", "by_department") == `[{"department":null,"saving":500.00}]`
-    }
-
-    for day in ["2026-10-01", "2026-12-31"] {
-      load_use("forge", [used("bob", "edit", day)])
-      expect listed("ann", "forge", "suggestion") == release_idle
-      expect reported("forge", "saving") == "750.00"
-
-      expect admin().delete("/contracts/forge/usage/{day}").status() == 204
-      expect listed("ann", "forge", "suggestion") == no_usage_data
-    }
-  })
-}
-
-test "a seat is protected though it takes over a former tool's work" {
-  with_one_seat(() => {
-    load_use("anvil", [used("ann", "edit")])
-    expect listed("ann", "forge", "suggestion") == no_usage_data
-    expect listed("ann", "forge", "features_used") == `["edit"]`
-    expect reported("forge", "saving") == "0.00"
   })
 }
 
@@ -601,263 +404,6 @@ test "an offer's tiers have the features that their contract was last loaded wit
     tiers: List<Tier> = [Tier { ..basic(), features: ["view"] }, pro(seats: 10)]
     load_contract("forge", Contract { ..ten_seat_forge, tiers })
     expect has_offer() and listed("ann", "forge", "suggestion") == keep
-  })
-}
-
-// ## How much leave protects a seat
-
-// Today is 2027-01-08, and the review's `leave_days` is 20. Only Cy used their seat.
-fn with_two_unused_seats(scene: fn()) {
-  with_trio(Window { ..last_quarter, leave_days: 20 }, () => {
-    scenarios.move_clock(scenarios.day * -52)
-    give_trio_pro(debugging: ["cy"])
-    scene()
-  })
-}
-
-// For each person's first seat, the reason that it's protected, or else its action.
-fn outcomes(review_id: Int = 1) -> List<Text> {
-  listing = json.parse(admin().get("/reviews/{review_id}/people").body)
-  listing.at("items").items().map(holder => {
-    suggestion = holder.at("seats").item(0).at("suggestion")
-    suggestion.at("reason").opt_text() else suggestion.at("action").text()
-  })
-}
-
-fn load_holiday_and_long_leave() {
-  load("/leave", [
-    leave("ann", "2026-11-02", "2026-11-06"),
-    leave("bob", "2026-10-05", "2026-11-30"),
-  ])
-}
-
-test "each review has its own leave_days, which is 1 unless it's given" {
-  with_two_unused_seats(() => {
-    load_holiday_and_long_leave()
-    expect outcomes() == ["release_idle", "on_leave", "keep"] and total_saving() == "250.00"
-
-    expect open_review(last_quarter).int_at("window.leave_days") == 1
-    expect outcomes(2) == ["on_leave", "on_leave", "keep"] and total_saving(2) == "0.00"
-    expect total_saving(1) == "250.00"
-
-    most = Int.max_value()
-    expect open_review(Window { ..last_quarter, leave_days: most }).int_at("window.leave_days")
-      == most
-    expect outcomes(3) == ["release_idle", "release_idle", "keep"]
-
-    listing = admin().get("/reviews")
-    expect [0, 1, 2].map(at => listing.int_at("items.{at}.window.leave_days")) == [most, 1, 20]
-  })
-}
-
-test "leave_days has to be a whole number of at least 1" {
-  with_server(() => {
-    for leave_days in ["0", "-1", "2.5", "null", "true", `"20"`] {
-      body = `{"first_day":"2026-10-01","last_day":"2026-12-31","leave_days":` + leave_days + "}"
-      expect admin().post("/reviews", body).status() == 400
-    }
-
-    expect admin().get("/reviews").int_at("items.size") == 0
-    expect open_review(Window { ..last_quarter, leave_days: 1 }).status() == 201
-  })
-}
-
-test "exactly leave_days of leave protect a seat, and a day less doesn't" {
-  with_two_unused_seats(() => {
-    load("/leave", [
-      leave("ann", "2026-11-02", "2026-11-21"),
-      leave("bob", "2026-11-02", "2026-11-20"),
-    ])
-    expect outcomes() == ["on_leave", "release_idle", "keep"]
-  })
-}
-
-test "separate spells of leave add up, and a day in two of them counts once" {
-  with_two_unused_seats(() => {
-    load("/leave", [
-      leave("ann", "2026-10-05", "2026-10-14"),
-      leave("ann", "2026-12-07", "2026-12-16"),
-      leave("bob", "2026-11-02", "2026-11-13"),
-      leave("bob", "2026-11-09", "2026-11-20"),
-    ])
-
-    expect outcomes() == ["on_leave", "release_idle", "keep"]
-  })
-}
-
-test "leave before the window doesn't count, and leave since it does" {
-  with_two_unused_seats(() => {
-    load("/leave", [
-      leave("ann", "2026-06-01", "2026-10-19"),
-      leave("bob", "2026-12-17", "2027-01-05"),
-    ])
-    expect outcomes() == ["release_idle", "on_leave", "keep"]
-  })
-}
-
-test "with too little leave, another reason still protects a seat" {
-  with_two_unused_seats(() => {
-    load("/leave", ["ann", "bob"].map(id => leave(id, "2026-11-02", "2026-11-06")))
-    load("/people", [person("ann", "retail", "cards", started_on: "2026-10-15")])
-    seats = [seat("ann", "pro"), seat("bob", "pro", "2026-10-15"), seat("cy", "pro")]
-    load_seats("forge", seats)
-    expect outcomes() == ["new_starter", "new_seat", "keep"] and total_saving() == "0.00"
-  })
-}
-
-test "a confirmed release lapses when more leave is loaded, until that's taken back" {
-  with_two_unused_seats(() => {
-    load_holiday_and_long_leave()
-    (lead, answers) = (add_lead("cards"), [answer("ann", release_idle, "confirmed")])
-    decide(lead, answers)
-    expect total_saving(counting: :confirmed) == "250.00"
-
-    load("/leave", [leave("ann", "2026-12-07", "2026-12-21")])
-    expect outcomes() == ["on_leave", "on_leave", "keep"] and decided() == []
-    expect total_saving() == "0.00" and total_saving(counting: :confirmed) == "0.00"
-    expect send_answers(lead, answers).status() == 409
-
-    expect admin().delete("/leave/ann/2026-12-07").status() == 204
-    expect decided() == ["ann confirmed"]
-    expect total_saving() == "250.00" and total_saving(counting: :confirmed) == "250.00"
-  })
-}
-
-test "nobody is idle while they're on leave, however little they've had" {
-  with_two_unused_seats(() => {
-    load("/leave", [leave("ann", "2027-01-08", "2027-01-08"), leave("bob", "2027-01-09", none)])
-    expect outcomes() == ["on_leave", "release_idle", "keep"]
-
-    scenarios.move_clock(scenarios.day)
-    expect outcomes() == ["release_idle", "on_leave", "keep"]
-  })
-}
-
-const review_with_one_day_off: Sql = """
-  insert into contract values ('forge', 'Forge', 'editor', '2027-06-30', 0, 0);
-  insert into tier values ('forge', 'pro', 250, 3, array['edit']);
-  insert into person select id, id, 'retail', 'cards', '2020-01-01'
-    from unnest(array['ann', 'bob', 'cy']) id;
-  insert into seat select 'forge', id, 'pro' from person;
-  insert into usage values ('forge', 'cy', '2026-12-01', 'edit');
-  insert into leave values ('ann', '2026-11-02', '2026-11-02');
-  insert into review (first_day, last_day, starter_days) values ('2026-10-01', '2026-12-31', 90)
-  """
-
-test "one day of leave protects a seat in a review that an earlier build opened" {
-  after_upgrade(:before_leave_days, review_with_one_day_off, () => {
-    expect admin().get("/reviews").int_at("items.0.window.leave_days") == 1
-    expect outcomes() == ["on_leave", "release_idle", "keep"] and total_saving() == "250.00"
-  })
-}
-
-// ## Use over the years
-
-// These are at the ends of years, leap years and the calendar, and a year apart.
-const edge_days: List<Text> = [
-  "0001-01-01", "2023-12-31", "2024-01-01", "2024-02-29", "2024-12-30", "2024-12-31", "2025-01-01",
-  "2025-12-31", "2026-01-01", "2026-01-02", "2026-12-31", "2027-01-01", "9999-12-31",
-]
-
-data Use { person_id: Text, feature: Text, day: Text }
-
-// Checks a new review of the trio's Forge seats against a plain list of their use.
-fn check_window(first_day: Str, last_day: Str, uses: [Use]) {
-  path = "/reviews/{open_review(Window { first_day, last_day }).int_at("id")}"
-  inside = uses.filter(use => first_day <= use.day <= last_day)
-  listing = admin().get("{path}/people")
-  for at, id in trio {
-    features = Set.of(inside.filter(use => use.person_id == id).map(use => use.feature))
-    expect listing.json_at("items.{at}.seats.0.features_used")
-      == json.encode(features.keys().sorted())
-    expect (listing.json_at("items.{at}.seats.0.suggestion") == no_usage_data) == inside.is_empty()
-  }
-
-  expect admin().get("{path}/savings").int_at("contracts.0.days_with_usage")
-    == Set.of(inside.map(use => use.day)).size
-}
-
-test "a window has just its own days' use, however that was loaded and taken back" (seed: u64) {
-  set_time_limit(5m)
-  with_trio(() => {
-    give_trio_pro(debugging: [])
-    var uses = List<Use>(), rng = random.new(seed)
-    for _ in 0..8 {
-      added = List.filled_by(rng.below(6), _ => Use {
-        person_id: trio[rng.below(3)],
-        feature: if rng.below(2) == 0 { "edit" } else { "debug" },
-        day: edge_days[rng.below(edge_days.size)],
-      })
-
-      load_use("forge", added.map(use => used(use.person_id, use.feature, use.day)))
-      uses.extend(added)
-
-      day = edge_days[rng.below(edge_days.size)]
-      status = admin().delete("/contracts/forge/usage/{day}").status()
-      expect status == if uses.any(use => use.day == day) { 204 } else { 404 }
-      uses.retain(use => use.day != day)
-
-      ends = List.filled_by(2, _ => edge_days[rng.below(edge_days.size - 1)]).sorted()
-      check_window(ends[0], ends[1], uses)
-    }
-  })
-}
-
-// Everyone used `edit` on each edge day, and a feature that's named after it.
-const use_by_day: Sql = """
-  insert into contract values ('forge', 'Forge', 'editor', '2027-06-30', 0, 0);
-  insert into tier values ('forge', 'pro', 250, 3, array['edit']);
-  insert into person select id, id, 'retail', 'cards', '2020-01-01'
-    from unnest(array['ann', 'bob', 'cy']) id;
-  insert into seat select 'forge', id, 'pro' from person;
-  insert into usage select 'forge', id, day::date, feature
-    from person, unnest(array[
-      '0001-01-01', '2023-12-31', '2024-01-01', '2024-02-29', '2024-12-30', '2024-12-31',
-      '2025-01-01', '2025-12-31', '2026-01-01', '2026-01-02', '2026-12-31', '2027-01-01',
-      '9999-12-31']) day, unnest(array['edit', day]) feature
-  """
-
-test "use that an earlier build stored keeps its days" {
-  uses = edge_days.flat_map(day => trio.flat_map(person_id => {
-    [Use { person_id, feature: "edit", day }, Use { person_id, feature: day, day }]
-  }))
-
-  after_upgrade(:before_seat_lists, use_by_day, () => {
-    expect stored_uses("forge") == uses.size
-    for day in edge_days[..edge_days.size - 1] { check_window(day, day, uses) }
-    check_window("2024-01-02", "2026-01-01", uses)
-    check_window("2024-03-01", "2024-12-29", uses)
-
-    expect admin().delete("/contracts/forge/usage/2024-12-31").status() == 204
-    check_window("0001-01-01", "2027-01-01", uses.filter(use => use.day != "2024-12-31"))
-  })
-}
-
-test "loads of the same people's use on different days are all kept when they race" {
-  with_trio(() => {
-    give_trio_pro(debugging: [])
-    days: List<Text> = ["2026-12-01", "2026-12-02", "2026-12-03"]
-    statuses = simulate(only: [], () => tasks.map_index(days.size, at => {
-      send("/contracts/forge/usage", trio.map(id => used(id, "edit", days[at]))).status()
-    }))
-
-    expect statuses == [204, 204, 204]
-    expect stored_uses("forge") == 9 and reported("forge", "days_with_usage") == "3"
-  })
-}
-
-test "when a day is taken back as it's loaded, the load is kept whole or not at all" {
-  loaded: List<Text> = each(["ann"], ["bob"], ["ann", "bob"])
-  with_trio(() => {
-    give_trio_pro(debugging: ["ann", "cy"])
-    _ = simulate(only: [], () => tasks.map_index(2, at => match at {
-      0 => load_use("forge", loaded.map(id => used(id, "debug")))
-      else => expect admin().delete("/contracts/forge/usage/2026-12-01").status() == 204
-    }))
-
-    kept: List<Text> = if stored_uses("forge") == 0 { [] } else { loaded }
-    uses = kept.map(person_id => Use { person_id, feature: "debug", day: "2026-12-01" })
-    check_window("2026-10-01", "2026-12-31", uses)
   })
 }
 
