@@ -9,7 +9,7 @@ import server/test_db
 import /src/main { after_upgrade }
 import /src/rules/verdicts { Verdict }
 import ./helpers/banks {
-  give_trio_pro, trio_forge, with_bank, with_one_seat, with_ten_seats, with_trio,
+  give_trio_pro, trio, trio_forge, with_bank, with_one_seat, with_ten_seats, with_trio,
 }
 import ./helpers/callers { add_buyer, add_lead, admin }
 import ./helpers/replies {
@@ -17,7 +17,7 @@ import ./helpers/replies {
 }
 import ./helpers/requests {
   answer, decide, last_quarter, leave, load, load_contract, load_seats, load_use, offer_path,
-  open_review, person, seat, send, send_answers, set_offer, used, winter,
+  open_review, person, seat, seats_at, send, send_answers, set_offer, used, winter,
 }
 import ./helpers/tools { offer_at, quill }
 
@@ -325,6 +325,19 @@ test "a contested change of tier that a confirmation ended stays ended if that's
     load_use("forge", [used("ann", "edit")])
     make_plus_cheapest()
     expect decided() == [] and total_saving() == "130.00"
+  })
+}
+
+test "a confirmation at another tier doesn't end a contested change of tier" {
+  with_contested_move(lead => {
+    load_seats("forge", [seat("ann", "plus")] + seats_at("pro", ["bob", "cy"]))
+    expect listed("ann", "forge", "suggestion") == to_basic and decided() == []
+    decide(lead, [answer("ann", to_basic, "confirmed", "plus")])
+    expect total_saving() == "150.00"
+
+    load_seats("forge", seats_at("pro", trio))
+    expect listed("ann", "forge", "suggestion") == to_basic and decided() == ["ann contested"]
+    expect total_saving() == "0.00"
   })
 }
 

@@ -2,13 +2,16 @@
 import keys { KeyChecks }
 import server/scenarios
 import /src/main { with_server }
-import ./helpers/banks { bank_forge, with_bank }
-import ./helpers/callers { add_buyer, add_lead, admin }
-import ./helpers/replies { actions, to_basic }
-import ./helpers/requests {
-  Window, load, load_contract, load_seats, load_use, open_review, person, seat, used, winter,
+import ./helpers/banks {
+  bank_forge, give_trio_pro, open_first_review, trio_forge, with_bank, with_trio,
 }
-import ./helpers/tools { Contract, Tier, basic, probe, quill }
+import ./helpers/callers { add_buyer, add_lead, admin }
+import ./helpers/replies { actions, keep, listed, to_basic, total_saving }
+import ./helpers/requests {
+  Window, last_quarter, load, load_contract, load_seats, load_use, open_review, person, seat, used,
+  winter,
+}
+import ./helpers/tools { Contract, Tier, basic, forge, one_tier, probe, quill }
 
 with scenarios
 with Keys, KeyChecks = callers.test_keys()
@@ -53,6 +56,19 @@ test "of two cheaper tiers at one price, the first by name is suggested" {
   with_bank(() => {
     load_contract("forge", bank_forge.with_tier(Tier { ..basic(), name: "lite" }))
     expect admin().get("/reviews/1/people").json_at("items.0.seats.0.suggestion") == to_basic
+  })
+}
+
+test "one feature that no tier lists leaves a seat as it is, until the tiers list it" {
+  with_trio(() => {
+    give_trio_pro(debugging: ["bob", "cy"])
+    load_use("forge", [used("ann", "edit"), used("ann", "login")])
+    expect listed("ann", "forge", "suggestion") == `{"action":"no_covering_tier"}`
+    expect total_saving() == "0.00"
+
+    tiers = trio_forge.tiers.map(tier => Tier { ..tier, features: tier.features + ["login"] })
+    load_contract("forge", forge(tiers))
+    expect listed("ann", "forge", "suggestion") == to_basic and total_saving() == "150.00"
   })
 }
 
@@ -103,5 +119,34 @@ test "a former tool's work doesn't keep an idle seat if one that's in use can do
 
     load_use("quill", [used("bo", "spell")])
     expect actions(admin(), "?overlapping=true") == ["bo forge release_idle", "bo quill keep"]
+  })
+}
+
+test "with three tools for one job, carrying out a release can undo a downgrade" {
+  tiers: List<Tier> = [
+    Tier { name: "basic", price: 50, features: ["lint"] },
+    Tier { name: "pro", price: 400, seats: 1, features: ["lint", "debug"] },
+  ]
+
+  held: List<(Text, Contract, Text, Text)> = [
+    ("a", Contract { product: "A", tiers }, "pro", "lint"),
+    ("b", one_tier("B", 100, ["edit", "debug"]), "standard", "edit"),
+    ("c", one_tier("C", 80, ["debug"]), "standard", "debug"),
+  ]
+
+  with_server(() => {
+    load("/people", [person("ann", "retail", "cards")])
+    open_first_review(last_quarter)
+    for (id, contract, tier, feature) in held {
+      load_contract(id, contract)
+      load_seats(id, [seat("ann", tier)])
+      load_use(id, [used("ann", feature)])
+    }
+
+    expect listed("ann", "a", "suggestion") == to_basic and total_saving() == "430.00"
+    expect listed("ann", "c", "suggestion") == `{"action":"release_duplicate","covered_by":"b"}`
+
+    load_seats("c", [])
+    expect listed("ann", "a", "suggestion") == keep and total_saving() == "80.00"
   })
 }

@@ -44,6 +44,20 @@ test "leave is loaded, given an end and deleted" {
   })
 }
 
+test "leave replaces the record with the same first day, even if it's shorter" {
+  (long, short) =
+    (leave("ann", "2026-11-02", "2026-11-30"), leave("ann", "2026-11-02", "2026-11-06"))
+  with_trio(Window { ..last_quarter, leave_days: 20 }, () => {
+    give_trio_pro(debugging: ["bob", "cy"])
+    load("/leave", [long])
+    expect outcomes() == ["on_leave", "keep", "keep"] and total_saving() == "0.00"
+
+    load("/leave", [short])
+    expect outcomes() == ["release_idle", "keep", "keep"] and total_saving() == "250.00"
+    expect send("/leave", [long, short]).status() == 400
+  })
+}
+
 // ## Which leave protects a seat
 
 test "a new seat or leave protects someone, even if it's loaded after the review opened" {

@@ -4,7 +4,7 @@ import keys { KeyChecks }
 import server/scenarios { anonymous }
 import server/test_db
 import ./helpers/banks { give_trio_pro, trio, with_bank, with_trio }
-import ./helpers/callers { add_lead, admin }
+import ./helpers/callers { add_buyer, add_lead, admin, with_token }
 import ./helpers/replies { actions, to_basic }
 import ./helpers/requests { answer, batch_of, last_quarter, leave, offer_path, person, send, used }
 import ./helpers/tools { offer, probe }
@@ -29,6 +29,16 @@ test "an option that a route doesn't take is refused, and the others work" {
     next = admin().get(path).text_at("next")
     expect admin().get("{path}&after={next}").text_at("items.0.person.id") == "bob"
     expect anonymous().get("/healthz?x=1").status() == 200
+  })
+}
+
+test "an unknown option is refused after an unknown token, and before the wrong role" {
+  with_trio(() => {
+    give_trio_pro(debugging: ["bob", "cy"])
+    (buyer, stranger) = (add_buyer(), with_token("stranger", "a token that nobody was given"))
+    expect buyer.get("/reviews/1/people").status() == 403
+    expect buyer.get("/reviews/1/people?teem=cards").status() == 400
+    expect stranger.get("/reviews/1/people?teem=cards").status() == 401
   })
 }
 

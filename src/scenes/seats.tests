@@ -6,9 +6,9 @@ import tasks
 import server/scenarios
 import /src/main { after_upgrade }
 import /src/rules/verdicts { Counting }
-import ./helpers/banks { trio, trio_forge, with_ann_and_bo, with_trio }
+import ./helpers/banks { give_trio_pro, trio, trio_forge, with_ann_and_bo, with_trio }
 import ./helpers/callers { admin }
-import ./helpers/replies { by_department, order, reported, total_saving }
+import ./helpers/replies { by_department, listed, order, release_idle, reported, total_saving }
 import ./helpers/requests {
   load_contract, load_seats, load_use, seat, seats_at, send_contract, send_seats, set_offer, used,
 }
@@ -32,6 +32,17 @@ test "a list of seats replaces the last one, unless it has a mistake" {
     expect send_seats("nothing", []).status() == 404
     expect admin().get("/contracts/forge/seats").json_at("items")
       == `[{"person_id":"bo","tier":"basic"}]`
+  })
+}
+
+test "a list of seats replaces the days that they were assigned on too" {
+  with_trio(() => {
+    give_trio_pro(debugging: ["bob", "cy"])
+    load_seats("forge", [seat("ann", "pro", "2026-12-20")] + seats_at("pro", ["bob", "cy"]))
+    expect listed("ann", "forge", "suggestion.reason") == `"new_seat"` and total_saving() == "0.00"
+
+    load_seats("forge", seats_at("pro", trio))
+    expect listed("ann", "forge", "suggestion") == release_idle and total_saving() == "250.00"
   })
 }
 
@@ -89,6 +100,17 @@ test "with no list, an offer and spare seats apply to the seats that are paid fo
     expect order("forge") == "basic 0+1, plus 0+0, pro 3+0: 700.00"
     expect reported("forge", "vendor_increase") == "150.00"
     expect total_saving() == "50.00" and by_department() == "none 50.00"
+  })
+}
+
+test "with no list, an offer's minimum applies to the seats that are paid for" {
+  with_trio(() => {
+    todays_prices = offer_at([("basic", 100), ("plus", 120), ("pro", 250)]).tiers
+    set_offer("forge", Offer { tiers: todays_prices, minimum_seats: 5 })
+    expect order("forge") == "basic 0+0, plus 0+0, pro 3+0: 950.00"
+    expect reported("forge", "new_price.billed_seats") == "5"
+    expect reported("forge", "vendor_increase") == "200.00"
+    expect total_saving() == "-200.00" and by_department() == "none -200.00"
   })
 }
 
