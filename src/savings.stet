@@ -9,7 +9,7 @@ import ./access { Buyer }
 import ./contracts { Contract }
 import ./findings
 import ./reviews { Review }
-import ./rules/pricing { Quote, is_no_worse, quote }
+import ./rules/pricing { Quote, is_no_worse, is_order_for, quote }
 import ./rules/protection { Window }
 import ./rules/renewal { Share }
 import ./rules/terms { Money, Terms, Tier }
@@ -124,20 +124,12 @@ fn renew(tally: Tally, days: Int) -> (ContractReport, Renewal) {
   spec line = result.0
   spec today = tally.contract.terms
   spec terms = tally.contract.renewal_terms
-  spec repriced = if tally.contract.has_seat_list {
-    renewal.reprice(today, terms, tally.holdings)
-  } else {
-    renewal.reprice_as_paid(today, terms)
-  }
+  spec needed = tally.needs().renewed
+  spec repriced = renewal.reprice(today, terms, tally.needs())
 
   claim line.id == tally.contract.id and line.renews_on == tally.contract.renews_on
   claim line.changes == tally.progress and line.has_offer == (tally.contract.offer is not none)
   claim line.discount_lost == repriced.discount_lost() and line.by_department == repriced.shares
-
-  claim line.tiers.size == today.tiers.size
-  claim every at, ordered in line.tiers {
-    ordered.name == today.tiers[at].name and ordered.old_seats == today.tiers[at].seats
-  }
 
   // No seat that I pay for is dropped from the order before its contract has a list of seats.
   claim line.has_seat_list == tally.contract.has_seat_list
@@ -146,24 +138,12 @@ fn renew(tally: Tally, days: Int) -> (ContractReport, Renewal) {
       and line.by_department == [Share { department: none, saving: line.saving }]
   }
 
-  // The new price is that of this very order, on the renewal terms. Its `new_seats` have a seat for
-  // each one that's renewed, and no more.
+  // The new price is that of this very order, on the renewal terms.
   spec priced = result.1.repricing.new_terms
   claim priced == repriced.new_terms and line.new_price == quote(priced)
   claim priced == Terms { ..terms, tiers: priced.tiers } and priced.tiers.size == terms.tiers.size
-  claim every at, tier in terms.tiers {
-    priced.tiers[at].price == tier.price and line.tiers.any(ordered => ordered.name == tier.name)
-  }
-
-  claim every at, tier in terms.tiers {
-    every ordered in line.tiers {
-      if ordered.name == tier.name {
-        ordered.new_seats == renewed_seats(tally, at)
-          and ordered.spare_seats >= 0
-          and priced.tiers[at].seats == ordered.new_seats + ordered.spare_seats
-      }
-    }
-  }
+  claim every at, tier in terms.tiers { priced.tiers[at].price == tier.price }
+  claim shows_order(line.tiers, tally.contract, needed, priced)
 
   // No order that has at least each tier's `new_seats` costs less, or the same with fewer seats.
   claim every other: Terms {
@@ -176,39 +156,11 @@ fn renew(tally: Tally, days: Int) -> (ContractReport, Renewal) {
   claim line.vendor_increase.units == quote(terms).total.units - line.old_price.total.units
 
   contract = tally.contract
-  repricing = if contract.has_seat_list {
-    renewal.reprice(contract.terms, contract.renewal_terms, tally.holdings)
-  } else {
-    renewal.reprice_as_paid(contract.terms, contract.renewal_terms)
-  }
-
-  order = contract.terms.tiers.map(tier => {
-    at = contract.tier_position(tier.name)
-    renewed = tally.holdings.count(holding => holding.renewed == at)
-    new_seats = if contract.has_seat_list { renewed } else { tier.seats }
-    spare_seats = repricing.new_terms.tiers[at].seats - new_seats
-    TierOrder { name: tier.name, old_seats: tier.seats, new_seats, spare_seats }
-  })
-
-  prove every at, tier in terms.tiers { contract.tier_position(tier.name) == at }
-  prove every at, tier in terms.tiers {
-    every ordered in order {
-      if ordered.name == tier.name {
-        ordered.new_seats == renewed_seats(tally, at)
-          and repricing.new_terms.tiers[at].seats == ordered.new_seats + ordered.spare_seats
-      }
-    }
-  }
-
-  prove every tier in terms.tiers { order.any(ordered => ordered.name == tier.name) }
+  needs = tally.needs()
+  repricing = renewal.reprice(contract.terms, contract.renewal_terms, needs)
+  order = list_order(contract, needs.renewed, repricing.new_terms)
   prove every other: Terms {
-    if has_new_seats(other, terms, order) {
-      if contract.has_seat_list {
-        renewal.has_seats_for(other, terms, tally.holdings)
-      } else {
-        pricing.is_order_for(other, terms)
-      }
-    }
+    if has_new_seats(other, terms, order) { is_order_for(other, needs.renewed) }
   }
 
   reported = ContractReport {
@@ -231,13 +183,41 @@ fn renew(tally: Tally, days: Int) -> (ContractReport, Renewal) {
   (reported, Renewal { month: contract.renews_on.year_month(), repricing })
 }
 
-// `at` is a position in the renewal terms' tiers.
-spec fn renewed_seats(tally: Tally, at: Int) -> Int {
-  if tally.contract.has_seat_list {
-    return tally.holdings.count(holding => holding.renewed == at)
-  }
+// `needed` and `ordered` are the renewal terms, without any spare seats and with them.
+fn list_order(contract: Contract, needed: Terms, ordered: Terms) -> List<TierOrder> {
+  proved require needed.tiers.size == contract.renewal_terms.tiers.size
+  proved require is_order_for(ordered, needed)
+  claim shows_order(result, contract, needed, ordered)
+  claim if needed == contract.renewal_terms { result.all(line => line.new_seats == line.old_seats) }
 
-  tally.contract.renewal_terms.tiers.get(at)?.seats else 0
+  prove every at, tier in contract.renewal_terms.tiers { contract.tier_position(tier.name) == at }
+  contract.terms.tiers.map(tier => {
+    at = contract.tier_position(tier.name)
+    new_seats = needed.tiers[at].seats
+    spare_seats = ordered.tiers[at].seats - new_seats
+    TierOrder { name: tier.name, old_seats: tier.seats, new_seats, spare_seats }
+  })
+}
+
+// There's a line for each tier, in today's order. Its `new_seats` are just those that are needed,
+// and its `spare_seats` are the rest of those that are ordered.
+spec fn shows_order(lines: [TierOrder], contract: Contract, needed: Terms, ordered: Terms) -> Bool {
+  (today, terms) = (contract.terms, contract.renewal_terms)
+  lines.size == today.tiers.size
+    and needed.tiers.size == terms.tiers.size
+    and ordered.tiers.size == terms.tiers.size
+    and (every at, line in lines {
+      line.name == today.tiers[at].name and line.old_seats == today.tiers[at].seats
+    })
+    and every at, tier in terms.tiers {
+      lines.any(line => line.name == tier.name) and every line in lines {
+        if line.name == tier.name {
+          line.new_seats == needed.tiers[at].seats
+            and line.spare_seats >= 0
+            and ordered.tiers[at].seats == line.new_seats + line.spare_seats
+        }
+      }
+    }
 }
 
 // `order` is on these terms, and has at least the `new_seats` that are shown for each tier.

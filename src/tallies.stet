@@ -6,7 +6,7 @@ import ./contracts { Contract }
 import ./findings { Finding, Holder }
 import ./people { Person }
 import ./reviews { Review }
-import ./rules/renewal { Holding }
+import ./rules/needs { Holding, Needs }
 import ./rules/verdicts { Counting, Verdict }
 
 pub data Progress { pending: Int = 0, confirmed: Int = 0, contested: Int = 0 }
@@ -15,6 +15,19 @@ pub data Tally {
   contract: Contract,
   holdings: List<Holding> = [],
   progress: Progress = Progress {},
+}
+
+// This is the one place where it matters whether the contract has a list of seats.
+pub fn Tally.needs(self) -> Needs {
+  spec terms = @contract.renewal_terms
+  claim if @contract.has_seat_list {
+    identical(result, needs.as_listed(terms, @holdings))
+  } else {
+    identical(result, needs.as_paid(terms))
+  }
+
+  if not @contract.has_seat_list { return needs.as_paid(@contract.renewal_terms) }
+  needs.as_listed(@contract.renewal_terms, @holdings)
 }
 
 // Other requests get a turn each time that this many people have been reviewed.

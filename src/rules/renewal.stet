@@ -1,11 +1,10 @@
 // What one contract saves at its renewal, and whose saving that is.
 import json { Json }
-import ./pricing { Quote, cheapest_order, is_no_worse, is_percent_of, percent_of, quote }
+import ./needs { Holding, Needs }
+import ./pricing {
+  Quote, cheapest_order, is_no_worse, is_order_for, is_percent_of, percent_of, quote,
+}
 import ./terms { Money, Terms, Tier }
-
-// A seat that someone holds. `held` and `renewed` are positions in the renewal terms' tiers,
-// and `renewed` is none if the seat is given up.
-pub data Holding { department: Text, held: Size, renewed: Size? }
 
 // The share with no department is that of the seats that are paid for and that nobody holds.
 pub data Share { department: Text?, saving: Money }
@@ -25,74 +24,40 @@ pub type Repricing {
   claim is_percent_of(@new_price.discount, @new_price.list_price, @new_price.discount_percent)
 
 // `terms` are those that the contract is renewed on, with the seats that are paid for today.
-pub fn reprice(today: Terms, terms: Terms, holdings: [Holding]) -> Repricing {
+pub fn reprice(today: Terms, terms: Terms, needs: Needs) -> Repricing {
   claim result.old_price == quote(today)
-  claim result.new_terms
-    == cheapest_order(with_seats(terms, holdings.map(holding => holding.renewed)))
+  claim identical(result.new_terms, cheapest_order(needs.renewed))
   claim result.new_price == quote(result.new_terms)
   claim result.vendor_increase.units == quote(terms).total.units - quote(today).total.units
 
   // The order has a seat for each one that's renewed, and no other that does is cheaper.
-  claim has_seats_for(result.new_terms, terms, holdings)
+  claim is_order_for(result.new_terms, needs.renewed)
   claim every other: Terms {
-    if has_seats_for(other, terms, holdings) { is_no_worse(result.new_price, quote(other)) }
+    if is_order_for(other, needs.renewed) { is_no_worse(result.new_price, quote(other)) }
   }
 
   // The last share is what's saved by the cheapest order for the seats that are held.
-  spec held = with_seats(terms, holdings.map(holding => some(holding.held)))
-  spec held_price = quote(cheapest_order(held)).total
+  spec held_price = quote(cheapest_order(needs.held)).total
   claim result.shares.last() is some(share)
     and share.department is none
     and share.saving.units == result.old_price.total.units - held_price.units
   claim result.shares[..result.shares.size - 1]
-    == department_shares(held_price - result.new_price.total, terms.tiers, holdings)
-
-  old_price = quote(today)
-  new_terms = order_for(terms, holdings.map(holding => holding.renewed))
-  new_price = quote(new_terms)
-  spec needed = with_seats(terms, holdings.map(holding => holding.renewed))
-  prove every other: Terms {
-    if has_seats_for(other, terms, holdings) { pricing.is_order_for(other, needed) }
+    == department_shares(held_price - result.new_price.total, terms.tiers, needs.holdings)
+  claim if needs.holdings.is_empty() {
+    result.shares == [Share { department: none, saving: result.saving }]
   }
 
+  old_price = quote(today)
+  new_terms = cheapest_order(needs.renewed)
+  new_price = quote(new_terms)
   vendor_increase = quote(terms).total - old_price.total
   saving = old_price.total - new_price.total
 
   // Unassigned seats go first, since no lead has to agree to that. Departments share the rest.
-  in_use = quote(order_for(terms, holdings.map(holding => some(holding.held))))
-  prove if holdings.all(holding => holding.renewed == holding.held) {
-    holdings.map(holding => holding.renewed) == holdings.map(holding => some(holding.held))
-  }
-
-  var shares = department_shares(in_use.total - new_price.total, terms.tiers, holdings)
+  in_use = quote(cheapest_order(needs.held))
+  var shares = department_shares(in_use.total - new_price.total, terms.tiers, needs.holdings)
   shares.push(Share { department: none, saving: old_price.total - in_use.total })
   Repricing { new_terms, old_price, new_price, vendor_increase, saving, shares }
-}
-
-// For a contract whose holders aren't known, so that every seat that's paid for may be needed.
-pub fn reprice_as_paid(today: Terms, terms: Terms) -> Repricing {
-  claim result.old_price == quote(today)
-  claim identical(result.new_terms, cheapest_order(terms))
-  claim result.new_price == quote(result.new_terms)
-  claim result.vendor_increase.units == quote(terms).total.units - quote(today).total.units
-  claim result.shares == [Share { department: none, saving: result.saving }]
-
-  old_price = quote(today)
-  new_terms = cheapest_order(terms)
-  new_price = quote(new_terms)
-  vendor_increase = quote(terms).total - old_price.total
-  saving = old_price.total - new_price.total
-  shares: List<Share> = [Share { department: none, saving }]
-  Repricing { new_terms, old_price, new_price, vendor_increase, saving, shares }
-}
-
-pub spec fn has_seats_for(order: Terms, terms: Terms, holdings: [Holding]) -> Bool {
-  order == Terms { ..terms, tiers: order.tiers }
-    and order.tiers.size == terms.tiers.size
-    and every at, tier in order.tiers {
-      tier == Tier { ..terms.tiers[at], seats: tier.seats }
-        and tier.seats >= holdings.count(holding => holding.renewed == at)
-    }
 }
 
 // How much more would have come off the new list price at the old rate. `saving` allows for it.
@@ -110,24 +75,6 @@ pub fn Repricing.discount_lost(self) -> Money {
   claim if rate_lost <= 0 { result <= 0 }
 
   percent_of(@new_price.list_price, @old_price.discount_percent) - @new_price.discount
-}
-
-// The cheapest order that has a seat for each of `seats`.
-fn order_for(terms: Terms, seats: [Size?]) -> Terms { cheapest_order(with_seats(terms, seats)) }
-
-// The same terms, for just the seats whose tiers are in `seats`.
-fn with_seats(terms: Terms, seats: [Size?]) -> Terms {
-  claim result == Terms { ..terms, tiers: result.tiers } and result.tiers.size == terms.tiers.size
-  claim every at, tier in result.tiers {
-    tier == Tier { ..terms.tiers[at], seats: tier.seats }
-      and tier.seats == seats.count(seat => seat == at)
-  }
-
-  tiers = List.filled_by(terms.tiers.size, at => {
-    Tier { ..terms.tiers[at], seats: seats.count(seat => seat == at) }
-  })
-
-  Terms { ..terms, tiers }
 }
 
 // What a department's changes free at list prices.

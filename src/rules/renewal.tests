@@ -5,7 +5,9 @@ fn holding(department: Str, held: Size, renewed: Size?) -> Holding {
   Holding { department, held, renewed }
 }
 
-fn renew(terms: Terms, holdings: [Holding]) -> Repricing { reprice(terms, terms, holdings) }
+fn renew(terms: Terms, holdings: [Holding]) -> Repricing {
+  reprice(terms, terms, needs.as_listed(terms, holdings))
+}
 
 fn Repricing.lines(self) -> List<Text> {
   @shares.map(share => "{share.department else "unassigned"} {share.saving}")

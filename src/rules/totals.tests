@@ -1,4 +1,4 @@
-import ./renewal { Holding }
+import ./needs { Holding }
 import ./samples { editor_tiers }
 import ./terms { Terms }
 
@@ -6,7 +6,7 @@ import ./terms { Terms }
 fn due(year: time.Year, month: time.Month, department: Str) -> Renewal {
   holding = Holding { department, held: 0, renewed: none }
   terms = Terms { tiers: editor_tiers(basic: 2) }
-  repricing = renewal.reprice(terms, terms, [holding])
+  repricing = renewal.reprice(terms, terms, needs.as_listed(terms, [holding]))
   Renewal { month: YearMonth { year, month }, repricing }
 }
 
