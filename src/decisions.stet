@@ -6,10 +6,12 @@ import server/verbs { Verbs }
 import ./access { Lead }
 import ./batch { Batch }
 import ./contracts
-import ./findings { Decision, DecisionRow, Holder, Suggestion }
+import ./findings { Holder }
 import ./names { Code, Name }
 import ./people { Person }
 import ./reviews
+import ./rules/answers { DecisionRow }
+import ./rules/shown { Decision, Suggestion }
 import ./rules/verdicts { Verdict }
 
 pub fn add_routes(edit router: access.Router) {

@@ -12,86 +12,13 @@ import ./names { Code, Name }
 import ./people { Person }
 import ./reviews { Review }
 import ./rules/advice { Advice, Seat, has_all }
+import ./rules/answers { DecisionRow, decision_on, has_open_release_contest, has_open_tier_contest }
 import ./rules/overlap
-import ./rules/protection { Circumstances, Leave, Protection, Window, is_new_or_away }
+import ./rules/protection { Circumstances, Leave, Window, is_new_or_away }
+import ./rules/shown { Excuse, Finding, NewTier, Replacement, Suggestion }
 import ./rules/terms { Tier }
-import ./rules/verdicts { Counting, Verdict }
+import ./rules/verdicts { Counting }
 import ./usage { has_day_between }
-
-pub type Suggestion =
-  | keep
-  | change_tier(NewTier)
-  | release_idle
-  | release_duplicate(Replacement)
-  | protected(Excuse)
-  | no_covering_tier
-
-pub Suggestion is Json {
-  tag = :member("action")
-  is_saved = true
-}
-
-pub fn Suggestion.is_change(self) -> Bool {
-  claim result == (self is not :keep | :protected(_) | :no_covering_tier)
-
-  match self {
-    :change_tier(_) | :release_idle | :release_duplicate(_) => true
-    :keep | :protected(_) | :no_covering_tier => false
-  }
-}
-
-fn Suggestion.is_release(self) -> Bool { self is :release_idle | :release_duplicate(_) }
-
-pub data NewTier { tier: Text }
-pub data Replacement { covered_by: Text }
-pub data Excuse { reason: Protection }
-
-pub data Decision is Json, Row {
-  verdict: Verdict,
-  reason: Text?,
-  decided_by: Int,
-  decided_at: Moment,
-}
-
-// `tier` and `suggestion` are those that the lead saw.
-pub data DecisionRow is Row {
-  review_id: Int,
-  person_id: Text,
-  contract_id: Text,
-  tier: Text,
-  suggestion: json.AsText<Suggestion>,
-  decision: Decision,
-}
-
-pub data Finding is Json {
-  contract_id: Text,
-  product: Text,
-  tier: Text,
-  features_used: List<Name>,
-  overlaps_with: List<Text>,
-  suggestion: Suggestion,
-  decision: Decision? = none,
-}
-
-// The seat's tier after the renewal, or none if it's given up.
-pub fn Finding.renewed_tier(self, counting: Counting) -> Text? {
-  claim if @decision?.verdict == :contested { result == @tier }
-  claim if counting == :confirmed and @decision is none { result == @tier }
-  claim if not @suggestion.is_change() { result == @tier }
-
-  // Every other change is made, just as it was suggested.
-  spec is_counted =
-    @decision?.verdict == :confirmed or (@decision is none and counting == :uncontested)
-  claim if is_counted and @suggestion is :change_tier(new) { result == new.tier }
-  claim (result is none) == (is_counted and @suggestion is :release_idle | :release_duplicate(_))
-
-  if not counting.includes(@decision?.verdict) { return @tier }
-  match @suggestion {
-    :change_tier(new) => new.tier
-    :release_idle | :release_duplicate(_) => none
-    :keep | :protected(_) | :no_covering_tier => @tier
-  }
-}
 
 pub data Holder is Json { person: Person, seats: List<Finding> }
 
@@ -249,7 +176,7 @@ fn review_person(
   // A release that I contested is never counted until a lead confirms releasing that seat.
   claim every counting: Counting {
     every at, row in rows {
-      if has_open_contest(decisions, row.contract_id) {
+      if has_open_release_contest(decisions, row.contract_id) {
         result[at].renewed_tier(counting) is not none
       }
     }
@@ -279,121 +206,4 @@ fn review_person(
   for edit finding in found { finding.decision = decision_on(finding, decisions) }
 
   found
-}
-
-// Releasing the seat was contested, and hasn't been confirmed since. `rows` are oldest first.
-spec fn has_open_contest(rows: [DecisionRow], contract_id: Str) -> Bool {
-  any at, row in rows {
-    is_about_release(row, contract_id)
-      and row.decision.verdict == :contested
-      and every later in at + 1..rows.size {
-        not (is_about_release(rows[later], contract_id)
-          and rows[later].decision.verdict == :confirmed)
-      }
-  }
-}
-
-spec fn is_about_release(row: DecisionRow, contract_id: Str) -> Bool {
-  row.contract_id == contract_id and row.suggestion.value is :release_idle | :release_duplicate(_)
-}
-
-// Moving the seat from this tier was contested, and no change from it has been confirmed since.
-spec fn has_open_tier_contest(rows: [DecisionRow], contract_id: Str, tier: Str) -> Bool {
-  any at, row in rows {
-    contests_tier(row, contract_id, tier) and every later in at + 1..rows.size {
-      not (is_at_tier(rows[later], contract_id, tier)
-        and rows[later].decision.verdict == :confirmed)
-    }
-  }
-}
-
-spec fn contests_tier(row: DecisionRow, contract_id: Str, tier: Str) -> Bool {
-  is_at_tier(row, contract_id, tier)
-    and row.suggestion.value is :change_tier(_)
-    and row.decision.verdict == :contested
-}
-
-spec fn is_at_tier(row: DecisionRow, contract_id: Str, tier: Str) -> Bool {
-  row.contract_id == contract_id and row.tier == tier
-}
-
-// `rows` are oldest first.
-fn decision_on(finding: Finding, rows: [DecisionRow]) -> Decision? {
-  spec contest = standing_contest(finding.contract_id, rows)
-  spec keeps_seat =
-    finding.suggestion is :release_idle | :release_duplicate(_) and contest is not none
-  claim if keeps_seat { result == contest }
-
-  spec tier_contest = standing_tier_contest(finding.contract_id, finding.tier, rows)
-  spec keeps_tier = finding.suggestion.is_change() and tier_contest is not none
-  claim if keeps_tier and not keeps_seat { result == tier_contest }
-
-  // Any other decision only counts for the change that the lead saw, and the latest answer to that
-  // one is never overlooked.
-  spec is_held_back = keeps_seat or keeps_tier
-  claim if not is_held_back and result is some(decision) {
-    any at, row in rows {
-      is_about(row, finding)
-        and row.decision == decision
-        and every later in at + 1..rows.size { not is_about(rows[later], finding) }
-    }
-  }
-
-  claim (result is not none) == (is_held_back or any row in rows { is_about(row, finding) })
-
-  if finding.suggestion.is_release()
-      and standing_contest(finding.contract_id, rows) is some(found) {
-    return found
-  }
-
-  if finding.suggestion.is_change()
-      and standing_tier_contest(finding.contract_id, finding.tier, rows) is some(found) {
-    return found
-  }
-
-  seen = (finding.contract_id, finding.tier, finding.suggestion)
-  rows.last_where(row => (row.contract_id, row.tier, row.suggestion.value) == seen)?.decision
-}
-
-// The latest answer about releasing the seat, if that's a contest.
-fn standing_contest(contract_id: Str, rows: [DecisionRow]) -> Decision? {
-  claim (result is not none) == has_open_contest(rows, contract_id)
-  claim if result is some(contest) {
-    contest.verdict == :contested and any at, row in rows {
-      row.decision == contest
-        and is_about_release(row, contract_id)
-        and every later in at + 1..rows.size { not is_about_release(rows[later], contract_id) }
-    }
-  }
-
-  latest =
-    try rows.last_where(row => row.contract_id == contract_id and row.suggestion.value.is_release())
-  if latest.decision.verdict == :contested { latest.decision } else { none }
-}
-
-// The latest contest of moving the seat from this tier, unless a change from it was confirmed
-// since.
-fn standing_tier_contest(contract_id: Str, tier: Str, rows: [DecisionRow]) -> Decision? {
-  claim (result is not none) == has_open_tier_contest(rows, contract_id, tier)
-  claim if result is some(contest) {
-    any at, row in rows {
-      row.decision == contest
-        and contests_tier(row, contract_id, tier)
-        and every later in at + 1..rows.size { not contests_tier(rows[later], contract_id, tier) }
-    }
-  }
-
-  latest = try rows.last_where(
-    row => row.contract_id == contract_id
-      and row.tier == tier
-      and (row.decision.verdict == :confirmed or row.suggestion.value is :change_tier(_))
-  )
-
-  if latest.decision.verdict == :contested { latest.decision } else { none }
-}
-
-pub spec fn is_about(row: DecisionRow, finding: Finding) -> Bool {
-  row.contract_id == finding.contract_id
-    and row.tier == finding.tier
-    and row.suggestion.value == finding.suggestion
 }

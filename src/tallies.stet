@@ -3,10 +3,11 @@
 import server/db { Tx }
 import ./access { Buyer }
 import ./contracts { Contract }
-import ./findings { Finding, Holder }
+import ./findings { Holder }
 import ./people { Person }
 import ./reviews { Review }
 import ./rules/needs { Holding, Needs }
+import ./rules/shown { Finding }
 import ./rules/verdicts { Counting, Verdict }
 
 pub data Progress { pending: Int = 0, confirmed: Int = 0, contested: Int = 0 }
