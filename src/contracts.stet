@@ -9,7 +9,9 @@ import ./access { Admin, Buyer }
 import ./names { Code, Name, NewName }
 import ./offers
 import ./rules/pricing { Quote }
-import ./rules/terms { Discount, Offer, Price, SeatCount, Spend, Terms, Tier, Tiers, max_tiers }
+import ./rules/terms {
+  Discount, Offer, Price, SeatCount, Spend, Terms, Tier, Tiers, has_distinct_names, max_tiers,
+}
 
 pub fn add_routes(edit router: access.Router) {
   router.query("GET /contracts", list_contracts)
@@ -34,13 +36,6 @@ pub data Contract {
     and has_same_names(terms.tiers, renewal_terms.tiers)
     and has_same_seats(terms.tiers, renewal_terms.tiers)
 
-// A primary key sees to this. The proofs need it, since a suggestion gives its tier by name.
-fn has_distinct_names(tiers: [Tier]) -> Bool {
-  every at in 0..tiers.size {
-    every earlier in 0..at { tiers[earlier].name != tiers[at].name }
-  }
-}
-
 // An offer prices each tier, and its contract can't gain or lose one while it stands.
 fn has_same_names(tiers: [Tier], others: [Tier]) -> Bool {
   tiers.size == others.size and others.all(other => tiers.any(tier => tier.name == other.name))
@@ -57,6 +52,14 @@ pub fn Contract.tier_position(self, name: Str) -> Size {
 
   @renewal_terms.tiers.find_where(tier => tier.name == name)
     else panic("a foreign key keeps a seat's tier")
+}
+
+// `id` is that of a contract that someone holds.
+pub fn find_in(catalog: [Contract], id: Str) -> read Contract {
+  claim result.id == id and catalog.has(result)
+
+  catalog.first_where(contract => contract.id == id)
+    else panic("a foreign key keeps a seat's tier, and a deleted contract has none")
 }
 
 data ContractRow is Row {

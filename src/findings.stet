@@ -1,6 +1,4 @@
 // Gathers what's known about some people, and has the rules advise on their seats.
-part suggestions, work
-
 import json { Json }
 import sql { Row }
 import time { Date }
@@ -8,16 +6,16 @@ import server/db { Tx }
 import server/http
 import ./access
 import ./contracts { Contract }
-import ./names { Code, Name }
+import ./names { Code }
 import ./people { Person }
 import ./reviews { Review }
-import ./rules/advice { Advice, Seat, has_all }
-import ./rules/answers { DecisionRow, decision_on, has_open_release_contest, has_open_tier_contest }
-import ./rules/overlap
-import ./rules/protection { Circumstances, Leave, Window, is_new_or_away }
-import ./rules/shown { Excuse, Finding, NewTier, Replacement, Suggestion }
-import ./rules/terms { Tier }
-import ./rules/verdicts { Counting }
+import ./rules/advice { Seat }
+import ./rules/answers { DecisionRow }
+import ./rules/person_review { review_person }
+import ./rules/protection { Circumstances, Leave, Window }
+import ./rules/shown { Finding }
+import ./rules/terms { has_distinct_names }
+import ./rules/work { UsageRow, take_over_work }
 import ./usage { has_day_between }
 
 pub data Holder is Json { person: Person, seats: List<Finding> }
@@ -25,7 +23,7 @@ pub data Holder is Json { person: Person, seats: List<Finding> }
 data LeaveRow is Row { person_id: Text, leave: Leave }
 
 // `has_usage_data` says whether the contract has anyone's use in the window.
-data HeldRow is Row {
+data SeatRow is Row {
   person_id: Text,
   contract_id: Text,
   tier: Text,
@@ -33,23 +31,10 @@ data HeldRow is Row {
   has_usage_data: Bool,
 }
 
-// All that someone used of one tool in the window, whether or not they hold it now. Its contract
-// may have been deleted, and so not be in the catalog.
-data UsageRow is Row { person_id: Text, contract_id: Text, job: Text, features: List<Name> }
-
-// A seat, and the work that it has to do.
-data SeatRow {
-  contract_id: Text,
-  tier: Text,
-  assigned_on: Date?,
-  has_usage_data: Bool,
-  used: List<Name>,
-}
-
 // What the database has on some people, for one review.
 data Records {
   leave: List<LeaveRow>,
-  seats: List<HeldRow>,
+  seats: List<SeatRow>,
   usage: List<UsageRow>,
   decisions: List<DecisionRow>,
 }
@@ -78,7 +63,7 @@ pub fn about(edit tx: Tx, review: Review, catalog: [Contract], people: [Person])
 fn read_records(edit tx: Tx, review: Review, ids: [Code]) -> Records {
   leave = tx.all<LeaveRow>("select * from {access.leave_of(ids)}")
   in_use = access.contracts_used_between(review.window.first_day, review.window.last_day)
-  seats = tx.all<HeldRow>("""
+  seats = tx.all<SeatRow>("""
     select *, contract_id in (select id from {in_use}) as has_usage_data
     from {access.seats_of(ids)} order by contract_id
     """)
@@ -117,11 +102,11 @@ fn review_people(
   claim every at, person in people {
     leave = records.leave.filter(row => row.person_id == person.id).map(row => row.leave)
     circumstances = Circumstances { window, today, started_on: person.started_on, leave }
-    seats = records.seats.filter(row => row.person_id == person.id)
+    rows = records.seats.filter(row => row.person_id == person.id)
     usage = records.usage.filter(row => row.person_id == person.id)
     decisions = records.decisions.filter(row => row.person_id == person.id)
-    result[at].seats
-      == review_person(assign_work(seats, usage, catalog), decisions, catalog, circumstances)
+    seats = take_over_work(seats_from(rows, usage, catalog), usage)
+    result[at].seats == review_person(seats, decisions, circumstances)
   }
 
   leave = records.leave.group_by(row => row.person_id)
@@ -139,71 +124,52 @@ fn review_people(
   people.map(person => {
     own_leave = (leave.get(person.id) else []).map(row => row.leave)
     circumstances = Circumstances { window, today, started_on: person.started_on, leave: own_leave }
-    own_seats = assign_work(seats.get(person.id) else [], usage.get(person.id) else [], catalog)
+    own_usage = usage.get(person.id) else []
+    own_seats =
+      take_over_work(seats_from(seats.get(person.id) else [], own_usage, catalog), own_usage)
     own_decisions = decisions.get(person.id) else []
-    Holder { person, seats: review_person(own_seats, own_decisions, catalog, circumstances) }
+    Holder { person, seats: review_person(own_seats, own_decisions, circumstances) }
   })
 }
 
-fn review_person(
-  rows: [SeatRow],
-  decisions: [DecisionRow],
-  catalog: [Contract],
-  person: Circumstances,
-) -> List<Finding> {
+// One person's seats as the rules see them, each with just what they used of that same tool.
+fn seats_from(rows: [SeatRow], usage: [UsageRow], catalog: [Contract]) -> List<Seat> {
   claim result.size == rows.size
-  claim every at, finding in review_seats(rows, catalog, person) {
-    result[at] == Finding { ..finding, decision: decision_on(finding, decisions) }
+  claim every at, row in rows {
+    row.is_described_by(result[at], contracts.find_in(catalog, row.contract_id))
   }
 
-  // If a seat that I used is changed or taken away, I'm left with one for the same job that has all
-  // that I used it for, whatever my lead decides and whichever changes are counted.
-  claim every counting: Counting {
-    every at, row in rows {
-      if not row.used.is_empty() and result[at].renewed_tier(counting) != row.tier {
-        any kept, keeper in rows {
-          keeper.contract(catalog).job == row.contract(catalog).job
-            and result[kept].renewed_tier(counting) is some(name)
-            and tier_covers(keeper.contract(catalog), name, row.used)
-        }
-      }
+  claim every seat in result { has_own_use(seat, usage) and has_distinct_names(seat.tiers) }
+
+  List.filled_by(rows.size, at => {
+    row = rows[at]
+    contract = contracts.find_in(catalog, row.contract_id)
+    Seat {
+      contract_id: contract.id,
+      product: contract.product,
+      job: contract.job,
+      tiers: contract.renewal_terms.tiers,
+      held: contract.tier_position(row.tier),
+      assigned_on: row.assigned_on,
+      has_usage_data: row.has_usage_data,
+      used: usage.first_where(use => use.contract_id == row.contract_id)?.features else [],
     }
+  })
+}
+
+spec fn SeatRow.is_described_by(self, seat: Seat, contract: Contract) -> Bool {
+  seat.contract_id == @contract_id
+    and seat.product == contract.product
+    and seat.job == contract.job
+    and seat.tiers == contract.renewal_terms.tiers
+    and seat.tiers[seat.held].name == @tier
+    and seat.assigned_on == @assigned_on
+    and seat.has_usage_data == @has_usage_data
+}
+
+spec fn has_own_use(seat: Seat, usage: [UsageRow]) -> Bool {
+  if usage.all(use => use.contract_id != seat.contract_id) { return seat.used.is_empty() }
+  any use in usage {
+    use.contract_id == seat.contract_id and seat.used == use.features
   }
-
-  // No change to my seat is suggested while its contract has no recorded use, so none is counted.
-  claim every at, row in rows { row.has_usage_data or not result[at].suggestion.is_change() }
-
-  // A release that I contested is never counted until a lead confirms releasing that seat.
-  claim every counting: Counting {
-    every at, row in rows {
-      if has_open_release_contest(decisions, row.contract_id) {
-        result[at].renewed_tier(counting) is not none
-      }
-    }
-  }
-
-  // Once I contest a change of tier, no change to that seat at that tier is counted until a lead
-  // confirms one.
-  claim every counting: Counting {
-    every at, row in rows {
-      if has_open_tier_contest(decisions, row.contract_id, row.tier) {
-        result[at].renewed_tier(counting) == row.tier
-      }
-    }
-  }
-
-  var found = review_seats(rows, catalog, person)
-
-  prove every at, row in rows {
-    every kept, keeper in rows {
-      if is_replaced_by(found[at], keeper.contract_id)
-          and suggested_tier(found[kept]) is some(name) {
-        tier_covers(keeper.contract(catalog), name, row.used)
-      }
-    }
-  }
-
-  for edit finding in found { finding.decision = decision_on(finding, decisions) }
-
-  found
 }

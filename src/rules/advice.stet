@@ -4,9 +4,12 @@ import ../names { Name }
 import ./protection { Circumstances, Protection, is_new_or_away }
 import ./terms { Tier }
 
-// `held` is a position in the contract's `tiers`, and `used` has the features used in the window.
-// `has_usage_data` says whether the contract has anyone's use in the window.
+// `tiers` are those of the contract's renewal terms, and `held` is a position in them. `used` has
+// the features used in the window, and `has_usage_data` says whether the contract has anyone's use
+// in it.
 pub data Seat {
+  contract_id: Str,
+  product: Str,
   job: Str,
   tiers: [Tier],
   held: Size,
@@ -14,6 +17,12 @@ pub data Seat {
   has_usage_data: Bool,
   used: List<Name>,
 } where held < tiers.size
+
+pub fn Seat.held_tier(self) -> read Tier {
+  claim identical(result, @tiers[@held])
+
+  @tiers[@held]
+}
 
 pub type Advice =
   | use_tier(Size)  // This may be the tier that's held already.

@@ -25,5 +25,14 @@ pub fn veteran() -> Circumstances {
 
 pub fn seat(tiers: [Tier], held: Size, used: Str, job: Str = "editor") -> Seat {
   features: List<Name> = used.words().map(word => word)
-  Seat { job, tiers, held, assigned_on: none, has_usage_data: true, used: features }
+  Seat {
+    contract_id: "tool",
+    product: "Tool",
+    job,
+    tiers,
+    held,
+    assigned_on: none,
+    has_usage_data: true,
+    used: features,
+  }
 }

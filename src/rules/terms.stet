@@ -18,6 +18,13 @@ pub data Tier is Json, Row { name: Name, price: Price, seats: SeatCount, feature
 pub const max_tiers = 20
 pub type Tiers = List<Tier> where 1 <= it.size <= max_tiers
 
+// A primary key sees to this. The proofs need it, since a suggestion gives its tier by name.
+pub fn has_distinct_names(tiers: [Tier]) -> Bool {
+  every at in 0..tiers.size {
+    every earlier in 0..at { tiers[earlier].name != tiers[at].name }
+  }
+}
+
 // A contract that's billed for at least `from_seats` gets `percent` off every seat.
 pub data Discount is Json, Row { from_seats: SeatCount, percent: Percent }
 
