@@ -7,14 +7,15 @@ limits src/main.stet
 
   // One file says which rows a statement can reach.
   only src/access may use server/tables
-  only src/findings may use src/access.leave_of, src/access.seats_of, src/access.usage_of, src/access.decisions_of
-  only src/findings may use src/access.contracts_used_between, src/access.contracts_ever_loaded
+  only src/records may use src/access.leave_of, src/access.seats_of, src/access.usage_of, src/access.decisions_of
+  only src/records may use src/access.contracts_used_between, src/access.contracts_ever_loaded
   only src/tallies may use src/access.people_for_totals
   only src/savings may use src/access.usage_for_totals
   only src/decisions may use src/access.editable_decisions
   only src/contracts may use src/access.decisions_in_contract
 
   // These take no caller, so a new route could use them to show people or prices to anyone.
+  only src/findings may use src/records.read_records
   only src/lists, src/decisions, src/tallies may use src/findings.about
   only src/lists, src/decisions, src/savings may use src/contracts.all
   only src/contracts, src/offers, src/seats may use src/access.contracts, src/access.tiers

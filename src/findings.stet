@@ -1,43 +1,20 @@
-// Gathers what's known about some people, and has the rules advise on their seats.
+// Sorts the records of some people by person, and has the rules review each one's seats.
 import json { Json }
-import sql { Row }
 import time { Date }
 import server/db { Tx }
 import server/http
-import ./access
 import ./contracts { Contract }
-import ./names { Code }
 import ./people { Person }
+import ./records { Records, SeatRow, read_records }
 import ./reviews { Review }
 import ./rules/advice { Seat }
-import ./rules/answers { DecisionRow }
 import ./rules/person_review { review_person }
-import ./rules/protection { Circumstances, Leave, Window }
+import ./rules/protection { Circumstances, Window }
 import ./rules/shown { Finding }
 import ./rules/terms { has_distinct_names }
 import ./rules/work { UsageRow, take_over_work }
-import ./usage { has_day_between }
 
 pub data Holder is Json { person: Person, seats: List<Finding> }
-
-data LeaveRow is Row { person_id: Text, leave: Leave }
-
-// `has_usage_data` says whether the contract has anyone's use in the window.
-data SeatRow is Row {
-  person_id: Text,
-  contract_id: Text,
-  tier: Text,
-  assigned_on: Date?,
-  has_usage_data: Bool,
-}
-
-// What the database has on some people, for one review.
-data Records {
-  leave: List<LeaveRow>,
-  seats: List<SeatRow>,
-  usage: List<UsageRow>,
-  decisions: List<DecisionRow>,
-}
 
 // For the routes that call `about`, which is slow for people who have many overlapping tools.
 pub const options = http.Options { cpu: 20s }
@@ -58,34 +35,6 @@ pub fn about(edit tx: Tx, review: Review, catalog: [Contract], people: [Person])
 
   records = read_records(edit tx, review, people.map(person => person.id))
   review_people(people, records, catalog, review.window, time.date(Clock.now()))
-}
-
-fn read_records(edit tx: Tx, review: Review, ids: [Code]) -> Records {
-  leave = tx.all<LeaveRow>("select * from {access.leave_of(ids)}")
-  in_use = access.contracts_used_between(review.window.first_day, review.window.last_day)
-  seats = tx.all<SeatRow>("""
-    select *, contract_id in (select id from {in_use}) as has_usage_data
-    from {access.seats_of(ids)} order by contract_id
-    """)
-
-  usage = tx.all<UsageRow>("""
-    select used.*, contract.job
-    from (
-      select person_id, contract_id, array_agg(distinct feature) as features
-      from {access.usage_of(ids)}
-      where {has_day_between(review.window.first_day, review.window.last_day)}
-      group by person_id, contract_id) used
-    join {access.contracts_ever_loaded()} on contract.id = used.contract_id
-    order by person_id, contract_id
-    """)
-
-  // Oldest first. If there's no telling which of two came last, it's taken to be the contest.
-  decisions = tx.all<DecisionRow>("""
-    select * from {access.decisions_of(ids)} where review_id = {review.id}
-    order by answer_number, decided_at, verdict = 'contested'
-    """)
-
-  Records { leave, seats, usage, decisions }
 }
 
 fn review_people(
@@ -136,7 +85,7 @@ fn review_people(
 fn seats_from(rows: [SeatRow], usage: [UsageRow], catalog: [Contract]) -> List<Seat> {
   claim result.size == rows.size
   claim every at, row in rows {
-    row.is_described_by(result[at], contracts.find_in(catalog, row.contract_id))
+    is_described_by(row, result[at], contracts.find_in(catalog, row.contract_id))
   }
 
   claim every seat in result { has_own_use(seat, usage) and has_distinct_names(seat.tiers) }
@@ -157,14 +106,14 @@ fn seats_from(rows: [SeatRow], usage: [UsageRow], catalog: [Contract]) -> List<S
   })
 }
 
-spec fn SeatRow.is_described_by(self, seat: Seat, contract: Contract) -> Bool {
-  seat.contract_id == @contract_id
+spec fn is_described_by(row: SeatRow, seat: Seat, contract: Contract) -> Bool {
+  seat.contract_id == row.contract_id
     and seat.product == contract.product
     and seat.job == contract.job
     and seat.tiers == contract.renewal_terms.tiers
-    and seat.tiers[seat.held].name == @tier
-    and seat.assigned_on == @assigned_on
-    and seat.has_usage_data == @has_usage_data
+    and seat.tiers[seat.held].name == row.tier
+    and seat.assigned_on == row.assigned_on
+    and seat.has_usage_data == row.has_usage_data
 }
 
 spec fn has_own_use(seat: Seat, usage: [UsageRow]) -> Bool {
