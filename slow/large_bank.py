@@ -4,58 +4,31 @@ hour, so the gate doesn't run it. After `stet build`, from the project's top:
 
     DATA=$(mktemp -d) kit/bin/with-database slow/large_bank.py [features] [years]
 """
-import json
 import os
 import random
 import subprocess
 import sys
 import time
-import urllib.error
-import urllib.request
 from concurrent.futures import ThreadPoolExecutor
-from contextlib import contextmanager
 from datetime import date, timedelta
+from decimal import Decimal
+from pathlib import Path
 
-ADMIN = "a token that only this script uses"
-PROGRAM = os.environ.get("PROGRAM", "tmp/main")
-URL = f"http://127.0.0.1:{os.environ.get('PORT', 8080)}"
+sys.path.insert(0, str(Path(__file__).resolve().parent.parent / "test"))
+from harness import call, open_review, server
+
 PEOPLE = [f"p{number}" for number in range(20_000)]
 
 # Each bank's people need the same tiers, so this is what every report has to save.
-SAVING = "3973555.00"
+SAVING = Decimal("3973555.00")
 
 
-def call(method, path, body=None):
-    data = None if body is None else json.dumps(body, separators=",:").encode()
-    headers = {"Authorization": f"Bearer {ADMIN}", "Content-Type": "application/json"}
-    request = urllib.request.Request(URL + path, data, headers, method=method)
-    try:
-        reply = urllib.request.urlopen(request, timeout=60).read()
-    except urllib.error.HTTPError as error:
-        sys.exit(f"{method} {path}: {error.code} {error.read()}")
-    return json.loads(reply, parse_float=str) if reply else None
-
-
-@contextmanager
-def server(schema):
+def server_in(schema):
     """Each bank has a schema of its own."""
     database = os.environ["DATABASE_URL"]
     subprocess.run(["psql", "-q", database, "-c", f"create schema {schema}"], check=True)
     database += f"{'&' if '?' in database else '?'}schema={schema}"
-    settings = {**os.environ, "ADMIN_TOKEN": ADMIN, "DATABASE_URL": database}
-    log = open(f"{os.environ['DATA']}/{schema}.log", "w")
-    process = subprocess.Popen([PROGRAM], env=settings, stderr=log)
-    try:
-        while process.poll() is None:
-            try:
-                urllib.request.urlopen(URL + "/healthz", timeout=5)
-                break
-            except OSError:
-                time.sleep(0.1)
-        yield
-    finally:
-        process.terminate()
-        process.wait()
+    return server(open(f"{os.environ['DATA']}/{schema}.log", "w"), DATABASE_URL=database)
 
 
 def load_seats(tier_sizes):
@@ -111,11 +84,11 @@ def weekdays(first_day, last_day):
 
 def time_report(title, first_day, last_day):
     """Returns the best of three times, and the report."""
-    review = call("POST", "/reviews", {"first_day": first_day, "last_day": last_day})
+    review = open_review(first_day, last_day)
     times = []
     for _ in range(3):
         began = time.monotonic()
-        report = call("GET", f"/reviews/{review['id']}/savings")
+        report = call("GET", f"{review}/savings")
         times.append(time.monotonic() - began)
     print(f"{min(times):7.1f} s  the report for {title}, or {max(times):.1f} s at worst", flush=True)
     return min(times), report
@@ -135,7 +108,7 @@ def load_year(habits, year):
 
 
 def time_years():
-    with server("years"):
+    with server_in("years"):
         habits = load_seats([6, 8, 10])
         load_year(habits, 2026)
         _, report = time_report("one year", "2026-01-01", "2026-12-31")
@@ -156,7 +129,7 @@ def time_tiers(sizes):
                 by_day[day].append({"person_id": person, "day": day, "feature": feature})
         return by_day.values()
 
-    with server(f"features_{sizes[-1]}"):
+    with server_in(f"features_{sizes[-1]}"):
         habits = load_seats(sizes)
         load_use(habits, batches_of)
         return time_report(f"{sizes[-1]:,} features", "2026-10-01", "2026-12-31")

@@ -2,28 +2,16 @@
 """Checks that a report's time goes by the seats and the features that each one used, and not by
 how long the tiers' lists are or on how many days they were used. It only compares times that are
 taken in turn, so a slow or busy machine passes too. slow/large_bank.py times the real sizes."""
-import json
-import os
 import random
-import subprocess
-import sys
 import time
-import urllib.request
 from datetime import date, timedelta
 
-ADMIN = "a token that only this script uses"
+from harness import call, open_review, server
+
 PEOPLE = [f"p{number}" for number in range(1_000)]
 FEATURES = [f"command.{number:04}" for number in range(5_000)]
 
 rng = random.Random(1)
-
-
-def call(method, path, body=None):
-    data = None if body is None else json.dumps(body).encode()
-    headers = {"Authorization": f"Bearer {ADMIN}", "Content-Type": "application/json"}
-    request = urllib.request.Request(os.environ["URL"] + path, data, headers, method=method)
-    reply = urllib.request.urlopen(request, timeout=60).read()
-    return json.loads(reply) if reply else None
 
 
 def load_contract(id, job, features):
@@ -50,15 +38,11 @@ def load_use(id, people, days, features):
     call("POST", f"/contracts/{id}/usage", {"items": uses})
 
 
-def open_review(first_day, last_day):
-    return call("POST", "/reviews", {"first_day": first_day, "last_day": last_day})["id"]
-
-
 def compare(title, small, large):
-    """Each of those prepares a review, and returns its id. The two have to save the same."""
+    """Each of those prepares a review, and returns its path. The two have to save the same."""
     best, savings = {small: float("inf"), large: float("inf")}, set()
     for prepare in [small, large] * 9:
-        path = f"/reviews/{prepare()}/savings"
+        path = f"{prepare()}/savings"
         began = time.monotonic()
         savings.add(call("GET", path)["saving"])
         best[prepare] = min(best[prepare], time.monotonic() - began)
@@ -98,22 +82,8 @@ def check_long_windows():
     compare("a week to two years", lambda: week, lambda: years)
 
 
-def wait_until_ready():
-    for _ in range(300):
-        try:
-            return urllib.request.urlopen(os.environ["URL"] + "/healthz", timeout=5)
-        except OSError:
-            time.sleep(0.1)
-    sys.exit("the server didn't start")
-
-
-server = subprocess.Popen([os.environ["PROGRAM"]], env={**os.environ, "ADMIN_TOKEN": ADMIN})
-try:
-    wait_until_ready()
+with server():
     person = {"name": "Dev", "department": "retail", "team": "cards", "started_on": "2020-01-01"}
     call("POST", "/people", {"items": [{**person, "id": id} for id in PEOPLE]})
     check_long_windows()
     check_long_lists()
-finally:
-    server.terminate()
-    server.wait()

@@ -1,49 +1,30 @@
 #!/usr/bin/env python3
 """Loads a generated bank into the built server, and checks every suggestion and every cent against
 a plain model. To time a larger bank, pass its number of people and the days that each one works."""
-import json
-import os
 import random
-import subprocess
 import sys
 import time
-import urllib.error
-import urllib.request
 from collections import Counter, defaultdict
 from datetime import datetime, timedelta, timezone
 from decimal import ROUND_HALF_UP, Decimal
 from itertools import permutations
+
+from harness import call, open_review, print_slowest, read_list, server
 
 # Whose leave protects them depends on the date in UTC, so don't start just before that changes.
 if (until_midnight := -time.time() % 86_400) < 90:
     time.sleep(until_midnight + 1)
 
 PEOPLE, ACTIVE_DAYS = map(int, sys.argv[1:] or [3_000, 3])
-ADMIN = "a token that only this script uses"
 FEATURES = ["edit", "search", "debug", "profile", "audit"]
 TODAY = datetime.now(timezone.utc).date()
 FIRST_DAY, LAST_DAY = str(TODAY - timedelta(91)), str(TODAY - timedelta(2))
 DAYS_SINCE_FIRST = [str(TODAY - timedelta(days)) for days in range(92)]
 LEAVE_DAYS = 20
+REVIEW = "/reviews/1"
 USES_PER_BATCH = 120_000  # Nearly the largest body that's allowed.
 
 rng = random.Random(1)
-slowest = defaultdict(float)
-
-
-def call(method, path, body=None, token=ADMIN):
-    data = None if body is None else json.dumps(body, separators=",:", default=float).encode()
-    headers = {"Authorization": f"Bearer {token}", "Content-Type": "application/json"}
-    request = urllib.request.Request(os.environ["URL"] + path, data, headers, method=method)
-    began = time.monotonic()
-    try:
-        reply = urllib.request.urlopen(request, timeout=60).read()
-    except urllib.error.HTTPError as error:
-        sys.exit(f"{method} {path}: {error.code} {error.read()}")
-
-    kind = f"{method} {path.split('?')[0].split('/')[-1].rstrip('0123456789-')}"
-    slowest[kind] = max(slowest[kind], time.monotonic() - began)
-    return json.loads(reply, parse_float=Decimal) if reply else None
 
 
 def days_ago(days):
@@ -192,14 +173,6 @@ class Bank:
             self.used[person, id].clear()
 
 
-def read_list(token=ADMIN, query=""):
-    after = ""
-    while after is not None:
-        page = call("GET", f"/reviews/1/people?after={after}{query}", token=token)
-        yield from page["items"]
-        after = page.get("next")
-
-
 def is_change(seat):
     return seat["suggestion"]["action"] in ("change_tier", "release_idle", "release_duplicate")
 
@@ -211,13 +184,13 @@ def answer_lists():
         account = call("POST", "/accounts", {"name": "Lead", "role": "lead", "team": team})
         token = call("POST", f"/accounts/{account['id']}/token")["token"]
         answers = []
-        for holder in read_list(token):
+        for holder in read_list(REVIEW, token=token):
             for seat in filter(is_change, holder["seats"]):
                 person, verdict = holder["person"]["id"], rng.choice(["confirmed", "contested"])
                 verdicts[person, seat["contract_id"]] = verdict
                 shown = {name: seat[name] for name in ("contract_id", "tier", "suggestion")}
                 answers.append({**shown, "person_id": person, "verdict": verdict, "reason": "Why"})
-        call("POST", "/reviews/1/decisions", {"items": answers}, token)
+        call("POST", f"{REVIEW}/decisions", {"items": answers}, token)
     return verdicts
 
 
@@ -388,7 +361,7 @@ def check_savings(bank, seats, verdicts, counting, counted):
         holdings[id].append((bank.people[person]["department"], held, renewed))
         progress[id][verdict] += is_change(seat)
 
-    report, by_month = call("GET", f"/reviews/1/savings?counting={counting}"), defaultdict(list)
+    report, by_month = call("GET", f"{REVIEW}/savings?counting={counting}"), defaultdict(list)
     assert [line["id"] for line in report["contracts"]] == list(bank.contracts)
     for line in report["contracts"]:
         contract, renewal_terms = bank.contracts[line["id"]], bank.renewal_terms(line["id"])
@@ -407,7 +380,7 @@ def check_savings(bank, seats, verdicts, counting, counted):
 def check_lists(bank):
     """Returns every seat by person and contract."""
     seats = {}
-    for holder in read_list():
+    for holder in read_list(REVIEW):
         person = holder["person"]["id"]
         check_suggestions(bank, person, holder["seats"])
         seats.update({(person, seat["contract_id"]): seat for seat in holder["seats"]})
@@ -438,22 +411,21 @@ def check_deletion(bank, id):
     """Once nobody holds a contract, deleting it changes nothing but its own line of the report."""
     bank.held = {seat: tier for seat, tier in bank.held.items() if seat[1] != id}
     call("PUT", f"/contracts/{id}/seats", {"items": []})
-    seats, lines = check_lists(bank), call("GET", "/reviews/1/savings")["contracts"]
+    seats, lines = check_lists(bank), call("GET", f"{REVIEW}/savings")["contracts"]
 
     call("DELETE", f"/contracts/{id}")
     assert check_lists(bank) == seats
     others = [line for line in lines if line["id"] != id]
-    assert call("GET", "/reviews/1/savings")["contracts"] == others
+    assert call("GET", f"{REVIEW}/savings")["contracts"] == others
 
 
 def review_bank():
     bank = Bank()
-    window = {"first_day": FIRST_DAY, "last_day": LAST_DAY, "leave_days": LEAVE_DAYS}
-    call("POST", "/reviews", window)
+    assert open_review(FIRST_DAY, LAST_DAY, leave_days=LEAVE_DAYS) == REVIEW
     verdicts = answer_lists()
     seats = check_lists(bank)
     assert len({seat["suggestion"]["action"] for seat in seats.values()}) == 6
-    overlapping = {holder["person"]["id"] for holder in read_list(query="&overlapping=true")}
+    overlapping = {holder["person"]["id"] for holder in read_list(REVIEW, "&overlapping=true")}
     assert overlapping == {person for (person, _), seat in seats.items() if seat["overlaps_with"]}
 
     check_savings(bank, seats, verdicts, "uncontested", ["confirmed", "pending"])
@@ -493,8 +465,8 @@ def review_wide_catalog():
         call("PUT", f"/contracts/wide{number}/seats", {"items": seats})
         call("POST", f"/contracts/wide{number}/usage", {"items": uses})
 
-    assert len(call("GET", "/reviews/1/people?team=wide")["items"]) == 200
-    lines = call("GET", "/reviews/1/savings")["contracts"]
+    assert len(call("GET", f"{REVIEW}/people?team=wide")["items"]) == 200
+    lines = call("GET", f"{REVIEW}/savings")["contracts"]
     assert sum(line["new_price"]["seats"] for line in lines if line["product"] == "W") == 200
 
 
@@ -513,9 +485,9 @@ def review_noisy_usage():
         call("PUT", f"/contracts/noisy{number}/seats", {"items": seats})
         call("POST", f"/contracts/noisy{number}/usage", {"items": uses})
 
-    [holder] = read_list(query="&team=noisy")
+    [holder] = read_list(REVIEW, "&team=noisy")
     assert [seat["suggestion"]["action"] for seat in holder["seats"]] == ["no_covering_tier"] * 2
-    lines = call("GET", "/reviews/1/savings")["contracts"]
+    lines = call("GET", f"{REVIEW}/savings")["contracts"]
     assert [line["saving"] for line in lines if line["product"] == "N"] == [100, 0, 0]
 
 
@@ -534,10 +506,10 @@ def review_longest_list():
         call("POST", f"/contracts/{id}/usage", {"items": used})
     call("PUT", "/contracts/long/seats", {"items": [{"person_id": "keen", "tier": "only"}]})
 
-    [holder] = read_list(query="&team=keen")
+    [holder] = read_list(REVIEW, "&team=keen")
     [seat] = holder["seats"]
     assert seat["suggestion"] == {"action": "keep"} and seat["features_used"] == sorted(features)
-    lines = call("GET", "/reviews/1/savings")["contracts"]
+    lines = call("GET", f"{REVIEW}/savings")["contracts"]
     assert [line["saving"] for line in lines if line["product"] == "L"] == [0, 0]
 
 
@@ -556,7 +528,7 @@ def review_many_discounts():
     listed = {item["contract"]["id"]: item for item in call("GET", "/contracts")["items"]}
     assert listed["steps"]["offer"] == {**offer, "minimum_seats": 0, "minimum_spend": 0}
 
-    lines = call("GET", "/reviews/1/savings")["contracts"]
+    lines = call("GET", f"{REVIEW}/savings")["contracts"]
     [line] = [line for line in lines if line["id"] == "steps"]
     assert [tier["spare_seats"] for tier in line["tiers"]] == [999_999] + [0] * 19
     assert line["new_price"]["total"] == 0
@@ -573,7 +545,7 @@ def review_with_no_list():
     contract = {"product": "U", "job": "unlisted", "renews_on": "2030-01-01", "terms": terms}
 
     call("PUT", "/contracts/unlisted", contract)
-    lines = call("GET", "/reviews/1/savings")["contracts"]
+    lines = call("GET", f"{REVIEW}/savings")["contracts"]
     [line] = [line for line in lines if line["id"] == "unlisted"]
     assert [tier["new_seats"] for tier in line["tiers"]] == [1_000_000] * 20
     assert line["saving"] == 0 and not line["has_seat_list"]
@@ -602,18 +574,7 @@ def review_many_spells():
     assert sum(tier["new_seats"] for tier in line["tiers"]) == 1
 
 
-def wait_until_ready():
-    for _ in range(300):
-        try:
-            return urllib.request.urlopen(os.environ["URL"] + "/healthz", timeout=5)
-        except OSError:
-            time.sleep(0.1)
-    sys.exit("the server didn't start")
-
-
-server = subprocess.Popen([os.environ["PROGRAM"]], env={**os.environ, "ADMIN_TOKEN": ADMIN})
-try:
-    wait_until_ready()
+with server():
     review_bank()
     review_wide_catalog()
     review_noisy_usage()
@@ -621,8 +582,4 @@ try:
     review_many_discounts()
     review_with_no_list()
     review_many_spells()
-finally:
-    server.terminate()
-    server.wait()
-    for kind, seconds in slowest.items():
-        print(f"{seconds:6.2f} s  {kind}")
+print_slowest()
