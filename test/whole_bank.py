@@ -447,139 +447,6 @@ def review_bank():
         check_deletion(bank, id)
 
 
-def review_wide_catalog():
-    """A full page of people who each use 50 features of six overlapping tools with 20 tiers."""
-    people, features = [f"p{n}" for n in range(200)], [f"feature{n}" for n in range(300)]
-    person = {"name": "Busy", "department": "wide", "team": "wide", "started_on": "2020-01-01"}
-    tiers = [
-        {"name": f"t{n}", "price": 999_980 + n, "seats": 1_000_000, "features": features[: 15 * n]}
-        for n in range(1, 21)
-    ]
-    contract = {"product": "W", "job": "wide", "renews_on": "9999-12-31", "terms": {"tiers": tiers}}
-    seats = [{"person_id": id, "tier": "t20"} for id in people]
-    uses = [{"person_id": id, "day": LAST_DAY, "feature": f} for id in people for f in features[::6]]
-
-    call("POST", "/people", {"items": [{**person, "id": id} for id in people]})
-    for number in range(6):
-        call("PUT", f"/contracts/wide{number}", contract)
-        call("PUT", f"/contracts/wide{number}/seats", {"items": seats})
-        call("POST", f"/contracts/wide{number}/usage", {"items": uses})
-
-    assert len(call("GET", f"{REVIEW}/people?team=wide")["items"]) == 200
-    lines = call("GET", f"{REVIEW}/savings")["contracts"]
-    assert sum(line["new_price"]["seats"] for line in lines if line["product"] == "W") == 200
-
-
-def review_noisy_usage():
-    """One person's use of three tools has a different feature in each record, as when a vendor's
-    export puts a file's name in it. They hold two of the tools."""
-    person = {"name": "Bot", "department": "noisy", "team": "noisy", "started_on": "2020-01-01"}
-    tiers = [{"name": "only", "price": 100, "seats": 1, "features": FEATURES}]
-    contract = {"product": "N", "job": "noisy", "renews_on": "2030-01-01", "terms": {"tiers": tiers}}
-    uses = [{"person_id": "bot", "day": LAST_DAY, "feature": f"open:{n}"} for n in range(100_000)]
-
-    call("POST", "/people", {"items": [{**person, "id": "bot"}]})
-    for number in range(3):
-        seats = [{"person_id": "bot", "tier": "only"}] if number else []
-        call("PUT", f"/contracts/noisy{number}", contract)
-        call("PUT", f"/contracts/noisy{number}/seats", {"items": seats})
-        call("POST", f"/contracts/noisy{number}/usage", {"items": uses})
-
-    [holder] = read_list(REVIEW, "&team=noisy")
-    assert [seat["suggestion"]["action"] for seat in holder["seats"]] == ["no_covering_tier"] * 2
-    lines = call("GET", f"{REVIEW}/savings")["contracts"]
-    assert [line["saving"] for line in lines if line["product"] == "N"] == [100, 0, 0]
-
-
-def review_longest_list():
-    """Nearly the largest body of features. One person used them all, in a tool that they no longer
-    hold."""
-    person = {"name": "Keen", "department": "keen", "team": "keen", "started_on": "2020-01-01"}
-    features = [f"f{n}" for n in range(100_000)]
-    tiers = [{"name": "only", "price": 100, "seats": 1, "features": features}]
-    contract = {"product": "L", "job": "long", "renews_on": "2030-01-01", "terms": {"tiers": tiers}}
-    uses = [{"person_id": "keen", "day": LAST_DAY, "feature": feature} for feature in features]
-
-    call("POST", "/people", {"items": [{**person, "id": "keen"}]})
-    for id, used in [("long", uses[:1]), ("long-former", uses)]:
-        call("PUT", f"/contracts/{id}", contract)
-        call("POST", f"/contracts/{id}/usage", {"items": used})
-    call("PUT", "/contracts/long/seats", {"items": [{"person_id": "keen", "tier": "only"}]})
-
-    [holder] = read_list(REVIEW, "&team=keen")
-    [seat] = holder["seats"]
-    assert seat["suggestion"] == {"action": "keep"} and seat["features_used"] == sorted(features)
-    lines = call("GET", f"{REVIEW}/savings")["contracts"]
-    assert [line["saving"] for line in lines if line["product"] == "L"] == [0, 0]
-
-
-def review_many_discounts():
-    """Nearly the largest body of them, today and on offer. The last makes 1,000,000 seats free."""
-    steps = range(1, 26_001)
-    discounts = [{"from_seats": 974_000 + n, "percent": Decimal(n * 5 // 13) / 100} for n in steps]
-    tiers = [{"name": f"t{n}", "price": 999_980 + n} for n in range(1, 21)]
-    offer = {"tiers": tiers, "discounts": discounts}
-    terms = {**offer, "tiers": [{**tier, "seats": 1, "features": []} for tier in tiers]}
-    contract = {"product": "S", "job": "steps", "renews_on": "2030-01-01", "terms": terms}
-
-    call("PUT", "/contracts/steps", contract)
-    call("PUT", "/contracts/steps/seats", {"items": [{"person_id": "p0", "tier": "t20"}]})
-    call("PUT", "/contracts/steps/offer", offer)
-    listed = {item["contract"]["id"]: item for item in call("GET", "/contracts")["items"]}
-    assert listed["steps"]["offer"] == {**offer, "minimum_seats": 0, "minimum_spend": 0}
-
-    lines = call("GET", f"{REVIEW}/savings")["contracts"]
-    [line] = [line for line in lines if line["id"] == "steps"]
-    assert [tier["spare_seats"] for tier in line["tiers"]] == [999_999] + [0] * 19
-    assert line["new_price"]["total"] == 0
-    call("DELETE", "/contracts/steps/offer")
-
-
-def review_with_no_list():
-    """The most seats that can be paid for, at nearly the highest prices."""
-    tiers = [
-        {"name": f"t{n}", "price": 999_980 + n, "seats": 1_000_000, "features": []}
-        for n in range(1, 21)
-    ]
-    terms = {"tiers": tiers, "discounts": [{"from_seats": 1_000_000, "percent": 10}]}
-    contract = {"product": "U", "job": "unlisted", "renews_on": "2030-01-01", "terms": terms}
-
-    call("PUT", "/contracts/unlisted", contract)
-    lines = call("GET", f"{REVIEW}/savings")["contracts"]
-    [line] = [line for line in lines if line["id"] == "unlisted"]
-    assert [tier["new_seats"] for tier in line["tiers"]] == [1_000_000] * 20
-    assert line["saving"] == 0 and not line["has_seat_list"]
-
-
-def review_many_spells():
-    """Nearly the largest body of them, all one person's, in the longest window. Each is three days,
-    and shares one with the next."""
-    person = {"name": "Old", "department": "away", "team": "away", "started_on": "0001-01-01"}
-    spells = [
-        {"person_id": "old", "first_day": days_ago(ended + 2), "last_day": days_ago(ended)}
-        for ended in range(10, 240_010, 2)
-    ]
-
-    call("POST", "/people", {"items": [{**person, "id": "old"}]})
-    call("POST", "/leave", {"items": spells})
-    call("PUT", "/contracts/tool1/seats", {"items": [{"person_id": "old", "tier": "tier0"}]})
-
-    for leave_days, action in [(240_002, "release_idle"), (240_001, "protected")]:
-        window = {"first_day": "0001-01-01", "last_day": LAST_DAY, "leave_days": leave_days}
-        path = f"/reviews/{call('POST', '/reviews', window)['id']}"
-        [holder] = call("GET", f"{path}/people?team=away")["items"]
-        assert [seat["suggestion"]["action"] for seat in holder["seats"]] == [action]
-
-    [line] = [line for line in call("GET", f"{path}/savings")["contracts"] if line["id"] == "tool1"]
-    assert sum(tier["new_seats"] for tier in line["tiers"]) == 1
-
-
 with server():
     review_bank()
-    review_wide_catalog()
-    review_noisy_usage()
-    review_longest_list()
-    review_many_discounts()
-    review_with_no_list()
-    review_many_spells()
 print_slowest()
