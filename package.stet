@@ -18,7 +18,8 @@ limits src/main.stet
   only src/findings may use src/records.read_records
   only src/lists, src/decisions, src/tallies may use src/findings.about
   only src/lists, src/decisions, src/savings may use src/contracts.all
-  only src/contracts, src/offers, src/seats may use src/access.contracts, src/access.tiers
+  only src/contracts, src/offers may use src/access.contracts
+  only src/contracts, src/offers, src/seats may use src/access.tiers
   only src/contracts may use src/access.discounts, src/offers.all
   only src/offers may use src/access.offers, src/access.offer_tiers, src/access.offer_discounts
 

@@ -6,6 +6,7 @@ import time { Date }
 import server/db { Tx }
 import server/verbs { Verbs }
 import ./access { Admin, Buyer }
+import ./discounts { DiscountRow, check_discounts }
 import ./names { Code, Name, NewName }
 import ./offers
 import ./rules/pricing { Quote }
@@ -73,7 +74,6 @@ data ContractRow is Row {
 }
 
 data TierRow is Row { contract_id: Text, tier: Tier }
-pub data DiscountRow is Row { contract_id: Text, discount: Discount }
 
 // In order of id, and each one's tiers are in order of price and then of name.
 pub fn all(edit tx: Tx) -> List<Contract> {
@@ -128,6 +128,11 @@ fn ContractRow.with_terms(
     offer,
     renewal_terms,
   }
+}
+
+// Fails with 404 if the contract is unknown or deleted.
+pub fn check_known(edit tx: Tx, id: Code) {
+  _ = error.found(tx.one<Text>("select id from {access.contracts()} where id = {id}"))
 }
 
 data Loaded { id: Text, product: Text, job: Text, renews_on: Date, terms: Terms }
@@ -194,18 +199,6 @@ fn check_terms(terms: NewTerms) {
   }
 
   check_discounts(terms.discounts)
-}
-
-pub fn check_discounts(discounts: [Discount]) {
-  rising = discounts.sorted_by(discount => discount.from_seats)
-  for at in 1..rising.size {
-    (smaller, larger) = (rising[at - 1], rising[at])
-    if smaller.from_seats == larger.from_seats or smaller.percent > larger.percent {
-      fail error.bad_request(
-        "each discount needs its own from_seats, and more seats can't get less"
-      )
-    }
-  }
 }
 
 fn check_held_tiers(admin: Admin, edit tx: Tx, id: Code, remaining: [Name]) {

@@ -5,7 +5,7 @@ import time { Date }
 import server/db { Tx }
 import server/verbs { Verbs }
 import ./access { Admin, Buyer }
-import ./contracts { DiscountRow }
+import ./discounts { DiscountRow, check_discounts }
 import ./names { Code, Name }
 import ./rules/terms { Discount, Offer, OfferedTier, OfferedTiers, SeatCount, Spend }
 
@@ -70,7 +70,7 @@ fn save_offer(buyer: Buyer, edit tx: Tx, id: Code, offer: Offer) {
     fail error.bad_request("an offer has to price each of the contract's tiers once, and no other")
   }
 
-  contracts.check_discounts(offer.discounts)
+  check_discounts(offer.discounts)
 
   // An offer's prices and discounts are deleted with it.
   offers = access.editable_offers(buyer)

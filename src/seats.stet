@@ -1,5 +1,4 @@
 // Administrators load who holds each contract's seats.
-import error
 import json { Json }
 import sql { Row }
 import time { Date }
@@ -8,6 +7,7 @@ import server/owned
 import server/verbs { Verbs }
 import ./access { Admin }
 import ./batch { Batch }
+import ./contracts
 import ./names { Code, Name, NewName }
 import ./people
 
@@ -16,17 +16,13 @@ pub fn add_routes(edit router: access.Router) {
   router.with(batch.options, group => group.change("PUT /contracts/:id/seats", replace_seats))
 }
 
-pub fn check_contract(edit tx: Tx, id: Code) {
-  _ = error.found(tx.one<Text>("select id from {access.contracts()} where id = {id}"))
-}
-
 pub data Assignment is Json, Row { person_id: Code, tier: Name, assigned_on: Date? = none }
 data NewAssignment is Json, Row { person_id: Code, tier: NewName, assigned_on: Date? = none }
 data NewSeatRow is Row { contract_id: Text, assignment: NewAssignment }
 
 // The batch is the contract's whole list, as its vendor would export it.
 fn replace_seats(admin: Admin, edit tx: Tx, id: Code, assignments: Batch<NewAssignment>) {
-  check_contract(edit tx, id)
+  contracts.check_known(edit tx, id)
   assignments.check_distinct(assignment => assignment.person_id)
   people.check_known(admin, edit tx, assignments.items.map(assignment => assignment.person_id))
 
@@ -51,7 +47,7 @@ fn list_seats(
   id: Code,
   paging: owned.Wanted<1_000>,
 ) -> Page<Assignment> {
-  check_contract(edit tx, id)
+  contracts.check_known(edit tx, id)
   seats = access.editable_seats(admin).where("contract_id = {id}")
   tx.page<Assignment>(seats, "person_id", paging.page())
 }

@@ -12,9 +12,9 @@ import server/db { Tx }
 import server/verbs { Verbs }
 import ./access { Admin }
 import ./batch { Batch }
+import ./contracts
 import ./names { Code, NewName }
 import ./people
-import ./seats
 
 pub fn add_routes(edit router: access.Router) {
   router.change("DELETE /contracts/:id/usage/:day", delete_usage)
@@ -38,7 +38,7 @@ data NewUse is Json { person_id: Code, day: Date, feature: NewName }
 
 // A feature that no tier lists is kept too, since it shows that the seat isn't idle.
 fn load_usage(admin: Admin, edit tx: Tx, id: Code, usage: Batch<NewUse>) {
-  seats.check_contract(edit tx, id)
+  contracts.check_known(edit tx, id)
   ids = usage.items.map(use => use.person_id)
   people.check_known(admin, edit tx, ids)
 
@@ -68,7 +68,7 @@ fn load_usage(admin: Admin, edit tx: Tx, id: Code, usage: Batch<NewUse>) {
 }
 
 fn delete_usage(admin: Admin, edit tx: Tx, id: Code, day: Date) {
-  seats.check_contract(edit tx, id)
+  contracts.check_known(edit tx, id)
   tx.must_change("""
     update {access.editable_usage_loads(admin)} set days = set_bit(days, {day}::date - year_start, 0)
     where contract_id = {id} and {has_day_between(day, day)}
