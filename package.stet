@@ -10,7 +10,7 @@ limits src/main.stet
   only src/records may use src/access.leave_of, src/access.seats_of, src/access.usage_of, src/access.decisions_of
   only src/records may use src/access.contracts_used_between, src/access.contracts_ever_loaded
   only src/tallies may use src/access.people_for_totals
-  only src/savings may use src/access.usage_for_totals
+  only src/savings may use src/access.usage_loads_for_totals
   only src/decisions may use src/access.editable_decisions
   only src/contracts may use src/access.decisions_in_contract
 

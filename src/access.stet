@@ -11,7 +11,7 @@ import server/http { SignedIn, Staff }
 import server/tables
 import server/verbs
 import ./names { Code }
-import ./usage
+import ./usage_days { has_day_between }
 
 // ## Callers
 
@@ -230,7 +230,7 @@ pub fn team_of(lead: Lead) -> sql.Rows<People> {
 
 // Procurement may be shown what these add up to, and never a row.
 pub fn people_for_totals(_: Buyer) -> sql.Rows<People> { People.rows().read_only() }
-pub fn usage_for_totals(_: Buyer) -> sql.Rows<UsageLoads> { UsageLoads.rows().read_only() }
+pub fn usage_loads_for_totals(_: Buyer) -> sql.Rows<UsageLoads> { UsageLoads.rows().read_only() }
 
 // Those of `people` who hold two tools for one job.
 pub fn with_overlapping_seats(people: sql.Rows<People>) -> sql.Rows<People> {
@@ -246,7 +246,7 @@ pub fn contracts_used_between(first_day: Date, last_day: Date) -> sql.Rows<Contr
   contracts().where("""
     exists (
       select 1 from {UsageLoads.rows()}
-      where usage_load.contract_id = contract.id and {usage.has_day_between(first_day, last_day)})
+      where usage_load.contract_id = contract.id and {has_day_between(first_day, last_day)})
     """)
 }
 

@@ -182,8 +182,8 @@ pub Migrations is db.Schema {
           add primary key (review_id, person_id, contract_id, tier, suggestion, verdict)
         """,
     ).block_rollback(),
-    // src/usage.stet describes these tables. Renaming the old one first keeps it from being added
-    // to as it's copied, and the keys are quicker to add afterwards.
+    // src/usage_days.stet describes these tables. Renaming the old one first keeps it from being
+    // added to as it's copied, and the keys are quicker to add afterwards.
     db.step(
       "store_usage_by_year",
       """

@@ -8,7 +8,7 @@ import ./reviews { Review }
 import ./rules/answers { DecisionRow }
 import ./rules/protection { Leave }
 import ./rules/work { UsageRow }
-import ./usage { has_day_between }
+import ./usage_days { has_day_between }
 
 pub data LeaveRow is Row { person_id: Text, leave: Leave }
 

@@ -16,7 +16,7 @@ import ./rules/terms { Money, Terms, Tier }
 import ./rules/totals { MonthTotal, Renewal, cents_for }
 import ./rules/verdicts { Counting }
 import ./tallies { Progress, Tally }
-import ./usage
+import ./usage_days { days_between, has_day_between }
 
 pub fn add_routes(edit router: access.Router) {
   router.with(findings.options, group => group.query("GET /reviews/:id/savings", report))
@@ -233,10 +233,10 @@ spec fn has_new_seats(order: Terms, terms: Terms, shown: [TierOrder]) -> Bool {
 // Shows up a gap in what was loaded, which would make busy people look idle.
 fn days_with_usage(buyer: Buyer, edit tx: Tx, contract: Contract, window: Window) -> Int {
   row.required(tx.one<Int>("""
-    select coalesce(sum({usage.days_between(window.first_day, window.last_day)}), 0)::bigint
+    select coalesce(sum({days_between(window.first_day, window.last_day)}), 0)::bigint
     from (
-      select year_start, bit_or(days) as days from {access.usage_for_totals(buyer)}
-      where contract_id = {contract.id} and {usage.has_day_between(window.first_day, window.last_day)}
+      select year_start, bit_or(days) as days from {access.usage_loads_for_totals(buyer)}
+      where contract_id = {contract.id} and {has_day_between(window.first_day, window.last_day)}
       group by year_start) years
     """))
 }

@@ -1,12 +1,6 @@
-// Administrators load which features were used each day.
-//
-// So that a long window takes no longer to read than a short one, days are stored a year to a row.
-// Its `days` has a bit for each, and the first is for `year_start`.
-// - usage_year has the days on which one person used one feature of a contract.
-// - usage_load has the days that one load had any use on, so together a contract's rows have the
-//   days on which anyone used it. If loads shared a row there, they'd have to take turns.
+// Administrators load which features were used each day. src/usage_days.stet says how that's
+// stored.
 import json { Json }
-import sql
 import time { Date }
 import server/db { Tx }
 import server/verbs { Verbs }
@@ -15,23 +9,11 @@ import ./batch { Batch }
 import ./contracts
 import ./names { Code, NewName }
 import ./people
+import ./usage_days { days_of_group, days_without, has_day_between, year_start_of_day }
 
 pub fn add_routes(edit router: access.Router) {
   router.change("DELETE /contracts/:id/usage/:day", delete_usage)
   router.with(batch.options, group => group.change("POST /contracts/:id/usage", load_usage))
-}
-
-pub type DayCount {}
-pub type InWindow {}
-
-// How many of a row's days are from `first` to `last`. Positions outside its year are left out.
-pub fn days_between(first: Date, last: Date) -> sql.Fragment<DayCount> {
-  "bit_count(substring(days from {first}::date - year_start + 1 for {last}::date - {first}::date + 1))"
-}
-
-// Whether a row has any such day. Its year is tested first, since that's in an index.
-pub fn has_day_between(first: Date, last: Date) -> sql.Fragment<InWindow> {
-  "year_start between {first}::date - 365 and {last} and {days_between(first, last)} > 0"
 }
 
 data NewUse is Json { person_id: Code, day: Date, feature: NewName }
@@ -47,9 +29,9 @@ fn load_usage(admin: Admin, edit tx: Tx, id: Code, usage: Batch<NewUse>) {
   days = usage.items.map(use => use.day)
   tx.execute("""
     insert into {access.editable_usage(admin)} (contract_id, person_id, year_start, feature, days)
-    select {id}, person_id, year_start, feature, bit_or(set_bit(0::bit(366), day - year_start, 1))
+    select {id}, person_id, year_start, feature, {days_of_group}
     from (
-      select *, date_trunc('year', day::timestamp)::date as year_start
+      select *, {year_start_of_day} as year_start
       from unnest({ids}::text[], {days}::date[], {usage.items.map(use => use.feature)}::text[])
         sent (person_id, day, feature)) used
     group by person_id, year_start, feature order by person_id, year_start, feature
@@ -59,9 +41,9 @@ fn load_usage(admin: Admin, edit tx: Tx, id: Code, usage: Batch<NewUse>) {
 
   tx.execute("""
     insert into {access.editable_usage_loads(admin)} (contract_id, year_start, days)
-    select {id}, year_start, bit_or(set_bit(0::bit(366), day - year_start, 1))
+    select {id}, year_start, {days_of_group}
     from (
-      select day, date_trunc('year', day::timestamp)::date as year_start
+      select day, {year_start_of_day} as year_start
       from unnest({Set.of(days).keys()}::date[]) day) used
     group by year_start
     """)
@@ -70,11 +52,11 @@ fn load_usage(admin: Admin, edit tx: Tx, id: Code, usage: Batch<NewUse>) {
 fn delete_usage(admin: Admin, edit tx: Tx, id: Code, day: Date) {
   contracts.check_known(edit tx, id)
   tx.must_change("""
-    update {access.editable_usage_loads(admin)} set days = set_bit(days, {day}::date - year_start, 0)
+    update {access.editable_usage_loads(admin)} set days = {days_without(day)}
     where contract_id = {id} and {has_day_between(day, day)}
     """)
 
   used = access.editable_usage(admin).where("contract_id = {id} and {has_day_between(day, day)}")
   tx.execute("delete from {used} where bit_count(days) = 1")
-  tx.execute("update {used} set days = set_bit(days, {day}::date - year_start, 0)")
+  tx.execute("update {used} set days = {days_without(day)}")
 }
