@@ -59,18 +59,19 @@ pub fn check_known(admin: Admin, edit tx: Tx, ids: [Code]) {
   }
 }
 
-// Both days are part of the leave. With no `last_day`, it goes on until further notice.
-data LeaveRow is Json, Row { person_id: Code, first_day: Date, last_day: Date? = none }
+// Leave as it's loaded and listed. Both days are part of it, and with no `last_day` it goes on
+// until further notice.
+data LeaveRecord is Json, Row { person_id: Code, first_day: Date, last_day: Date? = none }
 
-fn load_leave(admin: Admin, edit tx: Tx, leave: Batch<LeaveRow>) {
-  for index, row in leave.items {
-    if row.last_day is some(last_day) and last_day < row.first_day {
+fn load_leave(admin: Admin, edit tx: Tx, leave: Batch<LeaveRecord>) {
+  for index, record in leave.items {
+    if record.last_day is some(last_day) and last_day < record.first_day {
       fail batch.refusal(index, "the leave ends before it begins")
     }
   }
 
-  leave.check_distinct(row => (row.person_id, row.first_day))
-  check_known(admin, edit tx, leave.items.map(row => row.person_id))
+  leave.check_distinct(record => (record.person_id, record.first_day))
+  check_known(admin, edit tx, leave.items.map(record => record.person_id))
   _ = tx.insert_all(
     access.editable_leave(admin),
     leave.items,
@@ -78,8 +79,8 @@ fn load_leave(admin: Admin, edit tx: Tx, leave: Batch<LeaveRow>) {
   )
 }
 
-fn list_leave(admin: Admin, paging: owned.Wanted<1_000>) -> Page<LeaveRow> {
-  db.page<LeaveRow>(access.editable_leave(admin), "person_id, first_day", paging.page())
+fn list_leave(admin: Admin, paging: owned.Wanted<1_000>) -> Page<LeaveRecord> {
+  db.page<LeaveRecord>(access.editable_leave(admin), "person_id, first_day", paging.page())
 }
 
 fn delete_leave(admin: Admin, edit tx: Tx, person_id: Code, first_day: Date) {

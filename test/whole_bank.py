@@ -283,17 +283,18 @@ def bill_and_rate(terms, seats_by_tier):
     short = max(terms["minimum_seats"] - sum(count for _, count in bill), 0)
     bill.append((min((tier["price"] for tier in not_free), default=Decimal(0)), short))
     billed = sum(count for _, count in bill)
-    reached = [offer["percent"] for offer in terms["discounts"] if billed >= offer["from_seats"]]
-    return sum(each * count for each, count in bill), max(reached, default=0)
+    reached = [discount for discount in terms["discounts"] if billed >= discount["from_seats"]]
+    rate = max((discount["percent"] for discount in reached), default=0)
+    return sum(each * count for each, count in bill), rate
 
 
-def discount(bill, rate):
+def amount_off(bill, rate):
     return (bill * rate / 100).quantize(Decimal("0.01"), ROUND_HALF_UP)
 
 
 def price(terms, seats_by_tier):
     bill, rate = bill_and_rate(terms, seats_by_tier)
-    return max(bill - discount(bill, rate), terms["minimum_spend"])
+    return max(bill - amount_off(bill, rate), terms["minimum_spend"])
 
 
 def spare_seats(terms, needed):
@@ -301,7 +302,7 @@ def spare_seats(terms, needed):
     not_free = [(tier["price"], tier["name"]) for tier in terms["tiers"] if tier["price"]]
     if not not_free:
         return Counter()
-    most = max((offer["from_seats"] for offer in terms["discounts"]), default=0)
+    most = max((discount["from_seats"] for discount in terms["discounts"]), default=0)
     choices = (Counter({min(not_free)[1]: count}) for count in range(most + 1))
     return min(choices, key=lambda spare: price(terms, needed + spare))
 
@@ -328,7 +329,7 @@ def check_contract(today, terms, holdings, line):
 
     _, old_rate = bill_and_rate(today, bought)
     bill, new_rate = bill_and_rate(terms, renewed + spare)
-    assert line["discount_lost"] == discount(bill, old_rate) - discount(bill, new_rate)
+    assert line["discount_lost"] == amount_off(bill, old_rate) - amount_off(bill, new_rate)
 
     list_prices, freed = {tier["name"]: tier["price"] for tier in terms["tiers"]}, Counter()
     for department, old, new in holdings:

@@ -89,15 +89,16 @@ fn shortfall_price(tiers: Tiers) -> Price {
 
 // The best discount that so many seats reach, in whatever order the discounts are listed.
 fn percent_off(discounts: [Discount], seats: Int) -> Percent {
-  claim every offer in discounts {
-    if offer.from_seats <= seats { offer.percent <= result }
+  claim every discount in discounts {
+    if discount.from_seats <= seats { discount.percent <= result }
   }
 
-  claim result == 0 or discounts.any(offer => offer.from_seats <= seats and offer.percent == result)
+  claim result == 0
+    or discounts.any(discount => discount.from_seats <= seats and discount.percent == result)
 
   var best: Percent = 0
-  for offer in discounts {
-    if offer.from_seats <= seats and offer.percent > best { best = offer.percent }
+  for discount in discounts {
+    if discount.from_seats <= seats and discount.percent > best { best = discount.percent }
   }
 
   best

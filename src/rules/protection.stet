@@ -3,7 +3,7 @@ import json { Json }
 import sql { Row }
 import time { Date }
 
-pub type DayCount = Int where it >= 0
+pub type StarterDays = Int where it >= 0
 pub type LeaveDays = Int where it >= 1
 
 // Both days are in the window. Someone is a new starter for their first `starter_days` days, and
@@ -11,7 +11,7 @@ pub type LeaveDays = Int where it >= 1
 pub data Window {
   first_day: Date,
   last_day: Date,
-  starter_days: DayCount = 90,
+  starter_days: StarterDays = 90,
   leave_days: LeaveDays = 1,
 } where first_day <= last_day
 
@@ -29,23 +29,16 @@ pub Protection is Json
 // Says why a seat that this person was given on `assigned_on` can't be idle.
 pub fn Circumstances.protection(self, assigned_on: Date?) -> Protection? {
   claim (result is none)
-    == not (@is_new_starter() or @has_leave() or is_new_seat(assigned_on, @window))
+    == not (@is_new_starter() or @has_enough_leave() or is_new_seat(assigned_on, @window))
 
   // The reason that's given is true, so nobody keeps an unused seat without one.
   claim if result == :new_starter { is_new(self) }
-  claim if result == :on_leave {
-    any leave in @leave {
-      leave.first_day <= max(@today, @window.last_day)
-        and @window.first_day <= (leave.last_day else @window.first_day)
-    }
-  }
-
-  claim (result == :on_leave) == (not is_new(self) and has_enough_leave(self))
+  claim (result == :on_leave) == (not is_new(self) and is_away_enough(self))
   claim if result == :new_seat { assigned_on is some(day) and @window.first_day < day }
   claim result != :no_usage_data
 
   if @is_new_starter() { return :new_starter }
-  if @has_leave() { return :on_leave }
+  if @has_enough_leave() { return :on_leave }
   if is_new_seat(assigned_on, @window) { return :new_seat }
   none
 }
@@ -56,8 +49,8 @@ fn Circumstances.is_new_starter(self) -> Bool {
 }
 
 // Nobody is idle while they're on leave, however little of it they've had so far.
-fn Circumstances.has_leave(self) -> Bool {
-  claim result == has_enough_leave(self)
+fn Circumstances.has_enough_leave(self) -> Bool {
+  claim result == is_away_enough(self)
 
   needed = if @is_on_leave_today() { 1 } else { @window.leave_days }
   @days_of_leave() >= needed
@@ -125,7 +118,7 @@ spec fn is_away_on(person: Circumstances, day: Date) -> Bool {
   any leave in person.leave { leave.first_day <= day and day <= (leave.last_day else day) }
 }
 
-spec fn has_enough_leave(person: Circumstances) -> Bool {
+spec fn is_away_enough(person: Circumstances) -> Bool {
   days_away(person) >= person.window.leave_days
     or is_away_on(person, person.today) and days_away(person) >= 1
 }
@@ -195,7 +188,7 @@ pub proof fn only_days_matter(person: Circumstances, leave: List<Leave>, assigne
 }
 
 pub proof fn too_little_leave_is_none(person: Circumstances, assigned_on: Date?) {
-  require not has_enough_leave(person)
+  require not is_away_enough(person)
 
   claim person.protection(assigned_on)
     == Circumstances { ..person, leave: [] }.protection(assigned_on)

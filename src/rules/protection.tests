@@ -1,6 +1,6 @@
 import ./samples { date, veteran }
 
-fn starting(day: Str, starter_days: DayCount = 90) -> Protection? {
+fn starting(day: Str, starter_days: StarterDays = 90) -> Protection? {
   window = Window { ..veteran().window, starter_days }
   Circumstances { ..veteran(), window, started_on: date(day) }.protection(none)
 }
