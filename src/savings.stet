@@ -190,7 +190,6 @@ fn list_order(contract: Contract, needed: Terms, ordered: Terms) -> List<TierOrd
   claim shows_order(result, contract, needed, ordered)
   claim if needed == contract.renewal_terms { result.all(line => line.new_seats == line.old_seats) }
 
-  prove every at, tier in contract.renewal_terms.tiers { contract.tier_position(tier.name) == at }
   contract.terms.tiers.map(tier => {
     at = contract.tier_position(tier.name)
     new_seats = needed.tiers[at].seats

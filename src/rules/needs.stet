@@ -20,10 +20,6 @@ pub fn as_listed(terms: Terms, holdings: [Holding]) -> Needs {
   claim has_just(result.held, terms, holdings.map(holding => some(holding.held)))
   claim has_just(result.renewed, terms, holdings.map(holding => holding.renewed))
 
-  prove if holdings.all(holding => holding.renewed == holding.held) {
-    holdings.map(holding => holding.renewed) == holdings.map(holding => some(holding.held))
-  }
-
   Needs {
     held: with_seats(terms, holdings.map(holding => some(holding.held))),
     renewed: with_seats(terms, holdings.map(holding => holding.renewed)),

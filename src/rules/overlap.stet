@@ -136,8 +136,6 @@ fn best_merge(seats: [Seat], keepers: [Size]) -> (Size, Size)? {
     invariant if best is some(pair) { can_merge(seats, keepers, pair.0, pair.1) }
 
     for keeper in 0..seats.size {
-      invariant if best is some(pair) { can_merge(seats, keepers, pair.0, pair.1) }
-
       if spare == keeper or keepers[spare] != spare or keepers[keeper] != keeper { continue }
       merged = merged_price(working[spare], working[keeper]) else continue
       saving = prices[spare] + prices[keeper] - merged
