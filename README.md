@@ -112,7 +112,7 @@ Give a feature the same name in each product that has it, since that's how one t
 - If a contract has no recorded use by anyone in the window, each seat that's held in it is protected for `no_usage_data`. So to give up a tool that truly nobody used, empty its list of seats.
 - A partial list of seats can't be detected. Each list replaces the last, and a paid seat that isn't on it counts as saved.
 - A list of seats replaces the earlier `assigned_on` dates too. If it's sent without them, a new seat that hasn't been used is no longer protected.
-- A partial load of use can't be detected. One record in the window ends that protection, and anyone whose use is missing then looks idle. The report's `days_with_usage` may show a gap.
+- A partial load of use can't be detected. One record in the window ends the protection for `no_usage_data`, and anyone whose use is missing then looks idle. The report's `days_with_usage` may show a gap.
 - Use since the window's end doesn't count, so a seat can be marked idle or downgraded though it was needed last week.
 - A feature that someone used in a tool that they no longer hold never earns an upgrade. It only counts if a tier that they hold now for that job has it.
 - One used feature that no tier lists, such as `login`, makes a seat `no_covering_tier`. That seat stays as it is until the tiers list the feature.
